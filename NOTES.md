@@ -1,0 +1,34 @@
+# Notes
+
+## Open questions
+The brief leaves these open. Each has the answer that the app gives today.
+
+- **Does each outage have its own grace period?** Yes. Outages that overlap or touch are merged first, and the merged outage has one.
+- **Does a pause stop the grace period's clock?** No. The grace period runs from the start of the outage. A pause inside it takes nothing off, and no new one begins after a pause.
+- **Does a pause that both sides report need the officer?** Yes. Every pause does.
+- **What is one disagreement worth, when it can depend on the others?** What the customer loses if that one goes against them and all the rest go their way. A minute can hang on two disagreements, so their worths can add up to more than is at stake. The page says so when they do.
+- **May a side read the other's account before submitting its own?** Yes. Everyone on a case sees all of it.
+- **Which currency?** US dollars.
+
+## Who may see and do what
+- **A customer** sees the cases that were opened in their name, and writes the customer's account in each.
+- **A provider's agent** sees that company's cases for as long as they're its agent, and writes the provider's account in each. A company can have several agents. A person acts for one company at most.
+- **An officer** sees every case, opens cases, and adds providers and their agents. Only a case's own officer sets its terms, closes or reopens an account, rules and decides. Another officer can take an undecided case over.
+- **An admin** is an officer who also gives out roles.
+- **Anyone else** can make an account, and sees no case.
+
+## Rules that must always hold
+1. Each side sees only its own cases.
+2. Nobody but a side changes that side's account, not even the officer.
+3. An account that's been handed in doesn't change unless the officer reopens it.
+4. Nothing in a decided case ever changes, and no case is ever deleted.
+5. No minute is paid twice, however the outages overlap.
+6. The grace period at the start of an outage earns nothing.
+7. A pause reduces the award only if the officer allows it.
+8. Downtime that both sides report can't be ruled away.
+9. Only the case's officer sets its terms, rules on it or decides it, and nobody judges a case that they're a side in.
+10. No award is made until both accounts are in and every disagreement has a ruling. It's then exactly what those rulings come to.
+11. A case's customer and provider never change, and its history is only ever added to.
+
+## Other rules
+- Time is counted in whole minutes. An amount is the paid minutes times the hourly rate, rounded once to the nearest cent, with half a cent going to the customer.
