@@ -1,0 +1,18 @@
+// The two sides of a case, and what the officer has to settle between them.
+import ./span { Span }
+
+pub type Side = customer | provider
+
+pub type Kind = outage | pause
+
+pub type ReportedBy = customer | provider | both
+
+// Downtime that only one side reports, or else a pause, whoever reports it.
+pub data Dispute { kind: Kind, span: Span, reported_by: ReportedBy }
+
+pub type Reason = Text where it.char_count() <= 1_000, "Keep it to 1,000 characters."
+
+// To uphold an outage is to find that service was down, and to uphold a pause is to allow it.
+pub data Ruling { dispute: Dispute, is_upheld: Bool, reason: Reason }
+
+pub fn Ruling.favors_customer(self) -> Bool { @is_upheld == (@dispute.kind is :outage) }

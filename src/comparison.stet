@@ -1,0 +1,172 @@
+// Sets the two accounts side by side, finds where they disagree, and puts a price on that.
+import ../share/dispute { Dispute, Kind, ReportedBy, Ruling }
+import ../share/span { Span }
+import ../share/terms { Money, Terms }
+import ./compensation { Reckoning, is_past_grace, reckon }
+import ./timeline { covers, merged }
+
+// The times in one side's account.
+pub data Report { outages: List<Span>, pauses: List<Span> }
+
+pub data Comparison { terms: Terms, customer: Report, provider: Report }
+
+// ## Finding the disputes
+
+// They're in order of time.
+pub fn Comparison.disputes(self) -> List<Dispute> {
+  claim every dispute in result { @is_real(dispute) }
+  claim every minute: Int {
+    if @is_disputed(minute) {
+      any it in result { it.kind is :outage and it.span.has(minute) }
+    }
+  }
+
+  claim every span in @customer.pauses + @provider.pauses {
+    any it in result { it.kind is :pause and it.span == span }
+  }
+
+  (@outage_disputes() + @pause_disputes()).sorted_by(it => (it.span.start, it.span.end))
+}
+
+spec fn Comparison.is_disputed(self, minute: Int) -> Bool {
+  covers(@customer.outages, minute) != covers(@provider.outages, minute)
+}
+
+spec fn Comparison.is_real(self, dispute: Dispute) -> Bool {
+  match dispute.kind {
+    :outage => every minute in dispute.span.start..dispute.span.end { @is_disputed(minute) }
+    :pause => @customer.pauses.has(dispute.span) or @provider.pauses.has(dispute.span)
+  }
+}
+
+fn Comparison.outage_disputes(self) -> List<Dispute> {
+  only_in(@customer.outages, @provider.outages, :customer)
+    + only_in(@provider.outages, @customer.outages, :provider)
+}
+
+fn only_in(own: [Span], others: [Span], reported_by: ReportedBy) -> List<Dispute> {
+  claim every dispute in result { dispute.kind is :outage }
+  claim every minute: Int {
+    (any it in result { it.span.has(minute) })
+      == (covers(own, minute) and not covers(others, minute))
+  }
+
+  merged(own).without(others).spans.map(span => Dispute { kind: :outage, span, reported_by })
+}
+
+// Pauses aren't merged, since each has its own excuse. Only those with the very same times are one.
+fn Comparison.pause_disputes(self) -> List<Dispute> {
+  claim every dispute in result { dispute.kind is :pause and @is_real(dispute) }
+  claim every span in @customer.pauses + @provider.pauses {
+    any it in result { it.span == span }
+  }
+
+  var found = List<Dispute>()
+  for span in @customer.pauses + @provider.pauses {
+    reported_by = reporter(@customer.pauses.has(span), @provider.pauses.has(span))
+    dispute = Dispute { kind: :pause, span, reported_by }
+    if not found.has(dispute) { found.push(dispute) }
+  }
+
+  found
+}
+
+table reporter(by_customer: Bool, by_provider: Bool) -> ReportedBy {
+  true  | true  => :both
+  true  | false => :customer
+  false | _     => :provider
+}
+
+// ## Pricing them
+
+// What's owed if the disputes in `lost` go against the customer, and all the rest go their way.
+pub fn Comparison.after_losing(self, lost: [Dispute]) -> Reckoning {
+  claim every minute: Int {
+    covers(result.paid.spans, minute)
+      == (not is_among(lost, :pause, minute)
+        and every earlier in minute - @terms.grace_minutes..=minute {
+          @is_reported(earlier) and not is_among(lost, :outage, earlier)
+        })
+  }
+
+  down = merged(@customer.outages + @provider.outages).without(spans_in(lost, :outage))
+  reckon(@terms, down.spans, spans_in(lost, :pause))
+}
+
+spec fn Comparison.is_reported(self, minute: Int) -> Bool {
+  covers(@customer.outages, minute) or covers(@provider.outages, minute)
+}
+
+spec fn is_among(disputes: [Dispute], kind: Kind, minute: Int) -> Bool {
+  any it in disputes { it.kind == kind and it.span.has(minute) }
+}
+
+fn spans_in(disputes: [Dispute], kind: Kind) -> List<Span> {
+  claim every minute: Int { covers(result, minute) == is_among(disputes, kind, minute) }
+
+  disputes.filter(it => it.kind == kind).map(it => it.span)
+}
+
+// What the customer loses by this dispute if they win all the others. No ruling on it can move the
+// award by more minutes, whatever the other rulings are.
+pub fn Comparison.worth(self, dispute: Dispute) -> Money {
+  @after_losing([]).amount - @after_losing([dispute]).amount
+}
+
+// What the rulings come to. A dispute that has none yet is taken to go the customer's way, so until
+// they're all made, this is the most that can be awarded.
+pub fn Comparison.award(self, rulings: [Ruling]) -> Reckoning {
+  spec grace = @terms.grace_minutes
+
+  // Once both sides agree that an outage had outlasted its grace period, only a pause that the
+  // officer allowed can keep a minute of it from being paid.
+  claim every minute: Int {
+    if is_past_grace(@customer.outages, grace, minute)
+        and is_past_grace(@provider.outages, grace, minute) {
+      covers(result.paid.spans, minute) or is_allowed_pause(rulings, minute)
+    }
+  }
+
+  // Nothing is paid for a time when neither side says that service was down.
+  claim every minute: Int {
+    if covers(result.paid.spans, minute) { @is_reported(minute) }
+  }
+
+  // A minute is paid exactly when the rulings leave it past its grace period, and unpaused.
+  claim if @has_all_of(rulings) {
+    every minute: Int {
+      covers(result.paid.spans, minute)
+        == (not is_allowed_pause(rulings, minute) and every earlier in minute - grace..=minute {
+          @is_reported(earlier) and not is_rejected_outage(rulings, earlier)
+        })
+    }
+  }
+
+  disputes = @disputes()
+  lost = rulings.filter(it => not it.favors_customer() and disputes.has(it.dispute))
+  @after_losing(lost.map(it => it.dispute))
+}
+
+// Whether each ruling is on one of these accounts' disputes.
+pub fn Comparison.has_all_of(self, rulings: [Ruling]) -> Bool {
+  disputes = @disputes()
+  rulings.all(it => disputes.has(it.dispute))
+}
+
+spec fn is_allowed_pause(rulings: [Ruling], minute: Int) -> Bool {
+  any it in rulings {
+    it.dispute.kind is :pause and it.is_upheld and it.dispute.span.has(minute)
+  }
+}
+
+spec fn is_rejected_outage(rulings: [Ruling], minute: Int) -> Bool {
+  any it in rulings {
+    it.dispute.kind is :outage and not it.is_upheld and it.dispute.span.has(minute)
+  }
+}
+
+// The award if every dispute that has no ruling yet goes against the customer.
+pub fn Comparison.least_award(self, rulings: [Ruling]) -> Reckoning {
+  won = rulings.filter(it => it.favors_customer()).map(it => it.dispute)
+  @after_losing(@disputes().filter(it => not won.has(it)))
+}
