@@ -1,8 +1,11 @@
 // What the server saves, and the rules that it follows. Rows are held in memory, and each change is
 // synced to a log on disk before the reply is sent.
 import server/members
+import server/private_rows { Private }
 import server/saved_state
 import server/store
+import ./case { Actor, Case }
+import ./case_rules
 import ./roles { Role }
 
 // A form shows the message that follows each `where`.
@@ -12,10 +15,26 @@ pub type UserName = Text
 // A phone company.
 pub data Provider { name: UserName }
 
+pub data CaseIndexes { customer: store.Index<Text>, provider: store.Index<Text> }
+
+pub CaseIndexes is store.Indexes<Text, Private<Case>> {
+  fn add_keys(edit self, _id: Text, stored: Private<Case>) {
+    case = stored.read_for_index(@customer)
+    @customer.add(case.customer.id)
+    @provider.add(case.provider.id)
+  }
+}
+
 pub type State {
   // By user id. Show these to others, and not email addresses.
   pub names: store.Table<Text, UserName> = store.Table(),
   pub providers: store.Table<Text, Provider> = store.Table(),  // by id
+
+  // The id of the provider that each agent acts for, by user id.
+  pub employers: store.Table<Text, Text> = store.Table(),
+
+  // By id. Only access.stet and the rules can look inside these.
+  pub cases: store.Table<Text, Private<Case>, store.InMemory, CaseIndexes> = store.Table(),
 }
 
 pub State is store.Tables
@@ -41,16 +60,84 @@ pub State is saved_state.Stored {
   // This runs after every change, and a change that breaks a rule saves nothing. Each
   // `proved require` has `stet prove` show that no mutation ever tries.
   fn rules(before: State, after: State, edit tx: saved_state.Tx) {
-    State { names, providers } = after
-    is_officer = tx.role >= Role.officer.rank()
+    State { names, providers, employers, cases } = after
+    actor = before.actor(tx.user_id, tx.role)
 
     only_own_name = names.all_changes(before.names, (member_id, _, _) => member_id == tx.user_id)
-    tx.guard_rule("only an officer can set someone else's name", only_own_name or is_officer)
+    tx.guard_rule("only an officer can set someone else's name", only_own_name or actor.is_officer)
 
     kept_register = tx.keeps_rule(
       "only an officer keeps the register of providers",
-      providers.all_changes(before.providers, (_, _, _) => is_officer),
+      providers.all_changes(before.providers, (_, _, _) => actor.is_officer)
+        and employers.all_changes(before.employers, (_, _, _) => actor.is_officer),
     )
     proved require kept_register
+
+    kept_openings = tx.keeps_rule(
+      "a case is opened empty by its officer, and is never deleted",
+      cases.all_changes(before.cases, (_, was, now) => {
+        now is some(stored)
+          and (was is not none or case_rules.is_opened_properly(inside(stored), actor))
+      }),
+    )
+    proved require kept_openings
+
+    kept_decisions = tx.keeps_rule(
+      "nothing in a decided case changes",
+      all_edits(before, after, (was, _) => was.decision is none),
+    )
+    proved require kept_decisions
+
+    kept_past = tx.keeps_rule(
+      "a case keeps its sides and its history",
+      all_edits(before, after, (was, now) => case_rules.keeps_its_past(was, now)),
+    )
+    proved require kept_past
+
+    kept_statements = tx.keeps_rule(
+      "only its own side changes a statement, and only while it's a draft",
+      all_edits(before, after, (was, now) => {
+        case_rules.only_its_side_writes(:customer, was, now, actor)
+          and case_rules.only_its_side_writes(:provider, was, now, actor)
+      }),
+    )
+    proved require kept_statements
+
+    kept_standings = tx.keeps_rule(
+      "only its own side submits a statement, and only the officer closes or reopens one",
+      all_edits(before, after, (was, now) => {
+        case_rules.is_handed_in_properly(:customer, was, now, actor)
+          and case_rules.is_handed_in_properly(:provider, was, now, actor)
+      }),
+    )
+    proved require kept_standings
+
+    kept_judging = tx.keeps_rule(
+      "only a case's officer sets its terms, rules and decides",
+      all_edits(before, after, (was, now) => case_rules.only_its_officer_judges(was, now, actor)),
+    )
+    proved require kept_judging
+
+    kept_awards = tx.keeps_rule(
+      "an award waits for every ruling, and is what they come to",
+      all_edits(before, after, (_, now) => case_rules.award_follows_rulings(now)),
+    )
+    proved require kept_awards
   }
+}
+
+pub fn State.actor(self, user_id: Str, rank: Int) -> Actor {
+  Actor { id: user_id, is_officer: rank >= Role.officer.rank(), employer: @employers.get(user_id) }
+}
+
+// Whether `rule` is true of each case that was edited, as it was and as it is now.
+fn all_edits(before: State, after: State, rule: fn(Case, Case) -> Bool) -> Bool {
+  after.cases.all_changes(before.cases, (_, old_row, new_row) => {
+    (some(was), some(now)) = (old_row, new_row) else return true
+    rule(inside(was), inside(now))
+  })
+}
+
+fn inside(stored: Private<Case>) -> read Case {
+  stored.read(private_rows.read_as(stored.owner)) else panic("its owner can read any row")
 }

@@ -1,22 +1,114 @@
 // These tests break each rule in `State.rules` on purpose. The mutations never do, so nothing else
 // would notice if a rule were weakened or removed.
+import time
+import ../share/dispute { Ruling, Side }
+import ../share/record { Decision, Entry, Event, Outcome, Particulars }
+import ../share/span { Span }
+import ./case { Party }
+import ./compensation { usual_terms }
 
-fn is_allowed(user_id: Str, role: Int = 0, make_edit: fn(edit State)) -> Bool {
-  before = State {}
-  var after = copy before, tx = saved_state.fake_tx(user_id, Moment.epoch(), role)
-  make_edit(edit after)
-  saved_state.run_rules(before, after, edit tx)
-  tx.broken_rule is none  // It's an Error, whose text() is the rule's message, or else its name.
+// Olga's case is between Ann and Northline, whose agent is Pat. Otto is another officer, and Mal is
+// a stranger.
+const everyone: List<Text> = ["ann", "pat", "olga", "otto", "mal"]
+const outage = Entry { id: "1", kind: :outage, span: Span { start: 0, end: 120 }, note: "" }
+
+fn party(id: Str) -> Party { Party { id, name: id } }
+
+fn new_case() -> Case {
+  due = time.date(Moment.epoch())
+  Case {
+    customer: party("ann"),
+    provider: party("northline"),
+    officer: party("olga"),
+    time_zone: "UTC",
+    particulars: Particulars { subject: "No tone", line: "555", terms: usual_terms, due },
+    history: [Event { at: Moment.epoch(), by: "olga", what: :took_over }],
+  }
 }
 
-test "only an officer can set someone else's name" {
-  expect is_allowed("ann", current => current.names.put("ann", "Ann"))
-  expect not is_allowed("bo", current => current.names.put("ann", "Ann"))
-  expect is_allowed("bo", Role.officer.rank(), current => current.names.put("ann", "Ann"))
+// Ann's outage of two hours has been upheld, which comes to $6.
+fn ruled_case() -> Case {
+  var ruled = new_case()
+  ruled.by_customer.entries.push(outage)
+  for side in Side.all { ruled.statement(side).standing = :submitted }
+  ruled.rulings = ruled.unruled().map(dispute => Ruling { dispute, is_upheld: true, reason: "" })
+  ruled
 }
 
-test "only an officer keeps the register of providers" {
-  provider = Provider { name: "Northline" }
-  expect is_allowed("olga", Role.officer.rank(), current => current.providers.put("1", provider))
-  expect not is_allowed("ann", current => current.providers.put("1", provider))
+fn decision(outcome: Outcome) -> Decision {
+  Decision { outcome, reasons: "So.", at: Moment.epoch() }
+}
+
+fn who_may(make_edit: fn(edit State), start: Case = new_case()) -> List<Text> {
+  everyone.filter(user_id => {
+    var before = State {}
+    before.employers.put("pat", "northline")
+    before.cases.put("1", Private("ann", start))
+    role = if user_id is "olga" | "otto" { Role.officer } else { Role.member }
+    var after = copy before, tx = saved_state.fake_tx(user_id, Moment.epoch(), role.rank())
+    make_edit(edit after)
+    saved_state.run_rules(before, after, edit tx)
+    tx.broken_rule is none
+  })
+}
+
+fn who_may_edit(start: Case, make_edit: fn(edit Case)) -> List<Text> {
+  var edited = copy start
+  make_edit(edit edited)
+  who_may(db => db.cases.put("1", Private("ann", edited)), start: start)
+}
+
+test "only an officer sets someone else's name, or keeps the register" {
+  expect who_may(db => db.names.put("ann", "Ann")) == ["ann", "olga", "otto"]
+  expect who_may(db => db.providers.put("1", Provider { name: "Acme" })) == ["olga", "otto"]
+  expect who_may(db => db.employers.put("mal", "northline")) == ["olga", "otto"]
+}
+
+test "a case is opened empty by its officer, and is never deleted" {
+  expect who_may(db => db.cases.put("2", Private("ann", new_case()))) == ["olga"]
+  expect who_may(db => db.cases.put("2", Private("ann", ruled_case()))).is_empty()
+  expect who_may(db => db.cases.remove("1")).is_empty()
+}
+
+test "nothing in a decided case changes" {
+  decided = Case { ..new_case(), decision: decision(:dismissed) }
+  expect who_may_edit(decided, it => it.decision = none).is_empty()
+  expect who_may_edit(decided, it => it.by_customer.entries.push(outage)).is_empty()
+}
+
+test "a case keeps its sides and its history" {
+  expect who_may_edit(new_case(), it => it.customer = party("mal")).is_empty()
+  expect who_may_edit(new_case(), it => it.provider = party("acme")).is_empty()
+  expect who_may_edit(new_case(), it => it.history.clear()).is_empty()
+  expect who_may_edit(new_case(), it => it.history[0].by = "otto").is_empty()
+}
+
+test "only its own side changes a statement, and only while it's a draft" {
+  expect who_may_edit(new_case(), it => it.by_customer.entries.push(outage)) == ["ann"]
+  expect who_may_edit(new_case(), it => it.by_provider.entries.push(outage)) == ["pat"]
+  expect who_may_edit(ruled_case(), it => it.by_customer.entries.clear()).is_empty()
+}
+
+test "only its own side submits a statement, and only the officer closes or reopens one" {
+  expect who_may_edit(new_case(), it => it.by_provider.standing = :submitted) == ["pat"]
+  expect who_may_edit(new_case(), it => it.by_provider.standing = :closed) == ["olga"]
+  expect who_may_edit(ruled_case(), it => it.by_customer.standing = :draft) == ["olga"]
+}
+
+test "only a case's officer sets its terms, rules and decides, and never in their own cause" {
+  expect who_may_edit(new_case(), it => it.particulars.terms.grace_minutes = 0) == ["olga"]
+  expect who_may_edit(ruled_case(), it => it.rulings[0].is_upheld = false) == ["olga"]
+  expect who_may_edit(new_case(), it => it.decision = decision(:dismissed)) == ["olga"]
+  expect who_may_edit(new_case(), it => it.officer = party("otto")) == ["otto"]
+  expect who_may_edit(new_case(), it => it.officer = party("mal")).is_empty()
+  ottos_own = Case { ..new_case(), customer: party("otto") }
+  expect who_may_edit(ottos_own, it => it.officer = party("otto")).is_empty()
+}
+
+test "an award waits for both statements and every ruling, and is what they come to" {
+  award = decision(:awarded(6.00))
+  expect who_may_edit(ruled_case(), it => it.decision = award) == ["olga"]
+  expect who_may_edit(ruled_case(), it => it.decision = decision(:awarded(6.01))).is_empty()
+  expect who_may_edit(Case { ..ruled_case(), rulings: [] }, it => it.decision = award).is_empty()
+  expect who_may_edit(new_case(), it => it.decision = decision(:awarded(0.00))).is_empty()
 }

@@ -1,0 +1,46 @@
+// The parts of a case that are saved just as the page shows them. A side's account of the outage is
+// called a statement in the code, to tell it from the account that someone signs in with.
+import time
+import ./dispute { Kind, Reason, Ruling, Side }
+import ./span { Span }
+import ./terms { Money, Terms }
+
+// A form shows the message that follows each `where`.
+pub type Subject = Text
+  where not it.is_blank() and it.char_count() <= 120, "Sum it up in up to 120 characters."
+
+pub type PhoneLine = Text
+  where not it.is_blank() and it.char_count() <= 40, "Enter a number of up to 40 characters."
+
+pub type Explanation = Text
+  where not it.is_blank() and it.char_count() <= 5_000, "Explain, in up to 5,000 characters."
+
+// What the officer fills in. `due` is the last day for the sides to hand in their statements.
+pub data Particulars { subject: Subject, line: PhoneLine, terms: Terms, due: time.Date }
+
+pub data Entry { key id: Text, kind: Kind, span: Span, note: Reason }
+
+// A statement is `closed` if the officer has taken it as it stood, because it was late.
+pub type Standing = draft | submitted | closed
+
+pub type Outcome = awarded(Money) | dismissed
+
+pub data Decision { outcome: Outcome, reasons: Explanation, at: Moment }
+
+pub type Happening =
+  | opened(Particulars)
+  | amended(Particulars)
+  | submitted(Side)
+  | closed(Side)
+  | reopened(side: Side, why: Explanation)
+  | ruled(Ruling)
+  | took_over
+  | decided(Outcome)
+
+// `by` is the person's name.
+pub data Event { at: Moment, by: Text, what: Happening }
+
+// Where someone sits in a case. An observer is an officer whose case it isn't.
+pub type Seat = side(Side) | officer | observer
+
+pub type Stage = collecting | ruling | decided | dismissed

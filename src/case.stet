@@ -1,0 +1,80 @@
+// A case as it's saved.
+import ../share/dispute { Dispute, Kind, Ruling, Side }
+import ../share/record { Decision, Entry, Event, Particulars, Seat, Stage, Standing }
+import ../share/span { Span }
+import ../share/terms { Money }
+import ./comparison { Comparison, Report }
+
+// The name is kept with the case, so that a decided one reads the same for good.
+pub data Party { id: Text, name: Text }
+
+pub data Statement { entries: List<Entry> = [], standing: Standing = :draft }
+
+pub data Case {
+  customer: Party,
+  provider: Party,
+  officer: Party,
+  time_zone: Text,
+  particulars: Particulars,
+  by_customer: Statement = Statement {},
+  by_provider: Statement = Statement {},
+  rulings: List<Ruling> = [],
+  decision: Decision? = none,
+  history: List<Event> = [],
+}
+
+// Someone who is signed in. `employer` is the provider whose agent they are.
+pub data Actor { id: Text, is_officer: Bool, employer: Text? }
+
+// Returns none for a stranger. An officer who is also a side sits as that side.
+pub fn Case.seat_of(self, actor: Actor) -> Seat? {
+  spec is_side = actor.id == @customer.id or actor.employer == @provider.id
+  claim (result is none) == not (is_side or actor.is_officer)
+  claim (result is some(:side(:customer))) == (actor.id == @customer.id)
+  claim if result is some(:side(:provider)) { actor.employer == @provider.id }
+  claim (result is some(:officer)) == (actor.is_officer and actor.id == @officer.id and not is_side)
+
+  if actor.id == @customer.id { return :side(:customer) }
+  if actor.employer == @provider.id { return :side(:provider) }
+  if not actor.is_officer { return none }
+  if actor.id == @officer.id { :officer } else { :observer }
+}
+
+pub fn Case.statement(self, side: Side) -> edit Statement {
+  match side {
+    :customer => @by_customer
+    :provider => @by_provider
+  }
+}
+
+pub fn Case.stage(self) -> Stage {
+  match @decision?.outcome {
+    some(:awarded(_)) => :decided
+    some(:dismissed) => :dismissed
+    none => if @has_both_statements() { :ruling } else { :collecting }
+  }
+}
+
+pub fn Case.has_both_statements(self) -> Bool {
+  @by_customer.standing is not :draft and @by_provider.standing is not :draft
+}
+
+pub fn Case.comparison(self) -> Comparison {
+  Comparison { terms: @particulars.terms, customer: @by_customer.report(), provider: @by_provider.report() }
+}
+
+fn Statement.report(self) -> Report { Report { outages: @spans(:outage), pauses: @spans(:pause) } }
+
+fn Statement.spans(self, kind: Kind) -> List<Span> {
+  @entries.filter(entry => entry.kind == kind).map(entry => entry.span)
+}
+
+pub fn Case.unruled(self) -> List<Dispute> {
+  @comparison().disputes().filter(dispute => not @rulings.any(it => it.dispute == dispute))
+}
+
+// Returns none until both statements are in, and every dispute has a ruling.
+pub fn Case.final_award(self) -> Money? {
+  if not @has_both_statements() or not @unruled().is_empty() { return none }
+  @comparison().award(@rulings).amount
+}

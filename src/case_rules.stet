@@ -1,0 +1,44 @@
+// How a case may change. `State.rules` holds every change to these, whichever mutation made it.
+import ../share/dispute { Side }
+import ./case { Actor, Case, Statement }
+
+pub fn is_opened_properly(new: Case, actor: Actor) -> Bool {
+  new.seat_of(actor) is some(:officer)
+    and new.by_customer == Statement {}
+    and new.by_provider == Statement {}
+    and new.rulings.is_empty()
+    and new.decision is none
+}
+
+pub fn keeps_its_past(was: Case, now: Case) -> Bool {
+  now.customer == was.customer
+    and now.provider == was.provider
+    and now.time_zone == was.time_zone
+    and now.history.size >= was.history.size
+    and now.history[..was.history.size] == was.history
+}
+
+pub fn only_its_side_writes(side: Side, was: Case, now: Case, actor: Actor) -> Bool {
+  now.statement(side).entries == was.statement(side).entries
+    or (was.seat_of(actor) == some(:side(side)) and was.statement(side).standing is :draft)
+}
+
+pub fn is_handed_in_properly(side: Side, was: Case, now: Case, actor: Actor) -> Bool {
+  standing = now.statement(side).standing
+  if standing == was.statement(side).standing { return true }
+  was.seat_of(actor) == some(if standing is :submitted { :side(side) } else { :officer })
+}
+
+// This goes by the seat after the change, so an officer can take a case but can't give one away.
+pub fn only_its_officer_judges(was: Case, now: Case, actor: Actor) -> Bool {
+  now.seat_of(actor) is some(:officer)
+    or (now.officer == was.officer
+      and now.particulars == was.particulars
+      and now.rulings == was.rulings
+      and now.decision == was.decision)
+}
+
+pub fn award_follows_rulings(now: Case) -> Bool {
+  some(:awarded(amount)) = now.decision?.outcome else return true
+  now.final_award() == amount
+}
