@@ -60,7 +60,11 @@ pub fn Case.has_both_statements(self) -> Bool {
 }
 
 pub fn Case.comparison(self) -> Comparison {
-  Comparison { terms: @particulars.terms, customer: @by_customer.report(), provider: @by_provider.report() }
+  Comparison {
+    terms: @particulars.terms,
+    customer: @by_customer.report(),
+    provider: @by_provider.report(),
+  }
 }
 
 fn Statement.report(self) -> Report { Report { outages: @spans(:outage), pauses: @spans(:pause) } }

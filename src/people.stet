@@ -4,6 +4,7 @@
 //
 // Nothing here sets a password or an address, since whoever can do that can sign in as anyone, and
 // read what's private to them. People choose their own passwords, by a link that's mailed to them.
+import calls
 import fields
 import server/backend { After, Staff, Tx }
 import server/members
@@ -71,10 +72,32 @@ Invitation is backend.Change {
   }
 }
 
+// Returns whoever has this address. If nobody has signed in with it yet, they're mailed a link.
+pub fn find_or_invite(
+  staff: Staff,
+  edit db: State,
+  edit tx: Tx,
+  name: UserName,
+  email: Str,
+) -> members.Member {
+  if tx.members.by_name(email.trim()) is some(known) {
+    if known.disabled {
+      fail calls.invalid("That person's sign-in is disabled.", field: "email")
+    }
+
+    if not known.invited or known.role != Role.member.rank() { return known }
+  }
+
+  invitee = password_reset.invite(edit tx, email.trim(), members.as_staff(staff), database)
+  db.names.put(invitee.id, name)
+  invitee
+}
+
 // Removes someone who hasn't accepted, which ends their link and frees their address.
 export mutation withdraw(staff: Staff, edit db: State, edit tx: Tx, id: Text) {
   members.withdraw_invitation(edit tx, id, members.as_staff(staff), database)
   db.names.remove(id)
+  db.employers.remove(id)
 }
 
 export mutation set_role(staff: Staff, edit _db: State, edit tx: Tx, id: Text, role: Role) {

@@ -130,6 +130,10 @@ pub fn State.actor(self, user_id: Str, rank: Int) -> Actor {
   Actor { id: user_id, is_officer: rank >= Role.officer.rank(), employer: @employers.get(user_id) }
 }
 
+pub fn State.agents_of(self, provider_id: Str) -> List<Text> {
+  @employers.all().keys().filter(id => @employers.get(id) == provider_id)
+}
+
 // Whether `rule` is true of each case that was edited, as it was and as it is now.
 fn all_edits(before: State, after: State, rule: fn(Case, Case) -> Bool) -> Bool {
   after.cases.all_changes(before.cases, (_, old_row, new_row) => {
