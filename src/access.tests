@@ -2,8 +2,11 @@ import server/access_test { Customer }
 import server/scenarios { anonymous }
 import server/two_worlds
 import ./account { joined, signed_in }
+import ./desk { complaint_by, usual_particulars }
+import ./intake
 import ./main { play }
 import ./people { invited }
+import ./providers
 
 // This fails if a user can see or change what's another's, or use what's only for staff. It finds
 // each export by itself.
@@ -43,10 +46,12 @@ fn set_up_users(name: Str) -> Customer {
   expect signed_out.post("/_calls/sign_out", "").status() == 204
   ((clerk, _), (leaver, leaver_id)) =
     (invited("clerk-{name}", :officer), invited("left-{name}", :officer))
+  provider_id = clerk.send(Server.providers.add("{name} phones"))
+  _ = clerk.send(Server.intake.open(complaint_by(name, provider_id), usual_particulars()))
   Customer {
     people: [user],
     staff: [copy admin, copy clerk],  // They may see every user's data.
-    staff_only: ["/_calls/people/*", "/_calls/providers/*"],
+    staff_only: ["/_calls/people/*", "/_calls/providers/*", "/_calls/intake/*"],
     refused: [(signed_out, "/_calls/account/me"), (clerk, only_for_admins)],
     leavers: [(leaver, admin.new_call(Server.people.set_disabled(leaver_id, true)))],
   }

@@ -4,6 +4,8 @@ import ../share/record { Decision, Entry, Event, Particulars, Seat, Stage, Stand
 import ../share/span { Span }
 import ../share/terms { Money }
 import ./comparison { Comparison, Report }
+import ./compensation { Reckoning, reckon }
+import ./local_time
 
 // The name is kept with the case, so that a decided one reads the same for good.
 pub data Party { id: Text, name: Text }
@@ -57,6 +59,16 @@ pub fn Case.stage(self) -> Stage {
 
 pub fn Case.has_both_statements(self) -> Bool {
   @by_customer.standing is not :draft and @by_provider.standing is not :draft
+}
+
+pub fn Case.is_past_due(self, now: Moment) -> Bool {
+  @particulars.due < local_time.today(@time_zone, now)
+}
+
+// What's owed if one side's statement is taken as it stands, pauses and all.
+pub fn Case.owed_under(self, side: Side) -> Reckoning {
+  report = @statement(side).report()
+  reckon(@particulars.terms, report.outages, report.pauses)
 }
 
 pub fn Case.comparison(self) -> Comparison {

@@ -95,6 +95,10 @@ pub fn find_or_invite(
 
 // Removes someone who hasn't accepted, which ends their link and frees their address.
 export mutation withdraw(staff: Staff, edit db: State, edit tx: Tx, id: Text) {
+  if db.cases.count_by(it => it.customer, id) > 0 {
+    fail calls.invalid("They're the customer in a case. To keep them out, disable them instead.")
+  }
+
   members.withdraw_invitation(edit tx, id, members.as_staff(staff), database)
   db.names.remove(id)
   db.employers.remove(id)

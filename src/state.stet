@@ -4,6 +4,7 @@ import server/members
 import server/private_rows { Private }
 import server/saved_state
 import server/store
+import ../share/record { Event, Happening }
 import ./case { Actor, Case }
 import ./case_rules
 import ./roles { Role }
@@ -132,6 +133,16 @@ pub fn State.actor(self, user_id: Str, rank: Int) -> Actor {
 
 pub fn State.agents_of(self, provider_id: Str) -> List<Text> {
   @employers.all().keys().filter(id => @employers.get(id) == provider_id)
+}
+
+pub fn State.save_case(edit self, id: Str, case: Case) {
+  @cases.put(id, Private(case.customer.id, case))
+}
+
+// Saves a case, with a line in its history for what the user has just done.
+pub fn State.record(edit self, edit tx: saved_state.Tx, id: Str, take case: Case, what: Happening) {
+  case.history.push(Event { at: tx.now, by: @names.get(tx.user_id) else "", what })
+  @save_case(id, case)
 }
 
 // Whether `rule` is true of each case that was edited, as it was and as it is now.
