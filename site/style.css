@@ -12,6 +12,8 @@
 }
 
 .field { display: grid; gap: .25rem; align-content: start }
+.field-row { display: grid; grid-template-columns: repeat(auto-fit, minmax(min(13.5rem, 100%), 1fr)); gap: 1rem }
+.long-form { width: 100%; max-width: 50rem; margin-inline: auto }
 .short-form { max-width: 28rem }
 .form-dialog { width: 34rem }
 .form-dialog > h2 { margin-block-end: 1rem }
@@ -29,3 +31,4 @@
 fieldset[name=code] { display: contents }
 
 .provider-cards { display: grid; grid-template-columns: repeat(auto-fill, minmax(min(21rem, 100%), 1fr)); gap: 1rem; align-items: start }
+.case-cell { display: grid; gap: .15rem; justify-items: start; padding-block: .25rem }

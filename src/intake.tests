@@ -1,3 +1,4 @@
+import test_tabs
 import server/scenarios { anonymous, checkpoint }
 import ./account { mailed_code, signed_in }
 import ./desk { complaint_by, march, new_desk, usual_particulars }
@@ -37,5 +38,32 @@ test "only an officer opens a case, and not their own, or with a bad provider, z
     )
     expect desk.olga.send(Server.intake.open(complaint, particulars)) fails e
       and e.message.starts_with(refusal)
+  })
+}
+
+test "an officer opens a case by the form, which explains a bad rate" with test_tabs {
+  play(() => {
+    desk = new_desk()
+    tab = desk.olga.open_tab("/")
+    tab.click("Open a case")
+    expect tab.value("Accounts due by") == "2027-03-15"
+    tab.type("Subject", "Crackling, then silence")
+    tab.type("Customer's name", "Ann Lee")
+    tab.type("Customer's email", "ann@example.com")
+    tab.type("Provider", "Northline")
+    tab.type("Phone number", "555-0199")
+    tab.type("Line's time zone", "America/New York")
+    tab.type("Hourly rate ($)", "0")
+    tab.type("Grace period (minutes)", "90")
+    tab.click("Open case")
+    expect tab.is_visible("Enter a rate from $0.01 to $10,000.")
+
+    tab.type("Hourly rate ($)", "4.50")
+    tab.set_network(:lost_reply(1))
+    tab.click("Open case")
+    scenarios.wait(45s)
+    rows = desk.ann.send(Server.docket.list())
+    expect rows.map(it => it.subject) == ["Crackling, then silence", "No dial tone"]
+    expect tab.address() == "/cases/{rows[0].id}"
   })
 }

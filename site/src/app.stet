@@ -5,6 +5,7 @@ import site
 import ./layout { Layout }
 import ./account_screen
 import ./cases_screen
+import ./new_case_screen
 import ./people_screen
 import ./providers_screen
 import ./reset_screens
