@@ -2,6 +2,7 @@
 import calls
 import server/backend { User }
 import server/private_rows
+import ../share/dispute { Side }
 import ../share/record { Seat }
 import ./case { Case }
 import ./roles { Role }
@@ -34,4 +35,29 @@ fn candidate_ids(db: State, user: User) -> List<Text> {
   own = db.cases.all_with_key(it => it.customer, user.id).keys()
   employer = actor.employer else return own
   own + db.cases.all_with_key(it => it.provider, employer).keys().filter(id => not own.has(id))
+}
+
+// A stranger gets the same answer whether or not the case exists.
+pub fn to_read(db: State, user: User, id: Str) -> Seated {
+  find(db, user, id) else fail calls.not_found("You have no case with that number.")
+}
+
+fn to_change(db: State, user: User, id: Str) -> Seated {
+  seated = to_read(db, user, id)
+  if seated.case.decision is not none {
+    fail calls.forbidden("This case has been decided, so nothing in it can change.")
+  }
+
+  seated
+}
+
+// Also returns the side whose statement the user may write.
+pub fn to_write(db: State, user: User, id: Str) -> (Case, Side) {
+  Seated { case, seat, .. } = to_change(db, user, id)
+  :side(side) = seat else fail calls.forbidden("Only a side can change its own account.")
+  if case.statement(side).standing is not :draft {
+    fail calls.forbidden("Your account has been handed in. Ask the officer to reopen it.")
+  }
+
+  (case, side)
 }

@@ -1,12 +1,17 @@
 // The people and the case that the scenes start from.
+import calls { Seen }
 import time
+import zone { LocalTime }
 import server/scenarios { TestClient }
-import ../share/record { Particulars }
+import ../share/dispute { Kind }
+import ../share/record { Entry, Particulars }
 import ./account { joined }
+import ./case_file { CaseFile }
 import ./compensation { usual_terms }
 import ./intake { Complaint }
 import ./people { invited }
 import ./providers
+import ./statements { Typed }
 
 // Olga is the officer, Ann is the customer, and Pat is Northline's agent. `id` is their case's.
 pub data Desk { olga: TestClient, ann: TestClient, pat: TestClient, provider_id: Text, id: Text }
@@ -34,4 +39,26 @@ pub fn new_desk() -> Desk {
   olga.send(Server.providers.add_agent(provider_id, "pat", "pat@example.com"))
   id = olga.send(Server.intake.open(complaint_by("ann", provider_id), usual_particulars()))
   Desk { olga, ann, pat, provider_id, id }
+}
+
+pub fn Desk.file(self) -> CaseFile { @olga.send(Server.case_file.get(@id)) }
+
+pub fn between(kind: Kind, start: Str, end: Str, note: Str = "") -> Typed {
+  Typed { kind, start: LocalTime.read(start) else never, end: LocalTime.read(end) else never, note }
+}
+
+// The times are on February 20.
+pub fn during(kind: Kind, start: Str, end: Str, note: Str = "") -> Typed {
+  between(kind, "2027-02-20T{start}", "2027-02-20T{end}", note)
+}
+
+pub fn Desk.own_entries(self, side: TestClient) -> List<Entry> {
+  file = side.send(Server.case_file.get(@id))
+  own = if file.seat is :side(:customer) { file.customer } else { file.provider }
+  own.lines.map(line => line.entry)
+}
+
+pub fn Desk.submit(self, side: TestClient, entries: [Typed]) {
+  for typed in entries { side.send(Server.statements.add(@id, typed)) }
+  side.send(Server.statements.submit(@id, Seen.of(@own_entries(side))))
 }

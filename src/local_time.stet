@@ -2,7 +2,8 @@
 import calls
 import time
 import tzdata
-import zone { Zone }
+import zone { LocalTime, Zone }
+import ../share/span { Minute, Span, moment_of }
 
 fn zone_named(name: Str) -> Zone {
   tzdata.load(name) else fail calls.invalid("Choose a time zone from the list.", field: "time_zone")
@@ -14,4 +15,37 @@ pub fn check_not_past(due: time.Date, time_zone: Str, now: Moment) {
   if due < today(time_zone, now) {
     fail calls.invalid("That day has already passed.", field: "due")
   }
+}
+
+pub fn on_the_clock(minute: Minute, time_zone: Str) -> LocalTime {
+  zone_named(time_zone).to_local(moment_of(minute))
+}
+
+pub fn past_span(from: LocalTime, until: LocalTime, time_zone: Str, now: Moment) -> Span {
+  clocks = zone_named(time_zone)
+  start = past_minute(from, clocks, now, field: "start")
+  end = past_minute(until, clocks, now, field: "end")
+  if end <= start {
+    fail calls.invalid("The end has to be after the start.", field: "end")
+  }
+
+  Span { start, end }
+}
+
+// Anything earlier is taken for a slip in typing the year.
+const first_year = 2000
+
+fn past_minute(typed: LocalTime, clocks: Zone, now: Moment, field: Str) -> Minute {
+  if typed.date.year < first_year { fail calls.invalid("Check the year.", field: field) }
+
+  moment = match clocks.to_moment(typed) {
+    :unique(first) | :ambiguous(first, _) => first
+    :skipped(_, _) => fail calls.invalid("The clocks went forward past that time.", field: field)
+  }
+
+  if moment > now {
+    fail calls.invalid("That time hasn't come yet.", field: field)
+  }
+
+  moment.ms() / 60_000
 }

@@ -1,0 +1,75 @@
+// All that the page shows of one case. Everyone who can see a case sees the same.
+import server/backend { Now, User }
+import ../share/dispute { Side }
+import ../share/record { Decision, Entry, Event, Particulars, Seat, Stage, Standing }
+import ../share/span { Span }
+import ../share/terms { Money }
+import ./access
+import ./case { Case }
+import ./compensation { Reckoning }
+import ./state { State }
+import ./statements { Typed }
+
+pub data CaseFile {
+  id: Text,
+  seat: Seat,
+  stage: Stage,
+  officer: Text,
+  time_zone: Text,
+  particulars: Particulars,
+  is_past_due: Bool,
+  customer: SideFile,
+  provider: SideFile,
+  decision: Decision?,
+  history: List<Event>,
+}
+
+pub data SideFile {
+  key side: Side,
+  name: Text,
+  standing: Standing,
+  lines: List<Line>,
+  figures: Figures,
+}
+
+// An entry, and what its form starts with.
+pub data Line { entry: Entry, typed: Typed }
+
+// Each minute that service was down is in just one of these lists.
+pub data Figures { grace: List<Span>, paused: List<Span>, paid: List<Span>, amount: Money }
+
+export query get(user: User, db: State, now: Now, id: Text) -> CaseFile {
+  access.Seated { case, seat, .. } = access.to_read(db, user, id)
+  CaseFile {
+    id,
+    seat,
+    stage: case.stage(),
+    officer: case.officer.name,
+    time_zone: case.time_zone,
+    particulars: case.particulars,
+    is_past_due: case.is_past_due(now),
+    customer: side_file(case, :customer, case.customer.name),
+    provider: side_file(case, :provider, case.provider.name),
+    decision: case.decision,
+    history: case.history,
+  }
+}
+
+fn side_file(case: Case, side: Side, name: Str) -> SideFile {
+  statement = case.statement(side)
+  SideFile {
+    side,
+    name,
+    standing: statement.standing,
+    lines: statement.entries.map(entry => Line {
+      entry,
+      typed: statements.as_typed(entry, case.time_zone),
+    }),
+    figures: figures(case.owed_under(side)),
+  }
+}
+
+fn figures(reckoning: Reckoning) -> Figures {
+  Reckoning { grace, paused, paid, amount, .. } = reckoning
+  Figures { grace: grace.spans, paused: paused.spans, paid: paid.spans, amount }
+}
