@@ -1,9 +1,15 @@
 // The two sides of a case, and what the officer has to settle between them.
 import ./span { Span }
 
-pub type Side = customer | provider
+pub table Side | title: Str {
+  customer     | "Customer"
+  provider     | "Provider"
+}
 
-pub type Kind = outage | pause
+pub table Kind | title: Str {
+  outage       | "Outage"
+  pause        | "Pause"
+}
 
 pub type ReportedBy = customer | provider | both
 

@@ -32,3 +32,27 @@ fieldset[name=code] { display: contents }
 
 .provider-cards { display: grid; grid-template-columns: repeat(auto-fill, minmax(min(21rem, 100%), 1fr)); gap: 1rem; align-items: start }
 .case-cell { display: grid; gap: .15rem; justify-items: start; padding-block: .25rem }
+
+.of-customer { --tone: var(--customer) }
+.of-provider { --tone: var(--provider) }
+.of-award { --tone: var(--award) }
+
+main { overflow-wrap: break-word }
+.typed { white-space: pre-line; overflow-wrap: anywhere }
+
+.facts { display: flex; flex-wrap: wrap; gap: .5rem 2rem }
+.facts dt { color: var(--muted-foreground); font-size: .8rem }
+.facts dd { font-weight: 500 }
+
+.amounts { display: grid; grid-template-columns: repeat(auto-fit, minmax(min(15rem, 100%), 1fr)); gap: 1rem }
+.amount-card { display: grid; gap: .35rem; align-content: start; border-block-start: 3px solid var(--tone) }
+.amount-card h2 { color: var(--tone); font: 600 .85rem var(--font-sans) }
+.amount { font: 600 1.75rem/1.2 var(--font-heading); font-variant-numeric: lining-nums }
+.working { display: flex; flex-wrap: wrap; justify-content: space-between; gap: .25rem .75rem; font-size: .85rem }
+.working dt { color: var(--muted-foreground); font-size: .75rem }
+
+.statements { display: grid; grid-template-columns: repeat(auto-fit, minmax(min(24rem, 100%), 1fr)); gap: 1rem; align-items: start }
+.statement h2 { color: var(--tone) }
+.statement li { align-items: start; flex-wrap: nowrap }
+.statement li > div { min-width: 0 }
+.statement li > svg { flex: none; margin-block-start: .2rem; color: var(--tone) }

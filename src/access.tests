@@ -1,12 +1,14 @@
+import calls { Edit }
 import server/access_test { Customer }
-import server/scenarios { anonymous }
+import server/scenarios { TestClient, anonymous }
 import server/two_worlds
 import ./account { joined, signed_in }
-import ./desk { complaint_by, usual_particulars }
+import ./desk { Desk, complaint_by, during, new_desk, usual_particulars }
 import ./intake
 import ./main { play }
 import ./people { invited }
 import ./providers
+import ./statements
 
 // This fails if a user can see or change what's another's, or use what's only for staff. It finds
 // each export by itself.
@@ -33,6 +35,23 @@ test "only staff can tell what a member's email address is" with scenarios {
   })
 }
 
+test "nothing tells another customer or a rival provider what's in a case" with scenarios {
+  set_time_limit(5m)
+  two_worlds.run(play, worlds => {
+    (desk, bo, rival) = (new_desk(), joined("bo"), joined("rival"))
+    provider_id = desk.olga.send(Server.providers.add("Acme"))
+    desk.olga.send(Server.providers.add_agent(provider_id, "rival", "rival@example.com"))
+    id = desk.olga.send(Server.intake.open(complaint_by("bo", provider_id), usual_particulars()))
+    outage = during(:outage, "08:00", "12:00", "We were away")
+    _ = worlds.secretly(
+      owner: desk.ann,
+      outsiders: [bo, rival, anonymous()],
+      () => desk.ann.post_call(Server.statements.add(desk.id, outage)),
+    )
+    Desk { ..desk, id }.submit(bo, [outage])
+  })
+}
+
 // List what a lower role may use after `except`, so that a route that's added later is refused too.
 const only_for_admins = """
   /_calls/people/* except /_calls/people/list /_calls/people/invite /_calls/people/withdraw
@@ -46,13 +65,30 @@ fn set_up_users(name: Str) -> Customer {
   expect signed_out.post("/_calls/sign_out", "").status() == 204
   ((clerk, _), (leaver, leaver_id)) =
     (invited("clerk-{name}", :officer), invited("left-{name}", :officer))
-  provider_id = clerk.send(Server.providers.add("{name} phones"))
-  _ = clerk.send(Server.intake.open(complaint_by(name, provider_id), usual_particulars()))
+  agent = joined("agent-{name}")
+  set_up_cases(name, clerk, user, agent)
   Customer {
-    people: [user],
+    people: [user, agent],
     staff: [copy admin, copy clerk],  // They may see every user's data.
     staff_only: ["/_calls/people/*", "/_calls/providers/*", "/_calls/intake/*"],
     refused: [(signed_out, "/_calls/account/me"), (clerk, only_for_admins)],
     leavers: [(leaver, admin.new_call(Server.people.set_disabled(leaver_id, true)))],
   }
+}
+
+// Leaves one case with its statements open, and takes another through each later step.
+fn set_up_cases(name: Str, olga: TestClient, ann: TestClient, pat: TestClient) {
+  provider_id = olga.send(Server.providers.add("{name} phones"))
+  olga.send(Server.providers.add_agent(provider_id, name, "agent-{name}@example.com"))
+  opening = Server.intake.open(complaint_by(name, provider_id), usual_particulars())
+  outage = during(:outage, "08:00", "12:00", "{name}'s note")
+
+  early = Desk { olga, ann, pat, provider_id, id: olga.send(opening) }
+  ann.send(Server.statements.add(early.id, outage))
+  _ = ann.send(
+    Server.statements.change(early.id, early.own_entries(ann)[0].id, Edit.of(outage, outage))
+  )
+
+  late = Desk { ..early, id: olga.send(opening) }
+  late.submit(ann, [outage])
 }

@@ -135,7 +135,7 @@ pub fn State.agents_of(self, provider_id: Str) -> List<Text> {
   @employers.all().keys().filter(id => @employers.get(id) == provider_id)
 }
 
-pub fn State.save_case(edit self, id: Str, case: Case) {
+pub fn State.save_case(edit self, id: Str, take case: Case) {
   @cases.put(id, Private(case.customer.id, case))
 }
 

@@ -49,12 +49,12 @@ export mutation change(
   typed: Edit<Typed>,
 ) -> Typed {
   (found, side) = access.to_write(db, user, id)
-  var case = found
-  at = position(case.statement(side), entry_id)
-    else fail calls.invalid("That entry has been removed.")
-  saved = as_typed(case.statement(side).entries[at], case.time_zone)
+  var case = found, statement = found.statement(side)
+  at = position(statement, entry_id) else fail calls.invalid("That entry has been removed.")
+  saved = as_typed(statement.entries[at], case.time_zone)
   entry = typed.over(saved).to_entry(entry_id, case.time_zone, tx.now)
-  case.statement(side).entries[at] = entry
+  statement.entries[at] = entry
+  case.statement(side) = statement
   db.save_case(id, case)
   as_typed(entry, case.time_zone)
 }

@@ -18,6 +18,7 @@ view NewCaseScreen() at "/new-case" in Shell {
   <form
     class="long-form"
     on.submit={
+      // allow(unchecked-edit): it only suggests a day and a time zone.
       id = await Server.intake.open(form)
       router.push("/cases/{id}")
     }

@@ -1,9 +1,38 @@
 // How amounts, times and stages are written on every screen.
 import locale
 import ../../share/record { Stage }
-import ../../share/terms { Money, currency }
+import ../../share/span { Minute, Span, moment_of }
+import ../../share/terms { Money, Terms, currency }
 
 pub fn money(amount: Money) -> Text { locale.money(amount, currency) }
+
+// Rates are by the hour, so a long outage is in hours too.
+pub fn duration(minutes: Int) -> Text {
+  (hours, rest) = (minutes / 60, minutes % 60)
+  if hours == 0 { return "{rest}m" }
+  if rest == 0 { "{hours.with_commas()}h" } else { "{hours.with_commas()}h {rest}m" }
+}
+
+pub fn total_time(spans: [Span]) -> Text { duration(spans.sum(it => it.length())) }
+
+pub fn terms_text(agreed: Terms) -> Text {
+  rate = "{money(agreed.hourly_rate)} an hour"
+  if agreed.grace_minutes == 0 { return "{rate}, with no grace period" }
+  "{rate}, after {duration(agreed.grace_minutes)} of grace"
+}
+
+pub fn period(times: Span, zone: Str) -> Text {
+  (first_day, last_day) = (day(times.start, zone), day(times.end, zone))
+  (from, until) = (clock(times.start, zone), clock(times.end, zone))
+  if first_day == last_day { return "{first_day}, {from} – {until}" }
+  "{first_day}, {from} – {last_day}, {until}"
+}
+
+fn day(minute: Minute, zone: Str) -> Text { locale.moment_date(moment_of(minute), zone: zone) }
+
+pub fn clock(minute: Minute, zone: Str) -> Text {
+  locale.moment_time(moment_of(minute), zone: zone)
+}
 
 pub table stage_label(stage: Stage) -> Str {
   :collecting => "Taking accounts"
