@@ -5,7 +5,6 @@ import server/backend { Tx, User }
 import ../share/dispute { Kind, Reason }
 import ../share/record { Entry }
 import ./access
-import ./case { Statement }
 import ./local_time
 import ./state { State }
 
@@ -49,20 +48,28 @@ export mutation change(
   typed: Edit<Typed>,
 ) -> Typed {
   (found, side) = access.to_write(db, user, id)
-  var case = found, statement = found.statement(side)
-  at = position(statement, entry_id) else fail calls.invalid("That entry has been removed.")
-  saved = as_typed(statement.entries[at], case.time_zone)
-  entry = typed.over(saved).to_entry(entry_id, case.time_zone, tx.now)
-  statement.entries[at] = entry
-  case.statement(side) = statement
+  var case = found
+  edited = change_entry(edit case.statement(side).entries, entry_id, typed, found.time_zone, tx.now)
   db.save_case(id, case)
-  as_typed(entry, case.time_zone)
+  edited
+}
+
+fn change_entry(
+  edit entries: List<Entry>,
+  entry_id: Str,
+  typed: Edit<Typed>,
+  time_zone: Str,
+  now: Moment,
+) -> Typed {
+  at = position(entries, entry_id) else fail calls.invalid("That entry has been removed.")
+  entries[at] = typed.over(as_typed(entries[at], time_zone)).to_entry(entry_id, time_zone, now)
+  as_typed(entries[at], time_zone)
 }
 
 export mutation remove(user: User, edit db: State, id: Text, seen: Seen<Entry>) {
   (found, side) = access.to_write(db, user, id)
   var case = found
-  at = position(case.statement(side), seen.value.id) else return
+  at = position(case.statement(side).entries, seen.value.id) else return
   seen.check_unchanged(case.statement(side).entries.remove(at))
   db.save_case(id, case)
 }
@@ -76,6 +83,6 @@ export mutation submit(user: User, edit db: State, edit tx: Tx, id: Text, seen: 
   db.record(edit tx, id, case, :submitted(side))
 }
 
-fn position(statement: Statement, entry_id: Str) -> Size? {
-  statement.entries.find_where(entry => entry.id == entry_id)
+fn position(entries: [Entry], entry_id: Str) -> Size? {
+  entries.find_where(entry => entry.id == entry_id)
 }
