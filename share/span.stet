@@ -15,4 +15,5 @@ pub fn Span.has(self, minute: Int) -> Bool { @start <= minute < @end }
 
 pub fn Span.length(self) -> Int { @end - @start }
 
-pub fn Span.overlaps(self, other: Span) -> Bool { @start < other.end and other.start < @end }
+// Whether they overlap or touch.
+pub fn Span.meets(self, other: Span) -> Bool { @start <= other.end and other.start <= @end }

@@ -61,3 +61,12 @@ pub fn to_write(db: State, user: User, id: Str) -> (Case, Side) {
 
   (case, side)
 }
+
+pub fn to_judge(db: State, user: User, id: Str) -> Case {
+  Seated { case, seat, .. } = to_change(db, user, id)
+  if seat is not :officer {
+    fail calls.forbidden("Only this case's officer can do that.")
+  }
+
+  case
+}

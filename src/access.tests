@@ -91,4 +91,7 @@ fn set_up_cases(name: Str, olga: TestClient, ann: TestClient, pat: TestClient) {
 
   late = Desk { ..early, id: olga.send(opening) }
   late.submit(ann, [outage])
+  late.submit(pat, [])
+  late.rule(0, true)
+  late.decide()
 }

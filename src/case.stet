@@ -49,6 +49,9 @@ pub fn Case.statement(self, side: Side) -> edit Statement {
   }
 }
 
+// Only drafts change without a line in the history, and nothing is awarded on a draft.
+pub fn Case.revision(self) -> Int { @history.size }
+
 pub fn Case.stage(self) -> Stage {
   match @decision?.outcome {
     some(:awarded(_)) => :decided

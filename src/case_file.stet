@@ -7,11 +7,13 @@ import ../share/terms { Money }
 import ./access
 import ./case { Case }
 import ./compensation { Reckoning }
+import ./questions { Question }
 import ./state { State }
 import ./statements { Typed }
 
 pub data CaseFile {
   id: Text,
+  revision: Int,
   seat: Seat,
   stage: Stage,
   officer: Text,
@@ -20,6 +22,12 @@ pub data CaseFile {
   is_past_due: Bool,
   customer: SideFile,
   provider: SideFile,
+  questions: List<Question>,
+  at_stake: Money,  // between the customer's losing every dispute and winning every one
+
+  // These are the ends of the range that the rulings so far leave, and meet when all are made.
+  least_award: Money,
+  award: Figures,
   decision: Decision?,
   history: List<Event>,
 }
@@ -40,8 +48,10 @@ pub data Figures { grace: List<Span>, paused: List<Span>, paid: List<Span>, amou
 
 export query get(user: User, db: State, now: Now, id: Text) -> CaseFile {
   access.Seated { case, seat, .. } = access.to_read(db, user, id)
+  both = case.comparison()
   CaseFile {
     id,
+    revision: case.revision(),
     seat,
     stage: case.stage(),
     officer: case.officer.name,
@@ -50,6 +60,10 @@ export query get(user: User, db: State, now: Now, id: Text) -> CaseFile {
     is_past_due: case.is_past_due(now),
     customer: side_file(case, :customer, case.customer.name),
     provider: side_file(case, :provider, case.provider.name),
+    questions: questions.all(case),
+    at_stake: both.award([]).amount - both.least_award([]).amount,
+    least_award: both.least_award(case.rulings).amount,
+    award: figures(both.award(case.rulings)),
     decision: case.decision,
     history: case.history,
   }

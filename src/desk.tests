@@ -9,6 +9,7 @@ import ./account { joined }
 import ./case_file { CaseFile }
 import ./compensation { usual_terms }
 import ./intake { Complaint }
+import ./judging
 import ./people { invited }
 import ./providers
 import ./statements { Typed }
@@ -61,4 +62,34 @@ pub fn Desk.own_entries(self, side: TestClient) -> List<Entry> {
 pub fn Desk.submit(self, side: TestClient, entries: [Typed]) {
   for typed in entries { side.send(Server.statements.add(@id, typed)) }
   side.send(Server.statements.submit(@id, Seen.of(@own_entries(side))))
+}
+
+// Ann's account comes to $42, and Northline's to $21. There are three disputes: the hour from 8:00
+// ($6), the pause from 11:00 ($3), and the two hours from 14:00 ($12).
+pub fn disputed_desk() -> Desk {
+  desk = new_desk()
+  desk.submit(desk.ann, [during(:outage, "08:00", "16:00", "Dead all day")])
+  desk.submit(desk.pat, [
+    during(:outage, "09:00", "14:00"),
+    during(:pause, "11:00", "11:30", "Visit refused"),
+  ])
+  desk
+}
+
+pub fn Desk.rule(self, index: Int, is_upheld: Bool) {
+  @olga.send(Server.judging.rule(@id, Seen.of(@file().questions[index]), is_upheld, ""))
+}
+
+pub fn Desk.revision(self) -> Seen<Int> { Seen.of(@file().revision) }
+
+pub fn Desk.decide(self) {
+  @olga.send(Server.judging.decide(@id, @revision(), "As ruled."))
+}
+
+// Ann wins the first hour and loses the rest, which comes to $27.
+pub fn decided_desk() -> Desk {
+  desk = disputed_desk()
+  for index, is_upheld in [true, true, false] { desk.rule(index, is_upheld) }
+  desk.decide()
+  desk
 }

@@ -6,6 +6,7 @@ import ./account_mail
 import ./case_file
 import ./docket
 import ./intake
+import ./judging
 import ./people
 import ./providers
 import ./reset
@@ -25,6 +26,7 @@ pub fn add(edit router: backend.Router) {
   case_file.add_routes(edit router)
   docket.add_routes(edit router)
   intake.add_routes(edit router)
+  judging.add_routes(edit router)
   people.add_routes(edit router)
   providers.add_routes(edit router)
   reset.add_routes(edit router)

@@ -1,0 +1,78 @@
+// The officer's rulings and decision. A case's `revision` says which state of it they were shown.
+import calls { Seen }
+import server/backend { Tx, User }
+import ../share/dispute { Reason, Ruling }
+import ../share/record { Decision, Explanation, Outcome }
+import ./access
+import ./case { Case }
+import ./questions { Question }
+import ./state { State }
+
+// A new ruling on a dispute replaces the earlier one.
+export mutation rule(
+  user: User,
+  edit db: State,
+  edit tx: Tx,
+  id: Text,
+  seen: Seen<Question>,
+  is_upheld: Bool,
+  reason: Reason,
+) {
+  var case = access.to_judge(db, user, id)
+  if not case.has_both_statements() {
+    fail calls.invalid("You can rule once both accounts are in.")
+  }
+
+  dispute = seen.value.dispute
+  if not case.comparison().disputes().has(dispute) {
+    fail calls.invalid("The accounts have changed, and that's no longer in dispute.")
+  }
+
+  seen.check_unchanged(questions.about(case, dispute))
+  ruling = Ruling { dispute, is_upheld, reason }
+  case.rulings.retain(it => it.dispute != dispute)
+  case.rulings.push(ruling)
+  db.record(edit tx, id, case, :ruled(ruling))
+}
+
+// The caller doesn't give the amount, which comes from the rulings.
+export mutation decide(
+  user: User,
+  edit db: State,
+  edit tx: Tx,
+  id: Text,
+  revision: Seen<Int>,
+  reasons: Explanation,
+) {
+  case = access.to_judge(db, user, id)
+  revision.check_unchanged(case.revision())
+  amount = case.final_award()
+    else fail calls.invalid("An award needs both accounts, and a ruling on every dispute.")
+  conclude(edit db, edit tx, id, case, :awarded(amount), reasons)
+}
+
+// Ends a case with no award, as when it's withdrawn or was opened by mistake.
+export mutation dismiss(
+  user: User,
+  edit db: State,
+  edit tx: Tx,
+  id: Text,
+  revision: Seen<Int>,
+  reasons: Explanation,
+) {
+  case = access.to_judge(db, user, id)
+  revision.check_unchanged(case.revision())
+  conclude(edit db, edit tx, id, case, :dismissed, reasons)
+}
+
+fn conclude(
+  edit db: State,
+  edit tx: Tx,
+  id: Str,
+  take case: Case,
+  outcome: Outcome,
+  reasons: Explanation,
+) {
+  case.decision = Decision { outcome, reasons, at: tx.now }
+  db.record(edit tx, id, case, :decided(outcome))
+}
