@@ -32,7 +32,7 @@ pub type Happening =
   | amended(Particulars)
   | submitted(Side)
   | closed(Side)
-  | reopened(side: Side, why: Explanation)
+  | reopened(side: Side, why: Explanation, due: time.Date)
   | ruled(Ruling)
   | took_over
   | decided(Outcome)

@@ -70,3 +70,12 @@ pub fn to_judge(db: State, user: User, id: Str) -> Case {
 
   case
 }
+
+pub fn to_take_over(db: State, user: User, id: Str) -> Case {
+  Seated { case, seat, .. } = to_change(db, user, id)
+  match seat {
+    :observer => case
+    :officer => fail calls.invalid("This is already your case.")
+    :side(_) => fail calls.forbidden("You can't judge a case that you're a side in.")
+  }
+}

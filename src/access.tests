@@ -1,12 +1,14 @@
-import calls { Edit }
+import calls { Edit, Seen }
 import server/access_test { Customer }
 import server/scenarios { TestClient, anonymous }
 import server/two_worlds
 import ./account { joined, signed_in }
-import ./desk { Desk, complaint_by, during, new_desk, usual_particulars }
+import ./desk { Desk, complaint_by, during, march, new_desk, usual_particulars }
 import ./intake
+import ./judging
 import ./main { play }
 import ./people { invited }
+import ./procedure
 import ./providers
 import ./statements
 
@@ -25,13 +27,14 @@ test "each route keeps users apart" with scenarios {
 test "only staff can tell what a member's email address is" with scenarios {
   set_time_limit(5m)
   two_worlds.run(play, worlds => {
-    (admin, (bo, _)) = (signed_in("admin"), invited("bo"))
+    (admin, desk) = (signed_in("admin"), new_desk())
     _ = worlds.secretly_either(
       owner: admin,
-      outsiders: [bo, anonymous()],
-      () => admin.post_call(Server.people.invite("Ann", "ann@example.com", :member)),
-      () => admin.post_call(Server.people.invite("Ann", "amy@example.com", :member)),
+      outsiders: [desk.pat, anonymous()],
+      () => admin.post_call(Server.people.invite("Amy", "amelia@example.com", :member)),
+      () => admin.post_call(Server.people.invite("Amy", "amy@example.com", :member)),
     )
+    write_and_submit(desk, desk.pat)
   })
 }
 
@@ -48,8 +51,19 @@ test "nothing tells another customer or a rival provider what's in a case" with 
       outsiders: [bo, rival, anonymous()],
       () => desk.ann.post_call(Server.statements.add(desk.id, outage)),
     )
-    Desk { ..desk, id }.submit(bo, [outage])
+    write_and_submit(Desk { ..desk, id }, bo)
   })
+}
+
+// The tests above can't make up arguments for these calls.
+fn write_and_submit(desk: Desk, side: TestClient) {
+  outage = during(:outage, "08:00", "12:00")
+  side.send(Server.statements.add(desk.id, outage))
+  _ = side.send(
+    Server.statements.change(desk.id, desk.own_entries(side)[0].id, Edit.of(outage, outage))
+  )
+  desk.submit(side, [])
+  _ = side.post_call(Server.judging.rule(desk.id, Seen.of(desk.file().questions[0]), true, ""))
 }
 
 // List what a lower role may use after `except`, so that a route that's added later is refused too.
@@ -70,13 +84,16 @@ fn set_up_users(name: Str) -> Customer {
   Customer {
     people: [user, agent],
     staff: [copy admin, copy clerk],  // They may see every user's data.
-    staff_only: ["/_calls/people/*", "/_calls/providers/*", "/_calls/intake/*"],
+    staff_only: [
+      "/_calls/people/*", "/_calls/providers/*", "/_calls/intake/*", "/_calls/judging/*",
+      "/_calls/procedure/*",
+    ],
     refused: [(signed_out, "/_calls/account/me"), (clerk, only_for_admins)],
     leavers: [(leaver, admin.new_call(Server.people.set_disabled(leaver_id, true)))],
   }
 }
 
-// Leaves one case with its statements open, and takes another through each later step.
+// Leaves one case with its statements open, and takes others through each later step.
 fn set_up_cases(name: Str, olga: TestClient, ann: TestClient, pat: TestClient) {
   provider_id = olga.send(Server.providers.add("{name} phones"))
   olga.send(Server.providers.add_agent(provider_id, name, "agent-{name}@example.com"))
@@ -92,6 +109,15 @@ fn set_up_cases(name: Str, olga: TestClient, ann: TestClient, pat: TestClient) {
   late = Desk { ..early, id: olga.send(opening) }
   late.submit(ann, [outage])
   late.submit(pat, [])
+  olga.send(Server.procedure.reopen(late.id, late.revision(), :provider, "Look again.", march(9)))
+  late.submit(pat, [])
   late.rule(0, true)
   late.decide()
+
+  (mistaken, admin) = (Desk { ..early, id: olga.send(opening) }, signed_in("admin"))
+  _ = olga.send(
+    Server.procedure.amend(mistaken.id, Edit.of(usual_particulars(), usual_particulars()))
+  )
+  admin.send(Server.procedure.take_over(mistaken.id, mistaken.revision()))
+  admin.send(Server.judging.dismiss(mistaken.id, mistaken.revision(), "{name} withdrew."))
 }

@@ -8,6 +8,7 @@ import ./docket
 import ./intake
 import ./judging
 import ./people
+import ./procedure
 import ./providers
 import ./reset
 import ./state { database }
@@ -28,6 +29,7 @@ pub fn add(edit router: backend.Router) {
   intake.add_routes(edit router)
   judging.add_routes(edit router)
   people.add_routes(edit router)
+  procedure.add_routes(edit router)
   providers.add_routes(edit router)
   reset.add_routes(edit router)
   statements.add_routes(edit router)

@@ -1,0 +1,80 @@
+// How an officer keeps a case moving.
+import calls { Edit, Seen }
+import time
+import server/backend { Tx, User }
+import ../share/dispute { Side }
+import ../share/record { Explanation, Particulars }
+import ./access
+import ./account
+import ./case { Party }
+import ./local_time
+import ./state { State }
+
+export mutation amend(
+  user: User,
+  edit db: State,
+  edit tx: Tx,
+  id: Text,
+  change: Edit<Particulars>,
+) -> Particulars {
+  var case = access.to_judge(db, user, id)
+  amended = change.over(case.particulars)
+  if amended == case.particulars { return amended }
+  if amended.due != case.particulars.due {
+    local_time.check_not_past(amended.due, case.time_zone, tx.now)
+  }
+
+  case.particulars = amended
+  db.record(edit tx, id, case, :amended(amended))
+  amended
+}
+
+// Takes a late statement as it stands, so that a side can't stall a case by keeping silent.
+export mutation close(
+  user: User,
+  edit db: State,
+  edit tx: Tx,
+  id: Text,
+  revision: Seen<Int>,
+  side: Side,
+) {
+  var case = access.to_judge(db, user, id)
+  revision.check_unchanged(case.revision())
+  if case.statement(side).standing is not :draft {
+    fail calls.invalid("That account is already in.")
+  }
+
+  if not case.is_past_due(tx.now) {
+    fail calls.invalid("They have until the end of the due date.")
+  }
+
+  case.statement(side).standing = :closed
+  db.record(edit tx, id, case, :closed(side))
+}
+
+export mutation reopen(
+  user: User,
+  edit db: State,
+  edit tx: Tx,
+  id: Text,
+  revision: Seen<Int>,
+  side: Side,
+  why: Explanation,
+  due: time.Date,
+) {
+  var case = access.to_judge(db, user, id)
+  revision.check_unchanged(case.revision())
+  if case.statement(side).standing is :draft { fail calls.invalid("That account is already open.") }
+
+  local_time.check_not_past(due, case.time_zone, tx.now)
+  case.statement(side).standing = :draft
+  case.particulars.due = due
+  db.record(edit tx, id, case, :reopened(side, why, due))
+}
+
+export mutation take_over(user: User, edit db: State, edit tx: Tx, id: Text, revision: Seen<Int>) {
+  var case = access.to_take_over(db, user, id)
+  revision.check_unchanged(case.revision())
+  case.officer = Party { id: user.id, name: account.name_of(db, user.id) }
+  db.record(edit tx, id, case, :took_over)
+}
