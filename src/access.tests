@@ -1,4 +1,5 @@
 import calls { Edit, Seen }
+import time
 import server/access_test { Customer }
 import server/scenarios { TestClient, anonymous }
 import server/two_worlds
@@ -115,9 +116,11 @@ fn set_up_cases(name: Str, olga: TestClient, ann: TestClient, pat: TestClient) {
   late.decide()
 
   (mistaken, admin) = (Desk { ..early, id: olga.send(opening) }, signed_in("admin"))
-  _ = olga.send(
-    Server.procedure.amend(mistaken.id, Edit.of(usual_particulars(), usual_particulars()))
-  )
+  var hurried = usual_particulars()
+  hurried.due = time.date(Clock.now())
+  _ = olga.send(Server.procedure.amend(mistaken.id, Edit.of(usual_particulars(), hurried)))
+  scenarios.wait(24h)
+  olga.send(Server.procedure.close(mistaken.id, mistaken.revision(), :provider))
   admin.send(Server.procedure.take_over(mistaken.id, mistaken.revision()))
   admin.send(Server.judging.dismiss(mistaken.id, mistaken.revision(), "{name} withdrew."))
 }

@@ -28,6 +28,7 @@ pub data CaseFile {
   // These are the ends of the range that the rulings so far leave, and meet when all are made.
   least_award: Money,
   award: Figures,
+  is_fully_ruled: Bool,
   decision: Decision?,
   history: List<Event>,
 }
@@ -64,6 +65,7 @@ export query get(user: User, db: State, now: Now, id: Text) -> CaseFile {
     at_stake: both.award([]).amount - both.least_award([]).amount,
     least_award: both.least_award(case.rulings).amount,
     award: figures(both.award(case.rulings)),
+    is_fully_ruled: case.stage() is not :dismissed and case.final_award() is not none,
     decision: case.decision,
     history: case.history,
   }

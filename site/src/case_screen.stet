@@ -4,6 +4,7 @@ import ../../src/case_file { CaseFile }
 import ./amounts { Amounts }
 import ./layout { Shell }
 import ./statement_cards { Statements }
+import ./timelines { Timelines }
 import ./words { StageBadge, terms_text }
 
 view CaseScreen(id: Text) at "/cases/{id}" in Shell {
@@ -18,6 +19,7 @@ view CaseScreen(id: Text) at "/cases/{id}" in Shell {
   </header>
   <Facts file={@file}/>
   <Amounts file={@file}/>
+  <Timelines file={@file}/>
   <Statements file={@file}/>
 }
 

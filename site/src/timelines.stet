@@ -1,0 +1,148 @@
+// Draws both accounts on one scale, with the disputes between them.
+import icons { Icon }
+import locale
+import ../../share/dispute { Kind }
+import ../../share/span { Span, moment_of }
+import ../../src/case_file { CaseFile, Figures, SideFile }
+import ./axis { percent_along }
+import ./words { clock, money, period }
+
+pub view Timelines(file: CaseFile) {
+  var zoomed: Span? = none
+  live entered = (file.customer.lines + file.provider.lines).map(line => line.entry.span)
+  live window = if @zoomed is some(times) {
+    axis.around([times], 100)
+  } else {
+    axis.around(@entered, 5)
+  }
+
+  <div class="card stack">
+    <div class="row">
+      <h2>"Timelines"</h2>
+      if @zoomed is not none {
+        <button class="small" on.click={@zoomed = none}>
+          <Icon name={icons.zoom_out}/>"Show all"
+        </button>
+      }
+      <Legend/>
+    </div>
+    if @window is some(window) {
+      <Chart file={file} window={window} on.zoom={@zoomed = value}/>
+    } else {
+      <p class="empty">"These are drawn as each side enters its account."</p>
+    }
+  </div>
+}
+
+view Legend() {
+  <ul class="legend end">
+    <li><span class="swatch paid"></span>"Paid"</li>
+    <li><span class="swatch grace"></span>"Grace period"</li>
+    <li><span class="swatch paused"></span>"Paused"</li>
+  </ul>
+}
+
+view Chart(file: CaseFile, window: Span, on.zoom: Span) {
+  <div class="chart">
+    <Axis window={window} zone={file.time_zone}/>
+    for party in [file.customer, file.provider] {
+      <Lane label={party.side.title} class="of-{party.side.name}">
+        <Downtime
+          figures={party.figures}
+          pauses={pauses_of(party)}
+          window={window}
+          zone={file.time_zone}
+        />
+      </Lane>
+    }
+    for kind in Kind.all if file.questions.any(it => it.dispute.kind == kind) {
+      <Lane label={if kind is :outage { "Disputed" } else { "Pauses" }}>
+        <Markers file={file} kind={kind} window={window} on.zoom={on.zoom(value)}/>
+      </Lane>
+    }
+    if file.is_fully_ruled {
+      <Lane label="Award" class="of-award">
+        <Downtime
+          figures={file.award}
+          pauses={file.award.paused}
+          window={window}
+          zone={file.time_zone}
+        />
+      </Lane>
+    }
+  </div>
+}
+
+fn pauses_of(party: SideFile) -> List<Span> {
+  party.lines.filter(line => line.entry.kind is :pause).map(line => line.entry.span)
+}
+
+view Axis(window: Span, zone: Str) {
+  <div class="axis" aria-hidden="true">
+    for i, tick in axis.ticks(window, zone) key i {
+      <div class="tick" style.left="{percent_along(window, tick.minute).round_to(2)}%">
+        <span>
+          <b>{locale.moment_date(moment_of(tick.minute), :month_and_day, zone)}</b>
+          if not tick.is_midnight { " {clock(tick.minute, zone)}" }
+        </span>
+      </div>
+    }
+  </div>
+}
+
+view Lane(label: Str, children: view(), ...div) {
+  <div class="lane" role="group" aria-label={label} ...>
+    <span class="lane-name">{label}</span>
+    <div class="track">children()</div>
+  </div>
+}
+
+// Pauses are drawn first, so that a grace period covers the part of one that takes nothing off.
+view Downtime(figures: Figures, pauses: List<Span>, window: Span, zone: Str) {
+  <Bars look="paused" label="Paused" spans={pauses} window={window} zone={zone}/>
+  <Bars look="grace" label="Grace period" spans={figures.grace} window={window} zone={zone}/>
+  <Bars look="paid" label="Paid" spans={figures.paid} window={window} zone={zone}/>
+}
+
+view Bars(look: Literal, label: Str, spans: List<Span>, window: Span, zone: Str) {
+  for i, times in spans if times.meets(window) key i {
+    description = "{label}: {period(times, zone)}"
+    <Bar
+      times={times}
+      window={window}
+      class={look}
+      role="img"
+      aria-label={description}
+      data-tip={description}
+    />
+  }
+}
+
+view Markers(file: CaseFile, kind: Kind, window: Span, on.zoom: Span) {
+  for i, question in file.questions key i {
+    times = question.dispute.span
+    if question.dispute.kind != kind or not times.meets(window) { continue }
+    <Bar times={times} window={window} class="disputed">
+      <button
+        class="plain numeral"
+        aria-label="Zoom in on dispute {i + 1}"
+        data-tip="Worth {money(question.worth)}. Press to zoom in."
+        on.click={on.zoom(times)}
+      >
+        "{i + 1}"
+      </button>
+    </Bar>
+  }
+}
+
+view Bar(times: Span, window: Span, children: view(), ...span) {
+  (left, right) = (percent_along(window, times.start), percent_along(window, times.end))
+  <span
+    class="bar"
+    style.left="{left.round_to(2)}%"
+    style.width="{(right - left).round_to(2)}%"
+    ...
+  >
+    children()
+  </span>
+}

@@ -1,0 +1,53 @@
+// Reads back the drawing of the timelines.
+import test_tabs { BrowserTab, css }
+import server/scenarios
+import ./desk { between, decided_desk, disputed_desk, new_desk }
+import ./main { play }
+
+with scenarios, test_tabs
+
+fn place(tab: BrowserTab, selector: Literal) -> Text {
+  tab.attribute(css(selector), "style") else ""
+}
+
+// The window is from 7:36 to 16:24, so an hour is 11.36% of it.
+test "each bar is where the axis says that its time is" {
+  play(() => {
+    desk = disputed_desk()
+    tab = desk.ann.open_tab("/cases/{desk.id}")
+    expect tab.texts(css(".lane-name")) == ["Customer", "Provider", "Disputed", "Pauses"]
+    expect tab.texts(css(".tick"))[..2] == ["Feb 20 8:00 AM", "Feb 20 10:00 AM"]
+    expect place(tab, ".tick:first-child") == "left: 4.55%;"
+    expect place(tab, ".of-customer .grace") == "left: 4.55%; width: 11.36%;"
+    expect place(tab, ".of-customer .paid") == "left: 15.91%; width: 79.55%;"
+    expect place(tab, ".of-provider .grace") == "left: 15.91%; width: 11.36%;"
+    expect place(tab, ".of-provider .paused") == "left: 38.64%; width: 5.68%;"
+    expect place(tab, "[aria-label=Pauses] .bar") == "left: 38.64%; width: 5.68%;"
+    expect tab.texts(css("[aria-label=Disputed] .bar")) == ["1", "3"]
+
+    tab.click("Zoom in on dispute 2")
+    expect place(tab, ".of-provider .paused") == "left: 33.33%; width: 33.33%;"
+    expect tab.count(css(".bar.grace")) == 0
+    tab.click("Show all")
+    expect tab.count(css(".bar.grace")) == 2
+  })
+}
+
+test "the award gets a timeline once every dispute has a ruling" {
+  play(() => {
+    desk = decided_desk()
+    tab = desk.pat.open_tab("/cases/{desk.id}")
+    expect place(tab, ".of-award .grace") == "left: 4.55%; width: 11.36%;"
+    expect place(tab, ".of-award .paused") == "left: 38.64%; width: 5.68%;"
+    expect place(tab, ".of-award .paid:last-child") == "left: 44.32%; width: 28.41%;"
+  })
+}
+
+test "ticks stay on round times when the clocks change" {
+  play(() => {
+    desk = new_desk()
+    desk.submit(desk.ann, [between(:outage, "2026-10-31T08:00", "2026-11-02T13:00")])
+    expect desk.ann.open_tab("/cases/{desk.id}").texts(css(".tick"))
+      == ["Oct 31 12:00 PM", "Nov 1", "Nov 1 12:00 PM", "Nov 2", "Nov 2 12:00 PM"]
+  })
+}
