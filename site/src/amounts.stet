@@ -11,7 +11,34 @@ pub view Amounts(file: CaseFile) {
         <Working figures={party.figures}/>
       </div>
     }
+    <div class="card amount-card of-award"><Award file={file}/></div>
   </div>
+}
+
+view Award(file: CaseFile) {
+  if file.stage is :dismissed {
+    <h2>"Award"</h2>
+    <p class="amount">"None"</p>
+    <small class="muted">"The case was dismissed."</small>
+  } else if file.stage is :collecting {
+    <h2>"Award"</h2>
+    <p class="amount muted">"Not yet"</p>
+    <small class="muted">
+      "The officer rules once both accounts are in. Until then, these amounts can change."
+    </small>
+  } else if file.is_fully_ruled {
+    <h2>
+      if file.stage is :decided { "Final award" } else { "Award, as ruled" }
+    </h2>
+    <p class="amount">{money(file.award.amount)}</p>
+    <Working figures={file.award}/>
+  } else {
+    (ruled, all) = (file.questions.count(it => it.ruling is not none), file.questions.size)
+    <h2>"Range of the award"</h2>
+    <p class="amount">"{money(file.least_award)} – {money(file.award.amount)}"</p>
+    <progress aria-label="Rulings made" value={ruled} max={all}></progress>
+    <small class="muted">"{ruled} of {all.with_noun("ruling", "rulings")} made"</small>
+  }
 }
 
 view Working(figures: Figures) {

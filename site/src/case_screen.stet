@@ -1,14 +1,20 @@
 // One case.
 import locale
+import widgets/tabs
 import ../../src/case_file { CaseFile }
 import ./amounts { Amounts }
+import ./disputes { Disputes }
+import ./history { History }
 import ./layout { Shell }
 import ./statement_cards { Statements }
 import ./timelines { Timelines }
 import ./words { StageBadge, terms_text }
 
+type Part = accounts | disputes | history
+
 view CaseScreen(id: Text) at "/cases/{id}" in Shell {
   live file = await Server.case_file.get(id)
+  var part: Part = if @file.stage is :collecting { :accounts } else { :disputes }
 
   <title>{@file.particulars.subject}</title>
   <header>
@@ -20,7 +26,34 @@ view CaseScreen(id: Text) at "/cases/{id}" in Shell {
   <Facts file={@file}/>
   <Amounts file={@file}/>
   <Timelines file={@file}/>
-  <Statements file={@file}/>
+  <Parts file={@file} part={edit @part}/>
+}
+
+view Parts(file: CaseFile, edit part: Part) {
+  <div class="stack">
+    <tabs.Tabs
+      id="parts"
+      aria-label="Parts of the case"
+      items={Part.all}
+      selected={@part}
+      on.select={@part = value}
+    >
+      view label(item) {
+        match item {
+          :accounts => "Accounts"
+          :disputes => "Disputes ({file.questions.size})"
+          :history => "History"
+        }
+      }
+    </tabs.Tabs>
+    <tabs.Panel id="parts" class="stack">
+      match @part {
+        :accounts => <Statements file={file}/>
+        :disputes => <Disputes file={file}/>
+        :history => <History file={file}/>
+      }
+    </tabs.Panel>
+  </div>
 }
 
 view Facts(file: CaseFile) {

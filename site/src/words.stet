@@ -1,5 +1,6 @@
 // How amounts, times and stages are written on every screen.
 import locale
+import ../../share/dispute { Kind }
 import ../../share/record { Stage }
 import ../../share/span { Minute, Span, moment_of }
 import ../../share/terms { Money, Terms, currency }
@@ -32,6 +33,13 @@ fn day(minute: Minute, zone: Str) -> Text { locale.moment_date(moment_of(minute)
 
 pub fn clock(minute: Minute, zone: Str) -> Text {
   locale.moment_time(moment_of(minute), zone: zone)
+}
+
+pub table verdict(kind: Kind, is_upheld: Bool) -> Str {
+  :outage | true  => "Service was down"
+  :outage | false => "Service was working"
+  :pause  | true  => "Pause allowed"
+  :pause  | false => "Pause refused"
 }
 
 pub table stage_label(stage: Stage) -> Str {

@@ -1,0 +1,141 @@
+// Each dispute with its worth, and the officer's ruling on it.
+import calls
+import ../../share/dispute { Kind, ReportedBy, Ruling }
+import ../../share/terms { Money }
+import ../../src/case_file { CaseFile }
+import ../../src/judging
+import ../../src/questions { Question }
+import ./words { duration, money, period, verdict }
+
+pub view Disputes(file: CaseFile) {
+  if file.questions.is_empty() {
+    <p class="empty">"The accounts agree, and neither has a pause."</p>
+    return
+  }
+
+  <p class="muted stake">
+    <strong>"{money(file.at_stake)} is at stake."</strong>
+    " A dispute is worth what the customer loses if it goes against them and the rest go their way."
+    if file.questions.sum(it => it.worth) != file.at_stake {
+      " Here those don't add up to the total, since {why_totals_differ(file)}."
+    }
+  </p>
+  <ol class="disputes">
+    for i, question in file.questions key name_of(question) {
+      <DisputeCard file={file} number={i + 1} question={question}/>
+    }
+  </ol>
+}
+
+// Rounding can put each worth out by a cent at most.
+fn why_totals_differ(file: CaseFile) -> Text {
+  excess = file.questions.sum(it => it.worth) - file.at_stake
+  if excess > Money.units(file.questions.size) {
+    "some minutes hang on more than one"
+  } else {
+    "each is rounded"
+  }
+}
+
+fn name_of(question: Question) -> Text {
+  times = question.dispute.span
+  "{question.dispute.kind.name} {times.start} {times.end}"
+}
+
+table headline(kind: Kind, reported_by: ReportedBy) -> Str {
+  :outage | :customer => "Only the customer says service was down"
+  :outage | _         => "Only the provider says service was down"
+  :pause  | :customer => "The customer reports a pause"
+  :pause  | :provider => "The provider asks for a pause"
+  :pause  | :both     => "Both sides report a pause"
+}
+
+view DisputeCard(file: CaseFile, number: Int, question: Question) {
+  live times = question.dispute.span
+
+  <li class="card dispute">
+    <span class="numeral">"{number}"</span>
+    <div>
+      <h3>{headline(question.dispute.kind, question.dispute.reported_by)}</h3>
+      <p class="muted times">"{period(@times, file.time_zone)} · {duration(@times.length())}"</p>
+    </div>
+    <p class="worth">
+      <small class="muted">"Worth"</small><strong>{money(question.worth)}</strong>
+    </p>
+    <div class="stack rest">
+      for i, remark in question.remarks key i {
+        <p class="remark typed of-{remark.side.name}">
+          <b>"{remark.side.title}: "</b>{remark.text}
+        </p>
+      }
+      <RulingPart file={file} number={number} question={question}/>
+    </div>
+  </li>
+}
+
+view RulingPart(file: CaseFile, number: Int, question: Question) {
+  live may_rule = file.seat is :officer and file.stage is :ruling
+  live decision = calls.deciding_on(question)
+  var is_changing = false
+
+  if question.ruling is some(ruling) {
+    <div class="row">
+      <Verdict ruling={ruling}/>
+      if @may_rule {
+        <button
+          class="ghost small end"
+          aria-label="Change ruling {number}"
+          aria-expanded={@is_changing}
+          on.click={@is_changing = not @is_changing}
+        >
+          "Change"
+        </button>
+      }
+    </div>
+  } else if not @may_rule {
+    <p><span class="badge verdict">"No ruling"</span></p>
+  }
+  if @may_rule and (@is_changing or question.ruling is none) {
+    <form
+      class="row"
+      on.submit={
+        await Server.judging.rule(file.id, @decision.seen, form)
+        @is_changing = false
+      }
+    >
+      // In an input, Enter would press the first button, and so make a ruling.
+      <textarea
+        name="reason"
+        rows="1"
+        aria-label="Reason for ruling {number}"
+        placeholder="Your reason (optional)"
+      ></textarea>
+      for is_upheld in [true, false] key is_upheld {
+        label = choice(question.dispute.kind, is_upheld)
+        <button name="is_upheld" value="{is_upheld}" aria-label="{label}, dispute {number}">
+          {label}
+        </button>
+      }
+    </form>
+  }
+}
+
+table choice(kind: Kind, is_upheld: Bool) -> Str {
+  :outage | true  => "It was down"
+  :outage | false => "It was working"
+  :pause  | true  => "Allow pause"
+  :pause  | false => "Refuse pause"
+}
+
+view Verdict(ruling: Ruling) {
+  <p class="typed">
+    <span
+      class="badge verdict"
+      class.of-customer={ruling.favors_customer()}
+      class.of-provider={not ruling.favors_customer()}
+    >
+      {verdict(ruling.dispute.kind, ruling.is_upheld)}
+    </span>
+    " {ruling.reason}"
+  </p>
+}

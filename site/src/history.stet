@@ -1,0 +1,42 @@
+// What has happened in a case, with the latest first.
+import locale
+import widgets/relative_time { RelativeTime }
+import ../../share/record { Happening, Particulars }
+import ../../src/case_file { CaseFile }
+import ./words { money, period, terms_text, verdict }
+
+pub view History(file: CaseFile) {
+  <ol class="list history">
+    for i, happened in file.history.reversed() key file.history.size - i {
+      <li>
+        <div>
+          <p class="typed">
+            <strong>{happened.by}</strong>" {describe(happened.what, file.time_zone)}"
+          </p>
+          <small>{locale.date_time(happened.at, zone: file.time_zone)}</small>
+        </div>
+        <RelativeTime class="muted wide-only" at={happened.at} is_past={true}/>
+      </li>
+    }
+  </ol>
+}
+
+fn describe(what: Happening, zone: Str) -> Text {
+  match what {
+    :opened(particulars) => "opened the case: {summary(particulars)}"
+    :amended(particulars) => "amended the case: {summary(particulars)}"
+    :submitted(side) => "submitted the {side.name}'s account."
+    :closed(side) => "closed the {side.name}'s account, which was late."
+    :reopened(side, why, due) =>
+      "reopened the {side.name}'s account until {locale.date(due)}. {why}"
+    :ruled(ruling) => "ruled on {period(ruling.dispute.span, zone)}: {verdict(ruling.dispute.kind, ruling.is_upheld)}. {ruling.reason}"
+    :took_over => "took over as the case's officer."
+    :decided(:awarded(amount)) => "decided the case, and awarded {money(amount)}."
+    :decided(:dismissed) => "dismissed the case."
+  }
+}
+
+fn summary(particulars: Particulars) -> Text {
+  Particulars { subject, line, terms, due } = particulars
+  "“{subject}”, on {line}, at {terms_text(terms)}. Accounts are due by {locale.date(due)}."
+}
