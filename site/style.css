@@ -58,3 +58,14 @@ main { overflow-wrap: break-word }
 .statement li > svg { flex: none; margin-block-start: .2rem; color: var(--tone) }
 
 .numeral { display: grid; flex: none; place-items: center; width: 1.5rem; height: 1.5rem; min-height: 0; padding: 0; border-radius: 50%; background: var(--disputed); color: var(--card); font-size: .78rem; font-weight: 700; print-color-adjust: exact }
+
+.banner { --tone: var(--muted-foreground); display: flex; flex-wrap: wrap; gap: .75rem; align-items: center; padding: .9rem 1.1rem; border: 1px solid color-mix(in srgb, var(--tone) 30%, transparent); border-radius: var(--radius); background: color-mix(in srgb, var(--tone) 7%, var(--card)) }
+.banner > div { --gap: .5rem; flex: 1 1 20rem; min-width: 0 }
+.banner.yours { --tone: var(--disputed) }
+.banner.awarded { --tone: var(--award) }
+.banner.decision { align-items: start }
+#details { outline: 0 }
+
+@media print {
+  button:not(.numeral), [role=tablist] { display: none }
+}

@@ -1,6 +1,7 @@
 // The case's screen, as the officer uses it.
 import test_tabs { BrowserTab, css }
 import server/scenarios { becomes_true, wait }
+import ./account { signed_in }
 import ./desk { disputed_desk, during, new_desk }
 import ./main { play }
 
@@ -50,5 +51,84 @@ test "a pause inside disputed downtime is shown not to add to the stake" {
     expect tab.texts(css(".worth strong")) == ["$18.00", "$6.00"]
     expect tab.is_visible("$18.00 is at stake.")
     expect tab.has_text(css(".stake"), "some minutes hang on more than one")
+  })
+}
+
+test "the officer amends the rate and decides, and the customer reads the decision" {
+  play(() => {
+    desk = disputed_desk()
+    for index, is_upheld in [true, true, false] { desk.rule(index, is_upheld) }
+    tab = desk.olga.open_tab("/cases/{desk.id}")
+    tab.click("Manage case")
+    tab.click("Amend the terms")
+    tab.type("Hourly rate ($)", "7.25")
+    tab.click("Save")
+    tab.click("Decide the case")
+    tab.type("Your reasons", "The logs were clear.")
+    tab.click("Award $32.63")
+    expect not tab.is_visible("Manage case") and tab.count(css(".disputes button")) == 0
+
+    reader = desk.ann.open_tab("/cases/{desk.id}")
+    expect reader.is_visible("Northline owes ann $32.63")
+      and reader.is_visible("The logs were clear.")
+    reader.click("History")
+    history = reader.texts(css(".history p"))
+    expect history.size == 8 and history[0] == "olga decided the case, and awarded $32.63."
+    expect history[1].contains("$7.25 an hour") and history[7].contains("$6.00 an hour")
+    expect history[3] == "olga ruled on Feb 20, 2027, 11:00 AM – 11:30 AM: Pause allowed."
+    expect history[5] == "pat submitted the provider's account."
+  })
+}
+
+test "a decision is stopped once if a ruling changes while its reasons are being typed" {
+  play(() => {
+    desk = disputed_desk()
+    for index in 0..3 { desk.rule(index, true) }
+    tab = desk.olga.open_tab("/cases/{desk.id}")
+    tab.click("Decide the case")
+    tab.type("Your reasons", "As ruled.")
+    desk.rule(0, false)
+    expect becomes_true(15s, () => tab.is_visible("Award $33.00"))
+    tab.click("Award $33.00")
+    expect tab.has_text(css("body"), "has changed since") and desk.file().decision is none
+  })
+}
+
+test "the officer closes a late account and reopens it, and its side is told why" {
+  play(() => {
+    desk = new_desk()
+    desk.submit(desk.ann, [during(:outage, "08:00", "12:00")])
+    wait(72h)
+    tab = desk.olga.open_tab("/cases/{desk.id}")
+    expect tab.is_visible("Waiting for Northline")
+    tab.click("Close the provider's account")
+    tab.click("Close it")
+    expect tab.is_visible("1 dispute left to rule on") and tab.is_visible("Closed by the officer")
+
+    tab.click("Manage case")
+    tab.click("Reopen the provider's account")
+    tab.type("What they should look at", "Send your logs.")
+    tab.type("New due date", "2027-03-02")
+    tab.click("Reopen")
+    expect tab.is_visible("That day has already passed.")
+    tab.type("New due date", "2027-03-09")
+    tab.click("Reopen")
+    expect desk.pat.open_tab("/cases/{desk.id}").texts(css(".banner p")) == [
+      "The officer has reopened your account: “Send your logs.” Accounts are due by March 9, 2027.",
+    ]
+  })
+}
+
+test "another officer takes a case over and dismisses it" {
+  play(() => {
+    desk = disputed_desk()
+    tab = signed_in("admin").open_tab("/cases/{desk.id}")
+    tab.click("Take over")
+    tab.click("Take it over")
+    tab.click("Manage case")
+    tab.click("Dismiss the case")
+    tab.type("Your reasons", "Withdrawn.")
+    tab.click("Dismiss for good")
+    expect tab.is_visible("This case was dismissed") and award(tab) == "None"
   })
 }

@@ -6,6 +6,8 @@ import ./amounts { Amounts }
 import ./disputes { Disputes }
 import ./history { History }
 import ./layout { Shell }
+import ./next_step { DecisionNotice, NextStep }
+import ./officer_actions { CaseMenu, TakeOverButton }
 import ./statement_cards { Statements }
 import ./timelines { Timelines }
 import ./words { StageBadge, terms_text }
@@ -16,21 +18,40 @@ view CaseScreen(id: Text) at "/cases/{id}" in Shell {
   live file = await Server.case_file.get(id)
   var part: Part = if @file.stage is :collecting { :accounts } else { :disputes }
 
+  fn go_to(wanted: Part) {
+    @part = wanted
+    Window.focus("details")
+  }
+
   <title>{@file.particulars.subject}</title>
   <header>
     <hgroup>
       <h1>{@file.particulars.subject}</h1>
       <p>"{@file.customer.name} v. {@file.provider.name} " <StageBadge stage={@file.stage}/></p>
     </hgroup>
+    if @file.decision is none and @file.seat is :officer { <CaseMenu file={@file}/> }
+    if @file.decision is none and @file.seat is :observer { <TakeOverButton file={@file}/> }
   </header>
   <Facts file={@file}/>
+  if @file.decision is some(decision) {
+    <DecisionNotice
+      file={@file}
+      decision={decision}
+      on.print={
+        @part = :disputes
+        Window.print()
+      }
+    />
+  } else {
+    <NextStep file={@file} on.write={go_to(:accounts)} on.rule={go_to(:disputes)}/>
+  }
   <Amounts file={@file}/>
   <Timelines file={@file}/>
   <Parts file={@file} part={edit @part}/>
 }
 
 view Parts(file: CaseFile, edit part: Part) {
-  <div class="stack">
+  <div id="details" class="stack" tabindex="-1">
     <tabs.Tabs
       id="parts"
       aria-label="Parts of the case"

@@ -1,0 +1,97 @@
+// Tells whoever is looking what the case is waiting for, or how it ended.
+import icons { Icon }
+import locale
+import ../../share/record { Decision }
+import ../../src/case_file { CaseFile, SideFile }
+import ./officer_actions { CloseButton, DecideButton }
+import ./words { money }
+
+// `on.write` and `on.rule` ask to be shown the accounts and the disputes.
+pub view NextStep(file: CaseFile, on.write, on.rule) {
+  live awaited = [file.customer, file.provider].filter(party => party.standing is :draft)
+
+  if file.stage is :ruling {
+    <AwaitingDecision file={file} on.rule={on.rule()}/>
+  } else if @awaited.first_where(party => file.seat == :side(party.side)) is some(own) {
+    <YourTurn file={file} own={own} on.write={on.write()}/>
+  } else {
+    may_close = file.seat is :officer and file.is_past_due
+    <Banner
+      title="Waiting for {locale.list(@awaited.map(it => it.name))}"
+      detail={deadline(file)}
+      is_yours={may_close}
+    >
+      for party in @awaited if may_close { <CloseButton file={file} party={party}/> }
+    </Banner>
+  }
+}
+
+fn deadline(file: CaseFile) -> Text {
+  day = locale.date(file.particulars.due, :long)
+  if not file.is_past_due { return "Accounts are due by {day}." }
+  "Accounts were due by {day}, so the officer may now take a draft as it stands."
+}
+
+view YourTurn(file: CaseFile, own: SideFile, on.write) {
+  last_reopening =
+    file.history.last_where(it => it.what is :reopened(side, _, _) and side == own.side)
+  request = match last_reopening?.what {
+    some(:reopened(_, why, _)) => "The officer has reopened your account: “{why}”"
+    else => "Enter each outage and any pauses, and then submit your account."
+  }
+
+  <Banner title="It's your turn" detail="{request} {deadline(file)}" is_yours={true}>
+    <button on.click={on.write()}>"Go to your account"<Icon name={icons.arrow_down}/></button>
+  </Banner>
+}
+
+view AwaitingDecision(file: CaseFile, on.rule) {
+  if file.seat is not :officer {
+    <Banner
+      title="Waiting for {file.officer}"
+      detail="Both accounts are in. A ruling can change until the case is decided."
+    />
+  } else if file.is_fully_ruled {
+    <Banner
+      title="Ready to decide"
+      detail="Both accounts are in, and nothing is left to rule on."
+      is_yours={true}
+    >
+      <DecideButton file={file}/>
+    </Banner>
+  } else {
+    left = file.questions.count(it => it.ruling is none).with_noun("dispute", "disputes")
+    <Banner
+      title="{left} left to rule on"
+      detail="You can decide the case once each has a ruling."
+      is_yours={true}
+    >
+      <button on.click={on.rule()}>"Go to the disputes"<Icon name={icons.arrow_down}/></button>
+    </Banner>
+  }
+}
+
+view Banner(title: Str, detail: Str, is_yours: Bool = false, children: view()) {
+  <div class="banner" class.yours={is_yours}>
+    <div><strong>{title}</strong><p class="typed">{detail}</p></div>
+    children()
+  </div>
+}
+
+pub view DecisionNotice(file: CaseFile, decision: Decision, on.print) {
+  <article class="banner decision" class.awarded={decision.outcome is not :dismissed}>
+    <div class="stack">
+      <h2>
+        match decision.outcome {
+          :awarded(amount) => "{file.provider.name} owes {file.customer.name} {money(amount)}"
+          :dismissed => "This case was dismissed"
+        }
+      </h2>
+      <p class="typed">{decision.reasons}</p>
+      <small class="muted">
+        "Decided by {file.officer} on {locale.moment_date(decision.at, :long, file.time_zone)}. Nothing in this case can change."
+      </small>
+    </div>
+    <button on.click={on.print()}><Icon name={icons.printer}/>"Print"</button>
+  </article>
+}
