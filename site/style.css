@@ -12,6 +12,8 @@
 }
 
 .field { display: grid; gap: .25rem; align-content: start }
+.field input { width: 100% }
+.field > label[for] { margin-block-end: 1px }
 .field-row { display: grid; grid-template-columns: repeat(auto-fit, minmax(min(13.5rem, 100%), 1fr)); gap: 1rem }
 .long-form { width: 100%; max-width: 50rem; margin-inline: auto }
 .short-form { max-width: 28rem }
@@ -31,6 +33,8 @@
 fieldset[name=code] { display: contents }
 
 .provider-cards { display: grid; grid-template-columns: repeat(auto-fill, minmax(min(21rem, 100%), 1fr)); gap: 1rem; align-items: start }
+.stats { padding-block-end: 1rem }
+.case-cell a { font-weight: 600 }
 .case-cell { display: grid; gap: .15rem; justify-items: start; padding-block: .25rem }
 
 .of-customer { --tone: var(--customer) }
@@ -40,13 +44,14 @@ fieldset[name=code] { display: contents }
 main { overflow-wrap: break-word }
 .typed { white-space: pre-line; overflow-wrap: anywhere }
 
-.facts { display: flex; flex-wrap: wrap; gap: .5rem 2rem }
+.facts { display: flex; flex-wrap: wrap; gap: .5rem 2rem; padding-block-end: .5rem }
 .facts dt { color: var(--muted-foreground); font-size: .8rem }
-.facts dd { font-weight: 500 }
+.facts dd { margin: 0; font-weight: 500 }
 
 .amounts { display: grid; grid-template-columns: repeat(auto-fit, minmax(min(15rem, 100%), 1fr)); gap: 1rem }
 .amount-card { display: grid; gap: .35rem; align-content: start; border-block-start: 3px solid var(--tone) }
 .amount-card h2 { color: var(--tone); font: 600 .85rem var(--font-sans) }
+.amount-card > * { margin: 0 }
 .amount { font: 600 1.75rem/1.2 var(--font-heading); font-variant-numeric: lining-nums }
 .working { display: flex; flex-wrap: wrap; justify-content: space-between; gap: .25rem .75rem; font-size: .85rem }
 .working dt { color: var(--muted-foreground); font-size: .75rem }
@@ -61,10 +66,15 @@ main { overflow-wrap: break-word }
 
 .banner { --tone: var(--muted-foreground); display: flex; flex-wrap: wrap; gap: .75rem; align-items: center; padding: .9rem 1.1rem; border: 1px solid color-mix(in srgb, var(--tone) 30%, transparent); border-radius: var(--radius); background: color-mix(in srgb, var(--tone) 7%, var(--card)) }
 .banner > div { --gap: .5rem; flex: 1 1 20rem; min-width: 0 }
+.banner p { max-width: 52rem }
 .banner.yours { --tone: var(--disputed) }
 .banner.awarded { --tone: var(--award) }
 .banner.decision { align-items: start }
 #details { outline: 0 }
+
+@media (width < 40rem) {
+  .facts { display: grid; grid-template-columns: 1fr 1fr; column-gap: 1rem }
+}
 
 @media print {
   button:not(.numeral), [role=tablist] { display: none }

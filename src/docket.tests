@@ -1,6 +1,7 @@
+import test_tabs { css }
 import server/scenarios
 import ./account { joined, signed_in }
-import ./desk { complaint_by, new_desk, usual_particulars }
+import ./desk { Desk, complaint_by, decided_desk, during, new_desk, usual_particulars }
 import ./intake
 import ./main { play }
 import ./people { id_of }
@@ -30,5 +31,25 @@ test "an agent's complaint against their own company is listed once" {
       Server.intake.open(complaint_by("pat", desk.provider_id), usual_particulars())
     )
     expect desk.pat.send(Server.docket.list()).size == 2
+  })
+}
+
+test "the list shows each case's amounts and their totals, with your turn first" with test_tabs {
+  play(() => {
+    first = decided_desk()
+    opening = Server.intake.open(complaint_by("ann", first.provider_id), usual_particulars())
+    second = Desk { ..first, id: first.olga.send(opening) }
+    second.submit(first.pat, [during(:outage, "08:00", "10:00")])
+    third = Desk { ..first, id: first.olga.send(opening) }
+    third.submit(first.ann, [during(:outage, "08:00", "12:00")])
+
+    tab = first.ann.open_tab("/")
+    expect tab.texts(css(".stats dd")) == ["1", "2", "$24.00", "$27.00"]
+    expect tab.texts(css("td small.muted"))
+      == [second.id, third.id, first.id].map(id => "ann · {id}")
+    expect tab.texts(css("td:nth-last-child(3)")) == ["$0.00", "$18.00", "$42.00"]
+    expect tab.texts(css("td:nth-last-child(2)")) == ["$6.00", "$0.00", "$21.00"]
+    expect tab.texts(css("td:last-child")) == ["–", "–", "$27.00"]
+    expect joined("bo").open_tab("/").has_text(css(".empty"), "You have no cases.")
   })
 }

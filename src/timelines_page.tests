@@ -23,7 +23,8 @@ test "each bar is where the axis says that its time is" {
     expect place(tab, ".of-provider .grace") == "left: 15.91%; width: 11.36%;"
     expect place(tab, ".of-provider .paused") == "left: 38.64%; width: 5.68%;"
     expect place(tab, "[aria-label=Pauses] .bar") == "left: 38.64%; width: 5.68%;"
-    expect tab.texts(css("[aria-label=Disputed] .bar")) == ["1", "3"]
+    expect tab.texts(css("[aria-label=Disputed] button")) == ["1", "3"]
+    expect tab.texts(css("[aria-label=Disputed] .price")) == ["$6.00", "$12.00"]
 
     tab.click("Zoom in on dispute 2")
     expect place(tab, ".of-provider .paused") == "left: 33.33%; width: 33.33%;"

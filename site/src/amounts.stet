@@ -46,6 +46,6 @@ view Working(figures: Figures) {
     <div><dt>"Down"</dt><dd>{total_time(figures.grace + figures.paused + figures.paid)}</dd></div>
     <div><dt>"− Grace"</dt><dd>{total_time(figures.grace)}</dd></div>
     <div><dt>"− Paused"</dt><dd>{total_time(figures.paused)}</dd></div>
-    <div><dt>"= Paid"</dt><dd><strong>{total_time(figures.paid)}</strong></dd></div>
+    <div><dt>"= Payable"</dt><dd><strong>{total_time(figures.paid)}</strong></dd></div>
   </dl>
 }

@@ -1,3 +1,5 @@
+.stake { max-width: none }
+.times { margin: 0 }
 .stake strong { color: var(--foreground) }
 .disputes { display: grid; gap: .75rem; padding: 0; list-style: none }
 .dispute { display: grid; grid-template-columns: auto minmax(0, 1fr) auto; gap: .6rem .75rem; margin: 0; break-inside: avoid }

@@ -102,6 +102,7 @@ view Picker(label: Str, name: HtmlName, options: List<Option>, initial: Option? 
       name={name}
       options={@matches[..min(@matches.size, 100)]}
       initial={initial}
+      placeholder="Type to search"
       on.search={@search = value}
       required
     />

@@ -14,7 +14,12 @@
 .grace { background: color-mix(in srgb, var(--tone) 30%, var(--card)) }
 .paused { background: repeating-linear-gradient(135deg, var(--tone) 0 1.5px, var(--card) 1.5px 6px); box-shadow: inset 0 0 0 1px var(--tone) }
 .disputed { background: color-mix(in srgb, var(--disputed) 18%, transparent); box-shadow: inset 0 0 0 1px var(--disputed) }
-.disputed button { position: absolute; top: 50%; left: 50%; z-index: 1; translate: -50% -50% }
+.disputed { container-type: inline-size; display: flex; gap: .35rem; align-items: center; justify-content: center }
+.price { font-size: .8rem }
+
+@container (width < 5.5rem) {
+  .price { display: none }
+}
 
 .legend { --tone: var(--muted-foreground); display: flex; gap: 1rem; padding: 0; color: var(--muted-foreground); font-size: .8rem; list-style: none }
 .legend li { display: flex; gap: .35rem; align-items: center; margin: 0 }

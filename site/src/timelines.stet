@@ -36,7 +36,7 @@ pub view Timelines(file: CaseFile) {
 
 view Legend() {
   <ul class="legend end">
-    <li><span class="swatch paid"></span>"Paid"</li>
+    <li><span class="swatch paid"></span>"Payable"</li>
     <li><span class="swatch grace"></span>"Grace period"</li>
     <li><span class="swatch paused"></span>"Paused"</li>
   </ul>
@@ -101,7 +101,7 @@ view Lane(label: Str, children: view(), ...div) {
 view Downtime(figures: Figures, pauses: List<Span>, window: Span, zone: Str) {
   <Bars look="paused" label="Paused" spans={pauses} window={window} zone={zone}/>
   <Bars look="grace" label="Grace period" spans={figures.grace} window={window} zone={zone}/>
-  <Bars look="paid" label="Paid" spans={figures.paid} window={window} zone={zone}/>
+  <Bars look="paid" label="Payable" spans={figures.paid} window={window} zone={zone}/>
 }
 
 view Bars(look: Literal, label: Str, spans: List<Span>, window: Span, zone: Str) {
@@ -131,6 +131,7 @@ view Markers(file: CaseFile, kind: Kind, window: Span, on.zoom: Span) {
       >
         "{i + 1}"
       </button>
+      <b class="price">{money(question.worth)}</b>
     </Bar>
   }
 }
