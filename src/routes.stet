@@ -4,6 +4,7 @@ import server/http
 import ./account
 import ./account_mail
 import ./case_file
+import ./case_mail
 import ./docket
 import ./intake
 import ./judging
@@ -36,6 +37,7 @@ pub fn add(edit router: backend.Router) {
   backend.add_sign_out(edit router, database)
   router.background(() => account_mail.send_codes(database))
   router.background(() => account_mail.send_links(database))
+  router.background(() => case_mail.send_all())
 }
 
 // Says who sent each request.

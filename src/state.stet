@@ -6,6 +6,7 @@ import server/saved_state
 import server/store
 import ../share/record { Event, Happening }
 import ./case { Actor, Case }
+import ./case_mail
 import ./case_rules
 import ./roles { Role }
 
@@ -139,9 +140,11 @@ pub fn State.save_case(edit self, id: Str, take case: Case) {
   @cases.put(id, Private(case.customer.id, case))
 }
 
-// Saves a case, with a line in its history for what the user has just done.
+// Saves a case, with a line in its history for what the user has just done, and tells the
+// people whom that concerns.
 pub fn State.record(edit self, edit tx: saved_state.Tx, id: Str, take case: Case, what: Happening) {
   case.history.push(Event { at: tx.now, by: @names.get(tx.user_id) else "", what })
+  case_mail.announce(self, edit tx, id, case, what)
   @save_case(id, case)
 }
 

@@ -1,0 +1,74 @@
+// Tells people by email when a case needs them, or has ended. A mail has only the case's number
+// and a link, so whoever gets it has to sign in to learn more.
+import error
+import json { Json }
+import smtp
+import server/jobs
+import server/mail
+import server/saved_state { Tx }
+import ../share/dispute { Side }
+import ../share/record { Happening }
+import ./account_mail
+import ./case { Case }
+import ./mail_settings { Mailer }
+import ./state { database, State }
+
+data Notice { user_id: Text, case_id: Text, news: Text }
+
+Notice is Json { is_saved = true }
+
+data Notices {}
+
+Notices is jobs.Queue {
+  name = "case_notices"
+  Value = Notice
+}
+
+// The mail is queued in the same change as what it's about, so a crash can't lose it.
+pub fn announce(db: State, edit tx: Tx, case_id: Str, case: Case, what: Happening) {
+  (readers, news) = audience(db, case, what) else return
+  for user_id in readers {
+    Notices {}.add(edit tx, user_id, Notice { user_id, case_id, news })
+  }
+}
+
+fn audience(db: State, case: Case, what: Happening) -> (List<Text>, Text)? {
+  both_sides = Side.all.flat_map(side => people_on(db, case, side))
+  match what {
+    :opened(_) => (both_sides, "has been opened, and needs your account")
+    :amended(_) => (both_sides, "has been amended")
+    :submitted(_) if case.has_both_statements() => ([case.officer.id], "is ready for your rulings")
+    :closed(side) => (people_on(db, case, side), "is going on with your account as it stood")
+    :reopened(side, _, _) => (people_on(db, case, side), "needs your account again")
+    :decided(_) => (both_sides, "has been decided")
+    :submitted(_) | :ruled(_) | :took_over => none
+  }
+}
+
+fn people_on(db: State, case: Case, side: Side) -> List<Text> {
+  if side is :customer { [case.customer.id] } else { db.agents_of(case.provider.id) }
+}
+
+// Runs until the server stops. `account_mail.send_links` logs what's wrong with the settings.
+pub fn send_all() {
+  (mailer, site_url) = account_mail.read_settings() catch _ { return }
+  Notices {}.run_calls(database, :one_peer, job => send(mailer, site_url, job))
+}
+
+fn send(mailer: Mailer, site_url: Href, job: jobs.Job<Notice>) {
+  Notice { user_id, case_id, news } = job.value
+  reader = database.members().get(user_id) else return
+  if reader.disabled { return }
+
+  address =
+    smtp.Address.parse_international(reader.name) else fail jobs.give_up(error.other("bad address"))
+  link: Href = "{site_url}/cases/{case_id}"
+  message = smtp.Mail {
+    sender: smtp.Mailbox { name: "Outage Desk", address: mailer.sender },
+    to: [smtp.Mailbox { name: "", address }],
+    subject: "Case {case_id} {news}",
+    text: "Phone outage case {case_id} {news}.\n\n{link}\n",
+  }
+
+  jobs.require_sent(mail.try_send_smtp(mailer.relay, job.idempotency_key, message))
+}

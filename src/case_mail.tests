@@ -1,0 +1,36 @@
+import server/scenarios { Checkpoint, checkpoint, wait }
+import ./account { mail_to }
+import ./desk { decided_desk, disputed_desk, march }
+import ./main { play }
+import ./procedure
+
+with scenarios
+
+fn notices_to(name: Str, since: Checkpoint) -> List<Text> {
+  mail_to(name, since).filter(body => body.contains("/cases/"))
+}
+
+test "the sides hear that a case is open and decided, and the officer that it's ready" {
+  play(() => {
+    (since, desk) = (checkpoint(), decided_desk())
+    wait(1m)
+    for name in ["ann", "pat"] {
+      heard = notices_to(name, since)
+      expect heard.size == 2 and heard.any(it => it.contains("has been decided"))
+      expect heard.all(it => it.contains("https://app.example/cases/{desk.id}"))
+    }
+
+    expect notices_to("olga", since).map(it => it.contains("ready for your rulings")) == [true]
+  })
+}
+
+test "only the side whose account is reopened hears of it" {
+  play(() => {
+    desk = disputed_desk()
+    wait(1m)
+    since = checkpoint()
+    desk.olga.send(Server.procedure.reopen(desk.id, desk.revision(), :provider, "Why?", march(9)))
+    wait(1m)
+    expect notices_to("pat", since).size == 1 and notices_to("ann", since).is_empty()
+  })
+}
