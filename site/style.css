@@ -61,6 +61,9 @@ main { overflow-wrap: break-word }
 .statement li { align-items: start; flex-wrap: nowrap }
 .statement li > div { min-width: 0 }
 .statement li > svg { flex: none; margin-block-start: .2rem; color: var(--tone) }
+.exhibit { display: flex; gap: .5rem; align-items: center }
+.exhibit > svg { flex: none; color: var(--tone) }
+.statement .drop-zone { padding: .6rem; border: 1px dashed var(--input); border-radius: var(--radius) }
 
 .numeral { display: grid; flex: none; place-items: center; width: 1.5rem; height: 1.5rem; min-height: 0; padding: 0; border-radius: 50%; background: var(--disputed); color: var(--card); font-size: .78rem; font-weight: 700; print-color-adjust: exact }
 

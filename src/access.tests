@@ -5,6 +5,7 @@ import server/scenarios { TestClient, anonymous }
 import server/two_worlds
 import ./account { joined, signed_in }
 import ./desk { Desk, complaint_by, during, march, new_desk, usual_particulars }
+import ./evidence { log_file }
 import ./intake
 import ./judging
 import ./main { play }
@@ -63,6 +64,7 @@ fn write_and_submit(desk: Desk, side: TestClient) {
   _ = side.send(
     Server.statements.change(desk.id, desk.own_entries(side)[0].id, Edit.of(outage, outage))
   )
+  side.send(Server.evidence.attach(desk.id, log_file("fault")))
   desk.submit(side, [])
   _ = side.post_call(Server.judging.rule(desk.id, Seen.of(desk.file().questions[0]), true, ""))
 }
@@ -102,6 +104,7 @@ fn set_up_cases(name: Str, olga: TestClient, ann: TestClient, pat: TestClient) {
   outage = during(:outage, "08:00", "12:00", "{name}'s note")
 
   early = Desk { olga, ann, pat, provider_id, id: olga.send(opening) }
+  ann.send(Server.evidence.attach(early.id, log_file("{name}'s log")))
   ann.send(Server.statements.add(early.id, outage))
   _ = ann.send(
     Server.statements.change(early.id, early.own_entries(ann)[0].id, Edit.of(outage, outage))

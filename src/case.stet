@@ -1,4 +1,5 @@
 // A case as it's saved.
+import server/backend_uploads { SavedFile }
 import ../share/dispute { Dispute, Kind, Ruling, Side }
 import ../share/record { Decision, Entry, Event, Particulars, Seat, Stage, Standing }
 import ../share/span { Span }
@@ -10,7 +11,13 @@ import ./local_time
 // The name is kept with the case, so that a decided one reads the same for good.
 pub data Party { id: Text, name: Text }
 
-pub data Statement { entries: List<Entry> = [], standing: Standing = :draft }
+pub data Exhibit { id: Text, file: SavedFile }
+
+pub data Statement {
+  entries: List<Entry> = [],
+  exhibits: List<Exhibit> = [],
+  standing: Standing = :draft,
+}
 
 pub data Case {
   customer: Party,

@@ -38,8 +38,11 @@ pub data SideFile {
   name: Text,
   standing: Standing,
   lines: List<Line>,
+  attachments: List<Attachment>,
   figures: Figures,
 }
+
+pub data Attachment { key id: Text, name: Text }
 
 // An entry, and what its form starts with.
 pub data Line { entry: Entry, typed: Typed }
@@ -81,6 +84,7 @@ fn side_file(case: Case, side: Side, name: Str) -> SideFile {
       entry,
       typed: statements.as_typed(entry, case.time_zone),
     }),
+    attachments: statement.exhibits.map(it => Attachment { id: it.id, name: it.file.name }),
     figures: figures(case.owed_under(side)),
   }
 }

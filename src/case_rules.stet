@@ -19,8 +19,9 @@ pub fn keeps_its_past(was: Case, now: Case) -> Bool {
 }
 
 pub fn only_its_side_writes(side: Side, was: Case, now: Case, actor: Actor) -> Bool {
-  now.statement(side).entries == was.statement(side).entries
-    or (was.seat_of(actor) == some(:side(side)) and was.statement(side).standing is :draft)
+  (earlier, later) = (was.statement(side), now.statement(side))
+  (later.entries == earlier.entries and later.exhibits == earlier.exhibits)
+    or (was.seat_of(actor) == some(:side(side)) and earlier.standing is :draft)
 }
 
 pub fn is_handed_in_properly(side: Side, was: Case, now: Case, actor: Actor) -> Bool {

@@ -1,11 +1,13 @@
 // The server's routes.
 import server/backend
 import server/http
+import server/verbs { Verbs }
 import ./account
 import ./account_mail
 import ./case_file
 import ./case_mail
 import ./docket
+import ./evidence
 import ./intake
 import ./judging
 import ./people
@@ -27,6 +29,7 @@ pub fn add(edit router: backend.Router) {
   account.add_routes(edit router)
   case_file.add_routes(edit router)
   docket.add_routes(edit router)
+  evidence.add_routes(edit router)
   intake.add_routes(edit router)
   judging.add_routes(edit router)
   people.add_routes(edit router)
@@ -34,6 +37,7 @@ pub fn add(edit router: backend.Router) {
   providers.add_routes(edit router)
   reset.add_routes(edit router)
   statements.add_routes(edit router)
+  router.stream("GET /evidence/:id/:exhibit_id", evidence.send)
   backend.add_sign_out(edit router, database)
   router.background(() => account_mail.send_codes(database))
   router.background(() => account_mail.send_links(database))

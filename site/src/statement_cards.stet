@@ -1,12 +1,14 @@
 // The two statements, side by side. A side can edit its own until it's handed in.
 import calls
 import icons { Icon }
+import uploads
 import widgets/dialog
 import widgets/toasts
 import ../../share/dispute { Kind }
 import ../../src/case_file { CaseFile, Line, SideFile }
 import ../../src/statements
 import ./entry_forms { EntryEditor, NewEntry }
+import ./exhibits { Exhibits }
 import ./words { duration, period }
 
 pub view Statements(file: CaseFile) {
@@ -38,6 +40,7 @@ view StatementCard(file: CaseFile, party: SideFile) {
         }
       </ul>
     }
+    <Exhibits case_id={file.id} attachments={party.attachments} may_write={@may_write}/>
     if @may_write { <WriterButtons file={file} party={party}/> }
   </article>
 }
@@ -120,7 +123,9 @@ view WriterButtons(file: CaseFile, party: SideFile) {
   <div class="row">
     <button on.click={@adding = :outage}><Icon name={icons.plus}/>"Add an outage"</button>
     <button on.click={@adding = :pause}><Icon name={icons.plus}/>"Add a pause"</button>
-    <button class="primary end" on.click={submit()}>"Submit account"</button>
+    <button class="primary end" disabled={uploads.is_sending(file.id)} on.click={submit()}>
+      "Submit account"
+    </button>
   </div>
   if @adding is some(kind) {
     <NewEntry file={file} kind={kind} on.close={@adding = none}/>
