@@ -67,6 +67,10 @@ export mutation reopen(
   if case.statement(side).standing is :draft { fail calls.invalid("That account is already open.") }
 
   local_time.check_not_past(due, case.time_zone, tx.now)
+  if due < case.particulars.due and not case.has_both_statements() {
+    fail calls.invalid("That would cut the other side's time short.", field: "due")
+  }
+
   case.statement(side).standing = :draft
   case.particulars.due = due
   db.record(edit tx, id, case, :reopened(side, why, due))

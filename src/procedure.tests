@@ -68,3 +68,13 @@ test "a side can't amend or reopen a case, and nobody can once it's decided" {
     expect person.send(reopening) fails e and e.kind is :forbidden
   })
 }
+
+test "reopening one account doesn't bring the other's due date forward" {
+  play(() => {
+    desk = new_desk()
+    desk.submit(desk.ann, [])
+    reopening = Server.procedure.reopen(desk.id, desk.revision(), :customer, "Asked.", march(2))
+    expect desk.olga.send(reopening) fails e
+      and e.message == "That would cut the other side's time short."
+  })
+}
