@@ -1,5 +1,6 @@
 // How a case may change. `State.rules` holds every change to these, whichever mutation made it.
 import ../share/dispute { Side }
+import ../share/record { Seat, Standing }
 import ./case { Actor, Case, Statement }
 
 pub fn is_opened_properly(new: Case, actor: Actor) -> Bool {
@@ -18,16 +19,23 @@ pub fn keeps_its_past(was: Case, now: Case) -> Bool {
     and now.history[..was.history.size] == was.history
 }
 
-pub fn only_its_side_writes(side: Side, was: Case, now: Case, actor: Actor) -> Bool {
-  (earlier, later) = (was.statement(side), now.statement(side))
-  (later.entries == earlier.entries and later.exhibits == earlier.exhibits)
-    or (was.seat_of(actor) == some(:side(side)) and earlier.standing is :draft)
+pub fn only_sides_write(was: Case, now: Case, actor: Actor) -> Bool {
+  may_rewrite(was.seat_of(actor), :customer, was.by_customer, now.by_customer)
+    and may_rewrite(was.seat_of(actor), :provider, was.by_provider, now.by_provider)
 }
 
-pub fn is_handed_in_properly(side: Side, was: Case, now: Case, actor: Actor) -> Bool {
-  standing = now.statement(side).standing
-  if standing == was.statement(side).standing { return true }
-  was.seat_of(actor) == some(if standing is :submitted { :side(side) } else { :officer })
+fn may_rewrite(seat: Seat?, side: Side, was: Statement, now: Statement) -> Bool {
+  (now.entries == was.entries and now.exhibits == was.exhibits)
+    or (seat == some(:side(side)) and was.standing is :draft)
+}
+
+pub fn is_handed_in_properly(was: Case, now: Case, actor: Actor) -> Bool {
+  may_move(was.seat_of(actor), :customer, was.by_customer.standing, now.by_customer.standing)
+    and may_move(was.seat_of(actor), :provider, was.by_provider.standing, now.by_provider.standing)
+}
+
+fn may_move(seat: Seat?, side: Side, was: Standing, now: Standing) -> Bool {
+  now == was or seat == some(if now is :submitted { :side(side) } else { :officer })
 }
 
 // This goes by the seat after the change, so an officer can take a case but can't give one away.

@@ -2,7 +2,7 @@
 import ../share/dispute { Dispute, Kind, ReportedBy, Ruling }
 import ../share/span { Span }
 import ../share/terms { Money, Terms }
-import ./compensation { Reckoning, is_past_grace, reckon }
+import ./compensation { Reckoning, is_past_grace, is_priced_right, reckon }
 import ./timeline { covers, merged }
 
 // The times in one side's account.
@@ -81,6 +81,7 @@ table reporter(by_customer: Bool, by_provider: Bool) -> ReportedBy {
 
 // What's owed if the disputes in `lost` go against the customer, and all the rest go their way.
 pub fn Comparison.after_losing(self, lost: [Dispute]) -> Reckoning {
+  claim is_priced_right(result, @terms.hourly_rate)
   claim every minute: Int {
     covers(result.paid.spans, minute)
       == (not is_among(lost, :pause, minute)
@@ -117,6 +118,7 @@ pub fn Comparison.worth(self, dispute: Dispute) -> Money {
 // they're all made, this is the most that can be awarded.
 pub fn Comparison.award(self, rulings: [Ruling]) -> Reckoning {
   spec grace = @terms.grace_minutes
+  claim is_priced_right(result, @terms.hourly_rate)
 
   // Once both sides agree that an outage had outlasted its grace period, only a pause that the
   // officer allowed can keep a minute of it from being paid.

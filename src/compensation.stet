@@ -1,7 +1,7 @@
 // What's owed for a given list of outages and pauses.
 import ../share/span { Minute, Span, last_minute }
 import ../share/terms { GraceMinutes, HourlyRate, Money, Terms }
-import ./timeline { Timeline, are_apart, count_before, covers }
+import ./timeline { Timeline, count_before, covers }
 
 // `down` is made up of `grace`, `paused` and `paid`.
 pub data Reckoning {
@@ -17,18 +17,18 @@ pub spec fn is_past_grace(outages: [Span], grace: Int, minute: Int) -> Bool {
   every earlier in minute - grace..=minute { covers(outages, earlier) }
 }
 
+// Each paid minute counts once, however many outages it's in.
+pub spec fn is_priced_right(found: Reckoning, rate: HourlyRate) -> Bool {
+  is_nearest_cent(found.amount, rate, count_before(found.paid.spans, last_minute))
+}
+
 pub fn reckon(terms: Terms, outages: [Span], pauses: [Span]) -> Reckoning {
   claim every minute: Int {
     covers(result.paid.spans, minute)
       == (is_past_grace(outages, terms.grace_minutes, minute) and not covers(pauses, minute))
   }
 
-  // Each paid minute counts once, however many outages it's in.
-  claim is_nearest_cent(
-    result.amount,
-    terms.hourly_rate,
-    count_before(result.paid.spans, last_minute),
-  )
+  claim is_priced_right(result, terms.hourly_rate)
 
   down = timeline.merged(outages)
   earning = past_grace(down, terms.grace_minutes)
@@ -53,7 +53,7 @@ fn past_grace(down: Timeline, grace: GraceMinutes) -> Timeline {
 }
 
 // Half a cent goes to the customer.
-pub spec fn is_nearest_cent(amount: Money, rate: HourlyRate, minutes: Int) -> Bool {
+spec fn is_nearest_cent(amount: Money, rate: HourlyRate, minutes: Int) -> Bool {
   -30 < amount.units * 60 - rate.units * minutes <= 30
 }
 

@@ -99,19 +99,13 @@ pub State is saved_state.Stored {
 
     kept_statements = tx.keeps_rule(
       "only its own side changes a statement, and only while it's a draft",
-      all_edits(before, after, (was, now) => {
-        case_rules.only_its_side_writes(:customer, was, now, actor)
-          and case_rules.only_its_side_writes(:provider, was, now, actor)
-      }),
+      all_edits(before, after, (was, now) => case_rules.only_sides_write(was, now, actor)),
     )
     proved require kept_statements
 
     kept_standings = tx.keeps_rule(
       "only its own side submits a statement, and only the officer closes or reopens one",
-      all_edits(before, after, (was, now) => {
-        case_rules.is_handed_in_properly(:customer, was, now, actor)
-          and case_rules.is_handed_in_properly(:provider, was, now, actor)
-      }),
+      all_edits(before, after, (was, now) => case_rules.is_handed_in_properly(was, now, actor)),
     )
     proved require kept_standings
 
@@ -130,6 +124,10 @@ pub State is saved_state.Stored {
 }
 
 pub fn State.actor(self, user_id: Str, rank: Int) -> Actor {
+  // The rules and the mutations both call this, so only these claims would notice a mistake in it.
+  claim result.id == user_id and result.employer == @employers.row(user_id)
+  claim if rank <= Role.member.rank() { not result.is_officer }
+
   Actor { id: user_id, is_officer: rank >= Role.officer.rank(), employer: @employers.get(user_id) }
 }
 
