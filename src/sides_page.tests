@@ -18,7 +18,7 @@ fn add_by_form(tab: BrowserTab, button: Str, from: Str, until: Str) {
 test "a customer who is abroad writes an account by the line's clocks, and submits it" {
   play(() => {
     desk = new_desk()
-    (tab, other) = (open_blank_tab(), desk.pat.open_tab("/cases/{desk.id}"))
+    tab = open_blank_tab()
     tab.set_time_zone("Asia/Tokyo")
     tab.visit("/")
     sign_in_by_form(tab, "ann", "a-password")
@@ -44,8 +44,7 @@ test "a customer who is abroad writes an account by the line's clocks, and submi
     tab.click("Submit")
     expect tab.is_visible("Submitted") and tab.count(css(".statement button")) == 0
     expect tab.is_visible("Your account has been submitted.")
-    expect becomes_true(15s, () => other.texts(css(".of-customer .amount")) == ["$36.00"])
-    expect other.texts(css(".of-provider .amount")) == ["$0.00"]
+    expect tab.texts(css(".amount")) == ["$36.00", "$0.00", "Not yet"]
   })
 }
 
@@ -80,5 +79,14 @@ test "an edit doesn't overwrite one from another device unasked" {
     phone.click("Save")
     expect phone.has_text(css("body"), "while you were editing")
     expect desk.own_entries(desk.ann)[0].note == "No tone"
+  })
+}
+
+test "a side's screen follows what the other enters" {
+  play(() => {
+    desk = new_desk()
+    tab = desk.pat.open_tab("/cases/{desk.id}")
+    desk.submit(desk.ann, [during(:outage, "08:00", "15:00")])
+    expect becomes_true(15s, () => tab.texts(css(".amount")) == ["$36.00", "$0.00", "Not yet"])
   })
 }

@@ -9,7 +9,13 @@ import ./words { duration, money, period, verdict }
 
 pub view Disputes(file: CaseFile) {
   if file.questions.is_empty() {
-    <p class="empty">"The accounts agree, and neither has a pause."</p>
+    <p class="empty">
+      if file.stage is :collecting {
+        "Nothing is in dispute so far."
+      } else {
+        "Nothing is in dispute."
+      }
+    </p>
     return
   }
 

@@ -18,7 +18,7 @@
 .price { font-size: .8rem }
 
 @container (width < 5.5rem) {
-  .price { display: none }
+  .price { position: absolute; width: 0; overflow: hidden }
 }
 
 .legend { --tone: var(--muted-foreground); display: flex; gap: 1rem; padding: 0; color: var(--muted-foreground); font-size: .8rem; list-style: none }
