@@ -49,7 +49,7 @@ main { overflow-wrap: break-word }
 .facts dd { margin: 0; font-weight: 500 }
 
 .amounts { display: grid; grid-template-columns: repeat(auto-fit, minmax(min(15rem, 100%), 1fr)); gap: 1rem }
-.amount-card { display: grid; gap: .35rem; align-content: start; border-block-start: 3px solid var(--tone) }
+.amount-card { display: grid; gap: .5rem; align-content: start; border-block-start: 3px solid var(--tone) }
 .amount-card h2 { color: var(--tone); font: 600 .85rem var(--font-sans) }
 .amount-card > * { margin: 0 }
 .amount { font: 600 1.75rem/1.2 var(--font-heading); font-variant-numeric: lining-nums }
@@ -60,6 +60,8 @@ main { overflow-wrap: break-word }
 .statement h2 { color: var(--tone) }
 .statement li { align-items: start; flex-wrap: nowrap }
 .statement li > div { min-width: 0 }
+.statement li small { white-space: normal }
+.statement .uploads:empty { display: none }
 .statement li > svg { flex: none; margin-block-start: .2rem; color: var(--tone) }
 .exhibit { display: flex; gap: .5rem; align-items: center }
 .exhibit > svg { flex: none; color: var(--tone) }

@@ -79,7 +79,7 @@ view Banner(title: Str, detail: Str, is_yours: Bool = false, children: view()) {
 }
 
 pub view DecisionNotice(file: CaseFile, decision: Decision, on.print) {
-  <article class="banner decision" class.awarded={decision.outcome is not :dismissed}>
+  <div class="banner decision" class.awarded={decision.outcome is not :dismissed}>
     <div class="stack">
       <h2>
         match decision.outcome {
@@ -93,5 +93,5 @@ pub view DecisionNotice(file: CaseFile, decision: Decision, on.print) {
       </small>
     </div>
     <button on.click={on.print()}><Icon name={icons.printer}/>"Print"</button>
-  </article>
+  </div>
 }

@@ -36,7 +36,7 @@ view ProvidersScreen() at "/providers" in Shell {
 view ProviderCard(listing: Listing) {
   var is_adding = false
 
-  <article class="card stack">
+  <div class="card stack">
     <div class="row">
       <h2>{listing.name}</h2>
       <button
@@ -57,7 +57,7 @@ view ProviderCard(listing: Listing) {
     if @is_adding {
       <AgentDialog listing={listing} on.close={@is_adding = false}/>
     }
-  </article>
+  </div>
 }
 
 view AgentRow(listing: Listing, agent: Agent) {

@@ -22,7 +22,7 @@ view StatementCard(file: CaseFile, party: SideFile) {
   live may_write =
     file.stage is :collecting and file.seat == :side(party.side) and party.standing is :draft
 
-  <article class="card stack statement of-{party.side.name}">
+  <div class="card stack statement of-{party.side.name}">
     <div class="row">
       <h2>"{party.name}'s account"</h2>
       match party.standing {
@@ -42,7 +42,7 @@ view StatementCard(file: CaseFile, party: SideFile) {
     }
     <Exhibits case_id={file.id} attachments={party.attachments} may_write={@may_write}/>
     if @may_write { <WriterButtons file={file} party={party}/> }
-  </article>
+  </div>
 }
 
 view EntryRow(file: CaseFile, line: Line, may_write: Bool) {
