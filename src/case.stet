@@ -1,4 +1,5 @@
 // A case as it's saved.
+import zone { Zone }
 import server/backend_uploads { SavedFile }
 import ../share/dispute { Dispute, Kind, Ruling, Side }
 import ../share/record { Decision, Entry, Event, Particulars, Seat, Stage, Standing }
@@ -70,6 +71,8 @@ pub fn Case.stage(self) -> Stage {
 pub fn Case.has_both_statements(self) -> Bool {
   @by_customer.standing is not :draft and @by_provider.standing is not :draft
 }
+
+pub fn Case.clocks(self) -> Zone { local_time.zone_named(@time_zone) }
 
 pub fn Case.is_past_due(self, now: Moment) -> Bool {
   @particulars.due < local_time.today(@time_zone, now)

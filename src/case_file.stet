@@ -75,14 +75,14 @@ export query get(user: User, db: State, now: Now, id: Text) -> CaseFile {
 }
 
 fn side_file(case: Case, side: Side, name: Str) -> SideFile {
-  statement = case.statement(side)
+  (statement, clocks) = (case.statement(side), case.clocks())
   SideFile {
     side,
     name,
     standing: statement.standing,
     lines: statement.entries.map(entry => Line {
       entry,
-      typed: statements.as_typed(entry, case.time_zone),
+      typed: statements.as_typed(entry, clocks),
     }),
     attachments: statement.exhibits.map(it => Attachment { id: it.id, name: it.file.name }),
     figures: figures(case.owed_under(side)),

@@ -3,9 +3,9 @@ import calls
 import time
 import tzdata
 import zone { LocalTime, Zone }
-import ../share/span { Minute, Span, moment_of }
+import ../share/span { Minute, Span }
 
-fn zone_named(name: Str) -> Zone {
+pub fn zone_named(name: Str) -> Zone {
   tzdata.load(name) else fail calls.invalid("Choose a time zone from the list.", field: "time_zone")
 }
 
@@ -17,12 +17,7 @@ pub fn check_not_past(due: time.Date, time_zone: Str, now: Moment) {
   }
 }
 
-pub fn on_the_clock(minute: Minute, time_zone: Str) -> LocalTime {
-  zone_named(time_zone).to_local(moment_of(minute))
-}
-
-pub fn past_span(from: LocalTime, until: LocalTime, time_zone: Str, now: Moment) -> Span {
-  clocks = zone_named(time_zone)
+pub fn past_span(from: LocalTime, until: LocalTime, clocks: Zone, now: Moment) -> Span {
   start = past_minute(from, clocks, now, field: "start")
   end = past_minute(until, clocks, now, field: "end")
   if end <= start {

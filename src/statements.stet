@@ -1,9 +1,10 @@
 // What a side does to its own statement. No call says which side: that comes from who is calling.
 import calls { Edit, Seen }
-import zone { LocalTime }
+import zone { LocalTime, Zone }
 import server/backend { Tx, User }
 import ../share/dispute { Kind, Reason }
 import ../share/record { Entry }
+import ../share/span { moment_of }
 import ./access
 import ./local_time
 import ./state { State }
@@ -14,17 +15,23 @@ const max_entries = 100
 // An entry as it's typed, by the clocks in the case's time zone.
 pub data Typed { kind: Kind, start: LocalTime, end: LocalTime, note: Reason }
 
-pub fn as_typed(entry: Entry, time_zone: Str) -> Typed {
+pub fn as_typed(entry: Entry, clocks: Zone) -> Typed {
+  claim result.kind == entry.kind and result.note == entry.note
+
   Typed {
     kind: entry.kind,
-    start: local_time.on_the_clock(entry.span.start, time_zone),
-    end: local_time.on_the_clock(entry.span.end, time_zone),
+    start: clocks.to_local(moment_of(entry.span.start)),
+    end: clocks.to_local(moment_of(entry.span.end)),
     note: entry.note,
   }
 }
 
-fn Typed.to_entry(self, id: Str, time_zone: Str, now: Moment) -> Entry {
-  Entry { id, kind: @kind, span: local_time.past_span(@start, @end, time_zone, now), note: @note }
+fn Typed.to_entry(self, id: Str, clocks: Zone, now: Moment) -> Entry {
+  claim if succeeds {
+    result.id == id and result.kind == @kind and result.note == @note
+  }
+
+  Entry { id, kind: @kind, span: local_time.past_span(@start, @end, clocks, now), note: @note }
 }
 
 export mutation add(user: User, edit db: State, edit tx: Tx, id: Text, typed: Typed) {
@@ -34,7 +41,7 @@ export mutation add(user: User, edit db: State, edit tx: Tx, id: Text, typed: Ty
     fail calls.invalid("An account can have up to {max_entries} entries.")
   }
 
-  entry = typed.to_entry(tx.new_id(), case.time_zone, tx.now)
+  entry = typed.to_entry(tx.new_id(), case.clocks(), tx.now)
   case.statement(side).entries.push(entry)
   db.save_case(id, case)
 }
@@ -49,27 +56,35 @@ export mutation change(
 ) -> Typed {
   (found, side) = access.to_write(db, user, id)
   var case = found
-  edited = change_entry(edit case.statement(side).entries, entry_id, typed, found.time_zone, tx.now)
+  edited = change_entry(edit case.statement(side).entries, entry_id, typed, found.clocks(), tx.now)
   db.save_case(id, case)
   edited
 }
 
+// The proof of `State.rules` for `change` needs the claims here and on the two conversions above.
 fn change_entry(
   edit entries: List<Entry>,
   entry_id: Str,
   typed: Edit<Typed>,
-  time_zone: Str,
+  clocks: Zone,
   now: Moment,
 ) -> Typed {
-  at = position(entries, entry_id) else fail calls.invalid("That entry has been removed.")
-  entries[at] = typed.over(as_typed(entries[at], time_zone)).to_entry(entry_id, time_zone, now)
-  as_typed(entries[at], time_zone)
+  claim entries.size == (old entries).size
+
+  for edit entry in entries {
+    if entry.id != entry_id { continue }
+    edited = typed.over(as_typed(entry, clocks))
+    entry = edited.to_entry(entry_id, clocks, now)
+    return as_typed(entry, clocks)
+  }
+
+  fail calls.invalid("That entry has been removed.")
 }
 
 export mutation remove(user: User, edit db: State, id: Text, seen: Seen<Entry>) {
   (found, side) = access.to_write(db, user, id)
   var case = found
-  at = position(case.statement(side).entries, seen.value.id) else return
+  at = case.statement(side).entries.find_where(entry => entry.id == seen.value.id) else return
   seen.check_unchanged(case.statement(side).entries.remove(at))
   db.save_case(id, case)
 }
@@ -81,8 +96,4 @@ export mutation submit(user: User, edit db: State, edit tx: Tx, id: Text, seen: 
   seen.check_unchanged(case.statement(side).entries)
   case.statement(side).standing = :submitted
   db.record(edit tx, id, case, :submitted(side))
-}
-
-fn position(entries: [Entry], entry_id: Str) -> Size? {
-  entries.find_where(entry => entry.id == entry_id)
 }
