@@ -7,6 +7,7 @@ The brief leaves these open. Each has the answer that the app gives today.
 - **Does a pause stop the grace period's clock?** No. The grace period runs from the start of the outage. A pause inside it takes nothing off, and no new one begins after a pause.
 - **Does a pause that both sides report need the officer?** Yes. Every pause does.
 - **What is one disagreement worth, when it can depend on the others?** What the customer loses if that one goes against them and all the rest go their way. A minute can hang on two disagreements, so their worths can add up to more than is at stake. The page says so when they do.
+- **Can the officer uphold part of a disputed period?** No. A ruling takes or leaves all of it. The officer can reopen an account so that its side can correct the times.
 - **May a side read the other's account before submitting its own?** Yes. Everyone on a case sees all of it.
 - **Which currency?** US dollars.
 
@@ -32,3 +33,15 @@ The brief leaves these open. Each has the answer that the app gives today.
 
 ## Other rules
 - Time is counted in whole minutes. An amount is the paid minutes times the hourly rate, rounded once to the nearest cent, with half a cent going to the customer.
+- The amount under a side's account takes off that side's own pauses, whether or not they've been allowed.
+- Each pause is a dispute of its own, unless another has the very same times.
+- Everyone on a case types and reads times in the case's time zone, which can't be changed. A time that the clocks skipped is refused, and one that they repeated means its first occurrence.
+- An outage or a pause has to have ended, and can't be from before the year 2000.
+- An account has up to 100 entries, and up to 10 files of 5 MB. An empty one can be submitted, and says that service was never down.
+- A rate is from $0.01 to $10,000 an hour, and a grace period is at most 30 days.
+- A side can still write after the due date, until the officer closes its account. The officer can only do that once the due date has ended in the case's time zone.
+- Reopening an account sets a new due date for the case, which can't cut the other side's time short. A ruling stands if its dispute still has the same times and is reported by the same sides.
+- Until a case is decided, its officer can change a ruling, amend the terms, or dismiss it with no award. A dismissed case counts as decided.
+- A customer or an agent who is new is invited by email. An officer can't be added as an agent, and an invitation to a case's customer can't be withdrawn.
+- Someone who is both a case's customer and its provider's agent acts as the customer in it.
+- Both sides get an email when a case is opened, amended or decided, and a side gets one when its account is closed or reopened. The officer gets one when the last account is submitted. An email has the case's number and a link, and no names or amounts.
