@@ -132,3 +132,18 @@ test "another officer takes a case over and dismisses it" {
     expect tab.is_visible("This case was dismissed") and award(tab) == "None"
   })
 }
+
+test "an award can be above both accounts, and a refused pause isn't drawn on it" {
+  play(() => {
+    desk = new_desk()
+    desk.submit(desk.ann, [during(:outage, "08:00", "12:00")])
+    desk.submit(desk.pat, [during(:outage, "08:00", "14:00"), during(:pause, "10:00", "10:30")])
+    desk.rule(0, false)
+    desk.rule(1, true)
+    desk.decide()
+    tab = desk.olga.open_tab("/cases/{desk.id}")
+    expect tab.texts(css(".amount")) == ["$18.00", "$27.00", "$30.00"]
+    expect tab.texts(css(".dispute h3"))[1] == "Only the provider says service was down"
+    expect tab.is_visible("$15.00 was at stake.") and tab.count(css(".of-award .paused")) == 0
+  })
+}

@@ -19,8 +19,10 @@ pub view Disputes(file: CaseFile) {
     return
   }
 
+  tense = if file.decision is none { "is" } else { "was" }
+
   <p class="muted stake">
-    <strong>"{money(file.at_stake)} is at stake."</strong>
+    <strong>"{money(file.at_stake)} {tense} at stake."</strong>
     " A dispute is worth what the customer loses if it goes against them and the rest go their way."
     if file.questions.sum(it => it.worth) != file.at_stake {
       " Here those don't add up to the total, since {why_totals_differ(file)}."
