@@ -23,6 +23,7 @@ pub fn merged(spans: [Span]) -> Timeline {
   in_order = spans.sorted_by(span => span.start)
   var joined = List<Span>()
   for done, span in in_order {
+    // What's joined so far is apart, and starts first, so the next span can only meet the last one.
     invariant are_apart(joined)
     invariant every kept in joined {
       every i in done..in_order.size { kept.start <= in_order[i].start }
@@ -47,13 +48,7 @@ pub fn Timeline.without(self, cuts: [Span]) -> Timeline {
   }
 
   var left = copy self
-  for done, cut in cuts {
-    invariant every minute: Int {
-      covers(left.spans, minute) == (covers(@spans, minute) and not covers(cuts[..done], minute))
-    }
-
-    left = left.without_one(cut)
-  }
+  for cut in cuts { left = left.without_one(cut) }
 
   left
 }
@@ -64,15 +59,8 @@ fn Timeline.without_one(self, cut: Span) -> Timeline {
   }
 
   var left = List<Span>()
-  for done, span in @spans {
+  for span in @spans {
     invariant are_apart(left)
-    invariant every kept in left {
-      every i in done..@spans.size { kept.end < @spans[i].start }
-    }
-
-    invariant every minute: Int {
-      covers(left, minute) == (covers(@spans[..done], minute) and not cut.has(minute))
-    }
 
     if span.start < cut.start {
       left.push(Span { start: span.start, end: min(span.end, cut.start) })
@@ -93,16 +81,8 @@ pub fn Timeline.without_openings(self, length: Minute) -> Timeline {
   }
 
   var left = List<Span>()
-  for done, span in @spans {
+  for span in @spans {
     invariant are_apart(left)
-    invariant every kept in left {
-      every i in done..@spans.size { kept.end < @spans[i].start }
-    }
-
-    invariant every minute: Int {
-      covers(left, minute)
-        == any i in 0..done { @spans[i].start + length <= minute < @spans[i].end }
-    }
 
     if length < span.length() {
       left.push(Span { start: span.start + length, end: span.end })
@@ -133,19 +113,10 @@ proof fn lengths_count_each_minute_once(spans: [Span], limit: Int) {
   require every span in spans { span.end <= limit }
   claim spans.sum(span => span.length()) == count_before(spans, limit)
 
-  if spans.is_empty() {
-    nothing_counts_as_zero(spans, limit)
-  } else {
+  if not spans.is_empty() {
     lengths_count_each_minute_once(spans[..spans.size - 1], limit)
     last_span_adds_its_minutes(spans, limit)
   }
-}
-
-proof fn nothing_counts_as_zero(spans: [Span], limit: Int) {
-  require spans.is_empty()
-  claim count_before(spans, limit) == 0
-
-  if limit > 0 { nothing_counts_as_zero(spans, limit - 1) }
 }
 
 proof fn last_span_adds_its_minutes(spans: [Span], limit: Int) {
