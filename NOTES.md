@@ -9,6 +9,7 @@ The brief leaves these open. Each has the answer that the app gives today.
 - **What is one disagreement worth, when it can depend on the others?** What the customer loses if that one goes against them and all the rest go their way. A minute can hang on two disagreements, so their worths can add up to more than is at stake. The page says so when they do.
 - **Can the officer uphold part of a disputed period?** No. A ruling takes or leaves all of it. The officer can reopen an account so that its side can correct the times.
 - **May a side read the other's account before submitting its own?** Yes. Everyone on a case sees all of it.
+- **May a provider's former agent judge its cases?** Not those that were opened before they left, whether or not they wrote in them. They may judge later ones, with no waiting period.
 - **Which currency?** US dollars.
 
 ## Who may see and do what
@@ -27,7 +28,7 @@ The brief leaves these open. Each has the answer that the app gives today.
 6. The grace period at the start of an outage earns nothing.
 7. A pause reduces the award only if the officer allows it.
 8. Downtime that both sides report can't be ruled away.
-9. Only the case's officer sets its terms, rules on it or decides it, and nobody judges a case that they're a side in.
+9. Only the case's officer sets its terms, rules on it or decides it, and nobody judges a case that they're a side in, or have been since it was opened.
 10. No award is made until both accounts are in and every disagreement has a ruling. It's then exactly what those rulings come to.
 11. A case's customer and provider never change, and its history is only ever added to.
 

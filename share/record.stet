@@ -40,7 +40,8 @@ pub type Happening =
 // `by` is the person's name.
 pub data Event { at: Moment, by: Text, what: Happening }
 
-// Where someone sits in a case. An observer is an officer whose case it isn't.
-pub type Seat = side(Side) | officer | observer
+// Where someone sits in a case. An observer is an officer whose case it isn't. An officer who has
+// been the provider's agent since it was opened is recused, and can only read it.
+pub type Seat = side(Side) | officer | observer | recused
 
 pub type Stage = collecting | ruling | decided | dismissed

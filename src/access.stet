@@ -77,5 +77,6 @@ pub fn to_take_over(db: State, user: User, id: Str) -> Case {
     :observer => case
     :officer => fail calls.invalid("This is already your case.")
     :side(_) => fail calls.forbidden("You can't judge a case that you're a side in.")
+    :recused => fail calls.forbidden("You can't judge a case that you've been a side in.")
   }
 }

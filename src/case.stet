@@ -31,10 +31,16 @@ pub data Case {
   rulings: List<Ruling> = [],
   decision: Decision? = none,
   history: List<Event> = [],
+
+  // A case that was saved without this is older than every Departure, so the default is right.
+  opened_at: Moment = Moment.epoch(),
 }
 
+// When someone stopped being a provider's agent.
+pub data Departure { provider_id: Text, at: Moment }
+
 // Someone who is signed in. `employer` is the provider whose agent they are.
-pub data Actor { id: Text, is_officer: Bool, employer: Text? }
+pub data Actor { id: Text, is_officer: Bool, employer: Text?, departures: List<Departure> }
 
 // Returns none for a stranger. An officer who is also a side sits as that side.
 pub fn Case.seat_of(self, actor: Actor) -> Seat? {
@@ -42,11 +48,22 @@ pub fn Case.seat_of(self, actor: Actor) -> Seat? {
   claim (result is none) == not (is_side or actor.is_officer)
   claim (result is some(:side(:customer))) == (actor.id == @customer.id)
   claim if result is some(:side(:provider)) { actor.employer == @provider.id }
-  claim (result is some(:officer)) == (actor.is_officer and actor.id == @officer.id and not is_side)
+
+  spec was_side = any it in actor.departures {
+    it.provider_id == @provider.id and it.at >= @opened_at
+  }
+
+  spec may_judge = actor.is_officer and not is_side and not was_side
+  claim (result is some(:officer)) == (may_judge and actor.id == @officer.id)
+  claim (result is some(:observer)) == (may_judge and actor.id != @officer.id)
 
   if actor.id == @customer.id { return :side(:customer) }
   if actor.employer == @provider.id { return :side(:provider) }
   if not actor.is_officer { return none }
+  if actor.departures.any(it => it.provider_id == @provider.id and it.at >= @opened_at) {
+    return :recused
+  }
+
   if actor.id == @officer.id { :officer } else { :observer }
 }
 

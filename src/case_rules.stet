@@ -3,8 +3,9 @@ import ../share/dispute { Side }
 import ../share/record { Seat, Standing }
 import ./case { Actor, Case, Statement }
 
-pub fn is_opened_properly(new: Case, actor: Actor) -> Bool {
+pub fn is_opened_properly(new: Case, actor: Actor, at: Moment) -> Bool {
   new.seat_of(actor) is some(:officer)
+    and new.opened_at == at
     and new.by_customer == Statement {}
     and new.by_provider == Statement {}
     and new.rulings.is_empty()
@@ -15,6 +16,7 @@ pub fn keeps_its_past(was: Case, now: Case) -> Bool {
   now.customer == was.customer
     and now.provider == was.provider
     and now.time_zone == was.time_zone
+    and now.opened_at == was.opened_at
     and now.history.size >= was.history.size
     and now.history[..was.history.size] == was.history
 }

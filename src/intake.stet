@@ -55,6 +55,7 @@ Opening is backend.Change {
       officer: Party { id: tx.user_id, name: account.name_of(db, tx.user_id) },
       time_zone,
       particulars: @particulars,
+      opened_at: tx.now,
     }
 
     if case.seat_of(db.actor(tx.user_id, tx.role)) is not some(:officer) {

@@ -4,6 +4,8 @@ import server/scenarios { becomes_true, wait }
 import ./account { signed_in }
 import ./desk { disputed_desk, during, new_desk }
 import ./main { play }
+import ./people { id_of }
+import ./providers
 
 with scenarios, test_tabs
 
@@ -130,6 +132,16 @@ test "another officer takes a case over and dismisses it" {
     tab.type("Your reasons", "Withdrawn.")
     tab.click("Dismiss for good")
     expect tab.is_visible("This case was dismissed") and award(tab) == "None"
+  })
+}
+
+test "an officer who was the provider's agent reads the case, and isn't offered it" {
+  play(() => {
+    (desk, admin) = (disputed_desk(), signed_in("admin"))
+    admin.send(Server.providers.remove_agent(desk.provider_id, id_of(admin, "pat")))
+    admin.send(Server.people.set_role(id_of(admin, "pat"), :officer))
+    tab = signed_in("pat").open_tab("/cases/{desk.id}")
+    expect tab.is_visible("Waiting for olga") and not tab.is_visible("Take over")
   })
 }
 

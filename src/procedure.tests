@@ -1,9 +1,15 @@
-import server/scenarios { wait }
+import server/scenarios { kill, start, wait }
 import ./account { signed_in }
-import ./desk { decided_desk, disputed_desk, during, march, new_desk, usual_particulars }
+import ./desk {
+  Desk, complaint_by, decided_desk, disputed_desk, during, march, new_desk, usual_particulars,
+}
 import ./docket
+import ./intake
+import ./judging
 import ./main { play }
 import ./people { id_of }
+import ./providers
+import ./case_file
 
 with scenarios
 
@@ -52,6 +58,59 @@ test "another officer can take a case over, unless they're a side in it" {
     admin.send(taking)
     expect desk.file().officer == "Admin"
     expect desk.rule(0, true) fails e and e.kind is :forbidden
+  })
+}
+
+test "an agent who becomes an officer can't judge the case by leaving the provider" {
+  play(() => {
+    (desk, admin) = (disputed_desk(), signed_in("admin"))
+    pat_id = id_of(admin, "pat")
+    admin.send(Server.people.set_role(pat_id, :officer))
+    pat = signed_in("pat")
+    remover = if each(true, false) { copy pat } else { copy desk.olga }
+    remover.send(Server.providers.remove_agent(desk.provider_id, pat_id))
+    kill()
+    start([])
+
+    expect pat.send(Server.procedure.take_over(desk.id, desk.revision())) fails e
+      and e.message == "You can't judge a case that you've been a side in."
+    expect desk.file().officer == "olga"
+  })
+}
+
+test "a case's officer who has since been its provider's agent no longer judges it" {
+  play(() => {
+    (desk, admin) = (new_desk(), signed_in("admin"))
+    olga_id = id_of(admin, "olga")
+    admin.send(Server.people.set_role(olga_id, :member))
+    admin.send(Server.providers.add_agent(desk.provider_id, "olga", "olga@example.com"))
+    desk.submit(signed_in("olga"), [])
+    admin.send(Server.providers.remove_agent(desk.provider_id, olga_id))
+    admin.send(Server.people.set_role(olga_id, :officer))
+
+    revision = Seen.of(admin.send(Server.case_file.get(desk.id)).revision)
+    expect signed_in("olga").send(Server.judging.dismiss(desk.id, revision, "No fault.")) fails e
+      and e.kind is :forbidden
+    admin.send(Server.procedure.take_over(desk.id, revision))
+  })
+}
+
+test "a former agent judges another provider's cases, and those opened after they left" {
+  play(() => {
+    (desk, admin) = (new_desk(), signed_in("admin"))
+    acme = admin.send(Server.providers.add("Acme"))
+    earlier = admin.send(Server.intake.open(complaint_by("ann", acme), usual_particulars()))
+    admin.send(Server.providers.remove_agent(desk.provider_id, id_of(admin, "pat")))
+    admin.send(Server.people.set_role(id_of(admin, "pat"), :officer))
+    wait(1s)
+
+    opening = Server.intake.open(complaint_by("ann", desk.provider_id), usual_particulars())
+    pat = signed_in("pat")
+    for id in [earlier, admin.send(opening)] {
+      pat.send(Server.procedure.take_over(id, Desk { ..desk, id }.revision()))
+    }
+
+    expect pat.send(Server.case_file.get(pat.send(opening))).seat is :officer
   })
 }
 

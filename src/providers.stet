@@ -76,6 +76,6 @@ export mutation remove_agent(
   agent_id: Text,
 ) {
   if db.employers.get(agent_id) != provider_id { return }
-  db.employers.remove(agent_id)
+  db.end_agency(agent_id, tx.now)
   tx.withhold_stored_responses(agent_id)
 }

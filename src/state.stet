@@ -5,7 +5,7 @@ import server/private_rows { Private }
 import server/saved_state
 import server/store
 import ../share/record { Event, Happening }
-import ./case { Actor, Case }
+import ./case { Actor, Case, Departure }
 import ./case_mail
 import ./case_rules
 import ./roles { Role }
@@ -35,6 +35,9 @@ pub type State {
   // The id of the provider that each agent acts for, by user id.
   pub employers: store.Table<Text, Text> = store.Table(),
 
+  // By user id. These keep a former agent from judging the cases that they were a side in.
+  pub departures: store.Table<Text, List<Departure>> = store.Table(),
+
   // By id. Only access.stet and the rules can look inside these.
   pub cases: store.Table<Text, Private<Case>, store.InMemory, CaseIndexes> = store.Table(),
 }
@@ -63,7 +66,7 @@ pub State is saved_state.Stored {
   // This runs after every change, and a change that breaks a rule saves nothing. Each
   // `proved require` has `stet prove` show that no mutation ever tries.
   fn rules(before: State, after: State, edit tx: saved_state.Tx) {
-    State { names, providers, employers, cases } = after
+    State { names, providers, employers, departures, cases } = after
     actor = before.actor(tx.user_id, tx.role)
 
     only_own_name = names.all_changes(before.names, (member_id, _, _) => member_id == tx.user_id)
@@ -76,11 +79,23 @@ pub State is saved_state.Stored {
     )
     proved require kept_register
 
+    kept_departures = tx.keeps_rule(
+      "an agent's leaving is recorded, and never forgotten",
+      employers.all_changes(before.employers, (id, was, now) => {
+        provider_id = was else return true
+        now == was or after.departures_of(id).has(Departure { provider_id, at: tx.now })
+      })
+        and departures.all_changes(before.departures, (id, _, _) => {
+          before.departures_of(id).all(it => after.departures_of(id).has(it))
+        }),
+    )
+    proved require kept_departures
+
     kept_openings = tx.keeps_rule(
       "a case is opened empty by its officer, and is never deleted",
       cases.all_changes(before.cases, (_, was, now) => {
         now is some(stored)
-          and (was is not none or case_rules.is_opened_properly(inside(stored), actor))
+          and (was is not none or case_rules.is_opened_properly(inside(stored), actor, tx.now))
       }),
     )
     proved require kept_openings
@@ -126,9 +141,24 @@ pub State is saved_state.Stored {
 pub fn State.actor(self, user_id: Str, rank: Int) -> Actor {
   // The rules and the mutations both call this, so only these claims would notice a mistake in it.
   claim result.id == user_id and result.employer == @employers.row(user_id)
+  claim result.departures == (@departures.row(user_id) else [])
   claim if rank <= Role.member.rank() { not result.is_officer }
 
-  Actor { id: user_id, is_officer: rank >= Role.officer.rank(), employer: @employers.get(user_id) }
+  Actor {
+    id: user_id,
+    is_officer: rank >= Role.officer.rank(),
+    employer: @employers.get(user_id),
+    departures: @departures_of(user_id),
+  }
+}
+
+fn State.departures_of(self, user_id: Str) -> List<Departure> { @departures.get(user_id) else [] }
+
+// Does nothing if they aren't an agent.
+pub fn State.end_agency(edit self, user_id: Str, now: Moment) {
+  provider_id = @employers.get(user_id) else return
+  @departures.put(user_id, @departures_of(user_id) + [Departure { provider_id, at: now }])
+  @employers.remove(user_id)
 }
 
 pub fn State.agents_of(self, provider_id: Str) -> List<Text> {

@@ -7,9 +7,11 @@ import ../share/span { Span }
 import ./case { Party }
 import ./compensation { usual_terms }
 
-// Olga's case is between Ann and Northline, whose agent is Pat. Otto is another officer, and Mal is
-// a stranger.
-const everyone: List<Text> = ["ann", "pat", "olga", "otto", "mal"]
+// Olga's case is between Ann and Northline, whose agent is Pat. Otto is another officer, and so is
+// Rex, who has just stopped being Northline's agent. Mal is a stranger.
+const everyone: List<Text> = ["ann", "pat", "olga", "otto", "rex", "mal"]
+const officers: List<Text> = ["olga", "otto", "rex"]
+const leaving = Departure { provider_id: "northline", at: Moment.epoch() }
 const outage = Entry { id: "1", kind: :outage, span: Span { start: 0, end: 120 }, note: "" }
 
 fn party(id: Str) -> Party { Party { id, name: id } }
@@ -43,8 +45,9 @@ fn who_may(make_edit: fn(edit State), start: Case = new_case()) -> List<Text> {
   everyone.filter(user_id => {
     var before = State {}
     before.employers.put("pat", "northline")
+    before.departures.put("rex", [leaving])
     before.cases.put("1", Private("ann", start))
-    role = if user_id is "olga" | "otto" { Role.officer } else { Role.member }
+    role = if officers.has(user_id) { Role.officer } else { Role.member }
     var after = copy before, tx = saved_state.fake_tx(user_id, Moment.epoch(), role.rank())
     make_edit(edit after)
     saved_state.run_rules(before, after, edit tx)
@@ -59,14 +62,26 @@ fn who_may_edit(start: Case, make_edit: fn(edit Case)) -> List<Text> {
 }
 
 test "only an officer sets someone else's name, or keeps the register" {
-  expect who_may(db => db.names.put("ann", "Ann")) == ["ann", "olga", "otto"]
-  expect who_may(db => db.providers.put("1", Provider { name: "Acme" })) == ["olga", "otto"]
-  expect who_may(db => db.employers.put("mal", "northline")) == ["olga", "otto"]
+  expect who_may(db => db.names.put("ann", "Ann")) == ["ann", "olga", "otto", "rex"]
+  expect who_may(db => db.providers.put("1", Provider { name: "Acme" })) == officers
+  expect who_may(db => db.employers.put("mal", "northline")) == officers
+}
+
+test "an agent's leaving is recorded, and never forgotten" {
+  expect who_may(db => db.end_agency("pat", Moment.epoch())) == officers
+  expect who_may(db => db.end_agency("pat", Moment.epoch() - 1h)).is_empty()
+  expect who_may(db => db.employers.remove("pat")).is_empty()
+  expect who_may(db => db.employers.put("pat", "acme")).is_empty()
+  expect who_may(db => db.departures.remove("rex")).is_empty()
+  expect who_may(db => db.departures.put("rex", [Departure { ..leaving, provider_id: "acme" }]))
+    .is_empty()
 }
 
 test "a case is opened empty by its officer, and is never deleted" {
   expect who_may(db => db.cases.put("2", Private("ann", new_case()))) == ["olga"]
   expect who_may(db => db.cases.put("2", Private("ann", ruled_case()))).is_empty()
+  postdated = Case { ..new_case(), opened_at: Moment.epoch() + 1h }
+  expect who_may(db => db.cases.put("2", Private("ann", postdated))).is_empty()
   expect who_may(db => db.cases.remove("1")).is_empty()
 }
 
@@ -79,6 +94,7 @@ test "nothing in a decided case changes" {
 test "a case keeps its sides and its history" {
   expect who_may_edit(new_case(), it => it.customer = party("mal")).is_empty()
   expect who_may_edit(new_case(), it => it.provider = party("acme")).is_empty()
+  expect who_may_edit(new_case(), it => it.opened_at += 1h).is_empty()
   expect who_may_edit(new_case(), it => it.history.clear()).is_empty()
   expect who_may_edit(new_case(), it => it.history[0].by = "otto").is_empty()
 }
@@ -103,6 +119,17 @@ test "only a case's officer sets its terms, rules and decides, and never in thei
   expect who_may_edit(new_case(), it => it.officer = party("mal")).is_empty()
   ottos_own = Case { ..new_case(), customer: party("otto") }
   expect who_may_edit(ottos_own, it => it.officer = party("otto")).is_empty()
+}
+
+test "nobody judges a case if they've been its provider's agent since it was opened" {
+  expect who_may_edit(new_case(), it => it.officer = party("rex")).is_empty()
+  rexs_own = Case { ..ruled_case(), officer: party("rex") }
+  expect who_may_edit(rexs_own, it => it.rulings[0].is_upheld = false).is_empty()
+
+  later = Case { ..new_case(), opened_at: Moment.epoch() + 1ms }
+  for other in [later, Case { ..new_case(), provider: party("acme") }] {
+    expect who_may_edit(other, it => it.officer = party("rex")) == ["rex"]
+  }
 }
 
 test "an award waits for both statements and every ruling, and is what they come to" {
