@@ -1,4 +1,6 @@
 // How a case may change. `State.rules` holds every change to these, whichever mutation made it.
+import time
+import tzdata
 import ../share/dispute { Side }
 import ../share/record { Seat, Standing }
 import ./case { Actor, Case, Statement }
@@ -37,7 +39,30 @@ pub fn is_handed_in_properly(was: Case, now: Case, actor: Actor) -> Bool {
 }
 
 fn may_move(seat: Seat?, side: Side, was: Standing, now: Standing) -> Bool {
-  now == was or seat == some(if now is :submitted { :side(side) } else { :officer })
+  match (was, now) {
+    (:draft, :submitted) => seat == some(:side(side))
+    (:draft, :closed) | (:submitted | :closed, :draft) => seat == some(:officer)
+    else => now == was
+  }
+}
+
+// This goes by the due date before the change, so it can't be moved and passed in one step.
+pub fn closes_only_when_late(was: Case, now: Case, at: Moment) -> Bool {
+  is_closing = (was.by_customer.standing is :draft and now.by_customer.standing is :closed)
+    or (was.by_provider.standing is :draft and now.by_provider.standing is :closed)
+  not is_closing or has_ended(was.particulars.due, was.time_zone, at) == true
+}
+
+// `was` is none for a new case.
+pub fn sets_no_past_due_date(was: time.Date?, now: Case, at: Moment) -> Bool {
+  now.particulars.due == was or has_ended(now.particulars.due, now.time_zone, at) == false
+}
+
+// Returns none for an unknown time zone. This doesn't call what the mutations do, so that one slip
+// can't change both.
+fn has_ended(day: time.Date, time_zone: Str, at: Moment) -> Bool? {
+  clocks = try tzdata.load(time_zone)
+  day < clocks.to_local(at).date
 }
 
 // This goes by the seat after the change, so an officer can take a case but can't give one away.

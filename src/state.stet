@@ -124,6 +124,25 @@ pub State is saved_state.Stored {
     )
     proved require kept_standings
 
+    kept_deadlines = tx.keeps_rule(
+      "a statement isn't closed until its due date has ended",
+      all_edits(before, after, (was, now) => case_rules.closes_only_when_late(was, now, tx.now)),
+    )
+    proved require kept_deadlines
+
+    kept_due_dates = tx.keeps_rule(
+      "a due date is never set to a day that has ended",
+      cases.all_changes(before.cases, (_, was, now) => {
+        stored = now else return true
+        case_rules.sets_no_past_due_date(
+          was.map(it => inside(it).particulars.due),
+          inside(stored),
+          tx.now,
+        )
+      }),
+    )
+    proved require kept_due_dates
+
     kept_judging = tx.keeps_rule(
       "only a case's officer sets its terms, rules and decides",
       all_edits(before, after, (was, now) => case_rules.only_its_officer_judges(was, now, actor)),

@@ -1,10 +1,12 @@
 // These tests break each rule in `State.rules` on purpose. The mutations never do, so nothing else
 // would notice if a rule were weakened or removed.
 import time
+import server/attachments
+import server/backend_uploads { SavedFile }
 import ../share/dispute { Ruling, Side }
-import ../share/record { Decision, Entry, Event, Outcome, Particulars }
+import ../share/record { Decision, Entry, Event, Outcome, Particulars, Standing }
 import ../share/span { Span }
-import ./case { Party }
+import ./case { Exhibit, Party }
 import ./compensation { usual_terms }
 
 // Olga's case is between Ann and Northline, whose agent is Pat. Otto is another officer, and so is
@@ -14,7 +16,15 @@ const officers: List<Text> = ["olga", "otto", "rex"]
 const leaving = Departure { provider_id: "northline", at: Moment.epoch() }
 const outage = Entry { id: "1", kind: :outage, span: Span { start: 0, end: 120 }, note: "" }
 
+// The case is due on the day that it's opened, so this is the first moment when it's late.
+const late = Moment.epoch() + 24h
+
 fn party(id: Str) -> Party { Party { id, name: id } }
+
+fn exhibit() -> Exhibit {
+  file = SavedFile { file: attachments.fake_file("March"), name: "bill", media_type: "text/plain" }
+  Exhibit { id: "1", file }
+}
 
 fn new_case() -> Case {
   due = time.date(Moment.epoch())
@@ -41,24 +51,28 @@ fn decision(outcome: Outcome) -> Decision {
   Decision { outcome, reasons: "So.", at: Moment.epoch() }
 }
 
-fn who_may(make_edit: fn(edit State), start: Case = new_case()) -> List<Text> {
+fn who_may(
+  make_edit: fn(edit State),
+  start: Case = new_case(),
+  at: Moment = Moment.epoch(),
+) -> List<Text> {
   everyone.filter(user_id => {
     var before = State {}
     before.employers.put("pat", "northline")
     before.departures.put("rex", [leaving])
     before.cases.put("1", Private("ann", start))
     role = if officers.has(user_id) { Role.officer } else { Role.member }
-    var after = copy before, tx = saved_state.fake_tx(user_id, Moment.epoch(), role.rank())
+    var after = copy before, tx = saved_state.fake_tx(user_id, at, role.rank())
     make_edit(edit after)
     saved_state.run_rules(before, after, edit tx)
     tx.broken_rule is none
   })
 }
 
-fn who_may_edit(start: Case, make_edit: fn(edit Case)) -> List<Text> {
+fn who_may_edit(start: Case, make_edit: fn(edit Case), at: Moment = Moment.epoch()) -> List<Text> {
   var edited = copy start
   make_edit(edit edited)
-  who_may(db => db.cases.put("1", Private("ann", edited)), start: start)
+  who_may(db => db.cases.put("1", Private("ann", edited)), start: start, at: at)
 }
 
 test "only an officer sets someone else's name, or keeps the register" {
@@ -94,6 +108,7 @@ test "nothing in a decided case changes" {
 test "a case keeps its sides and its history" {
   expect who_may_edit(new_case(), it => it.customer = party("mal")).is_empty()
   expect who_may_edit(new_case(), it => it.provider = party("acme")).is_empty()
+  expect who_may_edit(new_case(), it => it.time_zone = "Asia/Tokyo").is_empty()
   expect who_may_edit(new_case(), it => it.opened_at += 1h).is_empty()
   expect who_may_edit(new_case(), it => it.history.clear()).is_empty()
   expect who_may_edit(new_case(), it => it.history[0].by = "otto").is_empty()
@@ -105,10 +120,49 @@ test "only its own side changes a statement, and only while it's a draft" {
   expect who_may_edit(ruled_case(), it => it.by_customer.entries.clear()).is_empty()
 }
 
+test "a statement's files are part of it" {
+  (side, writer) = each((Side.customer, "ann"), (Side.provider, "pat"))
+  expect who_may_edit(new_case(), it => it.statement(side).exhibits.push(exhibit())) == [writer]
+
+  var start = new_case()
+  start.statement(side).exhibits.push(exhibit())
+  expect who_may_edit(start, it => it.statement(side).exhibits.clear()) == [writer]
+  start.statement(side).standing = each(Standing.submitted, :closed)
+  expect who_may_edit(start, it => it.statement(side).exhibits.clear()).is_empty()
+  expect who_may_edit(start, it => it.statement(side).exhibits.push(exhibit())).is_empty()
+}
+
 test "only its own side submits a statement, and only the officer closes or reopens one" {
   expect who_may_edit(new_case(), it => it.by_provider.standing = :submitted) == ["pat"]
-  expect who_may_edit(new_case(), it => it.by_provider.standing = :closed) == ["olga"]
+  expect who_may_edit(new_case(), it => it.by_provider.standing = :closed, at: late) == ["olga"]
   expect who_may_edit(ruled_case(), it => it.by_customer.standing = :draft) == ["olga"]
+}
+
+test "a statement that's in can only go back to being a draft" {
+  (side, was, now) = (each(Side.all), each(Standing.submitted, :closed), each(Standing.all))
+  var start = new_case()
+  start.statement(side).standing = was
+  expect who_may_edit(start, it => it.statement(side).standing = now, at: late)
+    == if now == was { everyone } else if now is :draft { ["olga"] } else { [] }
+}
+
+test "a statement isn't closed until its due date has ended, where the line is" {
+  (side, start) = (each(Side.all), Case { ..new_case(), time_zone: "America/New_York" })
+  midnight = Moment.epoch() + 29h
+  expect who_may_edit(start, it => it.statement(side).standing = :closed, at: midnight - 1ms)
+    .is_empty()
+  expect who_may_edit(start, it => it.statement(side).standing = :closed, at: midnight) == ["olga"]
+}
+
+test "a due date is never set to a day that has ended, but one that has ended can stay" {
+  (tomorrow, midnight) = (time.date(late), late + 24h)
+  expect who_may_edit(new_case(), it => it.particulars.due = tomorrow, at: midnight - 1ms)
+    == ["olga"]
+  expect who_may_edit(new_case(), it => it.particulars.due = tomorrow, at: midnight).is_empty()
+  expect who_may_edit(new_case(), it => it.particulars.line = "556", at: midnight) == ["olga"]
+
+  overdue = Case { ..new_case(), opened_at: late }
+  expect who_may(db => db.cases.put("2", Private("ann", overdue)), at: late).is_empty()
 }
 
 test "only a case's officer sets its terms, rules and decides, and never in their own cause" {
