@@ -1,7 +1,7 @@
 // How a case may change. `State.rules` holds every change to these, whichever mutation made it.
 import time
 import tzdata
-import ../share/dispute { Side }
+import ../share/dispute { Ruling, Side }
 import ../share/record { Seat, Standing }
 import ./case { Actor, Case, Statement }
 
@@ -70,6 +70,44 @@ pub fn only_its_officer_judges(was: Case, now: Case, actor: Actor) -> Bool {
   now.seat_of(actor) is some(:officer)
     or (now.officer == was.officer
       and now.particulars == was.particulars
+      and now.rulings == was.rulings
+      and now.decision == was.decision)
+}
+
+pub fn rules_only_on_disputes(was: Case, now: Case) -> Bool {
+  if now.rulings == was.rulings { return true }
+  disputes = was.comparison().disputes()
+  was.has_both_statements()
+    and now.has_both_statements()
+    and now.rulings.all(it => was.rulings.has(it) or disputes.has(it.dispute))
+}
+
+// A case is opened with no rulings, so it never comes to have two on one dispute.
+pub fn keeps_one_ruling_each(was: Case, now: Case) -> Bool {
+  now.rulings == was.rulings
+    or are_on_different_disputes(now.rulings)
+    or not are_on_different_disputes(was.rulings)
+}
+
+pub fn are_on_different_disputes(rulings: [Ruling]) -> Bool {
+  claim result == every later in 0..rulings.size {
+    every earlier in 0..later { rulings[earlier].dispute != rulings[later].dispute }
+  }
+
+  for at, ruling in rulings {
+    if rulings[..at].any(it => it.dispute == ruling.dispute) { return false }
+  }
+
+  true
+}
+
+// A screen is known to be out of date by the length of the history, so no step may skip it.
+pub fn records_each_step(was: Case, now: Case) -> Bool {
+  now.history.size > was.history.size
+    or (now.officer == was.officer
+      and now.particulars == was.particulars
+      and now.by_customer.standing == was.by_customer.standing
+      and now.by_provider.standing == was.by_provider.standing
       and now.rulings == was.rulings
       and now.decision == was.decision)
 }

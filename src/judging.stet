@@ -5,6 +5,7 @@ import ../share/dispute { Reason, Ruling }
 import ../share/record { Decision, Explanation, Outcome }
 import ./access
 import ./case { Case }
+import ./case_rules { are_on_different_disputes }
 import ./questions { Question }
 import ./state { State }
 
@@ -30,9 +31,20 @@ export mutation rule(
 
   seen.check_unchanged(questions.about(case, dispute))
   ruling = Ruling { dispute, is_upheld, reason }
-  case.rulings.retain(it => it.dispute != dispute)
-  case.rulings.push(ruling)
+  case.rulings = replacing(case.rulings, ruling)
   db.record(edit tx, id, case, :ruled(ruling))
+}
+
+fn replacing(rulings: [Ruling], latest: Ruling) -> List<Ruling> {
+  claim every it in result {
+    it == latest or (rulings.has(it) and it.dispute != latest.dispute)
+  }
+
+  claim result.has(latest)
+    and every it in rulings { result.has(it) or it.dispute == latest.dispute }
+  claim if are_on_different_disputes(rulings) { are_on_different_disputes(result) }
+
+  rulings.filter(it => it.dispute != latest.dispute) + [latest]
 }
 
 // The caller doesn't give the amount, which comes from the rulings.

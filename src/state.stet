@@ -112,6 +112,12 @@ pub State is saved_state.Stored {
     )
     proved require kept_past
 
+    kept_record = tx.keeps_rule(
+      "every change to a case adds to its history, unless it's only to a draft",
+      all_edits(before, after, (was, now) => case_rules.records_each_step(was, now)),
+    )
+    proved require kept_record
+
     kept_statements = tx.keeps_rule(
       "only its own side changes a statement, and only while it's a draft",
       all_edits(before, after, (was, now) => case_rules.only_sides_write(was, now, actor)),
@@ -148,6 +154,18 @@ pub State is saved_state.Stored {
       all_edits(before, after, (was, now) => case_rules.only_its_officer_judges(was, now, actor)),
     )
     proved require kept_judging
+
+    kept_rulings = tx.keeps_rule(
+      "a ruling is made only once both statements are in, and only on one of their disputes",
+      all_edits(before, after, (was, now) => case_rules.rules_only_on_disputes(was, now)),
+    )
+    proved require kept_rulings
+
+    kept_single_rulings = tx.keeps_rule(
+      "a dispute has one ruling at most",
+      all_edits(before, after, (was, now) => case_rules.keeps_one_ruling_each(was, now)),
+    )
+    proved require kept_single_rulings
 
     kept_awards = tx.keeps_rule(
       "an award waits for every ruling, and is what they come to",

@@ -69,8 +69,10 @@ fn who_may(
   })
 }
 
+// This adds a line to the history too, so that no edit is refused just for the lack of one.
 fn who_may_edit(start: Case, make_edit: fn(edit Case), at: Moment = Moment.epoch()) -> List<Text> {
   var edited = copy start
+  edited.history.push(Event { at, by: "someone", what: :took_over })
   make_edit(edit edited)
   who_may(db => db.cases.put("1", Private("ann", edited)), start: start, at: at)
 }
@@ -112,6 +114,31 @@ test "a case keeps its sides and its history" {
   expect who_may_edit(new_case(), it => it.opened_at += 1h).is_empty()
   expect who_may_edit(new_case(), it => it.history.clear()).is_empty()
   expect who_may_edit(new_case(), it => it.history[0].by = "otto").is_empty()
+}
+
+test "only a draft changes without a line in the history" {
+  expect who_may_edit(new_case(), it => {
+    it.history.truncate(1)
+    it.by_customer.entries.push(outage)
+  }) == ["ann"]
+
+  step = each(0..6)
+  expect who_may_edit(ruled_case(), it => take_step(edit it, step)).size == 1
+  expect who_may_edit(ruled_case(), it => {
+    it.history.truncate(1)
+    take_step(edit it, step)
+  }).is_empty()
+}
+
+fn take_step(edit case: Case, step: Int) {
+  match step {
+    0 => case.officer = party("otto")
+    1 => case.particulars.terms.hourly_rate = 1.00
+    2 => case.by_customer.standing = :draft
+    3 => case.by_provider.standing = :draft
+    4 => case.rulings[0].is_upheld = false
+    else => case.decision = decision(:dismissed)
+  }
 }
 
 test "only its own side changes a statement, and only while it's a draft" {
@@ -186,10 +213,42 @@ test "nobody judges a case if they've been its provider's agent since it was ope
   }
 }
 
+test "nothing is ruled on while a statement is a draft" {
+  (side, rulings) = (each(Side.all), ruled_case().rulings)
+  var unruled = Case { ..ruled_case(), rulings: [] }
+  expect who_may_edit(unruled, it => it.rulings = rulings) == ["olga"]
+  expect who_may_edit(unruled, it => {
+    it.rulings = rulings
+    it.statement(side).standing = :draft
+  }).is_empty()
+
+  unruled.statement(side).standing = :draft
+  expect who_may_edit(unruled, it => it.rulings = rulings).is_empty()
+  expect who_may_edit(unruled, at: late, make_edit: it => {
+    it.rulings = rulings
+    it.statement(side).standing = :closed
+  }).is_empty()
+}
+
+test "a new ruling is on a present dispute, and is the only one on it" {
+  var lapsed = copy ruled_case().rulings[0]
+  expect who_may_edit(ruled_case(), it => it.rulings.push(Ruling { ..lapsed, is_upheld: false }))
+    .is_empty()
+  lapsed.dispute.span.end = 119
+  expect who_may_edit(ruled_case(), it => it.rulings.push(lapsed)).is_empty()
+
+  reopened = Case { ..ruled_case(), rulings: [lapsed] }
+  expect who_may_edit(reopened, it => it.rulings.append(ruled_case().rulings)) == ["olga"]
+}
+
 test "an award waits for both statements and every ruling, and is what they come to" {
   award = decision(:awarded(6.00))
   expect who_may_edit(ruled_case(), it => it.decision = award) == ["olga"]
   expect who_may_edit(ruled_case(), it => it.decision = decision(:awarded(6.01))).is_empty()
   expect who_may_edit(Case { ..ruled_case(), rulings: [] }, it => it.decision = award).is_empty()
   expect who_may_edit(new_case(), it => it.decision = decision(:awarded(0.00))).is_empty()
+
+  var reopened = ruled_case()
+  reopened.statement(each(Side.all)).standing = :draft
+  expect who_may_edit(reopened, it => it.decision = award).is_empty()
 }
