@@ -14,6 +14,8 @@ pub data Comparison { terms: Terms, customer: Report, provider: Report }
 
 // They're in order of time.
 pub fn Comparison.disputes(self) -> List<Dispute> {
+  claim every dispute: Dispute { result.has(dispute) == @is_dispute(dispute) }
+  claim result.all_distinct(it => it)
   claim every dispute in result { @is_real(dispute) }
   claim every minute: Int {
     if @is_disputed(minute) {
@@ -26,6 +28,29 @@ pub fn Comparison.disputes(self) -> List<Dispute> {
   }
 
   (@outage_disputes() + @pause_disputes()).sorted_by(it => (it.span.start, it.span.end))
+}
+
+// A dispute is a whole stretch of downtime that only one side reports, or else a pause.
+pub spec fn Comparison.is_dispute(self, dispute: Dispute) -> Bool {
+  span = dispute.span
+  match (dispute.kind, dispute.reported_by) {
+    (:outage, :customer) => is_stretch_only_in(@customer.outages, @provider.outages, span)
+    (:outage, :provider) => is_stretch_only_in(@provider.outages, @customer.outages, span)
+    (:outage, :both) => false
+    (:pause, :customer) => @customer.pauses.has(span) and not @provider.pauses.has(span)
+    (:pause, :provider) => @provider.pauses.has(span) and not @customer.pauses.has(span)
+    (:pause, :both) => @customer.pauses.has(span) and @provider.pauses.has(span)
+  }
+}
+
+spec fn is_stretch_only_in(own: [Span], others: [Span], span: Span) -> Bool {
+  (every minute in span.start..span.end { is_only_in(own, others, minute) })
+    and not is_only_in(own, others, span.start - 1)
+    and not is_only_in(own, others, span.end)
+}
+
+spec fn is_only_in(own: [Span], others: [Span], minute: Int) -> Bool {
+  covers(own, minute) and not covers(others, minute)
 }
 
 spec fn Comparison.is_disputed(self, minute: Int) -> Bool {
@@ -45,18 +70,34 @@ fn Comparison.outage_disputes(self) -> List<Dispute> {
 }
 
 fn only_in(own: [Span], others: [Span], reported_by: ReportedBy) -> List<Dispute> {
-  claim every dispute in result { dispute.kind is :outage }
+  claim every dispute in result {
+    dispute.kind is :outage and dispute.reported_by == reported_by
+  }
+
+  claim every span: Span {
+    (any it in result { it.span == span }) == is_stretch_only_in(own, others, span)
+  }
+
+  claim result.all_distinct(it => it)
   claim every minute: Int {
     (any it in result { it.span.has(minute) })
       == (covers(own, minute) and not covers(others, minute))
   }
 
-  merged(own).without(others).spans.map(span => Dispute { kind: :outage, span, reported_by })
+  stretches = merged(own).without(others).spans
+  prove every span: Span {
+    if is_stretch_only_in(own, others, span) { stretches.has(span) }
+  } by {
+    timeline.whole_run_is_a_span(stretches, span)
+  }
+
+  stretches.map(span => Dispute { kind: :outage, span, reported_by })
 }
 
 // Pauses aren't merged, since each has its own excuse. Only those with the very same times are one.
 fn Comparison.pause_disputes(self) -> List<Dispute> {
-  claim every dispute in result { dispute.kind is :pause and @is_real(dispute) }
+  claim every dispute in result { dispute.kind is :pause and @is_dispute(dispute) }
+  claim result.all_distinct(it => it)
   claim every span in @customer.pauses + @provider.pauses {
     any it in result { it.span == span }
   }

@@ -16,6 +16,18 @@ pub spec fn are_apart(spans: [Span]) -> Bool {
   }
 }
 
+// No two spans touch, so each whole run of covered minutes is one of them.
+pub proof fn whole_run_is_a_span(spans: [Span], run: Span) {
+  require are_apart(spans)
+  require every minute in run.start..run.end { covers(spans, minute) }
+  require not covers(spans, run.start - 1) and not covers(spans, run.end)
+  claim spans.has(run)
+
+  prove covers(spans, run.start)
+  prove every span in spans { not covers(spans, span.end) }
+  prove every span in spans { if span.start <= run.start < span.end { span == run } }
+}
+
 // Joins the spans that overlap or touch.
 pub fn merged(spans: [Span]) -> Timeline {
   claim every minute: Int { covers(result.spans, minute) == covers(spans, minute) }
