@@ -65,7 +65,7 @@ export query get(user: User, db: State, now: Now, id: Text) -> CaseFile {
     customer: side_file(case, :customer, case.customer.name),
     provider: side_file(case, :provider, case.provider.name),
     questions: questions.all(case),
-    at_stake: both.award([]).amount - both.least_award([]).amount,
+    at_stake: both.at_stake(),
     least_award: both.least_award(case.rulings).amount,
     award: figures(both.award(case.rulings)),
     is_fully_ruled: case.stage() is not :dismissed and case.final_award() is not none,

@@ -1,9 +1,12 @@
 // Sets the two accounts side by side, finds where they disagree, and puts a price on that.
 import ../share/dispute { Dispute, Kind, ReportedBy, Ruling }
-import ../share/span { Span }
+import ../share/span { Span, last_minute }
 import ../share/terms { Money, Terms }
 import ./compensation { Reckoning, is_past_grace, is_priced_right, reckon }
-import ./timeline { covers, merged }
+import ./timeline { count_before, covers, merged }
+
+part merits
+part pricing_proofs
 
 // The times in one side's account.
 pub data Report { outages: List<Span>, pauses: List<Span> }
@@ -123,24 +126,13 @@ table reporter(by_customer: Bool, by_provider: Bool) -> ReportedBy {
 // What's owed if the disputes in `lost` go against the customer, and all the rest go their way.
 pub fn Comparison.after_losing(self, lost: [Dispute]) -> Reckoning {
   claim is_priced_right(result, @terms.hourly_rate)
-  claim every minute: Int {
-    covers(result.paid.spans, minute)
-      == (not is_among(lost, :pause, minute)
-        and every earlier in minute - @terms.grace_minutes..=minute {
-          @is_reported(earlier) and not is_among(lost, :outage, earlier)
-        })
-  }
+  claim every minute: Int { covers(result.paid.spans, minute) == @is_paid(lost, minute) }
+  claim result.amount.units == @cents_owed(lost)
 
   down = merged(@customer.outages + @provider.outages).without(spans_in(lost, :outage))
-  reckon(@terms, down.spans, spans_in(lost, :pause))
-}
-
-spec fn Comparison.is_reported(self, minute: Int) -> Bool {
-  covers(@customer.outages, minute) or covers(@provider.outages, minute)
-}
-
-spec fn is_among(disputes: [Dispute], kind: Kind, minute: Int) -> Bool {
-  any it in disputes { it.kind == kind and it.span.has(minute) }
+  owed = reckon(@terms, down.spans, spans_in(lost, :pause))
+  proof counts_agree(self, lost, owed.paid.spans, last_minute)
+  owed
 }
 
 fn spans_in(disputes: [Dispute], kind: Kind) -> List<Span> {
@@ -152,21 +144,25 @@ fn spans_in(disputes: [Dispute], kind: Kind) -> List<Span> {
 // What the customer loses by this dispute if they win all the others. No ruling on it can move the
 // award by more minutes, whatever the other rulings are.
 pub fn Comparison.worth(self, dispute: Dispute) -> Money {
+  claim result.units == @cents_owed([]) - @cents_owed([dispute])
+
   @after_losing([]).amount - @after_losing([dispute]).amount
 }
 
 // What the rulings come to. A dispute that has none yet is taken to go the customer's way, so until
-// they're all made, this is the most that can be awarded.
+// they're all made, this is the most that can be awarded. A ruling on what's no longer in dispute
+// counts for nothing.
 pub fn Comparison.award(self, rulings: [Ruling]) -> Reckoning {
   spec grace = @terms.grace_minutes
   claim is_priced_right(result, @terms.hourly_rate)
+  claim result.amount.units == @cents_owed(@lost_by(rulings))
 
   // Once both sides agree that an outage had outlasted its grace period, only a pause that the
   // officer allowed can keep a minute of it from being paid.
   claim every minute: Int {
     if is_past_grace(@customer.outages, grace, minute)
         and is_past_grace(@provider.outages, grace, minute) {
-      covers(result.paid.spans, minute) or is_allowed_pause(rulings, minute)
+      covers(result.paid.spans, minute) or @is_allowed_pause(rulings, minute)
     }
   }
 
@@ -176,13 +172,11 @@ pub fn Comparison.award(self, rulings: [Ruling]) -> Reckoning {
   }
 
   // A minute is paid exactly when the rulings leave it past its grace period, and unpaused.
-  claim if @has_all_of(rulings) {
-    every minute: Int {
-      covers(result.paid.spans, minute)
-        == (not is_allowed_pause(rulings, minute) and every earlier in minute - grace..=minute {
-          @is_reported(earlier) and not is_rejected_outage(rulings, earlier)
-        })
-    }
+  claim every minute: Int {
+    covers(result.paid.spans, minute)
+      == (not @is_allowed_pause(rulings, minute) and every earlier in minute - grace..=minute {
+        @is_reported(earlier) and not @is_rejected_outage(rulings, earlier)
+      })
   }
 
   disputes = @disputes()
@@ -190,26 +184,37 @@ pub fn Comparison.award(self, rulings: [Ruling]) -> Reckoning {
   @after_losing(lost.map(it => it.dispute))
 }
 
-// Whether each ruling is on one of these accounts' disputes.
-pub fn Comparison.has_all_of(self, rulings: [Ruling]) -> Bool {
-  disputes = @disputes()
-  rulings.all(it => disputes.has(it.dispute))
-}
-
-spec fn is_allowed_pause(rulings: [Ruling], minute: Int) -> Bool {
+spec fn Comparison.is_allowed_pause(self, rulings: [Ruling], minute: Int) -> Bool {
   any it in rulings {
-    it.dispute.kind is :pause and it.is_upheld and it.dispute.span.has(minute)
+    it.dispute.kind is :pause
+      and it.is_upheld
+      and it.dispute.span.has(minute)
+      and @is_dispute(it.dispute)
   }
 }
 
-spec fn is_rejected_outage(rulings: [Ruling], minute: Int) -> Bool {
+spec fn Comparison.is_rejected_outage(self, rulings: [Ruling], minute: Int) -> Bool {
   any it in rulings {
-    it.dispute.kind is :outage and not it.is_upheld and it.dispute.span.has(minute)
+    it.dispute.kind is :outage
+      and not it.is_upheld
+      and it.dispute.span.has(minute)
+      and @is_dispute(it.dispute)
   }
 }
 
 // The award if every dispute that has no ruling yet goes against the customer.
 pub fn Comparison.least_award(self, rulings: [Ruling]) -> Reckoning {
+  claim result.amount.units == @cents_owed(@not_won_by(rulings))
+
   won = rulings.filter(it => it.favors_customer()).map(it => it.dispute)
-  @after_losing(@disputes().filter(it => not won.has(it)))
+  lost = @disputes().filter(it => not won.has(it))
+  proof same_losses_pay_the_same(self, lost, @not_won_by(rulings))
+  @after_losing(lost)
+}
+
+// The difference between the customer's winning every dispute and losing every one.
+pub fn Comparison.at_stake(self) -> Money {
+  claim result.units == @cents_owed([]) - @cents_owed(@disputes())
+
+  @after_losing([]).amount - @after_losing(@disputes()).amount
 }

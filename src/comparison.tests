@@ -42,6 +42,29 @@ test "a pause that both sides report is one dispute, and counts only once it's a
   expect both.award([Ruling { dispute, is_upheld: true, reason: "" }]).amount == 12.00
 }
 
+test "a ruling on what's no longer in dispute counts for nothing, and the others still count" {
+  both = Comparison {
+    terms: usual_terms,
+    customer: report([(0, 300)]),
+    provider: report([(0, 200)], [(100, 120)]),
+  }
+
+  lapsed = [
+    Dispute { kind: :outage, span: Span { start: 150, end: 300 }, reported_by: :customer },
+    Dispute { kind: :outage, span: Span { start: 200, end: 300 }, reported_by: :provider },
+    Dispute { kind: :pause, span: Span { start: 60, end: 90 }, reported_by: :provider },
+  ]
+
+  for is_upheld in [true, false] {
+    rulings = lapsed.map(dispute => Ruling { dispute, is_upheld, reason: "" })
+    expect both.award(rulings).amount == 24.00 and both.least_award(rulings).amount == 12.00
+    allowed = Ruling { dispute: both.disputes()[0], is_upheld: true, reason: "" }
+    expect both.award(rulings + [allowed]).amount == 22.00
+  }
+
+  expect both.at_stake() == 12.00
+}
+
 type Few = List<(u8, u8)> where it.size <= 5
 data Drawn { outages: Few, pauses: Few }
 
