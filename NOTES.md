@@ -34,6 +34,7 @@ The brief leaves these open. Each has the answer that the app gives today.
 
 ## Other rules
 - Time is counted in whole minutes. An amount is the paid minutes times the hourly rate, rounded once to the nearest cent, with half a cent going to the customer.
+- Each amount is rounded by itself, so a ruling can move the award by one cent more than its dispute is said to be worth.
 - The amount under a side's account takes off that side's own pauses, whether or not they've been allowed.
 - Each pause is a dispute of its own, unless another has the very same times.
 - Everyone on a case types and reads times in the case's time zone, which can't be changed. A time that the clocks skipped is refused, and one that they repeated means its first occurrence.

@@ -90,9 +90,7 @@ pub fn keeps_one_ruling_each(was: Case, now: Case) -> Bool {
 }
 
 pub fn are_on_different_disputes(rulings: [Ruling]) -> Bool {
-  claim result == every later in 0..rulings.size {
-    every earlier in 0..later { rulings[earlier].dispute != rulings[later].dispute }
-  }
+  claim result == rulings.all_distinct(it => it.dispute)
 
   for at, ruling in rulings {
     if rulings[..at].any(it => it.dispute == ruling.dispute) { return false }

@@ -65,6 +65,18 @@ test "a ruling on what's no longer in dispute counts for nothing, and the others
   expect both.at_stake() == 12.00
 }
 
+test "rounding can let a ruling move the award by a cent more than its dispute is worth" {
+  both = Comparison {
+    terms: Terms { hourly_rate: 0.10, grace_minutes: 0 },
+    customer: report([(0, 4)]),
+    provider: report([(1, 3)]),
+  }
+
+  rulings = both.disputes().map(dispute => Ruling { dispute, is_upheld: false, reason: "" })
+  expect both.worth(rulings[1].dispute) == 0.00
+  expect both.award(rulings[..1]).amount == 0.01 and both.award(rulings).amount == 0.00
+}
+
 type Few = List<(u8, u8)> where it.size <= 5
 data Drawn { outages: Few, pauses: Few }
 

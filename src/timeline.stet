@@ -25,7 +25,9 @@ pub proof fn whole_run_is_a_span(spans: [Span], run: Span) {
 
   prove covers(spans, run.start)
   prove every span in spans { not covers(spans, span.end) }
-  prove every span in spans { if span.start <= run.start < span.end { span == run } }
+  prove every span in spans {
+    if span.start <= run.start < span.end { span == run }
+  }
 }
 
 // Joins the spans that overlap or touch.
