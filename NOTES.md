@@ -42,7 +42,7 @@ The brief leaves these open. Each has the answer that the app gives today.
 - An account has up to 100 entries, and up to 10 files of 5 MB. An empty one can be submitted, and says that service was never down.
 - A rate is from $0.01 to $10,000 an hour, and a grace period is at most 30 days.
 - A side can still write after the due date, until the officer closes its account. The officer can only do that once the due date has ended in the case's time zone.
-- Reopening an account sets a new due date for the case, which can't cut the other side's time short. A ruling stands if its dispute still has the same times and is reported by the same sides.
+- Reopening an account sets a new due date for the case, which can't cut the other side's time short. A ruling stands if its dispute still has the same times and is reported by the same sides. Otherwise it counts for nothing, unless a later reopening brings that dispute back.
 - Until a case is decided, its officer can change a ruling, amend the terms, or dismiss it with no award. A dismissed case counts as decided.
 - A customer or an agent who is new is invited by email. An officer can't be added as an agent, and an invitation to a case's customer can't be withdrawn.
 - Someone who is both a case's customer and its provider's agent acts as the customer in it.

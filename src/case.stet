@@ -6,8 +6,9 @@ import ../share/record { Decision, Entry, Event, Particulars, Seat, Stage, Stand
 import ../share/span { Span }
 import ../share/terms { Money }
 import ./comparison { Comparison, Report }
-import ./compensation { Reckoning, reckon }
+import ./compensation { Reckoning, is_past_grace, is_priced_right, reckon }
 import ./local_time
+import ./timeline { covers }
 
 // The name is kept with the case, so that a decided one reads the same for good.
 pub data Party { id: Text, name: Text }
@@ -86,7 +87,13 @@ pub fn Case.stage(self) -> Stage {
 }
 
 pub fn Case.has_both_statements(self) -> Bool {
+  claim result == not @has_a_draft()
+
   @by_customer.standing is not :draft and @by_provider.standing is not :draft
+}
+
+spec fn Case.has_a_draft(self) -> Bool {
+  @by_customer.standing is :draft or @by_provider.standing is :draft
 }
 
 pub fn Case.clocks(self) -> Zone { local_time.zone_named(@time_zone) }
@@ -97,11 +104,28 @@ pub fn Case.is_past_due(self, now: Moment) -> Bool {
 
 // What's owed if one side's statement is taken as it stands, pauses and all.
 pub fn Case.owed_under(self, side: Side) -> Reckoning {
+  spec entries = if side is :customer { @by_customer.entries } else { @by_provider.entries }
+  claim is_priced_right(result, @particulars.terms.hourly_rate)
+  claim every minute: Int {
+    covers(result.paid.spans, minute)
+      == (not is_entered(entries, :pause, minute)
+        and every earlier in minute - @particulars.terms.grace_minutes..=minute {
+          is_entered(entries, :outage, earlier)
+        })
+  }
+
   report = @statement(side).report()
   reckon(@particulars.terms, report.outages, report.pauses)
 }
 
+spec fn is_entered(entries: [Entry], kind: Kind, minute: Int) -> Bool {
+  any it in entries { it.kind == kind and it.span.start <= minute < it.span.end }
+}
+
 pub fn Case.comparison(self) -> Comparison {
+  claim result.terms == @particulars.terms
+  claim is_report_of(result.customer, @by_customer) and is_report_of(result.provider, @by_provider)
+
   Comparison {
     terms: @particulars.terms,
     customer: @by_customer.report(),
@@ -109,18 +133,44 @@ pub fn Case.comparison(self) -> Comparison {
   }
 }
 
-fn Statement.report(self) -> Report { Report { outages: @spans(:outage), pauses: @spans(:pause) } }
+// It has the times of each entry, under that entry's kind, and no others.
+spec fn is_report_of(report: Report, statement: Statement) -> Bool {
+  every span: Span {
+    report.outages.has(span)
+        == (any it in statement.entries { it.kind is :outage and it.span == span })
+      and report.pauses.has(span)
+        == (any it in statement.entries { it.kind is :pause and it.span == span })
+  }
+}
+
+fn Statement.report(self) -> Report {
+  claim is_report_of(result, self)
+
+  Report { outages: @spans(:outage), pauses: @spans(:pause) }
+}
 
 fn Statement.spans(self, kind: Kind) -> List<Span> {
   @entries.filter(entry => entry.kind == kind).map(entry => entry.span)
 }
 
+spec fn Case.awaits_ruling(self, dispute: Dispute) -> Bool {
+  @comparison().is_dispute(dispute) and every it in @rulings { it.dispute != dispute }
+}
+
 pub fn Case.unruled(self) -> List<Dispute> {
+  claim every dispute: Dispute { result.has(dispute) == @awaits_ruling(dispute) }
+
   @comparison().disputes().filter(dispute => not @rulings.any(it => it.dispute == dispute))
 }
 
 // Returns none until both statements are in, and every dispute has a ruling.
+// The decision and the rule about it both call this, so only these claims would notice a slip.
 pub fn Case.final_award(self) -> Money? {
+  claim (result is none) == (@has_a_draft() or any dispute: Dispute { @awaits_ruling(dispute) })
+  claim if result is some(amount) {
+    amount.units == @comparison().cents_owed(@comparison().lost_by(@rulings))
+  }
+
   if not @has_both_statements() or not @unruled().is_empty() { return none }
   @comparison().award(@rulings).amount
 }

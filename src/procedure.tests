@@ -9,6 +9,7 @@ import ./judging
 import ./main { play }
 import ./people { id_of }
 import ./providers
+import ./statements
 import ./case_file
 
 with scenarios
@@ -46,6 +47,21 @@ test "after an account is reopened, a ruling lasts only if its dispute is the sa
     desk.rule(2, false)
     desk.decide()
     expect desk.file().decision?.outcome == some(:awarded(27.00))
+  })
+}
+
+test "what a provider concedes after a reopening is paid, though it was ruled their way" {
+  play(() => {
+    desk = disputed_desk()
+    for index, is_upheld in [false, true, false] { desk.rule(index, is_upheld) }
+    expect desk.file().award.amount == 21.00
+
+    desk.olga.send(Server.procedure.reopen(desk.id, desk.revision(), :provider, "Sure?", march(9)))
+    desk.pat.send(Server.statements.remove(desk.id, Seen.of(desk.own_entries(desk.pat)[1])))
+    desk.submit(desk.pat, [during(:outage, "14:00", "16:00")])
+    expect desk.file().questions.size == 1 and desk.file().least_award == 36.00
+    desk.decide()
+    expect desk.file().decision?.outcome == some(:awarded(36.00))
   })
 }
 
