@@ -52,6 +52,21 @@ pub data Figures { grace: List<Span>, paused: List<Span>, paid: List<Span>, amou
 
 export query get(user: User, db: State, now: Now, id: Text) -> CaseFile {
   access.Seated { case, seat, .. } = access.to_read(db, user, id)
+  file_of(id, case, seat, now)
+}
+
+fn file_of(id: Str, case: Case, seat: Seat, now: Moment) -> CaseFile {
+  // Each figure is sent under its own name, and for its own side.
+  claim if succeeds {
+    questions.are_all_of(result.questions, case)
+      and result.at_stake == case.comparison().at_stake()
+      and result.least_award == case.comparison().least_award(case.rulings).amount
+      and shows(result.award, case.comparison().award(case.rulings))
+      and shows(result.customer.figures, case.owed_under(:customer))
+      and shows(result.provider.figures, case.owed_under(:provider))
+      and result.decision == case.decision
+  }
+
   both = case.comparison()
   CaseFile {
     id,
@@ -72,6 +87,10 @@ export query get(user: User, db: State, now: Now, id: Text) -> CaseFile {
     decision: case.decision,
     history: case.history,
   }
+}
+
+spec fn shows(sent: Figures, owed: Reckoning) -> Bool {
+  sent.amount == owed.amount and sent.paid == owed.paid.spans
 }
 
 fn side_file(case: Case, side: Side, name: Str) -> SideFile {

@@ -7,9 +7,31 @@ pub data Question { dispute: Dispute, worth: Money, remarks: List<Remark>, rulin
 
 pub data Remark { side: Side, text: Text }
 
-pub fn all(case: Case) -> List<Question> { case.comparison().disputes().map(it => about(case, it)) }
+pub fn all(case: Case) -> List<Question> {
+  claim are_all_of(result, case)
+
+  case.comparison().disputes().map(it => about(case, it))
+}
+
+// Each of the case's disputes is there once, with its own worth and ruling.
+pub spec fn are_all_of(questions: [Question], case: Case) -> Bool {
+  questions.all_distinct(it => it.dispute)
+    and (every dispute: Dispute {
+      (any it in questions { it.dispute == dispute }) == case.comparison().is_dispute(dispute)
+    })
+    and every it in questions { is_true_to(it, case) }
+}
+
+spec fn is_true_to(question: Question, case: Case) -> Bool {
+  question.worth == case.comparison().worth(question.dispute) and match question.ruling {
+    some(ruling) => ruling.dispute == question.dispute and case.rulings.has(ruling)
+    none => every it in case.rulings { it.dispute != question.dispute }
+  }
+}
 
 pub fn about(case: Case, dispute: Dispute) -> Question {
+  claim result.dispute == dispute and is_true_to(result, case)
+
   Question {
     dispute,
     worth: case.comparison().worth(dispute),
