@@ -57,6 +57,21 @@ test "nothing tells another customer or a rival provider what's in a case" with 
   })
 }
 
+test "nothing tells another customer or a rival provider that a case has been opened"
+    with scenarios {
+  set_time_limit(5m)
+  two_worlds.run(play, worlds => {
+    (desk, _) = (new_desk(), joined("bo"))
+    acme = desk.olga.send(Server.providers.add("Acme"))
+    _ = worlds.secretly(
+      owner: desk.olga,
+      outsiders: [desk.ann, desk.pat, anonymous()],
+      () => desk.olga.post_call(Server.intake.open(complaint_by("bo", acme), usual_particulars())),
+    )
+    write_and_submit(desk, desk.ann)
+  })
+}
+
 // The tests above can't make up arguments for these calls.
 fn write_and_submit(desk: Desk, side: TestClient) {
   outage = during(:outage, "08:00", "12:00")
