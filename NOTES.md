@@ -44,6 +44,7 @@ The brief leaves these open. Each has the answer that the app gives today.
 - A side can still write after the due date, until the officer closes its account. The officer can only do that once the due date has ended in the case's time zone.
 - Reopening an account sets a new due date for the case, which can't cut the other side's time short. A ruling stands if its dispute still has the same times and is reported by the same sides. Otherwise it counts for nothing, unless a later reopening brings that dispute back.
 - Until a case is decided, its officer can change a ruling, amend the terms, or dismiss it with no award. A dismissed case counts as decided.
+- A printout has the whole of each timeline, and once the case is decided, every ruling. The accounts or the history follow if that tab is open.
 - A customer or an agent who is new is invited by email. An officer can't be added as an agent, and an invitation to a case's customer can't be withdrawn.
 - Someone who is both a case's customer and its provider's agent acts as the customer in it.
 - Both sides get an email when a case is opened, amended or decided, and a side gets one when its account is closed or reopened. The officer gets one when the last account is submitted. An email has the case's number and a link, and no names or amounts.

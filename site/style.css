@@ -82,5 +82,10 @@ main { overflow-wrap: break-word }
 }
 
 @media print {
-  button:not(.numeral), [role=tablist] { display: none }
+  :root { color-scheme: light }
+  button:not(.numeral), [role=tablist], .screen-only { display: none }
+}
+
+@media screen {
+  .paper-only { display: none }
 }

@@ -27,8 +27,8 @@ test "each bar is where the axis says that its time is" {
     expect tab.texts(css("[aria-label=Disputed] .price")) == ["$6.00", "$12.00"]
 
     tab.click("Zoom in on dispute 2")
-    expect place(tab, ".of-provider .paused") == "left: 33.33%; width: 33.33%;"
-    expect tab.count(css(".bar.grace")) == 0
+    expect place(tab, ".screen-only .of-provider .paused") == "left: 33.33%; width: 33.33%;"
+    expect tab.count(css(".screen-only .bar.grace")) == 0
     tab.click("Show all")
     expect tab.count(css(".bar.grace")) == 2
   })

@@ -34,19 +34,17 @@ view CaseScreen(id: Text) at "/cases/{id}" in Shell {
   </header>
   <Facts file={@file}/>
   if @file.decision is some(decision) {
-    <DecisionNotice
-      file={@file}
-      decision={decision}
-      on.print={
-        @part = :disputes
-        Window.print()
-      }
-    />
+    <DecisionNotice file={@file} decision={decision}/>
   } else {
     <NextStep file={@file} on.write={go_to(:accounts)} on.rule={go_to(:disputes)}/>
   }
   <Amounts file={@file}/>
   <Timelines file={@file}/>
+
+  // A printed decision has its rulings, even if it's printed from the browser's own menu.
+  if @file.decision is not none and @part is not :disputes {
+    <div class="stack paper-only"><Disputes file={@file}/></div>
+  }
   <Parts file={@file} part={edit @part}/>
 }
 

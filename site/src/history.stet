@@ -15,7 +15,7 @@ pub view History(file: CaseFile) {
           </p>
           <small>{locale.date_time(happened.at, zone: file.time_zone)}</small>
         </div>
-        <RelativeTime class="muted wide-only" at={happened.at} is_past={true}/>
+        <RelativeTime class="muted wide-only screen-only" at={happened.at} is_past={true}/>
       </li>
     }
   </ol>

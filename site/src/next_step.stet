@@ -78,7 +78,7 @@ view Banner(title: Str, detail: Str, is_yours: Bool = false, children: view()) {
   </div>
 }
 
-pub view DecisionNotice(file: CaseFile, decision: Decision, on.print) {
+pub view DecisionNotice(file: CaseFile, decision: Decision) {
   <div class="banner decision" class.awarded={decision.outcome is not :dismissed}>
     <div class="stack">
       <h2>
@@ -92,6 +92,6 @@ pub view DecisionNotice(file: CaseFile, decision: Decision, on.print) {
         "Decided by {file.officer} on {locale.moment_date(decision.at, :long, file.time_zone)}. Nothing in this case can change."
       </small>
     </div>
-    <button on.click={on.print()}><Icon name={icons.printer}/>"Print"</button>
+    <button on.click={Window.print()}><Icon name={icons.printer}/>"Print"</button>
   </div>
 }

@@ -10,11 +10,8 @@ import ./words { clock, money, period }
 pub view Timelines(file: CaseFile) {
   var zoomed: Span? = none
   live entered = (file.customer.lines + file.provider.lines).map(line => line.entry.span)
-  live window = if @zoomed is some(times) {
-    axis.around([times], 100)
-  } else {
-    axis.around(@entered, 5)
-  }
+  live whole = axis.around(@entered, 5)
+  live window = if @zoomed is some(times) { axis.around([times], 100) } else { @whole }
 
   <div class="card stack">
     <div class="row">
@@ -27,7 +24,14 @@ pub view Timelines(file: CaseFile) {
       <Legend/>
     </div>
     if @window is some(window) {
-      <Chart file={file} window={window} on.zoom={@zoomed = value}/>
+      <div class.screen-only={@zoomed is not none}>
+        <Chart file={file} window={window} on.zoom={@zoomed = value}/>
+      </div>
+
+      // On paper, nothing would show that some of the time had been left out.
+      if @zoomed is not none and @whole is some(whole) {
+        <div class="paper-only"><Chart file={file} window={whole} on.zoom={}/></div>
+      }
     } else {
       <p class="empty">"These are drawn as each side enters its account."</p>
     }

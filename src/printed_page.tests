@@ -1,0 +1,118 @@
+// The printed decision, which is what a side keeps. These run in Chromium, with its print styles.
+import calls { Seen }
+import test_tabs { BrowserTab, css }
+import server/scenarios
+import ./desk { Desk, decided_desk, disputed_desk, during, new_desk }
+import ./judging
+import ./main { play }
+
+with scenarios, test_tabs
+
+// The width is that of A4 paper, less its margins.
+fn put_on_paper(tab: BrowserTab) {
+  tab.resize(718, 1000)
+  tab.set_printing(true)
+}
+
+// `count` would include those that the styles hide.
+fn shown(tab: BrowserTab, selector: Literal) -> Int { tab.texts(css(selector)).size }
+
+test "the printout has the case, the award, its working and each ruling with its reason" {
+  play(() => {
+    desk = disputed_desk()
+    for i, (is_upheld, reason) in [(true, "Logged."), (true, "Booked."), (false, "Calls made.")] {
+      desk.olga.send(
+        Server.judging.rule(desk.id, Seen.of(desk.file().questions[i]), is_upheld, reason)
+      )
+    }
+
+    desk.decide()
+    tab = desk.pat.open_tab("/cases/{desk.id}")
+    expect tab.is_visible("Cases")
+    tab.click("Print")
+    put_on_paper(tab)
+    expect tab.texts(css("h1")) == ["No dial tone"]
+    expect tab.texts(css(".facts dd")) == [
+      desk.id,
+      "555-0142",
+      "$6.00 an hour, after 1h of grace",
+      "Mar 3, 2027",
+      "olga",
+      "America/New York",
+    ]
+    expect tab.texts(css(".decision .stack > *")) == [
+      "Northline owes ann $27.00",
+      "As ruled.",
+      "Decided by olga on March 1, 2027. Nothing in this case can change.",
+    ]
+    expect tab.texts(css(".amount")) == ["$42.00", "$21.00", "$27.00"]
+    expect tab.texts(css(".of-award .working dd")) == ["6h", "1h", "30m", "4h 30m"]
+    expect tab.texts(css(".times")) == [
+      "Feb 20, 2027, 8:00 AM – 9:00 AM · 1h",
+      "Feb 20, 2027, 11:00 AM – 11:30 AM · 30m",
+      "Feb 20, 2027, 2:00 PM – 4:00 PM · 2h",
+    ]
+    expect tab.texts(css(".worth strong")) == ["$6.00", "$3.00", "$12.00"]
+    expect tab.texts(css(".dispute .row p"))
+      == ["Service was down Logged.", "Pause allowed Booked.", "Service was working Calls made."]
+    expect tab.texts(css("button")) == ["1", "3", "2"] and not tab.is_visible("Cases")
+  })
+}
+
+test "the rulings are printed once, whichever part of the case is on the screen" {
+  play(() => {
+    desk = decided_desk()
+    tab = desk.ann.open_tab("/cases/{desk.id}")
+    part = each("Accounts", "Disputes (3)", "History")
+    tab.click(part)
+    expect shown(tab, ".verdict") == if part == "Disputes (3)" { 3 } else { 0 }
+    put_on_paper(tab)
+    expect tab.texts(css(".verdict"))
+      == ["Service was down", "Pause allowed", "Service was working"]
+  })
+}
+
+test "the whole of each timeline is printed, even if the screen is zoomed in" {
+  play(() => {
+    desk = decided_desk()
+    tab = desk.ann.open_tab("/cases/{desk.id}")
+    tab.click("Zoom in on dispute 2")
+    expect shown(tab, ".bar.grace") == 0
+    put_on_paper(tab)
+    expect tab.texts(css(".lane-name")) == ["Customer", "Provider", "Disputed", "Pauses", "Award"]
+    expect shown(tab, ".bar.grace") == 3 and shown(tab, ".bar.disputed") == 3
+  })
+}
+
+test "a dismissal is printed with no award" {
+  play(() => {
+    desk = disputed_desk()
+    for index in 0..3 { desk.rule(index, true) }
+    desk.olga.send(Server.judging.dismiss(desk.id, desk.revision(), "Withdrawn."))
+    tab = desk.ann.open_tab("/cases/{desk.id}")
+    put_on_paper(tab)
+    expect tab.texts(css(".decision .stack > *"))[..2] == ["This case was dismissed", "Withdrawn."]
+    expect tab.texts(css(".amount")) == ["$42.00", "$21.00", "None"]
+    expect tab.texts(css(".lane-name")) == ["Customer", "Provider", "Disputed", "Pauses"]
+  })
+}
+
+test "the longest notes and reasons fit across the paper" {
+  play(() => {
+    desk = new_desk()
+    desk.submit(desk.ann, [during(:outage, "08:00", "12:00", "n".repeat(1_000))])
+    desk.submit(desk.pat, [])
+    desk.olga.send(
+      Server.judging.rule(desk.id, Seen.of(desk.file().questions[0]), true, "r".repeat(1_000))
+    )
+    reasons = "w".repeat(5_000)
+    desk.olga.send(Server.judging.decide(desk.id, desk.revision(), reasons))
+
+    tab = desk.ann.open_tab("/cases/{desk.id}")
+    put_on_paper(tab)
+    expect tab.texts(css(".decision p")) == [reasons]
+    for box in [css("html"), css(".decision"), css(".dispute")] {
+      expect not tab.overflows_horizontally(box)
+    }
+  })
+}
