@@ -1,7 +1,9 @@
+import tasks
 import server/scenarios { kill, start }
 import ./account { signed_in }
-import ./desk { decided_desk, disputed_desk, during, new_desk }
+import ./desk { decided_desk, disputed_desk, during, march, new_desk }
 import ./main { play }
+import ./procedure
 import ./statements
 
 with scenarios
@@ -63,6 +65,32 @@ test "a ruling or a decision from a screen that's out of date is refused" {
     }
 
     expect desk.file().award.amount == 33.00 and desk.file().least_award == 33.00
+  })
+}
+
+test "a decision that races a new ruling, a reopening or a take-over is never mixed with it" {
+  set_time_limit(2m)
+  play(() => {
+    (desk, admin) = (disputed_desk(), signed_in("admin"))
+    for index in 0..3 { desk.rule(index, true) }
+    (rival, call) = each(
+      (desk.olga, Server.judging.rule(desk.id, Seen.of(desk.file().questions[0]), false, "")),
+      (desk.olga, Server.procedure.reopen(desk.id, desk.revision(), :provider, "Wait.", march(9))),
+      (admin, Server.procedure.take_over(desk.id, desk.revision())),
+    )
+    racers = [
+      (desk.olga, Server.judging.decide(desk.id, desk.revision(), "As ruled.")),
+      (rival, call),
+    ]
+    before = desk.file().history.size
+
+    simulate(only: [], () => {
+      statuses = tasks.map_index(2, i => racers[i].0.post_call(racers[i].1).status())
+      expect statuses.count(it => it == 200) == 1 and statuses.count(it => 400 <= it < 500) == 1
+      expect desk.file().history.size == before + 1
+      expect desk.file().decision?.outcome
+        == if statuses[0] == 200 { some(:awarded(39.00)) } else { none }
+    })
   })
 }
 

@@ -1,0 +1,196 @@
+// Takes a case through generated steps, beside a plain model of NOTES.md that counts whole hours.
+// The rules' proofs would pass a server that refused everything, and this wouldn't.
+import calls { Seen }
+import time
+import server/scenarios { kill, start, wait }
+import ../share/dispute { Kind, Side }
+import ../share/terms { Money }
+import ./desk { Desk, during, new_desk }
+import ./judging
+import ./main { play }
+import ./procedure
+import ./statements
+
+type Hour = u8 where it < 6
+data Period { kind: Kind, from: Hour, hours: Hour }
+
+type Step =
+  | enter(Side, Period)
+  | remove_oldest(Side)
+  | submit(Side)
+  | close(Side)
+  | reopen(Side)
+  | rule(which: u8, is_upheld: Bool)
+  | decide
+  | miss_the_due_date
+  | restart
+
+type Steps = List<Step> where it.size <= 8
+type Periods = List<Period> where it.size <= 3
+
+data Quarrel { from: Int, until: Int, kind: Kind, by: List<Side> }
+
+data Model {
+  periods: List<(Side, Period)> = [],
+  drafts: List<Side> = [:customer, :provider],
+  rulings: Map<Quarrel, Bool> = Map(),
+  is_late: Bool = false,
+  is_decided: Bool = false,
+}
+
+fn Period.until(self) -> Int { Int(@from) + @hours + 1 }
+
+fn Model.sides_with(self, fits: fn(Period) -> Bool) -> List<Side> {
+  Side.all.filter(side => @periods.any(it => it.0 == side and fits(it.1)))
+}
+
+fn Model.say_down(self, hour: Int) -> List<Side> {
+  @sides_with(it => it.kind is :outage and it.from <= hour < it.until())
+}
+
+fn Model.quarrels(self) -> List<Quarrel> {
+  var found = List<Quarrel>()
+  for from in 0..12 {
+    for until in from + 1..=12 {
+      by = @say_down(from)
+      if by.size == 1
+          and @say_down(from - 1) != by
+          and @say_down(until) != by
+          and (every hour in from..until { @say_down(hour) == by }) {
+        found.push(Quarrel { from, until, kind: :outage, by })
+      }
+
+      pausers = @sides_with(it => it.kind is :pause and it.from == from and it.until() == until)
+      if not pausers.is_empty() {
+        found.push(Quarrel { from, until, kind: :pause, by: pausers })
+      }
+    }
+  }
+
+  found
+}
+
+// A quarrel that has no ruling goes the customer's way if `is_hopeful`, and otherwise against them.
+fn Model.award(self, is_hopeful: Bool) -> Money {
+  upheld = @quarrels().filter(it => @rulings.get(it) else (is_hopeful == (it.kind is :outage)))
+  var was_down = false, dollars = 0
+  for hour in 0..12 {
+    kinds = upheld.filter(it => it.from <= hour < it.until).map(it => it.kind)
+    is_down = @say_down(hour).size == 2 or kinds.has(:outage)
+    if is_down and was_down and not kinds.has(:pause) { dollars += 6 }
+    was_down = is_down
+  }
+
+  Money.units(dollars * 100)
+}
+
+// Returns whether the step is allowed.
+fn Model.follow(edit self, step: Step) -> Bool {
+  is_allowed = match step {
+    :miss_the_due_date | :restart => true
+    _ if @is_decided => false
+    :enter(side, _) | :remove_oldest(side) | :submit(side) => @drafts.has(side)
+    :close(side) => @drafts.has(side) and @is_late
+    :reopen(side) => not @drafts.has(side)
+    :rule(_, _) => @drafts.is_empty()
+    :decide => @drafts.is_empty() and @quarrels().all(it => @rulings.has(it))
+  }
+
+  if not is_allowed { return false }
+  match step {
+    :enter(side, period) => @periods.push((side, period))
+    :remove_oldest(side) => _ = @periods.remove(@periods.find_where(it => it.0 == side) else never)
+    :submit(side) | :close(side) => @drafts.retain(it => it != side)
+    :reopen(side) => {
+      @drafts.push(side)
+      @is_late = false
+    }
+    :rule(which, is_upheld) => {
+      quarrels = @quarrels()
+      @rulings[quarrels[Int(which) % quarrels.size]] = is_upheld
+    }
+    :decide => @is_decided = true
+    :miss_the_due_date => @is_late = true
+    :restart => {}
+  }
+
+  true
+}
+
+fn writer(desk: Desk, side: Side) -> scenarios.TestClient {
+  if side is :customer { desk.ann } else { desk.pat }
+}
+
+fn perform(desk: Desk, step: Step) {
+  match step {
+    :enter(side, it) => {
+      typed = during(it.kind, "{it.from.zero_pad(2)}:00", "{it.until().zero_pad(2)}:00")
+      writer(desk, side).send(Server.statements.add(desk.id, typed))
+    }
+    :remove_oldest(side) => {
+      oldest = Seen.of(desk.own_entries(writer(desk, side))[0])
+      writer(desk, side).send(Server.statements.remove(desk.id, oldest))
+    }
+    :submit(side) => desk.submit(writer(desk, side), [])
+    :close(side) => desk.olga.send(Server.procedure.close(desk.id, desk.revision(), side))
+    :reopen(side) => {
+      due = time.date(Clock.now() + 48h)
+      desk.olga.send(Server.procedure.reopen(desk.id, desk.revision(), side, "Again.", due))
+    }
+    :rule(which, is_upheld) => desk.rule(Int(which) % desk.file().questions.size, is_upheld)
+    :decide => desk.decide()
+    :miss_the_due_date => wait(72h)
+    :restart => {
+      kill()
+      start([])
+    }
+  }
+}
+
+fn take_step(desk: Desk, edit model: Model, step: Step) {
+  if step is :rule(_, _) and model.quarrels().is_empty() { return }
+  if step is :remove_oldest(side) and not model.periods.any(it => it.0 == side) { return }
+
+  if model.follow(step) {
+    perform(desk, step)
+  } else {
+    expect perform(desk, step) fails e and e.kind is :invalid | :forbidden
+  }
+
+  file = desk.file()
+  expect file.questions.map(it => it.ruling?.is_upheld)
+    == model.quarrels().map(it => model.rulings.get(it))
+  expect file.least_award == model.award(false) and file.award.amount == model.award(true)
+}
+
+// Hands in the drafts, and rules on whatever has no ruling, by one bit of `choices` each.
+fn get_ready(desk: Desk, edit model: Model, choices: u16) {
+  for side in Side.all { take_step(desk, edit model, :submit(side)) }
+  for i, quarrel in copy model.quarrels() {
+    if model.rulings.has(quarrel) { continue }
+    take_step(desk, edit model, :rule(u8(i), (Int(choices) >> i) % 2 == 1))
+  }
+}
+
+test "the server allows just what the model does, and awards the same" (
+  by_customer: Periods,
+  by_provider: Periods,
+  early: Steps,
+  later: Steps,
+  choices: u16,
+  reopened: Side,
+) with scenarios {
+  set_time_limit(3m)
+  play(() => {
+    desk = new_desk()
+    var model = Model {}
+    for period in by_customer { take_step(desk, edit model, :enter(:customer, period)) }
+    for period in by_provider { take_step(desk, edit model, :enter(:provider, period)) }
+    for step in early { take_step(desk, edit model, step) }
+    get_ready(desk, edit model, choices)
+    for step in [Step.reopen(reopened)] + later { take_step(desk, edit model, step) }
+    get_ready(desk, edit model, choices)
+    take_step(desk, edit model, :decide)
+    expect desk.file().decision?.outcome == some(:awarded(model.award(true)))
+  })
+}
