@@ -6,7 +6,7 @@ import server/backend_uploads { SavedFile }
 import ../share/dispute { Ruling, Side }
 import ../share/record { Decision, Entry, Event, Outcome, Particulars, Standing }
 import ../share/span { Span }
-import ./case { Exhibit, Party }
+import ./case { Exhibit, Party, Statement }
 import ./compensation { usual_terms }
 
 // Olga's case is between Ann and Northline, whose agent is Pat. Otto is another officer, and so is
@@ -96,8 +96,16 @@ test "an agent's leaving is recorded, and never forgotten" {
 test "a case is opened empty by its officer, and is never deleted" {
   expect who_may(db => db.cases.put("2", Private("ann", new_case()))) == ["olga"]
   expect who_may(db => db.cases.put("2", Private("ann", ruled_case()))).is_empty()
-  postdated = Case { ..new_case(), opened_at: Moment.epoch() + 1h }
-  expect who_may(db => db.cases.put("2", Private("ann", postdated))).is_empty()
+  for improper in [
+    Case { ..new_case(), opened_at: Moment.epoch() + 1h },
+    Case { ..new_case(), by_customer: Statement { entries: [outage] } },
+    Case { ..new_case(), by_provider: Statement { standing: :submitted } },
+    Case { ..new_case(), rulings: ruled_case().rulings },
+    Case { ..new_case(), decision: decision(:awarded(6.00)) },
+  ] {
+    expect who_may(db => db.cases.put("2", Private("ann", improper))).is_empty()
+  }
+
   expect who_may(db => db.cases.remove("1")).is_empty()
 }
 
@@ -160,6 +168,7 @@ test "a statement's files are part of it" {
 }
 
 test "only its own side submits a statement, and only the officer closes or reopens one" {
+  expect who_may_edit(new_case(), it => it.by_customer.standing = :submitted) == ["ann"]
   expect who_may_edit(new_case(), it => it.by_provider.standing = :submitted) == ["pat"]
   expect who_may_edit(new_case(), it => it.by_provider.standing = :closed, at: late) == ["olga"]
   expect who_may_edit(ruled_case(), it => it.by_customer.standing = :draft) == ["olga"]
@@ -179,6 +188,10 @@ test "a statement isn't closed until its due date has ended, where the line is" 
   expect who_may_edit(start, it => it.statement(side).standing = :closed, at: midnight - 1ms)
     .is_empty()
   expect who_may_edit(start, it => it.statement(side).standing = :closed, at: midnight) == ["olga"]
+  expect who_may_edit(start, at: midnight, make_edit: it => {
+    it.particulars.due = time.date(midnight + 48h)
+    it.statement(side).standing = :closed
+  }).is_empty()
 }
 
 test "a due date is never set to a day that has ended, but one that has ended can stay" {
