@@ -10,12 +10,13 @@ The brief leaves these open. Each has the answer that the app gives today.
 - **Can the officer uphold part of a disputed period?** No. A ruling takes or leaves all of it. The officer can reopen an account so that its side can correct the times.
 - **May a side read the other's account before submitting its own?** Yes. Everyone on a case sees all of it.
 - **May a provider's former agent judge its cases?** Not those that were opened before they left, whether or not they wrote in them. They may judge later ones, with no waiting period.
+- **May an amendment bring the due date forward?** Yes, as far as today, and both sides get an email. A reopening can't, while the other side is still writing.
 - **Which currency?** US dollars.
 
 ## Who may see and do what
 - **A customer** sees the cases that were opened in their name, and writes the customer's account in each.
 - **A provider's agent** sees that company's cases for as long as they're its agent, and writes the provider's account in each. A company can have several agents. A person acts for one company at most.
-- **An officer** sees every case, opens cases, and adds providers and their agents. Only a case's own officer sets its terms, closes or reopens an account, rules and decides. Another officer can take an undecided case over.
+- **An officer** sees every case, opens cases, and adds providers and their agents. Only a case's own officer sets its terms, closes or reopens an account, rules and decides. Another officer can take an undecided case over. An officer who has left a case's provider since it was opened can only read it.
 - **An admin** is an officer who also gives out roles.
 - **Anyone else** can make an account, and sees no case.
 
@@ -30,7 +31,9 @@ The brief leaves these open. Each has the answer that the app gives today.
 8. Downtime that both sides report can't be ruled away.
 9. Only the case's officer sets its terms, rules on it or decides it, and nobody judges a case that they're a side in, or have been since it was opened.
 10. No award is made until both accounts are in and every disagreement has a ruling. It's then exactly what those rulings come to.
-11. A case's customer and provider never change, and its history is only ever added to.
+11. A case's customer, provider and time zone never change, and its history is only ever added to.
+12. Nothing is ruled on while an account is a draft, and a dispute has one ruling at most.
+13. No account is closed until the due date has ended in the case's time zone, and no due date is set in the past.
 
 ## Other rules
 - Time is counted in whole minutes. An amount is the paid minutes times the hourly rate, rounded once to the nearest cent, with half a cent going to the customer.
@@ -41,7 +44,7 @@ The brief leaves these open. Each has the answer that the app gives today.
 - An outage or a pause has to have ended, and can't be from before the year 2000.
 - An account has up to 100 entries, and up to 10 files of 5 MB. An empty one can be submitted, and says that service was never down.
 - A rate is from $0.01 to $10,000 an hour, and a grace period is at most 30 days.
-- A side can still write after the due date, until the officer closes its account. The officer can only do that once the due date has ended in the case's time zone.
+- A side can still write after the due date, until the officer closes its account.
 - Reopening an account sets a new due date for the case, which can't cut the other side's time short. A ruling stands if its dispute still has the same times and is reported by the same sides. Otherwise it counts for nothing, unless a later reopening brings that dispute back.
 - Until a case is decided, its officer can change a ruling, amend the terms, or dismiss it with no award. A dismissed case counts as decided.
 - A printout has the whole of each timeline, and once the case is decided, every ruling. The accounts or the history follow if that tab is open.

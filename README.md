@@ -5,31 +5,44 @@ A regulator's complaints desk for phone outages. An officer opens a case with an
     ADMIN_EMAIL=you@example.com ADMIN_PASSWORD=a-long-password stet run --watch
     stet prove && stet test
 
-Both need Node 22.15 or later. Sign in at http://127.0.0.1:8081, add a provider and an agent, and open a case. The links that invite the agent and the customer are printed in place of being mailed.
+Both need Node 22.15 or later, and the tests of printing need Chromium. Sign in at http://127.0.0.1:8081, add a provider and an agent, and open a case. The links that invite the agent and the customer are printed in place of being mailed.
 
 ## What's proved
-Of every mutation, in `State.rules`:
-- Nothing in a decided case changes, and no case is deleted. A case keeps its sides and its history.
-- Only a side changes its own account, and only while that's a draft. Only the case's officer closes or reopens one.
-- Only the case's officer sets its terms, rules or decides, and not while they're a side in it.
-- An award waits for both accounts and every ruling, and is what the calculation below gives. That the saved entries are passed to it correctly is only tested.
+Of every mutation, in `State.rules`. These are checked on every save too:
+- A case is opened empty and is never deleted, and nothing in it changes once it's decided. It keeps its sides, its time zone and its history, and only a draft changes without adding to that history.
+- Only a side changes its own account or its files, and only while that's a draft. Only that side submits it, and only the case's officer closes or reopens it.
+- No account is closed until the due date has ended in the case's time zone, and no due date is set to a day that has ended.
+- Only the case's officer sets its terms, rules or decides, and not if they're its customer or its provider's agent. An agent's leaving is always recorded, and then they can't judge the provider's cases that were opened before it.
+- A ruling is made only once both accounts are in, and only on one of their disputes. No dispute gets two.
+- An award waits for both accounts and a ruling on every dispute. It's then what the calculation below gives for the saved entries, terms and rulings.
 
-Of the calculation, for any outages and pauses:
-- A minute is paid exactly when service was down in it and for the whole grace period before it, and it isn't paused. It's counted once, and the total is right to the nearest cent.
-- Each minute that only one side reports as down is in a dispute, and each pause is one.
-- Only a pause that the officer allowed reduces the award. Downtime that both sides report can't be ruled away, and time that neither reports is never paid.
+Of the calculation, for any outages, pauses and rulings:
+- A minute is paid exactly when service was down in it and for the whole grace period before it, and it isn't paused. It's counted once, and the total is right to the nearest cent. That holds for the award and for the amount under each account.
+- The disputes are exactly the pauses and the whole stretches of downtime that only one side reports. Each is listed once, with the side or sides that report it.
+- Only a pause that the officer allowed reduces the award. Downtime that both sides report can't be ruled away, time that neither reports is never paid, and a ruling whose dispute has gone counts for nothing.
+- A dispute's worth is what the customer loses by it if they win the rest. The amount at stake is the difference between winning them all and losing them all, and no worth is more than that or below zero.
+- Whatever the other rulings are, a ruling moves the award by no more than its dispute's worth, and a cent for rounding.
+- The range that's shown runs from losing every unruled dispute to winning them all. Further rulings keep the award inside it, and the last one closes it. Changing a ruling, the terms or an account gives a new range.
+- A case's page is sent those disputes and amounts, each under its own name.
 
-Of reading: a query can look inside a case only through `access.find`, which gives it only to its customer, its provider's agents and officers.
+Of reading:
+- A query can look inside a case only through `access.find`, which gives it only to its customer, its provider's agents and officers.
+- Anyone else who asks for a case's page gets the same reply as if the case had never been opened. So it is with the check that each change to a case begins with.
 
-The proofs take Stet's store and sign-in on trust.
+### Where the proofs stop
+- They take Stet's store, sign-in and time zone data on trust, and say nothing of a call that panics, or of how long one takes.
+- Due dates, and whether an agent left before a case was opened, go by the server's clock.
+- The rules are about changes, so they don't go back over what an earlier release saved. In particular, nothing is known of an agent who was removed before leavings were recorded.
 
 ## What's only tested
-- What each dispute is worth, and the range that's shown before the last ruling.
-- Turning typed times into minutes, time zones, due dates, evidence files and mail.
-- That the people who are allowed to do something can, and that each list has all of a person's cases.
-- That no reply tells an outsider anything about a case.
-- Old screens, simultaneous edits, lost replies, crashes and restarts.
-- The whole page, including its figures and the timelines' bars. Printing isn't tested.
+- That the people who are allowed to do something can. Generated cases are run against a plain model for that.
+- That each list has all of a person's cases, and the amounts in that list.
+- That the list of cases, evidence files and the other replies tell an outsider nothing.
+- Turning typed times into minutes, the limits on entries and files, mail, and that a reopening doesn't cut the other side's time short.
+- How unpaid time is split into grace and pauses, a case's stage, and the remarks beside a dispute.
+- Old screens, simultaneous changes, lost replies, crashes and restarts.
+- The whole page, including how it shows the figures and draws the timelines.
+- What a printed decision says, and that it fits across A4 paper. Its colors, its page breaks and the opening of the print dialog aren't tested.
 
 ## Whom it trusts
 Officers see every case, and choose each provider's agents, so a dishonest one could name an accomplice. An admin can demote or disable any other. Evidence is shared as it was uploaded, so a photo may say where it was taken.
@@ -38,8 +51,9 @@ Officers see every case, and choose each provider's agents, so a dishonest one c
 | For | Read |
 |-|-|
 | The calculation | src/timeline.stet, compensation.stet and comparison.stet |
+| What its figures are proved to be | src/merits.stet and pricing_proofs.stet |
 | What's saved, and how it may change | src/case.stet, case_rules.stet and state.stet |
-| Who may do what | src/access.stet |
+| Who may do what | src/access.stet, and privacy.stet for what outsiders learn |
 | What the page calls | src/intake.stet, statements.stet, judging.stet and the others in routes.stet |
 | The page | site/src/app.stet and case_screen.stet |
 
@@ -48,7 +62,7 @@ The page uses Stet's look, data table, uploads, icons, dialogs, toasts, tabs, me
 ## Putting it online
 Stet's pages are experimental.
 
-For a hosting service, run `stet release --verify --target x86_64-linux-gnu` and then `stet deploy docker`, which adds a Dockerfile and out/backup. Ship everything in out/, and give it these settings. `stet doc DEPLOY BACKUPS` has the rest.
+For a hosting service, run `stet release --verify --target x86_64-linux-gnu` and then `stet deploy docker`, which adds a Dockerfile and out/backup. Ship everything in out/, and give it these settings. `stet doc DEPLOY BACKUPS` has the rest. Back up before you upgrade from a release that didn't record agents' leaving, since that one won't start on the newer data.
 - HOST=0.0.0.0 serves other machines, and PORT is 8080 by default. HOSTS lists the names that people call it by, separated by commas, such as notes.example.com or a router's nas.lan or nas.fritz.box. The server refuses any other, apart from an address or a local name such as localhost.
 - STET_BEHIND_PROXY=https says that a proxy in front of it handles TLS. With no proxy, as on a local network, set it to `none`. Passwords and cookies then travel unencrypted.
 - DATA is the folder that it saves in, which has to be on a disk that lasts. After the first start, set DATA_THERE=1, so that it won't start empty if that disk is missing. Back it up with `out/backup --from FOLDER --to NEW_FOLDER`, and never with cp.

@@ -49,7 +49,9 @@ fn may_move(seat: Seat?, side: Side, was: Standing, now: Standing) -> Bool {
 pub fn closes_only_when_late(was: Case, now: Case, at: Moment) -> Bool {
   is_closing = (was.by_customer.standing is :draft and now.by_customer.standing is :closed)
     or (was.by_provider.standing is :draft and now.by_provider.standing is :closed)
-  not is_closing or (now.particulars.due == was.particulars.due and has_ended(was.particulars.due, was.time_zone, at) == true)
+  not is_closing
+    or (now.particulars.due == was.particulars.due
+      and has_ended(was.particulars.due, was.time_zone, at) == true)
 }
 
 // `was` is none for a new case.

@@ -1,5 +1,5 @@
 // What a customer is owed, said minute by minute as NOTES.md has it. None of this is ever run. The
-// claims about every figure are stated with it, so it mustn't call the code that works one out.
+// claims about every figure are stated with it, so it mustn't call the code that prices a case.
 part of comparison
 
 // `lost` has the disputes that go against the customer.

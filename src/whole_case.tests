@@ -6,7 +6,6 @@ import server/scenarios { kill, start, wait }
 import ../share/dispute { Kind, Side }
 import ../share/terms { Money }
 import ./desk { Desk, during, new_desk }
-import ./judging
 import ./main { play }
 import ./procedure
 import ./statements
