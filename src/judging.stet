@@ -1,7 +1,7 @@
 // The officer's rulings and decision. A case's `revision` says which state of it they were shown.
 import calls { Seen }
 import server/backend { Tx, User }
-import ../share/dispute { Reason, Ruling }
+import ../share/dispute { Dispute, Reason, Ruling }
 import ../share/record { Decision, Explanation, Outcome }
 import ./access
 import ./case { Case }
@@ -20,6 +20,17 @@ export mutation rule(
   reason: Reason,
 ) {
   var case = access.to_judge(db, user, id)
+  ruling = Ruling { dispute: dispute_to_rule_on(case, seen), is_upheld, reason }
+  case.rulings = replacing(case.rulings, ruling)
+  db.record(edit tx, id, case, :ruled(ruling))
+}
+
+// The proof of `State.rules` for `rule` needs the claims here and on `replacing`.
+fn dispute_to_rule_on(case: Case, seen: Seen<Question>) -> Dispute {
+  claim if succeeds {
+    case.has_both_statements() and case.comparison().disputes().has(result)
+  }
+
   if not case.has_both_statements() {
     fail calls.invalid("You can rule once both accounts are in.")
   }
@@ -30,9 +41,7 @@ export mutation rule(
   }
 
   seen.check_unchanged(questions.about(case, dispute))
-  ruling = Ruling { dispute, is_upheld, reason }
-  case.rulings = replacing(case.rulings, ruling)
-  db.record(edit tx, id, case, :ruled(ruling))
+  dispute
 }
 
 fn replacing(rulings: [Ruling], latest: Ruling) -> List<Ruling> {
