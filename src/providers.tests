@@ -1,7 +1,11 @@
 import test_tabs { css }
 import server/scenarios { checkpoint }
 import ./account { joined, mailed_code, signed_in }
+import ./desk { complaint_by, new_desk, usual_particulars }
 import ./main { play }
+import ./people { id_of }
+import ./case_file
+import ./intake
 
 test "the register starts empty, and only an officer can read it" with scenarios, test_tabs {
   play(() => {
@@ -41,5 +45,28 @@ test "nobody acts for two providers, and an officer acts for none" with scenario
       and e.message == "They already act for another provider."
     expect admin.send(Server.providers.add_agent(first, "Me", "admin@example.com")) fails e
       and e.message == "An officer can't act for a provider."
+  })
+}
+
+test "an agent isn't made an officer, and so can't read a rival's cases" with scenarios {
+  play(() => {
+    (desk, admin) = (new_desk(), signed_in("admin"))
+    acme = admin.send(Server.providers.add("Acme"))
+    rivals = admin.send(Server.intake.open(complaint_by("ann", acme), usual_particulars()))
+    admin.send(Server.providers.add_agent(desk.provider_id, "cy", "cy@example.com"))
+
+    role = each(Role.officer, :admin)
+    for promotion in [
+      Server.people.set_role(id_of(admin, "pat"), role),
+      Server.people.invite("cy", "cy@example.com", role),
+    ] {
+      expect admin.send(promotion) fails e
+        and e.message == "An officer can't act for a provider. Remove them as its agent first."
+    }
+
+    expect desk.pat.send(Server.case_file.get(rivals)) fails e and e.kind is :not_found
+    admin.send(Server.people.set_role(id_of(admin, "pat"), :member))
+    admin.send(Server.providers.remove_agent(desk.provider_id, id_of(admin, "pat")))
+    admin.send(Server.people.set_role(id_of(admin, "pat"), role))
   })
 }
