@@ -79,6 +79,15 @@ pub State is saved_state.Stored {
     )
     proved require kept_register
 
+    // An officer reads every case. The store keeps the roles, so this one is checked and not
+    // proved.
+    keeps_agents_apart = tx.members.new_roles().all(it => after.may_have_rank(it.id, it.role))
+      and employers.all_changes(before.employers, (id, _, _) => {
+        after.may_have_rank(id, tx.members.get(id)?.role else Role.member.rank())
+      })
+
+    tx.guard_rule("no provider's agent is an officer", keeps_agents_apart)
+
     kept_departures = tx.keeps_rule(
       "an agent's leaving is recorded, and never forgotten",
       employers.all_changes(before.employers, (id, was, now) => {
@@ -187,6 +196,10 @@ pub fn State.actor(self, user_id: Str, rank: Int) -> Actor {
     employer: @employers.get(user_id),
     departures: @departures_of(user_id),
   }
+}
+
+fn State.may_have_rank(self, user_id: Str, rank: Int) -> Bool {
+  rank < Role.officer.rank() or not @employers.has(user_id)
 }
 
 fn State.departures_of(self, user_id: Str) -> List<Departure> { @departures.get(user_id) else [] }

@@ -83,6 +83,19 @@ test "only an officer sets someone else's name, or keeps the register" {
   expect who_may(db => db.employers.put("mal", "northline")) == officers
 }
 
+test "no provider's agent is an officer, whichever they become first" {
+  (role, was_agent, is_agent) = (each(Role.all), each(true, false), each(true, false))
+  var before = State {}, tx = saved_state.fake_tx("olga", Moment.epoch(), Role.admin.rank())
+  id = members.add_account(edit tx, "pat@example.com", members.no_password(), database).id
+  members.set_role(edit tx, id, role.rank(), members.allowed_by_app(), database)
+  if was_agent { before.employers.put(id, "northline") }
+
+  var after = copy before
+  if is_agent { after.employers.put(id, "northline") } else { after.end_agency(id, tx.now) }
+  saved_state.run_rules(before, after, edit tx)
+  expect (tx.broken_rule is none) == (role is :member or not is_agent)
+}
+
 test "an agent's leaving is recorded, and never forgotten" {
   expect who_may(db => db.end_agency("pat", Moment.epoch())) == officers
   expect who_may(db => db.end_agency("pat", Moment.epoch() - 1h)).is_empty()
