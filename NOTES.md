@@ -34,6 +34,7 @@ The brief leaves these open. Each has the answer that the app gives today.
 11. A case's customer, provider and time zone never change, and its history is only ever added to.
 12. Nothing is ruled on while an account is a draft, and a dispute has one ruling at most.
 13. No account is closed until the due date has ended in the case's time zone, and no due date is set in the past.
+14. Nobody is both an officer and a provider's agent.
 
 ## Other rules
 - Time is counted in whole minutes. An amount is the paid minutes times the hourly rate, rounded once to the nearest cent, with half a cent going to the customer.
@@ -48,6 +49,6 @@ The brief leaves these open. Each has the answer that the app gives today.
 - Reopening an account sets a new due date for the case, which can't cut the other side's time short. A ruling stands if its dispute still has the same times and is reported by the same sides. Otherwise it counts for nothing, unless a later reopening brings that dispute back.
 - Until a case is decided, its officer can change a ruling, amend the terms, or dismiss it with no award. A dismissed case counts as decided.
 - A printout has the whole of each timeline, and once the case is decided, every ruling. The accounts or the history follow if that tab is open.
-- A customer or an agent who is new is invited by email. An officer can't be added as an agent, and an invitation to a case's customer can't be withdrawn.
+- A customer or an agent who is new is invited by email. An invitation to a case's customer can't be withdrawn.
 - Someone who is both a case's customer and its provider's agent acts as the customer in it.
 - Both sides get an email when a case is opened, amended or decided, and a side gets one when its account is closed or reopened. The officer gets one when the last account is submitted. An email has the case's number and a link, and no names or amounts.

@@ -34,6 +34,9 @@ Of reading:
 - Due dates, and whether an agent left before a case was opened, go by the server's clock.
 - The rules are about changes, so they don't go back over what an earlier release saved. In particular, nothing is known of an agent who was removed before leavings were recorded.
 
+## What's checked on every save, and not proved
+No change makes a provider's agent an officer, or an officer an agent. An earlier release allowed the first, so after upgrading, see that nobody on the Providers screen is an officer on the People screen.
+
 ## What's only tested
 - That the people who are allowed to do something can. Generated cases are run against a plain model for that.
 - That each list has all of a person's cases, and the amounts in that list.

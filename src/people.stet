@@ -67,7 +67,7 @@ Invitation is backend.Change {
   fn save(self, staff: Staff, edit db: State, edit tx: Tx) {
     if @role is not :member { roles.check_at_least(staff.role, :admin) }
     member = password_reset.invite(edit tx, @email, members.as_staff(staff), database)
-    members.set_role(edit tx, member.id, @role.rank(), members.as_staff(staff), database)
+    give_role(staff, db, edit tx, member.id, @role)
     db.names.put(member.id, @name)
   }
 }
@@ -104,8 +104,16 @@ export mutation withdraw(staff: Staff, edit db: State, edit tx: Tx, id: Text) {
   db.end_agency(id, tx.now)
 }
 
-export mutation set_role(staff: Staff, edit _db: State, edit tx: Tx, id: Text, role: Role) {
+export mutation set_role(staff: Staff, edit db: State, edit tx: Tx, id: Text, role: Role) {
   roles.check_at_least(staff.role, :admin)
+  give_role(staff, db, edit tx, id, role)
+}
+
+fn give_role(staff: Staff, db: State, edit tx: Tx, id: Str, role: Role) {
+  if role is not :member and db.employers.has(id) {
+    fail calls.invalid("An officer can't act for a provider. Remove them as its agent first.")
+  }
+
   members.set_role(edit tx, id, role.rank(), members.as_staff(staff), database)
 }
 

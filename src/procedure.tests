@@ -77,14 +77,13 @@ test "another officer can take a case over, unless they're a side in it" {
   })
 }
 
-test "an agent who becomes an officer can't judge the case by leaving the provider" {
+test "an agent who leaves the provider and becomes an officer can't judge the case" {
   play(() => {
     (desk, admin) = (disputed_desk(), signed_in("admin"))
     pat_id = id_of(admin, "pat")
+    desk.olga.send(Server.providers.remove_agent(desk.provider_id, pat_id))
     admin.send(Server.people.set_role(pat_id, :officer))
     pat = signed_in("pat")
-    remover = if each(true, false) { copy pat } else { copy desk.olga }
-    remover.send(Server.providers.remove_agent(desk.provider_id, pat_id))
     kill()
     start([])
 
