@@ -4,7 +4,7 @@ import server/access_test { Customer }
 import server/scenarios { TestClient, anonymous }
 import server/two_worlds
 import ./account { joined, signed_in }
-import ./desk { Desk, complaint_by, during, march, new_desk, usual_particulars }
+import ./desk { Desk, complaint_by, during, march, new_desk, usual_particulars, whole_case }
 import ./evidence { log_file }
 import ./intake
 import ./judging
@@ -82,6 +82,7 @@ fn write_and_submit(desk: Desk, side: TestClient) {
   side.send(Server.evidence.attach(desk.id, log_file("fault")))
   desk.submit(side, [])
   _ = side.post_call(Server.judging.rule(desk.id, Seen.of(desk.file().questions[0]), true, ""))
+  _ = side.post_call(Server.judging.dismiss(desk.id, whole_case(desk.file()), "Mine."))
 }
 
 // List what a lower role may use after `except`, so that a route that's added later is refused too.
@@ -140,5 +141,5 @@ fn set_up_cases(name: Str, olga: TestClient, ann: TestClient, pat: TestClient) {
   scenarios.wait(24h)
   olga.send(Server.procedure.close(mistaken.id, mistaken.revision(), :provider))
   admin.send(Server.procedure.take_over(mistaken.id, mistaken.revision()))
-  admin.send(Server.judging.dismiss(mistaken.id, mistaken.revision(), "{name} withdrew."))
+  admin.send(Server.judging.dismiss(mistaken.id, whole_case(mistaken.file()), "{name} withdrew."))
 }

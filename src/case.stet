@@ -3,6 +3,7 @@ import zone { Zone }
 import server/backend_uploads { SavedFile }
 import ../share/dispute { Dispute, Kind, Ruling, Side }
 import ../share/record { Decision, Entry, Event, Particulars, Seat, Stage, Standing }
+import ../share/seen { Contents, WholeCase }
 import ../share/span { Span }
 import ../share/terms { Money }
 import ./comparison { Comparison, Report }
@@ -77,6 +78,19 @@ pub fn Case.statement(self, side: Side) -> edit Statement {
 
 // Only drafts change without a line in the history, and nothing is awarded on a draft.
 pub fn Case.revision(self) -> Int { @history.size }
+
+pub fn Case.whole(self) -> WholeCase {
+  WholeCase {
+    revision: @revision(),
+    by_customer: @by_customer.contents(),
+    by_provider: @by_provider.contents(),
+  }
+}
+
+pub fn Statement.contents(self) -> Contents {
+  Statement { entries, exhibits, standing: _ } = self  // A new field has to be listed here.
+  Contents { entries, file_ids: exhibits.map(it => it.id) }
+}
 
 pub fn Case.stage(self) -> Stage {
   match @decision?.outcome {

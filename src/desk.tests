@@ -5,8 +5,9 @@ import zone { LocalTime }
 import server/scenarios { TestClient }
 import ../share/dispute { Kind }
 import ../share/record { Entry, Particulars }
+import ../share/seen { Contents, WholeCase }
 import ./account { joined }
-import ./case_file { CaseFile }
+import ./case_file { CaseFile, SideFile }
 import ./compensation { usual_terms }
 import ./intake { Complaint }
 import ./judging
@@ -53,15 +54,28 @@ pub fn during(kind: Kind, start: Str, end: Str, note: Str = "") -> Typed {
   between(kind, "2027-02-20T{start}", "2027-02-20T{end}", note)
 }
 
-pub fn Desk.own_entries(self, side: TestClient) -> List<Entry> {
+pub fn Desk.own_entries(self, side: TestClient) -> List<Entry> { @own_contents(side).entries }
+
+pub fn Desk.own_contents(self, side: TestClient) -> Contents {
   file = side.send(Server.case_file.get(@id))
-  own = if file.seat is :side(:customer) { file.customer } else { file.provider }
-  own.lines.map(line => line.entry)
+  contents(if file.seat is :side(:customer) { file.customer } else { file.provider })
+}
+
+fn contents(party: SideFile) -> Contents {
+  Contents {
+    entries: party.lines.map(it => it.entry),
+    file_ids: party.attachments.map(it => it.id),
+  }
+}
+
+pub fn whole_case(file: CaseFile) -> Seen<WholeCase> {
+  (by_customer, by_provider) = (contents(file.customer), contents(file.provider))
+  Seen.of(WholeCase { revision: file.revision, by_customer, by_provider })
 }
 
 pub fn Desk.submit(self, side: TestClient, entries: [Typed]) {
   for typed in entries { side.send(Server.statements.add(@id, typed)) }
-  side.send(Server.statements.submit(@id, Seen.of(@own_entries(side))))
+  side.send(Server.statements.submit(@id, Seen.of(@own_contents(side))))
 }
 
 // Ann's account comes to $42, and Northline's to $21. There are three disputes: the hour from 8:00

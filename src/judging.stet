@@ -3,6 +3,7 @@ import calls { Seen }
 import server/backend { Tx, User }
 import ../share/dispute { Dispute, Reason, Ruling }
 import ../share/record { Decision, Explanation, Outcome }
+import ../share/seen { WholeCase }
 import ./access
 import ./case { Case }
 import ./case_rules { are_on_different_disputes }
@@ -72,17 +73,18 @@ export mutation decide(
   conclude(edit db, edit tx, id, case, :awarded(amount), reasons)
 }
 
-// Ends a case with no award, as when it's withdrawn or was opened by mistake.
+// Ends a case with no award, as when it's withdrawn or was opened by mistake. That can be done
+// while a statement is still a draft.
 export mutation dismiss(
   user: User,
   edit db: State,
   edit tx: Tx,
   id: Text,
-  revision: Seen<Int>,
+  seen: Seen<WholeCase>,
   reasons: Explanation,
 ) {
   case = access.to_judge(db, user, id)
-  revision.check_unchanged(case.revision())
+  seen.check_unchanged(case.whole())
   conclude(edit db, edit tx, id, case, :dismissed, reasons)
 }
 

@@ -1,7 +1,7 @@
 import tasks
 import server/scenarios { kill, start }
 import ./account { signed_in }
-import ./desk { decided_desk, disputed_desk, during, march, new_desk }
+import ./desk { decided_desk, disputed_desk, during, march, new_desk, whole_case }
 import ./main { play }
 import ./procedure
 import ./statements
@@ -45,7 +45,7 @@ test "neither side, nor another officer, can rule, decide or dismiss" {
       for call in [
         Server.judging.rule(desk.id, Seen.of(desk.file().questions[0]), true, ""),
         Server.judging.decide(desk.id, desk.revision(), "Mine."),
-        Server.judging.dismiss(desk.id, desk.revision(), "Mine."),
+        Server.judging.dismiss(desk.id, whole_case(desk.file()), "Mine."),
       ] {
         expect other.send(call) fails e and e.message == "Only this case's officer can do that."
       }
@@ -102,7 +102,7 @@ test "a decided case stays as it is, whoever asks, and through a restart" {
       (desk.ann, Server.statements.add(desk.id, during(:outage, "18:00", "22:00"))),
       (desk.pat, Server.statements.remove(desk.id, Seen.of(desk.own_entries(desk.pat)[0]))),
       (desk.olga, Server.judging.rule(desk.id, Seen.of(decided.questions[0]), false, "")),
-      (desk.olga, Server.judging.dismiss(desk.id, desk.revision(), "On second thought.")),
+      (desk.olga, Server.judging.dismiss(desk.id, whole_case(desk.file()), "On second thought.")),
     ] {
       expect person.send(call) fails e and e.message.starts_with("This case has been decided")
     }

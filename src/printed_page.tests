@@ -2,7 +2,7 @@
 import calls { Seen }
 import test_tabs { BrowserTab, css }
 import server/scenarios
-import ./desk { Desk, decided_desk, disputed_desk, during, new_desk }
+import ./desk { Desk, decided_desk, disputed_desk, during, new_desk, whole_case }
 import ./judging
 import ./main { play }
 
@@ -88,7 +88,7 @@ test "a dismissal is printed with no award" {
   play(() => {
     desk = disputed_desk()
     for index in 0..3 { desk.rule(index, true) }
-    desk.olga.send(Server.judging.dismiss(desk.id, desk.revision(), "Withdrawn."))
+    desk.olga.send(Server.judging.dismiss(desk.id, whole_case(desk.file()), "Withdrawn."))
     tab = desk.ann.open_tab("/cases/{desk.id}")
     put_on_paper(tab)
     expect tab.texts(css(".decision .stack > *"))[..2] == ["This case was dismissed", "Withdrawn."]

@@ -2,6 +2,7 @@ import server/scenarios { kill, start, wait }
 import ./account { signed_in }
 import ./desk {
   Desk, complaint_by, decided_desk, disputed_desk, during, march, new_desk, usual_particulars,
+  whole_case,
 }
 import ./docket
 import ./intake
@@ -103,10 +104,11 @@ test "a case's officer who has since been its provider's agent no longer judges 
     admin.send(Server.providers.remove_agent(desk.provider_id, olga_id))
     admin.send(Server.people.set_role(olga_id, :officer))
 
-    revision = Seen.of(admin.send(Server.case_file.get(desk.id)).revision)
-    expect signed_in("olga").send(Server.judging.dismiss(desk.id, revision, "No fault.")) fails e
+    file = admin.send(Server.case_file.get(desk.id))
+    expect signed_in("olga")
+        .send(Server.judging.dismiss(desk.id, whole_case(file), "No fault.")) fails e
       and e.kind is :forbidden
-    admin.send(Server.procedure.take_over(desk.id, revision))
+    admin.send(Server.procedure.take_over(desk.id, Seen.of(file.revision)))
   })
 }
 

@@ -73,3 +73,16 @@ test "whatever a side has just done to its draft, dismissing the case is stopped
     expect desk.file().stage is :dismissed
   })
 }
+
+test "a side's own new file doesn't stop it from submitting" {
+  play(() => {
+    desk = new_desk()
+    tab = desk.ann.open_tab("/cases/{desk.id}")
+    tab.add_file("bill.txt", "text/plain", "March")
+    tab.type(css("input[type=file]"), "bill.txt")
+    wait(each(0s, 15s))
+    tab.click("Submit account")
+    tab.click("Submit")
+    expect desk.file().customer.standing is :submitted
+  })
+}

@@ -4,6 +4,7 @@ import zone { LocalTime, Zone }
 import server/backend { Tx, User }
 import ../share/dispute { Kind, Reason }
 import ../share/record { Entry }
+import ../share/seen { Contents }
 import ../share/span { moment_of }
 import ./access
 import ./local_time
@@ -89,11 +90,11 @@ export mutation remove(user: User, edit db: State, id: Text, seen: Seen<Entry>) 
   db.save_case(id, case)
 }
 
-// An agent mustn't hand in a colleague's edit unread, so this takes the entries that were shown.
-export mutation submit(user: User, edit db: State, edit tx: Tx, id: Text, seen: Seen<List<Entry>>) {
+// An agent mustn't hand in a colleague's edit unread, so this takes all that was shown.
+export mutation submit(user: User, edit db: State, edit tx: Tx, id: Text, seen: Seen<Contents>) {
   (found, side) = access.to_write(db, user, id)
   var case = found
-  seen.check_unchanged(case.statement(side).entries)
+  seen.check_unchanged(case.statement(side).contents())
   case.statement(side).standing = :submitted
   db.record(edit tx, id, case, :submitted(side))
 }

@@ -52,8 +52,9 @@ test "an outage across a change of the clocks is paid for its real length" {
 test "a statement isn't submitted unread, and doesn't change once it is" {
   play(() => {
     (desk, outage) = (new_desk(), during(:outage, "08:00", "12:00"))
+    empty = Seen.of(desk.own_contents(desk.pat))
     desk.pat.send(Server.statements.add(desk.id, outage))
-    expect desk.pat.send(Server.statements.submit(desk.id, Seen.of(List<Entry>()))) fails e
+    expect desk.pat.send(Server.statements.submit(desk.id, empty)) fails e
       and e.code == "changed_elsewhere"
     desk.submit(desk.pat, [])
     expect desk.pat.send(Server.statements.add(desk.id, outage)) fails e

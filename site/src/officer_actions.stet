@@ -7,11 +7,13 @@ import ../../share/dispute { Side }
 import ../../src/case_file { CaseFile, SideFile }
 import ../../src/procedure
 import ./officer_forms { AmendForm, DecideForm, DismissForm, ReopenForm }
+import ./shown
 
 type Task = amend | reopen(Side) | dismiss
 
 pub view CaseMenu(file: CaseFile) {
   live decision = calls.deciding_on(file.revision)
+  live dismissal = calls.deciding_on(shown.whole_case(file))
   var chosen: Task? = none
 
   <menus.Menu>
@@ -32,7 +34,7 @@ pub view CaseMenu(file: CaseFile) {
       side={side}
       on.close={@chosen = none}
     />
-    some(:dismiss) => <DismissForm file={file} seen={@decision.seen} on.close={@chosen = none}/>
+    some(:dismiss) => <DismissForm file={file} seen={@dismissal.seen} on.close={@chosen = none}/>
     none => {}
   }
 }

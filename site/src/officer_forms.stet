@@ -2,6 +2,7 @@
 import calls { Seen }
 import editing { Draft }
 import ../../share/dispute { Side }
+import ../../share/seen { WholeCase }
 import ../../src/case_file { CaseFile }
 import ../../src/judging
 import ../../src/procedure
@@ -18,7 +19,7 @@ pub view DecideForm(file: CaseFile, seen: Seen<Int>, on.close) {
   </FormDialog>
 }
 
-pub view DismissForm(file: CaseFile, seen: Seen<Int>, on.close) {
+pub view DismissForm(file: CaseFile, seen: Seen<WholeCase>, on.close) {
   <FormDialog title="Dismiss this case" on.close={on.close()}>
     <form on.submit={await Server.judging.dismiss(file.id, seen, form)}>
       <p>"It ends with no award. After this, nothing in it can change."</p>

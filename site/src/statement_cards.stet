@@ -9,6 +9,7 @@ import ../../src/case_file { CaseFile, Line, SideFile }
 import ../../src/statements
 import ./entry_forms { EntryEditor, NewEntry }
 import ./exhibits { Exhibits }
+import ./shown
 import ./words { duration, period }
 
 pub view Statements(file: CaseFile) {
@@ -97,7 +98,7 @@ view EntryRow(file: CaseFile, line: Line, may_write: Bool) {
 }
 
 view WriterButtons(file: CaseFile, party: SideFile) {
-  live decision = calls.deciding_on(party.lines.map(line => line.entry))
+  live decision = calls.deciding_on(shown.contents(party))
   live has_outage = party.lines.any(line => line.entry.kind is :outage)
   var adding: Kind? = none
 
