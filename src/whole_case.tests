@@ -5,6 +5,7 @@ import time
 import server/scenarios { kill, start, wait }
 import ../share/dispute { Kind, Side }
 import ../share/terms { Money }
+import ./account { signed_in }
 import ./desk { Desk, during, new_desk }
 import ./main { play }
 import ./procedure
@@ -120,7 +121,7 @@ fn writer(desk: Desk, side: Side) -> scenarios.TestClient {
   if side is :customer { desk.ann } else { desk.pat }
 }
 
-fn perform(desk: Desk, step: Step) {
+fn perform(edit desk: Desk, step: Step) {
   match step {
     :enter(side, it) => {
       typed = during(it.kind, "{it.from.zero_pad(2)}:00", "{it.until().zero_pad(2)}:00")
@@ -138,7 +139,12 @@ fn perform(desk: Desk, step: Step) {
     }
     :rule(which, is_upheld) => desk.rule(Int(which) % desk.file().questions.size, is_upheld)
     :decide => desk.decide()
-    :miss_the_due_date => wait(72h)
+    :miss_the_due_date => {
+      wait(72h)
+
+      // A session lasts for 30 days, and a case can take longer.
+      desk = Desk { ..desk, olga: signed_in("olga"), ann: signed_in("ann"), pat: signed_in("pat") }
+    }
     :restart => {
       kill()
       start([])
@@ -146,14 +152,14 @@ fn perform(desk: Desk, step: Step) {
   }
 }
 
-fn take_step(desk: Desk, edit model: Model, step: Step) {
+fn take_step(edit desk: Desk, edit model: Model, step: Step) {
   if step is :rule(_, _) and model.quarrels().is_empty() { return }
   if step is :remove_oldest(side) and not model.periods.any(it => it.0 == side) { return }
 
   if model.follow(step) {
-    perform(desk, step)
+    perform(edit desk, step)
   } else {
-    expect perform(desk, step) fails e and e.kind is :invalid | :forbidden
+    expect perform(edit desk, step) fails e and e.kind is :invalid | :forbidden
   }
 
   file = desk.file()
@@ -163,11 +169,11 @@ fn take_step(desk: Desk, edit model: Model, step: Step) {
 }
 
 // Hands in the drafts, and rules on whatever has no ruling, by one bit of `choices` each.
-fn get_ready(desk: Desk, edit model: Model, choices: u16) {
-  for side in Side.all { take_step(desk, edit model, :submit(side)) }
+fn get_ready(edit desk: Desk, edit model: Model, choices: u16) {
+  for side in Side.all { take_step(edit desk, edit model, :submit(side)) }
   for i, quarrel in copy model.quarrels() {
     if model.rulings.has(quarrel) { continue }
-    take_step(desk, edit model, :rule(u8(i), (Int(choices) >> i) % 2 == 1))
+    take_step(edit desk, edit model, :rule(u8(i), (Int(choices) >> i) % 2 == 1))
   }
 }
 
@@ -181,15 +187,24 @@ test "the server allows just what the model does, and awards the same" (
 ) with scenarios {
   set_time_limit(3m)
   play(() => {
-    desk = new_desk()
-    var model = Model {}
-    for period in by_customer { take_step(desk, edit model, :enter(:customer, period)) }
-    for period in by_provider { take_step(desk, edit model, :enter(:provider, period)) }
-    for step in early { take_step(desk, edit model, step) }
-    get_ready(desk, edit model, choices)
-    for step in [Step.reopen(reopened)] + later { take_step(desk, edit model, step) }
-    get_ready(desk, edit model, choices)
-    take_step(desk, edit model, :decide)
+    var desk = new_desk(), model = Model {}
+    for period in by_customer { take_step(edit desk, edit model, :enter(:customer, period)) }
+    for period in by_provider { take_step(edit desk, edit model, :enter(:provider, period)) }
+    for step in early { take_step(edit desk, edit model, step) }
+    get_ready(edit desk, edit model, choices)
+    for step in [Step.reopen(reopened)] + later { take_step(edit desk, edit model, step) }
+    get_ready(edit desk, edit model, choices)
+    take_step(edit desk, edit model, :decide)
     expect desk.file().decision?.outcome == some(:awarded(model.award(true)))
+  })
+}
+
+test "a case that outlasts everyone's sessions is still decided" with scenarios {
+  play(() => {
+    var desk = new_desk(), model = Model {}
+    for _ in 0..11 { take_step(edit desk, edit model, :miss_the_due_date) }
+    get_ready(edit desk, edit model, 0)
+    take_step(edit desk, edit model, :decide)
+    expect desk.file().stage is :decided
   })
 }
