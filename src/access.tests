@@ -37,6 +37,7 @@ test "only staff can tell what a member's email address is" with scenarios {
       () => admin.post_call(Server.people.invite("Amy", "amy@example.com", :member)),
     )
     write_and_submit(desk, desk.pat)
+    try_to_dismiss(desk, [desk.pat])
   })
 }
 
@@ -54,6 +55,8 @@ test "nothing tells another customer or a rival provider what's in a case" with 
       () => desk.ann.post_call(Server.statements.add(desk.id, outage)),
     )
     write_and_submit(Desk { ..desk, id }, bo)
+    try_to_dismiss(Desk { ..desk, id }, [bo, rival])
+    try_to_dismiss(desk, [bo, rival])
   })
 }
 
@@ -69,6 +72,7 @@ test "nothing tells another customer or a rival provider that a case has been op
       () => desk.olga.post_call(Server.intake.open(complaint_by("bo", acme), usual_particulars())),
     )
     write_and_submit(desk, desk.ann)
+    try_to_dismiss(desk, [desk.ann, desk.pat])
   })
 }
 
@@ -82,7 +86,12 @@ fn write_and_submit(desk: Desk, side: TestClient) {
   side.send(Server.evidence.attach(desk.id, log_file("fault")))
   desk.submit(side, [])
   _ = side.post_call(Server.judging.rule(desk.id, Seen.of(desk.file().questions[0]), true, ""))
-  _ = side.post_call(Server.judging.dismiss(desk.id, whole_case(desk.file()), "Mine."))
+}
+
+// Nor can they for this one, which each outsider has to make.
+fn try_to_dismiss(desk: Desk, outsiders: [TestClient]) {
+  dismissing = Server.judging.dismiss(desk.id, whole_case(desk.file()), "Mine.")
+  for outsider in outsiders { _ = outsider.post_call(dismissing) }
 }
 
 // List what a lower role may use after `except`, so that a route that's added later is refused too.
