@@ -32,6 +32,9 @@ spec fn is_true_to(question: Question, case: Case) -> Bool {
 pub fn about(case: Case, dispute: Dispute) -> Question {
   claim result.dispute == dispute and is_true_to(result, case)
 
+  // A note can bear on every dispute, so without a limit a case's page grows as their product.
+  claim result.remarks.size <= 6
+
   Question {
     dispute,
     worth: case.comparison().worth(dispute),
