@@ -41,6 +41,7 @@ The brief leaves these open. Each has the answer that the app gives today.
 - Each amount is rounded by itself, so a ruling can move the award by one cent more than its dispute is said to be worth.
 - The amount under a side's account takes off that side's own pauses, whether or not they've been allowed.
 - Each pause is a dispute of its own, unless another has the very same times.
+- A dispute shows the first three of each side's notes that bear on it, and says how many more the accounts have.
 - Everyone on a case types and reads times in the case's time zone, which can't be changed. A time that the clocks skipped is refused, and one that they repeated means its first occurrence.
 - An outage or a pause has to have ended, and can't be from before the year 2000.
 - An account has up to 100 entries, and up to 10 files of 5 MB. An empty one can be submitted, and says that service was never down.

@@ -23,7 +23,7 @@ Of the calculation, for any outages, pauses and rulings:
 - A dispute's worth is what the customer loses by it if they win the rest. The amount at stake is the difference between winning them all and losing them all, and no worth is more than that or below zero.
 - Whatever the other rulings are, a ruling moves the award by no more than its dispute's worth, and a cent for rounding.
 - The range that's shown runs from losing every unruled dispute to winning them all. Further rulings keep the award inside it, and the last one closes it. Changing a ruling, the terms or an account gives a new range.
-- A case's page is sent those disputes and amounts, each under its own name.
+- A case's page is sent those disputes and amounts, each under its own name, and with six notes at most beside a dispute.
 
 Of reading:
 - A query can look inside a case only through `access.find`, which gives it only to its customer, its provider's agents and officers.

@@ -3,9 +3,18 @@ import ../share/dispute { Dispute, Ruling, Side }
 import ../share/terms { Money }
 import ./case { Case }
 
-pub data Question { dispute: Dispute, worth: Money, remarks: List<Remark>, ruling: Ruling? }
+pub data Question {
+  dispute: Dispute,
+  worth: Money,
+  remarks: List<Remark>,
+  remarks_left_out: Int,
+  ruling: Ruling?,
+}
 
 pub data Remark { side: Side, text: Text }
+
+// Each side has its own limit, so that one can't crowd the other out.
+const max_remarks_per_side = 3
 
 pub fn all(case: Case) -> List<Question> {
   claim are_all_of(result, case)
@@ -19,7 +28,7 @@ pub spec fn are_all_of(questions: [Question], case: Case) -> Bool {
     and (every dispute: Dispute {
       (any it in questions { it.dispute == dispute }) == case.comparison().is_dispute(dispute)
     })
-    and every it in questions { is_true_to(it, case) }
+    and every it in questions { is_true_to(it, case) and is_brief(it) }
 }
 
 spec fn is_true_to(question: Question, case: Case) -> Bool {
@@ -29,19 +38,25 @@ spec fn is_true_to(question: Question, case: Case) -> Bool {
   }
 }
 
+// A note can bear on every dispute, so without a limit a case's page grows as their product.
+spec fn is_brief(question: Question) -> Bool { question.remarks.size <= 6 }
+
 pub fn about(case: Case, dispute: Dispute) -> Question {
-  claim result.dispute == dispute and is_true_to(result, case)
+  claim result.dispute == dispute and is_true_to(result, case) and is_brief(result)
 
-  // A note can bear on every dispute, so without a limit a case's page grows as their product.
-  claim result.remarks.size <= 6
-
+  (by_customer, by_provider) =
+    (remarks(case, :customer, dispute), remarks(case, :provider, dispute))
+  shown = first_few(by_customer) + first_few(by_provider)
   Question {
     dispute,
     worth: case.comparison().worth(dispute),
-    remarks: Side.all.flat_map(side => remarks(case, side, dispute)),
+    remarks: shown,
+    remarks_left_out: by_customer.size + by_provider.size - shown.size,
     ruling: case.rulings.first_where(it => it.dispute == dispute),
   }
 }
+
+fn first_few(said: [Remark]) -> List<Remark> { said[..min(said.size, max_remarks_per_side)] }
 
 fn remarks(case: Case, side: Side, dispute: Dispute) -> List<Remark> {
   case.statement(side).entries

@@ -76,6 +76,11 @@ view DisputeCard(file: CaseFile, number: Int, question: Question) {
           <b>"{remark.side.title}: "</b>{remark.text}
         </p>
       }
+      if question.remarks_left_out > 0 {
+        <p class="muted">
+          "The accounts have {question.remarks_left_out.with_noun("more note", "more notes")} on this."
+        </p>
+      }
       <RulingPart file={file} number={number} question={question}/>
     </div>
   </li>
