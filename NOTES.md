@@ -50,6 +50,7 @@ The brief leaves these open. Each has the answer that the app gives today.
 - Reopening an account sets a new due date for the case, which can't cut the other side's time short. A ruling stands if its dispute still has the same times and is reported by the same sides. Otherwise it counts for nothing, unless a later reopening brings that dispute back.
 - Submitting an account or dismissing a case is stopped once if a draft's entries or files have changed since they were shown. Closing a late account isn't, so that a side can't hold it open by editing.
 - Until a case is decided, its officer can change a ruling, amend the terms, or dismiss it with no award. A dismissed case counts as decided.
+- An unsaved entry, or an officer's unsaved reasons, are kept on the device for that person until they're saved, canceled or discarded, even through a sign-out.
 - A printout has the whole of each timeline, and once the case is decided, every ruling. The accounts or the history follow if that tab is open.
 - A customer or an agent who is new is invited by email. An invitation to a case's customer can't be withdrawn.
 - Someone who is both a case's customer and its provider's agent acts as the customer in it.

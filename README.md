@@ -60,7 +60,7 @@ Officers see every case, and choose each provider's agents, so a dishonest one c
 | What the page calls | src/intake.stet, statements.stet, judging.stet and the others in routes.stet |
 | The page | site/src/app.stet and case_screen.stet |
 
-The page uses Stet's look, data table, uploads, icons, dialogs, toasts, tabs, menus, tooltips and combobox. It leaves out extra/zoomable, which scales a whole picture, since a timeline has to stretch along time alone and redraw its ticks. It leaves out extra/diff_view, which compares text, and not times.
+The page uses Stet's look, data table, uploads, icons, dialogs, toasts, tabs, menus, tooltips, drafts and combobox. It leaves out extra/zoomable, which scales a whole picture, since a timeline has to stretch along time alone and redraw its ticks. It leaves out extra/diff_view, which compares text, and not times.
 
 ## Putting it online
 Stet's pages are experimental.

@@ -1,6 +1,6 @@
 // What someone has written isn't lost until they save it or press Cancel.
 import test_tabs { BrowserTab, css }
-import server/scenarios
+import server/scenarios { becomes_true }
 import ./desk { disputed_desk, during, new_desk }
 import ./main { play }
 import ./statements
@@ -63,5 +63,17 @@ test "every dialog keeps its writing when it's closed or reloaded, and Cancel th
     tab.click("Cancel")
     open_form(tab, form)
     expect tab.value(form.field) == ""
+  })
+}
+
+test "a note can still be read if a colleague hands the account in while it's being written" {
+  play(() => {
+    desk = new_desk()
+    tab = desk.pat.open_tab("/cases/{desk.id}")
+    tab.click("Add an outage")
+    tab.type("What happened", "A long explanation.")
+    desk.submit(desk.pat, [])
+    expect becomes_true(15s, () => not tab.is_visible("New outage"))
+    expect tab.screen().contains("A long explanation.")
   })
 }

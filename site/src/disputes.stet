@@ -1,6 +1,8 @@
 // Each dispute with its worth, and the officer's ruling on it.
 import calls
-import ../../share/dispute { Kind, ReportedBy, Ruling }
+import drafts
+import editing { Draft }
+import ../../share/dispute { Kind, Reason, ReportedBy, Ruling }
 import ../../share/terms { Money }
 import ../../src/case_file { CaseFile }
 import ../../src/judging
@@ -90,6 +92,7 @@ view RulingPart(file: CaseFile, number: Int, question: Question) {
   live may_rule = file.seat is :officer and file.stage is :ruling
   live decision = calls.deciding_on(question)
   var is_changing = false
+  var reason = Draft<Reason>.blank()
 
   if question.ruling is some(ruling) {
     <div class="row">
@@ -110,25 +113,29 @@ view RulingPart(file: CaseFile, number: Int, question: Question) {
   }
   if @may_rule and (@is_changing or question.ruling is none) {
     <form
-      class="row"
+      edits={edit @reason}
+      key={name_of(question)}
       on.submit={
         await Server.judging.rule(file.id, @decision.seen, form)
         @is_changing = false
       }
     >
-      // In an input, Enter would press the first button, and so make a ruling.
-      <textarea
-        name="reason"
-        rows="1"
-        aria-label="Reason for ruling {number}"
-        placeholder="Your reason (optional)"
-      ></textarea>
-      for is_upheld in [true, false] key is_upheld {
-        label = choice(question.dispute.kind, is_upheld)
-        <button name="is_upheld" value="{is_upheld}" aria-label="{label}, dispute {number}">
-          {label}
-        </button>
-      }
+      <div class="row">
+        // In an input, Enter would press the first button, and so make a ruling.
+        <textarea
+          value={edit @reason}
+          rows="1"
+          aria-label="Reason for ruling {number}"
+          placeholder="Your reason (optional)"
+        ></textarea>
+        for is_upheld in [true, false] key is_upheld {
+          label = choice(question.dispute.kind, is_upheld)
+          <button name="is_upheld" value="{is_upheld}" aria-label="{label}, dispute {number}">
+            {label}
+          </button>
+        }
+      </div>
+      <drafts.Autosave name="ruling on {name_of(question)}"/>
     </form>
   }
 }

@@ -1,4 +1,5 @@
 // The forms that add an outage or a pause, and edit one.
+import drafts
 import editing { Draft }
 import ../../share/dispute { Kind }
 import ../../src/case_file { CaseFile, Line }
@@ -18,6 +19,7 @@ pub view NewEntry(file: CaseFile, kind: Kind, on.close) {
       }
     >
       <EntryFields draft={edit @draft} kind={kind} zone={file.time_zone}/>
+      <drafts.Autosave name="new {kind.name}"/>
       <FormButtons label="Add" on.cancel={on.close()}/>
     </form>
   </FormDialog>
@@ -36,6 +38,7 @@ pub view EntryEditor(file: CaseFile, line: Line, on.close) {
       }
     >
       <EntryFields draft={edit @draft} kind={line.entry.kind} zone={file.time_zone}/>
+      <drafts.Autosave name="entry {line.entry.id}"/>
       <FormButtons label="Save" on.cancel={on.close()}/>
     </form>
   </FormDialog>

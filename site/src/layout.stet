@@ -1,5 +1,6 @@
 // What the screens share.
 import avatar { Avatar }
+import drafts
 import icons { Icon }
 import router
 import widgets/dialog
@@ -54,7 +55,10 @@ pub view Shell(children: view()) in Layout {
       </nav>
       <div class="row"><UserMenu name={@me.name}/></div>
     </header>
-    <main class="flow">children()</main>
+    <main class="flow">
+      children()
+      <div class="screen-only"><drafts.UnsavedDrafts/></div>
+    </main>
   </div>
 }
 
@@ -85,9 +89,18 @@ pub view FormDialog(title: Str, on.close, children: view()) {
   </dialog.Dialog>
 }
 
+// Cancel resets the form, which also throws away a draft that was being kept.
 pub view FormButtons(label: Str, on.cancel) {
   <footer>
     <button class="primary">{label}</button>
-    <button type="button" on.click={on.cancel()}>"Cancel"</button>
+    <button
+      type="button"
+      on.click={
+        form.reset()
+        on.cancel()
+      }
+    >
+      "Cancel"
+    </button>
   </footer>
 }
