@@ -1,6 +1,9 @@
 import server/scenarios { Checkpoint, checkpoint, wait }
 import ./account { mail_to }
-import ./desk { decided_desk, disputed_desk, march }
+import ./desk {
+  Desk, complaint_by, decided_desk, disputed_desk, march, new_desk, usual_particulars,
+}
+import ./intake
 import ./main { play }
 import ./procedure
 
@@ -32,5 +35,19 @@ test "only the side whose account is reopened hears of it" {
     desk.olga.send(Server.procedure.reopen(desk.id, desk.revision(), :provider, "Why?", march(9)))
     wait(1m)
     expect notices_to("pat", since).size == 1 and notices_to("ann", since).is_empty()
+  })
+}
+
+test "an agent who is the customer in a case is mailed only as its customer" {
+  play(() => {
+    desk = new_desk()
+    wait(1m)
+    since = checkpoint()
+    opening = Server.intake.open(complaint_by("pat", desk.provider_id), usual_particulars())
+    own = Desk { ..desk, id: desk.olga.send(opening) }
+    wait(72h)
+    desk.olga.send(Server.procedure.close(own.id, own.revision(), :provider))
+    wait(1m)
+    expect notices_to("pat", since).map(it => it.contains("has been opened")) == [true]
   })
 }
