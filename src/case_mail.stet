@@ -46,6 +46,9 @@ fn audience(db: State, case: Case, what: Happening) -> (List<Text>, Text)? {
 }
 
 fn people_on(db: State, case: Case, side: Side) -> List<Text> {
+  // Nobody is mailed as a side that they don't sit as.
+  claim every id in result { case.seat_of(db.actor(id, 0)) == some(:side(side)) }
+
   if side is :customer { [case.customer.id] } else { db.agents_of(case.provider.id) }
 }
 
