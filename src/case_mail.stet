@@ -11,6 +11,7 @@ import ../share/record { Happening }
 import ./account_mail
 import ./case { Case }
 import ./mail_settings { Mailer }
+import ./roles { Role }
 import ./state { database, State }
 
 data Notice { user_id: Text, case_id: Text, news: Text }
@@ -47,9 +48,12 @@ fn audience(db: State, case: Case, what: Happening) -> (List<Text>, Text)? {
 
 fn people_on(db: State, case: Case, side: Side) -> List<Text> {
   // Nobody is mailed as a side that they don't sit as.
-  claim every id in result { case.seat_of(db.actor(id, 0)) == some(:side(side)) }
+  claim every id in result {
+    case.seat_of(db.actor(id, Role.member.rank())) == some(:side(side))
+  }
 
-  if side is :customer { [case.customer.id] } else { db.agents_of(case.provider.id) }
+  if side is :customer { return [case.customer.id] }
+  db.agents_of(case.provider.id).filter(id => id != case.customer.id)
 }
 
 // Runs until the server stops. `account_mail.send_links` logs what's wrong with the settings.
