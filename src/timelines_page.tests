@@ -1,6 +1,6 @@
 // Reads back the drawing of the timelines.
 import test_tabs { BrowserTab, css }
-import server/scenarios
+import server/scenarios { wait }
 import ./desk { between, decided_desk, disputed_desk, new_desk }
 import ./main { play }
 
@@ -50,5 +50,16 @@ test "ticks stay on round times when the clocks change" {
     desk.submit(desk.ann, [between(:outage, "2026-10-31T08:00", "2026-11-02T13:00")])
     expect desk.ann.open_tab("/cases/{desk.id}").texts(css(".tick"))
       == ["Oct 31 12:00 PM", "Nov 1", "Nov 1 12:00 PM", "Nov 2", "Nov 2 12:00 PM"]
+  })
+}
+
+test "the times of the award's paid stretches can be read with the keyboard" {
+  play(() => {
+    desk = decided_desk()
+    tab = desk.ann.open_tab("/cases/{desk.id}")
+    tab.press_in("Zoom in on dispute 2", "tab")
+    for _ in 0..2 { tab.press("tab") }
+    wait(1s)
+    expect tab.texts(css("[role=tooltip]")) == ["Payable: Feb 20, 2027, 9:00 AM – 11:00 AM"]
   })
 }
