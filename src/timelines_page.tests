@@ -1,8 +1,9 @@
 // Reads back the drawing of the timelines.
 import test_tabs { BrowserTab, css }
 import server/scenarios { wait }
-import ./desk { between, decided_desk, disputed_desk, new_desk }
+import ./desk { between, decided_desk, disputed_desk, during, new_desk }
 import ./main { play }
+import ./statements
 
 with scenarios, test_tabs
 
@@ -61,5 +62,15 @@ test "the times of the award's paid stretches can be read with the keyboard" {
     for _ in 0..2 { tab.press("tab") }
     wait(1s)
     expect tab.texts(css("[role=tooltip]")) == ["Payable: Feb 20, 2027, 9:00 AM – 11:00 AM"]
+  })
+}
+
+test "whatever has a tooltip can take the focus" {
+  play(() => {
+    desk = if each(true, false) { decided_desk() } else { new_desk() }
+    _ = desk.ann.post_call(Server.statements.add(desk.id, during(:outage, "08:00", "12:00")))
+    tab = desk.ann.open_tab("/cases/{desk.id}")
+    expect tab.count(css("[data-tip]")) > 0
+    expect tab.count(css("[data-tip]:not(button):not([tabindex='0'])")) == 0
   })
 }
