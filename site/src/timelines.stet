@@ -116,6 +116,7 @@ view Bars(look: Literal, label: Str, spans: List<Span>, window: Span, zone: Str)
       window={window}
       class={look}
       role="img"
+      tabindex="0"
       aria-label={description}
       data-tip={description}
     />
