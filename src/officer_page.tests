@@ -1,10 +1,12 @@
 // The case's screen, as the officer uses it.
+import calls { Edit }
 import test_tabs { BrowserTab, css }
 import server/scenarios { becomes_true, wait }
 import ./account { signed_in }
-import ./desk { disputed_desk, during, new_desk }
+import ./desk { disputed_desk, during, new_desk, usual_particulars }
 import ./main { play }
 import ./people { id_of }
+import ./procedure
 import ./providers
 
 with scenarios, test_tabs
@@ -53,6 +55,20 @@ test "a pause inside disputed downtime is shown not to add to the stake" {
     expect tab.texts(css(".worth strong")) == ["$18.00", "$6.00"]
     expect tab.is_visible("$18.00 is at stake.")
     expect tab.has_text(css(".stake"), "some minutes hang on more than one")
+  })
+}
+
+test "a small overlap between disputes isn't put down to rounding alone" {
+  play(() => {
+    desk = new_desk()
+    var cheap = usual_particulars()
+    cheap.terms.hourly_rate = 0.60  // It's a cent a minute, so nothing is rounded.
+    _ = desk.olga.send(Server.procedure.amend(desk.id, Edit.of(usual_particulars(), cheap)))
+    desk.submit(desk.ann, [during(:outage, "08:00", "12:00")])
+    desk.submit(desk.pat, [during(:pause, "10:00", "10:02")])
+    tab = desk.olga.open_tab("/cases/{desk.id}")
+    expect tab.texts(css(".worth strong")) == ["$1.80", "$0.02"]
+    expect tab.has_text(css(".stake"), "hang on more than one")
   })
 }
 
