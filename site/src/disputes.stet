@@ -37,13 +37,13 @@ pub view Disputes(file: CaseFile) {
   </ol>
 }
 
-// Rounding can put each worth out by a cent at most.
+// Rounding can put each worth out by a cent at most. A smaller excess may have either cause.
 fn why_totals_differ(file: CaseFile) -> Text {
   excess = file.questions.sum(it => it.worth) - file.at_stake
   if excess > Money.units(file.questions.size) {
     "some minutes hang on more than one"
   } else {
-    "each is rounded"
+    "each is rounded, and a minute can hang on more than one"
   }
 }
 
