@@ -61,18 +61,17 @@ pub fn sets_no_past_due_date(was: time.Date?, now: Case, at: Moment) -> Bool {
 
 // Returns none for an unknown time zone. This doesn't call what the mutations do, so that one slip
 // can't change both.
-fn has_ended(day: time.Date, time_zone: Str, at: Moment) -> Bool? {
+pub fn has_ended(day: time.Date, time_zone: Str, at: Moment) -> Bool? {
   clocks = try tzdata.load(time_zone)
   day < clocks.to_local(at).date
 }
 
-// This goes by the seat after the change, so an officer can take a case but can't give one away.
+// An officer can take a case but can't give one away, and has to have taken it before judging it.
 pub fn only_its_officer_judges(was: Case, now: Case, actor: Actor) -> Bool {
-  now.seat_of(actor) is some(:officer)
-    or (now.officer == was.officer
-      and now.particulars == was.particulars
-      and now.rulings == was.rulings
-      and now.decision == was.decision)
+  is_judging =
+    now.particulars != was.particulars or now.rulings != was.rulings or now.decision != was.decision
+  (now.officer == was.officer or now.seat_of(actor) is some(:officer))
+    and (not is_judging or was.seat_of(actor) is some(:officer))
 }
 
 pub fn rules_only_on_disputes(was: Case, now: Case) -> Bool {

@@ -4,6 +4,7 @@ import time
 import tzdata
 import zone { LocalTime, Zone }
 import ../share/span { Minute, Span }
+import ./case_rules
 
 pub fn zone_named(name: Str) -> Zone {
   tzdata.load(name) else fail calls.invalid("Choose a time zone from the list.", field: "time_zone")
@@ -12,6 +13,8 @@ pub fn zone_named(name: Str) -> Zone {
 pub fn today(time_zone: Str, now: Moment) -> time.Date { zone_named(time_zone).to_local(now).date }
 
 pub fn check_not_past(due: time.Date, time_zone: Str, now: Moment) {
+  claim succeeds == (case_rules.has_ended(due, time_zone, now) == false)
+
   if due < today(time_zone, now) {
     fail calls.invalid("That day has already passed.", field: "due")
   }

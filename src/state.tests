@@ -228,6 +228,14 @@ test "only a case's officer sets its terms, rules and decides, and never in thei
   expect who_may_edit(ottos_own, it => it.officer = party("otto")).is_empty()
 }
 
+test "another officer can't judge a case in the very change that takes it over" {
+  step = each(1, 4, 5)
+  expect who_may_edit(ruled_case(), it => {
+    it.officer = party("otto")
+    take_step(edit it, step)
+  }).is_empty()
+}
+
 test "nobody judges a case if they've been its provider's agent since it was opened" {
   expect who_may_edit(new_case(), it => it.officer = party("rex")).is_empty()
   rexs_own = Case { ..ruled_case(), officer: party("rex") }
