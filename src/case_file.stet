@@ -51,21 +51,16 @@ pub data Line { entry: Entry, typed: Typed }
 pub data Figures { grace: List<Span>, paused: List<Span>, paid: List<Span>, amount: Money }
 
 export query get(user: User, db: State, now: Now, id: Text) -> CaseFile {
+  claim if succeeds {
+    access.find(db, user, id) is some(found) and is_true_to(result, found.case)
+  }
+
   access.Seated { case, seat, .. } = access.to_read(db, user, id)
   file_of(id, case, seat, now)
 }
 
 fn file_of(id: Str, case: Case, seat: Seat, now: Moment) -> CaseFile {
-  // Each figure is sent under its own name, and for its own side.
-  claim if succeeds {
-    questions.are_all_of(result.questions, case)
-      and result.at_stake == case.comparison().at_stake()
-      and result.least_award == case.comparison().least_award(case.rulings).amount
-      and shows(result.award, case.comparison().award(case.rulings))
-      and shows(result.customer.figures, case.owed_under(:customer))
-      and shows(result.provider.figures, case.owed_under(:provider))
-      and result.decision == case.decision
-  }
+  claim if succeeds { is_true_to(result, case) }
 
   both = case.comparison()
   CaseFile {
@@ -87,6 +82,17 @@ fn file_of(id: Str, case: Case, seat: Seat, now: Moment) -> CaseFile {
     decision: case.decision,
     history: case.history,
   }
+}
+
+// Each figure is sent under its own name, and for its own side.
+spec fn is_true_to(file: CaseFile, case: Case) -> Bool {
+  questions.are_all_of(file.questions, case)
+    and file.at_stake == case.comparison().at_stake()
+    and file.least_award == case.comparison().least_award(case.rulings).amount
+    and shows(file.award, case.comparison().award(case.rulings))
+    and shows(file.customer.figures, case.owed_under(:customer))
+    and shows(file.provider.figures, case.owed_under(:provider))
+    and file.decision == case.decision
 }
 
 spec fn shows(sent: Figures, owed: Reckoning) -> Bool {
