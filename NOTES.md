@@ -3,14 +3,22 @@
 ## Open questions
 The brief leaves these open. Each has the answer that the app gives today.
 
+These can cost a side money, so settle them before the next release:
+- **May an officer be a customer in a case?** Yes. They can't judge it, but they still keep the register and can disable members. So they can name a friend as the provider's agent, who then writes the provider's account. The alternative is to bar them from changing that provider's agents while their case is open.
+- **May an amendment bring the due date forward?** Yes, as far as today, and both sides get an email that says only that the case was amended. One made just before midnight lets the officer close an account minutes later. A reopening can't cut the other side's time short, but can give its own side as little. The alternative is a least notice, such as a week.
+- **May an account be closed if its side could never sign in?** Yes, and an empty one says that service was never down. An invitation lasts a week, though the form suggests two weeks to answer, and only an officer can send another. A provider may have no agent at all. The alternative is to warn the officer, or to refuse.
+- **Does a ruling stand if its worth changes?** Yes. A pause that was allowed while it was worth nothing can take off the whole award once a reopened account reports downtime there. The officer sees the new worth, and isn't asked again. The alternative is to need a new ruling.
+- **May a provider's former agent judge its cases?** Not those that were opened before they left, whether or not they wrote in them. They may judge later ones at once, even about an outage from their own time there. The alternative is a waiting period.
+- **Which hour is meant when the clocks go back?** The first. So an outage that ends in the second is paid up to an hour short, and one that starts in it up to an hour long. The alternative is for the form to ask.
+- **What if a case is opened under the wrong email address?** Whoever has that address is its customer for good, and can read it even once it's dismissed, unless they're disabled. The alternative is to let the officer correct it.
+
+And the rest:
 - **Does each outage have its own grace period?** Yes. Outages that overlap or touch are merged first, and the merged outage has one.
 - **Does a pause stop the grace period's clock?** No. The grace period runs from the start of the outage. A pause inside it takes nothing off, and no new one begins after a pause.
 - **Does a pause that both sides report need the officer?** Yes. Every pause does.
 - **What is one disagreement worth, when it can depend on the others?** What the customer loses if that one goes against them and all the rest go their way. A minute can hang on two disagreements, so their worths can add up to more than is at stake. The page says so when they do.
 - **Can the officer uphold part of a disputed period?** No. A ruling takes or leaves all of it. The officer can reopen an account so that its side can correct the times.
 - **May a side read the other's account before submitting its own?** Yes. Everyone on a case sees all of it.
-- **May a provider's former agent judge its cases?** Not those that were opened before they left, whether or not they wrote in them. They may judge later ones, with no waiting period.
-- **May an amendment bring the due date forward?** Yes, as far as today, and both sides get an email. A reopening can't, while the other side is still writing.
 - **Which currency?** US dollars.
 
 ## Who may see and do what

@@ -12,7 +12,7 @@ Of every mutation, in `State.rules`. These are checked on every save too:
 - A case is opened empty and is never deleted, and nothing in it changes once it's decided. It keeps its sides, its time zone and its history, and only a draft changes without adding to that history.
 - Only a side changes its own account or its files, and only while that's a draft. Only that side submits it, and only the case's officer closes or reopens it.
 - No account is closed until the due date has ended in the case's time zone, and no due date is set to a day that has ended.
-- Only the case's officer sets its terms, rules or decides, and not if they're its customer or its provider's agent. An agent's leaving is always recorded, and then they can't judge the provider's cases that were opened before it.
+- Only an officer who already has the case sets its terms, rules or decides, and not if they're its customer or its provider's agent. An agent's leaving is always recorded, and then they can't judge the provider's cases that were opened before it.
 - A ruling is made only once both accounts are in, and only on one of their disputes. No dispute gets two.
 - An award waits for both accounts and a ruling on every dispute. It's then what the calculation below gives for the saved entries, terms and rulings.
 
@@ -39,16 +39,17 @@ No change makes a provider's agent an officer, or an officer an agent. An earlie
 
 ## What's only tested
 - That the people who are allowed to do something can. Generated cases are run against a plain model for that.
+- That what's saved is what was asked for, such as which way a ruling went, and that each line of the history tells it truly.
 - That each list has all of a person's cases, and the amounts in that list.
 - That the list of cases, evidence files and the other replies tell an outsider nothing.
 - Turning typed times into minutes, the limits on entries and files, mail, and that a reopening doesn't cut the other side's time short.
-- How unpaid time is split into grace and pauses, a case's stage, and the remarks beside a dispute.
+- How unpaid time is split into grace and pauses, a case's stage, and which notes are beside a dispute.
 - Old screens, simultaneous changes, lost replies, crashes and restarts.
 - The whole page, including how it shows the figures and draws the timelines.
 - What a printed decision says, and that it fits across A4 paper. Its colors, its page breaks and the opening of the print dialog aren't tested.
 
 ## Whom it trusts
-Officers see every case, and choose each provider's agents, so a dishonest one could name an accomplice. An admin can demote or disable any other. Evidence is shared as it was uploaded, so a photo may say where it was taken.
+Officers see every case, choose each provider's agents and can disable a member, even if they're a case's customer themselves. So a dishonest one could name an accomplice, or lock a side out. An admin can demote or disable any other. Evidence is shared as it was uploaded, so a photo may say where it was taken.
 
 ## Reading the code
 | For | Read |
