@@ -1,7 +1,7 @@
 // What an officer or an admin may do while they're the customer in a case.
 import calls { CallError }
-import server/scenarios { TestClient }
-import ./account { signed_in }
+import server/scenarios { checkpoint, wait }
+import ./account { mail_to, signed_in }
 import ./desk { Desk, complaint_by, new_desk, usual_particulars }
 import ./intake
 import ./main { play }
@@ -57,5 +57,67 @@ test "an admin can't disable or demote the officer of their own case until it's 
 
     hand_in_and_decide(desk)
     for call in meddling { cy.send(call) }
+  })
+}
+
+// Ivy and Al have been invited as agents, and Dee is an agent whose sign-in is disabled.
+table Target | is_in_cys_case: Bool {
+  pat        | true
+  ivy        | true
+  dee        | true
+  olga       | true
+  al         | false
+  ann        | false
+  admin      | false
+}
+
+type Errand = disable | enable | invite | withdraw | set_role | add_elsewhere | open_case
+
+// Returns the refusal, if there is one.
+fn run_errand(desk: Desk, errand: Errand, name: Str, acme: Str) -> CallError? {
+  (cy, id, email) = (desk.ann, id_of(desk.ann, name), "{name}@Example.com")
+  {
+    match errand {
+      :disable | :enable => cy.send(Server.people.set_disabled(id, errand is :disable))
+      :invite => cy.send(Server.people.invite("Renamed", email, :member))
+      :withdraw => cy.send(Server.people.withdraw(id))
+      :set_role => cy.send(Server.people.set_role(id, :member))
+      :add_elsewhere => cy.send(Server.providers.add_agent(acme, "Renamed", email))
+      :open_case => _ = cy.send(Server.intake.open(complaint_by(name, acme), usual_particulars()))
+    }
+  } catch CallError(refusal) {
+    return refusal
+  }
+
+  none
+}
+
+// The rules on each save can't see sign-ins, so this tries every call that can change one.
+test "a customer changes no sign-in of their case's officer or agents, and any other as before" {
+  set_time_limit(3m)
+  play(() => {
+    desk = cys_desk(:admin)
+    acme = desk.olga.send(Server.providers.add("Acme"))
+    for (name, employer) in [("ivy", desk.provider_id), ("dee", desk.provider_id), ("al", acme)] {
+      desk.olga.send(Server.providers.add_agent(employer, name, "{name}@example.com"))
+    }
+
+    desk.olga.send(Server.people.set_disabled(id_of(desk.olga, "dee"), true))
+    wait(1m)
+    (before, since) = (desk.ann.send(Server.people.list()), checkpoint())
+    (target, errand) = (each(Target.all), each(Errand.all))
+    refusal = run_errand(desk, errand, target.name, acme)
+    wait(1m)
+
+    if not target.is_in_cys_case {
+      expect not (refusal is some(it) and is_left_to_a_colleague(it))
+      return
+    }
+
+    expect desk.ann.send(Server.people.list()) == before
+    expect mail_to(target.name, since).all(body => not body.contains("/reset#"))
+    if errand is :disable | :enable | :withdraw | :set_role or target is :ivy {
+      expect refusal is some(it) and is_left_to_a_colleague(it)
+    }
   })
 }

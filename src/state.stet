@@ -79,6 +79,14 @@ pub State is saved_state.Stored {
     )
     proved require kept_register
 
+    kept_opponents = tx.keeps_rule(
+      "the customer in an undecided case doesn't change who acts for its provider",
+      employers.all_changes(before.employers, (_, was, now) => {
+        not before.is_opposing(tx.user_id, was) and not before.is_opposing(tx.user_id, now)
+      }),
+    )
+    proved require kept_opponents
+
     // An officer reads every case. The store keeps the roles, so this one is checked and not
     // proved.
     keeps_agents_apart = tx.members.new_roles().all(it => after.may_have_rank(it.id, it.role))
@@ -196,6 +204,13 @@ pub fn State.actor(self, user_id: Str, rank: Int) -> Actor {
     employer: @employers.get(user_id),
     departures: @departures_of(user_id),
   }
+}
+
+// Whether they're the customer in an undecided case against that provider.
+fn State.is_opposing(self, user_id: Str, provider_id: Text?) -> Bool {
+  @cases.all_with_key(it => it.customer, user_id).values().any(stored => {
+    inside(stored).decision is none and inside(stored).provider.id == provider_id
+  })
 }
 
 fn State.may_have_rank(self, user_id: Str, rank: Int) -> Bool {

@@ -83,6 +83,15 @@ test "only an officer sets someone else's name, or keeps the register" {
   expect who_may(db => db.employers.put("mal", "northline")) == officers
 }
 
+test "the customer in an undecided case doesn't change who acts for its provider" {
+  ottos_own = Case { ..new_case(), customer: party("otto") }
+  decided = Case { ..ottos_own, decision: decision(:dismissed) }
+  (start, allowed) = each((ottos_own, officers.filter(it => it != "otto")), (decided, officers))
+  expect who_may(db => db.employers.put("mal", "northline"), start: start) == allowed
+  expect who_may(db => db.end_agency("pat", Moment.epoch()), start: start) == allowed
+  expect who_may(db => db.employers.put("mal", "acme"), start: start) == officers
+}
+
 test "no provider's agent is an officer, whichever they become first" {
   (role, was_agent, is_agent) = (each(Role.all), each(true, false), each(true, false))
   var before = State {}, tx = saved_state.fake_tx("olga", Moment.epoch(), Role.admin.rank())
