@@ -4,7 +4,6 @@
 The brief leaves these open. Each has the answer that the app gives today.
 
 These can cost a side money, so settle them before the next release:
-- **May an officer be a customer in a case?** Yes. They can't judge it, but they still keep the register and can disable members. So they can name a friend as the provider's agent, who then writes the provider's account. The alternative is to bar them from changing that provider's agents while their case is open.
 - **May an amendment bring the due date forward?** Yes, as far as today, and both sides get an email that says only that the case was amended. One made just before midnight lets the officer close an account minutes later. A reopening can't cut the other side's time short, but can give its own side as little. The alternative is a least notice, such as a week.
 - **May an account be closed if its side could never sign in?** Yes, and an empty one says that service was never down. An invitation lasts a week, though the form suggests two weeks to answer, and only an officer can send another. A provider may have no agent at all. The alternative is to warn the officer, or to refuse.
 - **Does a ruling stand if its worth changes?** Yes. A pause that was allowed while it was worth nothing can take off the whole award once a reopened account reports downtime there. The officer sees the new worth, and isn't asked again. The alternative is to need a new ruling.
@@ -26,6 +25,7 @@ And the rest:
 - **A provider's agent** sees that company's cases for as long as they're its agent, and writes the provider's account in each. A company can have several agents. A person acts for one company at most.
 - **An officer** sees every case, opens cases, and adds providers and their agents. Only a case's own officer sets its terms, closes or reopens an account, rules and decides. Another officer can take an undecided case over. An officer who has left a case's provider since it was opened can only read it.
 - **An admin** is an officer who also gives out roles.
+- **An officer or admin who is the customer in an undecided case** has to leave two things to a colleague: adding or removing that provider's agents, and disabling, enabling, inviting again, withdrawing or changing the role of one of those agents or of the case's officer. Opening a case for an agent who hasn't accepted yet counts as inviting them again.
 - **Anyone else** can make an account, and sees no case.
 
 ## Rules that must always hold
@@ -43,6 +43,7 @@ And the rest:
 12. Nothing is ruled on while an account is a draft, and a dispute has one ruling at most.
 13. No account is closed until the due date has ended in the case's time zone, and no due date is set in the past.
 14. Nobody is both an officer and a provider's agent.
+15. While a case is undecided, its customer can't change who acts for the provider.
 
 ## Other rules
 - Time is counted in whole minutes. An amount is the paid minutes times the hourly rate, rounded once to the nearest cent, with half a cent going to the customer.

@@ -13,6 +13,7 @@ Of every mutation, in `State.rules`. These are checked on every save too:
 - Only a side changes its own account or its files, and only while that's a draft. Only that side submits it, and only the case's officer closes or reopens it.
 - No account is closed until the due date has ended in the case's time zone, and no due date is set to a day that has ended.
 - Only an officer who already has the case sets its terms, rules or decides, and not if they're its customer or its provider's agent. An agent's leaving is always recorded, and then they can't judge the provider's cases that were opened before it.
+- The customer in an undecided case can't add or remove an agent of its provider.
 - A ruling is made only once both accounts are in, and only on one of their disputes. No dispute gets two.
 - An award waits for both accounts and a ruling on every dispute. It's then what the calculation below gives for the saved entries, terms and rulings.
 
@@ -40,6 +41,7 @@ No change makes a provider's agent an officer, or an officer an agent. An earlie
 ## What's only tested
 - That the people who are allowed to do something can. Generated cases are run against a plain model for that.
 - That what's saved is what was asked for, such as which way a ruling went, and that each line of the history tells it truly.
+- That the customer in an undecided case can't change the sign-in, invitation or role of its officer or its provider's agents.
 - That each list has all of a person's cases, and the amounts in that list.
 - That the list of cases, evidence files and the other replies tell an outsider nothing.
 - Turning typed times into minutes, the limits on entries and files, mail, and that a reopening doesn't cut the other side's time short.
@@ -49,7 +51,7 @@ No change makes a provider's agent an officer, or an officer an agent. An earlie
 - What a printed decision says, and that it fits across A4 paper. Its colors, its page breaks and the opening of the print dialog aren't tested.
 
 ## Whom it trusts
-Officers see every case, choose each provider's agents and can disable a member, even if they're a case's customer themselves. So a dishonest one could name an accomplice, or lock a side out. An admin can demote or disable any other. Evidence is shared as it was uploaded, so a photo may say where it was taken.
+Officers see every case, choose each provider's agents and can disable a member, and an admin can demote or disable any other. One who is the customer in an undecided case has to leave its officer and its provider's agents to a colleague. That can't stop an accomplice who was named earlier, or by a colleague, and an admin can make anyone a colleague. Evidence is shared as it was uploaded, so a photo may say where it was taken.
 
 ## Reading the code
 | For | Read |

@@ -1,6 +1,7 @@
-// Who may see and change a case. Queries and mutations can only get one from these functions.
+// Who may see and change a case, or choose who takes part in it. Queries and mutations can only get
+// a case from these functions.
 import calls
-import server/backend { User }
+import server/backend { Staff, Tx, User }
 import server/private_rows
 import ../share/dispute { Side }
 import ../share/record { Seat }
@@ -78,5 +79,30 @@ pub fn to_take_over(db: State, user: User, id: Str) -> Case {
     :officer => fail calls.invalid("This is already your case.")
     :side(_) => fail calls.forbidden("You can't judge a case that you're a side in.")
     :recused => fail calls.forbidden("You can't judge a case that you've been a side in.")
+  }
+}
+
+// Call this before adding or removing one of a provider's agents.
+pub fn check_may_choose_agents(db: State, staff: Staff, tx: Tx, provider_id: Str) {
+  check_not_own_cause(db, staff, tx, case => case.provider.id == provider_id)
+}
+
+// Call this before changing someone's sign-in, invitation or role.
+pub fn check_may_manage(db: State, staff: Staff, tx: Tx, person_id: Str) {
+  employer = db.employers.get(person_id)
+  check_not_own_cause(
+    db,
+    staff,
+    tx,
+    case => case.provider.id == employer or case.officer.id == person_id,
+  )
+}
+
+fn check_not_own_cause(db: State, staff: Staff, tx: Tx, is_affected: fn(Case) -> Bool) {
+  for id in db.cases.all_with_key(it => it.customer, tx.user_id).keys() {
+    case = to_read(db, User.of_staff(staff), id).case
+    if case.decision is none and is_affected(case) {
+      fail calls.forbidden("You're the customer in case {id}, so a colleague has to do that.")
+    }
   }
 }

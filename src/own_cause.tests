@@ -1,5 +1,6 @@
 // What an officer or an admin may do while they're the customer in a case.
 import calls { CallError }
+import test_tabs { css }
 import server/scenarios { checkpoint, wait }
 import ./account { mail_to, signed_in }
 import ./desk { Desk, complaint_by, new_desk, usual_particulars }
@@ -116,8 +117,17 @@ test "a customer changes no sign-in of their case's officer or agents, and any o
 
     expect desk.ann.send(Server.people.list()) == before
     expect mail_to(target.name, since).all(body => not body.contains("/reset#"))
-    if errand is :disable | :enable | :withdraw | :set_role or target is :ivy {
+    if errand is not :add_elsewhere | :open_case or target is :ivy {
       expect refusal is some(it) and is_left_to_a_colleague(it)
     }
+  })
+}
+
+test "the page tells an officer to leave it to a colleague" with test_tabs {
+  play(() => {
+    tab = cys_desk(:officer).ann.open_tab("/people")
+    tab.click("Manage pat@example.com")
+    tab.click("Disable")
+    expect tab.has_text(css("body"), "so a colleague has to do that.")
   })
 }

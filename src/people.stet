@@ -1,6 +1,6 @@
 // What staff and admins do to other people's accounts. Each can change those of a lower rank, and
 // admins can also demote or disable each other. Nobody can change their own, so an admin is always
-// left.
+// left. Nor can a case's customer change those of its officer or its provider's agents.
 //
 // Nothing here sets a password or an address, since whoever can do that can sign in as anyone, and
 // read what's private to them. People choose their own passwords, by a link that's mailed to them.
@@ -9,6 +9,7 @@ import fields
 import server/backend { After, Staff, Tx }
 import server/members
 import server/password_reset
+import ./access
 import ./account
 import ./account { UserName }
 import ./account_mail
@@ -66,7 +67,7 @@ data Invitation { name: UserName, email: Text, role: Role }
 Invitation is backend.Change {
   fn save(self, staff: Staff, edit db: State, edit tx: Tx) {
     if @role is not :member { roles.check_at_least(staff.role, :admin) }
-    member = password_reset.invite(edit tx, @email, members.as_staff(staff), database)
+    member = send_invitation(staff, db, edit tx, @email)
     give_role(staff, db, edit tx, member.id, @role)
     db.names.put(member.id, @name)
   }
@@ -88,13 +89,19 @@ pub fn find_or_invite(
     if not known.invited or known.role != Role.member.rank() { return known }
   }
 
-  invitee = password_reset.invite(edit tx, email.trim(), members.as_staff(staff), database)
+  invitee = send_invitation(staff, db, edit tx, email.trim())
   db.names.put(invitee.id, name)
   invitee
 }
 
+fn send_invitation(staff: Staff, db: State, edit tx: Tx, email: Str) -> members.Member {
+  if tx.members.by_name(email) is some(known) { access.check_may_manage(db, staff, tx, known.id) }
+  password_reset.invite(edit tx, email, members.as_staff(staff), database)
+}
+
 // Removes someone who hasn't accepted, which ends their link and frees their address.
 export mutation withdraw(staff: Staff, edit db: State, edit tx: Tx, id: Text) {
+  access.check_may_manage(db, staff, tx, id)
   if db.cases.count_by(it => it.customer, id) > 0 {
     fail calls.invalid("They're the customer in a case. To keep them out, disable them instead.")
   }
@@ -110,6 +117,7 @@ export mutation set_role(staff: Staff, edit db: State, edit tx: Tx, id: Text, ro
 }
 
 fn give_role(staff: Staff, db: State, edit tx: Tx, id: Str, role: Role) {
+  access.check_may_manage(db, staff, tx, id)
   if role is not :member and db.employers.has(id) {
     fail calls.invalid("An officer can't act for a provider. Remove them as its agent first.")
   }
@@ -120,11 +128,12 @@ fn give_role(staff: Staff, db: State, edit tx: Tx, id: Str, role: Role) {
 // For someone who has left. They're signed out and can't sign in, and their rows stay.
 export mutation set_disabled(
   staff: Staff,
-  edit _db: State,
+  edit db: State,
   edit tx: Tx,
   id: Text,
   is_disabled: Bool,
 ) {
+  access.check_may_manage(db, staff, tx, id)
   if is_disabled {
     members.disable(edit tx, id, members.as_staff(staff), database)
   } else {

@@ -2,6 +2,7 @@
 import calls
 import unicode
 import server/backend { After, Staff, Tx }
+import ./access
 import ./account { UserName }
 import ./account_mail
 import ./people
@@ -53,6 +54,7 @@ data NewAgent { provider_id: Text, name: UserName, email: Text }
 NewAgent is backend.Change {
   fn save(self, staff: Staff, edit db: State, edit tx: Tx) {
     if not db.providers.has(@provider_id) { fail calls.not_found("There's no such provider.") }
+    access.check_may_choose_agents(db, staff, tx, @provider_id)
 
     agent = people.find_or_invite(staff, edit db, edit tx, @name, @email)
     if agent.role >= Role.officer.rank() {
@@ -69,12 +71,13 @@ NewAgent is backend.Change {
 
 // It names the provider too, so that an old screen can't remove someone from their next one.
 export mutation remove_agent(
-  _: Staff,
+  staff: Staff,
   edit db: State,
   edit tx: Tx,
   provider_id: Text,
   agent_id: Text,
 ) {
+  access.check_may_choose_agents(db, staff, tx, provider_id)
   if db.employers.get(agent_id) != provider_id { return }
   db.end_agency(agent_id, tx.now)
   tx.withhold_stored_responses(agent_id)
