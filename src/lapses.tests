@@ -1,0 +1,108 @@
+// When a ruling lapses, and when it stands.
+import calls { Edit, Seen }
+import server/scenarios
+import ../share/dispute { Side }
+import ../share/terms { Money, Terms }
+import ./desk { Desk, during, march, new_desk }
+import ./main { play }
+import ./procedure
+import ./statements { Typed }
+import ../share/record { Particulars }
+
+with scenarios
+
+fn reopen(desk: Desk, side: Side) {
+  desk.olga.send(Server.procedure.reopen(desk.id, desk.revision(), side, "Again.", march(9)))
+}
+
+fn amend(desk: Desk, terms: Terms) {
+  was = desk.file().particulars
+  _ = desk.olga.send(Server.procedure.amend(desk.id, Edit.of(was, Particulars { ..was, terms })))
+}
+
+fn remove_pause(desk: Desk) {
+  desk.pat.send(Server.statements.remove(desk.id, Seen.of(desk.own_entries(desk.pat)[1])))
+}
+
+fn range(desk: Desk) -> (Money, Money) { (desk.file().least_award, desk.file().award.amount) }
+
+fn rulings(desk: Desk) -> List<Bool?> { desk.file().questions.map(it => it.ruling?.is_upheld) }
+
+// Both sides report the 13 hours that come to $72, and the provider's pause has been allowed.
+fn desk_with_allowed(pause: Typed) -> Desk {
+  (desk, outage) = (new_desk(), during(:outage, "08:00", "21:00"))
+  desk.submit(desk.ann, [outage])
+  desk.submit(desk.pat, [outage, pause])
+  desk.rule(0, true)
+  desk
+}
+
+test "a pause that was allowed while it was worth nothing needs a new ruling when it's worth $72" {
+  play(() => {
+    desk = new_desk()
+    desk.submit(desk.ann, [])
+    desk.submit(desk.pat, [during(:pause, "08:00", "21:00")])
+    expect desk.file().questions[0].worth == 0.00
+    desk.rule(0, true)
+
+    reopen(desk, :customer)
+    desk.submit(desk.ann, [during(:outage, "08:00", "21:00")])
+    expect desk.file().questions.map(it => it.worth) == [72.00, 72.00]
+    expect rulings(desk) == [none, none] and range(desk) == (0.00, 72.00)
+
+    desk.rule(0, true)
+    expect desk.decide() fails e and e.message.starts_with("An award needs both accounts")
+    desk.rule(1, false)
+    desk.decide()
+    expect desk.file().decision?.outcome == some(:awarded(72.00))
+  })
+}
+
+test "a ruling whose dispute went away doesn't come back with it" {
+  play(() => {
+    pause = during(:pause, "10:00", "11:00")
+    desk = desk_with_allowed(pause)
+    expect range(desk) == (66.00, 66.00)
+
+    reopen(desk, :provider)
+    remove_pause(desk)
+    desk.submit(desk.pat, [])
+    expect range(desk) == (72.00, 72.00)
+
+    reopen(desk, :provider)
+    desk.submit(desk.pat, [pause])
+    expect rulings(desk) == [none] and range(desk) == (66.00, 72.00)
+  })
+}
+
+test "a ruling stands through changes to a draft, and a new rate" {
+  play(() => {
+    pause = during(:pause, "10:00", "11:00")
+    desk = desk_with_allowed(pause)
+    reopen(desk, :provider)
+    remove_pause(desk)
+    desk.submit(desk.pat, [pause])
+    expect rulings(desk) == [true]
+
+    amend(desk, Terms { hourly_rate: 12.00, grace_minutes: 60 })
+    expect rulings(desk) == [true] and range(desk) == (132.00, 132.00)
+  })
+}
+
+test "a new grace period ends a ruling only if more is at stake than when it was made" {
+  play(() => {
+    desk = desk_with_allowed(during(:pause, "08:30", "10:00"))
+    for (grace_minutes, worth) in [(60, Money(6.00)), (90, 3.00), (60, 6.00)] {
+      amend(desk, Terms { hourly_rate: 6.00, grace_minutes })
+      expect desk.file().questions[0].worth == worth
+      expect rulings(desk) == [true] and range(desk) == (66.00, 66.00)
+    }
+
+    amend(desk, Terms { hourly_rate: 6.00, grace_minutes: 30 })
+    expect desk.file().questions[0].worth == 9.00
+    expect rulings(desk) == [none] and range(desk) == (66.00, 75.00)
+
+    amend(desk, Terms { hourly_rate: 6.00, grace_minutes: 60 })
+    expect rulings(desk) == [none]
+  })
+}
