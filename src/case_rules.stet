@@ -79,7 +79,21 @@ pub fn rules_only_on_disputes(was: Case, now: Case) -> Bool {
   disputes = was.comparison().disputes()
   was.has_both_statements()
     and now.has_both_statements()
-    and now.rulings.all(it => was.rulings.has(it) or disputes.has(it.dispute))
+    and now.rulings.all(it => {
+      was.rulings.has(it)
+        or (disputes.has(it.dispute)
+          and it.minutes_at_stake == was.comparison().minutes_at_stake(it.dispute))
+    })
+}
+
+// A ruling isn't weighed again if the accounts were in already, and they and the terms are the same.
+pub fn keeps_no_outdated_ruling(was: Case, now: Case) -> Bool {
+  if not now.has_both_statements() { return true }
+  is_as_it_was = was.has_both_statements()
+    and now.by_customer.entries == was.by_customer.entries
+    and now.by_provider.entries == was.by_provider.entries
+    and now.particulars.terms == was.particulars.terms
+  now.rulings.all(it => (is_as_it_was and was.rulings.has(it)) or now.comparison().bears_out(it))
 }
 
 // A case is opened with no rulings, so it never comes to have two on one dispute.

@@ -128,6 +128,7 @@ pub fn Comparison.after_losing(self, lost: [Dispute]) -> Reckoning {
   claim is_priced_right(result, @terms.hourly_rate)
   claim every minute: Int { covers(result.paid.spans, minute) == @is_paid(lost, minute) }
   claim result.amount.units == @cents_owed(lost)
+  claim count_before(result.paid.spans, last_minute) == @minutes_paid(lost, last_minute)
 
   down = merged(@customer.outages + @provider.outages).without(spans_in(lost, :outage))
   owed = reckon(@terms, down.spans, spans_in(lost, :pause))
@@ -147,6 +148,21 @@ pub fn Comparison.worth(self, dispute: Dispute) -> Money {
   claim result.units == @cents_owed([]) - @cents_owed([dispute])
 
   @after_losing([]).amount - @after_losing([dispute]).amount
+}
+
+pub fn Comparison.minutes_at_stake(self, dispute: Dispute) -> Int {
+  claim result == @minutes_hanging_on(dispute)
+
+  @after_losing([]).paid.length() - @after_losing([dispute]).paid.length()
+}
+
+// Whether a ruling is still on what it was made on. The code and the rules both call this.
+pub fn Comparison.bears_out(self, ruling: Ruling) -> Bool {
+  claim result
+    == (@is_dispute(ruling.dispute)
+      and @minutes_hanging_on(ruling.dispute) <= ruling.minutes_at_stake)
+
+  @disputes().has(ruling.dispute) and @minutes_at_stake(ruling.dispute) <= ruling.minutes_at_stake
 }
 
 // What the rulings come to. A dispute that has none yet is taken to go the customer's way, so until

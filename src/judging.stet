@@ -21,7 +21,9 @@ export mutation rule(
   reason: Reason,
 ) {
   var case = access.to_judge(db, user, id)
-  ruling = Ruling { dispute: dispute_to_rule_on(case, seen), is_upheld, reason }
+  dispute = dispute_to_rule_on(case, seen)
+  minutes_at_stake = case.comparison().minutes_at_stake(dispute)
+  ruling = Ruling { dispute, is_upheld, reason, minutes_at_stake }
   case.rulings = replacing(case.rulings, ruling)
   db.record(edit tx, id, case, :ruled(ruling))
 }

@@ -29,6 +29,11 @@ pub spec fn Comparison.cents_owed(self, lost: [Dispute]) -> Int {
   (@terms.hourly_rate.units * @minutes_paid(lost, last_minute) + 30) / 60
 }
 
+// The paid minutes that a dispute's worth stands for.
+pub spec fn Comparison.minutes_hanging_on(self, dispute: Dispute) -> Int {
+  @minutes_paid([], last_minute) - @minutes_paid([dispute], last_minute)
+}
+
 // The present disputes that have been ruled against the customer.
 pub spec fn Comparison.lost_by(self, rulings: [Ruling]) -> [Dispute] {
   rulings.filter(it => is_against_customer(it) and @is_dispute(it.dispute)).map(it => it.dispute)

@@ -178,6 +178,12 @@ pub State is saved_state.Stored {
     )
     proved require kept_rulings
 
+    kept_rulings_current = tx.keeps_rule(
+      "with both statements in, no ruling is kept if its dispute has gone or has more at stake",
+      all_edits(before, after, (was, now) => case_rules.keeps_no_outdated_ruling(was, now)),
+    )
+    proved require kept_rulings_current
+
     kept_single_rulings = tx.keeps_rule(
       "a dispute has one ruling at most",
       all_edits(before, after, (was, now) => case_rules.keeps_one_ruling_each(was, now)),

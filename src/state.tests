@@ -43,7 +43,10 @@ fn ruled_case() -> Case {
   var ruled = new_case()
   ruled.by_customer.entries.push(outage)
   for side in Side.all { ruled.statement(side).standing = :submitted }
-  ruled.rulings = ruled.unruled().map(dispute => Ruling { dispute, is_upheld: true, reason: "" })
+  ruled.rulings = ruled.unruled().map(dispute => {
+    Ruling { dispute, is_upheld: true, reason: "", minutes_at_stake: 60 }
+  })
+
   ruled
 }
 
@@ -282,6 +285,28 @@ test "a new ruling is on a present dispute, and is the only one on it" {
 
   reopened = Case { ..ruled_case(), rulings: [lapsed] }
   expect who_may_edit(reopened, it => it.rulings.append(ruled_case().rulings)) == ["olga"]
+}
+
+test "a new ruling records just the minutes that are at stake" {
+  minutes = each(59, 61)
+  expect who_may_edit(ruled_case(), it => it.rulings[0].minutes_at_stake = minutes).is_empty()
+}
+
+// Ann's account is a draft again, and her outage now ends at that minute.
+fn redrafted(end: Int) -> Case {
+  var case = ruled_case()
+  case.by_customer = Statement { entries: [Entry { ..outage, span: Span { start: 0, end } }] }
+  case
+}
+
+test "with both statements in, no ruling is kept if its dispute has gone or has more at stake" {
+  expect who_may_edit(ruled_case(), it => it.particulars.terms.grace_minutes = 59).is_empty()
+  expect who_may_edit(ruled_case(), it => it.particulars.terms.hourly_rate = 60.00) == ["olga"]
+  expect who_may_edit(redrafted(120), it => it.particulars.terms.grace_minutes = 59) == ["olga"]
+
+  (standing, mover) = each((Standing.submitted, "ann"), (Standing.closed, "olga"))
+  expect who_may_edit(redrafted(120), it => it.by_customer.standing = standing, at: late) == [mover]
+  expect who_may_edit(redrafted(119), it => it.by_customer.standing = standing, at: late).is_empty()
 }
 
 test "an award waits for both statements and every ruling, and is what they come to" {

@@ -1,6 +1,6 @@
 // Takes a case through generated steps, beside a plain model of NOTES.md that counts whole hours.
 // The rules' proofs would pass a server that refused everything, and this wouldn't.
-import calls { Seen }
+import calls { Edit, Seen }
 import time
 import server/scenarios { kill, start, wait }
 import ../share/dispute { Kind, Side }
@@ -12,6 +12,7 @@ import ./procedure
 import ./statements
 
 type Hour = u8 where it < 6
+type GraceHours = u8 where it < 3
 data Period { kind: Kind, from: Hour, hours: Hour }
 
 type Step =
@@ -20,6 +21,7 @@ type Step =
   | submit(Side)
   | close(Side)
   | reopen(Side)
+  | set_grace(GraceHours)
   | rule(which: u8, is_upheld: Bool)
   | decide
   | miss_the_due_date
@@ -30,10 +32,13 @@ type Periods = List<Period> where it.size <= 3
 
 data Quarrel { from: Int, until: Int, kind: Kind, by: List<Side> }
 
+data Verdict { is_upheld: Bool, hours_at_stake: Int }
+
 data Model {
   periods: List<(Side, Period)> = [],
   drafts: List<Side> = [:customer, :provider],
-  rulings: Map<Quarrel, Bool> = Map(),
+  rulings: Map<Quarrel, Verdict> = Map(),
+  grace_hours: Int = 1,
   is_late: Bool = false,
   is_decided: Bool = false,
 }
@@ -70,18 +75,35 @@ fn Model.quarrels(self) -> List<Quarrel> {
   found
 }
 
-// A quarrel that has no ruling goes the customer's way if `is_hopeful`, and otherwise against them.
-fn Model.award(self, is_hopeful: Bool) -> Money {
-  upheld = @quarrels().filter(it => @rulings.get(it) else (is_hopeful == (it.kind is :outage)))
-  var was_down = false, dollars = 0
+fn Model.hours_paid(self, is_upheld: fn(Quarrel) -> Bool) -> Int {
+  upheld = @quarrels().filter(is_upheld)
+  var hours_down = 0, paid = 0
   for hour in 0..12 {
     kinds = upheld.filter(it => it.from <= hour < it.until).map(it => it.kind)
-    is_down = @say_down(hour).size == 2 or kinds.has(:outage)
-    if is_down and was_down and not kinds.has(:pause) { dollars += 6 }
-    was_down = is_down
+    hours_down = if @say_down(hour).size == 2 or kinds.has(:outage) { hours_down + 1 } else { 0 }
+    if hours_down > @grace_hours and not kinds.has(:pause) { paid += 1 }
   }
 
-  Money.units(dollars * 100)
+  paid
+}
+
+// A quarrel that has no ruling goes the customer's way if `is_hopeful`, and otherwise against them.
+fn Model.award(self, is_hopeful: Bool) -> Money {
+  paid = @hours_paid(it => @rulings.get(it)?.is_upheld else (is_hopeful == (it.kind is :outage)))
+  Money.units(paid * 600)
+}
+
+fn Model.hours_at_stake(self, quarrel: Quarrel) -> Int {
+  @hours_paid(it => it.kind is :outage) - @hours_paid(it => (it.kind is :outage) == (it != quarrel))
+}
+
+fn Model.drop_lapsed_rulings(edit self) {
+  if not @drafts.is_empty() { return }
+  for quarrel, verdict in copy @rulings {
+    if not @quarrels().has(quarrel) or @hours_at_stake(quarrel) > verdict.hours_at_stake {
+      _ = @rulings.swap_remove(quarrel)
+    }
+  }
 }
 
 // Returns whether the step is allowed.
@@ -92,6 +114,7 @@ fn Model.follow(edit self, step: Step) -> Bool {
     :enter(side, _) | :remove_oldest(side) | :submit(side) => @drafts.has(side)
     :close(side) => @drafts.has(side) and @is_late
     :reopen(side) => not @drafts.has(side)
+    :set_grace(_) => true
     :rule(_, _) => @drafts.is_empty()
     :decide => @drafts.is_empty() and @quarrels().all(it => @rulings.has(it))
   }
@@ -105,15 +128,18 @@ fn Model.follow(edit self, step: Step) -> Bool {
       @drafts.push(side)
       @is_late = false
     }
+    :set_grace(hours) => @grace_hours = hours
     :rule(which, is_upheld) => {
       quarrels = @quarrels()
-      @rulings[quarrels[Int(which) % quarrels.size]] = is_upheld
+      quarrel = quarrels[Int(which) % quarrels.size]
+      @rulings[quarrel] = Verdict { is_upheld, hours_at_stake: @hours_at_stake(quarrel) }
     }
     :decide => @is_decided = true
     :miss_the_due_date => @is_late = true
     :restart => {}
   }
 
+  @drop_lapsed_rulings()
   true
 }
 
@@ -136,6 +162,11 @@ fn perform(edit desk: Desk, step: Step) {
     :reopen(side) => {
       due = time.date(Clock.now() + 48h)
       desk.olga.send(Server.procedure.reopen(desk.id, desk.revision(), side, "Again.", due))
+    }
+    :set_grace(hours) => {
+      var amended = desk.file().particulars
+      amended.terms.grace_minutes = Int(hours) * 60
+      _ = desk.olga.send(Server.procedure.amend(desk.id, Edit.of(desk.file().particulars, amended)))
     }
     :rule(which, is_upheld) => desk.rule(Int(which) % desk.file().questions.size, is_upheld)
     :decide => desk.decide()
@@ -164,7 +195,7 @@ fn take_step(edit desk: Desk, edit model: Model, step: Step) {
 
   file = desk.file()
   expect file.questions.map(it => it.ruling?.is_upheld)
-    == model.quarrels().map(it => model.rulings.get(it))
+    == model.quarrels().map(it => model.rulings.get(it)?.is_upheld)
   expect file.least_award == model.award(false) and file.award.amount == model.award(true)
 }
 
@@ -184,6 +215,7 @@ test "the server allows just what the model does, and awards the same" (
   later: Steps,
   choices: u16,
   reopened: Side,
+  last_grace: GraceHours,
 ) with scenarios {
   set_time_limit(3m)
   play(() => {
@@ -193,6 +225,8 @@ test "the server allows just what the model does, and awards the same" (
     for step in early { take_step(edit desk, edit model, step) }
     get_ready(edit desk, edit model, choices)
     for step in [Step.reopen(reopened)] + later { take_step(edit desk, edit model, step) }
+    get_ready(edit desk, edit model, choices)
+    take_step(edit desk, edit model, :set_grace(last_grace))
     get_ready(edit desk, edit model, choices)
     take_step(edit desk, edit model, :decide)
     expect desk.file().decision?.outcome == some(:awarded(model.award(true)))
