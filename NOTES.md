@@ -6,7 +6,6 @@ The brief leaves these open. Each has the answer that the app gives today.
 These can cost a side money, so settle them before the next release:
 - **May an amendment bring the due date forward?** Yes, as far as today, and both sides get an email that says only that the case was amended. One made just before midnight lets the officer close an account minutes later. A reopening can't cut the other side's time short, but can give its own side as little. The alternative is a least notice, such as a week.
 - **May an account be closed if its side could never sign in?** Yes, and an empty one says that service was never down. An invitation lasts a week, though the form suggests two weeks to answer, and only an officer can send another. A provider may have no agent at all. The alternative is to warn the officer, or to refuse.
-- **Does a ruling stand if its worth changes?** Yes. A pause that was allowed while it was worth nothing can take off the whole award once a reopened account reports downtime there. The officer sees the new worth, and isn't asked again. The alternative is to need a new ruling.
 - **May a provider's former agent judge its cases?** Not those that were opened before they left, whether or not they wrote in them. They may judge later ones at once, even about an outage from their own time there. The alternative is a waiting period.
 - **Which hour is meant when the clocks go back?** The first. So an outage that ends in the second is paid up to an hour short, and one that starts in it up to an hour long. The alternative is for the form to ask.
 - **What if a case is opened under the wrong email address?** Whoever has that address is its customer for good, and can read it even once it's dismissed, unless they're disabled. The alternative is to let the officer correct it.
@@ -44,6 +43,7 @@ And the rest:
 13. No account is closed until the due date has ended in the case's time zone, and no due date is set in the past.
 14. Nobody is both an officer and a provider's agent.
 15. While a case is undecided, its customer can't change who acts for the provider.
+16. An award rests only on rulings that were made with at least as many paid minutes at stake as there are now.
 
 ## Other rules
 - Time is counted in whole minutes. An amount is the paid minutes times the hourly rate, rounded once to the nearest cent, with half a cent going to the customer.
@@ -56,7 +56,9 @@ And the rest:
 - An account has up to 100 entries, and up to 10 files of 5 MB. An empty one can be submitted, and says that service was never down.
 - A rate is from $0.01 to $10,000 an hour, and a grace period is at most 30 days.
 - A side can still write after the due date, until the officer closes its account.
-- Reopening an account sets a new due date for the case, which can't cut the other side's time short. A ruling stands if its dispute still has the same times and is reported by the same sides. Otherwise it counts for nothing, unless a later reopening brings that dispute back.
+- Reopening an account sets a new due date for the case, which can't cut the other side's time short.
+- A ruling lapses if, with both accounts in, its dispute has gone, or its worth stands for more paid minutes than when it was ruled on. A submission, a closing or a new grace period can cause that, and a new rate alone can't. A dispute has gone unless it has the same times and is reported by the same sides.
+- A lapsed ruling never counts again, and other rulings stand. The history records the lapse, and a dispute with those times says why until it has a new ruling.
 - Submitting an account or dismissing a case is stopped once if a draft's entries or files have changed since they were shown. Closing a late account isn't, so that a side can't hold it open by editing.
 - Until a case is decided, its officer can change a ruling, amend the terms, or dismiss it with no award. A dismissed case counts as decided.
 - An unsaved entry, or an officer's unsaved reasons, are kept on the device for that person until they're saved, canceled or discarded, even through a sign-out.

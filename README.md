@@ -15,6 +15,7 @@ Of every mutation, in `State.rules`. These are checked on every save too:
 - Only an officer who already has the case sets its terms, rules or decides, and not if they're its customer or its provider's agent. An agent's leaving is always recorded, and then they can't judge the provider's cases that were opened before it.
 - The customer in an undecided case can't add or remove an agent of its provider.
 - A ruling is made only once both accounts are in, and only on one of their disputes. No dispute gets two.
+- A ruling records the paid minutes at stake. The step that leaves both accounts in and its dispute gone, or more minutes at stake, takes it out of the case and records that in the history. Otherwise it stays until the officer replaces it.
 - An award waits for both accounts and a ruling on every dispute. It's then what the calculation below gives for the saved entries, terms and rulings.
 
 Of the calculation, for any outages, pauses and rulings:
@@ -22,6 +23,7 @@ Of the calculation, for any outages, pauses and rulings:
 - The disputes are exactly the pauses and the whole stretches of downtime that only one side reports. Each is listed once, with the side or sides that report it.
 - Only a pause that the officer allowed reduces the award. Downtime that both sides report can't be ruled away, time that neither reports is never paid, and a ruling whose dispute has gone counts for nothing.
 - A dispute's worth is what the customer loses by it if they win the rest. The amount at stake is the difference between winning them all and losing them all, and no worth is more than that or below zero.
+- A new rate alone never makes a ruling lapse.
 - Whatever the other rulings are, a ruling moves the award by no more than its dispute's worth, and a cent for rounding.
 - The range that's shown runs from losing every unruled dispute to winning them all. Further rulings keep the award inside it, and the last one closes it. Changing a ruling, the terms or an account gives a new range.
 - A case's page is sent those disputes and amounts, each under its own name, and with six notes at most beside a dispute.
@@ -45,7 +47,7 @@ No change makes a provider's agent an officer, or an officer an agent. An earlie
 - That each list has all of a person's cases, and the amounts in that list.
 - That the list of cases, evidence files and the other replies tell an outsider nothing.
 - Turning typed times into minutes, the limits on entries and files, mail, and that a reopening doesn't cut the other side's time short.
-- How unpaid time is split into grace and pauses, a case's stage, and which notes are beside a dispute.
+- How unpaid time is split into grace and pauses, a case's stage, and which notes and which lapse are beside a dispute.
 - Old screens, simultaneous changes, lost replies, crashes and restarts.
 - The whole page, including how it shows the figures and draws the timelines.
 - What a printed decision says, and that it fits across A4 paper. Its colors, its page breaks and the opening of the print dialog aren't tested.

@@ -29,3 +29,6 @@ pub data Ruling {
 }
 
 pub fn Ruling.favors_customer(self) -> Bool { @is_upheld == (@dispute.kind is :outage) }
+
+// Why a ruling no longer counts. `minutes` is how many paid minutes had come to be at stake.
+pub type Lapse = dispute_gone | more_at_stake(minutes: Int)

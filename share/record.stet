@@ -1,7 +1,7 @@
 // The parts of a case that are saved just as the page shows them. A side's account of the outage is
 // called a statement in the code, to tell it from the account that someone signs in with.
 import time
-import ./dispute { Kind, Reason, Ruling, Side }
+import ./dispute { Kind, Lapse, Reason, Ruling, Side }
 import ./span { Span }
 import ./terms { Money, Terms }
 
@@ -36,8 +36,9 @@ pub type Happening =
   | ruled(Ruling)
   | took_over
   | decided(Outcome)
+  | lapsed(ruling: Ruling, why: Lapse)
 
-// `by` is the person's name.
+// `by` is the person's name, and is empty for a lapse.
 pub data Event { at: Moment, by: Text, what: Happening }
 
 // Where someone sits in a case. An observer is an officer whose case it isn't. An officer who has

@@ -1,11 +1,12 @@
 // A case as it's saved.
 import zone { Zone }
 import server/backend_uploads { SavedFile }
-import ../share/dispute { Dispute, Kind, Ruling, Side }
+import ../share/dispute { Dispute, Kind, Lapse, Ruling, Side }
 import ../share/record { Decision, Entry, Event, Particulars, Seat, Stage, Standing }
 import ../share/seen { Contents, WholeCase }
 import ../share/span { Span }
 import ../share/terms { Money }
+import ./case_rules
 import ./comparison { Comparison, Report }
 import ./compensation { Reckoning, is_past_grace, is_priced_right, reckon }
 import ./local_time
@@ -165,6 +166,24 @@ fn Statement.report(self) -> Report {
 
 fn Statement.spans(self, kind: Kind) -> List<Span> {
   @entries.filter(entry => entry.kind == kind).map(entry => entry.span)
+}
+
+// Returns none if the ruling stands. None lapses on a draft, which its side may yet change back.
+pub fn Case.lapse_of(self, ruling: Ruling) -> Lapse? {
+  if @has_both_statements() { @comparison().lapse_of(ruling) } else { none }
+}
+
+// A ruling that has lapsed is kept only in the history, so it can never count again.
+pub fn Case.drop_lapsed_rulings(edit self, at: Moment) {
+  claim identical(self, Case { ..old self, rulings: @rulings, history: @history })
+  claim every it in @rulings { (old @rulings).has(it) and @lapse_of(it) is none }
+  claim if (old @rulings).all_distinct(it => it.dispute) { @rulings.all_distinct(it => it.dispute) }
+  claim @history.starts_with(old @history)
+  claim case_rules.drops_only_lapsed_rulings(old self, self, at)
+
+  lapses = @rulings.filter_map(it => Event { at, by: "", what: :lapsed(it, try @lapse_of(it)) })
+  @rulings = @rulings.filter(it => @lapse_of(it) is none)
+  @history.append(lapses)
 }
 
 spec fn Case.awaits_ruling(self, dispute: Dispute) -> Bool {

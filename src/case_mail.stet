@@ -42,7 +42,7 @@ fn audience(db: State, case: Case, what: Happening) -> (List<Text>, Text)? {
     :closed(side) => (people_on(db, case, side), "is going on with your account as it stood")
     :reopened(side, _, _) => (people_on(db, case, side), "needs your account again")
     :decided(_) => (both_sides, "has been decided")
-    :submitted(_) | :ruled(_) | :took_over => none
+    :submitted(_) | :ruled(_) | :took_over | :lapsed(_, _) => none
   }
 }
 

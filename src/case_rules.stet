@@ -2,7 +2,7 @@
 import time
 import tzdata
 import ../share/dispute { Ruling, Side }
-import ../share/record { Seat, Standing }
+import ../share/record { Event, Seat, Standing }
 import ./case { Actor, Case, Statement }
 
 pub fn is_opened_properly(new: Case, actor: Actor, at: Moment) -> Bool {
@@ -69,31 +69,44 @@ pub fn has_ended(day: time.Date, time_zone: Str, at: Moment) -> Bool? {
 // An officer can take a case but can't give one away, and has to have taken it before judging it.
 pub fn only_its_officer_judges(was: Case, now: Case, actor: Actor) -> Bool {
   is_judging =
-    now.particulars != was.particulars or now.rulings != was.rulings or now.decision != was.decision
+    now.particulars != was.particulars or has_new_ruling(was, now) or now.decision != was.decision
   (now.officer == was.officer or now.seat_of(actor) is some(:officer))
     and (not is_judging or was.seat_of(actor) is some(:officer))
 }
 
+fn has_new_ruling(was: Case, now: Case) -> Bool { now.rulings.any(it => not was.rulings.has(it)) }
+
 pub fn rules_only_on_disputes(was: Case, now: Case) -> Bool {
-  if now.rulings == was.rulings { return true }
+  if not has_new_ruling(was, now) { return true }
   disputes = was.comparison().disputes()
-  was.has_both_statements()
-    and now.has_both_statements()
-    and now.rulings.all(it => {
-      was.rulings.has(it)
-        or (disputes.has(it.dispute)
-          and it.minutes_at_stake == was.comparison().minutes_at_stake(it.dispute))
-    })
+  was.has_both_statements() and now.has_both_statements() and now.rulings.all(it => {
+    was.rulings.has(it)
+      or (disputes.has(it.dispute)
+        and it.minutes_at_stake == was.comparison().worth(it.dispute).minutes)
+  })
 }
 
-// A ruling isn't weighed again if the accounts were in already, and they and the terms are the same.
+// A ruling needn't be weighed again while the statements stay in, and the terms stay the same.
 pub fn keeps_no_outdated_ruling(was: Case, now: Case) -> Bool {
   if not now.has_both_statements() { return true }
   is_as_it_was = was.has_both_statements()
     and now.by_customer.entries == was.by_customer.entries
     and now.by_provider.entries == was.by_provider.entries
     and now.particulars.terms == was.particulars.terms
-  now.rulings.all(it => (is_as_it_was and was.rulings.has(it)) or now.comparison().bears_out(it))
+  if is_as_it_was and now.rulings == was.rulings { return true }
+  now.rulings.all(
+    it => (is_as_it_was and was.rulings.has(it)) or now.comparison().lapse_of(it) is none
+  )
+}
+
+pub fn drops_only_lapsed_rulings(was: Case, now: Case, at: Moment) -> Bool {
+  if now.rulings == was.rulings { return true }
+  was.rulings.all(ruling => {
+    now.rulings.any(it => it.dispute == ruling.dispute)
+      or (now.has_both_statements()
+        and now.comparison().lapse_of(ruling) is some(why)
+        and now.history.has(Event { at, by: "", what: :lapsed(ruling, why) }))
+  })
 }
 
 // A case is opened with no rulings, so it never comes to have two on one dispute.

@@ -1,5 +1,5 @@
 // Sets the two accounts side by side, finds where they disagree, and puts a price on that.
-import ../share/dispute { Dispute, Kind, ReportedBy, Ruling }
+import ../share/dispute { Dispute, Kind, Lapse, ReportedBy, Ruling }
 import ../share/span { Span, last_minute }
 import ../share/terms { Money, Terms }
 import ./compensation { Reckoning, is_past_grace, is_priced_right, reckon }
@@ -142,27 +142,31 @@ fn spans_in(disputes: [Dispute], kind: Kind) -> List<Span> {
   disputes.filter(it => it.kind == kind).map(it => it.span)
 }
 
+// An amount, and the paid minutes that it stands for.
+pub data Worth { amount: Money, minutes: Int }
+
 // What the customer loses by this dispute if they win all the others. No ruling on it can move the
 // award by more minutes, whatever the other rulings are.
-pub fn Comparison.worth(self, dispute: Dispute) -> Money {
-  claim result.units == @cents_owed([]) - @cents_owed([dispute])
+pub fn Comparison.worth(self, dispute: Dispute) -> Worth {
+  claim result.amount.units == @cents_owed([]) - @cents_owed([dispute])
+  claim result.minutes == @minutes_hanging_on(dispute)
 
-  @after_losing([]).amount - @after_losing([dispute]).amount
+  (won, lost) = (@after_losing([]), @after_losing([dispute]))
+  Worth { amount: won.amount - lost.amount, minutes: won.paid.length() - lost.paid.length() }
 }
 
-pub fn Comparison.minutes_at_stake(self, dispute: Dispute) -> Int {
-  claim result == @minutes_hanging_on(dispute)
+// Returns none if the ruling stands. The code and the rules both call this.
+pub fn Comparison.lapse_of(self, ruling: Ruling) -> Lapse? {
+  spec at_stake = @minutes_hanging_on(ruling.dispute)
+  claim match result {
+    none => @is_dispute(ruling.dispute) and at_stake <= ruling.minutes_at_stake
+    some(:dispute_gone) => not @is_dispute(ruling.dispute)
+    some(:more_at_stake(it)) => it == at_stake and at_stake > ruling.minutes_at_stake
+  }
 
-  @after_losing([]).paid.length() - @after_losing([dispute]).paid.length()
-}
-
-// Whether a ruling is still on what it was made on. The code and the rules both call this.
-pub fn Comparison.bears_out(self, ruling: Ruling) -> Bool {
-  claim result
-    == (@is_dispute(ruling.dispute)
-      and @minutes_hanging_on(ruling.dispute) <= ruling.minutes_at_stake)
-
-  @disputes().has(ruling.dispute) and @minutes_at_stake(ruling.dispute) <= ruling.minutes_at_stake
+  if not @disputes().has(ruling.dispute) { return :dispute_gone }
+  minutes = @worth(ruling.dispute).minutes
+  if minutes > ruling.minutes_at_stake { :more_at_stake(minutes) } else { none }
 }
 
 // What the rulings come to. A dispute that has none yet is taken to go the customer's way, so until

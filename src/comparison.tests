@@ -8,7 +8,7 @@ fn report(outages: [(Int, Int)], pauses: [(Int, Int)] = []) -> Report {
 fn priced(customer: Report, provider: Report) -> List<Text> {
   both = Comparison { terms: usual_terms, customer, provider }
   both.disputes().map(it => {
-    "{it.reported_by.name} {it.kind.name} {it.span.start}-{it.span.end} {both.worth(it)}"
+    "{it.reported_by.name} {it.kind.name} {it.span.start}-{it.span.end} {both.worth(it).amount}"
   })
 }
 
@@ -73,7 +73,7 @@ test "rounding can let a ruling move the award by a cent more than its dispute i
   }
 
   rulings = both.disputes().map(dispute => Ruling { dispute, is_upheld: false, reason: "" })
-  expect both.worth(rulings[1].dispute) == 0.00
+  expect both.worth(rulings[1].dispute).amount == 0.00
   expect both.award(rulings[..1]).amount == 0.01 and both.award(rulings).amount == 0.00
 }
 
@@ -133,6 +133,6 @@ test "no ruling moves the award by more than its dispute is worth" (
     var reversed = copy rulings
     reversed[i].is_upheld = not ruling.is_upheld
     expect (both.award(rulings).amount - both.award(reversed).amount).abs()
-      <= both.worth(ruling.dispute)
+      <= both.worth(ruling.dispute).amount
   }
 }

@@ -1,7 +1,7 @@
 // The officer's rulings and decision. A case's `revision` says which state of it they were shown.
 import calls { Seen }
 import server/backend { Tx, User }
-import ../share/dispute { Dispute, Reason, Ruling }
+import ../share/dispute { Reason, Ruling }
 import ../share/record { Decision, Explanation, Outcome }
 import ../share/seen { WholeCase }
 import ./access
@@ -21,17 +21,18 @@ export mutation rule(
   reason: Reason,
 ) {
   var case = access.to_judge(db, user, id)
-  dispute = dispute_to_rule_on(case, seen)
-  minutes_at_stake = case.comparison().minutes_at_stake(dispute)
-  ruling = Ruling { dispute, is_upheld, reason, minutes_at_stake }
+  ruling = new_ruling(case, seen, is_upheld, reason)
   case.rulings = replacing(case.rulings, ruling)
   db.record(edit tx, id, case, :ruled(ruling))
 }
 
 // The proof of `State.rules` for `rule` needs the claims here and on `replacing`.
-fn dispute_to_rule_on(case: Case, seen: Seen<Question>) -> Dispute {
+fn new_ruling(case: Case, seen: Seen<Question>, is_upheld: Bool, reason: Reason) -> Ruling {
   claim if succeeds {
-    case.has_both_statements() and case.comparison().disputes().has(result)
+    case.has_both_statements()
+      and case.comparison().disputes().has(result.dispute)
+      and result.minutes_at_stake == case.comparison().worth(result.dispute).minutes
+      and case.comparison().lapse_of(result) is none
   }
 
   if not case.has_both_statements() {
@@ -43,8 +44,9 @@ fn dispute_to_rule_on(case: Case, seen: Seen<Question>) -> Dispute {
     fail calls.invalid("The accounts have changed, and that's no longer in dispute.")
   }
 
-  seen.check_unchanged(questions.about(case, dispute))
-  dispute
+  question = questions.about(case, dispute)
+  seen.check_unchanged(question)
+  Ruling { dispute, is_upheld, reason, minutes_at_stake: question.minutes_at_stake }
 }
 
 fn replacing(rulings: [Ruling], latest: Ruling) -> List<Ruling> {

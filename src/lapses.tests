@@ -1,9 +1,11 @@
 // When a ruling lapses, and when it stands.
 import calls { Edit, Seen }
-import server/scenarios
+import test_tabs { css }
+import server/scenarios { wait }
 import ../share/dispute { Side }
 import ../share/terms { Money, Terms }
 import ./desk { Desk, during, march, new_desk }
+import ./judging
 import ./main { play }
 import ./procedure
 import ./statements { Typed }
@@ -37,7 +39,8 @@ fn desk_with_allowed(pause: Typed) -> Desk {
   desk
 }
 
-test "a pause that was allowed while it was worth nothing needs a new ruling when it's worth $72" {
+test "a pause that was allowed while it was worth nothing needs a new ruling when it's worth $72"
+    with test_tabs {
   play(() => {
     desk = new_desk()
     desk.submit(desk.ann, [])
@@ -50,6 +53,15 @@ test "a pause that was allowed while it was worth nothing needs a new ruling whe
     expect desk.file().questions.map(it => it.worth) == [72.00, 72.00]
     expect rulings(desk) == [none, none] and range(desk) == (0.00, 72.00)
 
+    tab = desk.olga.open_tab("/cases/{desk.id}")
+    expect tab.texts(css(".lapse"))
+      == ["The earlier ruling lapsed, since the paid time at stake grew to 12h."]
+    tab.click("History")
+    expect tab.texts(css(".history p"))[..2] == [
+      "The ruling on Feb 20, 2027, 8:00 AM – 9:00 PM (Pause allowed) lapsed, since the paid time at stake grew to 12h.",
+      "ann submitted the customer's account.",
+    ]
+
     desk.rule(0, true)
     expect desk.decide() fails e and e.message.starts_with("An award needs both accounts")
     desk.rule(1, false)
@@ -58,7 +70,7 @@ test "a pause that was allowed while it was worth nothing needs a new ruling whe
   })
 }
 
-test "a ruling whose dispute went away doesn't come back with it" {
+test "a ruling whose dispute went away doesn't come back with it" with test_tabs {
   play(() => {
     pause = during(:pause, "10:00", "11:00")
     desk = desk_with_allowed(pause)
@@ -72,6 +84,12 @@ test "a ruling whose dispute went away doesn't come back with it" {
     reopen(desk, :provider)
     desk.submit(desk.pat, [pause])
     expect rulings(desk) == [none] and range(desk) == (66.00, 72.00)
+
+    tab = desk.olga.open_tab("/cases/{desk.id}")
+    expect tab.texts(css(".lapse"))
+      == ["The earlier ruling lapsed, since its dispute went away when an account changed."]
+    tab.click("Allow pause, dispute 1")
+    expect tab.count(css(".lapse")) == 0 and range(desk) == (66.00, 66.00)
   })
 }
 
@@ -104,5 +122,31 @@ test "a new grace period ends a ruling only if more is at stake than when it was
 
     amend(desk, Terms { hourly_rate: 6.00, grace_minutes: 60 })
     expect rulings(desk) == [none]
+  })
+}
+
+test "a ruling lapses when a changed draft is closed, and not before" {
+  play(() => {
+    desk = desk_with_allowed(during(:pause, "10:00", "11:00"))
+    reopen(desk, :provider)
+    remove_pause(desk)
+    amend(desk, Terms { hourly_rate: 6.00, grace_minutes: 0 })
+    wait(216h)
+    expect desk.file().history.all(it => it.what is not :lapsed(_, _))
+
+    desk.olga.send(Server.procedure.close(desk.id, desk.revision(), :provider))
+    expect desk.file().history.last()?.what is some(:lapsed(_, :dispute_gone))
+  })
+}
+
+test "a ruling from an old screen is stopped if more minutes are at stake for the same money" {
+  play(() => {
+    desk = desk_with_allowed(during(:pause, "08:30", "10:00"))
+    amend(desk, Terms { hourly_rate: 12.00, grace_minutes: 90 })
+    seen = copy desk.file().questions[0]
+    amend(desk, Terms { hourly_rate: 6.00, grace_minutes: 60 })
+    expect desk.file().questions[0].worth == seen.worth
+    expect desk.olga.send(Server.judging.rule(desk.id, Seen.of(seen), false, "")) fails e
+      and e.code == "changed_elsewhere"
   })
 }

@@ -42,7 +42,7 @@ proof fn same_losses_pay_the_same(both: Comparison, one: [Dispute], other: [Disp
 // No dispute is said to be worth less than nothing, or more than the whole case.
 pub proof fn worth_is_within_the_stake(both: Comparison, dispute: Dispute) {
   require both.is_dispute(dispute)
-  claim 0 <= both.worth(dispute).units <= both.at_stake().units
+  claim 0 <= both.worth(dispute).amount.units <= both.at_stake().units
 
   losing_more_never_pays_more(both, [], [dispute])
   losing_more_never_pays_more(both, [dispute], both.disputes())
@@ -88,7 +88,8 @@ pub proof fn no_ruling_outweighs_its_worth(
   now: [Ruling],
 ) {
   require every it in now { it.dispute == dispute or was.has(it) }
-  claim both.award(was).amount.units - both.award(now).amount.units <= both.worth(dispute).units + 1
+  claim both.award(was).amount.units - both.award(now).amount.units
+    <= both.worth(dispute).amount.units + 1
 
   one_loss_costs_most_alone(both, dispute, both.lost_by(was), both.lost_by(now), last_minute)
 }
@@ -107,4 +108,22 @@ proof fn one_loss_costs_most_alone(
   if limit > 0 {
     one_loss_costs_most_alone(both, dispute, was, now, limit - 1)
   }
+}
+
+// A new rate alone never makes a ruling lapse.
+pub proof fn rate_leaves_rulings_alone(was: Comparison, now: Comparison, ruling: Ruling) {
+  require now.customer == was.customer and now.provider == was.provider
+  require now.terms.grace_minutes == was.terms.grace_minutes
+  claim (now.lapse_of(ruling) is none) == (was.lapse_of(ruling) is none)
+
+  rate_leaves_minutes_alone(was, now, [], last_minute)
+  rate_leaves_minutes_alone(was, now, [ruling.dispute], last_minute)
+}
+
+proof fn rate_leaves_minutes_alone(was: Comparison, now: Comparison, lost: [Dispute], limit: Int) {
+  require now.customer == was.customer and now.provider == was.provider
+  require now.terms.grace_minutes == was.terms.grace_minutes
+  claim now.minutes_paid(lost, limit) == was.minutes_paid(lost, limit)
+
+  if limit > 0 { rate_leaves_minutes_alone(was, now, lost, limit - 1) }
 }

@@ -1,14 +1,17 @@
 // Each dispute as it's put to the officer, with its worth and what each side said about it.
-import ../share/dispute { Dispute, Ruling, Side }
+import ../share/dispute { Dispute, Lapse, Ruling, Side }
 import ../share/terms { Money }
 import ./case { Case }
+import ./comparison { Worth }
 
 pub data Question {
   dispute: Dispute,
   worth: Money,
+  minutes_at_stake: Int,  // so that a ruling is stopped once if these change and the worth doesn't
   remarks: List<Remark>,
   remarks_left_out: Int,
   ruling: Ruling?,
+  lapse: Lapse?,  // why the last ruling on these times no longer counts, until there's a new one
 }
 
 pub data Remark { side: Side, text: Text }
@@ -32,10 +35,12 @@ pub spec fn are_all_of(questions: [Question], case: Case) -> Bool {
 }
 
 spec fn is_true_to(question: Question, case: Case) -> Bool {
-  question.worth == case.comparison().worth(question.dispute) and match question.ruling {
-    some(ruling) => ruling.dispute == question.dispute and case.rulings.has(ruling)
-    none => every it in case.rulings { it.dispute != question.dispute }
-  }
+  Worth { amount: question.worth, minutes: question.minutes_at_stake }
+      == case.comparison().worth(question.dispute)
+    and match question.ruling {
+      some(ruling) => ruling.dispute == question.dispute and case.rulings.has(ruling)
+      none => every it in case.rulings { it.dispute != question.dispute }
+    }
 }
 
 // A note can bear on every dispute, so without a limit a case's page grows as their product.
@@ -47,13 +52,27 @@ pub fn about(case: Case, dispute: Dispute) -> Question {
   (by_customer, by_provider) =
     (remarks(case, :customer, dispute), remarks(case, :provider, dispute))
   shown = first_few(by_customer) + first_few(by_provider)
+  worth = case.comparison().worth(dispute)
+  ruling = case.rulings.first_where(it => it.dispute == dispute)
   Question {
     dispute,
-    worth: case.comparison().worth(dispute),
+    worth: worth.amount,
+    minutes_at_stake: worth.minutes,
     remarks: shown,
     remarks_left_out: by_customer.size + by_provider.size - shown.size,
-    ruling: case.rulings.first_where(it => it.dispute == dispute),
+    ruling,
+    lapse: if ruling is none { last_lapse(case, dispute) } else { none },
   }
+}
+
+// It's a new dispute if other sides now report it, but it looks like the old one to a reader.
+fn last_lapse(case: Case, dispute: Dispute) -> Lapse? {
+  for event in reverse case.history {
+    :lapsed(ruling, why) = event.what else continue
+    if ruling.dispute.kind == dispute.kind and ruling.dispute.span == dispute.span { return why }
+  }
+
+  none
 }
 
 fn first_few(said: [Remark]) -> List<Remark> { said[..min(said.size, max_remarks_per_side)] }

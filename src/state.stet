@@ -184,6 +184,16 @@ pub State is saved_state.Stored {
     )
     proved require kept_rulings_current
 
+    kept_other_rulings = tx.keeps_rule(
+      "a ruling stays until it's replaced or it lapses, and the history records a lapse",
+      all_edits(
+        before,
+        after,
+        (was, now) => case_rules.drops_only_lapsed_rulings(was, now, tx.now),
+      ),
+    )
+    proved require kept_other_rulings
+
     kept_single_rulings = tx.keeps_rule(
       "a dispute has one ruling at most",
       all_edits(before, after, (was, now) => case_rules.keeps_one_ruling_each(was, now)),
@@ -240,11 +250,12 @@ pub fn State.save_case(edit self, id: Str, take case: Case) {
   @cases.put(id, Private(case.customer.id, case))
 }
 
-// Saves a case, with a line in its history for what the user has just done, and tells the
-// people whom that concerns.
+// Saves a case, with a line in its history for what the user has just done and for each ruling that
+// lapses by it, and tells the people whom that concerns.
 pub fn State.record(edit self, edit tx: saved_state.Tx, id: Str, take case: Case, what: Happening) {
   case.history.push(Event { at: tx.now, by: @names.get(tx.user_id) else "", what })
   case_mail.announce(self, edit tx, id, case, what)
+  if what is :submitted(_) | :closed(_) | :amended(_) { case.drop_lapsed_rulings(tx.now) }
   @save_case(id, case)
 }
 

@@ -309,6 +309,24 @@ test "with both statements in, no ruling is kept if its dispute has gone or has 
   expect who_may_edit(redrafted(119), it => it.by_customer.standing = standing, at: late).is_empty()
 }
 
+test "a ruling stays until it's replaced or it lapses, and the history records a lapse" {
+  ruling = copy ruled_case().rulings[0]
+  line = Event { at: Moment.epoch(), by: "", what: :lapsed(ruling, :dispute_gone) }
+  (end, is_in, is_recorded) = (each(119, 120), each(true, false), each(true, false))
+  expect who_may_edit(redrafted(end), it => {
+    if is_in { it.by_customer.standing = :submitted }
+    if is_recorded { it.history.push(line) }
+    it.rulings.clear()
+  }) == if end == 119 and is_in and is_recorded { ["ann"] } else { [] }
+}
+
+test "a side doesn't slip in a ruling as it submits" {
+  expect who_may_edit(redrafted(120), it => {
+    it.by_customer.standing = :submitted
+    it.rulings[0].is_upheld = false
+  }).is_empty()
+}
+
 test "an award waits for both statements and every ruling, and is what they come to" {
   award = decision(:awarded(6.00))
   expect who_may_edit(ruled_case(), it => it.decision = award) == ["olga"]

@@ -9,6 +9,7 @@
 .worth strong { font: 600 1.4rem var(--font-heading) }
 .remark { padding-inline-start: .75rem; border-inline-start: 2px solid var(--tone) }
 .remark b { color: var(--tone); font-weight: 600 }
+.lapse { color: var(--disputed) }
 .verdict.of-customer, .verdict.of-provider { background: color-mix(in srgb, var(--tone) 12%, var(--card)); color: var(--tone) }
 textarea { flex: 1 1 16rem; width: auto; min-height: 0 }
 

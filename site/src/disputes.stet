@@ -7,7 +7,7 @@ import ../../share/terms { Money }
 import ../../src/case_file { CaseFile }
 import ../../src/judging
 import ../../src/questions { Question }
-import ./words { duration, money, period, verdict }
+import ./words { duration, lapse_text, money, period, verdict }
 
 pub view Disputes(file: CaseFile) {
   if file.questions.is_empty() {
@@ -82,6 +82,9 @@ view DisputeCard(file: CaseFile, number: Int, question: Question) {
         <p class="muted">
           "The accounts have {question.remarks_left_out.with_noun("more note", "more notes")} on this."
         </p>
+      }
+      if question.lapse is some(why) {
+        <p class="lapse">"The earlier ruling lapsed, since {lapse_text(why)}."</p>
       }
       <RulingPart file={file} number={number} question={question}/>
     </div>

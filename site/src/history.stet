@@ -3,7 +3,7 @@ import locale
 import widgets/relative_time { RelativeTime }
 import ../../share/record { Happening, Particulars }
 import ../../src/case_file { CaseFile }
-import ./words { money, period, terms_text, verdict }
+import ./words { lapse_text, money, period, terms_text, verdict }
 
 pub view History(file: CaseFile) {
   <ol class="list history">
@@ -30,6 +30,7 @@ fn describe(what: Happening, zone: Str) -> Text {
     :reopened(side, why, due) =>
       "reopened the {side.name}'s account until {locale.date(due)}. {why}"
     :ruled(ruling) => "ruled on {period(ruling.dispute.span, zone)}: {verdict(ruling.dispute.kind, ruling.is_upheld)}. {ruling.reason}"
+    :lapsed(ruling, why) => "The ruling on {period(ruling.dispute.span, zone)} ({verdict(ruling.dispute.kind, ruling.is_upheld)}) lapsed, since {lapse_text(why)}."
     :took_over => "took over as the case's officer."
     :decided(:awarded(amount)) => "decided the case, and awarded {money(amount)}."
     :decided(:dismissed) => "dismissed the case."

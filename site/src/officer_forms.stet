@@ -57,7 +57,9 @@ pub view ReopenForm(file: CaseFile, seen: Seen<Int>, side: Side, on.close) {
         on.close()
       }
     >
-      <p>"Your rulings stand, except on any dispute that they change."</p>
+      <p>
+        "Your rulings stand, unless a dispute changes or comes to have more paid time at stake."
+      </p>
       <label>
         "What they should look at" <textarea value={edit @why} rows="3" required></textarea>
       </label>

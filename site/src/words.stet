@@ -1,6 +1,6 @@
 // How amounts, times and stages are written on every screen.
 import locale
-import ../../share/dispute { Kind }
+import ../../share/dispute { Kind, Lapse }
 import ../../share/record { Stage }
 import ../../share/span { Minute, Span, moment_of }
 import ../../share/terms { Money, Terms, currency }
@@ -40,6 +40,13 @@ pub table verdict(kind: Kind, is_upheld: Bool) -> Str {
   :outage | false => "Service was working"
   :pause  | true  => "Pause allowed"
   :pause  | false => "Pause refused"
+}
+
+pub fn lapse_text(why: Lapse) -> Text {
+  match why {
+    :dispute_gone => "its dispute went away when an account changed"
+    :more_at_stake(minutes) => "the paid time at stake grew to {duration(minutes)}"
+  }
 }
 
 pub table stage_label(stage: Stage) -> Str {
