@@ -59,6 +59,7 @@ And the rest:
 - Reopening an account sets a new due date for the case, which can't cut the other side's time short.
 - A ruling lapses if, with both accounts in, its dispute has gone, or its worth stands for more paid minutes than when it was ruled on. A submission, a closing or a new grace period can cause that, and a new rate alone can't. A dispute has gone unless it has the same times and is reported by the same sides.
 - A lapsed ruling never counts again, and other rulings stand. The history records the lapse, and a dispute with those times says why until it has a new ruling.
+- A ruling that an earlier release saved in an undecided case counts as made at its worth when this one first started, which is nothing if its dispute wasn't there. If both accounts were in, one whose dispute had gone lapsed then, and its line in the history has the time of the line before.
 - Submitting an account or dismissing a case is stopped once if a draft's entries or files have changed since they were shown. Closing a late account isn't, so that a side can't hold it open by editing.
 - Until a case is decided, its officer can change a ruling, amend the terms, or dismiss it with no award. A dismissed case counts as decided.
 - An unsaved entry, or an officer's unsaved reasons, are kept on the device for that person until they're saved, canceled or discarded, even through a sign-out.

@@ -18,6 +18,9 @@ Of every mutation, in `State.rules`. These are checked on every save too:
 - A ruling records the paid minutes at stake. The step that leaves both accounts in and its dispute gone, or more minutes at stake, takes it out of the case and records that in the history. Otherwise it stays until the officer replaces it.
 - An award waits for both accounts and a ruling on every dispute. It's then what the calculation below gives for the saved entries, terms and rulings.
 
+Of a case that was saved before rulings could lapse:
+- It can always be read. If it's decided, it keeps its rulings and its history. Otherwise, with both accounts in, it's left with no ruling that should have lapsed.
+
 Of the calculation, for any outages, pauses and rulings:
 - A minute is paid exactly when service was down in it and for the whole grace period before it, and it isn't paused. It's counted once, and the total is right to the nearest cent. That holds for the award and for the amount under each account.
 - The disputes are exactly the pauses and the whole stretches of downtime that only one side reports. Each is listed once, with the side or sides that report it.
@@ -48,6 +51,7 @@ No change makes a provider's agent an officer, or an officer an agent. An earlie
 - That the list of cases, evidence files and the other replies tell an outsider nothing.
 - Turning typed times into minutes, the limits on entries and files, mail, and that a reopening doesn't cut the other side's time short.
 - How unpaid time is split into grace and pauses, a case's stage, and which notes and which lapse are beside a dispute.
+- That a ruling which an earlier release saved counts as made at its present worth.
 - Old screens, simultaneous changes, lost replies, crashes and restarts.
 - The whole page, including how it shows the figures and draws the timelines.
 - What a printed decision says, and that it fits across A4 paper. Its colors, its page breaks and the opening of the print dialog aren't tested.
@@ -70,7 +74,7 @@ The page uses Stet's look, data table, uploads, icons, dialogs, toasts, tabs, me
 ## Putting it online
 Stet's pages are experimental.
 
-For a hosting service, run `stet release --verify --target x86_64-linux-gnu` and then `stet deploy docker`, which adds a Dockerfile and out/backup. Ship everything in out/, and give it these settings. `stet doc DEPLOY BACKUPS` has the rest. Back up before you upgrade from a release that didn't record agents' leaving, since that one won't start on the newer data.
+For a hosting service, run `stet release --verify --target x86_64-linux-gnu` and then `stet deploy docker`, which adds a Dockerfile and out/backup. Ship everything in out/, and give it these settings. `stet doc DEPLOY BACKUPS` has the rest. Back up before you upgrade from a release in which rulings didn't lapse, since that one won't start on the newer data.
 - HOST=0.0.0.0 serves other machines, and PORT is 8080 by default. HOSTS lists the names that people call it by, separated by commas, such as notes.example.com or a router's nas.lan or nas.fritz.box. The server refuses any other, apart from an address or a local name such as localhost.
 - STET_BEHIND_PROXY=https says that a proxy in front of it handles TLS. With no proxy, as on a local network, set it to `none`. Passwords and cookies then travel unencrypted.
 - DATA is the folder that it saves in, which has to be on a disk that lasts. After the first start, set DATA_THERE=1, so that it won't start empty if that disk is missing. Back it up with `out/backup --from FOLDER --to NEW_FOLDER`, and never with cp.

@@ -1,6 +1,7 @@
 // A case as it's saved.
 import zone { Zone }
 import server/backend_uploads { SavedFile }
+import server/store
 import ../share/dispute { Dispute, Kind, Lapse, Ruling, Side }
 import ../share/record { Decision, Entry, Event, Particulars, Seat, Stage, Standing }
 import ../share/seen { Contents, WholeCase }
@@ -11,6 +12,8 @@ import ./comparison { Comparison, Report }
 import ./compensation { Reckoning, is_past_grace, is_priced_right, reckon }
 import ./local_time
 import ./timeline { covers }
+
+part old_cases
 
 // The name is kept with the case, so that a decided one reads the same for good.
 pub data Party { id: Text, name: Text }

@@ -1,0 +1,56 @@
+// Cases as an earlier release saved them.
+import time
+import ../share/record { Happening }
+import ./compensation { usual_terms }
+
+fn entry(kind: Kind, start: Int, end: Int) -> Entry {
+  Entry { id: "{start}", kind, span: Span { start, end }, note: "" }
+}
+
+fn allowing(start: Int, end: Int) -> Ruling {
+  dispute = Dispute { kind: :pause, span: Span { start, end }, reported_by: :provider }
+  Ruling { dispute, is_upheld: true, reason: "" }
+}
+
+// Two pauses were allowed. The first has 30 minutes past the grace period, and the other has gone.
+fn old_case() -> CaseV1 {
+  (outage, due) = (entry(:outage, 0, 600), time.date(Moment.epoch()))
+  CaseV1 {
+    customer: Party { id: "ann", name: "Ann" },
+    provider: Party { id: "northline", name: "Northline" },
+    officer: Party { id: "olga", name: "Olga" },
+    time_zone: "UTC",
+    particulars: Particulars { subject: "No tone", line: "555", terms: usual_terms, due },
+    by_customer: Statement { entries: [outage], standing: :submitted },
+    by_provider: Statement { entries: [outage, entry(:pause, 30, 90)], standing: :submitted },
+    rulings: [allowing(30, 90), allowing(120, 180)],
+    history: [Event { at: Moment.epoch() + 1h, by: "Pat", what: :submitted(:provider) }],
+  }
+}
+
+test "an old ruling counts as made at its present worth, and lapses if its dispute had gone" {
+  case = Case.upgrade(old_case())
+  expect case.rulings == [Ruling { ..allowing(30, 90), minutes_at_stake: 30 }]
+  expect case.final_award() == some(51.00)
+  expect case.history[1..]
+    == [Event { at: Moment.epoch() + 1h, by: "", what: :lapsed(allowing(120, 180), :dispute_gone) }]
+}
+
+test "an old ruling on a draft is weighed as the draft stood at the upgrade" {
+  var saved = old_case()
+  saved.by_provider.standing = :draft
+  var case = Case.upgrade(saved)
+  expect case.rulings.map(it => it.minutes_at_stake) == [30, 0] and case.history.size == 1
+
+  case.by_provider.entries.push(entry(:pause, 120, 180))
+  case.by_provider.standing = :submitted
+  case.drop_lapsed_rulings(Moment.epoch() + 2h)
+  expect case.rulings.map(it => it.dispute) == [allowing(30, 90).dispute]
+}
+
+test "a decided case is read just as it was" {
+  decision = Decision { outcome: :awarded(51.00), reasons: "So.", at: Moment.epoch() + 2h }
+  case = Case.upgrade(CaseV1 { ..old_case(), decision })
+  expect case.rulings == old_case().rulings and case.history == old_case().history
+  expect case.final_award() == some(51.00)
+}
