@@ -3,8 +3,9 @@ import time
 import server/access_test { Customer }
 import server/scenarios { TestClient, anonymous }
 import server/two_worlds
+import ../share/record { Particulars }
 import ./account { joined, signed_in }
-import ./desk { Desk, complaint_by, during, march, new_desk, usual_particulars, whole_case }
+import ./desk { Desk, complaint_by, during, new_desk, usual_particulars, whole_case }
 import ./evidence { log_file }
 import ./intake
 import ./judging
@@ -125,7 +126,8 @@ fn set_up_users(name: Str) -> Customer {
 fn set_up_cases(name: Str, olga: TestClient, ann: TestClient, pat: TestClient) {
   provider_id = olga.send(Server.providers.add("{name} phones"))
   olga.send(Server.providers.add_agent(provider_id, name, "agent-{name}@example.com"))
-  opening = Server.intake.open(complaint_by(name, provider_id), usual_particulars())
+  particulars = Particulars { ..usual_particulars(), due: time.date(Clock.now() + 168h) }
+  opening = Server.intake.open(complaint_by(name, provider_id), particulars)
   outage = during(:outage, "08:00", "12:00", "{name}'s note")
 
   early = Desk { olga, ann, pat, provider_id, id: olga.send(opening) }
@@ -138,16 +140,16 @@ fn set_up_cases(name: Str, olga: TestClient, ann: TestClient, pat: TestClient) {
   late = Desk { ..early, id: olga.send(opening) }
   late.submit(ann, [outage])
   late.submit(pat, [])
-  olga.send(Server.procedure.reopen(late.id, late.revision(), :provider, "Look again.", march(9)))
+  due = particulars.due
+  olga.send(Server.procedure.reopen(late.id, late.revision(), :provider, "Look again.", due))
   late.submit(pat, [])
   late.rule(0, true)
   late.decide()
 
   (mistaken, admin) = (Desk { ..early, id: olga.send(opening) }, signed_in("admin"))
-  var hurried = usual_particulars()
-  hurried.due = time.date(Clock.now())
-  _ = olga.send(Server.procedure.amend(mistaken.id, Edit.of(usual_particulars(), hurried)))
-  scenarios.wait(24h)
+  amended = Particulars { ..particulars, subject: "No tone at all" }
+  _ = olga.send(Server.procedure.amend(mistaken.id, Edit.of(particulars, amended)))
+  scenarios.wait(192h)
   olga.send(Server.procedure.close(mistaken.id, mistaken.revision(), :provider))
   admin.send(Server.procedure.take_over(mistaken.id, mistaken.revision()))
   admin.send(Server.judging.dismiss(mistaken.id, whole_case(mistaken.file()), "{name} withdrew."))

@@ -1,7 +1,7 @@
 import server/scenarios { Checkpoint, checkpoint, wait }
 import ./account { mail_to }
 import ./desk {
-  Desk, complaint_by, decided_desk, disputed_desk, march, new_desk, usual_particulars,
+  Desk, complaint_by, decided_desk, disputed_desk, march, new_desk, usual_particulars, wait_until,
 }
 import ./intake
 import ./main { play }
@@ -45,7 +45,7 @@ test "an agent who is the customer in a case is mailed only as its customer" {
     since = checkpoint()
     opening = Server.intake.open(complaint_by("pat", desk.provider_id), usual_particulars())
     own = Desk { ..desk, id: desk.olga.send(opening) }
-    wait(72h)
+    wait_until(march(9))
     desk.olga.send(Server.procedure.close(own.id, own.revision(), :provider))
     wait(1m)
     expect notices_to("pat", since).map(it => it.contains("has been opened")) == [true]

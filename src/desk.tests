@@ -2,7 +2,7 @@
 import calls { Seen }
 import time
 import zone { LocalTime }
-import server/scenarios { TestClient }
+import server/scenarios { TestClient, wait }
 import ../share/dispute { Kind }
 import ../share/record { Entry, Particulars }
 import ../share/seen { Contents, WholeCase }
@@ -21,9 +21,9 @@ pub data Desk { olga: TestClient, ann: TestClient, pat: TestClient, provider_id:
 // A scene starts on March 1, 2027.
 pub fn march(day: Int) -> time.Date { time.Date.of(2027, 3, day) else panic("no such day") }
 
-// The terms are $6 an hour, after an hour's grace.
+// The terms are $6 an hour, after an hour's grace. Accounts are due in a week.
 pub fn usual_particulars() -> Particulars {
-  Particulars { subject: "No dial tone", line: "555-0142", terms: usual_terms, due: march(3) }
+  Particulars { subject: "No dial tone", line: "555-0142", terms: usual_terms, due: march(8) }
 }
 
 pub fn complaint_by(name: Str, provider_id: Str) -> Complaint {
@@ -42,6 +42,9 @@ pub fn new_desk() -> Desk {
   id = olga.send(Server.intake.open(complaint_by("ann", provider_id), usual_particulars()))
   Desk { olga, ann, pat, provider_id, id }
 }
+
+// This goes to early in the morning of that day in New York.
+pub fn wait_until(day: time.Date) { wait(day.start_of_day() + 10h - Clock.now()) }
 
 pub fn Desk.file(self) -> CaseFile { @olga.send(Server.case_file.get(@id)) }
 

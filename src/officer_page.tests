@@ -1,9 +1,9 @@
 // The case's screen, as the officer uses it.
 import calls { Edit }
 import test_tabs { BrowserTab, css }
-import server/scenarios { becomes_true, wait }
+import server/scenarios { becomes_true }
 import ./account { signed_in }
-import ./desk { disputed_desk, during, new_desk, usual_particulars }
+import ./desk { disputed_desk, during, march, new_desk, usual_particulars, wait_until }
 import ./main { play }
 import ./people { id_of }
 import ./procedure
@@ -116,7 +116,7 @@ test "the officer closes a late account and reopens it, and its side is told why
   play(() => {
     desk = new_desk()
     desk.submit(desk.ann, [during(:outage, "08:00", "12:00")])
-    wait(72h)
+    wait_until(march(9))
     tab = desk.olga.open_tab("/cases/{desk.id}")
     expect tab.is_visible("Waiting for Northline")
     tab.click("Close the provider's account")
@@ -129,10 +129,10 @@ test "the officer closes a late account and reopens it, and its side is told why
     tab.type("New due date", "2027-03-02")
     tab.click("Reopen")
     expect tab.is_visible("That day has already passed.")
-    tab.type("New due date", "2027-03-09")
+    tab.type("New due date", "2027-03-16")
     tab.click("Reopen")
     expect desk.pat.open_tab("/cases/{desk.id}").texts(css(".banner p")) == [
-      "The officer has reopened your account: “Send your logs.” Accounts are due by March 9, 2027.",
+      "The officer has reopened your account: “Send your logs.” Accounts are due by March 16, 2027.",
     ]
   })
 }

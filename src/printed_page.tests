@@ -36,7 +36,7 @@ test "the printout has the case, the award, its working and each ruling with its
       desk.id,
       "555-0142",
       "$6.00 an hour, after 1h of grace",
-      "Mar 3, 2027",
+      "Mar 8, 2027",
       "olga",
       "America/New York",
     ]

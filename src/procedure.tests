@@ -20,7 +20,7 @@ test "a silent side's account can be closed once the due date has ended where th
     desk = new_desk()
     desk.submit(desk.ann, [during(:outage, "08:00", "12:00")])
     closing = Server.procedure.close(desk.id, desk.revision(), :provider)
-    wait(67h)  // It's March 4 in UTC, but 23:00 on March 3 in New York.
+    wait(187h)  // It's March 9 in UTC, but 23:00 on March 8 in New York.
     expect desk.olga.send(closing) fails e
       and e.message == "They have until the end of the due date."
     expect not desk.olga.send(Server.docket.list())[0].is_my_turn
@@ -148,8 +148,10 @@ test "a side can't amend or reopen a case, and nobody can once it's decided" {
 test "reopening one account doesn't bring the other's due date forward" {
   play(() => {
     desk = new_desk()
+    later = Particulars { ..usual_particulars(), due: march(20) }
+    _ = desk.olga.send(Server.procedure.amend(desk.id, Edit.of(usual_particulars(), later)))
     desk.submit(desk.ann, [])
-    reopening = Server.procedure.reopen(desk.id, desk.revision(), :customer, "Asked.", march(2))
+    reopening = Server.procedure.reopen(desk.id, desk.revision(), :customer, "Asked.", march(19))
     expect desk.olga.send(reopening) fails e
       and e.message == "That would cut the other side's time short."
   })

@@ -24,7 +24,7 @@ test "a customer who is abroad writes an account by the line's clocks, and submi
     sign_in_by_form(tab, "ann", "a-password")
     tab.click("No dial tone")
     expect tab.texts(css(".facts dd"))[1..]
-      == ["555-0142", "$6.00 an hour, after 1h of grace", "Mar 3, 2027", "olga", "America/New York"]
+      == ["555-0142", "$6.00 an hour, after 1h of grace", "Mar 8, 2027", "olga", "America/New York"]
 
     add_by_form(tab, "Add an outage", "11:00", "14:30")
     add_by_form(tab, "Add an outage", "08:00", "12:00")

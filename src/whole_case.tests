@@ -160,7 +160,7 @@ fn perform(edit desk: Desk, step: Step) {
     :submit(side) => desk.submit(writer(desk, side), [])
     :close(side) => desk.olga.send(Server.procedure.close(desk.id, desk.revision(), side))
     :reopen(side) => {
-      due = time.date(Clock.now() + 48h)
+      due = time.date(Clock.now() + 168h)
       desk.olga.send(Server.procedure.reopen(desk.id, desk.revision(), side, "Again.", due))
     }
     :set_grace(hours) => {
@@ -171,7 +171,7 @@ fn perform(edit desk: Desk, step: Step) {
     :rule(which, is_upheld) => desk.rule(Int(which) % desk.file().questions.size, is_upheld)
     :decide => desk.decide()
     :miss_the_due_date => {
-      wait(72h)
+      wait(216h)
 
       // A session lasts for 30 days, and a case can take longer.
       desk = Desk { ..desk, olga: signed_in("olga"), ann: signed_in("ann"), pat: signed_in("pat") }
@@ -236,7 +236,7 @@ test "the server allows just what the model does, and awards the same" (
 test "a case that outlasts everyone's sessions is still decided" with scenarios {
   play(() => {
     var desk = new_desk(), model = Model {}
-    for _ in 0..11 { take_step(edit desk, edit model, :miss_the_due_date) }
+    for _ in 0..4 { take_step(edit desk, edit model, :miss_the_due_date) }
     get_ready(edit desk, edit model, 0)
     take_step(edit desk, edit model, :decide)
     expect desk.file().stage is :decided
