@@ -1,0 +1,92 @@
+// How much time a side is given before its account can be closed.
+import calls { CallError, Edit }
+import time
+import server/scenarios { checkpoint, wait }
+import ../share/record { Particulars }
+import ./account { mail_to }
+import ./desk { Desk, complaint_by, disputed_desk, march, new_desk, usual_particulars, wait_until }
+import ./intake
+import ./main { play }
+import ./procedure
+
+with scenarios
+
+fn open_due(desk: Desk, due: time.Date) -> Desk {
+  particulars = Particulars { ..usual_particulars(), due }
+  id = desk.olga.send(Server.intake.open(complaint_by("ann", desk.provider_id), particulars))
+  Desk { ..desk, id }
+}
+
+fn amend(desk: Desk, due: time.Date, subject: Str = "No dial tone") {
+  was = desk.file().particulars
+  change = Edit.of(was, Particulars { ..was, due, subject })
+  _ = desk.olga.send(Server.procedure.amend(desk.id, change))
+}
+
+fn is_too_soon(refusal: CallError) -> Bool {
+  refusal.field == "due" and refusal.message == "Choose a day that's at least 7 days from today."
+}
+
+test "a case is opened with seven days' notice, by the calendar where the line is" {
+  play(() => {
+    desk = new_desk()
+    wait(each(0h, 19h))  // Then it's March 2 in UTC, but 23:00 on March 1 in New York.
+    expect open_due(desk, march(7)) fails e and is_too_soon(e)
+    expect open_due(desk, march(8)).file().particulars.due == march(8)
+  })
+}
+
+test "a due date is brought forward only with seven days' notice, and both sides are mailed it" {
+  play(() => {
+    desk = open_due(new_desk(), march(20))
+    for day in [1, 7] { expect amend(desk, march(day)) fails e and is_too_soon(e) }
+
+    wait(1m)
+    since = checkpoint()
+    amend(desk, march(8))
+    wait(1m)
+    for name in ["ann", "pat"] {
+      expect mail_to(name, since).map(it => it.contains("due by March 8, 2027")) == [true]
+    }
+  })
+}
+
+test "with less than seven days left, a due date can still stay or be put back" {
+  play(() => {
+    desk = new_desk()
+    wait_until(march(7))
+    amend(desk, march(8), "Still no tone")
+    amend(desk, march(9))
+
+    wait_until(march(12))
+    expect amend(desk, march(11)) fails e and e.message == "That day has already passed."
+    amend(desk, march(12))
+  })
+}
+
+test "an account is reopened only with seven days' notice, and can't be closed until that ends" {
+  play(() => {
+    desk = disputed_desk()
+    before = desk.file()
+    hasty = Server.procedure.reopen(desk.id, desk.revision(), :provider, "Sure?", march(7))
+    expect desk.olga.send(hasty) fails e and is_too_soon(e)
+    expect desk.file() == before
+
+    desk.olga.send(Server.procedure.reopen(desk.id, desk.revision(), :provider, "Sure?", march(8)))
+    closing = Server.procedure.close(desk.id, desk.revision(), :provider)
+    wait_until(march(8))
+    expect desk.olga.send(closing) fails e
+      and e.message == "They have until the end of the due date."
+    wait_until(march(9))
+    desk.olga.send(closing)
+  })
+}
+
+test "a reopening needs seven days' notice even if it keeps the due date" {
+  play(() => {
+    desk = disputed_desk()
+    wait_until(march(2))
+    reopening = Server.procedure.reopen(desk.id, desk.revision(), :customer, "Sure?", march(8))
+    expect desk.olga.send(reopening) fails e and is_too_soon(e)
+  })
+}
