@@ -8,6 +8,7 @@ import ./case { Actor, Case, Statement }
 pub fn is_opened_properly(new: Case, actor: Actor, at: Moment) -> Bool {
   new.seat_of(actor) is some(:officer)
     and new.opened_at == at
+    and is_a_week_off(new.particulars.due, new.time_zone, at)
     and new.by_customer == Statement {}
     and new.by_provider == Statement {}
     and new.rulings.is_empty()
@@ -57,6 +58,19 @@ pub fn closes_only_when_late(was: Case, now: Case, at: Moment) -> Bool {
 // `was` is none for a new case.
 pub fn sets_no_past_due_date(was: time.Date?, now: Case, at: Moment) -> Bool {
   now.particulars.due == was or has_ended(now.particulars.due, now.time_zone, at) == false
+}
+
+// A statement is only closed after the due date, so this keeps it open for seven days.
+pub fn gives_notice(was: Case, now: Case, at: Moment) -> Bool {
+  is_reopening = (was.by_customer.standing is not :draft and now.by_customer.standing is :draft)
+    or (was.by_provider.standing is not :draft and now.by_provider.standing is :draft)
+  (not is_reopening and not now.particulars.due < was.particulars.due)
+    or is_a_week_off(now.particulars.due, now.time_zone, at)
+}
+
+pub fn is_a_week_off(day: time.Date, time_zone: Str, at: Moment) -> Bool {
+  clocks = tzdata.load(time_zone) else return false
+  day.day_number() - clocks.to_local(at).date.day_number() >= 7
 }
 
 // Returns none for an unknown time zone. This doesn't call what the mutations do, so that one slip

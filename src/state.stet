@@ -109,7 +109,7 @@ pub State is saved_state.Stored {
     proved require kept_departures
 
     kept_openings = tx.keeps_rule(
-      "a case is opened empty by its officer, and is never deleted",
+      "a case is opened empty by its officer with seven days' notice, and is never deleted",
       cases.all_changes(before.cases, (_, was, now) => {
         now is some(stored)
           and (was is not none or case_rules.is_opened_properly(inside(stored), actor, tx.now))
@@ -165,6 +165,12 @@ pub State is saved_state.Stored {
       }),
     )
     proved require kept_due_dates
+
+    kept_notice = tx.keeps_rule(
+      "reopening a statement or bringing a due date forward leaves seven days",
+      all_edits(before, after, (was, now) => case_rules.gives_notice(was, now, tx.now)),
+    )
+    proved require kept_notice
 
     kept_judging = tx.keeps_rule(
       "only a case's officer sets its terms, rules and decides",

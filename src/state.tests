@@ -16,8 +16,8 @@ const officers: List<Text> = ["olga", "otto", "rex"]
 const leaving = Departure { provider_id: "northline", at: Moment.epoch() }
 const outage = Entry { id: "1", kind: :outage, span: Span { start: 0, end: 120 }, note: "" }
 
-// The case is due on the day that it's opened, so this is the first moment when it's late.
-const late = Moment.epoch() + 24h
+// The case is due a week after it's opened, so this is the first moment when it's late.
+const late = Moment.epoch() + 192h
 
 fn party(id: Str) -> Party { Party { id, name: id } }
 
@@ -27,7 +27,7 @@ fn exhibit() -> Exhibit {
 }
 
 fn new_case() -> Case {
-  due = time.date(Moment.epoch())
+  due = time.date(late - 24h)
   Case {
     customer: party("ann"),
     provider: party("northline"),
@@ -203,13 +203,15 @@ test "a statement that's in can only go back to being a draft" {
   (side, was, now) = (each(Side.all), each(Standing.submitted, :closed), each(Standing.all))
   var start = new_case()
   start.statement(side).standing = was
-  expect who_may_edit(start, it => it.statement(side).standing = now, at: late)
-    == if now == was { everyone } else if now is :draft { ["olga"] } else { [] }
+  expect who_may_edit(start, at: late, make_edit: it => {
+    it.statement(side).standing = now
+    if now is :draft { it.particulars.due = time.date(late + 168h) }
+  }) == if now == was { everyone } else if now is :draft { ["olga"] } else { [] }
 }
 
 test "a statement isn't closed until its due date has ended, where the line is" {
   (side, start) = (each(Side.all), Case { ..new_case(), time_zone: "America/New_York" })
-  midnight = Moment.epoch() + 29h
+  midnight = late + 5h
   expect who_may_edit(start, it => it.statement(side).standing = :closed, at: midnight - 1ms)
     .is_empty()
   expect who_may_edit(start, it => it.statement(side).standing = :closed, at: midnight) == ["olga"]
@@ -228,6 +230,18 @@ test "a due date is never set to a day that has ended, but one that has ended ca
 
   overdue = Case { ..new_case(), opened_at: late }
   expect who_may(db => db.cases.put("2", Private("ann", overdue)), at: late).is_empty()
+}
+
+test "opening, reopening and bringing a due date forward each leave seven days, where the line is" {
+  (side, time_zone, midnight) = (each(Side.all), "America/New_York", Moment.epoch() + 29h)
+  (at, allowed) = each<(Moment, List<Text>)>((midnight - 1ms, ["olga"]), (midnight, []))
+  opened = Case { ..new_case(), time_zone, opened_at: at }
+  expect who_may(db => db.cases.put("2", Private("ann", opened)), at: at) == allowed
+
+  var start = Case { ..ruled_case(), time_zone }
+  expect who_may_edit(start, it => it.statement(side).standing = :draft, at: at) == allowed
+  start.particulars.due = time.date(late)
+  expect who_may_edit(start, it => it.particulars.due = time.date(late - 24h), at: at) == allowed
 }
 
 test "only a case's officer sets its terms, rules and decides, and never in their own cause" {
