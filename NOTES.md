@@ -4,7 +4,6 @@
 The brief leaves these open. Each has the answer that the app gives today.
 
 These can cost a side money, so settle them before the next release:
-- **May an amendment bring the due date forward?** Yes, as far as today, and both sides get an email that says only that the case was amended. One made just before midnight lets the officer close an account minutes later. A reopening can't cut the other side's time short, but can give its own side as little. The alternative is a least notice, such as a week.
 - **May an account be closed if its side could never sign in?** Yes, and an empty one says that service was never down. An invitation lasts a week, though the form suggests two weeks to answer, and only an officer can send another. A provider may have no agent at all. The alternative is to warn the officer, or to refuse.
 - **May a provider's former agent judge its cases?** Not those that were opened before they left, whether or not they wrote in them. They may judge later ones at once, even about an outage from their own time there. The alternative is a waiting period.
 - **Which hour is meant when the clocks go back?** The first. So an outage that ends in the second is paid up to an hour short, and one that starts in it up to an hour long. The alternative is for the form to ask.
@@ -44,6 +43,7 @@ And the rest:
 14. Nobody is both an officer and a provider's agent.
 15. While a case is undecided, its customer can't change who acts for the provider.
 16. An award rests only on rulings that were made with at least as many paid minutes at stake as there are now.
+17. No account is closed within seven days of being opened or reopened, or of its due date being brought forward.
 
 ## Other rules
 - Time is counted in whole minutes. An amount is the paid minutes times the hourly rate, rounded once to the nearest cent, with half a cent going to the customer.
@@ -55,6 +55,7 @@ And the rest:
 - An outage or a pause has to have ended, and can't be from before the year 2000.
 - An account has up to 100 entries, and up to 10 files of 5 MB. An empty one can be submitted, and says that service was never down.
 - A rate is from $0.01 to $10,000 an hour, and a grace period is at most 30 days.
+- Opening a case, reopening an account and bringing a due date forward each need a due date at least seven days after today, in the case's time zone. An amendment may move it to any later day that hasn't ended, or leave it alone.
 - A side can still write after the due date, until the officer closes its account.
 - Reopening an account sets a new due date for the case, which can't cut the other side's time short.
 - A ruling lapses if, with both accounts in, its dispute has gone, or its worth stands for more paid minutes than when it was ruled on. A submission, a closing or a new grace period can cause that, and a new rate alone can't. A dispute has gone unless it has the same times and is reported by the same sides.
@@ -66,4 +67,4 @@ And the rest:
 - A printout has the whole of each timeline, and once the case is decided, every ruling. The accounts or the history follow if that tab is open.
 - A customer or an agent who is new is invited by email. An invitation to a case's customer can't be withdrawn.
 - Someone who is both a case's customer and its provider's agent acts as the customer in it.
-- Both sides get an email when a case is opened, amended or decided, and a side gets one when its account is closed or reopened. The officer gets one when the last account is submitted. An email has the case's number and a link, and no names or amounts.
+- Both sides get an email when a case is opened, amended or decided, and a side gets one when its account is closed or reopened. The officer gets one when the last account is submitted. An email has the case's number and a link, and no names or amounts. One about an opening, a reopening or a changed due date gives that date.

@@ -12,6 +12,7 @@ Of every mutation, in `State.rules`. These are checked on every save too:
 - A case is opened empty and is never deleted, and nothing in it changes once it's decided. It keeps its sides, its time zone and its history, and only a draft changes without adding to that history.
 - Only a side changes its own account or its files, and only while that's a draft. Only that side submits it, and only the case's officer closes or reopens it.
 - No account is closed until the due date has ended in the case's time zone, and no due date is set to a day that has ended.
+- Opening a case, reopening an account and bringing a due date forward each leave a due date that's at least seven days after today in that time zone.
 - Only an officer who already has the case sets its terms, rules or decides, and not if they're its customer or its provider's agent. An agent's leaving is always recorded, and then they can't judge the provider's cases that were opened before it.
 - The customer in an undecided case can't add or remove an agent of its provider.
 - A ruling is made only once both accounts are in, and only on one of their disputes. No dispute gets two.

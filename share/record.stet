@@ -15,6 +15,9 @@ pub type PhoneLine = Text
 pub type Explanation = Text
   where not it.is_blank() and it.char_count() <= 5_000, "Explain, in up to 5,000 characters."
 
+// A side gets at least this many days after today to hand in its statement.
+pub const days_of_notice = 7
+
 // What the officer fills in. `due` is the last day for the sides to hand in their statements.
 pub data Particulars { subject: Subject, line: PhoneLine, terms: Terms, due: time.Date }
 
@@ -37,6 +40,15 @@ pub type Happening =
   | took_over
   | decided(Outcome)
   | lapsed(ruling: Ruling, why: Lapse)
+
+// The case's due date just after this, if it gives one.
+pub fn Happening.due(self) -> time.Date? {
+  match self {
+    :opened(particulars) | :amended(particulars) => particulars.due
+    :reopened(_, _, due) => due
+    else => none
+  }
+}
 
 // `by` is the person's name, and is empty for a lapse.
 pub data Event { at: Moment, by: Text, what: Happening }

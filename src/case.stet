@@ -180,6 +180,7 @@ pub fn Case.lapse_of(self, ruling: Ruling) -> Lapse? {
 pub fn Case.drop_lapsed_rulings(edit self, at: Moment) {
   claim identical(self, Case { ..old self, rulings: @rulings, history: @history })
   claim every it in @rulings { (old @rulings).has(it) and @lapse_of(it) is none }
+  claim every was: Case { case_rules.keeps_no_outdated_ruling(was, self) }
   claim if (old @rulings).all_distinct(it => it.dispute) { @rulings.all_distinct(it => it.dispute) }
   claim @history.starts_with(old @history)
   claim case_rules.drops_only_lapsed_rulings(old self, self, at)

@@ -1,8 +1,10 @@
-// Tells people by email when a case needs them, or has ended. A mail has only the case's number
-// and a link, so whoever gets it has to sign in to learn more.
+// Tells people by email when a case needs them, or has ended. A mail has only the case's number,
+// a link and any new due date, so whoever gets it has to sign in to learn more.
 import error
 import json { Json }
 import smtp
+import time
+import zone
 import server/jobs
 import server/mail
 import server/saved_state { Tx }
@@ -35,15 +37,25 @@ pub fn announce(db: State, edit tx: Tx, case_id: Str, case: Case, what: Happenin
 
 fn audience(db: State, case: Case, what: Happening) -> (List<Text>, Text)? {
   both_sides = Side.all.flat_map(side => people_on(db, case, side))
+  due = in_words(case.particulars.due)
   match what {
-    :opened(_) => (both_sides, "has been opened, and needs your account")
+    :opened(_) => (both_sides, "has been opened, and needs your account by {due}")
+    :amended(_) if has_moved_due_date(case) =>
+      (both_sides, "has been amended, and accounts are now due by {due}")
     :amended(_) => (both_sides, "has been amended")
     :submitted(_) if case.has_both_statements() => ([case.officer.id], "is ready for your rulings")
     :closed(side) => (people_on(db, case, side), "is going on with your account as it stood")
-    :reopened(side, _, _) => (people_on(db, case, side), "needs your account again")
+    :reopened(side, _, _) => (people_on(db, case, side), "needs your account again by {due}")
     :decided(_) => (both_sides, "has been decided")
     :submitted(_) | :ruled(_) | :took_over | :lapsed(_, _) => none
   }
+}
+
+fn in_words(day: time.Date) -> Text { zone.format("%B %-d, %Y", day.start_of_day()) }
+
+// Whether the last line of the history that gives a due date differs from the one before.
+fn has_moved_due_date(case: Case) -> Bool {
+  case.history.filter_map(it => it.what.due()) is [.., was, now] and was != now
 }
 
 fn people_on(db: State, case: Case, side: Side) -> List<Text> {

@@ -1,4 +1,6 @@
+import calls { Edit }
 import server/scenarios { Checkpoint, checkpoint, wait }
+import ../share/record { Particulars }
 import ./account { mail_to }
 import ./desk {
   Desk, complaint_by, decided_desk, disputed_desk, march, new_desk, usual_particulars, wait_until,
@@ -20,6 +22,9 @@ test "the sides hear that a case is open and decided, and the officer that it's 
     for name in ["ann", "pat"] {
       heard = notices_to(name, since)
       expect heard.size == 2 and heard.any(it => it.contains("has been decided"))
+      expect heard.any(
+        it => it.contains("has been opened, and needs your account by March 8, 2027.")
+      )
       expect heard.all(it => it.contains("https://app.example/cases/{desk.id}"))
     }
 
@@ -34,7 +39,31 @@ test "only the side whose account is reopened hears of it" {
     since = checkpoint()
     desk.olga.send(Server.procedure.reopen(desk.id, desk.revision(), :provider, "Why?", march(9)))
     wait(1m)
-    expect notices_to("pat", since).size == 1 and notices_to("ann", since).is_empty()
+    expect notices_to("pat", since).map(it => it.contains("again by March 9, 2027.")) == [true]
+    expect notices_to("ann", since).is_empty()
+  })
+}
+
+test "the mail about an amendment gives the due date if that has changed" {
+  play(() => {
+    desk = disputed_desk()
+    desk.olga.send(Server.procedure.reopen(desk.id, desk.revision(), :provider, "Why?", march(9)))
+    wait(1m)
+    (since, was) = (checkpoint(), desk.file().particulars)
+    (amended, news) = each(
+      (Particulars { ..was, line: "555-0199" }, "has been amended."),
+      (
+        Particulars { ..was, due: march(8) },
+        "has been amended, and accounts are now due by March 8, 2027.",
+      ),
+      (
+        Particulars { ..was, due: march(30) },
+        "has been amended, and accounts are now due by March 30, 2027.",
+      ),
+    )
+    _ = desk.olga.send(Server.procedure.amend(desk.id, Edit.of(was, amended)))
+    wait(1m)
+    expect notices_to("ann", since).map(it => it.contains(news)) == [true]
   })
 }
 

@@ -45,7 +45,7 @@ Opening is backend.Change {
       fail calls.invalid("That drew another case's number. Try again.")
     }
 
-    local_time.check_not_past(@particulars.due, time_zone, tx.now)
+    local_time.check_gives_notice(@particulars.due, time_zone, tx.now)
     provider = db.providers.get(provider_id)
       else fail calls.invalid("Choose a provider from the register.", field: "provider_id")
     customer = people.find_or_invite(staff, edit db, edit tx, customer_name, email)

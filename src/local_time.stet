@@ -3,6 +3,7 @@ import calls
 import time
 import tzdata
 import zone { LocalTime, Zone }
+import ../share/record { days_of_notice }
 import ../share/span { Minute, Span }
 import ./case_rules
 
@@ -17,6 +18,21 @@ pub fn check_not_past(due: time.Date, time_zone: Str, now: Moment) {
 
   if due < today(time_zone, now) {
     fail calls.invalid("That day has already passed.", field: "due")
+  }
+}
+
+pub fn check_gives_notice(due: time.Date, time_zone: Str, now: Moment) {
+  claim if succeeds {
+    case_rules.is_a_week_off(due, time_zone, now)
+      and case_rules.has_ended(due, time_zone, now) == false
+  }
+
+  check_not_past(due, time_zone, now)
+  if due.day_number() - today(time_zone, now).day_number() < days_of_notice {
+    fail calls.invalid(
+      "Choose a day that's at least {days_of_notice} days from today.",
+      field: "due",
+    )
   }
 }
 

@@ -129,6 +129,9 @@ test "the officer closes a late account and reopens it, and its side is told why
     tab.type("New due date", "2027-03-02")
     tab.click("Reopen")
     expect tab.is_visible("That day has already passed.")
+    tab.type("New due date", "2027-03-15")
+    tab.click("Reopen")
+    expect tab.is_visible("Choose a day that's at least 7 days from today.")
     tab.type("New due date", "2027-03-16")
     tab.click("Reopen")
     expect desk.pat.open_tab("/cases/{desk.id}").texts(css(".banner p")) == [

@@ -20,7 +20,9 @@ export mutation amend(
   var case = access.to_judge(db, user, id)
   amended = change.over(case.particulars)
   if amended == case.particulars { return amended }
-  if amended.due != case.particulars.due {
+  if amended.due < case.particulars.due {
+    local_time.check_gives_notice(amended.due, case.time_zone, tx.now)
+  } else if amended.due != case.particulars.due {
     local_time.check_not_past(amended.due, case.time_zone, tx.now)
   }
 
@@ -66,7 +68,7 @@ export mutation reopen(
   revision.check_unchanged(case.revision())
   if case.statement(side).standing is :draft { fail calls.invalid("That account is already open.") }
 
-  local_time.check_not_past(due, case.time_zone, tx.now)
+  local_time.check_gives_notice(due, case.time_zone, tx.now)
   if due < case.particulars.due and not case.has_both_statements() {
     fail calls.invalid("That would cut the other side's time short.", field: "due")
   }

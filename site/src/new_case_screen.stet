@@ -3,6 +3,7 @@ import locale
 import router
 import text_search
 import widgets/combobox { Option, SearchableSelect }
+import ../../share/record { days_of_notice }
 import ../../src/intake
 import ../../src/providers
 import ./layout { Field, FormButtons, Shell }
@@ -77,7 +78,7 @@ view NewCaseScreen() at "/new-case" in Shell {
         />
         <Field
           label="Accounts due by"
-          hint="After that, you can go on without one."
+          hint="At least {days_of_notice} days from today. After that, you can go on without one."
           name="due"
           type="date"
           value={@usual_due}

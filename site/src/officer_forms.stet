@@ -3,7 +3,7 @@ import calls { Seen }
 import drafts
 import editing { Draft }
 import ../../share/dispute { Side }
-import ../../share/record { Explanation }
+import ../../share/record { Explanation, days_of_notice }
 import ../../share/seen { WholeCase }
 import ../../src/case_file { CaseFile }
 import ../../src/judging
@@ -63,7 +63,13 @@ pub view ReopenForm(file: CaseFile, seen: Seen<Int>, side: Side, on.close) {
       <label>
         "What they should look at" <textarea value={edit @why} rows="3" required></textarea>
       </label>
-      <Field label="New due date" name="due" type="date" required/>
+      <Field
+        label="New due date"
+        hint="At least {days_of_notice} days from today."
+        name="due"
+        type="date"
+        required
+      />
       <drafts.Autosave name="reopening {side.name}"/>
       <FormButtons label="Reopen" on.cancel={on.close()}/>
     </form>
@@ -97,7 +103,13 @@ pub view AmendForm(file: CaseFile, on.close) {
           required
         />
         <Field label="Phone number" type="tel" value={edit @draft.line} required/>
-        <Field label="Accounts due by" type="date" value={edit @draft.due} required/>
+        <Field
+          label="Accounts due by"
+          hint="An earlier day needs {days_of_notice} days' notice."
+          type="date"
+          value={edit @draft.due}
+          required
+        />
       </div>
       <p class="muted">"Both sides will see the change in the case's history."</p>
       <FormButtons label="Save" on.cancel={on.close()}/>
