@@ -54,3 +54,35 @@ test "a decided case is read just as it was" {
   expect case.rulings == old_case().rulings and case.history == old_case().history
   expect case.final_award() == some(51.00)
 }
+
+fn day(number: Int) -> time.Date { time.date(Moment.epoch() + 24h * number) }
+
+fn due_on(number: Int) -> Particulars { Particulars { ..old_case().particulars, due: day(number) } }
+
+// Each of these was done at noon on day 10, in a case that was due on day 12.
+test "a due date that was set with less notice isn't past until seven days have gone by" {
+  (what, last_day) = each<(Happening, Int)>(
+    (:amended(due_on(10)), 17),
+    (:reopened(:customer, "Again.", day(13)), 17),
+    (:amended(due_on(12)), 12),
+    (:amended(due_on(13)), 13),
+  )
+  case = Case.upgrade(CaseV1 {
+    ..old_case(),
+    particulars: Particulars { ..due_on(0), due: what.due() else never },
+    history: [
+      Event { at: Moment.epoch(), by: "Olga", what: :opened(due_on(12)) },
+      Event { at: day(10).start_of_day() + 12h, by: "Olga", what },
+    ],
+  })
+
+  midnight = day(last_day + 1).start_of_day()
+  expect not case.is_past_due(midnight - 1ms) and case.is_past_due(midnight)
+}
+
+test "nor is one that a case was opened with" {
+  opening = Event { at: day(10).start_of_day(), by: "Olga", what: :opened(due_on(10)) }
+  case = Case.upgrade(CaseV1 { ..old_case(), particulars: due_on(10), history: [opening] })
+  midnight = day(18).start_of_day()
+  expect not case.is_past_due(midnight - 1ms) and case.is_past_due(midnight)
+}
