@@ -55,7 +55,7 @@ And the rest:
 - An outage or a pause has to have ended, and can't be from before the year 2000.
 - An account has up to 100 entries, and up to 10 files of 5 MB. An empty one can be submitted, and says that service was never down.
 - A rate is from $0.01 to $10,000 an hour, and a grace period is at most 30 days.
-- Opening a case, reopening an account and bringing a due date forward each need a due date at least seven days after today, in the case's time zone. An amendment may move it to any later day that hasn't ended, or leave it alone.
+- Opening a case, reopening an account and bringing a due date forward each need a due date at least seven days after today, in the case's time zone. An amendment may move it to any later day that hasn't ended, or leave it alone. A due date that an earlier release set with less notice is shown as it was, but doesn't count as passed until those seven days have.
 - A side can still write after the due date, until the officer closes its account.
 - Reopening an account sets a new due date for the case, which can't cut the other side's time short.
 - A ruling lapses if, with both accounts in, its dispute has gone, or its worth stands for more paid minutes than when it was ruled on. A submission, a closing or a new grace period can cause that, and a new rate alone can't. A dispute has gone unless it has the same times and is reported by the same sides.

@@ -1,9 +1,12 @@
 // A case as it's saved.
+import time
 import zone { Zone }
 import server/backend_uploads { SavedFile }
 import server/store
 import ../share/dispute { Dispute, Kind, Lapse, Ruling, Side }
-import ../share/record { Decision, Entry, Event, Particulars, Seat, Stage, Standing }
+import ../share/record {
+  Decision, Entry, Event, Particulars, Seat, Stage, Standing, days_of_notice,
+}
 import ../share/seen { Contents, WholeCase }
 import ../share/span { Span }
 import ../share/terms { Money }
@@ -116,8 +119,24 @@ spec fn Case.has_a_draft(self) -> Bool {
 
 pub fn Case.clocks(self) -> Zone { local_time.zone_named(@time_zone) }
 
+// An earlier release allowed a due date with less notice, and then the sides get the rest of it.
 pub fn Case.is_past_due(self, now: Moment) -> Bool {
-  @particulars.due < local_time.today(@time_zone, now)
+  today = local_time.today(@time_zone, now)
+  @particulars.due < today
+    and today.day_number() - local_time.today(@time_zone, @last_notice()).day_number()
+      > days_of_notice
+}
+
+// When it was last opened or reopened, or had its due date brought forward.
+fn Case.last_notice(self) -> Moment {
+  var given = @opened_at, due: time.Date? = none
+  for event in @history {
+    next = event.what.due() else continue
+    if event.what is not :amended(_) or (due is some(was) and next < was) { given = event.at }
+    due = next
+  }
+
+  given
 }
 
 // What's owed if one side's statement is taken as it stands, pauses and all.
