@@ -1,10 +1,13 @@
 import test_tabs { BrowserTab, css }
-import server/scenarios { anonymous, checkpoint, wait }
+import server/scenarios { Checkpoint, anonymous, as_user, checkpoint, wait }
+import ../share/dispute { Side }
 import ../share/record { Particulars }
 import ./account { mailed_code, signed_in }
 import ./desk { Desk, complaint_by, march, new_desk, usual_particulars, wait_until }
+import ./case_file
 import ./intake
 import ./main { play }
+import ./people { id_of }
 import ./providers
 import ./reset
 
@@ -75,5 +78,57 @@ test "the officer is told that a provider has no agent, until one is added" {
     anonymous().send(Server.reset.set_password(mailed_code("al", since), "a-password"))
     wait(15s)
     expect reasons(tab).is_empty()
+  })
+}
+
+data SignIn { is_accepted: Bool, is_disabled: Bool }
+type SignIns = List<SignIn> where it.size <= 2
+
+fn bring_to(desk: Desk, name: Str, state: SignIn, since: Checkpoint) {
+  wait(1m)
+  if state.is_accepted {
+    anonymous().send(Server.reset.set_password(mailed_code(name, since), "a-password"))
+  }
+
+  if state.is_disabled {
+    desk.olga.send(Server.people.set_disabled(id_of(desk.olga, name), true))
+  }
+}
+
+// This really tries, so that it doesn't share the server's idea of who can.
+fn can_write_as(desk: Desk, name: Str, side: Side) -> Bool {
+  reply = anonymous().post_call(Server.account.sign_in("{name}@example.com", "a-password"))
+  reply.status() < 300
+    and as_user(name).with_login(reply).send(Server.case_file.get(desk.id)).seat == :side(side)
+}
+
+test "the case, the confirmation and the history each say so just when a side can't get in" (
+  customer: SignIn,
+  agents: SignIns,
+  is_customer_an_agent: Bool,
+) {
+  set_time_limit(3m)
+  play(() => {
+    (first, since) = (new_desk(), checkpoint())
+    desk = open_for(first, "bo", first.olga.send(Server.providers.add("Acme")))
+    agent_names = List.filled_by(agents.size, i => "agent{i}")
+    for name in agent_names + (if is_customer_an_agent { ["bo"] } else { [] }) {
+      desk.olga.send(Server.providers.add_agent(desk.provider_id, name, "{name}@example.com"))
+    }
+
+    bring_to(desk, "bo", customer, since)
+    for i, agent in agents { bring_to(desk, agent_names[i], agent, since) }
+    wait_until(march(16))
+
+    tab = desk.olga.open_tab("/cases/{desk.id}")
+    tab.click("History")
+    for side in Side.all {
+      is_out = not (agent_names + ["bo"]).any(name => can_write_as(desk, name, side))
+      expect tab.is_visible("Nobody can sign in as the {side.name}") == is_out
+      tab.click("Close the {side.name}'s account")
+      expect tab.has_text(css("dialog"), "Nobody on that side can sign in") == is_out
+      tab.click("Close it")
+      expect tab.texts(css(".history p"))[0].ends_with("could sign in.") == is_out
+    }
   })
 }
