@@ -65,6 +65,6 @@ And the rest:
 - Until a case is decided, its officer can change a ruling, amend the terms, or dismiss it with no award. A dismissed case counts as decided.
 - An unsaved entry, or an officer's unsaved reasons, are kept on the device for that person until they're saved, canceled or discarded, even through a sign-out.
 - A printout has the whole of each timeline, and once the case is decided, every ruling. The accounts or the history follow if that tab is open.
-- A customer or an agent who is new is invited by email. An invitation to a case's customer can't be withdrawn.
+- A customer or an agent who is new is invited by email. An invitation lasts 30 days. One to a case's customer can't be withdrawn.
 - Someone who is both a case's customer and its provider's agent acts as the customer in it.
 - Both sides get an email when a case is opened, amended or decided, and a side gets one when its account is closed or reopened. The officer gets one when the last account is submitted. An email has the case's number and a link, and no names or amounts. One about an opening, a reopening or a changed due date gives that date.

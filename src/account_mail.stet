@@ -10,6 +10,9 @@ import server/members
 import server/password_reset
 import ./mail_settings { Mailer }
 
+// This outlasts the usual due date.
+const days_to_accept = 30
+
 // Keeps someone from waiting for a mail that can't come.
 pub fn check_can_send() {
   _ = read_settings() catch _ { fail calls.forbidden("This site can't send email yet.") }
@@ -48,7 +51,8 @@ pub fn send_links<D: members.Database>(database: D) {
       database,
       code => link_text(site_url, code, "an hour"),
       subject: "Reset your password",
-      invitation_text: code => link_text(site_url, code, "a week of being invited"),
+      invitation_lifetime: 24h * days_to_accept,
+      invitation_text: code => link_text(site_url, code, "{days_to_accept} days of being invited"),
       invitation_subject: "You're invited to Outage Desk",
     )
   }
