@@ -4,7 +4,6 @@
 The brief leaves these open. Each has the answer that the app gives today.
 
 These can cost a side money, so settle them before the next release:
-- **May an account be closed if its side could never sign in?** Yes, and an empty one says that service was never down. An invitation lasts a week, though the form suggests two weeks to answer, and only an officer can send another. A provider may have no agent at all. The alternative is to warn the officer, or to refuse.
 - **May a provider's former agent judge its cases?** Not those that were opened before they left, whether or not they wrote in them. They may judge later ones at once, even about an outage from their own time there. The alternative is a waiting period.
 - **Which hour is meant when the clocks go back?** The first. So an outage that ends in the second is paid up to an hour short, and one that starts in it up to an hour long. The alternative is for the form to ask.
 - **What if a case is opened under the wrong email address?** Whoever has that address is its customer for good, and can read it even once it's dismissed, unless they're disabled. The alternative is to let the officer correct it.
@@ -66,5 +65,8 @@ And the rest:
 - An unsaved entry, or an officer's unsaved reasons, are kept on the device for that person until they're saved, canceled or discarded, even through a sign-out.
 - A printout has the whole of each timeline, and once the case is decided, every ruling. The accounts or the history follow if that tab is open.
 - A customer or an agent who is new is invited by email. An invitation lasts 30 days. One to a case's customer can't be withdrawn.
+- While an undecided case has a draft account and nobody on that side can sign in, it tells officers so, and why: the invitation isn't accepted, the sign-in is disabled, or the provider has no agent. A side isn't told, even if they're an officer.
+- The case's officer can send an unaccepted invitation again from there, which ends the old link. Only an admin can if that person was invited as an officer.
+- Such an account can still be closed when it's late. The confirmation warns of it, and the history says that nobody on that side could sign in.
 - Someone who is both a case's customer and its provider's agent acts as the customer in it.
 - Both sides get an email when a case is opened, amended or decided, and a side gets one when its account is closed or reopened. The officer gets one when the last account is submitted. An email has the case's number and a link, and no names or amounts. One about an opening, a reopening or a changed due date gives that date.

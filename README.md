@@ -53,6 +53,7 @@ No change makes a provider's agent an officer, or an officer an agent. An earlie
 - Turning typed times into minutes, the limits on entries and files, mail, and that a reopening doesn't cut the other side's time short.
 - How unpaid time is split into grace and pauses, a case's stage, and which notes and which lapse are beside a dispute.
 - That a ruling which an earlier release saved counts as made at its present worth, and that a due date which it set with less notice still leaves seven days.
+- How long an invitation lasts, and what the case and its history say when nobody on a side can sign in.
 - Old screens, simultaneous changes, lost replies, crashes and restarts.
 - The whole page, including how it shows the figures and draws the timelines.
 - What a printed decision says, and that it fits across A4 paper. Its colors, its page breaks and the opening of the print dialog aren't tested.

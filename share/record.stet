@@ -40,6 +40,7 @@ pub type Happening =
   | took_over
   | decided(Outcome)
   | lapsed(ruling: Ruling, why: Lapse)
+  | closed_locked_out(Side)  // It was closed while nobody on that side could sign in.
 
 // The case's due date just after this, if it gives one.
 pub fn Happening.due(self) -> time.Date? {

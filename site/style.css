@@ -75,6 +75,7 @@ main { overflow-wrap: break-word }
 .banner.yours { --tone: var(--disputed) }
 .banner.awarded { --tone: var(--award) }
 .banner.decision { align-items: start }
+.lockout > div { --gap: .5rem; min-width: 0 }
 #details { outline: 0 }
 
 @media (width < 40rem) {

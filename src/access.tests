@@ -9,8 +9,9 @@ import ./desk { Desk, complaint_by, during, new_desk, usual_particulars, whole_c
 import ./evidence { log_file }
 import ./intake
 import ./judging
+import ./lockouts
 import ./main { play }
-import ./people { invited }
+import ./people { id_of, invited }
 import ./procedure
 import ./providers
 import ./statements
@@ -38,7 +39,7 @@ test "only staff can tell what a member's email address is" with scenarios {
       () => admin.post_call(Server.people.invite("Amy", "amy@example.com", :member)),
     )
     write_and_submit(desk, desk.pat)
-    try_to_dismiss(desk, [desk.pat])
+    try_to_act_as_officer(desk, [desk.pat])
   })
 }
 
@@ -56,8 +57,8 @@ test "nothing tells another customer or a rival provider what's in a case" with 
       () => desk.ann.post_call(Server.statements.add(desk.id, outage)),
     )
     write_and_submit(Desk { ..desk, id }, bo)
-    try_to_dismiss(Desk { ..desk, id }, [bo, rival])
-    try_to_dismiss(desk, [bo, rival])
+    try_to_act_as_officer(Desk { ..desk, id }, [bo, rival])
+    try_to_act_as_officer(desk, [bo, rival])
   })
 }
 
@@ -73,7 +74,7 @@ test "nothing tells another customer or a rival provider that a case has been op
       () => desk.olga.post_call(Server.intake.open(complaint_by("bo", acme), usual_particulars())),
     )
     write_and_submit(desk, desk.ann)
-    try_to_dismiss(desk, [desk.ann, desk.pat])
+    try_to_act_as_officer(desk, [desk.ann, desk.pat])
   })
 }
 
@@ -89,10 +90,13 @@ fn write_and_submit(desk: Desk, side: TestClient) {
   _ = side.post_call(Server.judging.rule(desk.id, Seen.of(desk.file().questions[0]), true, ""))
 }
 
-// Nor can they for this one, which each outsider has to make.
-fn try_to_dismiss(desk: Desk, outsiders: [TestClient]) {
+// Nor can they for these, which each outsider has to make.
+fn try_to_act_as_officer(desk: Desk, outsiders: [TestClient]) {
   dismissing = Server.judging.dismiss(desk.id, whole_case(desk.file()), "Mine.")
-  for outsider in outsiders { _ = outsider.post_call(dismissing) }
+  inviting = Server.lockouts.invite_again(desk.id, id_of(desk.olga, "ann"))
+  for outsider in outsiders {
+    _ = (outsider.post_call(dismissing), outsider.post_call(inviting))
+  }
 }
 
 // List what a lower role may use after `except`, so that a route that's added later is refused too.
@@ -115,7 +119,7 @@ fn set_up_users(name: Str) -> Customer {
     staff: [copy admin, copy clerk],  // They may see every user's data.
     staff_only: [
       "/_calls/people/*", "/_calls/providers/*", "/_calls/intake/*", "/_calls/judging/*",
-      "/_calls/procedure/*",
+      "/_calls/procedure/*", "/_calls/lockouts/*",
     ],
     refused: [(signed_out, "/_calls/account/me"), (clerk, only_for_admins)],
     leavers: [(leaver, admin.new_call(Server.people.set_disabled(leaver_id, true)))],

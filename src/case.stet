@@ -121,6 +121,10 @@ pub fn Case.clocks(self) -> Zone { local_time.zone_named(@time_zone) }
 
 // An earlier release allowed a due date with less notice, and then the sides get the rest of it.
 pub fn Case.is_past_due(self, now: Moment) -> Bool {
+  claim if succeeds and result {
+    case_rules.has_ended(@particulars.due, @time_zone, now) == true
+  }
+
   today = local_time.today(@time_zone, now)
   @particulars.due < today
     and today.day_number() - local_time.today(@time_zone, @last_notice()).day_number()
@@ -197,6 +201,7 @@ pub fn Case.lapse_of(self, ruling: Ruling) -> Lapse? {
 
 // A ruling that has lapsed is kept only in the history, so it can never count again.
 pub fn Case.drop_lapsed_rulings(edit self, at: Moment) {
+  // The proofs of `State.rules` need these.
   claim identical(self, Case { ..old self, rulings: @rulings, history: @history })
   claim every it in @rulings { (old @rulings).has(it) and @lapse_of(it) is none }
   claim every was: Case { case_rules.keeps_no_outdated_ruling(was, self) }

@@ -13,7 +13,6 @@ import ../share/record { Happening }
 import ./account_mail
 import ./case { Case }
 import ./mail_settings { Mailer }
-import ./roles { Role }
 import ./state { database, State }
 
 data Notice { user_id: Text, case_id: Text, news: Text }
@@ -29,6 +28,9 @@ Notices is jobs.Queue {
 
 // The mail is queued in the same change as what it's about, so a crash can't lose it.
 pub fn announce(db: State, edit tx: Tx, case_id: Str, case: Case, what: Happening) {
+  // This keeps the mail out of the proofs of `State.rules`.
+  claim tx.now == old tx.now and tx.user_id == old tx.user_id and tx.role == old tx.role
+
   (readers, news) = audience(db, case, what) else return
   for user_id in readers {
     Notices {}.add(edit tx, user_id, Notice { user_id, case_id, news })
@@ -36,7 +38,7 @@ pub fn announce(db: State, edit tx: Tx, case_id: Str, case: Case, what: Happenin
 }
 
 fn audience(db: State, case: Case, what: Happening) -> (List<Text>, Text)? {
-  both_sides = Side.all.flat_map(side => people_on(db, case, side))
+  both_sides = Side.all.flat_map(side => db.people_on(case, side))
   due = in_words(case.particulars.due)
   match what {
     :opened(_) => (both_sides, "has been opened, and needs your account by {due}")
@@ -44,8 +46,9 @@ fn audience(db: State, case: Case, what: Happening) -> (List<Text>, Text)? {
       (both_sides, "has been amended, and accounts are now due by {due}")
     :amended(_) => (both_sides, "has been amended")
     :submitted(_) if case.has_both_statements() => ([case.officer.id], "is ready for your rulings")
-    :closed(side) => (people_on(db, case, side), "is going on with your account as it stood")
-    :reopened(side, _, _) => (people_on(db, case, side), "needs your account again by {due}")
+    :closed(side) | :closed_locked_out(side) =>
+      (db.people_on(case, side), "is going on with your account as it stood")
+    :reopened(side, _, _) => (db.people_on(case, side), "needs your account again by {due}")
     :decided(_) => (both_sides, "has been decided")
     :submitted(_) | :ruled(_) | :took_over | :lapsed(_, _) => none
   }
@@ -56,16 +59,6 @@ fn in_words(day: time.Date) -> Text { zone.format("%B %-d, %Y", day.start_of_day
 // Whether the last line of the history that gives a due date differs from the one before.
 fn has_moved_due_date(case: Case) -> Bool {
   case.history.filter_map(it => it.what.due()) is [.., was, now] and was != now
-}
-
-fn people_on(db: State, case: Case, side: Side) -> List<Text> {
-  // Nobody is mailed as a side that they don't sit as.
-  claim every id in result {
-    case.seat_of(db.actor(id, Role.member.rank())) == some(:side(side))
-  }
-
-  if side is :customer { return [case.customer.id] }
-  db.agents_of(case.provider.id).filter(id => id != case.customer.id)
 }
 
 // Runs until the server stops. `account_mail.send_links` logs what's wrong with the settings.

@@ -3,9 +3,10 @@ import server/scenarios { Checkpoint, anonymous, as_user, checkpoint, wait }
 import ../share/dispute { Side }
 import ../share/record { Particulars }
 import ./account { mailed_code, signed_in }
-import ./desk { Desk, complaint_by, march, new_desk, usual_particulars, wait_until }
+import ./desk { Desk, complaint_by, march, new_desk, usual_particulars, wait_until, whole_case }
 import ./case_file
 import ./intake
+import ./judging
 import ./main { play }
 import ./people { id_of }
 import ./providers
@@ -130,5 +131,67 @@ test "the case, the confirmation and the history each say so just when a side ca
       tab.click("Close it")
       expect tab.texts(css(".history p"))[0].ends_with("could sign in.") == is_out
     }
+  })
+}
+
+test "officers are told why each agent can't sign in, and the sides are told nothing" {
+  play(() => {
+    desk = new_desk()
+    desk.olga.send(Server.providers.add_agent(desk.provider_id, "ivy", "ivy@example.com"))
+    expect desk.olga.send(Server.lockouts.list(desk.id)).is_empty()
+
+    desk.olga.send(Server.people.set_disabled(id_of(desk.olga, "pat"), true))
+    colleague = signed_in("admin").open_tab("/cases/{desk.id}")
+    expect reasons(colleague).sorted() == [
+      "The sign-in of pat (pat@example.com) is disabled.",
+      "ivy (ivy@example.com) hasn't accepted the invitation.",
+    ]
+    expect colleague.count(css(".lockout button")) == 0
+    expect desk.olga.open_tab("/cases/{desk.id}").count(css(".lockout button")) == 1
+    expect desk.ann.open_tab("/cases/{desk.id}").count(css(".lockout")) == 0
+    expect desk.ann.send(Server.lockouts.list(desk.id)) fails e and e.kind is :forbidden
+
+    desk.olga.send(Server.judging.dismiss(desk.id, whole_case(desk.file()), "Withdrawn."))
+    expect desk.olga.send(Server.lockouts.list(desk.id)).is_empty()
+  })
+}
+
+test "only a case's officer invites again from it, and only a side that could then get in" {
+  play(() => {
+    (first, admin) = (new_desk(), signed_in("admin"))
+    admin.send(Server.people.invite("otto", "otto@example.com", :officer))
+    (desk, ottos) =
+      (open_for(first, "bo", first.provider_id), open_for(first, "otto", first.provider_id))
+    desk.olga.send(Server.providers.add_agent(desk.provider_id, "dee", "dee@example.com"))
+    desk.olga.send(Server.people.set_disabled(id_of(admin, "dee"), true))
+
+    for (caller, id, name, refusal) in [
+      (admin, desk.id, "bo", "Only this case's officer can do that."),
+      (desk.olga, first.id, "bo", "They aren't on either side of this case."),
+      (desk.olga, desk.id, "pat", "They've already accepted."),
+      (desk.olga, desk.id, "dee", "That person's sign-in is disabled."),
+    ] {
+      expect caller.send(Server.lockouts.invite_again(id, id_of(admin, name))) fails e
+        and e.message == refusal
+    }
+
+    // That would let an officer renew a role that only an admin can give.
+    expect desk.olga.send(Server.lockouts.invite_again(ottos.id, id_of(admin, "otto"))) fails e
+      and e.message == "They were invited as an officer, so an admin has to do that."
+  })
+}
+
+test "an invitation that has expired is sent again, and lets its customer write" {
+  play(() => {
+    (first, since) = (new_desk(), checkpoint())
+    desk = open_for(first, "bo", first.provider_id)
+    expired = mailed_code("bo", since)
+    wait(31 * 24h)
+    expect anonymous().send(Server.reset.set_password(expired, "a-password")) fails _
+
+    (olga, later) = (signed_in("olga"), checkpoint())
+    olga.send(Server.lockouts.invite_again(desk.id, id_of(olga, "bo")))
+    anonymous().send(Server.reset.set_password(mailed_code("bo", later), "a-password"))
+    desk.submit(signed_in("bo"), [])
   })
 }

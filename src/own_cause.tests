@@ -5,6 +5,7 @@ import server/scenarios { checkpoint, wait }
 import ./account { mail_to, signed_in }
 import ./desk { Desk, complaint_by, new_desk, usual_particulars }
 import ./intake
+import ./lockouts
 import ./main { play }
 import ./people { id_of, invited }
 import ./providers
@@ -129,5 +130,17 @@ test "the page tells an officer to leave it to a colleague" with test_tabs {
     tab.click("Manage pat@example.com")
     tab.click("Disable")
     expect tab.has_text(css("body"), "so a colleague has to do that.")
+  })
+}
+
+test "an officer can't invite their own case's agents again from another case" {
+  play(() => {
+    desk = cys_desk(:officer)
+    desk.olga.send(Server.providers.add_agent(desk.provider_id, "ivy", "ivy@example.com"))
+    cy = desk.ann
+    id = cy.send(Server.intake.open(complaint_by("bo", desk.provider_id), usual_particulars()))
+    expect cy.send(Server.lockouts.invite_again(id, id_of(cy, "ivy"))) fails e
+      and is_left_to_a_colleague(e)
+    cy.send(Server.lockouts.invite_again(id, id_of(cy, "bo")))
   })
 }

@@ -94,7 +94,7 @@ pub fn find_or_invite(
   invitee
 }
 
-fn send_invitation(staff: Staff, db: State, edit tx: Tx, email: Str) -> members.Member {
+pub fn send_invitation(staff: Staff, db: State, edit tx: Tx, email: Str) -> members.Member {
   if tx.members.by_name(email) is some(known) { access.check_may_manage(db, staff, tx, known.id) }
   password_reset.invite(edit tx, email, members.as_staff(staff), database)
 }

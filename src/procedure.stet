@@ -3,11 +3,12 @@ import calls { Edit, Seen }
 import time
 import server/backend { Tx, User }
 import ../share/dispute { Side }
-import ../share/record { Explanation, Particulars }
+import ../share/record { Explanation, Happening, Particulars }
 import ./access
 import ./account
 import ./case { Party }
 import ./local_time
+import ./lockouts
 import ./state { State }
 
 export mutation amend(
@@ -27,11 +28,12 @@ export mutation amend(
   }
 
   case.particulars = amended
-  db.record(edit tx, id, case, :amended(amended))
+  db.record_with_lapses(edit tx, id, case, :amended(amended))
   amended
 }
 
-// Takes a late statement as it stands, so that a side can't stall a case by keeping silent.
+// Takes a late statement as it stands, so that a side can't stall a case by keeping silent,
+// or by ignoring an invitation.
 export mutation close(
   user: User,
   edit db: State,
@@ -50,8 +52,10 @@ export mutation close(
     fail calls.invalid("They have until the end of the due date.")
   }
 
+  is_locked_out = lockouts.find(db, tx.members, case, side) is not none
   case.statement(side).standing = :closed
-  db.record(edit tx, id, case, :closed(side))
+  what: Happening = if is_locked_out { :closed_locked_out(side) } else { :closed(side) }
+  db.record_with_lapses(edit tx, id, case, what)
 }
 
 export mutation reopen(

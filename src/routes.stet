@@ -10,6 +10,7 @@ import ./docket
 import ./evidence
 import ./intake
 import ./judging
+import ./lockouts
 import ./people
 import ./procedure
 import ./providers
@@ -32,6 +33,7 @@ pub fn add(edit router: backend.Router) {
   evidence.add_routes(edit router)
   intake.add_routes(edit router)
   judging.add_routes(edit router)
+  lockouts.add_routes(edit router)
   people.add_routes(edit router)
   procedure.add_routes(edit router)
   providers.add_routes(edit router)

@@ -4,6 +4,7 @@ import server/members
 import server/private_rows { Private }
 import server/saved_state
 import server/store
+import ../share/dispute { Side }
 import ../share/record { Event, Happening }
 import ./case { Actor, Case, Departure }
 import ./case_mail
@@ -252,17 +253,43 @@ pub fn State.agents_of(self, provider_id: Str) -> List<Text> {
   @employers.all().keys().filter(id => @employers.get(id) == provider_id)
 }
 
+pub fn State.people_on(self, case: Case, side: Side) -> List<Text> {
+  // Nobody is mailed or counted as a side that they don't sit as.
+  claim every id in result {
+    case.seat_of(@actor(id, Role.member.rank())) == some(:side(side))
+  }
+
+  if side is :customer { return [case.customer.id] }
+  @agents_of(case.provider.id).filter(id => id != case.customer.id)
+}
+
 pub fn State.save_case(edit self, id: Str, take case: Case) {
   @cases.put(id, Private(case.customer.id, case))
 }
 
-// Saves a case, with a line in its history for what the user has just done and for each ruling that
-// lapses by it, and tells the people whom that concerns.
+// Saves a case, with a line in its history for what the user has just done, and tells the
+// people whom that concerns.
 pub fn State.record(edit self, edit tx: saved_state.Tx, id: Str, take case: Case, what: Happening) {
+  @add_line(edit tx, id, edit case, what)
+  @save_case(id, case)
+}
+
+// The same, for a step that brings a statement in or changes the terms.
+pub fn State.record_with_lapses(
+  edit self,
+  edit tx: saved_state.Tx,
+  id: Str,
+  take case: Case,
+  what: Happening,
+) {
+  @add_line(edit tx, id, edit case, what)
+  case.drop_lapsed_rulings(tx.now)
+  @save_case(id, case)
+}
+
+fn State.add_line(self, edit tx: saved_state.Tx, id: Str, edit case: Case, what: Happening) {
   case.history.push(Event { at: tx.now, by: @names.get(tx.user_id) else "", what })
   case_mail.announce(self, edit tx, id, case, what)
-  if what is :submitted(_) | :closed(_) | :amended(_) { case.drop_lapsed_rulings(tx.now) }
-  @save_case(id, case)
 }
 
 // Whether `rule` is true of each case that was edited, as it was and as it is now.

@@ -96,5 +96,5 @@ export mutation submit(user: User, edit db: State, edit tx: Tx, id: Text, seen: 
   var case = found
   seen.check_unchanged(case.statement(side).contents())
   case.statement(side).standing = :submitted
-  db.record(edit tx, id, case, :submitted(side))
+  db.record_with_lapses(edit tx, id, case, :submitted(side))
 }

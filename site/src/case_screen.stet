@@ -6,6 +6,7 @@ import ./amounts { Amounts }
 import ./disputes { Disputes }
 import ./history { History }
 import ./layout { Shell }
+import ./lockout_alerts { LockoutAlerts }
 import ./next_step { DecisionNotice, NextStep }
 import ./officer_actions { CaseMenu, TakeOverButton }
 import ./statement_cards { Statements }
@@ -37,6 +38,7 @@ view CaseScreen(id: Text) at "/cases/{id}" in Shell {
     <DecisionNotice file={@file} decision={decision}/>
   } else {
     <NextStep file={@file} on.write={go_to(:accounts)} on.rule={go_to(:disputes)}/>
+    if @file.stage is :collecting and @file.seat is not :side(_) { <LockoutAlerts file={@file}/> }
   }
   <Amounts file={@file}/>
   <Timelines file={@file}/>

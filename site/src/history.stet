@@ -27,6 +27,8 @@ fn describe(what: Happening, zone: Str) -> Text {
     :amended(particulars) => "amended the case: {summary(particulars)}"
     :submitted(side) => "submitted the {side.name}'s account."
     :closed(side) => "closed the {side.name}'s account, which was late."
+    :closed_locked_out(side) =>
+      "closed the {side.name}'s account, which was late. Nobody on that side could sign in."
     :reopened(side, why, due) =>
       "reopened the {side.name}'s account until {locale.date(due)}. {why}"
     :ruled(ruling) => "ruled on {period(ruling.dispute.span, zone)}: {verdict(ruling.dispute.kind, ruling.is_upheld)}. {ruling.reason}"

@@ -5,6 +5,7 @@ import widgets/dialog
 import widgets/menus
 import ../../share/dispute { Side }
 import ../../src/case_file { CaseFile, SideFile }
+import ../../src/lockouts
 import ../../src/procedure
 import ./officer_forms { AmendForm, DecideForm, DismissForm, ReopenForm }
 import ./shown
@@ -56,7 +57,13 @@ pub view CloseButton(file: CaseFile, party: SideFile) {
 
   <button
     on.click={
-      detail = "Their draft is taken as it stands. You can reopen it later."
+      is_locked_out = (await Server.lockouts.list(file.id)).any(it => it.side == party.side)
+      warning = if is_locked_out {
+        "Nobody on that side can sign in, and the history will say so. "
+      } else {
+        ""
+      }
+      detail = "{warning}Their draft is taken as it stands. You can reopen it later."
       if await dialog.confirm("Go on without {party.name}?", detail: detail, accept: "Close it") {
         await Server.procedure.close(file.id, @decision.seen, party.side)
       }
