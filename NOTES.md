@@ -1,14 +1,13 @@
 # Notes
 
 ## Open questions
-The brief leaves these open. Each has the answer that the app gives today.
+- **Should an officer's or an admin's invitation still end after a week?** Today it lasts 30 days, like a customer's or an agent's, since Stet's sign-in has one lifetime for them all. An admin can withdraw it sooner.
 
-These can cost a side money, so settle them before the next release:
-- **May a provider's former agent judge its cases?** Not those that were opened before they left, whether or not they wrote in them. They may judge later ones at once, even about an outage from their own time there. The alternative is a waiting period.
-- **Which hour is meant when the clocks go back?** The first. So an outage that ends in the second is paid up to an hour short, and one that starts in it up to an hour long. The alternative is for the form to ask.
-- **What if a case is opened under the wrong email address?** Whoever has that address is its customer for good, and can read it even once it's dismissed, unless they're disabled. The alternative is to let the officer correct it.
-
-And the rest:
+## Settled questions
+The brief left these open, and the owner has kept these answers.
+- **May a provider's former agent judge its cases?** Not those that were opened before they left, whether or not they wrote in them. They may judge later ones at once, even about an outage from their own time there.
+- **Which hour is meant when the clocks go back?** The first. So an outage that ends in the second is paid up to an hour short, and one that starts in it up to an hour long.
+- **What if a case is opened under the wrong email address?** Whoever has that address is its customer for good, and can read it even once it's dismissed, unless they're disabled. So it has to be dismissed and opened anew, with that sign-in disabled.
 - **Does each outage have its own grace period?** Yes. Outages that overlap or touch are merged first, and the merged outage has one.
 - **Does a pause stop the grace period's clock?** No. The grace period runs from the start of the outage. A pause inside it takes nothing off, and no new one begins after a pause.
 - **Does a pause that both sides report need the officer?** Yes. Every pause does.

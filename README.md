@@ -20,7 +20,7 @@ Of every mutation, in `State.rules`. These are checked on every save too:
 - An award waits for both accounts and a ruling on every dispute. It's then what the calculation below gives for the saved entries, terms and rulings.
 
 Of a case that was saved before rulings could lapse:
-- It can always be read. If it's decided, it keeps its rulings and its history. Otherwise, with both accounts in, it's left with no ruling that should have lapsed.
+- Converting it never panics. If it's decided, it keeps its rulings and its history. Otherwise, with both accounts in, it's left with no ruling that should have lapsed.
 
 Of the calculation, for any outages, pauses and rulings:
 - A minute is paid exactly when service was down in it and for the whole grace period before it, and it isn't paused. It's counted once, and the total is right to the nearest cent. That holds for the award and for the amount under each account.
@@ -39,6 +39,7 @@ Of reading:
 ### Where the proofs stop
 - They take Stet's store, sign-in and time zone data on trust, and say nothing of a call that panics, or of how long one takes.
 - Due dates, and whether an agent left before a case was opened, go by the server's clock.
+- The rules can't see sign-ins, so they say nothing of who is disabled or invited.
 - The rules are about changes, so they don't go back over what an earlier release saved. In particular, nothing is known of an agent who was removed before leavings were recorded.
 
 ## What's checked on every save, and not proved
@@ -61,12 +62,16 @@ No change makes a provider's agent an officer, or an officer an agent. An earlie
 ## Whom it trusts
 Officers see every case, choose each provider's agents and can disable a member, and an admin can demote or disable any other. One who is the customer in an undecided case has to leave its officer and its provider's agents to a colleague. That can't stop an accomplice who was named earlier, or by a colleague, and an admin can make anyone a colleague. Evidence is shared as it was uploaded, so a photo may say where it was taken.
 
+## Limits
+- When the clocks go back, a time in the repeated hour means its first occurrence. An outage that starts or ends in the second can be paid up to an hour wrong.
+- A customer's address can't be corrected. A case under a wrong one has to be dismissed and opened anew, with that sign-in disabled, since whoever has the address could still read it.
+
 ## Reading the code
 | For | Read |
 |-|-|
 | The calculation | src/timeline.stet, compensation.stet and comparison.stet |
 | What its figures are proved to be | src/merits.stet and pricing_proofs.stet |
-| What's saved, and how it may change | src/case.stet, case_rules.stet and state.stet |
+| What's saved, and how it may change | src/case.stet, case_rules.stet and state.stet, and old_cases.stet for earlier releases' |
 | Who may do what | src/access.stet, and privacy.stet for what outsiders learn |
 | What the page calls | src/intake.stet, statements.stet, judging.stet and the others in routes.stet |
 | The page | site/src/app.stet and case_screen.stet |
@@ -76,7 +81,7 @@ The page uses Stet's look, data table, uploads, icons, dialogs, toasts, tabs, me
 ## Putting it online
 Stet's pages are experimental.
 
-For a hosting service, run `stet release --verify --target x86_64-linux-gnu` and then `stet deploy docker`, which adds a Dockerfile and out/backup. Ship everything in out/, and give it these settings. `stet doc DEPLOY BACKUPS` has the rest. Back up before you upgrade from a release in which rulings didn't lapse, since that one won't start on the newer data.
+For a hosting service, run `stet release --verify --target x86_64-linux-gnu` and then `stet deploy docker`, which adds a Dockerfile and out/backup. Ship everything in out/, and give it these settings. `stet doc DEPLOY BACKUPS` has the rest. Back up before you upgrade from a release in which rulings didn't lapse, since that one won't start on the newer data. The first start after that prices the saved rulings, which can take some seconds.
 - HOST=0.0.0.0 serves other machines, and PORT is 8080 by default. HOSTS lists the names that people call it by, separated by commas, such as notes.example.com or a router's nas.lan or nas.fritz.box. The server refuses any other, apart from an address or a local name such as localhost.
 - STET_BEHIND_PROXY=https says that a proxy in front of it handles TLS. With no proxy, as on a local network, set it to `none`. Passwords and cookies then travel unencrypted.
 - DATA is the folder that it saves in, which has to be on a disk that lasts. After the first start, set DATA_THERE=1, so that it won't start empty if that disk is missing. Back it up with `out/backup --from FOLDER --to NEW_FOLDER`, and never with cp.
