@@ -204,7 +204,7 @@ pub fn Case.drop_lapsed_rulings(edit self, at: Moment) {
   // The proofs of `State.rules` need these.
   claim identical(self, Case { ..old self, rulings: @rulings, history: @history })
   claim every it in @rulings { (old @rulings).has(it) and @lapse_of(it) is none }
-  claim every was: Case { case_rules.keeps_no_outdated_ruling(was, self) }
+  claim case_rules.has_no_outdated_ruling(self)
   claim if (old @rulings).all_distinct(it => it.dispute) { @rulings.all_distinct(it => it.dispute) }
   claim @history.starts_with(old @history)
   claim case_rules.drops_only_lapsed_rulings(old self, self, at)

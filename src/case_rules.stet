@@ -102,15 +102,18 @@ pub fn rules_only_on_disputes(was: Case, now: Case) -> Bool {
 
 // A ruling needn't be weighed again while the statements stay in, and the terms stay the same.
 pub fn keeps_no_outdated_ruling(was: Case, now: Case) -> Bool {
-  if not now.has_both_statements() { return true }
   is_as_it_was = was.has_both_statements()
     and now.by_customer.entries == was.by_customer.entries
     and now.by_provider.entries == was.by_provider.entries
     and now.particulars.terms == was.particulars.terms
-  if is_as_it_was and now.rulings == was.rulings { return true }
-  now.rulings.all(
-    it => (is_as_it_was and was.rulings.has(it)) or now.comparison().lapse_of(it) is none
-  )
+  (is_as_it_was and now.rulings == was.rulings)
+    or (is_as_it_was
+      and now.rulings.all(it => was.rulings.has(it) or now.comparison().lapse_of(it) is none))
+    or has_no_outdated_ruling(now)
+}
+
+pub fn has_no_outdated_ruling(case: Case) -> Bool {
+  not case.has_both_statements() or case.rulings.all(it => case.comparison().lapse_of(it) is none)
 }
 
 pub fn drops_only_lapsed_rulings(was: Case, now: Case, at: Moment) -> Bool {

@@ -13,7 +13,7 @@ pub fn zone_named(name: Str) -> Zone {
 
 pub fn today(time_zone: Str, now: Moment) -> time.Date { zone_named(time_zone).to_local(now).date }
 
-pub fn check_not_past(due: time.Date, time_zone: Str, now: Moment) {
+fn check_not_past(due: time.Date, time_zone: Str, now: Moment) {
   claim succeeds == (case_rules.has_ended(due, time_zone, now) == false)
 
   if due < today(time_zone, now) {
@@ -34,6 +34,14 @@ pub fn check_gives_notice(due: time.Date, time_zone: Str, now: Moment) {
       field: "due",
     )
   }
+}
+
+pub fn check_may_move(was: time.Date, due: time.Date, time_zone: Str, now: Moment) {
+  claim if succeeds and due < was { case_rules.is_a_week_off(due, time_zone, now) }
+  claim if succeeds and due != was { case_rules.has_ended(due, time_zone, now) == false }
+
+  if due < was { check_gives_notice(due, time_zone, now) }
+  if due > was { check_not_past(due, time_zone, now) }
 }
 
 pub fn past_span(from: LocalTime, until: LocalTime, clocks: Zone, now: Moment) -> Span {

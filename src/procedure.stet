@@ -21,12 +21,7 @@ export mutation amend(
   var case = access.to_judge(db, user, id)
   amended = change.over(case.particulars)
   if amended == case.particulars { return amended }
-  if amended.due < case.particulars.due {
-    local_time.check_gives_notice(amended.due, case.time_zone, tx.now)
-  } else if amended.due != case.particulars.due {
-    local_time.check_not_past(amended.due, case.time_zone, tx.now)
-  }
-
+  local_time.check_may_move(case.particulars.due, amended.due, case.time_zone, tx.now)
   case.particulars = amended
   db.record_with_lapses(edit tx, id, case, :amended(amended))
   amended
