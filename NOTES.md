@@ -1,7 +1,7 @@
 # Notes
 
 ## Open questions
-- **Should an officer's or an admin's invitation still end after a week?** Today it lasts 30 days, like a customer's or an agent's, since Stet's sign-in has one lifetime for them all. An admin can withdraw it sooner.
+- **If someone is made an officer or an admin after being invited, when do their seven days start?** Today it's when they were invited, so a link that's older than that stops working as they get the role, and an admin has to invite them again.
 
 ## Settled questions
 The brief left these open, and the owner has kept these answers.
@@ -12,7 +12,7 @@ The brief left these open, and the owner has kept these answers.
 - **Does a pause stop the grace period's clock?** No. The grace period runs from the start of the outage. A pause inside it takes nothing off, and no new one begins after a pause.
 - **Does a pause that both sides report need the officer?** Yes. Every pause does.
 - **What is one disagreement worth, when it can depend on the others?** What the customer loses if that one goes against them and all the rest go their way. A minute can hang on two disagreements, so their worths can add up to more than is at stake. The page says so when they do.
-- **Can the officer uphold part of a disputed period?** No. A ruling takes or leaves all of it. The officer can reopen an account so that its side can correct the times.
+- **Can the officer uphold part of a disputed period?** Yes. They give one to ten stretches of it in which service was down or the pause is allowed, and a reason. In the rest of it, service was working or the pause is refused.
 - **May a side read the other's account before submitting its own?** Yes. Everyone on a case sees all of it.
 - **Which currency?** US dollars.
 
@@ -31,7 +31,7 @@ The brief left these open, and the owner has kept these answers.
 4. Nothing in a decided case ever changes, and no case is ever deleted.
 5. No minute is paid twice, however the outages overlap.
 6. The grace period at the start of an outage earns nothing.
-7. A pause reduces the award only if the officer allows it.
+7. A pause reduces the award only if the officer allows it, and only in the stretches that they allow.
 8. Downtime that both sides report can't be ruled away.
 9. Only the case's officer sets its terms, rules on it or decides it, and nobody judges a case that they're a side in, or have been since it was opened.
 10. No award is made until both accounts are in and every disagreement has a ruling. It's then exactly what those rulings come to.
@@ -42,12 +42,22 @@ The brief left these open, and the owner has kept these answers.
 15. While a case is undecided, its customer can't change who acts for the provider.
 16. An award rests only on rulings that were made with at least as many paid minutes at stake as there are now.
 17. No account is closed within seven days of being opened or reopened, or of its due date being brought forward.
+18. A ruling in part settles only time inside its own dispute, and never gives more than the customer's winning all of that dispute, or less than their losing all of it.
+19. What the officer is shown before saving a ruling in part is what saving gives, if the case hasn't changed meanwhile.
 
 ## Other rules
 - Time is counted in whole minutes. An amount is the paid minutes times the hourly rate, rounded once to the nearest cent, with half a cent going to the customer.
 - Each amount is rounded by itself, so a ruling can move the award by one cent more than its dispute is said to be worth.
 - The amount under a side's account takes off that side's own pauses, whether or not they've been allowed.
 - Each pause is a dispute of its own, unless another has the very same times.
+- Each stretch of a ruling in part has to end after it starts, and lie within the dispute, ends included. The limit of ten is on those that are typed. Those that overlap or touch are saved as one, and if they cover the dispute, it's an ordinary ruling that upholds it, though it still needs a reason.
+- The form for a ruling in part starts with the dispute's own times, even if it replaces another ruling in part. As the officer types, it shows them alone what the award would be, or the range if another dispute has no ruling. That needs no reason, and saves nothing.
+- Upheld downtime joins any downtime that it touches. After a gap, however short, a new outage begins with its own grace period.
+- A dispute's worth is that of the whole dispute however it's ruled, and a ruling in part lapses just when a whole one would.
+- A ruling in part is shown with each stretch, their total length out of the dispute's, and its reason: on the dispute, in the history and in the printout.
+- On the timelines, a ruled dispute has a solid strip above the time that went to the customer, and a striped one below the time that went to the provider.
+- Where neither account has an outage or a pause for more than two days, every lane has a marked break in place of most of that time. The parts between breaks have one scale, and each shows its dates.
+- Disputes in one lane whose numbers would overlap share a marker, which lists them and zooms in on them.
 - A dispute shows the first three of each side's notes that bear on it, and says how many more the accounts have.
 - Everyone on a case types and reads times in the case's time zone, which can't be changed. A time that the clocks skipped is refused, and one that they repeated means its first occurrence.
 - An outage or a pause has to have ended, and can't be from before the year 2000.
@@ -61,9 +71,10 @@ The brief left these open, and the owner has kept these answers.
 - A ruling that an earlier release saved in an undecided case counts as made at its worth when this one first started, which is nothing if its dispute wasn't there. If both accounts were in, one whose dispute had gone lapsed then, and its line in the history has the time of the line before.
 - Submitting an account or dismissing a case is stopped once if a draft's entries or files have changed since they were shown. Closing a late account isn't, so that a side can't hold it open by editing.
 - Until a case is decided, its officer can change a ruling, amend the terms, or dismiss it with no award. A dismissed case counts as decided.
-- An unsaved entry, or an officer's unsaved reasons, are kept on the device for that person until they're saved, canceled or discarded, even through a sign-out.
+- An unsaved entry, or an officer's unsaved reasons or stretches, are kept on the device for that person until they're saved, canceled or discarded, even through a sign-out.
 - A printout has the whole of each timeline, and once the case is decided, every ruling. The accounts or the history follow if that tab is open.
 - A customer or an agent who is new is invited by email. An invitation lasts 30 days. One to a case's customer can't be withdrawn.
+- If the person is an officer or an admin when they use it, an invitation works only for seven days from when they were last invited. Asking for a new link doesn't add to that. Every invitation's mail gives both limits, since the role can change after it's sent. One that an earlier release sent counts from when they were first invited.
 - While an undecided case has a draft account and nobody on that side can sign in, it tells officers so, and why: the invitation isn't accepted, the sign-in is disabled, or the provider has no agent. A side isn't told, even if they're an officer.
 - The case's officer can send an unaccepted invitation again from there, which ends the old link. Only an admin can if that person was invited as an officer.
 - Such an account can still be closed when it's late. The confirmation warns of it, and the history says that nobody on that side could sign in.
