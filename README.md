@@ -69,7 +69,7 @@ Officers see every case, choose each provider's agents and can disable a member,
 ## Reading the code
 | For | Read |
 |-|-|
-| The calculation | src/timeline.stet, compensation.stet and comparison.stet |
+| The calculation | share/timeline.stet, src/compensation.stet and comparison.stet |
 | What its figures are proved to be | src/merits.stet and pricing_proofs.stet |
 | What's saved, and how it may change | src/case.stet, case_rules.stet and state.stet, and old_cases.stet for earlier releases' |
 | Who may do what | src/access.stet, and privacy.stet for what outsiders learn |

@@ -14,7 +14,7 @@ import ./case_rules
 import ./comparison { Comparison, Report }
 import ./compensation { Reckoning, is_past_grace, is_priced_right, reckon }
 import ./local_time
-import ./timeline { covers }
+import ../share/timeline { covers }
 
 part old_cases
 

@@ -3,7 +3,7 @@ import ../share/dispute { Dispute, Kind, Lapse, ReportedBy, Ruling }
 import ../share/span { Span, last_minute }
 import ../share/terms { Money, Terms }
 import ./compensation { Reckoning, is_past_grace, is_priced_right, reckon }
-import ./timeline { count_before, covers, merged }
+import ../share/timeline { count_before, covers, merged }
 
 part merits
 part pricing_proofs

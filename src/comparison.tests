@@ -1,5 +1,5 @@
 import ./compensation { small_spans, usual_terms }
-import ./timeline { spans_of }
+import ../share/timeline { spans_of }
 
 fn report(outages: [(Int, Int)], pauses: [(Int, Int)] = []) -> Report {
   Report { outages: spans_of(outages), pauses: spans_of(pauses) }

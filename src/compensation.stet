@@ -1,7 +1,7 @@
 // What's owed for a given list of outages and pauses.
 import ../share/span { Minute, Span, last_minute }
 import ../share/terms { GraceMinutes, HourlyRate, Money, Terms }
-import ./timeline { Timeline, count_before, covers }
+import ../share/timeline { Timeline, count_before, covers }
 
 // `down` is made up of `grace`, `paused` and `paid`.
 pub data Reckoning {

@@ -1,4 +1,4 @@
-import ./timeline { spans_of }
+import ../share/timeline { spans_of }
 
 // Ten cents a minute, after the first hour.
 pub const usual_terms = Terms { hourly_rate: 6.00, grace_minutes: 60 }

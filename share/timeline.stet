@@ -1,6 +1,6 @@
 // Sets of minutes. Each claim here is about single minutes, so it doesn't depend on how they're
 // grouped into spans.
-import ../share/span { Minute, Span, last_minute }
+import ./span { Minute, Span, last_minute }
 
 pub spec fn covers(spans: [Span], minute: Int) -> Bool {
   any span in spans { span.start <= minute < span.end }
