@@ -229,7 +229,7 @@ pub fn Case.unruled(self) -> List<Dispute> {
 pub fn Case.final_award(self) -> Money? {
   claim (result is none) == (@has_a_draft() or any dispute: Dispute { @awaits_ruling(dispute) })
   claim if result is some(amount) {
-    amount.units == @comparison().cents_owed(@comparison().lost_by(@rulings))
+    amount.units == @comparison().cents_owed(@comparison().in_force(@rulings))
   }
 
   if not @has_both_statements() or not @unruled().is_empty() { return none }

@@ -123,23 +123,35 @@ table reporter(by_customer: Bool, by_provider: Bool) -> ReportedBy {
 
 // ## Pricing them
 
-// What's owed if the disputes in `lost` go against the customer, and all the rest go their way.
-pub fn Comparison.after_losing(self, lost: [Dispute]) -> Reckoning {
+// What's owed if these rulings hold, and all the other disputes go the customer's way.
+fn Comparison.under(self, rulings: [Ruling]) -> Reckoning {
   claim is_priced_right(result, @terms.hourly_rate)
-  claim every minute: Int { covers(result.paid.spans, minute) == @is_paid(lost, minute) }
-  claim result.amount.units == @cents_owed(lost)
-  claim count_before(result.paid.spans, last_minute) == @minutes_paid(lost, last_minute)
+  claim every minute: Int {
+    covers(result.paid.spans, minute) == @is_paid(rulings, minute)
+  }
 
-  down = merged(@customer.outages + @provider.outages).without(spans_in(lost, :outage))
-  owed = reckon(@terms, down.spans, spans_in(lost, :pause))
-  proof counts_agree(self, lost, owed.paid.spans, last_minute)
+  claim result.amount.units == @cents_owed(rulings)
+  claim count_before(result.paid.spans, last_minute) == @minutes_paid(rulings, last_minute)
+
+  down = merged(@customer.outages + @provider.outages).without(time_lost(rulings, :outage))
+  owed = reckon(@terms, down.spans, time_lost(rulings, :pause))
+  proof counts_agree(self, rulings, owed.paid.spans, last_minute)
   owed
 }
 
-fn spans_in(disputes: [Dispute], kind: Kind) -> List<Span> {
-  claim every minute: Int { covers(result, minute) == is_among(disputes, kind, minute) }
+fn time_lost(rulings: [Ruling], kind: Kind) -> List<Span> {
+  claim every minute: Int { covers(result, minute) == is_lost(rulings, kind, minute) }
 
-  disputes.filter(it => it.kind == kind).map(it => it.span)
+  var lost = List<Span>()
+  for done, ruling in rulings {
+    invariant every minute: Int {
+      covers(lost, minute) == is_lost(rulings[..done], kind, minute)
+    }
+
+    if ruling.dispute.kind == kind { lost.append(ruling.time_for(:provider)) }
+  }
+
+  lost
 }
 
 // An amount, and the paid minutes that it stands for.
@@ -148,10 +160,10 @@ pub data Worth { amount: Money, minutes: Int }
 // What the customer loses by this dispute if they win all the others. No ruling on it can move the
 // award by more minutes, whatever the other rulings are.
 pub fn Comparison.worth(self, dispute: Dispute) -> Worth {
-  claim result.amount.units == @cents_owed([]) - @cents_owed([dispute])
+  claim result.amount.units == @cents_owed([]) - @cents_owed([whole_loss(dispute)])
   claim result.minutes == @minutes_hanging_on(dispute)
 
-  (won, lost) = (@after_losing([]), @after_losing([dispute]))
+  (won, lost) = (@under([]), @under([dispute.lost()]))
   Worth { amount: won.amount - lost.amount, minutes: won.paid.length() - lost.paid.length() }
 }
 
@@ -175,7 +187,7 @@ pub fn Comparison.lapse_of(self, ruling: Ruling) -> Lapse? {
 pub fn Comparison.award(self, rulings: [Ruling]) -> Reckoning {
   spec grace = @terms.grace_minutes
   claim is_priced_right(result, @terms.hourly_rate)
-  claim result.amount.units == @cents_owed(@lost_by(rulings))
+  claim result.amount.units == @cents_owed(@in_force(rulings))
 
   // Once both sides agree that an outage had outlasted its grace period, only a pause that the
   // officer allowed can keep a minute of it from being paid.
@@ -200,14 +212,13 @@ pub fn Comparison.award(self, rulings: [Ruling]) -> Reckoning {
   }
 
   disputes = @disputes()
-  lost = rulings.filter(it => not it.favors_customer() and disputes.has(it.dispute))
-  @after_losing(lost.map(it => it.dispute))
+  @under(rulings.filter(it => disputes.has(it.dispute)))
 }
 
 spec fn Comparison.is_allowed_pause(self, rulings: [Ruling], minute: Int) -> Bool {
   any it in rulings {
     it.dispute.kind is :pause
-      and it.is_upheld
+      and upholds(it, minute)
       and it.dispute.span.has(minute)
       and @is_dispute(it.dispute)
   }
@@ -216,7 +227,7 @@ spec fn Comparison.is_allowed_pause(self, rulings: [Ruling], minute: Int) -> Boo
 spec fn Comparison.is_rejected_outage(self, rulings: [Ruling], minute: Int) -> Bool {
   any it in rulings {
     it.dispute.kind is :outage
-      and not it.is_upheld
+      and not upholds(it, minute)
       and it.dispute.span.has(minute)
       and @is_dispute(it.dispute)
   }
@@ -224,17 +235,18 @@ spec fn Comparison.is_rejected_outage(self, rulings: [Ruling], minute: Int) -> B
 
 // The award if every dispute that has no ruling yet goes against the customer.
 pub fn Comparison.least_award(self, rulings: [Ruling]) -> Reckoning {
-  claim result.amount.units == @cents_owed(@not_won_by(rulings))
+  claim result.amount.units == @cents_owed(@at_worst(rulings))
 
-  won = rulings.filter(it => it.favors_customer()).map(it => it.dispute)
-  lost = @disputes().filter(it => not won.has(it))
-  proof same_losses_pay_the_same(self, lost, @not_won_by(rulings))
-  @after_losing(lost)
+  disputes = @disputes()
+  unruled = disputes.filter(dispute => not rulings.any(it => it.dispute == dispute))
+  worst = rulings.filter(it => disputes.has(it.dispute)) + unruled.map(it => it.lost())
+  proof same_losses_pay_the_same(self, worst, @at_worst(rulings))
+  @under(worst)
 }
 
 // The difference between the customer's winning every dispute and losing every one.
 pub fn Comparison.at_stake(self) -> Money {
-  claim result.units == @cents_owed([]) - @cents_owed(@disputes())
+  claim result.units == @cents_owed([]) - @cents_owed(@at_worst([]))
 
-  @after_losing([]).amount - @after_losing(@disputes()).amount
+  @under([]).amount - @least_award([]).amount
 }

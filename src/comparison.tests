@@ -77,6 +77,43 @@ test "rounding can let a ruling move the award by a cent more than its dispute i
   expect both.award(rulings[..1]).amount == 0.01 and both.award(rulings).amount == 0.00
 }
 
+// Ann reports 8:00 to 21:00, and Northline leaves out 10:00 to 18:00.
+test "upheld downtime joins what it touches, and has its own grace period after any gap" {
+  both = Comparison {
+    terms: usual_terms,
+    customer: report([(480, 1260)]),
+    provider: report([(480, 600), (1080, 1260)]),
+  }
+
+  awards: List<(List<(Int, Int)>, Money)> = [
+    ([(600, 720)], 30.00),
+    ([(720, 840)], 24.00),
+    ([(720, 750)], 18.00),
+    ([(600, 720), (960, 1080)], 42.00),
+    ([(600, 1079)], 65.90),
+  ]
+
+  for (pairs, amount) in awards {
+    rulings = [in_part(both.disputes()[0], pairs)]
+    expect both.award(rulings).amount == amount and both.least_award(rulings).amount == amount
+  }
+}
+
+fn in_part(dispute: Dispute, pairs: [(Int, Int)]) -> Ruling {
+  Ruling { dispute, is_upheld: true, reason: "Logged.", stretches: spans_of(pairs) }
+}
+
+test "only the allowed stretches of a pause take anything off, and none reaches outside it" {
+  both = Comparison {
+    terms: usual_terms,
+    customer: report([(0, 300)]),
+    provider: report([(0, 300)], [(100, 200)]),
+  }
+
+  expect both.award([in_part(both.disputes()[0], [(110, 120), (150, 170)])]).amount == 21.00
+  expect both.award([in_part(both.disputes()[0], [(190, 300)])]).amount == 23.00
+}
+
 type Few = List<(u8, u8)> where it.size <= 5
 data Drawn { outages: Few, pauses: Few }
 
@@ -84,11 +121,20 @@ fn Drawn.report(self) -> Report {
   Report { outages: small_spans(@outages), pauses: small_spans(@pauses) }
 }
 
-// Each bit of `choices` rules on one dispute.
-fn rule_on_all(both: Comparison, choices: u32) -> List<Ruling> {
+type Parts = List<Few> where it.size <= 6
+
+// Each bit of `choices` rules on one dispute. The first few that are upheld may be upheld in part.
+fn rule_on_all(both: Comparison, choices: u32, parts: Parts) -> List<Ruling> {
   var rulings = List<Ruling>()
   for i, dispute in both.disputes() {
-    rulings.push(Ruling { dispute, is_upheld: (Int(choices) >> i) % 2 == 1, reason: "" })
+    is_upheld = (Int(choices) >> i) % 2 == 1
+    drawn: Few = if is_upheld and i < parts.size { parts[i] } else { [] }
+    stretches = drawn.map(((at, length)) => {
+      start = dispute.span.start + Int(at) % dispute.span.length()
+      Span { start, end: min(start + length + 1, dispute.span.end) }
+    })
+
+    rulings.push(Ruling { dispute, is_upheld, reason: "", stretches })
   }
 
   rulings
@@ -98,7 +144,9 @@ fn rule_on_all(both: Comparison, choices: u32) -> List<Ruling> {
 fn award_by_stopwatch(both: Comparison, rulings: [Ruling]) -> Money {
   var minutes_down = 0, cents = 0
   for minute in 0..1_000 {
-    upheld = rulings.filter(it => it.is_upheld and it.dispute.span.has(minute))
+    upheld = rulings
+      .filter(it => it.is_upheld and it.dispute.span.has(minute))
+      .filter(it => it.stretches.is_empty() or it.stretches.any(span => span.has(minute)))
     is_agreed = [both.customer, both.provider].all(it => it.outages.any(span => span.has(minute)))
     is_down = is_agreed or upheld.any(it => it.dispute.kind is :outage)
     minutes_down = if is_down { minutes_down + 1 } else { 0 }
@@ -112,9 +160,10 @@ test "the award matches a count by stopwatch, and stays in the range shown on th
   customer: Drawn,
   provider: Drawn,
   choices: u32,
+  parts: Parts,
 ) {
   both = Comparison { terms: usual_terms, customer: customer.report(), provider: provider.report() }
-  rulings = rule_on_all(both, choices)
+  rulings = rule_on_all(both, choices, parts)
   amount = award_by_stopwatch(both, rulings)
   expect both.award(rulings).amount == amount and both.least_award(rulings).amount == amount
   for made in 0..rulings.size {
@@ -126,9 +175,10 @@ test "no ruling moves the award by more than its dispute is worth" (
   customer: Drawn,
   provider: Drawn,
   choices: u32,
+  parts: Parts,
 ) {
   both = Comparison { terms: usual_terms, customer: customer.report(), provider: provider.report() }
-  rulings = rule_on_all(both, choices)
+  rulings = rule_on_all(both, choices, parts)
   for i, ruling in rulings {
     var reversed = copy rulings
     reversed[i].is_upheld = not ruling.is_upheld

@@ -1,36 +1,46 @@
 // How the figures that people are shown hang together.
 part of comparison
 
-proof fn counts_agree(both: Comparison, lost: [Dispute], paid: [Span], limit: Int) {
+proof fn counts_agree(both: Comparison, rulings: [Ruling], paid: [Span], limit: Int) {
   require limit <= last_minute
-  require every minute: Int { covers(paid, minute) == both.is_paid(lost, minute) }
-  claim count_before(paid, limit) == both.minutes_paid(lost, limit)
+  require every minute: Int { covers(paid, minute) == both.is_paid(rulings, minute) }
+  claim count_before(paid, limit) == both.minutes_paid(rulings, limit)
 
-  if limit > 0 { counts_agree(both, lost, paid, limit - 1) }
+  if limit > 0 { counts_agree(both, rulings, paid, limit - 1) }
+}
+
+// Each minute that the customer loses under `milder` is lost under `harsher` too.
+spec fn loses_no_more(milder: [Ruling], harsher: [Ruling]) -> Bool {
+  every it in milder {
+    every minute: Int {
+      if takes_from_customer(it, minute) { is_lost(harsher, it.dispute.kind, minute) }
+    }
+  }
 }
 
 proof fn losing_more_pays_fewer_minutes(
   both: Comparison,
-  fewer: [Dispute],
-  more: [Dispute],
+  milder: [Ruling],
+  harsher: [Ruling],
   limit: Int,
 ) {
-  require every it in fewer { more.has(it) }
-  claim both.minutes_paid(more, limit) <= both.minutes_paid(fewer, limit)
+  require loses_no_more(milder, harsher)
+  claim both.minutes_paid(harsher, limit) <= both.minutes_paid(milder, limit)
 
-  if limit > 0 { losing_more_pays_fewer_minutes(both, fewer, more, limit - 1) }
+  if limit > 0 {
+    losing_more_pays_fewer_minutes(both, milder, harsher, limit - 1)
+  }
 }
 
-proof fn losing_more_never_pays_more(both: Comparison, fewer: [Dispute], more: [Dispute]) {
-  require every it in fewer { more.has(it) }
-  claim both.cents_owed(more) <= both.cents_owed(fewer)
+proof fn losing_more_never_pays_more(both: Comparison, milder: [Ruling], harsher: [Ruling]) {
+  require loses_no_more(milder, harsher)
+  claim both.cents_owed(harsher) <= both.cents_owed(milder)
 
-  losing_more_pays_fewer_minutes(both, fewer, more, last_minute)
+  losing_more_pays_fewer_minutes(both, milder, harsher, last_minute)
 }
 
-proof fn same_losses_pay_the_same(both: Comparison, one: [Dispute], other: [Dispute]) {
-  require every it in one { other.has(it) }
-  require every it in other { one.has(it) }
+proof fn same_losses_pay_the_same(both: Comparison, one: [Ruling], other: [Ruling]) {
+  require loses_no_more(one, other) and loses_no_more(other, one)
   claim both.cents_owed(one) == both.cents_owed(other)
 
   losing_more_never_pays_more(both, one, other)
@@ -44,8 +54,8 @@ pub proof fn worth_is_within_the_stake(both: Comparison, dispute: Dispute) {
   require both.is_dispute(dispute)
   claim 0 <= both.worth(dispute).amount.units <= both.at_stake().units
 
-  losing_more_never_pays_more(both, [], [dispute])
-  losing_more_never_pays_more(both, [dispute], both.disputes())
+  losing_more_never_pays_more(both, [], [whole_loss(dispute)])
+  losing_more_never_pays_more(both, [whole_loss(dispute)], both.at_worst([]))
 }
 
 // However the remaining disputes are ruled, the award is in the range that was shown.
@@ -54,18 +64,16 @@ pub proof fn award_stays_in_the_range(both: Comparison, so_far: [Ruling], final:
   require final.all_distinct(it => it.dispute)
   claim both.least_award(so_far).amount <= both.award(final).amount <= both.award(so_far).amount
 
-  losing_more_never_pays_more(both, both.lost_by(so_far), both.lost_by(final))
+  losing_more_never_pays_more(both, both.in_force(so_far), both.in_force(final))
   prove every one in final {
     every other in final { one.dispute != other.dispute or one == other }
   }
 
-  prove every it in final {
-    if is_against_customer(it) and both.is_dispute(it.dispute) {
-      both.not_won_by(so_far).has(it.dispute)
-    }
+  prove every it in both.in_force(final) {
+    both.at_worst(so_far).has(it) or both.at_worst(so_far).has(whole_loss(it.dispute))
   }
 
-  losing_more_never_pays_more(both, both.lost_by(final), both.not_won_by(so_far))
+  losing_more_never_pays_more(both, both.in_force(final), both.at_worst(so_far))
 }
 
 pub proof fn range_closes_with_the_last_ruling(both: Comparison, rulings: [Ruling]) {
@@ -76,7 +84,7 @@ pub proof fn range_closes_with_the_last_ruling(both: Comparison, rulings: [Rulin
   require rulings.all_distinct(it => it.dispute)
   claim both.least_award(rulings).amount == both.award(rulings).amount
 
-  same_losses_pay_the_same(both, both.lost_by(rulings), both.not_won_by(rulings))
+  same_losses_pay_the_same(both, both.in_force(rulings), both.at_worst(rulings))
 }
 
 // Whatever the other rulings are, the one on `dispute` moves the award by no more than its worth.
@@ -91,23 +99,59 @@ pub proof fn no_ruling_outweighs_its_worth(
   claim both.award(was).amount.units - both.award(now).amount.units
     <= both.worth(dispute).amount.units + 1
 
-  one_loss_costs_most_alone(both, dispute, both.lost_by(was), both.lost_by(now), last_minute)
+  one_loss_costs_most_alone(both, dispute, both.in_force(was), both.in_force(now), last_minute)
 }
 
 proof fn one_loss_costs_most_alone(
   both: Comparison,
   dispute: Dispute,
-  was: [Dispute],
-  now: [Dispute],
+  was: [Ruling],
+  now: [Ruling],
   limit: Int,
 ) {
-  require every it in now { it == dispute or was.has(it) }
+  require every it in now { it.dispute == dispute or was.has(it) }
   claim both.minutes_paid(was, limit) - both.minutes_paid(now, limit)
-    <= both.minutes_paid([], limit) - both.minutes_paid([dispute], limit)
+    <= both.minutes_paid([], limit) - both.minutes_paid([whole_loss(dispute)], limit)
 
   if limit > 0 {
     one_loss_costs_most_alone(both, dispute, was, now, limit - 1)
   }
+}
+
+// However a dispute is ruled, both ends of the range are between the customer's losing all of it
+// and winning all of it.
+pub proof fn part_is_between_the_wholes(both: Comparison, others: [Ruling], ruling: Ruling) {
+  spec lost = others + [whole_loss(ruling.dispute)]
+  spec ruled = others + [ruling]
+  spec won = others + [whole_win(ruling.dispute)]
+  claim both.cents_owed(both.in_force(lost))
+    <= both.cents_owed(both.in_force(ruled))
+    <= both.cents_owed(both.in_force(won))
+  claim both.cents_owed(both.at_worst(lost))
+    <= both.cents_owed(both.at_worst(ruled))
+    <= both.cents_owed(both.at_worst(won))
+
+  losing_more_never_pays_more(both, both.in_force(ruled), both.in_force(lost))
+  losing_more_never_pays_more(both, both.in_force(won), both.in_force(ruled))
+  losing_more_never_pays_more(both, both.at_worst(ruled), both.at_worst(lost))
+  losing_more_never_pays_more(both, both.at_worst(won), both.at_worst(ruled))
+}
+
+// Whatever stretches a ruling has, it changes what's paid only inside its dispute, or for an
+// outage, in the grace period that may follow it.
+pub proof fn ruling_stays_in_its_dispute(
+  both: Comparison,
+  dispute: Dispute,
+  was: [Ruling],
+  now: [Ruling],
+  minute: Int,
+) {
+  require every it in now { it.dispute == dispute or was.has(it) }
+  require every it in was { it.dispute == dispute or now.has(it) }
+
+  spec reach = if dispute.kind is :outage { both.terms.grace_minutes } else { 0 }
+  claim dispute.span.start <= minute < dispute.span.end + reach
+    or covers(both.award(was).paid.spans, minute) == covers(both.award(now).paid.spans, minute)
 }
 
 // A new rate alone never makes a ruling lapse.
@@ -117,13 +161,18 @@ pub proof fn rate_leaves_rulings_alone(was: Comparison, now: Comparison, ruling:
   claim (now.lapse_of(ruling) is none) == (was.lapse_of(ruling) is none)
 
   rate_leaves_minutes_alone(was, now, [], last_minute)
-  rate_leaves_minutes_alone(was, now, [ruling.dispute], last_minute)
+  rate_leaves_minutes_alone(was, now, [whole_loss(ruling.dispute)], last_minute)
 }
 
-proof fn rate_leaves_minutes_alone(was: Comparison, now: Comparison, lost: [Dispute], limit: Int) {
+proof fn rate_leaves_minutes_alone(
+  was: Comparison,
+  now: Comparison,
+  rulings: [Ruling],
+  limit: Int,
+) {
   require now.customer == was.customer and now.provider == was.provider
   require now.terms.grace_minutes == was.terms.grace_minutes
-  claim now.minutes_paid(lost, limit) == was.minutes_paid(lost, limit)
+  claim now.minutes_paid(rulings, limit) == was.minutes_paid(rulings, limit)
 
-  if limit > 0 { rate_leaves_minutes_alone(was, now, lost, limit - 1) }
+  if limit > 0 { rate_leaves_minutes_alone(was, now, rulings, limit - 1) }
 }
