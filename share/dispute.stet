@@ -19,6 +19,8 @@ pub data Dispute { kind: Kind, span: Span, reported_by: ReportedBy }
 
 pub type Reason = Text where it.char_count() <= 1_000, "Keep it to 1,000 characters."
 
+pub const max_stretches = 10
+
 // To uphold an outage is to find that service was down, and to uphold a pause is to allow it.
 pub data Ruling {
   dispute: Dispute,

@@ -5,10 +5,10 @@ import server/scenarios { TestClient, anonymous }
 import server/two_worlds
 import ../share/record { Particulars }
 import ./account { joined, signed_in }
-import ./desk { Desk, complaint_by, during, new_desk, usual_particulars, whole_case }
+import ./desk { Desk, complaint_by, during, new_desk, on_the_20th, usual_particulars, whole_case }
 import ./evidence { log_file }
 import ./intake
-import ./judging
+import ./judging { InPart }
 import ./lockouts
 import ./main { play }
 import ./people { id_of, invited }
@@ -87,7 +87,10 @@ fn write_and_submit(desk: Desk, side: TestClient) {
   )
   side.send(Server.evidence.attach(desk.id, log_file("fault")))
   desk.submit(side, [])
-  _ = side.post_call(Server.judging.rule(desk.id, Seen.of(desk.file().questions[0]), true, ""))
+  seen = Seen.of(desk.file().questions[0])
+  in_part = InPart { stretches: [on_the_20th("08:00", "10:00")], reason: "Mine." }
+  _ = side.post_call(Server.judging.rule(desk.id, seen, true, ""))
+  _ = side.post_call(Server.judging.rule_in_part(desk.id, seen, in_part))
 }
 
 // Nor can they for these, which each outsider has to make.
@@ -148,6 +151,7 @@ fn set_up_cases(name: Str, olga: TestClient, ann: TestClient, pat: TestClient) {
   olga.send(Server.procedure.reopen(late.id, late.revision(), :provider, "Look again.", due))
   late.submit(pat, [])
   late.rule(0, true)
+  late.rule_in_part(0, [on_the_20th("08:00", "10:00")])
   late.decide()
 
   (mistaken, admin) = (Desk { ..early, id: olga.send(opening) }, signed_in("admin"))

@@ -3,6 +3,7 @@ import time
 import tzdata
 import ../share/dispute { Ruling, Side }
 import ../share/record { Event, Seat, Standing }
+import ../share/span { Span }
 import ./case { Actor, Case, Statement }
 
 pub fn is_opened_properly(new: Case, actor: Actor, at: Moment) -> Bool {
@@ -98,6 +99,22 @@ pub fn rules_only_on_disputes(was: Case, now: Case) -> Bool {
       or (disputes.has(it.dispute)
         and it.minutes_at_stake == was.comparison().worth(it.dispute).minutes)
   })
+}
+
+pub fn rules_in_part_properly(was: Case, now: Case) -> Bool {
+  now.rulings.all(it => was.rulings.has(it) or is_whole_or_proper(it))
+}
+
+pub fn is_whole_or_proper(ruling: Ruling) -> Bool {
+  ruling.stretches.is_empty()
+    or (ruling.is_upheld and not ruling.reason.is_blank() and are_parts_of(ruling.dispute.span, ruling.stretches))
+}
+
+// They're inside it, in order and apart, and none is all of it.
+pub fn are_parts_of(whole: Span, parts: [Span]) -> Bool {
+  parts.size <= 10
+    and parts.all(it => whole.start <= it.start and it.end <= whole.end and it != whole)
+    and every i in 1..parts.size { parts[i - 1].end < parts[i].start }
 }
 
 // A ruling needn't be weighed again while the statements stay in, and the terms stay the same.

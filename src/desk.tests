@@ -10,10 +10,11 @@ import ./account { joined }
 import ./case_file { CaseFile, SideFile }
 import ./compensation { usual_terms }
 import ./intake { Complaint }
-import ./judging
+import ./judging { InPart }
 import ./people { invited }
 import ./providers
 import ./statements { Typed }
+import ./stretches { Stretch }
 
 // Olga is the officer, Ann is the customer, and Pat is Northline's agent. `id` is their case's.
 pub data Desk { olga: TestClient, ann: TestClient, pat: TestClient, provider_id: Text, id: Text }
@@ -95,6 +96,37 @@ pub fn disputed_desk() -> Desk {
 
 pub fn Desk.rule(self, index: Int, is_upheld: Bool) {
   @olga.send(Server.judging.rule(@id, Seen.of(@file().questions[index]), is_upheld, ""))
+}
+
+pub fn the_week() -> Typed { between(:outage, "2027-02-13T08:00", "2027-02-20T08:00") }
+
+// Ann reports a week without service, which Northline denies.
+pub fn week_desk() -> Desk {
+  desk = new_desk()
+  desk.submit(desk.ann, [the_week()])
+  desk.submit(desk.pat, [])
+  desk
+}
+
+// Ann reports 8:00 to 21:00, and the one dispute is over 10:00 to 18:00.
+pub fn gap_desk() -> Desk {
+  desk = new_desk()
+  desk.submit(desk.ann, [during(:outage, "08:00", "21:00")])
+  desk.submit(desk.pat, [during(:outage, "08:00", "10:00"), during(:outage, "18:00", "21:00")])
+  desk
+}
+
+pub fn stretch(start: Str, end: Str) -> Stretch {
+  Stretch { start: LocalTime.read(start) else never, end: LocalTime.read(end) else never }
+}
+
+pub fn on_the_20th(start: Str, end: Str) -> Stretch {
+  stretch("2027-02-20T{start}", "2027-02-20T{end}")
+}
+
+pub fn Desk.rule_in_part(self, index: Int, stretches: [Stretch], reason: Str = "Logged.") {
+  seen = Seen.of(@file().questions[index])
+  @olga.send(Server.judging.rule_in_part(@id, seen, InPart { stretches, reason }))
 }
 
 pub fn Desk.revision(self) -> Seen<Int> { Seen.of(@file().revision) }

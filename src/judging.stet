@@ -1,14 +1,15 @@
 // The officer's rulings and decision. A case's `revision` says which state of it they were shown.
 import calls { Seen }
 import server/backend { Tx, User }
-import ../share/dispute { Reason, Ruling }
+import ../share/dispute { Dispute, Reason, Ruling }
 import ../share/record { Decision, Explanation, Outcome }
 import ../share/seen { WholeCase }
 import ./access
 import ./case { Case }
-import ./case_rules { are_on_different_disputes }
+import ./case_rules { are_on_different_disputes, is_whole_or_proper }
 import ./questions { Question }
 import ./state { State }
+import ./stretches { Stretch }
 
 // A new ruling on a dispute replaces the earlier one.
 export mutation rule(
@@ -26,27 +27,58 @@ export mutation rule(
   db.record(edit tx, id, case, :ruled(ruling))
 }
 
-// The proof of `State.rules` for `rule` needs the claims here and on `replacing`.
-fn new_ruling(case: Case, seen: Seen<Question>, is_upheld: Bool, reason: Reason) -> Ruling {
-  claim if succeeds {
-    case.has_both_statements()
-      and case.comparison().disputes().has(result.dispute)
-      and result.minutes_at_stake == case.comparison().worth(result.dispute).minutes
-      and case.comparison().lapse_of(result) is none
-  }
+pub data InPart { stretches: List<Stretch>, reason: Reason }
 
+export mutation rule_in_part(
+  user: User,
+  edit db: State,
+  edit tx: Tx,
+  id: Text,
+  seen: Seen<Question>,
+  typed: InPart,
+) {
+  var case = access.to_judge(db, user, id)
+  ruling = new_ruling_in_part(case, seen, typed)
+  case.rulings = replacing(case.rulings, ruling)
+  db.record(edit tx, id, case, :ruled(ruling))
+}
+
+// The proofs of `State.rules` need the claims on the next two functions, and on `replacing`.
+fn new_ruling(case: Case, seen: Seen<Question>, is_upheld: Bool, reason: Reason) -> Ruling {
+  claim if succeeds { may_be_added(case, result) }
+
+  dispute = seen.value.dispute
+  check_is_open(case, dispute)
+  question = questions.about(case, dispute)
+  seen.check_unchanged(question)
+  Ruling { dispute, is_upheld, reason, minutes_at_stake: question.minutes_at_stake }
+}
+
+fn new_ruling_in_part(case: Case, seen: Seen<Question>, typed: InPart) -> Ruling {
+  claim if succeeds { may_be_added(case, result) }
+
+  whole = new_ruling(case, seen, true, typed.reason)
+  parts = stretches.saved_form(typed.stretches, whole.dispute.span, case.clocks())
+  if typed.reason.is_blank() { fail calls.invalid("Give your reason.", field: "reason") }
+  Ruling { ..whole, stretches: parts }
+}
+
+spec fn may_be_added(case: Case, ruling: Ruling) -> Bool {
+  case.has_both_statements()
+    and case.comparison().disputes().has(ruling.dispute)
+    and ruling.minutes_at_stake == case.comparison().worth(ruling.dispute).minutes
+    and case.comparison().lapse_of(ruling) is none
+    and is_whole_or_proper(ruling)
+}
+
+fn check_is_open(case: Case, dispute: Dispute) {
   if not case.has_both_statements() {
     fail calls.invalid("You can rule once both accounts are in.")
   }
 
-  dispute = seen.value.dispute
   if not case.comparison().disputes().has(dispute) {
     fail calls.invalid("The accounts have changed, and that's no longer in dispute.")
   }
-
-  question = questions.about(case, dispute)
-  seen.check_unchanged(question)
-  Ruling { dispute, is_upheld, reason, minutes_at_stake: question.minutes_at_stake }
 }
 
 fn replacing(rulings: [Ruling], latest: Ruling) -> List<Ruling> {

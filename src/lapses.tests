@@ -17,7 +17,7 @@ fn reopen(desk: Desk, side: Side) {
   desk.olga.send(Server.procedure.reopen(desk.id, desk.revision(), side, "Again.", march(9)))
 }
 
-fn amend(desk: Desk, terms: Terms) {
+pub fn amend(desk: Desk, terms: Terms) {
   was = desk.file().particulars
   _ = desk.olga.send(Server.procedure.amend(desk.id, Edit.of(was, Particulars { ..was, terms })))
 }
@@ -26,7 +26,7 @@ fn remove_pause(desk: Desk) {
   desk.pat.send(Server.statements.remove(desk.id, Seen.of(desk.own_entries(desk.pat)[1])))
 }
 
-fn range(desk: Desk) -> (Money, Money) { (desk.file().least_award, desk.file().award.amount) }
+pub fn range(desk: Desk) -> (Money, Money) { (desk.file().least_award, desk.file().award.amount) }
 
 fn rulings(desk: Desk) -> List<Bool?> { desk.file().questions.map(it => it.ruling?.is_upheld) }
 

@@ -54,20 +54,23 @@ pub fn past_span(from: LocalTime, until: LocalTime, clocks: Zone, now: Moment) -
   Span { start, end }
 }
 
-// Anything earlier is taken for a slip in typing the year.
-const first_year = 2000
-
 fn past_minute(typed: LocalTime, clocks: Zone, now: Moment, field: Str) -> Minute {
-  if typed.date.year < first_year { fail calls.invalid("Check the year.", field: field) }
-
-  moment = match clocks.to_moment(typed) {
-    :unique(first) | :ambiguous(first, _) => first
-    :skipped(_, _) => fail calls.invalid("The clocks went forward past that time.", field: field)
-  }
-
+  moment = moment_at(typed, clocks, field)
   if moment > now {
     fail calls.invalid("That time hasn't come yet.", field: field)
   }
 
   moment.ms() / 60_000
+}
+
+// Anything earlier is taken for a slip in typing the year.
+const first_year = 2000
+
+pub fn moment_at(typed: LocalTime, clocks: Zone, field: Str) -> Moment {
+  if typed.date.year < first_year { fail calls.invalid("Check the year.", field: field) }
+
+  match clocks.to_moment(typed) {
+    :unique(first) | :ambiguous(first, _) => first
+    :skipped(_, _) => fail calls.invalid("The clocks went forward past that time.", field: field)
+  }
 }

@@ -185,6 +185,12 @@ pub State is saved_state.Stored {
     )
     proved require kept_rulings
 
+    kept_parts = tx.keeps_rule(
+      "a ruling in part has a reason, and up to ten separate stretches inside its dispute",
+      all_edits(before, after, (was, now) => case_rules.rules_in_part_properly(was, now)),
+    )
+    proved require kept_parts
+
     kept_rulings_current = tx.keeps_rule(
       "with both statements in, no ruling is kept if its dispute has gone or has more at stake",
       all_edits(before, after, (was, now) => case_rules.keeps_no_outdated_ruling(was, now)),

@@ -6,6 +6,7 @@ import server/backend_uploads { SavedFile }
 import ../share/dispute { Ruling, Side }
 import ../share/record { Decision, Entry, Event, Outcome, Particulars, Standing }
 import ../share/span { Span }
+import ../share/timeline { spans_of }
 import ./case { Exhibit, Party, Statement }
 import ./compensation { usual_terms }
 
@@ -304,6 +305,22 @@ test "a new ruling is on a present dispute, and is the only one on it" {
 test "a new ruling records just the minutes that are at stake" {
   minutes = each(59, 61)
   expect who_may_edit(ruled_case(), it => it.rulings[0].minutes_at_stake = minutes).is_empty()
+}
+
+fn who_may_uphold(pairs: [(Int, Int)], reason: Str = "So.", is_upheld: Bool = true) -> List<Text> {
+  ruling = Ruling { ..ruled_case().rulings[0], is_upheld, reason, stretches: spans_of(pairs) }
+  who_may_edit(ruled_case(), it => it.rulings = [ruling])
+}
+
+test "a ruling in part has a reason, and up to ten separate stretches inside its dispute" {
+  expect who_may_uphold([(0, 10), (11, 120)]) == ["olga"]
+  expect who_may_uphold(List.filled_by(10, i => (2 * i, 2 * i + 1))) == ["olga"]
+  expect who_may_uphold(List.filled_by(11, i => (2 * i, 2 * i + 1))).is_empty()
+  expect who_may_uphold([(0, 10), (10, 20)]).is_empty()
+  expect who_may_uphold([(20, 30), (0, 10)]).is_empty()
+  expect who_may_uphold([(10, 121)]).is_empty() and who_may_uphold([(0, 120)]).is_empty()
+  expect who_may_uphold([(0, 10)], reason: " ").is_empty()
+  expect who_may_uphold([(0, 10)], is_upheld: false).is_empty()
 }
 
 // Ann's account is a draft again, and her outage now ends at that minute.
