@@ -91,6 +91,7 @@ fn write_and_submit(desk: Desk, side: TestClient) {
   in_part = InPart { stretches: [on_the_20th("08:00", "10:00")], reason: "Mine." }
   _ = side.post_call(Server.judging.rule(desk.id, seen, true, ""))
   _ = side.post_call(Server.judging.rule_in_part(desk.id, seen, in_part))
+  _ = side.post_call(Server.judging.try_in_part(desk.id, seen.value.dispute, in_part.stretches))
 }
 
 // Nor can they for these, which each outsider has to make.
@@ -151,6 +152,7 @@ fn set_up_cases(name: Str, olga: TestClient, ann: TestClient, pat: TestClient) {
   olga.send(Server.procedure.reopen(late.id, late.revision(), :provider, "Look again.", due))
   late.submit(pat, [])
   late.rule(0, true)
+  _ = late.try_in_part(0, [on_the_20th("08:00", "10:00")])
   late.rule_in_part(0, [on_the_20th("08:00", "10:00")])
   late.decide()
 

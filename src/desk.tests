@@ -10,7 +10,7 @@ import ./account { joined }
 import ./case_file { CaseFile, SideFile }
 import ./compensation { usual_terms }
 import ./intake { Complaint }
-import ./judging { InPart }
+import ./judging { InPart, Outlook }
 import ./people { invited }
 import ./providers
 import ./statements { Typed }
@@ -127,6 +127,10 @@ pub fn on_the_20th(start: Str, end: Str) -> Stretch {
 pub fn Desk.rule_in_part(self, index: Int, stretches: [Stretch], reason: Str = "Logged.") {
   seen = Seen.of(@file().questions[index])
   @olga.send(Server.judging.rule_in_part(@id, seen, InPart { stretches, reason }))
+}
+
+pub fn Desk.try_in_part(self, index: Int, stretches: [Stretch]) -> Outlook {
+  @olga.send(Server.judging.try_in_part(@id, @file().questions[index].dispute, stretches))
 }
 
 pub fn Desk.revision(self) -> Seen<Int> { Seen.of(@file().revision) }

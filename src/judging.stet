@@ -4,6 +4,7 @@ import server/backend { Tx, User }
 import ../share/dispute { Dispute, Reason, Ruling }
 import ../share/record { Decision, Explanation, Outcome }
 import ../share/seen { WholeCase }
+import ../share/terms { Money }
 import ./access
 import ./case { Case }
 import ./case_rules { are_on_different_disputes, is_whole_or_proper }
@@ -41,6 +42,33 @@ export mutation rule_in_part(
   ruling = new_ruling_in_part(case, seen, typed)
   case.rulings = replacing(case.rulings, ruling)
   db.record(edit tx, id, case, :ruled(ruling))
+}
+
+// The ends of the range of the award, which meet if every dispute has a ruling.
+pub data Outlook { least: Money, most: Money, is_fully_ruled: Bool }
+
+// What `rule_in_part` would leave, with the other rulings as they stand.
+export query try_in_part(
+  user: User,
+  db: State,
+  id: Text,
+  dispute: Dispute,
+  typed: List<Stretch>,
+) -> Outlook {
+  tried(access.to_judge(db, user, id), dispute, typed)
+}
+
+fn tried(take case: Case, dispute: Dispute, typed: [Stretch]) -> Outlook {
+  check_is_open(case, dispute)
+  parts = stretches.saved_form(typed, dispute.span, case.clocks())
+  case.rulings =
+    replacing(case.rulings, Ruling { dispute, is_upheld: true, reason: "", stretches: parts })
+  both = case.comparison()
+  Outlook {
+    least: both.least_award(case.rulings).amount,
+    most: both.award(case.rulings).amount,
+    is_fully_ruled: case.unruled().is_empty(),
+  }
 }
 
 // The proofs of `State.rules` need the claims on the next two functions, and on `replacing`.

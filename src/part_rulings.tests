@@ -6,7 +6,7 @@ import ./account { signed_in }
 import ./desk {
   Desk, between, during, gap_desk, new_desk, on_the_20th, stretch, the_week, week_desk,
 }
-import ./judging { InPart }
+import ./judging { InPart, Outlook }
 import ./lapses { amend, range }
 import ./main { play }
 import ./stretches { Stretch }
@@ -16,8 +16,12 @@ with scenarios
 test "three days of a disputed week come to $426, and are still there after a restart" {
   play(() => {
     desk = week_desk()
-    expect range(desk) == (0.00, 1_002.00)
-    desk.rule_in_part(0, [stretch("2027-02-13T08:00", "2027-02-16T08:00")])
+    (before, typed) = (desk.file(), [stretch("2027-02-13T08:00", "2027-02-16T08:00")])
+    expect desk.try_in_part(0, typed)
+      == Outlook { least: 426.00, most: 426.00, is_fully_ruled: true }
+    expect desk.file() == before and range(desk) == (0.00, 1_002.00)
+
+    desk.rule_in_part(0, typed)
     desk.decide()
     decided = desk.file()
     expect decided.decision?.outcome == some(:awarded(426.00))
@@ -57,6 +61,8 @@ test "each ruling in part replaces the last, and the dispute is worth what it wa
     ]
 
     for (typed, amount) in awards {
+      expect desk.try_in_part(0, typed)
+        == Outlook { least: amount, most: amount, is_fully_ruled: true }
       desk.rule_in_part(0, typed)
       expect range(desk) == (amount, amount)
         and desk.file().questions.map(it => it.worth) == [54.00]
@@ -107,6 +113,7 @@ test "a ruling in part is refused for what's wrong with it, and changes nothing"
 
     for (typed, why) in refusals {
       expect desk.rule_in_part(0, typed) fails e and e.message == why
+      expect desk.try_in_part(0, typed) fails e and e.message == why
     }
 
     for typed in [good, on_the_20th("10:00", "18:00")] {
@@ -152,12 +159,30 @@ test "only the case's officer rules in part, on accounts that are in, as they we
   })
 }
 
+test "only the case's officer tries a ruling in part, and only on a present dispute" {
+  play(() => {
+    (desk, typed) = (gap_desk(), [on_the_20th("10:00", "12:00")])
+    var dispute = copy desk.file().questions[0].dispute
+    for other in [desk.ann, desk.pat, signed_in("admin")] {
+      expect other.send(Server.judging.try_in_part(desk.id, dispute, typed)) fails e
+        and e.message == "Only this case's officer can do that."
+    }
+
+    dispute.span.start -= 60
+    expect desk.olga.send(Server.judging.try_in_part(desk.id, dispute, typed)) fails e
+      and e.message.ends_with("no longer in dispute.")
+  })
+}
+
 test "a ruling in part narrows the range, and leaves the other dispute to be ruled on" {
   play(() => {
     desk = new_desk()
     desk.submit(desk.ann, [during(:outage, "08:00", "21:00")])
     desk.submit(desk.pat, [during(:pause, "12:00", "16:00")])
-    desk.rule_in_part(0, [on_the_20th("08:00", "14:00")])
+    typed = [on_the_20th("08:00", "14:00")]
+    expect desk.try_in_part(0, typed)
+      == Outlook { least: 18.00, most: 30.00, is_fully_ruled: false }
+    desk.rule_in_part(0, typed)
     expect range(desk) == (18.00, 30.00)
     expect desk.file().questions.map(it => it.worth) == [72.00, 24.00]
     expect desk.decide() fails e and e.message.starts_with("An award needs both accounts")

@@ -3,13 +3,16 @@
 import calls { Edit, Seen }
 import time
 import server/scenarios { kill, start, wait }
-import ../share/dispute { Kind, Side }
+import ../share/dispute { Kind, Ruling, Side }
+import ../share/span { Span }
 import ../share/terms { Money }
 import ./account { signed_in }
-import ./desk { Desk, during, new_desk }
+import ./desk { Desk, during, new_desk, on_the_20th }
+import ./judging { Outlook }
 import ./main { play }
 import ./procedure
 import ./statements
+import ./stretches { Stretch }
 
 type Hour = u8 where it < 6
 type GraceHours = u8 where it < 3
@@ -23,6 +26,7 @@ type Step =
   | reopen(Side)
   | set_grace(GraceHours)
   | rule(which: u8, is_upheld: Bool)
+  | rule_in_part(which: u8, hours: u16)  // It has a bit for each hour of the quarrel.
   | decide
   | miss_the_due_date
   | restart
@@ -32,7 +36,13 @@ type Periods = List<Period> where it.size <= 3
 
 data Quarrel { from: Int, until: Int, kind: Kind, by: List<Side> }
 
-data Verdict { is_upheld: Bool, hours_at_stake: Int }
+data Verdict { upheld_hours: List<Int>, hours_at_stake: Int }
+
+fn Quarrel.hours(self) -> List<Int> { List.filled_by(@until - @from, i => @from + i) }
+
+fn Quarrel.chosen(self, bits: u16) -> List<Int> {
+  @hours().filter(hour => (Int(bits) >> (hour - @from)) % 2 == 1)
+}
 
 data Model {
   periods: List<(Side, Period)> = [],
@@ -75,11 +85,14 @@ fn Model.quarrels(self) -> List<Quarrel> {
   found
 }
 
-fn Model.hours_paid(self, is_upheld: fn(Quarrel) -> Bool) -> Int {
-  upheld = @quarrels().filter(is_upheld)
+fn Model.quarrel(self, which: u8) -> Quarrel { @quarrels()[Int(which) % @quarrels().size] }
+
+fn Model.hours_paid(self, is_upheld: fn(Quarrel, Int) -> Bool) -> Int {
+  quarrels = @quarrels()
   var hours_down = 0, paid = 0
   for hour in 0..12 {
-    kinds = upheld.filter(it => it.from <= hour < it.until).map(it => it.kind)
+    kinds =
+      quarrels.filter(it => it.from <= hour < it.until and is_upheld(it, hour)).map(it => it.kind)
     hours_down = if @say_down(hour).size == 2 or kinds.has(:outage) { hours_down + 1 } else { 0 }
     if hours_down > @grace_hours and not kinds.has(:pause) { paid += 1 }
   }
@@ -89,12 +102,16 @@ fn Model.hours_paid(self, is_upheld: fn(Quarrel) -> Bool) -> Int {
 
 // A quarrel that has no ruling goes the customer's way if `is_hopeful`, and otherwise against them.
 fn Model.award(self, is_hopeful: Bool) -> Money {
-  paid = @hours_paid(it => @rulings.get(it)?.is_upheld else (is_hopeful == (it.kind is :outage)))
+  paid = @hours_paid((it, hour) => {
+    @rulings.get(it)?.upheld_hours.has(hour) else (is_hopeful == (it.kind is :outage))
+  })
+
   Money.units(paid * 600)
 }
 
 fn Model.hours_at_stake(self, quarrel: Quarrel) -> Int {
-  @hours_paid(it => it.kind is :outage) - @hours_paid(it => (it.kind is :outage) == (it != quarrel))
+  @hours_paid((it, _) => it.kind is :outage)
+    - @hours_paid((it, _) => (it.kind is :outage) == (it != quarrel))
 }
 
 fn Model.drop_lapsed_rulings(edit self) {
@@ -104,6 +121,10 @@ fn Model.drop_lapsed_rulings(edit self) {
       _ = @rulings.swap_remove(quarrel)
     }
   }
+}
+
+fn Model.uphold(edit self, quarrel: Quarrel, upheld_hours: [Int]) {
+  @rulings[quarrel] = Verdict { upheld_hours, hours_at_stake: @hours_at_stake(quarrel) }
 }
 
 // Returns whether the step is allowed.
@@ -116,6 +137,8 @@ fn Model.follow(edit self, step: Step) -> Bool {
     :reopen(side) => not @drafts.has(side)
     :set_grace(_) => true
     :rule(_, _) => @drafts.is_empty()
+    :rule_in_part(which, bits) =>
+      @drafts.is_empty() and 1 <= @quarrel(which).chosen(bits).size <= 10
     :decide => @drafts.is_empty() and @quarrels().all(it => @rulings.has(it))
   }
 
@@ -130,9 +153,12 @@ fn Model.follow(edit self, step: Step) -> Bool {
     }
     :set_grace(hours) => @grace_hours = hours
     :rule(which, is_upheld) => {
-      quarrels = @quarrels()
-      quarrel = quarrels[Int(which) % quarrels.size]
-      @rulings[quarrel] = Verdict { is_upheld, hours_at_stake: @hours_at_stake(quarrel) }
+      quarrel = @quarrel(which)
+      @uphold(quarrel, if is_upheld { quarrel.hours() } else { [] })
+    }
+    :rule_in_part(which, bits) => {
+      quarrel = @quarrel(which)
+      @uphold(quarrel, quarrel.chosen(bits))
     }
     :decide => @is_decided = true
     :miss_the_due_date => @is_late = true
@@ -147,7 +173,12 @@ fn writer(desk: Desk, side: Side) -> scenarios.TestClient {
   if side is :customer { desk.ann } else { desk.pat }
 }
 
-fn perform(edit desk: Desk, step: Step) {
+fn hour_long(hour: Int) -> Stretch {
+  on_the_20th("{hour.zero_pad(2)}:00", "{(hour + 1).zero_pad(2)}:00")
+}
+
+// The model has already followed the step.
+fn perform(edit desk: Desk, model: Model, step: Step) {
   match step {
     :enter(side, it) => {
       typed = during(it.kind, "{it.from.zero_pad(2)}:00", "{it.until().zero_pad(2)}:00")
@@ -169,6 +200,18 @@ fn perform(edit desk: Desk, step: Step) {
       _ = desk.olga.send(Server.procedure.amend(desk.id, Edit.of(desk.file().particulars, amended)))
     }
     :rule(which, is_upheld) => desk.rule(Int(which) % desk.file().questions.size, is_upheld)
+    :rule_in_part(which, bits) => {
+      index = Int(which) % desk.file().questions.size
+      typed = model.quarrel(which).chosen(bits).reversed().map(hour_long)
+      shown = some(desk.try_in_part(index, typed)) catch _ { none }
+      desk.rule_in_part(index, typed)
+      file = desk.file()
+      expect shown == Outlook {
+        least: file.least_award,
+        most: file.award.amount,
+        is_fully_ruled: file.is_fully_ruled,
+      }
+    }
     :decide => desk.decide()
     :miss_the_due_date => {
       wait(216h)
@@ -183,19 +226,26 @@ fn perform(edit desk: Desk, step: Step) {
   }
 }
 
+// New York is five hours behind UTC.
+fn upheld_hours(ruling: Ruling) -> List<Int> {
+  if not ruling.is_upheld { return [] }
+  spans: List<Span> = if ruling.is_in_part() { ruling.stretches } else { [ruling.dispute.span] }
+  spans.flat_map(it => List.filled_by(it.length() / 60, i => (it.start / 60 + i - 5) % 24))
+}
+
 fn take_step(edit desk: Desk, edit model: Model, step: Step) {
-  if step is :rule(_, _) and model.quarrels().is_empty() { return }
+  if step is :rule(_, _) | :rule_in_part(_, _) and model.quarrels().is_empty() { return }
   if step is :remove_oldest(side) and not model.periods.any(it => it.0 == side) { return }
 
   if model.follow(step) {
-    perform(edit desk, step)
+    perform(edit desk, model, step)
   } else {
-    expect perform(edit desk, step) fails e and e.kind is :invalid | :forbidden
+    expect perform(edit desk, model, step) fails e and e.kind is :invalid | :forbidden
   }
 
   file = desk.file()
-  expect file.questions.map(it => it.ruling?.is_upheld)
-    == model.quarrels().map(it => model.rulings.get(it)?.is_upheld)
+  expect file.questions.map(it => it.ruling.map(upheld_hours))
+    == model.quarrels().map(it => model.rulings.get(it)?.upheld_hours)
   expect file.least_award == model.award(false) and file.award.amount == model.award(true)
 }
 
@@ -214,6 +264,7 @@ test "the server allows just what the model does, and awards the same" (
   early: Steps,
   later: Steps,
   choices: u16,
+  part: (u8, u16),
   reopened: Side,
   last_grace: GraceHours,
 ) with scenarios {
@@ -224,6 +275,7 @@ test "the server allows just what the model does, and awards the same" (
     for period in by_provider { take_step(edit desk, edit model, :enter(:provider, period)) }
     for step in early { take_step(edit desk, edit model, step) }
     get_ready(edit desk, edit model, choices)
+    take_step(edit desk, edit model, :rule_in_part(part.0, part.1))
     for step in [Step.reopen(reopened)] + later { take_step(edit desk, edit model, step) }
     get_ready(edit desk, edit model, choices)
     take_step(edit desk, edit model, :set_grace(last_grace))
