@@ -36,8 +36,6 @@ pub data Ruling {
 
 pub fn Ruling.is_in_part(self) -> Bool { not @stretches.is_empty() }
 
-pub fn Ruling.favors_customer(self) -> Bool { @is_upheld == (@dispute.kind is :outage) }
-
 // The time that goes this side's way, whichever side reported it.
 pub fn Ruling.time_for(self, side: Side) -> List<Span> {
   spec gains_if_upheld = (side is :customer) == (@dispute.kind is :outage)

@@ -2,7 +2,9 @@
 import calls { Seen }
 import test_tabs { BrowserTab, css }
 import server/scenarios
-import ./desk { Desk, decided_desk, disputed_desk, during, new_desk, whole_case }
+import ./desk {
+  Desk, decided_desk, disputed_desk, during, new_desk, stretch, week_desk, whole_case,
+}
 import ./judging
 import ./main { play }
 
@@ -69,6 +71,21 @@ test "the rulings are printed once, whichever part of the case is on the screen"
     put_on_paper(tab)
     expect tab.texts(css(".verdict"))
       == ["Service was down", "Pause allowed", "Service was working"]
+  })
+}
+
+test "a ruling in part is printed with its stretch, its share of the dispute and its reason" {
+  play(() => {
+    desk = week_desk()
+    desk.rule_in_part(0, [stretch("2027-02-13T08:00", "2027-02-16T08:00")], reason: "See the log.")
+    desk.decide()
+    tab = desk.pat.open_tab("/cases/{desk.id}")
+    tab.click("Accounts")
+    put_on_paper(tab)
+    expect tab.texts(css(".decision h2")) == ["Northline owes ann $426.00"]
+    expect tab.texts(css(".dispute .row p")) == ["Upheld in part See the log."]
+    expect tab.texts(css(".stretches p, .stretches li"))
+      == ["Service was down for 72h of 168h:", "Feb 13, 2027, 8:00 AM – Feb 16, 2027, 8:00 AM"]
   })
 }
 

@@ -11,6 +11,7 @@
 .remark b { color: var(--tone); font-weight: 600 }
 .lapse { color: var(--disputed) }
 .verdict.of-customer, .verdict.of-provider { background: color-mix(in srgb, var(--tone) 12%, var(--card)); color: var(--tone) }
+.stretches > *, .stretches li { margin-block: 0 }
 textarea { flex: 1 1 16rem; width: auto; min-height: 0 }
 
 @media (width < 40rem) {

@@ -7,7 +7,7 @@ import ../../share/terms { Money }
 import ../../src/case_file { CaseFile }
 import ../../src/judging
 import ../../src/questions { Question }
-import ./words { duration, lapse_text, money, period, verdict }
+import ./words { duration, extent, lapse_text, money, period, verdict }
 
 pub view Disputes(file: CaseFile) {
   if file.questions.is_empty() {
@@ -111,6 +111,7 @@ view RulingPart(file: CaseFile, number: Int, question: Question) {
         </button>
       }
     </div>
+    if ruling.is_in_part() { <Stretches ruling={ruling} zone={file.time_zone}/> }
   } else if not @may_rule {
     <p><span class="badge verdict">"No ruling"</span></p>
   }
@@ -154,11 +155,21 @@ view Verdict(ruling: Ruling) {
   <p class="typed">
     <span
       class="badge verdict"
-      class.of-customer={ruling.favors_customer()}
-      class.of-provider={not ruling.favors_customer()}
+      class.of-customer={ruling.time_for(:provider).is_empty()}
+      class.of-provider={ruling.time_for(:customer).is_empty()}
+      class.warning={ruling.is_in_part()}
     >
-      {verdict(ruling.dispute.kind, ruling.is_upheld)}
+      {verdict(ruling)}
     </span>
     " {ruling.reason}"
   </p>
+}
+
+view Stretches(ruling: Ruling, zone: Str) {
+  <div class="stretches">
+    <p>"{extent(ruling)}:"</p>
+    <ul>
+      for times in ruling.stretches key times.start { <li>{period(times, zone)}</li> }
+    </ul>
+  </div>
 }

@@ -1,9 +1,10 @@
 // What has happened in a case, with the latest first.
 import locale
 import widgets/relative_time { RelativeTime }
+import ../../share/dispute { Ruling }
 import ../../share/record { Happening, Particulars }
 import ../../src/case_file { CaseFile }
-import ./words { lapse_text, money, period, terms_text, verdict }
+import ./words { extent, lapse_text, money, period, terms_text, verdict }
 
 pub view History(file: CaseFile) {
   <ol class="list history">
@@ -31,12 +32,17 @@ fn describe(what: Happening, zone: Str) -> Text {
       "closed the {side.name}'s account, which was late. Nobody on that side could sign in."
     :reopened(side, why, due) =>
       "reopened the {side.name}'s account until {locale.date(due)}. {why}"
-    :ruled(ruling) => "ruled on {period(ruling.dispute.span, zone)}: {verdict(ruling.dispute.kind, ruling.is_upheld)}. {ruling.reason}"
-    :lapsed(ruling, why) => "The ruling on {period(ruling.dispute.span, zone)} ({verdict(ruling.dispute.kind, ruling.is_upheld)}) lapsed, since {lapse_text(why)}."
+    :ruled(ruling) => "ruled on {period(ruling.dispute.span, zone)}: {finding(ruling, zone)}. {ruling.reason}"
+    :lapsed(ruling, why) => "The ruling on {period(ruling.dispute.span, zone)} ({verdict(ruling)}) lapsed, since {lapse_text(why)}."
     :took_over => "took over as the case's officer."
     :decided(:awarded(amount)) => "decided the case, and awarded {money(amount)}."
     :decided(:dismissed) => "dismissed the case."
   }
+}
+
+fn finding(ruling: Ruling, zone: Str) -> Text {
+  if not ruling.is_in_part() { return verdict(ruling) }
+  "{verdict(ruling)}. {extent(ruling)}: {ruling.stretches.map(it => period(it, zone)).join("; ")}"
 }
 
 fn summary(particulars: Particulars) -> Text {

@@ -1,6 +1,6 @@
 // How amounts, times and stages are written on every screen.
 import locale
-import ../../share/dispute { Kind, Lapse }
+import ../../share/dispute { Kind, Lapse, Ruling }
 import ../../share/record { Stage }
 import ../../share/span { Minute, Span, moment_of }
 import ../../share/terms { Money, Terms, currency }
@@ -35,11 +35,22 @@ pub fn clock(minute: Minute, zone: Str) -> Text {
   locale.moment_time(moment_of(minute), zone: zone)
 }
 
-pub table verdict(kind: Kind, is_upheld: Bool) -> Str {
+pub fn verdict(ruling: Ruling) -> Text {
+  if ruling.is_in_part() { return "Upheld in part" }
+  whole_verdict(ruling.dispute.kind, ruling.is_upheld)
+}
+
+table whole_verdict(kind: Kind, is_upheld: Bool) -> Str {
   :outage | true  => "Service was down"
   :outage | false => "Service was working"
   :pause  | true  => "Pause allowed"
   :pause  | false => "Pause refused"
+}
+
+// How much of its dispute a ruling in part upholds.
+pub fn extent(ruling: Ruling) -> Text {
+  finding = if ruling.dispute.kind is :outage { "Service was down" } else { "The pause was allowed" }
+  "{finding} for {total_time(ruling.stretches)} of {duration(ruling.dispute.span.length())}"
 }
 
 pub fn lapse_text(why: Lapse) -> Text {
