@@ -1,6 +1,7 @@
 // The timeline's scale.
 import locale
 import time
+import zone { LocalTime }
 import ../../share/span { Minute, Span, last_minute }
 
 const hour = 60
@@ -55,6 +56,11 @@ pub fn ticks(window: Span, zone: Str) -> List<Tick> {
 // What the zone's clocks read, as minutes since they read midnight on January 1, 1970.
 fn on_the_clock(minute: Minute, zone: Str) -> Int {
   minute + (locale.utc_offset(span.moment_of(minute), zone) else 0s).ms() / 60_000
+}
+
+pub fn local_time(minute: Minute, time_zone: Str) -> LocalTime {
+  as_utc = Moment.from_ms(on_the_clock(minute, time_zone) * 60_000)
+  LocalTime { date: time.date(as_utc), time: time.time_of_day(as_utc) }
 }
 
 fn from_the_clock(reading: Int, zone: Str) -> Minute? {

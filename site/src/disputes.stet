@@ -7,6 +7,7 @@ import ../../share/terms { Money }
 import ../../src/case_file { CaseFile }
 import ../../src/judging
 import ../../src/questions { Question }
+import ./part_form { PartForm }
 import ./words { duration, extent, lapse_text, money, period, verdict }
 
 pub view Disputes(file: CaseFile) {
@@ -95,6 +96,7 @@ view RulingPart(file: CaseFile, number: Int, question: Question) {
   live may_rule = file.seat is :officer and file.stage is :ruling
   live decision = calls.deciding_on(question)
   var is_changing = false
+  var is_splitting = false
   var reason = Draft<Reason>.blank()
 
   if question.ruling is some(ruling) {
@@ -138,9 +140,31 @@ view RulingPart(file: CaseFile, number: Int, question: Question) {
             {label}
           </button>
         }
+        <button
+          type="button"
+          aria-label="Uphold in part, dispute {number}"
+          on.click={@is_splitting = true}
+        >
+          "Uphold in part"
+        </button>
       </div>
       <drafts.Autosave name="ruling on {name_of(question)}"/>
     </form>
+  }
+  if @may_rule and @is_splitting {
+    <PartForm
+      file={file}
+      dispute={question.dispute}
+      name={name_of(question)}
+      seen={@decision.seen}
+      reason={@reason.text()}
+      on.save={
+        @reason.set("")
+        @is_splitting = false
+        @is_changing = false
+      }
+      on.close={@is_splitting = false}
+    />
   }
 }
 

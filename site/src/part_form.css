@@ -1,0 +1,2 @@
+.stretch { display: grid; gap: .25rem }
+.outlook { display: block; max-width: none }

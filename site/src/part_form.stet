@@ -1,0 +1,123 @@
+// The form in which an officer upholds part of a dispute, and sees what that would give.
+import calls { Seen }
+import drafts
+import editing { Draft }
+import icons { Icon }
+import ../../share/dispute { Dispute, Kind, max_stretches }
+import ../../src/case_file { CaseFile }
+import ../../src/judging { InPart }
+import ../../src/questions { Question }
+import ../../src/stretches { Stretch }
+import ./axis
+import ./layout { Field, FormButtons, FormDialog }
+import ./words { money, period }
+
+// `name` tells this dispute's draft from the others, and `reason` is any that's been typed already.
+pub view PartForm(
+  file: CaseFile,
+  dispute: Dispute,
+  name: Str,
+  seen: Seen<Question>,
+  reason: Str,
+  on.save,
+  on.close,
+) {
+  var draft = Draft<InPart>.blank().preset((edit new) => {
+    new.stretches.set([whole_of(dispute, file.time_zone)])
+    new.reason.set(reason)
+  })
+
+  <FormDialog title="Uphold part of this dispute" on.close={on.close()}>
+    <form
+      edits={edit @draft}
+      key={name}
+      on.submit={
+        await Server.judging.rule_in_part(file.id, seen, form)
+        await on.save()
+      }
+    >
+      <p class="muted">
+        "In dispute: {period(dispute.span, file.time_zone)}. {advice(dispute.kind)} Go by the clocks in {file.time_zone.replace("_", " ")}."
+      </p>
+      for i, stretch in @draft.stretches {
+        <StretchFields
+          number={i + 1}
+          stretch={edit @draft.stretches[i]}
+          may_remove={@draft.stretches.size > 1}
+          on.remove={_ = @draft.stretches.remove(i)}
+        />
+      }
+      <div class="row">
+        <button
+          type="button"
+          class="small"
+          disabled={@draft.stretches.size >= max_stretches}
+          on.click={@draft.stretches.add().row.set(1 + Random.below(1 << 50))}
+        >
+          <Icon name={icons.plus}/>"Add a stretch"
+        </button>
+      </div>
+      <p class="banner awarded outlook" role="status">
+        if @draft.stretches.value() is some(typed) {
+          <Trial case_id={file.id} dispute={dispute} typed={typed}/>
+        } else {
+          "Fill in each stretch to see what the award would be."
+        }
+      </p>
+      <label>"Your reason" <textarea rows="3" value={edit @draft.reason} required></textarea></label>
+      <drafts.Autosave name="ruling in part on {name}"/>
+      <FormButtons label="Save ruling" on.cancel={on.close()}/>
+    </form>
+  </FormDialog>
+}
+
+fn whole_of(dispute: Dispute, time_zone: Str) -> Stretch {
+  Stretch {
+    start: axis.local_time(dispute.span.start, time_zone),
+    end: axis.local_time(dispute.span.end, time_zone),
+  }
+}
+
+table advice(kind: Kind) -> Str {
+  :outage => "When was service down? For the rest of that time, it was working."
+  :pause  => "When is the pause allowed? For the rest of that time, it's refused."
+}
+
+view StretchFields(number: Int, edit stretch: Draft<Stretch>, may_remove: Bool, on.remove) {
+  <div class="stretch" role="group" aria-label="Stretch {number}">
+    <div class="row">
+      <strong>"Stretch {number}"</strong>
+      if may_remove {
+        <button
+          type="button"
+          class="ghost small end"
+          aria-label="Remove stretch {number}"
+          on.click={on.remove()}
+        >
+          "Remove"
+        </button>
+      }
+    </div>
+    <div class="field-row">
+      <Field label="From" type="datetime-local" value={edit @stretch.start} required/>
+      <Field label="Until" type="datetime-local" value={edit @stretch.end} required/>
+    </div>
+  </div>
+}
+
+// An answer is never shown beside other stretches than those that it's for.
+view Trial(case_id: Str, dispute: Dispute, typed: List<Stretch>) {
+  live outlook = Server.judging.try_in_part(case_id, dispute, typed)
+
+  if @outlook.failure is some(refusal) {
+    {refusal.message}
+  } else if @outlook is some(it) {
+    if it.is_fully_ruled {
+      "The award would be " <strong>{money(it.most)}</strong>
+    } else {
+      "The range would be " <strong>"{money(it.least)} – {money(it.most)}"</strong>
+    }
+  } else {
+    "Working out the award…"
+  }
+}
