@@ -1,7 +1,7 @@
 // Reads back the drawing of the timelines.
 import test_tabs { BrowserTab, css }
 import server/scenarios { wait }
-import ./desk { between, decided_desk, disputed_desk, during, new_desk }
+import ./desk { between, decided_desk, disputed_desk, during, new_desk, on_the_20th }
 import ./main { play }
 import ./statements
 
@@ -42,6 +42,29 @@ test "the award gets a timeline once every dispute has a ruling" {
     expect place(tab, ".of-award .grace") == "left: 4.55%; width: 11.36%;"
     expect place(tab, ".of-award .paused") == "left: 38.64%; width: 5.68%;"
     expect place(tab, ".of-award .paid:last-child") == "left: 44.32%; width: 28.41%;"
+  })
+}
+
+test "a ruled dispute shows which of its time went to each side, and an unruled one shows neither" {
+  play(() => {
+    desk = disputed_desk()
+    tab = desk.ann.open_tab("/cases/{desk.id}")
+    expect tab.count(css(".to-customer, .to-provider")) == 0
+
+    desk.rule_in_part(1, [on_the_20th("11:00", "11:15")])
+    desk.rule_in_part(2, [on_the_20th("15:00", "16:00")])
+    tab.reload()
+    expect place(tab, "[aria-label=Disputed] .to-provider") == "left: 72.73%; width: 11.36%;"
+    expect place(tab, "[aria-label=Disputed] .to-customer") == "left: 84.09%; width: 11.36%;"
+    expect place(tab, "[aria-label=Pauses] .to-provider") == "left: 38.64%; width: 2.84%;"
+    expect tab.name_of(css("[aria-label=Pauses] .to-customer"))
+      == "Ruled for the customer: Feb 20, 2027, 11:15 AM – 11:30 AM"
+    expect tab.texts(css(".legend li"))[3..] == ["Ruled for the customer", "Ruled for the provider"]
+
+    desk.rule(2, false)
+    tab.reload()
+    expect place(tab, "[aria-label=Disputed] .to-provider") == "left: 72.73%; width: 22.73%;"
+    expect tab.count(css("[aria-label=Disputed] .to-customer")) == 0
   })
 }
 

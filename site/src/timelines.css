@@ -17,11 +17,20 @@
 .disputed { container-type: inline-size; display: flex; gap: .35rem; align-items: center; justify-content: center }
 .price { font-size: .8rem }
 
+.of-disputes .track { margin-block: .4rem }
+.to-customer { background: var(--customer) }
+.to-provider { background: repeating-linear-gradient(90deg, var(--provider) 0 2px, var(--card) 2px 4px) }
+.bar.to-customer { inset-block: -.4rem 100% }
+.bar.to-provider { inset-block: 100% -.4rem }
+.swatch.to-customer, .swatch.to-provider { height: .4rem }
+.swatch.to-customer { margin-block-end: .4rem }
+.swatch.to-provider { margin-block-start: .4rem }
+
 @container (width < 5.5rem) {
   .price { position: absolute; width: 0; overflow: hidden }
 }
 
-.legend { --tone: var(--muted-foreground); display: flex; gap: 1rem; padding: 0; color: var(--muted-foreground); font-size: .8rem; list-style: none }
+.legend { --tone: var(--muted-foreground); display: flex; flex-wrap: wrap; gap: .25rem 1rem; padding: 0; color: var(--muted-foreground); font-size: .8rem; list-style: none }
 .legend li { display: flex; gap: .35rem; align-items: center; margin: 0 }
 .swatch { width: 1.1rem; height: .8rem }
 

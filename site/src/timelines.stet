@@ -1,7 +1,7 @@
 // Draws both accounts on one scale, with the disputes between them.
 import icons { Icon }
 import locale
-import ../../share/dispute { Kind }
+import ../../share/dispute { Kind, Ruling }
 import ../../share/span { Span, moment_of }
 import ../../src/case_file { CaseFile, Figures, SideFile }
 import ./axis { percent_along }
@@ -21,7 +21,7 @@ pub view Timelines(file: CaseFile) {
           <Icon name={icons.zoom_out}/>"Show all"
         </button>
       }
-      <Legend/>
+      <Legend has_ruling={file.questions.any(it => it.ruling is not none)}/>
     </div>
     if @window is some(window) {
       <div class.screen-only={@zoomed is not none}>
@@ -38,11 +38,15 @@ pub view Timelines(file: CaseFile) {
   </div>
 }
 
-view Legend() {
+view Legend(has_ruling: Bool) {
   <ul class="legend end">
     <li><span class="swatch paid"></span>"Payable"</li>
     <li><span class="swatch grace"></span>"Grace period"</li>
     <li><span class="swatch paused"></span>"Paused"</li>
+    if has_ruling {
+      <li><span class="swatch to-customer"></span>"Ruled for the customer"</li>
+      <li><span class="swatch to-provider"></span>"Ruled for the provider"</li>
+    }
   </ul>
 }
 
@@ -60,7 +64,12 @@ view Chart(file: CaseFile, window: Span, on.zoom: Span) {
       </Lane>
     }
     for kind in Kind.all if file.questions.any(it => it.dispute.kind == kind) {
-      <Lane label={if kind is :outage { "Disputed" } else { "Pauses" }}>
+      <Lane label={if kind is :outage { "Disputed" } else { "Pauses" }} class="of-disputes">
+        <Outcomes
+          rulings={file.questions.filter_map(it => it.ruling).filter(it => it.dispute.kind == kind)}
+          window={window}
+          zone={file.time_zone}
+        />
         <Markers file={file} kind={kind} window={window} on.zoom={on.zoom(value)}/>
       </Lane>
     }
@@ -106,6 +115,24 @@ view Downtime(figures: Figures, pauses: List<Span>, window: Span, zone: Str) {
   <Bars look="paused" label="Paused" spans={pauses} window={window} zone={zone}/>
   <Bars look="grace" label="Grace period" spans={figures.grace} window={window} zone={zone}/>
   <Bars look="paid" label="Payable" spans={figures.paid} window={window} zone={zone}/>
+}
+
+// These run along the top and the bottom of a dispute's bar, where its number can't cover them.
+view Outcomes(rulings: List<Ruling>, window: Span, zone: Str) {
+  <Bars
+    look="to-customer"
+    label="Ruled for the customer"
+    spans={rulings.flat_map(it => it.time_for(:customer))}
+    window={window}
+    zone={zone}
+  />
+  <Bars
+    look="to-provider"
+    label="Ruled for the provider"
+    spans={rulings.flat_map(it => it.time_for(:provider))}
+    window={window}
+    zone={zone}
+  />
 }
 
 view Bars(look: Literal, label: Str, spans: List<Span>, window: Span, zone: Str) {
