@@ -1,7 +1,7 @@
 // Reads back the drawing of the timelines.
 import test_tabs { BrowserTab, css }
 import server/scenarios { wait }
-import ./desk { between, decided_desk, disputed_desk, during, new_desk, on_the_20th }
+import ./desk { between, decided_desk, disputed_desk, during, new_desk, on_the_20th, the_week }
 import ./main { play }
 import ./statements
 
@@ -65,6 +65,23 @@ test "a ruled dispute shows which of its time went to each side, and an unruled 
     tab.reload()
     expect place(tab, "[aria-label=Disputed] .to-provider") == "left: 72.73%; width: 22.73%;"
     expect tab.count(css("[aria-label=Disputed] .to-customer")) == 0
+  })
+}
+
+test "disputes whose numbers would overlap share a marker, which zooms in on them" {
+  play(() => {
+    desk = new_desk()
+    desk.submit(desk.ann, [the_week()])
+    desk.submit(desk.pat, [
+      between(:outage, "2027-02-13T08:30", "2027-02-13T09:00"),
+      between(:outage, "2027-02-13T09:30", "2027-02-18T08:00"),
+    ])
+    tab = desk.ann.open_tab("/cases/{desk.id}")
+    expect tab.texts(css(".marker button")) == ["1, 2", "3"]
+    tab.click("Zoom in on disputes 1, 2")
+    expect tab.texts(css(".marker")) == ["1 $3.00", "2 $9.00"]
+    tab.click("Zoom in on dispute 2")
+    expect place(tab, ".screen-only .disputed:nth-child(2)") == "left: 33.33%; width: 33.33%;"
   })
 }
 

@@ -25,11 +25,23 @@ const steps = [
   7 * day,
 ]
 
-// The stretch that shows all the spans, with `margin_percent` of their reach to spare at each end.
-pub fn around(spans: [Span], margin_percent: Size) -> Span? {
-  (start, end) = (try spans.map(it => it.start).min(), try spans.map(it => it.end).max())
-  margin = (end - start) * margin_percent / 100
-  Span { start: max(0, start - margin), end: min(last_minute, end + margin) }
+// The stretch that shows all the spans, with a twentieth of their reach to spare at each end.
+pub fn around(spans: [Span]) -> Span? {
+  reach = try reach_of(spans)
+  widened(reach, reach.length() / 20)
+}
+
+// The same for zooming in, with the length of the shortest to spare.
+pub fn close_up(spans: [Span]) -> Span? {
+  widened(try reach_of(spans), try spans.map(it => it.length()).min())
+}
+
+fn reach_of(spans: [Span]) -> Span? {
+  Span { start: try spans.map(it => it.start).min(), end: try spans.map(it => it.end).max() }
+}
+
+fn widened(times: Span, margin: Int) -> Span {
+  Span { start: max(0, times.start - margin), end: min(last_minute, times.end + margin) }
 }
 
 // How far along the window a minute is, from 0 to 100.

@@ -1,7 +1,8 @@
+.timelines { outline: 0 }
 .chart { --names: 5.5rem; position: relative; display: grid; gap: .6rem; padding-block: 2.75rem .5rem }
 .lane { position: relative; display: grid; grid-template-columns: var(--names) 1fr; align-items: center }
 .lane-name { color: var(--tone, var(--disputed)); font-size: .85rem; font-weight: 600 }
-.track { position: relative; height: 2rem; border-radius: 3px; background: color-mix(in srgb, var(--foreground) 4%, transparent) }
+.track { position: relative; min-height: 2rem; border-radius: 3px; background: color-mix(in srgb, var(--foreground) 4%, transparent) }
 
 .axis { position: absolute; inset: 0 0 0 var(--names) }
 .tick { position: absolute; inset-block: 2.25rem 0; border-left: 1px solid var(--border) }
@@ -14,7 +15,8 @@
 .grace { background: color-mix(in srgb, var(--tone) 30%, var(--card)) }
 .paused { background: repeating-linear-gradient(135deg, var(--tone) 0 1.5px, var(--card) 1.5px 6px); box-shadow: inset 0 0 0 1px var(--tone) }
 .disputed { background: color-mix(in srgb, var(--disputed) 18%, transparent); box-shadow: inset 0 0 0 1px var(--disputed) }
-.disputed { container-type: inline-size; display: flex; gap: .35rem; align-items: center; justify-content: center }
+.marker { position: relative; z-index: 1; display: flex; gap: .35rem; align-items: center; place-self: center start; margin-block: .25rem; translate: -50% }
+.marker .numeral { height: auto; min-height: 1.5rem; padding-block: .2rem; border-radius: .75rem; line-height: 1.1rem; text-align: center; white-space: normal }
 .price { font-size: .8rem }
 
 .of-disputes .track { margin-block: .4rem }
@@ -25,10 +27,6 @@
 .swatch.to-customer, .swatch.to-provider { height: .4rem }
 .swatch.to-customer { margin-block-end: .4rem }
 .swatch.to-provider { margin-block-start: .4rem }
-
-@container (width < 5.5rem) {
-  .price { position: absolute; width: 0; overflow: hidden }
-}
 
 .legend { --tone: var(--muted-foreground); display: flex; flex-wrap: wrap; gap: .25rem 1rem; padding: 0; color: var(--muted-foreground); font-size: .8rem; list-style: none }
 .legend li { display: flex; gap: .35rem; align-items: center; margin: 0 }

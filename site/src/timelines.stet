@@ -5,15 +5,18 @@ import ../../share/dispute { Kind, Ruling }
 import ../../share/span { Span, moment_of }
 import ../../src/case_file { CaseFile, Figures, SideFile }
 import ./axis { percent_along }
+import ./fitting { Fitted }
+import ./markers { Marker, Numbered }
 import ./words { clock, money, period }
 
 pub view Timelines(file: CaseFile) {
-  var zoomed: Span? = none
+  var zoomed: List<Span>? = none
   live entered = (file.customer.lines + file.provider.lines).map(line => line.entry.span)
-  live whole = axis.around(@entered, 5)
-  live window = if @zoomed is some(times) { axis.around([times], 100) } else { @whole }
+  live whole = axis.around(@entered)
+  live window = if @zoomed is some(disputes) { axis.close_up(disputes) } else { @whole }
 
-  <div class="card stack">
+  // A marker that has the focus may go when it's pressed.
+  <div class="card stack timelines" tabindex="-1">
     <div class="row">
       <h2>"Timelines"</h2>
       if @zoomed is not none {
@@ -50,7 +53,7 @@ view Legend(has_ruling: Bool) {
   </ul>
 }
 
-view Chart(file: CaseFile, window: Span, on.zoom: Span) {
+view Chart(file: CaseFile, window: Span, on.zoom: List<Span>) {
   <div class="chart">
     <Axis window={window} zone={file.time_zone}/>
     for party in [file.customer, file.provider] {
@@ -106,7 +109,7 @@ view Axis(window: Span, zone: Str) {
 view Lane(label: Str, children: view(), ...div) {
   <div class="lane" role="group" aria-label={label} ...>
     <span class="lane-name">{label}</span>
-    <div class="track">children()</div>
+    <div class="track room">children()</div>
   </div>
 }
 
@@ -150,32 +153,57 @@ view Bars(look: Literal, label: Str, spans: List<Span>, window: Span, zone: Str)
   }
 }
 
-view Markers(file: CaseFile, kind: Kind, window: Span, on.zoom: Span) {
-  for i, question in file.questions key i {
-    times = question.dispute.span
-    if question.dispute.kind != kind or not times.meets(window) { continue }
-    <Bar times={times} window={window} class="disputed">
-      <button
-        class="plain numeral"
-        aria-label="Zoom in on dispute {i + 1}"
-        data-tip="Worth {money(question.worth)}. Press to zoom in."
-        on.click={on.zoom(times)}
-      >
-        "{i + 1}"
-      </button>
-      <b class="price">{money(question.worth)}</b>
-    </Bar>
+view Markers(file: CaseFile, kind: Kind, window: Span, on.zoom: List<Span>) {
+  live disputes = numbered(file, kind, window)
+
+  for dispute in @disputes key dispute.number {
+    <Bar times={dispute.times} window={window} class="disputed"/>
+  }
+  for room in fitting.rooms key room {
+    <Fitted room={room}>
+      for marker in markers.lay_out(@disputes, room) key marker.label {
+        <MarkerButton marker={marker} room={room} on.click={on.zoom(marker.held.map(it => it.times))}/>
+      }
+    </Fitted>
   }
 }
 
-view Bar(times: Span, window: Span, children: view(), ...span) {
+fn numbered(file: CaseFile, kind: Kind, window: Span) -> List<Numbered> {
+  var found = List<Numbered>()
+  for i, question in file.questions {
+    times = question.dispute.span
+    if question.dispute.kind != kind or not times.meets(window) { continue }
+    (left, right) = (percent_along(window, times.start), percent_along(window, times.end))
+    found.push(Numbered { number: i + 1, times, price: money(question.worth), left, right })
+  }
+
+  found
+}
+
+view MarkerButton(marker: Marker, room: Int, ...button) {
+  (first, is_shared) = (marker.held[0], marker.held.size > 1)
+  detail = if is_shared { "{marker.held.size} disputes" } else { "Worth {first.price}" }
+
+  <span class="marker" style.left="{marker.place.percent(room)}%">
+    <button
+      class="plain numeral"
+      style.width="{markers.button_width(marker.label)}rem"
+      aria-label="Zoom in on {if is_shared { "disputes" } else { "dispute" }} {marker.label}"
+      data-tip="{detail}. Press to zoom in."
+      ...
+    >
+      {marker.label}
+    </button>
+    if marker.has_price { <b class="price">{first.price}</b> }
+  </span>
+}
+
+view Bar(times: Span, window: Span, ...span) {
   (left, right) = (percent_along(window, times.start), percent_along(window, times.end))
   <span
     class="bar"
     style.left="{left.round_to(2)}%"
     style.width="{(right - left).round_to(2)}%"
     ...
-  >
-    children()
-  </span>
+  ></span>
 }
