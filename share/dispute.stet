@@ -60,7 +60,9 @@ pub fn Ruling.time_for(self, side: Side) -> List<Span> {
 }
 
 // A ruling that gives all of it to the provider.
-pub fn Dispute.lost(self) -> Ruling { Ruling { dispute: self, is_upheld: @kind is :pause, reason: "" } }
+pub fn Dispute.lost(self) -> Ruling {
+  Ruling { dispute: self, is_upheld: @kind is :pause, reason: "" }
+}
 
 // Why a ruling no longer counts. `minutes` is how many paid minutes had come to be at stake.
 pub type Lapse = dispute_gone | more_at_stake(minutes: Int)

@@ -107,7 +107,9 @@ pub fn rules_in_part_properly(was: Case, now: Case) -> Bool {
 
 pub fn is_whole_or_proper(ruling: Ruling) -> Bool {
   ruling.stretches.is_empty()
-    or (ruling.is_upheld and not ruling.reason.is_blank() and are_parts_of(ruling.dispute.span, ruling.stretches))
+    or (ruling.is_upheld
+      and not ruling.reason.is_blank()
+      and are_parts_of(ruling.dispute.span, ruling.stretches))
 }
 
 // They're inside it, in order and apart, and none is all of it.

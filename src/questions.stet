@@ -53,7 +53,7 @@ pub fn about(case: Case, dispute: Dispute) -> Question {
     (remarks(case, :customer, dispute), remarks(case, :provider, dispute))
   shown = first_few(by_customer) + first_few(by_provider)
   worth = case.comparison().worth(dispute)
-  ruling = case.rulings.first_where(it => it.dispute == dispute)
+  ruling = copy case.rulings.first_where(it => it.dispute == dispute)
   Question {
     dispute,
     worth: worth.amount,

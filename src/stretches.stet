@@ -30,7 +30,10 @@ fn Stretch.within(self, whole: Span, clocks: Zone, index: Int) -> Span {
 
   start = minute_within(whole, @start, clocks, index, "start")
   end = minute_within(whole, @end, clocks, index, "end")
-  if end <= start { fail refusal(index, "end", "The end has to be after the start.") }
+  if end <= start {
+    fail refusal(index, "end", "The end has to be after the start.")
+  }
+
   Span { start, end }
 }
 
@@ -40,8 +43,14 @@ fn minute_within(whole: Span, typed: LocalTime, clocks: Zone, index: Int, edge: 
   }
 
   minute = moment.ms() / 60_000
-  if minute < whole.start { fail refusal(index, edge, "It can't {edge} before the dispute starts.") }
-  if minute > whole.end { fail refusal(index, edge, "It can't {edge} after the dispute ends.") }
+  if minute < whole.start {
+    fail refusal(index, edge, "It can't {edge} before the dispute starts.")
+  }
+
+  if minute > whole.end {
+    fail refusal(index, edge, "It can't {edge} after the dispute ends.")
+  }
+
   minute
 }
 

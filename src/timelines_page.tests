@@ -1,7 +1,9 @@
 // Reads back the drawing of the timelines.
-import test_tabs { BrowserTab, css }
+import test_tabs { BoundingBox, BrowserTab, css }
 import server/scenarios { wait }
-import ./desk { between, decided_desk, disputed_desk, during, new_desk, on_the_20th, the_week }
+import ./desk {
+  Desk, between, decided_desk, disputed_desk, during, new_desk, on_the_20th, the_week,
+}
 import ./main { play }
 import ./statements
 
@@ -112,5 +114,110 @@ test "whatever has a tooltip can take the focus" {
     tab = desk.ann.open_tab("/cases/{desk.id}")
     expect tab.count(css("[data-tip]")) > 0
     expect tab.count(css("[data-tip]:not(button):not([tabindex='0'])")) == 0
+  })
+}
+
+// There are two disputes on January 4, one on January 20, and one over a week of February.
+fn long_desk() -> Desk {
+  desk = new_desk()
+  desk.submit(desk.ann, [
+    between(:outage, "2027-01-04T08:00", "2027-01-04T12:00"),
+    between(:outage, "2027-01-20T09:00", "2027-01-20T11:00"),
+    the_week(),
+  ])
+  desk.submit(desk.pat, [between(:outage, "2027-01-04T09:00", "2027-01-04T11:00")])
+  desk
+}
+
+// With margins of 8 hours, 222 hours share 95% of the chart.
+test "weeks with nothing in them are breaks in every lane, and the parts have one scale" {
+  play(() => {
+    desk = long_desk()
+    tab = desk.ann.open_tab("/cases/{desk.id}")
+    expect tab.texts(css(".part-date")) == ["Jan 4", "Jan 20", "Feb 13 – Feb 20"]
+    for lane in ["Customer", "Provider", "Disputed"] {
+      expect [1, 2].map(
+        n => tab.attribute(css("[aria-label={lane}] .break:nth-child({n})"), "style")
+      ) == [some("left: 8.56%; width: 2.5%;"), some("left: 18.76%; width: 2.5%;")]
+    }
+
+    expect tab.count(css(".bar.break")) == 6 and tab.is_visible("Time left out")
+    expect place(tab, ".of-provider .paid") == "left: 4.28%; width: 0.43%;"
+    expect place(tab, ".disputed:nth-child(6)") == "left: 24.68%; width: 71.89%;"
+
+    tab.click("Zoom in on disputes 1, 2")
+    expect tab.count(css(".screen-only .break")) == 0
+      and tab.texts(css(".marker button")) == ["1", "2"]
+  })
+}
+
+test "the parts' dates have their years if those differ" {
+  play(() => {
+    desk = new_desk()
+    desk.submit(desk.ann, [between(:outage, "2026-02-20T22:00", "2026-02-21T00:00")])
+    desk.submit(desk.pat, [during(:pause, "08:00", "09:00")])
+    expect desk.ann.open_tab("/cases/{desk.id}").texts(css(".part-date"))
+      == ["Feb 20, 2026", "Feb 20, 2027"]
+  })
+}
+
+fn are_all_clear(boxes: [BoundingBox]) -> Bool {
+  every later in 0..boxes.size {
+    boxes[..later].all(it => {
+      other = boxes[later]
+      it.x + it.width <= other.x
+        or other.x + other.width <= it.x
+        or it.y + it.height <= other.y
+        or other.y + other.height <= it.y
+    })
+  }
+}
+
+test "on a desktop, a phone and paper, each dispute and date is named, and none covers another" {
+  set_time_limit(2m)
+  play(() => {
+    desk = long_desk()
+    tab = desk.ann.open_tab("/cases/{desk.id}")
+    devices: List<(Int, Bool, List<Text>)> = [
+      (1280, false, ["1, 2", "3", "4"]),
+      (390, false, ["1, 2", "3", "4"]),
+      (320, false, ["1, 2, 3", "4"]),
+      (718, true, ["1, 2", "3", "4"]),
+    ]
+
+    for (width, is_paper, named) in devices {
+      tab.resize(width, 900)
+      tab.set_printing(is_paper)
+      expect tab.texts(css(".marker button")) == named
+      expect tab.bounding_box(css("[aria-label=Disputed] .track")).height == 32.0
+      expect tab.texts(css(".part-date")) == ["Jan 4", "Jan 20", "Feb 13 – Feb 20"]
+      labels = tab.bounding_boxes(css(".marker, .part-date, .tick span"))
+      expect labels.size >= 7 and are_all_clear(labels)
+      gaps = tab.bounding_boxes(css(".of-customer .break"))
+      expect tab.bounding_boxes(css(".leader")).map(it => gaps.count(gap => gap.x < it.x))
+        == [0, 1, 2]
+      expect not tab.overflows_horizontally(css("html"))
+    }
+  })
+}
+
+// Each of these is the narrowest window in which its layout is shown. A scroll bar takes a rem.
+test "a chart is at least as wide as its labels were laid out for" {
+  set_time_limit(2m)
+  play(() => {
+    desk = long_desk()
+    tab = desk.ann.open_tab("/cases/{desk.id}")
+    for (window, room) in [
+      (16, 9), (20, 14), (24, 18), (32, 26), (40, 26), (44, 32), (49, 32), (56, 41), (65, 50),
+      (75, 60),
+    ] {
+      tab.resize(window * 16, 900)
+      for is_paper in [true, false] {
+        tab.set_printing(is_paper)
+        expect tab.texts(css(".part-dates > *")).size == 1
+        expect tab.bounding_box(css(".part-dates [data-room='{room}']")).width
+          >= F64(room + 1) * 16.0
+      }
+    }
   })
 }

@@ -1,8 +1,9 @@
-// The timeline's scale.
+// The times along the top of the timelines.
 import locale
 import time
 import zone { LocalTime }
-import ../../share/span { Minute, Span, last_minute }
+import ../../share/span { Minute, Span }
+import ./scale { Scale }
 
 const hour = 60
 const day = 24 * hour
@@ -25,36 +26,25 @@ const steps = [
   7 * day,
 ]
 
-// The stretch that shows all the spans, with a twentieth of their reach to spare at each end.
-pub fn around(spans: [Span]) -> Span? {
-  reach = try reach_of(spans)
-  widened(reach, reach.length() / 20)
-}
-
-// The same for zooming in, with the length of the shortest to spare.
-pub fn close_up(spans: [Span]) -> Span? {
-  widened(try reach_of(spans), try spans.map(it => it.length()).min())
-}
-
-fn reach_of(spans: [Span]) -> Span? {
-  Span { start: try spans.map(it => it.start).min(), end: try spans.map(it => it.end).max() }
-}
-
-fn widened(times: Span, margin: Int) -> Span {
-  Span { start: max(0, times.start - margin), end: min(last_minute, times.end + margin) }
-}
-
-// How far along the window a minute is, from 0 to 100.
-pub fn percent_along(window: Span, minute: Minute) -> F64 {
-  F64((minute.clamp(window.start, window.end) - window.start) * 100) / F64(window.length())
-}
-
 pub data Tick { minute: Minute, is_midnight: Bool }
 
-// They fall on round times by the zone's clocks, even if those change within the window.
-pub fn ticks(window: Span, zone: Str) -> List<Tick> {
-  least_step = window.length().ceil_div(max_ticks)
+// Every part has the same step. A tick is left out if it's closer than that to one before a break.
+pub fn ticks(scale: Scale, zone: Str) -> List<Tick> {
+  least_step = scale.minutes_shown().ceil_div(max_ticks)
   step = steps.first_where(it => it >= least_step) else least_step.ceil_div(7 * day) * 7 * day
+  var found = List<Tick>()
+  for part in scale.parts {
+    clear = found.last().map(it => scale.percent_along(it.minute) + scale.width_of(step)) else 0.0
+    found.append(
+      ticks_in(part.shown, step, zone).filter(it => scale.percent_along(it.minute) >= clear)
+    )
+  }
+
+  found
+}
+
+// They fall on round times by the zone's clocks, even if those change within the window.
+fn ticks_in(window: Span, step: Int, zone: Str) -> List<Tick> {
   (first, last) = (on_the_clock(window.start, zone), on_the_clock(window.end, zone))
   var found = List<Tick>()
   for reading in first.ceil_div(step) * step..=last by step {

@@ -33,6 +33,7 @@ pub view Disputes(file: CaseFile) {
   </p>
   <ol class="disputes">
     for i, question in file.questions key name_of(question) {
+      // allow(old-index): the number is only shown, and a ruling goes by its dispute.
       <DisputeCard file={file} number={i + 1} question={question}/>
     }
   </ol>

@@ -1,12 +1,10 @@
-.room { container: room / inline-size }
 .fitted { display: none }
-.fitted > * { grid-area: 1 / 1 }
-.fitted[data-room="60"] { display: grid }
 
-@container room (width < 60rem) { .fitted[data-room="60"] { display: none } }
-@container room (46rem <= width < 60rem) { .fitted[data-room="46"] { display: grid } }
-@container room (35rem <= width < 46rem) { .fitted[data-room="35"] { display: grid } }
-@container room (26rem <= width < 35rem) { .fitted[data-room="26"] { display: grid } }
-@container room (19rem <= width < 26rem) { .fitted[data-room="19"] { display: grid } }
-@container room (14rem <= width < 19rem) { .fitted[data-room="14"] { display: grid } }
-@container room (width < 14rem) { .fitted[data-room="9"] { display: grid } }
+@media (width < 20rem) { .fitted[data-room="9"] { display: grid } }
+@media (20rem <= width < 24rem) { .fitted[data-room="14"] { display: grid } }
+@media (24rem <= width < 32rem) { .fitted[data-room="18"] { display: grid } }
+@media (32rem <= width < 44rem) { .fitted[data-room="26"] { display: grid } }
+@media (44rem <= width < 56rem) { .fitted[data-room="32"] { display: grid } }
+@media (56rem <= width < 65rem) { .fitted[data-room="41"] { display: grid } }
+@media (65rem <= width < 75rem) { .fitted[data-room="50"] { display: grid } }
+@media (75rem <= width) { .fitted[data-room="60"] { display: grid } }

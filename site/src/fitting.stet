@@ -1,16 +1,21 @@
 // Labels keep their size while a chart stretches, so which ones collide depends on its width. They
-// are laid out for each of several widths, and the styles show the widest layout that fits. A
-// script that measured the chart couldn't do that on paper.
+// are laid out for each of several widths, and the styles show the one that suits the window or the
+// paper. A script that measured the chart couldn't do that on paper, and either that or a container
+// query would move every test of a case's page to Chromium.
 
-// These are in rem, and fitting.css has the same ones.
-pub const rooms = [9, 14, 19, 26, 35, 46, 60]
+// The least width of a chart, in rem, at each size of window that fitting.css tells apart.
+pub const rooms = [9, 14, 18, 26, 32, 41, 50, 60]
 
 // Where a label goes across a chart, in rem.
 pub data Place { middle: F64, width: F64 }
 
-// It's centered that far along, unless it would stick out.
+// A label may stick out this far, into the margin of the chart's card.
+pub const overhang = 0.75
+
+// It's centered that far along, unless it would stick out too far.
 pub fn Place.new(percent: F64, width: F64, room: Int) -> Place {
-  middle = max(width / 2.0, min(percent * F64(room) / 100.0, F64(room) - width / 2.0))
+  inset = width / 2.0 - overhang
+  middle = max(inset, min(percent * F64(room) / 100.0, F64(room) - inset))
   Place { middle, width }
 }
 
@@ -24,9 +29,12 @@ pub fn Place.is_left_of(self, other: Place) -> Bool {
 pub fn Place.percent(self, room: Int) -> F64 { (@middle * 100.0 / F64(room)).round_to(2) }
 
 // This is enough for a label in any common font.
-pub fn width_of(label: Str) -> F64 { 0.5 + 0.5 * F64(label.char_count()) }
+pub fn width_of(label: Str) -> F64 {
+  0.5 + label.chars.list().sum(it => if it is ' ' | ',' { 0.3 } else { 0.5 })
+}
 
-// Its parent has to have the class `room`.
-pub view Fitted(room: Int, children: view()) {
-  <div class="fitted" data-room="{room}">children()</div>
+pub view Fitted(layout: view(Int)) {
+  for room in rooms key room {
+    <div class="fitted" data-room="{room}">layout(room)</div>
+  }
 }

@@ -32,7 +32,8 @@ fn describe(what: Happening, zone: Str) -> Text {
       "closed the {side.name}'s account, which was late. Nobody on that side could sign in."
     :reopened(side, why, due) =>
       "reopened the {side.name}'s account until {locale.date(due)}. {why}"
-    :ruled(ruling) => "ruled on {period(ruling.dispute.span, zone)}: {finding(ruling, zone)}. {ruling.reason}"
+    :ruled(ruling) =>
+      "ruled on {period(ruling.dispute.span, zone)}: {finding(ruling, zone)}. {ruling.reason}"
     :lapsed(ruling, why) => "The ruling on {period(ruling.dispute.span, zone)} ({verdict(ruling)}) lapsed, since {lapse_text(why)}."
     :took_over => "took over as the case's officer."
     :decided(:awarded(amount)) => "decided the case, and awarded {money(amount)}."

@@ -14,9 +14,9 @@ pub fn lay_out(disputes: [Numbered], room: Int) -> List<Marker> {
   var markers = List<Marker>()
   for dispute in disputes.sorted_by(it => it.middle().round_to(6)) {
     var latest = marker_for([dispute], room)
-    while markers.last() is some(before) and not before.place.is_left_of(latest.place) {
-      latest = marker_for(before.held + latest.held, room)
-      _ = markers.pop()
+    while markers.last()?.place.is_left_of(latest.place) == false {
+      Marker { held, .. } = markers.remove(markers.size - 1)
+      latest = marker_for(held + latest.held, room)
     }
 
     markers.push(latest)

@@ -1,4 +1,4 @@
-import ./fitting { rooms }
+import ./fitting { overhang, rooms }
 
 // Each bar has its left end and its length, out of 255.
 fn numbered(bars: [(u8, u8)]) -> List<Numbered> {
@@ -16,11 +16,11 @@ test "numbers share a marker only where there's no room for both" {
   disputes = numbered([(100, 1), (110, 1), (200, 40)])
   expect lay_out(disputes, 60).map(it => (it.label, it.has_price))
     == [("1", false), ("2", false), ("3", true)]
-  expect lay_out(disputes, 19).map(it => (it.label, it.has_price))
+  expect lay_out(disputes, 18).map(it => (it.label, it.has_price))
     == [("1, 2", false), ("3", false)]
 }
 
-test "each dispute is in one marker, and no marker sticks out or covers another" (
+test "each dispute is in one marker, and no marker sticks out too far or covers another" (
   bars: List<(u8, u8)>,
 ) {
   for room in rooms {
@@ -28,12 +28,12 @@ test "each dispute is in one marker, and no marker sticks out or covers another"
     expect markers.flat_map(it => it.held.map(one => one.number)).sorted()
       == List.filled_by(bars.size, i => i + 1)
 
-    var reached = -0.001
+    var reached = -overhang - 0.001
     for marker in markers {
       expect reached <= marker.place.middle - marker.place.width / 2.0
       reached = marker.place.middle + marker.place.width / 2.0
     }
 
-    expect reached <= F64(room) + 0.001
+    expect reached <= F64(room) + overhang + 0.001
   }
 }

@@ -34,7 +34,7 @@ fn deadline(file: CaseFile) -> Text {
 
 view YourTurn(file: CaseFile, own: SideFile, on.write) {
   last_reopening =
-    file.history.last_where(it => it.what is :reopened(side, _, _) and side == own.side)
+    copy file.history.last_where(it => it.what is :reopened(side, _, _) and side == own.side)
   request = match last_reopening?.what {
     some(:reopened(_, why, _)) => "The officer has reopened your account: “{why}”"
     else => "Enter each outage and any pauses, and then submit your account."

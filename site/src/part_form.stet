@@ -33,7 +33,7 @@ pub view PartForm(
       key={name}
       on.submit={
         await Server.judging.rule_in_part(file.id, seen, form)
-        await on.save()
+        on.save()
       }
     >
       <p class="muted">
@@ -64,7 +64,9 @@ pub view PartForm(
           "Fill in each stretch to see what the award would be."
         }
       </p>
-      <label>"Your reason" <textarea rows="3" value={edit @draft.reason} required></textarea></label>
+      <label>
+        "Your reason" <textarea rows="3" value={edit @draft.reason} required></textarea>
+      </label>
       <drafts.Autosave name="ruling in part on {name}"/>
       <FormButtons label="Save ruling" on.cancel={on.close()}/>
     </form>

@@ -4,16 +4,18 @@ import locale
 import ../../share/dispute { Kind, Ruling }
 import ../../share/span { Span, moment_of }
 import ../../src/case_file { CaseFile, Figures, SideFile }
-import ./axis { percent_along }
+import ./axis
 import ./fitting { Fitted }
 import ./markers { Marker, Numbered }
+import ./part_dates { PartDates }
+import ./scale { Scale }
 import ./words { clock, money, period }
 
 pub view Timelines(file: CaseFile) {
   var zoomed: List<Span>? = none
   live entered = (file.customer.lines + file.provider.lines).map(line => line.entry.span)
-  live whole = axis.around(@entered)
-  live window = if @zoomed is some(disputes) { axis.close_up(disputes) } else { @whole }
+  live whole = scale.whole(@entered)
+  live shown = if @zoomed is some(disputes) { scale.close_up(disputes, @entered) } else { @whole }
 
   // A marker that has the focus may go when it's pressed.
   <div class="card stack timelines" tabindex="-1">
@@ -24,16 +26,19 @@ pub view Timelines(file: CaseFile) {
           <Icon name={icons.zoom_out}/>"Show all"
         </button>
       }
-      <Legend has_ruling={file.questions.any(it => it.ruling is not none)}/>
+      <Legend
+        has_ruling={file.questions.any(it => it.ruling is not none)}
+        has_breaks={@whole?.has_breaks() == true}
+      />
     </div>
-    if @window is some(window) {
+    if @shown is some(shown) {
       <div class.screen-only={@zoomed is not none}>
-        <Chart file={file} window={window} on.zoom={@zoomed = value}/>
+        <Chart file={file} scale={shown} on.zoom={@zoomed = value}/>
       </div>
 
       // On paper, nothing would show that some of the time had been left out.
       if @zoomed is not none and @whole is some(whole) {
-        <div class="paper-only"><Chart file={file} window={whole} on.zoom={}/></div>
+        <div class="paper-only"><Chart file={file} scale={whole} on.zoom={}/></div>
       }
     } else {
       <p class="empty">"These are drawn as each side enters its account."</p>
@@ -41,7 +46,7 @@ pub view Timelines(file: CaseFile) {
   </div>
 }
 
-view Legend(has_ruling: Bool) {
+view Legend(has_ruling: Bool, has_breaks: Bool) {
   <ul class="legend end">
     <li><span class="swatch paid"></span>"Payable"</li>
     <li><span class="swatch grace"></span>"Grace period"</li>
@@ -50,53 +55,59 @@ view Legend(has_ruling: Bool) {
       <li><span class="swatch to-customer"></span>"Ruled for the customer"</li>
       <li><span class="swatch to-provider"></span>"Ruled for the provider"</li>
     }
+    if has_breaks { <li><span class="swatch break"></span>"Time left out"</li> }
   </ul>
 }
 
-view Chart(file: CaseFile, window: Span, on.zoom: List<Span>) {
+view Chart(file: CaseFile, scale: Scale, on.zoom: List<Span>) {
   <div class="chart">
-    <Axis window={window} zone={file.time_zone}/>
+    <Axis scale={scale} zone={file.time_zone}/>
     for party in [file.customer, file.provider] {
-      <Lane label={party.side.title} class="of-{party.side.name}">
+      <Lane scale={scale} label={party.side.title} class="of-{party.side.name}">
         <Downtime
           figures={party.figures}
           pauses={pauses_of(party)}
-          window={window}
+          scale={scale}
           zone={file.time_zone}
         />
       </Lane>
     }
     for kind in Kind.all if file.questions.any(it => it.dispute.kind == kind) {
-      <Lane label={if kind is :outage { "Disputed" } else { "Pauses" }} class="of-disputes">
+      <Lane
+        scale={scale}
+        label={if kind is :outage { "Disputed" } else { "Pauses" }}
+        class="of-disputes"
+      >
         <Outcomes
           rulings={file.questions.filter_map(it => it.ruling).filter(it => it.dispute.kind == kind)}
-          window={window}
+          scale={scale}
           zone={file.time_zone}
         />
-        <Markers file={file} kind={kind} window={window} on.zoom={on.zoom(value)}/>
+        <Markers file={file} kind={kind} scale={scale} on.zoom={on.zoom(value)}/>
       </Lane>
     }
     if file.is_fully_ruled {
-      <Lane label="Award" class="of-award">
+      <Lane scale={scale} label="Award" class="of-award">
         <Downtime
           figures={file.award}
           pauses={file.award.paused}
-          window={window}
+          scale={scale}
           zone={file.time_zone}
         />
       </Lane>
     }
   </div>
+  if scale.has_breaks() { <PartDates scale={scale} zone={file.time_zone}/> }
 }
 
 fn pauses_of(party: SideFile) -> List<Span> {
   party.lines.filter(line => line.entry.kind is :pause).map(line => line.entry.span)
 }
 
-view Axis(window: Span, zone: Str) {
+view Axis(scale: Scale, zone: Str) {
   <div class="axis" aria-hidden="true">
-    for i, tick in axis.ticks(window, zone) key i {
-      <div class="tick" style.left="{percent_along(window, tick.minute).round_to(2)}%">
+    for i, tick in axis.ticks(scale, zone) key i {
+      <div class="tick" style.left="{scale.percent_along(tick.minute).round_to(2)}%">
         <span>
           <b>{locale.moment_date(moment_of(tick.minute), :month_and_day, zone)}</b>
           if not tick.is_midnight { " {clock(tick.minute, zone)}" }
@@ -106,44 +117,51 @@ view Axis(window: Span, zone: Str) {
   </div>
 }
 
-view Lane(label: Str, children: view(), ...div) {
+view Lane(scale: Scale, label: Str, children: view(), ...div) {
   <div class="lane" role="group" aria-label={label} ...>
     <span class="lane-name">{label}</span>
-    <div class="track room">children()</div>
+    <div class="track"><Breaks scale={scale}/>children()</div>
   </div>
 }
 
+view Breaks(scale: Scale) {
+  for i in 1..scale.parts.size key i {
+    left_out = Span { start: scale.parts[i - 1].shown.end, end: scale.parts[i].shown.start }
+    <Bar times={left_out} scale={scale} class="break"/>
+  }
+}
+
 // Pauses are drawn first, so that a grace period covers the part of one that takes nothing off.
-view Downtime(figures: Figures, pauses: List<Span>, window: Span, zone: Str) {
-  <Bars look="paused" label="Paused" spans={pauses} window={window} zone={zone}/>
-  <Bars look="grace" label="Grace period" spans={figures.grace} window={window} zone={zone}/>
-  <Bars look="paid" label="Payable" spans={figures.paid} window={window} zone={zone}/>
+view Downtime(figures: Figures, pauses: List<Span>, scale: Scale, zone: Str) {
+  <Bars look="paused" label="Paused" spans={pauses} scale={scale} zone={zone}/>
+  <Bars look="grace" label="Grace period" spans={figures.grace} scale={scale} zone={zone}/>
+  <Bars look="paid" label="Payable" spans={figures.paid} scale={scale} zone={zone}/>
 }
 
 // These run along the top and the bottom of a dispute's bar, where its number can't cover them.
-view Outcomes(rulings: List<Ruling>, window: Span, zone: Str) {
+view Outcomes(rulings: List<Ruling>, scale: Scale, zone: Str) {
   <Bars
     look="to-customer"
     label="Ruled for the customer"
     spans={rulings.flat_map(it => it.time_for(:customer))}
-    window={window}
+    scale={scale}
     zone={zone}
   />
   <Bars
     look="to-provider"
     label="Ruled for the provider"
     spans={rulings.flat_map(it => it.time_for(:provider))}
-    window={window}
+    scale={scale}
     zone={zone}
   />
 }
 
-view Bars(look: Literal, label: Str, spans: List<Span>, window: Span, zone: Str) {
-  for i, times in spans if times.meets(window) key i {
+view Bars(look: Literal, label: Str, spans: List<Span>, scale: Scale, zone: Str) {
+  for i, times in spans if scale.shows(times) key i {
     description = "{label}: {period(times, zone)}"
     <Bar
       times={times}
-      window={window}
+      scale={scale}
       class={look}
       role="img"
       tabindex="0"
@@ -153,27 +171,31 @@ view Bars(look: Literal, label: Str, spans: List<Span>, window: Span, zone: Str)
   }
 }
 
-view Markers(file: CaseFile, kind: Kind, window: Span, on.zoom: List<Span>) {
-  live disputes = numbered(file, kind, window)
+view Markers(file: CaseFile, kind: Kind, scale: Scale, on.zoom: List<Span>) {
+  live disputes = numbered(file, kind, scale)
 
   for dispute in @disputes key dispute.number {
-    <Bar times={dispute.times} window={window} class="disputed"/>
+    <Bar times={dispute.times} scale={scale} class="disputed"/>
   }
-  for room in fitting.rooms key room {
-    <Fitted room={room}>
+  <Fitted>
+    view layout(room) {
       for marker in markers.lay_out(@disputes, room) key marker.label {
-        <MarkerButton marker={marker} room={room} on.click={on.zoom(marker.held.map(it => it.times))}/>
+        <MarkerButton
+          marker={marker}
+          room={room}
+          on.click={on.zoom(marker.held.map(it => it.times))}
+        />
       }
-    </Fitted>
-  }
+    }
+  </Fitted>
 }
 
-fn numbered(file: CaseFile, kind: Kind, window: Span) -> List<Numbered> {
+fn numbered(file: CaseFile, kind: Kind, scale: Scale) -> List<Numbered> {
   var found = List<Numbered>()
   for i, question in file.questions {
     times = question.dispute.span
-    if question.dispute.kind != kind or not times.meets(window) { continue }
-    (left, right) = (percent_along(window, times.start), percent_along(window, times.end))
+    if question.dispute.kind != kind or not scale.shows(times) { continue }
+    (left, right) = (scale.percent_along(times.start), scale.percent_along(times.end))
     found.push(Numbered { number: i + 1, times, price: money(question.worth), left, right })
   }
 
@@ -198,8 +220,8 @@ view MarkerButton(marker: Marker, room: Int, ...button) {
   </span>
 }
 
-view Bar(times: Span, window: Span, ...span) {
-  (left, right) = (percent_along(window, times.start), percent_along(window, times.end))
+view Bar(times: Span, scale: Scale, ...span) {
+  (left, right) = (scale.percent_along(times.start), scale.percent_along(times.end))
   <span
     class="bar"
     style.left="{left.round_to(2)}%"

@@ -49,7 +49,12 @@ table whole_verdict(kind: Kind, is_upheld: Bool) -> Str {
 
 // How much of its dispute a ruling in part upholds.
 pub fn extent(ruling: Ruling) -> Text {
-  finding = if ruling.dispute.kind is :outage { "Service was down" } else { "The pause was allowed" }
+  finding = if ruling.dispute.kind is :outage {
+    "Service was down"
+  } else {
+    "The pause was allowed"
+  }
+
   "{finding} for {total_time(ruling.stretches)} of {duration(ruling.dispute.span.length())}"
 }
 

@@ -1,0 +1,62 @@
+// The dates under a chart that has breaks. Each has a line up to its part.
+import locale
+import ../../share/span { Minute, moment_of }
+import ./fitting { Fitted, Place, width_of }
+import ./scale { Scale }
+
+// `middle` is how far along the chart its part's middle is, from 0 to 100.
+data Dated { text: Text, middle: F64 }
+
+pub view PartDates(scale: Scale, zone: Str) {
+  live dates = dates_of(scale, zone)
+
+  <div class="part-dates">
+    <Fitted>
+      view layout(room) {
+        for i, (place, row) in stacked(@dates, room) key i {
+          drop = 0.4 + 1.1 * F64(row)
+          <span
+            class="leader"
+            style.left="{@dates[i].middle.round_to(2)}%"
+            style.height="{drop}rem"
+          ></span>
+          <b class="part-date" style.left="{place.percent(room)}%" style.margin-top="{drop}rem">
+            {@dates[i].text}
+          </b>
+        }
+      }
+    </Fitted>
+  </div>
+}
+
+// They have their years if those aren't all the same.
+fn dates_of(scale: Scale, zone: Str) -> List<Dated> {
+  (first, last) = (scale.parts[0].busy.start, scale.parts[scale.parts.size - 1].busy.end - 1)
+  has_year = year_of(first, zone) != year_of(last, zone)
+  scale.parts.map(part => {
+    (from, until) = (day(part.busy.start, has_year, zone), day(part.busy.end - 1, has_year, zone))
+    Dated {
+      text: if from == until { from } else { "{from} – {until}" },
+      middle: part.left + scale.width_of(part.shown.length()) / 2.0,
+    }
+  })
+}
+
+fn year_of(minute: Minute, zone: Str) -> Int? { locale.local_date(moment_of(minute), zone)?.year }
+
+fn day(minute: Minute, has_year: Bool, zone: Str) -> Text {
+  locale.moment_date(moment_of(minute), if has_year { :medium } else { :month_and_day }, zone)
+}
+
+// Each goes in the first row that has room for it.
+fn stacked(dates: [Dated], room: Int) -> List<(Place, Int)> {
+  var placed = List<(Place, Int)>(), last_in_row = List<Place>()
+  for date in dates {
+    place = Place(date.middle, width_of(date.text), room)
+    row = last_in_row.find_where(it => it.is_left_of(place)) else last_in_row.size
+    if row == last_in_row.size { last_in_row.push(place) } else { last_in_row[row] = place }
+    placed.push((place, row))
+  }
+
+  placed
+}
