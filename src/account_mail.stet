@@ -8,10 +8,8 @@ import server/jobs
 import server/mail
 import server/members
 import server/password_reset
+import ./invitations { days_for_officers, days_to_accept }
 import ./mail_settings { Mailer }
-
-// This outlasts the usual due date.
-const days_to_accept = 30
 
 // Keeps someone from waiting for a mail that can't come.
 pub fn check_can_send() {
@@ -52,10 +50,15 @@ pub fn send_links<D: members.Database>(database: D) {
       code => link_text(site_url, code, "an hour"),
       subject: "Reset your password",
       invitation_lifetime: 24h * days_to_accept,
-      invitation_text: code => link_text(site_url, code, "{days_to_accept} days of being invited"),
+      invitation_text: code => link_text(site_url, code, invitation_limit()),
       invitation_subject: "You're invited to Outage Desk",
     )
   }
+}
+
+// Everyone is told both, since their role may change after the mail has gone.
+fn invitation_limit() -> Text {
+  "{days_for_officers} days of being invited if you're an officer or an admin, and otherwise within {days_to_accept}"
 }
 
 // A browser doesn't send what follows the # to any server, so the code stays out of access logs.

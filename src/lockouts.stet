@@ -69,6 +69,6 @@ Reminder is backend.Change {
       fail calls.forbidden("They were invited as an officer, so an admin has to do that.")
     }
 
-    _ = people.send_invitation(staff, db, edit tx, person.name)
+    _ = people.send_invitation(staff, edit db, edit tx, person.name)
   }
 }

@@ -67,7 +67,7 @@ data Invitation { name: UserName, email: Text, role: Role }
 Invitation is backend.Change {
   fn save(self, staff: Staff, edit db: State, edit tx: Tx) {
     if @role is not :member { roles.check_at_least(staff.role, :admin) }
-    member = send_invitation(staff, db, edit tx, @email)
+    member = send_invitation(staff, edit db, edit tx, @email)
     give_role(staff, db, edit tx, member.id, @role)
     db.names.put(member.id, @name)
   }
@@ -89,14 +89,16 @@ pub fn find_or_invite(
     if not known.invited or known.role != Role.member.rank() { return known }
   }
 
-  invitee = send_invitation(staff, db, edit tx, email.trim())
+  invitee = send_invitation(staff, edit db, edit tx, email.trim())
   db.names.put(invitee.id, name)
   invitee
 }
 
-pub fn send_invitation(staff: Staff, db: State, edit tx: Tx, email: Str) -> members.Member {
+pub fn send_invitation(staff: Staff, edit db: State, edit tx: Tx, email: Str) -> members.Member {
   if tx.members.by_name(email) is some(known) { access.check_may_manage(db, staff, tx, known.id) }
-  password_reset.invite(edit tx, email, members.as_staff(staff), database)
+  invitee = password_reset.invite(edit tx, email, members.as_staff(staff), database)
+  db.invitations.put(invitee.id, tx.now)
+  invitee
 }
 
 // Removes someone who hasn't accepted, which ends their link and frees their address.
@@ -108,6 +110,7 @@ export mutation withdraw(staff: Staff, edit db: State, edit tx: Tx, id: Text) {
 
   members.withdraw_invitation(edit tx, id, members.as_staff(staff), database)
   db.names.remove(id)
+  db.invitations.remove(id)
   db.end_agency(id, tx.now)
 }
 

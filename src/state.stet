@@ -39,6 +39,9 @@ pub type State {
   // By user id. These keep a former agent from judging the cases that they were a side in.
   pub departures: store.Table<Text, List<Departure>> = store.Table(),
 
+  // When each person who hasn't accepted yet was last invited, by user id.
+  pub invitations: store.Table<Text, Moment> = store.Table(),
+
   // By id. Only access.stet and the rules can look inside these.
   pub cases: store.Table<Text, Private<Case>, store.InMemory, CaseIndexes> = store.Table(),
 }
@@ -67,7 +70,7 @@ pub State is saved_state.Stored {
   // This runs after every change, and a change that breaks a rule saves nothing. Each
   // `proved require` has `stet prove` show that no mutation ever tries.
   fn rules(before: State, after: State, edit tx: saved_state.Tx) {
-    State { names, providers, employers, departures, cases } = after
+    State { names, providers, employers, departures, invitations: _, cases } = after
     actor = before.actor(tx.user_id, tx.role)
 
     only_own_name = names.all_changes(before.names, (member_id, _, _) => member_id == tx.user_id)
