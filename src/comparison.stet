@@ -239,14 +239,20 @@ pub fn Comparison.least_award(self, rulings: [Ruling]) -> Reckoning {
 
   disputes = @disputes()
   unruled = disputes.filter(dispute => not rulings.any(it => it.dispute == dispute))
-  worst = rulings.filter(it => disputes.has(it.dispute)) + unruled.map(it => it.lost())
+  worst = rulings.filter(it => disputes.has(it.dispute)) + all_lost(unruled)
   proof same_losses_pay_the_same(self, worst, @at_worst(rulings))
   @under(worst)
 }
 
 // The difference between the customer's winning every dispute and losing every one.
 pub fn Comparison.at_stake(self) -> Money {
-  claim result.units == @cents_owed([]) - @cents_owed(@at_worst([]))
+  claim result.units == @cents_owed([]) - @cents_owed(whole_losses(@disputes()))
 
-  @under([]).amount - @least_award([]).amount
+  @under([]).amount - @under(all_lost(@disputes())).amount
+}
+
+fn all_lost(disputes: [Dispute]) -> List<Ruling> {
+  claim identical(result[..], whole_losses(disputes))
+
+  disputes.map(it => it.lost())
 }

@@ -4,10 +4,12 @@ import server/backend { Tx, User }
 import ../share/dispute { Dispute, Reason, Ruling }
 import ../share/record { Decision, Explanation, Outcome }
 import ../share/seen { WholeCase }
+import ../share/span { Span }
 import ../share/terms { Money }
 import ./access
 import ./case { Case }
 import ./case_rules { are_on_different_disputes, is_whole_or_proper }
+import ./comparison { Comparison }
 import ./questions { Question }
 import ./state { State }
 import ./stretches { Stretch }
@@ -55,25 +57,53 @@ export query try_in_part(
   dispute: Dispute,
   typed: List<Stretch>,
 ) -> Outlook {
-  tried(access.to_judge(db, user, id), dispute, typed)
+  case = access.to_judge(db, user, id)
+  outlook(case.comparison(), rulings_if_saved(case, dispute, typed))
 }
 
-fn tried(take case: Case, dispute: Dispute, typed: [Stretch]) -> Outlook {
+fn rulings_if_saved(case: Case, dispute: Dispute, typed: [Stretch]) -> List<Ruling> {
   check_is_open(case, dispute)
-  parts = stretches.saved_form(typed, dispute.span, case.clocks())
-  case.rulings =
-    replacing(case.rulings, Ruling { dispute, is_upheld: true, reason: "", stretches: parts })
-  both = case.comparison()
+  parts = parts_of(case, dispute, typed)
+  replacing(case.rulings, Ruling { dispute, is_upheld: true, reason: "", stretches: parts })
+}
+
+fn outlook(both: Comparison, rulings: [Ruling]) -> Outlook {
   Outlook {
-    least: both.least_award(case.rulings).amount,
-    most: both.award(case.rulings).amount,
-    is_fully_ruled: case.unruled().is_empty(),
+    least: both.least_award(rulings).amount,
+    most: both.award(rulings).amount,
+    is_fully_ruled: both.disputes().all(dispute => rulings.any(it => it.dispute == dispute)),
   }
+}
+
+// Whenever a ruling in part can be saved, trying it first gives the range that saving leaves.
+// Nothing calls this.
+pub fn trial_is_true(case: Case, seen: Seen<Question>, typed: InPart) -> ProofOnly<Bool> {
+  claim if succeeds { result }
+
+  ruling = new_ruling_in_part(case, seen, typed)
+  saved = replacing(case.rulings, ruling)
+  tried = rulings_if_saved(case, seen.value.dispute, typed.stretches) catch _ {
+    return proof_only(false)
+  }
+
+  both = case.comparison()
+  (shown, least, most) = (outlook(both, tried), both.least_award(saved), both.award(saved))
+  prove tried.has(Ruling { ..ruling, reason: "", minutes_at_stake: 0 })
+  prove every it in saved { it == ruling or tried.has(it) }
+  prove every it in tried {
+    it == Ruling { ..ruling, reason: "", minutes_at_stake: 0 } or saved.has(it)
+  }
+
+  proof comparison.reason_counts_for_nothing(both, saved, tried)
+  proof_only(shown.least == least.amount and shown.most == most.amount)
 }
 
 // The proofs of `State.rules` need the claims on the next two functions, and on `replacing`.
 fn new_ruling(case: Case, seen: Seen<Question>, is_upheld: Bool, reason: Reason) -> Ruling {
   claim if succeeds { may_be_added(case, result) }
+  claim if succeeds {
+    result.dispute == seen.value.dispute and result.is_upheld == is_upheld
+  }
 
   dispute = seen.value.dispute
   check_is_open(case, dispute)
@@ -84,11 +114,20 @@ fn new_ruling(case: Case, seen: Seen<Question>, is_upheld: Bool, reason: Reason)
 
 fn new_ruling_in_part(case: Case, seen: Seen<Question>, typed: InPart) -> Ruling {
   claim if succeeds { may_be_added(case, result) }
+  claim if succeeds { result.dispute == seen.value.dispute and result.is_upheld }
+  claim if succeeds {
+    parts_of(case, seen.value.dispute, typed.stretches) returns saved
+      and identical(saved, result.stretches)
+  }
 
   whole = new_ruling(case, seen, true, typed.reason)
-  parts = stretches.saved_form(typed.stretches, whole.dispute.span, case.clocks())
+  parts = parts_of(case, seen.value.dispute, typed.stretches)
   if typed.reason.is_blank() { fail calls.invalid("Give your reason.", field: "reason") }
   Ruling { ..whole, stretches: parts }
+}
+
+fn parts_of(case: Case, dispute: Dispute, typed: [Stretch]) -> List<Span> {
+  stretches.saved_form(typed, dispute.span, case.clocks())
 }
 
 spec fn may_be_added(case: Case, ruling: Ruling) -> Bool {

@@ -54,10 +54,10 @@ pub spec fn Comparison.in_force(self, rulings: [Ruling]) -> [Ruling] {
 // Those, and the loss of each dispute that has no ruling.
 pub spec fn Comparison.at_worst(self, rulings: [Ruling]) -> [Ruling] {
   @in_force(rulings)
-    + @disputes()
-      .filter(dispute => every it in rulings { it.dispute != dispute })
-      .map(it => whole_loss(it))
+    + whole_losses(@disputes().filter(dispute => every it in rulings { it.dispute != dispute }))
 }
+
+spec fn whole_losses(disputes: [Dispute]) -> [Ruling] { disputes.map(it => whole_loss(it)) }
 
 spec fn whole_loss(dispute: Dispute) -> Ruling {
   Ruling { dispute, is_upheld: dispute.kind is :pause, reason: "" }

@@ -47,6 +47,14 @@ proof fn same_losses_pay_the_same(both: Comparison, one: [Ruling], other: [Rulin
   losing_more_never_pays_more(both, other, one)
 }
 
+proof fn unruled_is_lost_at_worst(both: Comparison, rulings: [Ruling], dispute: Dispute) {
+  claim if both.disputes() returns all {
+    not all.has(dispute)
+      or (any it in rulings { it.dispute == dispute })
+      or both.at_worst(rulings).has(whole_loss(dispute))
+  }
+}
+
 // ## What mustn't happen to someone who relies on a figure
 
 // No dispute is said to be worth less than nothing, or more than the whole case.
@@ -55,7 +63,8 @@ pub proof fn worth_is_within_the_stake(both: Comparison, dispute: Dispute) {
   claim 0 <= both.worth(dispute).amount.units <= both.at_stake().units
 
   losing_more_never_pays_more(both, [], [whole_loss(dispute)])
-  losing_more_never_pays_more(both, [whole_loss(dispute)], both.at_worst([]))
+  prove whole_losses(both.disputes()).has(whole_loss(dispute))
+  losing_more_never_pays_more(both, [whole_loss(dispute)], whole_losses(both.disputes()))
 }
 
 // However the remaining disputes are ruled, the award is in the range that was shown.
@@ -71,6 +80,8 @@ pub proof fn award_stays_in_the_range(both: Comparison, so_far: [Ruling], final:
 
   prove every it in both.in_force(final) {
     both.at_worst(so_far).has(it) or both.at_worst(so_far).has(whole_loss(it.dispute))
+  } by {
+    unruled_is_lost_at_worst(both, so_far, it.dispute)
   }
 
   losing_more_never_pays_more(both, both.in_force(final), both.at_worst(so_far))
@@ -152,6 +163,24 @@ pub proof fn ruling_stays_in_its_dispute(
   spec reach = if dispute.kind is :outage { both.terms.grace_minutes } else { 0 }
   claim dispute.span.start <= minute < dispute.span.end + reach
     or covers(both.award(was).paid.spans, minute) == covers(both.award(now).paid.spans, minute)
+}
+
+// Nothing in a ruling counts for money but its dispute, and what it upholds of that.
+pub proof fn reason_counts_for_nothing(both: Comparison, was: [Ruling], now: [Ruling]) {
+  require are_all_matched(was, now) and are_all_matched(now, was)
+  claim both.cents_owed(both.in_force(was)) == both.cents_owed(both.in_force(now))
+  claim both.cents_owed(both.at_worst(was)) == both.cents_owed(both.at_worst(now))
+
+  same_losses_pay_the_same(both, both.in_force(was), both.in_force(now))
+  same_losses_pay_the_same(both, both.at_worst(was), both.at_worst(now))
+}
+
+spec fn are_all_matched(rulings: [Ruling], others: [Ruling]) -> Bool {
+  every one in rulings {
+    any it in others {
+      it.dispute == one.dispute and it.is_upheld == one.is_upheld and it.stretches == one.stretches
+    }
+  }
 }
 
 // A new rate alone never makes a ruling lapse.

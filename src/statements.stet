@@ -38,13 +38,19 @@ fn Typed.to_entry(self, id: Str, clocks: Zone, now: Moment) -> Entry {
 export mutation add(user: User, edit db: State, edit tx: Tx, id: Text, typed: Typed) {
   (found, side) = access.to_write(db, user, id)
   var case = found
-  if case.statement(side).entries.size >= max_entries {
+  add_entry(edit case.statement(side).entries, tx.new_id(), typed, found.clocks(), tx.now)
+  db.save_case(id, case)
+}
+
+// The proof of `State.rules` for `add` needs this claim.
+fn add_entry(edit entries: List<Entry>, entry_id: Str, typed: Typed, clocks: Zone, now: Moment) {
+  claim if succeeds { entries.size == (old entries).size + 1 }
+
+  if entries.size >= max_entries {
     fail calls.invalid("An account can have up to {max_entries} entries.")
   }
 
-  entry = typed.to_entry(tx.new_id(), case.clocks(), tx.now)
-  case.statement(side).entries.push(entry)
-  db.save_case(id, case)
+  entries.push(typed.to_entry(entry_id, clocks, now))
 }
 
 export mutation change(
