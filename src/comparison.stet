@@ -143,11 +143,7 @@ fn time_lost(rulings: [Ruling], kind: Kind) -> List<Span> {
   claim every minute: Int { covers(result, minute) == is_lost(rulings, kind, minute) }
 
   var lost = List<Span>()
-  for done, ruling in rulings {
-    invariant every minute: Int {
-      covers(lost, minute) == is_lost(rulings[..done], kind, minute)
-    }
-
+  for ruling in rulings {
     if ruling.dispute.kind == kind { lost.append(ruling.time_for(:provider)) }
   }
 
@@ -239,9 +235,7 @@ pub fn Comparison.least_award(self, rulings: [Ruling]) -> Reckoning {
 
   disputes = @disputes()
   unruled = disputes.filter(dispute => not rulings.any(it => it.dispute == dispute))
-  worst = rulings.filter(it => disputes.has(it.dispute)) + all_lost(unruled)
-  proof same_losses_pay_the_same(self, worst, @at_worst(rulings))
-  @under(worst)
+  @under(rulings.filter(it => disputes.has(it.dispute)) + all_lost(unruled))
 }
 
 // The difference between the customer's winning every dispute and losing every one.

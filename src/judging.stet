@@ -88,8 +88,8 @@ pub fn trial_is_true(case: Case, seen: Seen<Question>, typed: InPart) -> ProofOn
 
   both = case.comparison()
   (shown, least, most) = (outlook(both, tried), both.least_award(saved), both.award(saved))
-  prove tried.has(Ruling { ..ruling, reason: "", minutes_at_stake: 0 })
-  prove every it in saved { it == ruling or tried.has(it) }
+
+  // The two lists differ only in the new ruling's reason and stake.
   prove every it in tried {
     it == Ruling { ..ruling, reason: "", minutes_at_stake: 0 } or saved.has(it)
   }

@@ -18,31 +18,16 @@ spec fn loses_no_more(milder: [Ruling], harsher: [Ruling]) -> Bool {
   }
 }
 
-proof fn losing_more_pays_fewer_minutes(
-  both: Comparison,
-  milder: [Ruling],
-  harsher: [Ruling],
-  limit: Int,
-) {
-  require loses_no_more(milder, harsher)
-  claim both.minutes_paid(harsher, limit) <= both.minutes_paid(milder, limit)
-
-  if limit > 0 {
-    losing_more_pays_fewer_minutes(both, milder, harsher, limit - 1)
-  }
-}
-
 proof fn losing_more_never_pays_more(both: Comparison, milder: [Ruling], harsher: [Ruling]) {
   require loses_no_more(milder, harsher)
   claim both.cents_owed(harsher) <= both.cents_owed(milder)
-
-  losing_more_pays_fewer_minutes(both, milder, harsher, last_minute)
 }
 
 proof fn same_losses_pay_the_same(both: Comparison, one: [Ruling], other: [Ruling]) {
   require loses_no_more(one, other) and loses_no_more(other, one)
   claim both.cents_owed(one) == both.cents_owed(other)
 
+  // Neither pays more than the other.
   losing_more_never_pays_more(both, one, other)
   losing_more_never_pays_more(both, other, one)
 }
@@ -63,7 +48,6 @@ pub proof fn worth_is_within_the_stake(both: Comparison, dispute: Dispute) {
   claim 0 <= both.worth(dispute).amount.units <= both.at_stake().units
 
   losing_more_never_pays_more(both, [], [whole_loss(dispute)])
-  prove whole_losses(both.disputes()).has(whole_loss(dispute))
   losing_more_never_pays_more(both, [whole_loss(dispute)], whole_losses(both.disputes()))
 }
 
@@ -74,9 +58,6 @@ pub proof fn award_stays_in_the_range(both: Comparison, so_far: [Ruling], final:
   claim both.least_award(so_far).amount <= both.award(final).amount <= both.award(so_far).amount
 
   losing_more_never_pays_more(both, both.in_force(so_far), both.in_force(final))
-  prove every one in final {
-    every other in final { one.dispute != other.dispute or one == other }
-  }
 
   prove every it in both.in_force(final) {
     both.at_worst(so_far).has(it) or both.at_worst(so_far).has(whole_loss(it.dispute))
