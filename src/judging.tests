@@ -1,7 +1,7 @@
 import tasks
 import server/scenarios { kill, start }
 import ./account { signed_in }
-import ./desk { decided_desk, disputed_desk, during, march, new_desk, whole_case }
+import ./desk { decided_desk, disputed_desk, during, march, new_desk, on_the_20th, whole_case }
 import ./main { play }
 import ./procedure
 import ./statements
@@ -73,7 +73,9 @@ test "a decision that races a new ruling, a reopening or a take-over is never mi
   play(() => {
     (desk, admin) = (disputed_desk(), signed_in("admin"))
     for index in 0..3 { desk.rule(index, true) }
+    in_part = InPart { stretches: [on_the_20th("08:30", "09:00")], reason: "Logged." }
     (rival, call) = each(
+      (desk.olga, Server.judging.rule_in_part(desk.id, Seen.of(desk.file().questions[0]), in_part)),
       (desk.olga, Server.judging.rule(desk.id, Seen.of(desk.file().questions[0]), false, "")),
       (desk.olga, Server.procedure.reopen(desk.id, desk.revision(), :provider, "Wait.", march(9))),
       (admin, Server.procedure.take_over(desk.id, desk.revision())),

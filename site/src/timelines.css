@@ -1,4 +1,4 @@
-.timelines { --names: 5.5rem; outline: 0 }
+.timelines { --names: 5.5rem; outline: 0; isolation: isolate }
 .chart { position: relative; display: grid; gap: .6rem; padding-block: 2.75rem .5rem }
 .lane { position: relative; display: grid; grid-template-columns: var(--names) 1fr; align-items: center }
 .lane-name { color: var(--tone, var(--disputed)); font-size: .85rem; font-weight: 600 }
@@ -16,7 +16,7 @@
 .paused { background: repeating-linear-gradient(135deg, var(--tone) 0 1.5px, var(--card) 1.5px 6px); box-shadow: inset 0 0 0 1px var(--tone) }
 .disputed { background: color-mix(in srgb, var(--disputed) 18%, transparent); box-shadow: inset 0 0 0 1px var(--disputed) }
 .marker { position: relative; z-index: 1; grid-area: 1 / 1; display: flex; gap: .35rem; align-items: center; place-self: center start; margin-block: .25rem; translate: -50% }
-.marker .numeral { height: auto; min-height: 1.5rem; padding-block: .2rem; border-radius: .75rem; line-height: 1.1rem; text-align: center; white-space: normal }
+.marker .numeral { height: auto; min-height: 1.5rem; padding: .2rem .15rem; border-radius: .75rem; line-height: 1.1rem; text-align: center; white-space: normal }
 .price { font-size: .8rem }
 
 .of-disputes .track { margin-block: .4rem }
