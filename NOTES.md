@@ -50,7 +50,7 @@ The brief left these open, and the owner has kept these answers.
 - Each amount is rounded by itself, so a ruling can move the award by one cent more than its dispute is said to be worth.
 - The amount under a side's account takes off that side's own pauses, whether or not they've been allowed.
 - Each pause is a dispute of its own, unless another has the very same times.
-- Each stretch of a ruling in part has to end after it starts, and lie within the dispute, ends included. The limit of ten is on those that are typed. Those that overlap or touch are saved as one, and if they cover the dispute, it's an ordinary ruling that upholds it, though it still needs a reason.
+- Each stretch of a ruling in part is typed like an account's times. It has to end after it starts, and lie within the dispute, ends included. The limit of ten is on those that are typed. Those that overlap or touch are saved as one, and if they cover the dispute, it's an ordinary ruling that upholds it, though it still needs a reason.
 - The form for a ruling in part starts with the dispute's own times, even if it replaces another ruling in part. As the officer types, it shows them alone what the award would be, or the range if another dispute has no ruling. That needs no reason, and saves nothing.
 - Upheld downtime joins any downtime that it touches. After a gap, however short, a new outage begins with its own grace period.
 - A dispute's worth is that of the whole dispute however it's ruled, and a ruling in part lapses just when a whole one would.

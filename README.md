@@ -1,11 +1,11 @@
 # Outage Desk
 
-A regulator's complaints desk for phone outages. An officer opens a case with an hourly rate and a grace period. The customer and the provider each enter when service was down and any pauses, and attach their evidence. The app draws both timelines, and shows what's owed under each and what each disagreement is worth. The officer rules on those and decides the case. NOTES.md has the rules.
+A regulator's complaints desk for phone outages. An officer opens a case with an hourly rate and a grace period. The customer and the provider each enter when service was down and any pauses, and attach their evidence. The app draws both timelines, and shows what's owed under each and what each disagreement is worth. The officer upholds or rejects each of those, or upholds part of it, and decides the case. NOTES.md has the rules.
 
     ADMIN_EMAIL=you@example.com ADMIN_PASSWORD=a-long-password stet run --watch
     stet prove && stet test
 
-Both need Node 22.15 or later, and the tests of printing need Chromium. Sign in at http://127.0.0.1:8081, add a provider and an agent, and open a case. The links that invite the agent and the customer are printed in place of being mailed.
+Both need Node 22.15 or later, and the tests of printing and layout need Chromium. Sign in at http://127.0.0.1:8081, add a provider and an agent, and open a case. The links that invite the agent and the customer are printed in place of being mailed.
 
 ## What's proved
 Of every mutation, in `State.rules`. These are checked on every save too:
@@ -16,6 +16,7 @@ Of every mutation, in `State.rules`. These are checked on every save too:
 - Only an officer who already has the case sets its terms, rules or decides, and not if they're its customer or its provider's agent. An agent's leaving is always recorded, and then they can't judge the provider's cases that were opened before it.
 - The customer in an undecided case can't add or remove an agent of its provider.
 - A ruling is made only once both accounts are in, and only on one of their disputes. No dispute gets two.
+- A ruling in part has a reason, and up to ten stretches that are inside its dispute, and neither overlap, touch nor cover it.
 - A ruling records the paid minutes at stake. The step that leaves both accounts in and its dispute gone, or more minutes at stake, takes it out of the case and records that in the history. Otherwise it stays until the officer replaces it.
 - An award waits for both accounts and a ruling on every dispute. It's then what the calculation below gives for the saved entries, terms and rulings.
 
@@ -25,7 +26,9 @@ Of a case that was saved before rulings could lapse:
 Of the calculation, for any outages, pauses and rulings:
 - A minute is paid exactly when service was down in it and for the whole grace period before it, and it isn't paused. It's counted once, and the total is right to the nearest cent. That holds for the award and for the amount under each account.
 - The disputes are exactly the pauses and the whole stretches of downtime that only one side reports. Each is listed once, with the side or sides that report it.
-- Only a pause that the officer allowed reduces the award. Downtime that both sides report can't be ruled away, time that neither reports is never paid, and a ruling whose dispute has gone counts for nothing.
+- Only a pause that the officer allowed reduces the award, and only in the stretches that were allowed. Downtime that both sides report can't be ruled away, time that neither reports is never paid, and a ruling whose dispute has gone counts for nothing.
+- A ruling, whole or in part, changes what's paid only inside its own dispute, or for an outage, in one grace period after it. It leaves each end of the range no higher than the customer's winning all of that dispute would, and no lower than their losing all of it.
+- If a ruling in part can be saved, trying it on the same case gives the range or the award that saving leaves. That's proved of the functions that the two calls use. That they use them, and what the form shows, is only tested.
 - A dispute's worth is what the customer loses by it if they win the rest. The amount at stake is the difference between winning them all and losing them all, and no worth is more than that or below zero.
 - A new rate alone never makes a ruling lapse.
 - Whatever the other rulings are, a ruling moves the award by no more than its dispute's worth, and a cent for rounding.
@@ -47,16 +50,17 @@ No change makes a provider's agent an officer, or an officer an agent. An earlie
 
 ## What's only tested
 - That the people who are allowed to do something can. Generated cases are run against a plain model for that.
-- That what's saved is what was asked for, such as which way a ruling went, and that each line of the history tells it truly.
+- That what's saved is what was asked for, such as which way a ruling went and in which stretches, and that each line of the history tells it truly.
 - That the customer in an undecided case can't change the sign-in, invitation or role of its officer or its provider's agents.
 - That each list has all of a person's cases, and the amounts in that list.
 - That the list of cases, evidence files and the other replies tell an outsider nothing.
 - Turning typed times into minutes, the limits on entries and files, mail, and that a reopening doesn't cut the other side's time short.
 - How unpaid time is split into grace and pauses, a case's stage, and which notes and which lapse are beside a dispute.
 - That a ruling which an earlier release saved counts as made at its present worth, and that a due date which it set with less notice still leaves seven days.
+- That only a case's officer can try a ruling in part, and which stretches are refused, and why.
 - How long an invitation lasts, and what the case and its history say when nobody on a side can sign in.
 - Old screens, simultaneous changes, lost replies, crashes and restarts.
-- The whole page, including how it shows the figures and draws the timelines.
+- The whole page, including how it shows the figures and draws the timelines. That no marker or date covers another is measured in Chromium, at the widths of a desktop, two phones and A4 paper.
 - What a printed decision says, and that it fits across A4 paper. Its colors, its page breaks and the opening of the print dialog aren't tested.
 
 ## Whom it trusts
@@ -65,6 +69,7 @@ Officers see every case, choose each provider's agents and can disable a member,
 ## Limits
 - When the clocks go back, a time in the repeated hour means its first occurrence. An outage that starts or ends in the second can be paid up to an hour wrong.
 - A customer's address can't be corrected. A case under a wrong one has to be dismissed and opened anew, with that sign-in disabled, since whoever has the address could still read it.
+- Two pauses with nearly the same middle share a marker however far you zoom in.
 
 ## Reading the code
 | For | Read |
@@ -75,13 +80,14 @@ Officers see every case, choose each provider's agents and can disable a member,
 | Who may do what | src/access.stet, and privacy.stet for what outsiders learn |
 | What the page calls | src/intake.stet, statements.stet, judging.stet and the others in routes.stet |
 | The page | site/src/app.stet and case_screen.stet |
+| The timelines | site/src/timelines.stet, with scale.stet for the breaks, and markers.stet and fitting.stet for the labels |
 
 The page uses Stet's look, data table, uploads, icons, dialogs, toasts, tabs, menus, tooltips, drafts and combobox. It leaves out extra/zoomable, which scales a whole picture, since a timeline has to stretch along time alone and redraw its ticks. It leaves out extra/diff_view, which compares text, and not times.
 
 ## Putting it online
 Stet's pages are experimental.
 
-For a hosting service, run `stet release --verify --target x86_64-linux-gnu` and then `stet deploy docker`, which adds a Dockerfile and out/backup. Ship everything in out/, and give it these settings. `stet doc DEPLOY BACKUPS` has the rest. Back up before you upgrade from a release in which rulings didn't lapse, since that one won't start on the newer data. The first start after that prices the saved rulings, which can take some seconds.
+For a hosting service, run `stet release --verify --target x86_64-linux-gnu` and then `stet deploy docker`, which adds a Dockerfile and out/backup. Ship everything in out/, and give it these settings. `stet doc DEPLOY BACKUPS` has the rest. Back up before you upgrade from a release that had no rulings in part, since that one won't start on the newer data. If its rulings didn't lapse either, the first start prices the saved rulings, which can take some seconds.
 - HOST=0.0.0.0 serves other machines, and PORT is 8080 by default. HOSTS lists the names that people call it by, separated by commas, such as notes.example.com or a router's nas.lan or nas.fritz.box. The server refuses any other, apart from an address or a local name such as localhost.
 - STET_BEHIND_PROXY=https says that a proxy in front of it handles TLS. With no proxy, as on a local network, set it to `none`. Passwords and cookies then travel unencrypted.
 - DATA is the folder that it saves in, which has to be on a disk that lasts. After the first start, set DATA_THERE=1, so that it won't start empty if that disk is missing. Back it up with `out/backup --from FOLDER --to NEW_FOLDER`, and never with cp.
