@@ -1,7 +1,7 @@
 # Notes
 
 ## Open questions
-- **If someone is made an officer or an admin after being invited, when do their seven days start?** Today it's when they were invited, so a link that's older than that stops working as they get the role, and an admin has to invite them again.
+- **Should a side be told of a case about the same phone number that isn't its own?** A number can pass to another customer, or move to another provider. Today rule 1 wins: such a case isn't listed for them, and gives them no warning. So an officer's list can be longer than a side's.
 
 ## Settled questions
 The brief left these open, and the owner has kept these answers.
@@ -14,6 +14,7 @@ The brief left these open, and the owner has kept these answers.
 - **What is one disagreement worth, when it can depend on the others?** What the customer loses if that one goes against them and all the rest go their way. A minute can hang on two disagreements, so their worths can add up to more than is at stake. The page says so when they do.
 - **Can the officer uphold part of a disputed period?** Yes. They give one to ten stretches of it in which service was down or the pause is allowed, and a reason. In the rest of it, service was working or the pause is refused.
 - **May a side read the other's account before submitting its own?** Yes. Everyone on a case sees all of it.
+- **If someone is made an officer or an admin after being invited, when do their seven days start?** When they were invited. So a link that's older than that stops working as they get the role, and an admin has to invite them again.
 - **Which currency?** US dollars.
 
 ## Who may see and do what
@@ -29,7 +30,7 @@ The brief left these open, and the owner has kept these answers.
 2. Nobody but a side changes that side's account, not even the officer.
 3. An account that's been handed in doesn't change unless the officer reopens it.
 4. Nothing in a decided case ever changes, and no case is ever deleted.
-5. No minute is paid twice, however the outages overlap.
+5. No minute is paid twice in a case, however the outages overlap.
 6. The grace period at the start of an outage earns nothing.
 7. A pause reduces the award only if the officer allows it, and only in the stretches that they allow.
 8. Downtime that both sides report can't be ruled away.
@@ -44,6 +45,8 @@ The brief left these open, and the owner has kept these answers.
 17. No account is closed within seven days of being opened or reopened, or of its due date being brought forward.
 18. A ruling in part settles only time inside its own dispute, and never gives more than the customer's winning all of that dispute, or less than their losing all of it.
 19. What the officer is shown before saving a ruling in part is what saving gives, if the case hasn't changed meanwhile.
+20. The time shown as already paid is exactly the minutes that the other case's award paid for, and that an account in this case reports as an outage.
+21. The list of cases about the same phone number changes no amount, ruling or history in any case.
 
 ## Other rules
 - Time is counted in whole minutes. An amount is the paid minutes times the hourly rate, rounded once to the nearest cent, with half a cent going to the customer.
@@ -71,6 +74,9 @@ The brief left these open, and the owner has kept these answers.
 - A ruling that an earlier release saved in an undecided case counts as made at its worth when this one first started, which is nothing if its dispute wasn't there. If both accounts were in, one whose dispute had gone lapsed then, and its line in the history has the time of the line before.
 - Submitting an account or dismissing a case is stopped once if a draft's entries or files have changed since they were shown. Closing a late account isn't, so that a side can't hold it open by editing.
 - Until a case is decided, its officer can change a ruling, amend the terms, or dismiss it with no award. A dismissed case counts as decided.
+- A case's page lists the other cases about the same phone number that the reader may see, the last one opened first, each with its number, subject, stage, any award and a link. It does so even once the case is decided. If there are none it says nothing, and the list is never printed.
+- Two phone numbers are the same if they have the same digits in the same order, as they stand after any amendment. A digit counts by its value in any script, so a full-width ５ is a 5. A number with no digits matches nothing.
+- A warning beside a listed case gives the time that its award paid for, and that either account here reports as an outage, even in a draft. This case's own grace period, pauses and rulings take nothing off that. Each minute counts once, whatever the time zones. An undecided or dismissed case has paid for nothing. The warning stops nothing, so two cases can still award the same minutes.
 - An unsaved entry, or an officer's unsaved reasons or stretches, are kept on the device for that person until they're saved, canceled or discarded, even through a sign-out.
 - A printout has the whole of each timeline, and once the case is decided, every ruling. The accounts or the history follow if that tab is open.
 - A customer or an agent who is new is invited by email. An invitation lasts 30 days. One to a case's customer can't be withdrawn.
