@@ -6,6 +6,7 @@ import server/private_rows
 import ../share/dispute { Side }
 import ../share/record { Seat }
 import ./case { Case }
+import ./phone
 import ./roles { Role }
 import ./state { State }
 
@@ -36,6 +37,13 @@ fn candidate_ids(db: State, user: User) -> List<Text> {
   own = db.cases.all_with_key(it => it.customer, user.id).keys()
   employer = actor.employer else return own
   own + db.cases.all_with_key(it => it.provider, employer).keys().filter(id => not own.has(id))
+}
+
+// The other cases about the same phone number, of those that the user may see.
+pub fn others_on_line(db: State, user: User, this: Seated) -> List<Seated> {
+  digits = phone.digits_of(this.case.particulars.line) else return []
+  ids = db.cases.all_with_key(it => it.line, digits).keys()
+  ids.filter(id => id != this.id).filter_map(id => find(db, user, id))
 }
 
 // A stranger gets the same answer whether or not the case exists.

@@ -107,6 +107,11 @@ pub fn Case.stage(self) -> Stage {
   }
 }
 
+// Returns none if it's undecided, or was dismissed.
+pub fn Case.amount_awarded(self) -> Money? {
+  if @decision?.outcome is some(:awarded(amount)) { amount } else { none }
+}
+
 pub fn Case.has_both_statements(self) -> Bool {
   claim result == not @has_a_draft()
 

@@ -44,7 +44,7 @@ fn row(seated: Seated, now: Moment) -> Row {
     updated: case.history.last()?.at,
     by_customer: case.owed_under(:customer).amount,
     by_provider: case.owed_under(:provider).amount,
-    award: if case.decision?.outcome is some(:awarded(amount)) { amount } else { none },
+    award: case.amount_awarded(),
   }
 }
 

@@ -11,6 +11,7 @@ import ./evidence
 import ./intake
 import ./judging
 import ./lockouts
+import ./other_cases
 import ./people
 import ./procedure
 import ./providers
@@ -34,6 +35,7 @@ pub fn add(edit router: backend.Router) {
   intake.add_routes(edit router)
   judging.add_routes(edit router)
   lockouts.add_routes(edit router)
+  other_cases.add_routes(edit router)
   people.add_routes(edit router)
   procedure.add_routes(edit router)
   providers.add_routes(edit router)

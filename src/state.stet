@@ -9,6 +9,7 @@ import ../share/record { Event, Happening }
 import ./case { Actor, Case, Departure }
 import ./case_mail
 import ./case_rules
+import ./phone
 import ./roles { Role }
 
 // A form shows the message that follows each `where`.
@@ -18,13 +19,14 @@ pub type UserName = Text
 // A phone company.
 pub data Provider { name: UserName }
 
-pub data CaseIndexes { customer: store.Index<Text>, provider: store.Index<Text> }
+pub data CaseIndexes { customer: store.Index<Text>, provider: store.Index<Text>, line: store.Index<Text> }
 
 pub CaseIndexes is store.Indexes<Text, Private<Case>> {
   fn add_keys(edit self, _id: Text, stored: Private<Case>) {
     case = stored.read_for_index(@customer)
     @customer.add(case.customer.id)
     @provider.add(case.provider.id)
+    if phone.digits_of(case.particulars.line) is some(digits) { @line.add(digits) }
   }
 }
 
