@@ -2,12 +2,17 @@ import calls { Edit }
 import server/scenarios { TestClient, kill, start }
 import ../share/record { Particulars }
 import ./account { joined, signed_in }
-import ./desk { Desk, complaint_by, during, new_desk, usual_particulars }
+import ./desk {
+  Desk, complaint_by, decided_desk, during, gap_desk, new_desk, on_the_20th, usual_particulars,
+  whole_case,
+}
 import ./intake { Complaint }
+import ./judging
 import ./main { play }
 import ./people { id_of }
 import ./procedure
 import ./providers
+import ./statements { Typed }
 
 with scenarios
 
@@ -34,21 +39,41 @@ pub fn amend_line(desk: Desk, line: Str) {
   _ = desk.olga.send(Server.procedure.amend(desk.id, Edit.of(was, Particulars { ..was, line })))
 }
 
+pub fn enter(desk: Desk, side: TestClient, entries: [Typed]) {
+  for typed in entries { side.send(Server.statements.add(desk.id, typed)) }
+}
+
 fn listed(desk: Desk, reader: TestClient) -> List<OtherCase> {
   reader.send(Server.other_cases.list(desk.id))
 }
 
 fn ids(desk: Desk, reader: TestClient) -> List<Text> { listed(desk, reader).map(it => it.id) }
 
+fn paid(desk: Desk) -> List<Int> { listed(desk, desk.ann).map(it => it.minutes_paid) }
+
 test "everyone on a case is told of another about the same number" {
   play(() => {
     a = case_a()
     b = another(a, "555 0142")
     for reader in [b.ann, b.pat, b.olga] {
-      expect listed(b, reader)
-        == [OtherCase { id: a.id, subject: "No dial tone", stage: :decided, award: 18.00 }]
-      expect listed(a, reader)
-        == [OtherCase { id: b.id, subject: "Line dead", stage: :collecting, award: none }]
+      expect listed(b, reader) == [
+        OtherCase {
+          id: a.id,
+          subject: "No dial tone",
+          stage: :decided,
+          award: 18.00,
+          minutes_paid: 0,
+        },
+      ]
+      expect listed(a, reader) == [
+        OtherCase {
+          id: b.id,
+          subject: "Line dead",
+          stage: :collecting,
+          award: none,
+          minutes_paid: 0,
+        },
+      ]
     }
   })
 }
@@ -114,5 +139,89 @@ test "an agent who leaves is no longer told of the provider's cases from a case 
     expect ids(own, a.pat) == [a.id]
     a.olga.send(Server.providers.remove_agent(a.provider_id, id_of(a.olga, "pat")))
     expect ids(own, a.pat) == []
+  })
+}
+
+test "time paid counts both drafts, each minute once, and doesn't stop a second award" {
+  play(() => {
+    a = case_a()
+    (b, first) = (another(a, "555 0142"), a.file())
+    enter(b, b.ann, [during(:outage, "10:00", "15:00")])
+    expect paid(b) == [120]
+    enter(b, b.pat, [during(:outage, "08:00", "11:00")])
+    expect paid(b) == [180]
+
+    for side in [b.ann, b.pat] { b.submit(side, []) }
+    expect b.file().least_award == 0.00 and b.file().award.amount == 36.00
+    for index in 0..2 { b.rule(index, true) }
+    b.decide()
+    expect b.file().decision?.outcome == some(:awarded(36.00)) and paid(b) == [180]
+    expect a.file() == first and paid(a) == [180]
+  })
+}
+
+test "the other case's grace period, the time after it and a pause here weren't paid" {
+  play(() => {
+    desk = another(case_a(), "555-0142")
+    enter(desk, if each(true, false) { desk.ann } else { desk.pat }, [
+      during(:outage, "08:00", "09:00"),
+      during(:outage, "12:00", "13:00"),
+      during(:pause, "10:00", "11:00"),
+    ])
+    expect paid(desk) == [0]
+  })
+}
+
+test "a ruling in part counts once its case is decided, and never if that's dismissed" {
+  play(() => {
+    c = gap_desk()
+    amend_line(c, "555-0177")
+    c.rule_in_part(0, [on_the_20th("10:00", "12:00")])
+    d = another(c, "555-0177")
+    enter(d, d.ann, [during(:outage, "11:00", "20:00")])
+    expect listed(d, d.ann).map(it => (it.stage, it.award, it.minutes_paid)) == [(:ruling, none, 0)]
+
+    if each(true, false) {
+      c.decide()
+      expect listed(d, d.ann).map(it => (it.stage, it.award, it.minutes_paid))
+        == [(:decided, some(30.00), 120)]
+    } else {
+      c.olga.send(Server.judging.dismiss(c.id, whole_case(c.file()), "Withdrawn."))
+      expect listed(d, d.ann).map(it => (it.stage, it.award, it.minutes_paid))
+        == [(:dismissed, none, 0)]
+    }
+  })
+}
+
+test "a minute is the same moment in both cases, whatever their time zones" {
+  play(() => {
+    a = case_a()
+    in_chicago = Complaint { ..complaint_by("ann", a.provider_id), time_zone: "America/Chicago" }
+    desk = opened(a, in_chicago, "555-0142")
+    enter(desk, desk.ann, [during(:outage, "10:00", "14:00")])
+    expect paid(desk) == [60]
+  })
+}
+
+test "a pause that was allowed there wasn't paid, and a pause or a ruling here takes nothing off" {
+  play(() => {
+    first = decided_desk()
+    desk = another(first, "555-0142")
+    desk.submit(desk.ann, [during(:outage, "08:00", "16:00"), during(:pause, "09:00", "10:00")])
+    desk.submit(desk.pat, [])
+    for index, is_upheld in [false, true] { desk.rule(index, is_upheld) }
+    expect paid(desk) == [270]
+  })
+}
+
+test "each listed case has its own total" {
+  play(() => {
+    a = case_a()
+    b = another(a, "555-0142")
+    for side in [b.ann, b.pat] { b.submit(side, [during(:outage, "10:00", "11:01")]) }
+    b.decide()
+    desk = another(a, "555-0142")
+    enter(desk, desk.pat, [during(:outage, "00:00", "23:00"), during(:outage, "09:30", "11:30")])
+    expect paid(desk) == [1, 180]
   })
 }

@@ -10,6 +10,7 @@ import ./account { signed_in }
 import ./desk { Desk, during, new_desk, on_the_20th }
 import ./judging { Outlook }
 import ./main { play }
+import ./other_cases { another }
 import ./procedure
 import ./statements
 import ./stretches { Stretch }
@@ -87,14 +88,14 @@ fn Model.quarrels(self) -> List<Quarrel> {
 
 fn Model.quarrel(self, which: u8) -> Quarrel { @quarrels()[Int(which) % @quarrels().size] }
 
-fn Model.hours_paid(self, is_upheld: fn(Quarrel, Int) -> Bool) -> Int {
+fn Model.hours_paid(self, is_upheld: fn(Quarrel, Int) -> Bool) -> List<Int> {
   quarrels = @quarrels()
-  var hours_down = 0, paid = 0
+  var hours_down = 0, paid = List<Int>()
   for hour in 0..12 {
     kinds =
       quarrels.filter(it => it.from <= hour < it.until and is_upheld(it, hour)).map(it => it.kind)
     hours_down = if @say_down(hour).size == 2 or kinds.has(:outage) { hours_down + 1 } else { 0 }
-    if hours_down > @grace_hours and not kinds.has(:pause) { paid += 1 }
+    if hours_down > @grace_hours and not kinds.has(:pause) { paid.push(hour) }
   }
 
   paid
@@ -106,12 +107,19 @@ fn Model.award(self, is_hopeful: Bool) -> Money {
     @rulings.get(it)?.upheld_hours.has(hour) else (is_hopeful == (it.kind is :outage))
   })
 
-  Money.units(paid * 600)
+  Money.units(paid.size * 600)
+}
+
+// The hours that its award paid for, and that an account in `second` reports as an outage.
+fn Model.hours_paid_of(self, second: Model) -> Int {
+  if not @is_decided { return 0 }
+  paid = @hours_paid((it, hour) => @rulings.get(it)?.upheld_hours.has(hour) else never)
+  paid.count(hour => not second.say_down(hour).is_empty())
 }
 
 fn Model.hours_at_stake(self, quarrel: Quarrel) -> Int {
-  @hours_paid((it, _) => it.kind is :outage)
-    - @hours_paid((it, _) => (it.kind is :outage) == (it != quarrel))
+  @hours_paid((it, _) => it.kind is :outage).size
+    - @hours_paid((it, _) => (it.kind is :outage) == (it != quarrel)).size
 }
 
 fn Model.drop_lapsed_rulings(edit self) {
@@ -258,6 +266,18 @@ fn get_ready(edit desk: Desk, edit model: Model, choices: u16) {
   }
 }
 
+// It's about the same number, and its accounts stay drafts.
+fn open_second_case(first: Desk, by_customer: Periods, by_provider: Periods) -> (Text, Model) {
+  var desk = another(first, "555 0142"), model = Model {}
+  for period in by_customer { take_step(edit desk, edit model, :enter(:customer, period)) }
+  for period in by_provider { take_step(edit desk, edit model, :enter(:provider, period)) }
+  (desk.id, model)
+}
+
+fn minutes_paid(desk: Desk, id: Str) -> List<Int> {
+  desk.pat.send(Server.other_cases.list(id)).map(it => it.minutes_paid)
+}
+
 test "the server allows just what the model does, and awards the same" (
   by_customer: Periods,
   by_provider: Periods,
@@ -267,10 +287,12 @@ test "the server allows just what the model does, and awards the same" (
   part: (u8, u16),
   reopened: Side,
   last_grace: GraceHours,
+  in_second_case: (Periods, Periods),
 ) with scenarios {
   set_time_limit(3m)
   play(() => {
     var desk = new_desk(), model = Model {}
+    (second_id, second) = open_second_case(desk, in_second_case.0, in_second_case.1)
     for period in by_customer { take_step(edit desk, edit model, :enter(:customer, period)) }
     for period in by_provider { take_step(edit desk, edit model, :enter(:provider, period)) }
     for step in early { take_step(edit desk, edit model, step) }
@@ -280,8 +302,10 @@ test "the server allows just what the model does, and awards the same" (
     get_ready(edit desk, edit model, choices)
     take_step(edit desk, edit model, :set_grace(last_grace))
     get_ready(edit desk, edit model, choices)
+    expect minutes_paid(desk, second_id) == [model.hours_paid_of(second) * 60]
     take_step(edit desk, edit model, :decide)
     expect desk.file().decision?.outcome == some(:awarded(model.award(true)))
+    expect minutes_paid(desk, second_id) == [model.hours_paid_of(second) * 60]
   })
 }
 
