@@ -7,6 +7,7 @@ import ./desk {
 }
 import ./judging
 import ./main { play }
+import ./other_cases { another, case_a }
 
 with scenarios, test_tabs
 
@@ -131,5 +132,19 @@ test "the longest notes and reasons fit across the paper" {
     for box in [css("html"), css(".decision"), css(".dispute")] {
       expect not tab.overflows_horizontally(box)
     }
+  })
+}
+
+test "the other cases about the number aren't printed, and nor is their warning" {
+  play(() => {
+    a = case_a()
+    b = another(a, "555 0142")
+    for side in [b.ann, b.pat] { b.submit(side, [during(:outage, "10:00", "15:00")]) }
+    if each(false, true) { b.decide() }
+    tab = b.ann.open_tab("/cases/{b.id}")
+    expect tab.screen().contains(a.id) and shown(tab, ".other-cases .alert") == 1
+    put_on_paper(tab)
+    expect tab.screen().contains(b.id) and shown(tab, ".other-cases") == 0
+    expect not [a.id, "No dial tone", "Other cases"].any(it => tab.screen().contains(it))
   })
 }

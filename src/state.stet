@@ -19,7 +19,11 @@ pub type UserName = Text
 // A phone company.
 pub data Provider { name: UserName }
 
-pub data CaseIndexes { customer: store.Index<Text>, provider: store.Index<Text>, line: store.Index<Text> }
+pub data CaseIndexes {
+  customer: store.Index<Text>,
+  provider: store.Index<Text>,
+  line: store.Index<Text>,
+}
 
 pub CaseIndexes is store.Indexes<Text, Private<Case>> {
   fn add_keys(edit self, _id: Text, stored: Private<Case>) {

@@ -2,6 +2,7 @@
 import locale
 import widgets/tabs
 import ../../src/case_file { CaseFile }
+import ../../src/other_cases
 import ./amounts { Amounts }
 import ./disputes { Disputes }
 import ./history { History }
@@ -9,6 +10,7 @@ import ./layout { Shell }
 import ./lockout_alerts { LockoutAlerts }
 import ./next_step { DecisionNotice, NextStep }
 import ./officer_actions { CaseMenu, TakeOverButton }
+import ./other_cases_list { OtherCasesList }
 import ./statement_cards { Statements }
 import ./timelines { Timelines }
 import ./words { StageBadge, terms_text }
@@ -17,6 +19,7 @@ type Part = accounts | disputes | history
 
 view CaseScreen(id: Text) at "/cases/{id}" in Shell {
   live file = await Server.case_file.get(id)
+  live others = await Server.other_cases.list(id)
   var part: Part = if @file.stage is :collecting { :accounts } else { :disputes }
 
   fn go_to(wanted: Part) {
@@ -40,6 +43,7 @@ view CaseScreen(id: Text) at "/cases/{id}" in Shell {
     <NextStep file={@file} on.write={go_to(:accounts)} on.rule={go_to(:disputes)}/>
     if @file.stage is :collecting and @file.seat is not :side(_) { <LockoutAlerts file={@file}/> }
   }
+  <OtherCasesList others={@others}/>
   <Amounts file={@file}/>
   <Timelines file={@file}/>
 
