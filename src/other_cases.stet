@@ -19,7 +19,7 @@ pub data OtherCase {
 export query list(user: User, db: State, id: Text) -> List<OtherCase> {
   this = access.to_read(db, user, id)
   others = access.others_on_line(db, user, this)
-  others.sorted_by(it => -opening(it.case).ms()).map(other => row(this.case, other))
+  others.sorted_by(it => opening(it.case)).reversed().map(other => row(this.case, other))
 }
 
 // An earlier release saved no `opened_at`, but every history begins with the opening.
@@ -39,5 +39,5 @@ fn already_paid(this: Case, other: Case) -> Int {
   if other.amount_awarded() is none { return 0 }
   (paid, here) = (other.comparison().award(other.rulings).paid, this.comparison())
   unreported = paid.without(here.customer.outages + here.provider.outages)
-  paid.without(unreported.spans).length()
+  paid.length() - unreported.length()
 }
