@@ -41,9 +41,41 @@ fn candidate_ids(db: State, user: User) -> List<Text> {
 
 // The other cases about the same phone number, of those that the user may see.
 pub fn others_on_line(db: State, user: User, this: Seated) -> List<Seated> {
+  claim every it in result {
+    find(db, user, it.id) is some(found) and identical(found, it)
+  }
+
+  claim every id: Text {
+    (any it in result { it.id == id }) == is_other_on_line(db, user, this, id)
+  }
+
   digits = phone.digits_of(this.case.particulars.line) else return []
   ids = db.cases.all_with_key(it => it.line, digits).keys()
+  prove every id: Text {
+    ids.has(id) == db.cases.rows_with(it => it.line, digits).has(id)
+  }
+
+  prove every id: Text {
+    if db.cases.row(id) is some(stored)
+        and stored.read(private_rows.read_as(stored.owner)) is some(c) {
+      ids.has(id) == (phone.digits_of(c.particulars.line) == digits)
+    }
+  }
+
+  prove every id: Text {
+    if find(db, user, id) is some(other) {
+      ids.has(id) == (phone.digits_of(other.case.particulars.line) == digits)
+    }
+  }
+
   ids.filter(id => id != this.id).filter_map(id => find(db, user, id))
+}
+
+pub spec fn is_other_on_line(db: State, user: User, this: Seated, id: Str) -> Bool {
+  id != this.id
+    and find(db, user, id) is some(other)
+    and phone.digits_of(this.case.particulars.line) is some(digits)
+    and phone.digits_of(other.case.particulars.line) == digits
 }
 
 // A stranger gets the same answer whether or not the case exists.

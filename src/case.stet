@@ -164,7 +164,7 @@ pub fn Case.owed_under(self, side: Side) -> Reckoning {
   reckon(@particulars.terms, report.outages, report.pauses)
 }
 
-spec fn is_entered(entries: [Entry], kind: Kind, minute: Int) -> Bool {
+pub spec fn is_entered(entries: [Entry], kind: Kind, minute: Int) -> Bool {
   any it in entries { it.kind == kind and it.span.start <= minute < it.span.end }
 }
 

@@ -6,13 +6,19 @@ import server/backend { Now, User }
 import ./access
 import ./case { Case }
 import ./case_file { CaseFile }
+import ./other_cases { OtherCase }
 import ./roles { Role }
 import ./state { State }
 
 // Each mutation of a case begins with one of the last three.
-pub type Purpose = read | write | judge | take_over
+pub type Purpose = read | list_others | write | judge | take_over
 
-type Reply = file(CaseFile) | case(Case) | refused(CallError) | failed(error.Error)
+type Reply =
+  | file(CaseFile)
+  | others(List<OtherCase>)
+  | case(Case)
+  | refused(CallError)
+  | failed(error.Error)
 
 fn reply_to(db: State, user: User, now: Now, purpose: Purpose, id: Text) -> Reply {
   ask(db, user, now, purpose, id) catch failure {
@@ -26,6 +32,7 @@ fn reply_to(db: State, user: User, now: Now, purpose: Purpose, id: Text) -> Repl
 fn ask(db: State, user: User, now: Now, purpose: Purpose, id: Text) -> Reply {
   match purpose {
     :read => :file(case_file.get(user, db, now, id))
+    :list_others => :others(other_cases.list(user, db, id))
     :write => :case(access.to_write(db, user, id).0)
     :judge => :case(access.to_judge(db, user, id))
     :take_over => :case(access.to_take_over(db, user, id))
@@ -52,9 +59,20 @@ pub fn outsider_cant_tell(
   if db.cases.has(id) or not is_outsider { return proof_only(true) }
 
   before = reply_to(db, user, now, purpose, asked_id)
-  spec found = access.find(db, user, asked_id)
+  spec earlier = db
   db.save_case(id, secret)
-  prove identical(found, access.find(db, user, asked_id)) by { cases asked_id == id }
+  prove every any_id: Text {
+    identical(access.find(earlier, user, any_id), access.find(db, user, any_id))
+  } by {
+    cases any_id == id
+  }
+
   after = reply_to(db, user, now, purpose, asked_id)
+
+  // The order of the other cases is only tested.
+  if (before, after) is (:others(was), :others(listed)) {
+    return proof_only(was.all(it => listed.has(it)) and listed.all(it => was.has(it)))
+  }
+
   proof_only(identical(before, after))
 }
