@@ -23,8 +23,11 @@ pub proof fn whole_run_is_a_span(spans: [Span], run: Span) {
   require not covers(spans, run.start - 1) and not covers(spans, run.end)
   claim spans.has(run)
 
+  // Some span has the run's first minute.
   prove covers(spans, run.start)
   prove every span in spans { not covers(spans, span.end) }
+
+  // That span can neither stop short of the run nor go past it.
   prove every span in spans {
     if span.start <= run.start < span.end { span == run }
   }

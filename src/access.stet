@@ -51,14 +51,16 @@ pub fn others_on_line(db: State, user: User, this: Seated) -> List<Seated> {
 
   digits = phone.digits_of(this.case.particulars.line) else return []
   ids = db.cases.all_with_key(it => it.line, digits).keys()
+
+  // The index has just the cases with those digits.
   prove every id: Text {
     ids.has(id) == db.cases.rows_with(it => it.line, digits).has(id)
   }
 
   prove every id: Text {
     if db.cases.row(id) is some(stored)
-        and stored.read(private_rows.read_as(stored.owner)) is some(c) {
-      ids.has(id) == (phone.digits_of(c.particulars.line) == digits)
+        and stored.read(private_rows.read_as(stored.owner)) is some(case) {
+      ids.has(id) == (phone.digits_of(case.particulars.line) == digits)
     }
   }
 

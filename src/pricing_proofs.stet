@@ -27,9 +27,8 @@ proof fn same_losses_pay_the_same(both: Comparison, one: [Ruling], other: [Rulin
   require loses_no_more(one, other) and loses_no_more(other, one)
   claim both.cents_owed(one) == both.cents_owed(other)
 
-  // Neither pays more than the other.
-  losing_more_never_pays_more(both, one, other)
-  losing_more_never_pays_more(both, other, one)
+  losing_more_never_pays_more(both, one, other)  // Neither pays more than the other,
+  losing_more_never_pays_more(both, other, one)  // whichever way round they're taken.
 }
 
 proof fn unruled_is_lost_at_worst(both: Comparison, rulings: [Ruling], dispute: Dispute) {

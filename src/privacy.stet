@@ -63,8 +63,6 @@ pub fn outsider_cant_tell(
   db.save_case(id, secret)
   prove every any_id: Text {
     identical(access.find(earlier, user, any_id), access.find(db, user, any_id))
-  } by {
-    cases any_id == id
   }
 
   after = reply_to(db, user, now, purpose, asked_id)
