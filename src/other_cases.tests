@@ -1,7 +1,8 @@
 import calls { Edit }
 import server/scenarios { TestClient, kill, start }
-import ../share/record { Particulars }
+import ../share/record { Event, Particulars }
 import ./account { joined, signed_in }
+import ./case { Party }
 import ./desk {
   Desk, complaint_by, decided_desk, during, gap_desk, new_desk, on_the_20th, usual_particulars,
   whole_case,
@@ -113,6 +114,23 @@ test "the last case opened comes first, whichever changed last, and none lists i
       expect ids(this, desk.ann) == cases.reversed().map(it => it.id).filter(id => id != this.id)
     }
   })
+}
+
+test "a case from a release that saved no time of opening is placed by its history" {
+  (party, particulars) = (Party { id: "", name: "" }, usual_particulars())
+  case = Case {
+    customer: party,
+    provider: party,
+    officer: party,
+    time_zone: "UTC",
+    particulars,
+    history: [
+      Event { at: Moment.epoch() + 1h, by: "Olga", what: :opened(particulars) },
+      Event { at: Moment.epoch() + 2h, by: "Ann", what: :submitted(:customer) },
+    ],
+  }
+
+  expect opening(case) == Moment.epoch() + 1h
 }
 
 test "a side isn't told of a case about the same number that isn't its own" {

@@ -1,11 +1,14 @@
 // The list of other cases, as a case's page shows it.
+import calls { Edit }
 import test_tabs { BrowserTab, css }
 import server/scenarios { wait }
+import ../share/record { Particulars }
 import ./account { joined }
 import ./desk { complaint_by, disputed_desk, during, gap_desk, new_desk, on_the_20th, whole_case }
 import ./judging
 import ./main { play }
 import ./other_cases { amend_line, another, case_a, enter, opened }
+import ./procedure
 
 with scenarios, test_tabs
 
@@ -112,5 +115,18 @@ test "a reason that was being typed stays with its own case, even if both have t
     expect tab.is_visible("Disputes (3)") and tab.value("Reason for ruling 1") == ""
     tab.click("Line dead")
     expect tab.value("Reason for ruling 1") == "Paid already."
+  })
+}
+
+test "the longest subject fits across a phone" {
+  play(() => {
+    first = new_desk()
+    was = first.file().particulars
+    longest = Particulars { ..was, subject: "w".repeat(120) }
+    _ = first.olga.send(Server.procedure.amend(first.id, Edit.of(was, longest)))
+    tab = first.ann.open_tab("/cases/{another(first, "555-0142").id}")
+    tab.resize(320, 800)
+    expect rows(tab) == [longest.subject, first.id, "Taking accounts"]
+    for box in [css("html"), css(".other-cases")] { expect not tab.overflows_horizontally(box) }
   })
 }
