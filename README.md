@@ -1,6 +1,6 @@
 # Outage Desk
 
-A regulator's complaints desk for phone outages. An officer opens a case with an hourly rate and a grace period. The customer and the provider each enter when service was down and any pauses, and attach their evidence. The app draws both timelines, and shows what's owed under each and what each disagreement is worth. The officer upholds or rejects each of those, or upholds part of it, and decides the case. NOTES.md has the rules.
+A regulator's complaints desk for phone outages. An officer opens a case with an hourly rate and a grace period. The customer and the provider each enter when service was down and any pauses, and attach their evidence. The app draws both timelines, and shows what's owed under each and what each disagreement is worth. The officer upholds or rejects each of those, or upholds part of it, and decides the case. A case's page also lists the other cases about its phone number, and warns of time that they've already paid for. NOTES.md has the rules.
 
     ADMIN_EMAIL=you@example.com ADMIN_PASSWORD=a-long-password stet run --watch
     stet prove && stet test
@@ -35,9 +35,14 @@ Of the calculation, for any outages, pauses and rulings:
 - The range that's shown runs from losing every unruled dispute to winning them all. Further rulings keep the award inside it, and the last one closes it. Changing a ruling, the terms or an account gives a new range.
 - A case's page is sent those disputes and amounts, each under its own name, and with six notes at most beside a dispute.
 
+Of the other cases about a phone number:
+- A case's page is sent just those that the reader may see and whose numbers have the same digits, each with its own subject, stage and award, and never the case itself. Picking the digits out of a number, and the list's order, are only tested.
+- The time that's sent as already paid is exactly the minutes that the calculation pays in the other case, and that an account in this one reports as an outage. Each counts once, and there are none unless that case ended in an award.
+- The list is a query, so it can't change any case.
+
 Of reading:
 - A query can look inside a case only through `access.find`, which gives it only to its customer, its provider's agents and officers.
-- Anyone else who asks for a case's page gets the same reply as if the case had never been opened. So it is with the check that each change to a case begins with.
+- Anyone else who asks for a case's page gets the same reply as if the case had never been opened. So it is with the check that each change to a case begins with. Nor does that case add to or alter what they're told of the other cases about a number.
 
 ### Where the proofs stop
 - They take Stet's store, sign-in and time zone data on trust, and say nothing of a call that panics, or of how long one takes.
@@ -61,7 +66,7 @@ No change makes a provider's agent an officer, or an officer an agent. An earlie
 - How long an invitation lasts, and what the case and its history say when nobody on a side can sign in.
 - Old screens, simultaneous changes, lost replies, crashes and restarts.
 - The whole page, including how it shows the figures and draws the timelines. That no marker or date covers another is measured in Chromium, at the widths of a desktop, two phones and A4 paper.
-- What a printed decision says, and that it fits across A4 paper. Its colors, its page breaks and the opening of the print dialog aren't tested.
+- What a printed decision says, that it names no other case, and that it fits across A4 paper. Its colors, its page breaks and the opening of the print dialog aren't tested.
 
 ## Whom it trusts
 Officers see every case, choose each provider's agents and can disable a member, and an admin can demote or disable any other. One who is the customer in an undecided case has to leave its officer and its provider's agents to a colleague. That can't stop an accomplice who was named earlier, or by a colleague, and an admin can make anyone a colleague. Evidence is shared as it was uploaded, so a photo may say where it was taken.
@@ -69,6 +74,8 @@ Officers see every case, choose each provider's agents and can disable a member,
 ## Limits
 - When the clocks go back, a time in the repeated hour means its first occurrence. An outage that starts or ends in the second can be paid up to an hour wrong.
 - A customer's address can't be corrected. A case under a wrong one has to be dismissed and opened anew, with that sign-in disabled, since whoever has the address could still read it.
+- Phone numbers are compared by their digits alone, with no guess at country or area codes. So cases about 555-0142 and 1-555-0142 don't list each other, and neither warns of the other's award. An officer can amend an undecided case's number to match.
+- Cases that were opened in the same millisecond, as by a script, are listed by their numbers.
 - Two pauses with nearly the same middle share a marker however far you zoom in.
 
 ## Reading the code
@@ -78,11 +85,12 @@ Officers see every case, choose each provider's agents and can disable a member,
 | What its figures are proved to be | src/merits.stet and pricing_proofs.stet |
 | What's saved, and how it may change | src/case.stet, case_rules.stet and state.stet, and old_cases.stet for earlier releases' |
 | Who may do what | src/access.stet, and privacy.stet for what outsiders learn |
+| The other cases about a number | src/other_cases.stet and phone.stet, and site/src/other_cases_list.stet |
 | What the page calls | src/intake.stet, statements.stet, judging.stet and the others in routes.stet |
 | The page | site/src/app.stet and case_screen.stet |
 | The timelines | site/src/timelines.stet, with scale.stet for the breaks, and markers.stet and fitting.stet for the labels |
 
-The page uses Stet's look, data table, uploads, icons, dialogs, toasts, tabs, menus, tooltips, drafts and combobox. It leaves out extra/zoomable, which scales a whole picture, since a timeline has to stretch along time alone and redraw its ticks. It leaves out extra/diff_view, which compares text, and not times.
+The page uses Stet's look, data table, uploads, icons, dialogs, toasts, tabs, menus, tooltips, drafts and combobox. It leaves out extra/zoomable, which scales a whole picture, since a timeline has to stretch along time alone and redraw its ticks. It leaves out extra/diff_view, which compares text, and not times. The other cases about a number are a plain list and not a data table, since they're few and have one order, and a search or a page could hide a warning.
 
 ## Putting it online
 Stet's pages are experimental.
