@@ -8,41 +8,42 @@ A regulator's complaints desk for phone outages. An officer opens a case with an
 Both need Node 22.15 or later, and the tests of printing and layout need Chromium. Sign in at http://127.0.0.1:8081, add a provider and an agent, and open a case. The links that invite the agent and the customer are printed in place of being mailed.
 
 ## What's proved
-Of every mutation, in `State.rules`. These are checked on every save too:
-- A case is opened empty and is never deleted, and nothing in it changes once it's decided. It keeps its sides, its time zone and its history, and only a draft changes without adding to that history.
+Of every change that's saved. These rules are in `State.rules`, and are checked on every save too:
+- A case is opened empty and is never deleted, and nothing in it changes once it's decided. It keeps its sides, its time zone and its history. Every change adds to that history, except an edit to a draft.
 - Only a side changes its own account or its files, and only while that's a draft. Only that side submits it, and only the case's officer closes or reopens it.
 - No account is closed until the due date has ended in the case's time zone, and no due date is set to a day that has ended.
 - Opening a case, reopening an account and bringing a due date forward each leave a due date that's at least seven days after today in that time zone.
-- Only an officer who already has the case sets its terms, rules or decides, and not if they're its customer or its provider's agent. An agent's leaving is always recorded, and then they can't judge the provider's cases that were opened before it.
-- The customer in an undecided case can't add or remove an agent of its provider.
+- Only the case's own officer sets its terms, rules or decides, and not if they're its customer or its provider's agent. When an agent leaves, that's recorded, and they can never judge the provider's cases that were opened before then.
+- The customer in an undecided case can't add or remove an agent of its provider. Finding that customer's cases is only tested.
 - A ruling is made only once both accounts are in, and only on one of their disputes. No dispute gets two.
-- A ruling in part has a reason, and up to ten stretches that are inside its dispute, and neither overlap, touch nor cover it.
-- A ruling records the paid minutes at stake. The step that leaves both accounts in and its dispute gone, or more minutes at stake, takes it out of the case and records that in the history. Otherwise it stays until the officer replaces it.
+- A ruling in part has a reason, and up to ten stretches inside its dispute. They don't overlap or touch each other, and they leave some of the dispute out.
+- With both accounts in, a ruling lapses if its dispute has gone, or has more paid minutes at stake than when it was made. It's then taken out of the case, and the history says so. Any other ruling stays until the officer replaces it.
 - An award waits for both accounts and a ruling on every dispute. It's then what the calculation below gives for the saved entries, terms and rulings.
 
 Of a case that was saved before rulings could lapse:
-- Converting it never panics. If it's decided, it keeps its rulings and its history. Otherwise, with both accounts in, it's left with no ruling that should have lapsed.
+- Converting it never panics. A decided case keeps its rulings and its history. An undecided one is left with no ruling that should have lapsed. That it keeps its other rulings is only tested.
 
 Of the calculation, for any outages, pauses and rulings:
 - A minute is paid exactly when service was down in it and for the whole grace period before it, and it isn't paused. It's counted once, and the total is right to the nearest cent. That holds for the award and for the amount under each account.
 - The disputes are exactly the pauses and the whole stretches of downtime that only one side reports. Each is listed once, with the side or sides that report it.
-- Only a pause that the officer allowed reduces the award, and only in the stretches that were allowed. Downtime that both sides report can't be ruled away, time that neither reports is never paid, and a ruling whose dispute has gone counts for nothing.
-- A ruling, whole or in part, changes what's paid only inside its own dispute, or for an outage, in one grace period after it. It leaves each end of the range no higher than the customer's winning all of that dispute would, and no lower than their losing all of it.
+- A pause reduces the award only if the officer allowed it, and only in the stretches that were allowed.
+- Downtime that both sides report always counts as downtime, though a grace period or an allowed pause can leave it unpaid. Time that neither reports is never paid, and a ruling whose dispute has gone counts for nothing.
+- A ruling, whole or in part, changes what's paid only inside its own dispute, or for an outage, in one grace period after it. It never gives the customer more than winning all of that dispute would, or less than losing all of it.
 - If a ruling in part can be saved, trying it on the same case gives the range or the award that saving leaves. That's proved of the functions that the two calls use. That they use them, and what the form shows, is only tested.
 - A dispute's worth is what the customer loses by it if they win the rest. The amount at stake is the difference between winning them all and losing them all, and no worth is more than that or below zero.
 - A new rate alone never makes a ruling lapse.
 - Whatever the other rulings are, a ruling moves the award by no more than its dispute's worth, and a cent for rounding.
-- The range that's shown runs from losing every unruled dispute to winning them all. Further rulings keep the award inside it, and the last one closes it. Changing a ruling, the terms or an account gives a new range.
-- A case's page is sent those disputes and amounts, each under its own name, and with six notes at most beside a dispute.
+- The range of the award runs from losing every unruled dispute to winning them all. Further rulings keep the award inside it, and the last one closes it. Changing a ruling, the terms or an account gives a new range.
+- A case's page is sent just those disputes and amounts, with six notes at most beside a dispute. The rest of what it's sent is only tested, such as the entries, the terms, the history and whether every dispute has a ruling.
 
 Of the other cases about a phone number:
-- A case's page is sent just those that the reader may see and whose numbers have the same digits, each with its own subject, stage and award, and never the case itself. Picking the digits out of a number, and the list's order, are only tested.
+- A case's page is sent just the other cases that have the same digits and that the reader may see, each with its own subject, stage and award. Picking the digits out of a number, the list's order and that none is listed twice are only tested.
 - The time that's sent as already paid is exactly the minutes that the calculation pays in the other case, and that an account in this one reports as an outage. Each counts once, and there are none unless that case ended in an award.
 - The list is a query, so it can't change any case.
 
 Of reading:
-- A query can look inside a case only through `access.find`, which gives it only to its customer, its provider's agents and officers.
-- Anyone else who asks for a case's page gets the same reply as if the case had never been opened. So it is with the check that each change to a case begins with. Nor does that case add to or alter what they're told of the other cases about a number.
+- A query can open a case only for its customer, its provider's agents and officers, since it has to go through `access.find`. That doesn't cover a case's number, customer, provider and phone digits, which are used to look it up. Keeping those private is proved only as the next line says.
+- To anyone else, a case's page and the lists of other cases about a number are as if that case had never been opened. So is the check of who may change it. That no other reply gives it away is only tested.
 
 ### Where the proofs stop
 - They take Stet's store, sign-in and time zone data on trust, and say nothing of a call that panics, or of how long one takes.
