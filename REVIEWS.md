@@ -30,3 +30,34 @@ Each was tried, and does what README.md or NOTES.md says.
 - Two invitations to one address in different capitals, joining after an invitation has expired, an agent removed with the case open, and HTML, SVG, empty and duplicate evidence files.
 - Drafts across cases, people and a sign-out, oddly written rates, a due date in 9999, browsers in four languages, and a three-year outage. That one's axis has no years, but its dispute does.
 - Not tried: data that an earlier release saved, a real mail relay, and printing.
+
+## 2027-01-09, second review, at aeab4a2
+This one looked where the first didn't: upgrades, mail, printing, people and their roles. It found two more bugs. No amount was wrong. The two bugs above haven't been mended, and weren't tried again.
+
+### Bugs
+**1. A provider's agent whose invitation is withdrawn can come back under the same address, and judge the cases that they were a side in.**
+- Input: add quinn@northline.example as an agent of Northline, and don't accept the invitation. Open Ann's case against Northline, which mails Quinn that it "needs your account". Ann submits an outage from 08:00 to 12:00, and Northline's other agent submits none. On People, the admin presses "Withdraw invitation" for Quinn, and then invites the same address as an officer. Quinn accepts, and opens the case.
+- Right: Quinn can only read it. NOTES.md says that a former agent may not judge the cases that were opened before they left, "whether or not they wrote in them", and so does rule 9. README.md lists that as proved. With "Remove" on Providers in place of "Withdraw invitation", Quinn is refused: "You can't judge a case that you've been a side in."
+- Seen: Quinn was offered "Take over", took the case, rejected Ann's outage and decided it: "Northline owes Ann $0.00", where her account came to $18. Nobody was warned, and the decision can't be changed.
+
+**2. The server tells a side that nobody on the other side can sign in, if that side is an officer.** This one is slight, since the case's page hides it, and an officer can piece it together from People and Providers.
+- Input: the officer Olga is the customer in a case against South, whose only agent, Sam, hasn't accepted. She sends `POST /_calls/lockouts/list` with the case's id.
+- Right: a refusal, as any other customer gets, or an empty list. NOTES.md says "A side isn't told, even if they're an officer."
+- Seen: the provider's side is listed, with Sam's name, address and `not_accepted`.
+
+### Known gaps that could hurt someone, for the owner to decide
+Each was tried, and follows from what README.md or NOTES.md lets an officer do.
+- **An officer can rewrite the provider's account in their own case, and the case shows no sign of it.** Northline's agent Pat had confirmed Ann's outage in a draft. The case's officer added a second address of her own as an agent named "Pat". With it she removed that entry and submitted the account. She then removed that agent, rejected the outage and awarded $0 in place of $18. The history says that Pat submitted it, and Pat's first mail about any of it was the decision. It takes no admin and no colleague, and rule 2 says "not even the officer".
+- **An officer who used to be the provider's agent can lock the customer out.** One who could only read Ann's undecided case disabled her sign-in.
+- **An agent who is added late is never told of the case, and can be closed out at once.** A case was opened against a provider with no agent. After its due date a member was made the agent, and got no mail. A minute later the account was closed, with no warning, and the history says only that it was late.
+- **A case whose officer is demoted waits unseen.** "Ready for your rulings" was mailed only to the former officer, who can't open it. The admin's list didn't show it as their turn.
+
+### What was tried, and was right
+- Upgrades from the builds of 120df4f, 2ee5f46 and 130b5f0, each with 60 random cases, some reopened and some decided. Every amount, decision and evidence file was kept, and the other cases were listed in order. Only eight undecided cases changed, in their history, which is where an upgrade records a lapse. An old invitation worked, and the cases could be finished and survived a restart.
+- A mail relay on the loopback address, without TLS or a login. Refused and deferred addresses held up no other mail. Mail that was deferred before a restart or an upgrade went five minutes later. Addresses with capitals, spaces around them, an apostrophe or an accented domain were delivered.
+- PDFs from Chromium of a decision with 13 disputes: from a desktop, from a phone's width in dark mode, and while zoomed in. The pages that I looked at were readable, with whole timelines and no dispute split between two.
+- 20,000 cases with as many customers. The officer's list took the server 0.3 s and Chromium under 2 s, and a restart took 0.7 s.
+- Submitting and dismissing with 200 full notes in Chinese, emoji or control characters. Twelve files at once, files at and over 5 MB, and odd file names.
+- A customer's invitation at 30 days, also with a new link on day 29, and a provider's name repeated with spaces or in lower case.
+- In Chromium: a time zone that's typed and not picked, amending during a reopening, a takeover with a ruling half typed, replacing a ruling in part, and timelines across both changes of clocks.
+- Not tried: backups, a relay with TLS, and any browser but Chromium.
