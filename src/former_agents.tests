@@ -1,13 +1,16 @@
 // Nobody judges a case if their email address has been on a side of it, however they left.
+import calls { Seen }
 import test_tabs { css }
-import server/scenarios { kill, start, wait }
-import ./account { joined, signed_in }
+import server/scenarios { anonymous, checkpoint, kill, start, wait }
+import ./account { joined, mailed_code, signed_in }
+import ./case_file
 import ./desk { Desk, complaint_by, during, new_desk, usual_particulars }
 import ./intake
 import ./main { play }
-import ./people { id_of, invited }
+import ./people { Person, id_of, invited }
 import ./procedure
 import ./providers
+import ./reset
 
 with scenarios, test_tabs
 
@@ -58,5 +61,108 @@ test "an agent whose invitation was withdrawn comes back as an officer, and can 
 
     later = another_case(first)
     quinn.send(Server.procedure.take_over(later.id, later.revision()))
+  })
+}
+
+type Spelling = quinn | capitals
+
+fn Spelling.written(self) -> Str {
+  if self is :quinn { "quinn" } else { "QUINN" }
+}
+
+// All that can happen to one address. A Bool chooses between two providers.
+type Move =
+  | add_as_agent(Bool, Spelling)
+  | remove_as_agent(Bool)
+  | withdraw
+  | invite(Spelling)
+  | get_in
+  | set_role(is_officer: Bool)
+  | open_case(Bool, is_customer: Bool)
+  | restart
+
+type Moves = List<Move> where it.size <= 5
+
+data Watched { id: Text, provider_id: Text, has_been_a_side: Bool }
+
+fn is_quinn(email: Str) -> Bool { email.lower_ascii() == "quinn@example.com" }
+
+fn listed(desk: Desk) -> Person? {
+  copy desk.olga.send(Server.people.list()).first_where(it => is_quinn(it.email))
+}
+
+// They accept if they've been invited, and make their own account if they have none.
+fn get_in(desk: Desk) {
+  person = listed(desk) else {
+    _ = joined("quinn")
+    return
+  }
+
+  if not person.is_invited { return }
+  wait(1m)
+  since = checkpoint()
+  desk.olga.send(Server.people.invite("quinn", person.email, person.role))
+  anonymous().send(Server.reset.set_password(mailed_code("quinn", since), "a-password"))
+}
+
+// The admin makes each move, and many are refused. Who is on a side is then read from Providers.
+fn make(move: Move, desk: Desk, provider_ids: [Text], edit cases: List<Watched>) {
+  (admin, id) = (desk.olga, listed(desk)?.id else "nobody")
+  match move {
+    :add_as_agent(which, spelling) => _ = admin.post_call(
+      Server.providers.add_agent(provider_ids[Int(which)], "q", "{spelling.written()}@example.com")
+    )
+    :remove_as_agent(which) =>
+      admin.send(Server.providers.remove_agent(provider_ids[Int(which)], id))
+    :withdraw => _ = admin.post_call(Server.people.withdraw(id))
+    :invite(spelling) =>
+      _ = admin.post_call(Server.people.invite("q", "{spelling.written()}@example.com", :member))
+    :get_in => get_in(desk)
+    :set_role(is_officer) =>
+      _ = admin.post_call(Server.people.set_role(id, if is_officer { :officer } else { :member }))
+    :open_case(which, is_customer) => {
+      provider_id = provider_ids[Int(which)]
+      complaint = complaint_by(if is_customer { "quinn" } else { "ann" }, provider_id)
+      case_id = admin.send(Server.intake.open(complaint, usual_particulars()))
+      cases.push(Watched { id: case_id, provider_id, has_been_a_side: is_customer })
+    }
+    :restart => {
+      kill()
+      start([])
+    }
+  }
+
+  wait(1s)
+  for listing in admin.send(Server.providers.list()) {
+    if not listing.agents.any(it => is_quinn(it.email)) { continue }
+    for edit case in cases {
+      if case.provider_id == listing.id { case.has_been_a_side = true }
+    }
+  }
+}
+
+test "whatever an address has been through, it can take over just the cases that it was never a side in" (
+  first: Spelling,
+  early: Moves,
+  later: Moves,
+) {
+  set_time_limit(3m)
+  play(() => {
+    desk = Desk { ..new_desk(), olga: signed_in("admin") }
+    provider_ids: List<Text> = [desk.provider_id, desk.olga.send(Server.providers.add("West"))]
+    var cases: List<Watched> = [
+      Watched { id: desk.id, provider_id: desk.provider_id, has_been_a_side: false },
+    ]
+    to_office = [Move.remove_as_agent(false), :remove_as_agent(true), :get_in, :set_role(true)]
+    for move in [Move.add_as_agent(false, first)] + early + [Move.withdraw] + later + to_office {
+      make(move, desk, provider_ids, edit cases)
+    }
+
+    quinn = signed_in("quinn")
+    for case in cases {
+      revision = quinn.send(Server.case_file.get(case.id)).revision
+      reply = quinn.post_call(Server.procedure.take_over(case.id, Seen.of(revision)))
+      expect reply.status() == if case.has_been_a_side { 403 } else { 200 }
+    }
   })
 }
