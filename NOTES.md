@@ -20,7 +20,7 @@ The brief left these open, and the owner has kept these answers.
 ## Who may see and do what
 - **A customer** sees the cases that were opened in their name, and writes the customer's account in each.
 - **A provider's agent** sees that company's cases for as long as they're its agent, and writes the provider's account in each. A company can have several agents. A person acts for one company at most.
-- **An officer** sees every case, opens cases, and adds providers and their agents. Only a case's own officer sets its terms, closes or reopens an account, rules and decides. Another officer can take an undecided case over. An officer who has left a case's provider since it was opened can only read it.
+- **An officer** sees every case, opens cases, and adds providers and their agents. Only a case's own officer sets its terms, closes or reopens an account, rules and decides. Another officer can take an undecided case over. An officer whose email address has been an agent's for a case's provider since it was opened can only read it, whether they were removed or their invitation was withdrawn, and however they came back. Capitals make no difference to an address.
 - **An admin** is an officer who also gives out roles.
 - **An officer or admin who is the customer in an undecided case** has to leave two things to a colleague: adding or removing that provider's agents, and disabling, enabling, inviting again, withdrawing or changing the role of one of those agents or of the case's officer. Opening a case for an agent who hasn't accepted yet counts as inviting them again.
 - **Anyone else** can make an account, and sees no case.
@@ -34,7 +34,7 @@ The brief left these open, and the owner has kept these answers.
 6. The grace period at the start of an outage earns nothing.
 7. A pause reduces the award only if the officer allows it, and only in the stretches that they allow.
 8. Downtime that both sides report can't be ruled away.
-9. Only the case's officer sets its terms, rules on it or decides it, and nobody judges a case that they're a side in, or have been since it was opened.
+9. Only the case's officer sets its terms, rules on it or decides it, and nobody judges a case if their email address is on a side of it, or has been since it was opened.
 10. No award is made until both accounts are in and every disagreement has a ruling. It's then exactly what those rulings come to.
 11. A case's customer, provider and time zone never change, and its history is only ever added to.
 12. Nothing is ruled on while an account is a draft, and a dispute has one ruling at most.

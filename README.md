@@ -49,7 +49,7 @@ Of reading:
 - They take Stet's store, sign-in and time zone data on trust, and say nothing of a call that panics, or of how long one takes.
 - Due dates, and whether an agent left before a case was opened, go by the server's clock.
 - The rules can't see sign-ins, so they say nothing of who is disabled or invited.
-- The rules are about changes, so they don't go back over what an earlier release saved. In particular, nothing is known of an agent who was removed before leavings were recorded.
+- The rules are about changes, so they don't go back over what an earlier release saved. In particular, nothing is known of an agent who was removed before leavings were recorded. Nor is the address of one whose invitation an earlier release withdrew, since it didn't keep that. Such a person can still come back as an officer and judge their provider's older cases, so ask a new officer whom they've acted for.
 
 ## What's checked on every save, and not proved
 No change makes a provider's agent an officer, or an officer an agent. An earlier release allowed the first, so after upgrading, see that nobody on the Providers screen is an officer on the People screen.

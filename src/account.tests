@@ -20,8 +20,7 @@ fn post_join(name: Str, code: Text?) -> Reply {
 }
 
 pub fn mail_to(name: Str, since: Checkpoint) -> List<Text> {
-  since.outgoing_calls("MAIL {name.lower_ascii()}@example.com")
-    .map(call => last_as_reply([call]).body)
+  since.outgoing_calls("MAIL {name}@example.com").map(call => last_as_reply([call]).body)
 }
 
 // Returns the code in the newest mail to them that isn't about a case. That starts with the code,

@@ -48,7 +48,8 @@ pub data Case {
 // When someone stopped being a provider's agent.
 pub data Departure { provider_id: Text, at: Moment }
 
-// Someone who is signed in. `employer` is the provider whose agent they are.
+// Someone who is signed in. `employer` is the provider whose agent they are, and `departures` has
+// those of every sign-in that has had their email address.
 pub data Actor { id: Text, is_officer: Bool, employer: Text?, departures: List<Departure> }
 
 // Returns none for a stranger. An officer who is also a side sits as that side.

@@ -102,7 +102,8 @@ fn get_in(desk: Desk) {
   wait(1m)
   since = checkpoint()
   desk.olga.send(Server.people.invite("quinn", person.email, person.role))
-  anonymous().send(Server.reset.set_password(mailed_code("quinn", since), "a-password"))
+  code = mailed_code(person.email.cut('@').0, since)
+  anonymous().send(Server.reset.set_password(code, "a-password"))
 }
 
 // The admin makes each move, and many are refused. Who is on a side is then read from Providers.

@@ -48,6 +48,7 @@ Opening is backend.Change {
     local_time.check_gives_notice(@particulars.due, time_zone, tx.now)
     provider = db.providers.get(provider_id)
       else fail calls.invalid("Choose a provider from the register.", field: "provider_id")
+    opener = db.actor(tx.user_id, tx.role)
     customer = people.find_or_invite(staff, edit db, edit tx, customer_name, email)
     case = Case {
       customer: Party { id: customer.id, name: customer_name },
@@ -58,7 +59,7 @@ Opening is backend.Change {
       opened_at: tx.now,
     }
 
-    if case.seat_of(db.actor(tx.user_id, tx.role)) is not some(:officer) {
+    if case.seat_of(opener) is not some(:officer) {
       fail calls.forbidden("You're a side in this case, so another officer has to open it.")
     }
 

@@ -32,6 +32,7 @@ fn main() {
     // After a deploy, a returning visitor then downloads only what has changed in the scripts.
     earlier_pages.remember(edit page, database.upload_folder().path)
     people.add_first_admin()
+    people.note_missing_addresses()
     invitations.catch_up()
 
     // Up to four cores serve requests. They share what's provided above, and each has its own

@@ -9,6 +9,7 @@ import fields
 import server/backend { After, Staff, Tx }
 import server/members
 import server/password_reset
+import server/rules
 import ./access
 import ./account
 import ./account { UserName }
@@ -25,8 +26,20 @@ pub fn add_first_admin() {
     "ADMIN_PASSWORD",
     database,
     Role.admin.rank(),
-    (draft, admin) => { draft.state.names.insert(admin.id, "Admin") },
+    (draft, admin) => {
+      draft.state.names.insert(admin.id, "Admin")
+      draft.state.note_address(admin.id, admin.name)
+    },
   )
+}
+
+// An earlier release didn't record them.
+pub fn note_missing_addresses() {
+  missing = database.members().list().items.filter(it => not database.state().addresses.has(it.id))
+  if missing.is_empty() { return }
+  database.change(rules.no_caller(), (db, _) => {
+    for member in missing { db.note_address(member.id, member.name) }
+  })
 }
 
 pub data Person {
@@ -97,6 +110,7 @@ pub fn find_or_invite(
 pub fn send_invitation(staff: Staff, edit db: State, edit tx: Tx, email: Str) -> members.Member {
   if tx.members.by_name(email) is some(known) { access.check_may_manage(db, staff, tx, known.id) }
   invitee = password_reset.invite(edit tx, email, members.as_staff(staff), database)
+  db.note_address(invitee.id, invitee.name)
   db.invitations.put(invitee.id, tx.now)
   invitee
 }

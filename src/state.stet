@@ -1,5 +1,6 @@
 // What the server saves, and the rules that it follows. Rows are held in memory, and each change is
 // synced to a log on disk before the reply is sent.
+import unicode
 import server/members
 import server/private_rows { Private }
 import server/saved_state
@@ -34,6 +35,12 @@ pub CaseIndexes is store.Indexes<Text, Private<Case>> {
   }
 }
 
+pub data AddressIndexes { folded: store.Index<Text> }
+
+pub AddressIndexes is store.Indexes<Text, Text> {
+  fn add_keys(edit self, _user_id: Text, address: Text) { @folded.add(unicode.name_key(address)) }
+}
+
 pub type State {
   // By user id. Show these to others, and not email addresses.
   pub names: store.Table<Text, UserName> = store.Table(),
@@ -44,6 +51,10 @@ pub type State {
 
   // By user id. These keep a former agent from judging the cases that they were a side in.
   pub departures: store.Table<Text, List<Departure>> = store.Table(),
+
+  // Each sign-in's email address, by user id. It stays when an invitation is withdrawn, since the
+  // address may come back under a new id.
+  pub addresses: store.Table<Text, Text, store.InMemory, AddressIndexes> = store.Table(),
 
   // When each person who hasn't accepted yet was last invited, by user id.
   pub invitations: store.Table<Text, Moment> = store.Table(),
@@ -76,7 +87,7 @@ pub State is saved_state.Stored {
   // This runs after every change, and a change that breaks a rule saves nothing. Each
   // `proved require` has `stet prove` show that no mutation ever tries.
   fn rules(before: State, after: State, edit tx: saved_state.Tx) {
-    State { names, providers, employers, departures, invitations: _, cases } = after
+    State { names, providers, employers, departures, addresses, invitations: _, cases } = after
     actor = before.actor(tx.user_id, tx.role)
 
     only_own_name = names.all_changes(before.names, (member_id, _, _) => member_id == tx.user_id)
@@ -117,6 +128,25 @@ pub State is saved_state.Stored {
         }),
     )
     proved require kept_departures
+
+    kept_addresses = tx.keeps_rule(
+      "a sign-in's address is never changed or forgotten",
+      addresses.all_old_rows(before.addresses, _ => false),
+    )
+    proved require kept_addresses
+
+    // The store keeps the sign-ins too.
+    knows_addresses = addresses.all_changes(
+      before.addresses,
+      (id, _, now) => now == tx.members.get(id)?.name,
+    )
+      and employers.all_changes(before.employers, (id, _, _) => addresses.has(id))
+      and cases.all_changes(before.cases, (_, _, _) => before.addresses.has(tx.user_id))
+
+    tx.guard_rule(
+      "the address of each agent, and of whoever changes a case, is known",
+      knows_addresses,
+    )
 
     kept_openings = tx.keeps_rule(
       "a case is opened empty by its officer with seven days' notice, and is never deleted",
@@ -233,15 +263,38 @@ pub State is saved_state.Stored {
 pub fn State.actor(self, user_id: Str, rank: Int) -> Actor {
   // The rules and the mutations both call this, so only these claims would notice a mistake in it.
   claim result.id == user_id and result.employer == @employers.row(user_id)
-  claim result.departures == (@departures.row(user_id) else [])
+  claim every left: Departure {
+    result.departures.has(left) == any id: Text {
+      @share_address(id, user_id) and (@departures.row(id) else []).has(left)
+    }
+  }
+
   claim if rank <= Role.member.rank() { not result.is_officer }
 
   Actor {
     id: user_id,
     is_officer: rank >= Role.officer.rank(),
     employer: @employers.get(user_id),
-    departures: @departures_of(user_id),
+    departures: @sign_ins_of(user_id).flat_map(id => @departures_of(id)),
   }
+}
+
+spec fn State.share_address(self, one_id: Str, other_id: Str) -> Bool {
+  one_id == other_id
+    or (@addresses.row(one_id) is some(one)
+      and @addresses.row(other_id) is some(other)
+      and unicode.name_key(one) == unicode.name_key(other))
+}
+
+// The id of each sign-in that has had this one's address.
+fn State.sign_ins_of(self, user_id: Str) -> List<Text> {
+  address = @addresses.get(user_id) else return [user_id]
+  @addresses.all_with_key(it => it.folded, unicode.name_key(address)).keys()
+}
+
+// Call this in the change that adds a sign-in.
+pub fn State.note_address(edit self, user_id: Str, address: Str) {
+  if not @addresses.has(user_id) { @addresses.put(user_id, address) }
 }
 
 // Whether they're the customer in an undecided case against that provider.

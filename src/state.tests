@@ -11,7 +11,7 @@ import ./case { Exhibit, Party, Statement }
 import ./compensation { usual_terms }
 
 // Olga's case is between Ann and Northline, whose agent is Pat. Otto is another officer, and so is
-// Rex, who has just stopped being Northline's agent. Mal is a stranger.
+// Rex, who has just stopped being Northline's agent, under an earlier sign-in. Mal is a stranger.
 const everyone: List<Text> = ["ann", "pat", "olga", "otto", "rex", "mal"]
 const officers: List<Text> = ["olga", "otto", "rex"]
 const leaving = Departure { provider_id: "northline", at: Moment.epoch() }
@@ -63,7 +63,9 @@ fn who_may(
   everyone.filter(user_id => {
     var before = State {}
     before.employers.put("pat", "northline")
-    before.departures.put("rex", [leaving])
+    for id in everyone { before.note_address(id, "{id}@example.com") }
+    before.note_address("old rex", "Rex@Example.com")
+    before.departures.put("old rex", [leaving])
     before.cases.put("1", Private("ann", start))
     role = if officers.has(user_id) { Role.officer } else { Role.member }
     var after = copy before, tx = saved_state.fake_tx(user_id, at, role.rank())
@@ -101,6 +103,7 @@ test "no provider's agent is an officer, whichever they become first" {
   var before = State {}, tx = saved_state.fake_tx("olga", Moment.epoch(), Role.admin.rank())
   id = members.add_account(edit tx, "pat@example.com", members.no_password(), database).id
   members.set_role(edit tx, id, role.rank(), members.allowed_by_app(), database)
+  before.note_address(id, "pat@example.com")
   if was_agent { before.employers.put(id, "northline") }
 
   var after = copy before
@@ -114,9 +117,33 @@ test "an agent's leaving is recorded, and never forgotten" {
   expect who_may(db => db.end_agency("pat", Moment.epoch() - 1h)).is_empty()
   expect who_may(db => db.employers.remove("pat")).is_empty()
   expect who_may(db => db.employers.put("pat", "acme")).is_empty()
-  expect who_may(db => db.departures.remove("rex")).is_empty()
-  expect who_may(db => db.departures.put("rex", [Departure { ..leaving, provider_id: "acme" }]))
+  expect who_may(db => db.departures.remove("old rex")).is_empty()
+  expect who_may(db => db.departures.put("old rex", [Departure { ..leaving, provider_id: "acme" }]))
     .is_empty()
+}
+
+test "a sign-in's address is recorded truly, and is never changed or forgotten" {
+  expect who_may(db => db.addresses.remove("old rex")).is_empty()
+  expect who_may(db => db.addresses.put("rex", "other@example.com")).is_empty()
+
+  var tx = saved_state.fake_tx("olga", Moment.epoch(), Role.officer.rank()), after = State {}
+  id = members.add_account(edit tx, "pat@example.com", members.no_password(), database).id
+  address = each("pat@example.com", "other@example.com")
+  after.note_address(id, address)
+  saved_state.run_rules(State {}, after, edit tx)
+  expect (tx.broken_rule is none) == (address == "pat@example.com")
+}
+
+test "nobody becomes an agent or changes a case unless their address is known" {
+  expect who_may(db => db.employers.put("unknown", "northline")).is_empty()
+
+  var tx = saved_state.fake_tx("olga", Moment.epoch(), Role.officer.rank()), before = State {}
+  is_known = each(true, false)
+  if is_known { before.note_address("olga", "olga@example.com") }
+  var after = copy before
+  after.save_case("1", new_case())
+  saved_state.run_rules(before, after, edit tx)
+  expect (tx.broken_rule is none) == is_known
 }
 
 test "a case is opened empty by its officer, and is never deleted" {
