@@ -1,0 +1,78 @@
+// What a provider's cases and its agents are told when its agents change.
+import calls { Seen }
+import test_tabs { css }
+import server/scenarios { Checkpoint, anonymous, checkpoint, wait }
+import ./account { mail_to, mailed_code, signed_in }
+import ./desk { Desk, complaint_by, during, new_desk, usual_particulars, whole_case }
+import ./intake
+import ./judging
+import ./main { play }
+import ./people { id_of }
+import ./providers
+import ./reset
+import ./statements
+
+with scenarios, test_tabs
+
+fn case_against(desk: Desk, provider_id: Str) -> Desk {
+  id = desk.olga.send(Server.intake.open(complaint_by("ann", provider_id), usual_particulars()))
+  Desk { ..desk, provider_id, id }
+}
+
+fn dismiss(desk: Desk) {
+  desk.olga.send(Server.judging.dismiss(desk.id, whole_case(desk.file()), "Withdrawn."))
+}
+
+fn warnings_to(name: Str, since: Checkpoint) -> List<Text> {
+  mail_to(name, since).filter(body => body.contains("agents have changed"))
+}
+
+test "an officer who acts for the provider through a second address is seen to have added it" {
+  play(() => {
+    desk = new_desk()
+    (second, decided) = (case_against(desk, desk.provider_id), case_against(desk, desk.provider_id))
+    west = case_against(desk, desk.olga.send(Server.providers.add("West")))
+    dismiss(decided)
+    desk.pat.send(Server.statements.add(desk.id, during(:outage, "08:00", "12:00")))
+    wait(1m)
+    (since, untouched) = (checkpoint(), [decided.file(), west.file()])
+
+    desk.olga.send(Server.providers.add_agent(desk.provider_id, "pat", "olga2@example.com"))
+    anonymous().send(Server.reset.set_password(mailed_code("olga2", since), "a-password"))
+    impostor = signed_in("olga2")
+    impostor.send(Server.statements.remove(desk.id, Seen.of(desk.own_entries(impostor)[0])))
+    desk.submit(impostor, [])
+    desk.olga.send(Server.providers.remove_agent(desk.provider_id, id_of(desk.olga, "olga2")))
+    wait(1m)
+
+    for reader in [desk.ann, desk.pat] {
+      tab = reader.open_tab("/cases/{desk.id}")
+      tab.click("History")
+      expect tab.texts(css(".history p")).reversed()[1..] == [
+        "olga added pat as an agent of the provider.",
+        "pat submitted the provider's account.",
+        "olga removed pat as an agent of the provider.",
+      ]
+      expect not tab.received_text().contains("@example.com")
+    }
+
+    expect mail_to("pat", since).size == 2 and warnings_to("pat", since).size == 2
+    for name in ["pat", "olga", "ann", "Northline", desk.id] {
+      expect not warnings_to("pat", since).any(it => it.contains(name))
+    }
+
+    expect second.file().history.size == 3 and [decided.file(), west.file()] == untouched
+  })
+}
+
+test "the history says who withdrew an agent's invitation" {
+  play(() => {
+    (desk, admin) = (new_desk(), signed_in("admin"))
+    desk.olga.send(Server.providers.add_agent(desk.provider_id, "Quinn", "quinn@example.com"))
+    admin.send(Server.people.withdraw(id_of(admin, "quinn")))
+    tab = desk.ann.open_tab("/cases/{desk.id}")
+    tab.click("History")
+    expect tab.texts(css(".history p"))[0]
+      == "Admin withdrew the invitation of Quinn, an agent of the provider."
+  })
+}
