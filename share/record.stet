@@ -30,6 +30,9 @@ pub type Outcome = awarded(Money) | dismissed
 
 pub data Decision { outcome: Outcome, reasons: Explanation, at: Moment }
 
+// An agent is `withdrawn` if they leave because their invitation is.
+pub type AgentChange = added | removed | withdrawn
+
 pub type Happening =
   | opened(Particulars)
   | amended(Particulars)
@@ -41,6 +44,7 @@ pub type Happening =
   | decided(Outcome)
   | lapsed(ruling: Ruling, why: Lapse)
   | closed_locked_out(Side)  // It was closed while nobody on that side could sign in.
+  | agent_changed(how: AgentChange, name: Text)
 
 // The case's due date just after this, if it gives one.
 pub fn Happening.due(self) -> time.Date? {

@@ -50,7 +50,7 @@ fn audience(db: State, case: Case, what: Happening) -> (List<Text>, Text)? {
       (db.people_on(case, side), "is going on with your account as it stood")
     :reopened(side, _, _) => (db.people_on(case, side), "needs your account again by {due}")
     :decided(_) => (both_sides, "has been decided")
-    :submitted(_) | :ruled(_) | :took_over | :lapsed(_, _) => none
+    :submitted(_) | :ruled(_) | :took_over | :lapsed(_, _) | :agent_changed(_, _) => none
   }
 }
 

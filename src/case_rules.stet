@@ -173,6 +173,10 @@ pub fn records_each_step(was: Case, now: Case) -> Bool {
       and now.decision == was.decision)
 }
 
+pub fn adds_line(was: Case, now: Case, line: Event) -> Bool {
+  any i in was.history.size..now.history.size { now.history[i] == line }
+}
+
 pub fn award_follows_rulings(now: Case) -> Bool {
   some(:awarded(amount)) = now.decision?.outcome else return true
   now.final_award() == amount

@@ -6,7 +6,7 @@ import server/private_rows { Private }
 import server/saved_state
 import server/store
 import ../share/dispute { Side }
-import ../share/record { Event, Happening }
+import ../share/record { AgentChange, Event, Happening }
 import ./case { Actor, Case, Departure }
 import ./case_mail
 import ./case_rules
@@ -128,6 +128,21 @@ pub State is saved_state.Stored {
         }),
     )
     proved require kept_departures
+
+    kept_agents_in_sight = tx.keeps_rule(
+      "an undecided case's history names each agent who joins or leaves its provider, and who did it",
+      employers.all_changes(before.employers, (id, was, now) => {
+        now == was
+          or (all_undecided(before, after, now, (old_case, new_case) => {
+            case_rules.adds_line(old_case, new_case, after.line_about(tx, id, :added))
+          })
+            and all_undecided(before, after, was, (old_case, new_case) => {
+              case_rules.adds_line(old_case, new_case, before.line_about(tx, id, :removed))
+                or case_rules.adds_line(old_case, new_case, before.line_about(tx, id, :withdrawn))
+            }))
+      }),
+    )
+    proved require kept_agents_in_sight
 
     kept_addresses = tx.keeps_rule(
       "a sign-in's address is never changed or forgotten",
@@ -366,6 +381,25 @@ fn all_edits(before: State, after: State, rule: fn(Case, Case) -> Bool) -> Bool 
     (some(was), some(now)) = (old_row, new_row) else return true
     rule(inside(was), inside(now))
   })
+}
+
+// The same of each case that was undecided against that provider, whether or not it was edited.
+fn all_undecided(
+  before: State,
+  after: State,
+  provider_id: Text?,
+  rule: fn(Case, Case) -> Bool,
+) -> Bool {
+  against = provider_id else return true
+  before.cases.all_with_key(it => it.provider, against).keys().all(id => {
+    (some(was), some(now)) = (before.cases.get(id), after.cases.get(id)) else return true
+    inside(was).decision is not none or rule(inside(was), inside(now))
+  })
+}
+
+fn State.line_about(self, tx: saved_state.Tx, agent_id: Str, how: AgentChange) -> Event {
+  what = Happening.agent_changed(how, @names.get(agent_id) else "")
+  Event { at: tx.now, by: @names.get(tx.user_id) else "", what }
 }
 
 fn inside(stored: Private<Case>) -> read Case {

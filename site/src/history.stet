@@ -35,6 +35,10 @@ fn describe(what: Happening, zone: Str) -> Text {
     :ruled(ruling) =>
       "ruled on {period(ruling.dispute.span, zone)}: {finding(ruling, zone)}. {ruling.reason}"
     :lapsed(ruling, why) => "The ruling on {period(ruling.dispute.span, zone)} ({verdict(ruling)}) lapsed, since {lapse_text(why)}."
+    :agent_changed(:added, name) => "added {name} as an agent of the provider."
+    :agent_changed(:removed, name) => "removed {name} as an agent of the provider."
+    :agent_changed(:withdrawn, name) =>
+      "withdrew the invitation of {name}, an agent of the provider."
     :took_over => "took over as the case's officer."
     :decided(:awarded(amount)) => "decided the case, and awarded {money(amount)}."
     :decided(:dismissed) => "dismissed the case."
