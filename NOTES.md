@@ -47,6 +47,7 @@ The brief left these open, and the owner has kept these answers.
 19. What the officer is shown before saving a ruling in part is what saving gives, if the case hasn't changed meanwhile.
 20. The time shown as already paid is exactly the minutes that the other case's award paid for, and that an account in this case reports as an outage.
 21. The list of cases about the same phone number changes no amount, ruling or history in any case.
+22. While a case is undecided, its provider's agents never change without its history saying so.
 
 ## Other rules
 - Time is counted in whole minutes. An amount is the paid minutes times the hourly rate, rounded once to the nearest cent, with half a cent going to the customer.
@@ -85,4 +86,6 @@ The brief left these open, and the owner has kept these answers.
 - The case's officer can send an unaccepted invitation again from there, which ends the old link. Only an admin can if that person was invited as an officer.
 - Such an account can still be closed when it's late. The confirmation warns of it, and the history says that nobody on that side could sign in.
 - Someone who is both a case's customer and its provider's agent acts as the customer in it.
-- Both sides get an email when a case is opened, amended or decided, and a side gets one when its account is closed or reopened. The officer gets one when the last account is submitted. An email has the case's number and a link, and no names or amounts. One about an opening, a reopening or a changed due date gives that date.
+- When an agent is added or removed, or their invitation is withdrawn, each undecided case against that provider gets a line in its history, with the name on the agent's sign-in and who did it. Adding someone who is already its agent adds no line.
+- If there's any such case, everyone who was the provider's agent just before gets one email that its agents have changed, with no names and no case's number. That includes the one who left, one who hasn't accepted, and one who is disabled, who gets no other mail.
+- Both sides get an email when a case is opened, amended or decided, and a side gets one when its account is closed or reopened. The officer gets one when the last account is submitted. An email about a case has its number and a link, and no names or amounts. One about an opening, a reopening or a changed due date gives that date.

@@ -70,7 +70,11 @@ No change makes a provider's agent an officer, or an officer an agent. An earlie
 - What a printed decision says, that it names no other case, and that it fits across A4 paper. Its colors, its page breaks and the opening of the print dialog aren't tested.
 
 ## Whom it trusts
-Officers see every case, choose each provider's agents and can disable a member, and an admin can demote or disable any other. One who is the customer in an undecided case has to leave its officer and its provider's agents to a colleague. That can't stop an accomplice who was named earlier, or by a colleague, and an admin can make anyone a colleague. Evidence is shared as it was uploaded, so a photo may say where it was taken.
+Officers see every case, choose each provider's agents and can disable a member, and an admin can demote or disable any other. One who is the customer in an undecided case has to leave its officer and its provider's agents to a colleague. That can't stop an accomplice who was named earlier, or by a colleague, and an admin can make anyone a colleague.
+
+The app can't know who owns an email address. So an officer can make a second address of their own an agent, under any name, and write a provider's account with it, and a former agent can judge under a new address. Nothing stops the first, but the provider's agents are mailed, and each undecided case's history says who added and removed that agent. Names needn't be unique, and an officer can change one until its invitation is accepted.
+
+Evidence is shared as it was uploaded, so a photo may say where it was taken.
 
 ## Limits
 - When the clocks go back, a time in the repeated hour means its first occurrence. An outage that starts or ends in the second can be paid up to an hour wrong.

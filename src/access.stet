@@ -80,6 +80,16 @@ pub spec fn is_other_on_line(db: State, user: User, this: Seated, id: Str) -> Bo
     and phone.digits_of(other.case.particulars.line) == digits
 }
 
+pub fn undecided_against(db: State, staff: Staff, provider_id: Str) -> List<Seated> {
+  var found = List<Seated>()
+  for id in db.cases.all_with_key(it => it.provider, provider_id).keys() {
+    seated = to_read(db, User.of_staff(staff), id)
+    if seated.case.decision is none { found.push(seated) }
+  }
+
+  found
+}
+
 // A stranger gets the same answer whether or not the case exists.
 pub fn to_read(db: State, user: User, id: Str) -> Seated {
   find(db, user, id) else fail calls.not_found("You have no case with that number.")

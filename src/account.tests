@@ -23,8 +23,8 @@ pub fn mail_to(name: Str, since: Checkpoint) -> List<Text> {
   since.outgoing_calls("MAIL {name}@example.com").map(call => last_as_reply([call]).body)
 }
 
-// Returns the code in the newest mail to them that isn't about a case. That starts with the code,
-// or with a link that ends in it.
+// Returns the code in the newest mail to them that has one. That starts with the code, or
+// with a link that ends in it.
 pub fn mailed_code(name: Str, since: Checkpoint) -> Text {
   expect becomes_true(20s, () => mail_to(name, since).any(has_code))
   body = mail_to(name, since).last_where(has_code) else never
@@ -32,7 +32,7 @@ pub fn mailed_code(name: Str, since: Checkpoint) -> Text {
   Text(line.cut('#').1 else line)
 }
 
-fn has_code(body: Text) -> Bool { not body.contains("/cases/") }
+fn has_code(body: Text) -> Bool { body.contains("ignore it.") }
 
 // The settings in `play` add an admin, who is `signed_in("admin")`.
 pub fn signed_in(name: Str) -> TestClient {

@@ -1,8 +1,9 @@
 // What a provider's cases and its agents are told when its agents change.
 import calls { Seen }
+import tasks
 import test_tabs { css }
 import server/scenarios { Checkpoint, anonymous, checkpoint, wait }
-import ./account { mail_to, mailed_code, signed_in }
+import ./account { joined, mail_to, mailed_code, signed_in }
 import ./desk { Desk, complaint_by, during, new_desk, usual_particulars, whole_case }
 import ./intake
 import ./judging
@@ -74,5 +75,53 @@ test "the history says who withdrew an agent's invitation" {
     tab.click("History")
     expect tab.texts(css(".history p"))[0]
       == "Admin withdrew the invitation of Quinn, an agent of the provider."
+  })
+}
+
+type Errand = add | add_again | remove | remove_again | withdraw | withdraw_another
+
+// Dee's sign-in is disabled, Ivy hasn't accepted, and Al is another provider's agent.
+test "everyone who was an agent just before gets one mail, if they change during a case" {
+  play(() => {
+    (desk, _) = (new_desk(), joined("dee"))
+    (olga, west) = (desk.olga, desk.olga.send(Server.providers.add("West")))
+    for (name, employer) in [("dee", desk.provider_id), ("ivy", desk.provider_id), ("al", west)] {
+      olga.send(Server.providers.add_agent(employer, name, "{name}@example.com"))
+    }
+
+    olga.send(Server.people.set_disabled(id_of(olga, "dee"), true))
+    (errand, is_decided) = (each(Errand.all), each(false, true))
+    if is_decided { dismiss(desk) }
+    wait(1m)
+    (since, before) = (checkpoint(), desk.file())
+    olga.send(match errand {
+      :add => Server.providers.add_agent(desk.provider_id, "lee", "lee@example.com")
+      :add_again => Server.providers.add_agent(desk.provider_id, "ivy", "IVY@example.com")
+      :remove => Server.providers.remove_agent(desk.provider_id, id_of(olga, "pat"))
+      :remove_again => Server.providers.remove_agent(desk.provider_id, id_of(olga, "al"))
+      :withdraw => Server.people.withdraw(id_of(olga, "ivy"))
+      :withdraw_another => Server.people.withdraw(id_of(olga, "al"))
+    })
+
+    wait(1m)
+
+    changes = if errand is :add | :remove | :withdraw and not is_decided { 1 } else { 0 }
+    expect desk.file().history.size == before.history.size + changes
+    for name in ["pat", "dee", "ivy"] { expect warnings_to(name, since).size == changes }
+    for name in ["lee", "al", "ann", "olga"] { expect warnings_to(name, since).is_empty() }
+  })
+}
+
+test "agents who are added while both sides write each get one line, and nothing is lost" {
+  play(() => {
+    simulate(only: [], () => {
+      (desk, admin) = (new_desk(), signed_in("admin"))
+      adding = Server.providers.add_agent(desk.provider_id, "lee", "lee@example.com")
+      writing = Server.statements.add(desk.id, during(:outage, "08:00", "12:00"))
+      sent = [(desk.olga, adding), (desk.ann, writing), (admin, adding), (desk.pat, writing)]
+      _ = tasks.map_index(sent.size, i => sent[i].0.post_call(sent[i].1))
+      expect desk.own_entries(desk.ann).size == 1 and desk.own_entries(desk.pat).size == 1
+      expect desk.file().history[1..].map(it => it.what) == [:agent_changed(:added, "lee")]
+    })
   })
 }

@@ -1,5 +1,6 @@
-// Tells people by email when a case needs them, or has ended. A mail has only the case's number,
-// a link and any new due date, so whoever gets it has to sign in to learn more.
+// Tells people by email when a case needs them or has ended, and agents when they've changed. A
+// mail has no more than a case's number, a link and a date, so its reader has to sign in to learn
+// more.
 import error
 import json { Json }
 import smtp
@@ -24,6 +25,17 @@ data Notices {}
 Notices is jobs.Queue {
   name = "case_notices"
   Value = Notice
+}
+
+// Each job is the id of an agent to tell that their provider's agents have changed.
+data Warnings {}
+
+Warnings is jobs.Queue { name = "agent_warnings" }
+
+pub fn warn_agents(db: State, edit tx: Tx, provider_id: Str) {
+  claim tx.now == old tx.now and tx.user_id == old tx.user_id and tx.role == old tx.role
+
+  for user_id in db.agents_of(provider_id) { Warnings {}.add(edit tx, user_id, user_id) }
 }
 
 // The mail is queued in the same change as what it's about, so a crash can't lose it.
@@ -61,26 +73,44 @@ fn has_moved_due_date(case: Case) -> Bool {
   case.history.filter_map(it => it.what.due()) is [.., was, now] and was != now
 }
 
-// Runs until the server stops. `account_mail.send_links` logs what's wrong with the settings.
-pub fn send_all() {
+// This and the next run until the server stops. `account_mail.send_links` logs what's wrong with
+// the settings.
+pub fn send_notices() {
   (mailer, site_url) = account_mail.read_settings() catch _ { return }
-  Notices {}.run_calls(database, :one_peer, job => send(mailer, site_url, job))
+  Notices {}.run_calls(database, :one_peer, job => send_notice(mailer, site_url, job))
 }
 
-fn send(mailer: Mailer, site_url: Href, job: jobs.Job<Notice>) {
+pub fn send_warnings() {
+  (mailer, site_url) = account_mail.read_settings() catch _ { return }
+  Warnings {}.run_calls(database, :one_peer, job => send_warning(mailer, site_url, job))
+}
+
+fn send_notice(mailer: Mailer, site_url: Href, job: jobs.Job<Notice>) {
   Notice { user_id, case_id, news } = job.value
   reader = database.members().get(user_id) else return
   if reader.disabled { return }
 
-  address =
-    smtp.Address.parse_international(reader.name) else fail jobs.give_up(error.other("bad address"))
   link: Href = "{site_url}/cases/{case_id}"
+  text = "Phone outage case {case_id} {news}.\n\n{link}\n"
+  send(mailer, job.idempotency_key, reader.name, "Case {case_id} {news}", text)
+}
+
+// It goes even to someone who can't sign in, or an officer could disable an agent to keep it quiet.
+fn send_warning(mailer: Mailer, site_url: Href, job: jobs.Job<Text>) {
+  to = database.state().addresses.get(job.value) else panic("every agent's address is kept")
+  news = "Your provider's agents have changed"
+  text = "{news}. The history of each of its undecided cases says how.\n\n{site_url}\n"
+  send(mailer, job.idempotency_key, to, news, text)
+}
+
+fn send(mailer: Mailer, key: Str, to: Str, subject: Str, text: Str) {
+  address = smtp.Address.parse_international(to) else fail jobs.give_up(error.other("bad address"))
   message = smtp.Mail {
     sender: smtp.Mailbox { name: "Outage Desk", address: mailer.sender },
     to: [smtp.Mailbox { name: "", address }],
-    subject: "Case {case_id} {news}",
-    text: "Phone outage case {case_id} {news}.\n\n{link}\n",
+    subject,
+    text,
   }
 
-  jobs.require_sent(mail.try_send_smtp(mailer.relay, job.idempotency_key, message))
+  jobs.require_sent(mail.try_send_smtp(mailer.relay, key, message))
 }

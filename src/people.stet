@@ -14,6 +14,7 @@ import ./access
 import ./account
 import ./account { UserName }
 import ./account_mail
+import ./agents
 import ./roles
 import ./roles { Role }
 import ./state { database, State }
@@ -123,9 +124,9 @@ export mutation withdraw(staff: Staff, edit db: State, edit tx: Tx, id: Text) {
   }
 
   members.withdraw_invitation(edit tx, id, members.as_staff(staff), database)
+  agents.remove(staff, edit db, edit tx, id, :withdrawn)
   db.names.remove(id)
   db.invitations.remove(id)
-  db.end_agency(id, tx.now)
 }
 
 export mutation set_role(staff: Staff, edit db: State, edit tx: Tx, id: Text, role: Role) {

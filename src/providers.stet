@@ -5,6 +5,7 @@ import server/backend { After, Staff, Tx }
 import ./access
 import ./account { UserName }
 import ./account_mail
+import ./agents
 import ./people
 import ./roles { Role }
 import ./state { database, Provider, State }
@@ -16,13 +17,17 @@ export query list(_: Staff) -> List<Listing> {
   db = database.state()
   var listings = List<Listing>()
   for row in db.providers.all() {
-    listings.push(Listing { id: row.key(), name: row.value().name, agents: agents(db, row.key()) })
+    listings.push(Listing {
+      id: row.key(),
+      name: row.value().name,
+      agents: listed_agents(db, row.key()),
+    })
   }
 
   listings.sorted_by(listing => unicode.name_key(listing.name))
 }
 
-fn agents(db: State, provider_id: Str) -> List<Agent> {
+fn listed_agents(db: State, provider_id: Str) -> List<Agent> {
   db.agents_of(provider_id).filter_map(id => {
     member = try database.members().get(id)
     Agent { id, name: account.name_of(db, id), email: member.name }
@@ -61,11 +66,12 @@ NewAgent is backend.Change {
       fail calls.invalid("An officer can't act for a provider.", field: "email")
     }
 
-    if db.employers.get(agent.id) is some(employer) and employer != @provider_id {
+    if db.employers.get(agent.id) is some(employer) {
+      if employer == @provider_id { return }
       fail calls.invalid("They already act for another provider.", field: "email")
     }
 
-    db.employers.put(agent.id, @provider_id)
+    agents.add(staff, edit db, edit tx, @provider_id, agent.id)
   }
 }
 
@@ -79,6 +85,6 @@ export mutation remove_agent(
 ) {
   access.check_may_choose_agents(db, staff, tx, provider_id)
   if db.employers.get(agent_id) != provider_id { return }
-  db.end_agency(agent_id, tx.now)
+  agents.remove(staff, edit db, edit tx, agent_id, :removed)
   tx.withhold_stored_responses(agent_id)
 }

@@ -45,7 +45,8 @@ pub fn add(edit router: backend.Router) {
   backend.add_sign_out(edit router, database)
   router.background(() => account_mail.send_codes(database))
   router.background(() => account_mail.send_links(database))
-  router.background(() => case_mail.send_all())
+  router.background(() => case_mail.send_notices())
+  router.background(() => case_mail.send_warnings())
 }
 
 // Says who sent each request.

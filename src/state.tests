@@ -59,10 +59,12 @@ fn who_may(
   make_edit: fn(edit State),
   start: Case = new_case(),
   at: Moment = Moment.epoch(),
+  names: [Str] = [],
 ) -> List<Text> {
   everyone.filter(user_id => {
     var before = State {}
     before.employers.put("pat", "northline")
+    for name in names { before.names.put(name.lower_ascii(), name) }
     for id in everyone { before.note_address(id, "{id}@example.com") }
     before.note_address("old rex", "Rex@Example.com")
     before.departures.put("old rex", [leaving])
@@ -83,18 +85,38 @@ fn who_may_edit(start: Case, make_edit: fn(edit Case), at: Moment = Moment.epoch
   who_may(db => db.cases.put("1", Private("ann", edited)), start: start, at: at)
 }
 
+fn add_line(edit db: State, id: Str, what: Happening) {
+  var case = copy inside(db.cases.get(id) else never)
+  if case.decision is none {
+    case.history.push(Event { at: Moment.epoch(), by: "", what })
+  }
+
+  db.cases.put(id, Private("ann", case))
+}
+
+// These two say so in the case's history.
+fn add_agent(edit db: State, user_id: Str) {
+  add_line(edit db, "1", :agent_changed(:added, ""))
+  db.employers.put(user_id, "northline")
+}
+
+fn remove_pat(edit db: State, at: Moment = Moment.epoch()) {
+  add_line(edit db, "1", :agent_changed(:removed, ""))
+  db.end_agency("pat", at)
+}
+
 test "only an officer sets someone else's name, or keeps the register" {
   expect who_may(db => db.names.put("ann", "Ann")) == ["ann", "olga", "otto", "rex"]
   expect who_may(db => db.providers.put("1", Provider { name: "Acme" })) == officers
-  expect who_may(db => db.employers.put("mal", "northline")) == officers
+  expect who_may(db => add_agent(edit db, "mal")) == officers
 }
 
 test "the customer in an undecided case doesn't change who acts for its provider" {
   ottos_own = Case { ..new_case(), customer: party("otto") }
   decided = Case { ..ottos_own, decision: decision(:dismissed) }
   (start, allowed) = each((ottos_own, officers.filter(it => it != "otto")), (decided, officers))
-  expect who_may(db => db.employers.put("mal", "northline"), start: start) == allowed
-  expect who_may(db => db.end_agency("pat", Moment.epoch()), start: start) == allowed
+  expect who_may(db => add_agent(edit db, "mal"), start: start) == allowed
+  expect who_may(db => remove_pat(edit db), start: start) == allowed
   expect who_may(db => db.employers.put("mal", "acme"), start: start) == officers
 }
 
@@ -113,13 +135,40 @@ test "no provider's agent is an officer, whichever they become first" {
 }
 
 test "an agent's leaving is recorded, and never forgotten" {
-  expect who_may(db => db.end_agency("pat", Moment.epoch())) == officers
-  expect who_may(db => db.end_agency("pat", Moment.epoch() - 1h)).is_empty()
-  expect who_may(db => db.employers.remove("pat")).is_empty()
-  expect who_may(db => db.employers.put("pat", "acme")).is_empty()
+  expect who_may(db => remove_pat(edit db)) == officers
+  expect who_may(db => remove_pat(edit db, at: Moment.epoch() - 1h)).is_empty()
+  decided = Case { ..new_case(), decision: decision(:dismissed) }
+  expect who_may(db => db.employers.remove("pat"), start: decided).is_empty()
+  expect who_may(db => db.employers.put("pat", "acme"), start: decided).is_empty()
   expect who_may(db => db.departures.remove("old rex")).is_empty()
   expect who_may(db => db.departures.put("old rex", [Departure { ..leaving, provider_id: "acme" }]))
     .is_empty()
+}
+
+test "an undecided case's history names each agent who joins or leaves, and who did it" {
+  (is_joining, how, name) = (each(true, false), each(AgentChange.all), each("Pat", "Mal", ""))
+  line = Event { at: Moment.epoch(), by: "Otto", what: :agent_changed(how, name) }
+  var told = new_case()
+  told.history.push(line)
+  is_true = if is_joining {
+    how is :added and name == "Mal"
+  } else {
+    how is not :added and name == "Pat"
+  }
+
+  allowed = who_may(names: ["Pat", "Mal", "Otto"], make_edit: db => {
+    db.cases.put("1", Private("ann", told))
+    if is_joining { db.employers.put("mal", "northline") } else { db.end_agency("pat", line.at) }
+  })
+
+  expect allowed == if is_true { ["otto"] } else { [] }
+}
+
+test "a line that was there already doesn't tell of a new change of agents" {
+  var start = new_case()
+  start.history.push(Event { at: Moment.epoch(), by: "", what: :agent_changed(:added, "") })
+  expect who_may(db => db.employers.put("mal", "northline"), start: start).is_empty()
+  expect who_may(db => db.end_agency("pat", Moment.epoch()), start: start).is_empty()
 }
 
 test "a sign-in's address is recorded truly, and is never changed or forgotten" {
@@ -135,7 +184,7 @@ test "a sign-in's address is recorded truly, and is never changed or forgotten" 
 }
 
 test "nobody becomes an agent or changes a case unless their address is known" {
-  expect who_may(db => db.employers.put("unknown", "northline")).is_empty()
+  expect who_may(db => add_agent(edit db, "unknown")).is_empty()
 
   var tx = saved_state.fake_tx("olga", Moment.epoch(), Role.officer.rank()), before = State {}
   is_known = each(true, false)
