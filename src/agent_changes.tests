@@ -15,7 +15,7 @@ import ./statements
 
 with scenarios, test_tabs
 
-fn case_against(desk: Desk, provider_id: Str) -> Desk {
+pub fn case_against(desk: Desk, provider_id: Str) -> Desk {
   id = desk.olga.send(Server.intake.open(complaint_by("ann", provider_id), usual_particulars()))
   Desk { ..desk, provider_id, id }
 }
