@@ -1,10 +1,14 @@
 // An agent who is added to an open case is told of it, and has time to answer.
+import calls { Edit }
 import test_tabs { css }
-import server/scenarios { Checkpoint, checkpoint, wait }
+import time
+import server/scenarios { Checkpoint, anonymous, checkpoint, kill, start, wait }
 import ../share/dispute { Side }
-import ./account { joined, mail_to }
+import ../share/record { Particulars }
+import ./account { joined, mail_to, signed_in }
 import ./agent_changes { case_against }
 import ./desk { Desk, march, new_desk, wait_until }
+import ./local_time
 import ./main { play }
 import ./people { id_of }
 import ./procedure
@@ -79,5 +83,107 @@ test "an agent who joins one who could sign in all along is mailed, and gets no 
     expect mail_about(desk, "lee", since).map(it => it.lines()[0])
       == ["Phone outage case {desk.id} needs your account, which is overdue."]
     close(desk, :provider)
+  })
+}
+
+// Lee and Max have sign-ins, Kim never accepts, and Ann is the case's customer.
+type Who = lee | max | kim | ann
+type Days = u8 where it <= 9
+
+type Step =
+  | add(Who)
+  | remove(Who)
+  | set_disabled(Who, Bool)
+  | submit
+  | reopen
+  | move_due_date(Days)
+  | restart
+
+// Each step comes that many days after the one before.
+type Steps = List<(Days, Step)> where it.size <= 5
+
+data Model { due: time.Date, last_given: time.Date, agents: List<Who> = [], is_draft: Bool = true }
+
+fn in_days(days: Int) -> time.Date {
+  local_time.today("America/New_York", Clock.now()).plus_days(days) else never
+}
+
+// This really tries, so that it doesn't share the server's idea of who can.
+fn can_sign_in(who: Who) -> Bool {
+  anonymous().post_call(Server.account.sign_in("{who.name}@example.com", "a-password")).status()
+    < 300
+}
+
+fn take_step(desk: Desk, edit model: Model, step: Step) {
+  writer = copy model.agents.first_where(it => it is not :ann and can_sign_in(it))
+  match step {
+    :add(who) => {
+      since = checkpoint()
+      add_agent(desk, who.name) catch _ { return }  // They're disabled.
+      is_needed = model.is_draft and not model.agents.has(who) and who is not :ann
+      expect mail_about(desk, who.name, since).size == if is_needed { 1 } else { 0 }
+      if is_needed and writer is none { model.last_given = in_days(7) }
+      if not model.agents.has(who) { model.agents.push(who) }
+    }
+    :remove(who) if model.agents.has(who) => {
+      desk.olga.send(Server.providers.remove_agent(desk.provider_id, id_of(desk.olga, who.name)))
+      model.agents.retain(it => it != who)
+    }
+    :set_disabled(who, is_disabled) if who is not :kim =>
+      desk.olga.send(Server.people.set_disabled(id_of(desk.olga, who.name), is_disabled))
+    :submit if model.is_draft and writer is some(who) => {
+      desk.submit(signed_in(who.name), [])
+      model.is_draft = false
+    }
+    :reopen if not model.is_draft => {
+      model = Model { ..model, due: max(model.due, in_days(7)), is_draft: true }
+      desk.olga.send(Server.procedure.reopen(desk.id, desk.revision(), :provider, "Hm.", model.due))
+    }
+    :move_due_date(days) => {
+      was = desk.file().particulars
+      model.due = in_days(Int(days) + if in_days(days) < model.due { 7 } else { 0 })
+      amending = Edit.of(was, Particulars { ..was, due: model.due })
+      _ = desk.olga.send(Server.procedure.amend(desk.id, amending))
+    }
+    :restart => {
+      kill()
+      start([])
+    }
+    else => {}
+  }
+
+  wait(1m)
+}
+
+// Olga signs in again, since a session lasts for 30 days.
+fn on(day: time.Date, desk: Desk) -> Desk {
+  if in_days(0) < day { wait_until(day) }
+  Desk { ..desk, olga: signed_in("olga") }
+}
+
+test "however its agents come and go, a provider can be closed out from just the day that's due" (
+  steps: Steps,
+  last: (Days, Who),
+) {
+  set_time_limit(3m)
+  play(() => {
+    _ = (joined("lee"), joined("max"))
+    var desk = west_desk(), model = Model { due: march(8), last_given: march(8) }
+    wait(1m)
+    for (days, step) in steps + [(last.0, Step.add(last.1)), (0, Step.reopen)] {
+      desk = on(in_days(days), desk)
+      take_step(desk, edit model, step)
+      expect desk.file().particulars.due == model.due
+    }
+
+    for (side, last_day) in [
+      (Side.customer, model.due),
+      (Side.provider, max(model.due, model.last_given)),
+    ] {
+      desk = on(last_day, desk)
+      if in_days(0) == last_day { expect close(desk, side) fails e and e.kind is :invalid }
+      desk = on(last_day.plus_days(1) else never, desk)
+      close(desk, side)
+    }
   })
 }
