@@ -42,7 +42,7 @@ The brief left these open, and the owner has kept these answers.
 14. Nobody is both an officer and a provider's agent.
 15. While a case is undecided, its customer can't change who acts for the provider.
 16. An award rests only on rulings that were made with at least as many paid minutes at stake as there are now.
-17. No account is closed within seven days of being opened or reopened, or of its due date being brought forward.
+17. No account is closed within seven days of being opened or reopened, or of its due date being brought forward. Nor is a provider's within seven days of its getting an agent, if nobody on that side could sign in just before.
 18. A ruling in part settles only time inside its own dispute, and never gives more than the customer's winning all of that dispute, or less than their losing all of it.
 19. What the officer is shown before saving a ruling in part is what saving gives, if the case hasn't changed meanwhile.
 20. The time shown as already paid is exactly the minutes that the other case's award paid for, and that an account in this case reports as an outage.
@@ -88,4 +88,6 @@ The brief left these open, and the owner has kept these answers.
 - Someone who is both a case's customer and its provider's agent acts as the customer in it.
 - When an agent is added or removed, or their invitation is withdrawn, each undecided case against that provider gets a line in its history, with the name on the agent's sign-in and who did it. Adding someone who is already its agent adds no line.
 - If there's any such case, everyone who was the provider's agent just before gets one email that its agents have changed, with no names and no case's number. That includes the one who left, one who hasn't accepted, and one who is disabled, who gets no other mail.
+- A new agent gets an email for each undecided case in which the provider's account is a draft, with its last day, or that it's overdue. If nobody on that side could sign in just before, that account can't be closed until the seventh day after has ended in the case's time zone. Neither holds of a case in which the new agent is the customer.
+- If that seventh day is later than the provider had, the history records it, and the case tells everyone while that account is a draft. The due date and the customer's time stay as they were. Adding the same agent again gives no more time, and nor does enabling one, or their accepting an invitation.
 - Both sides get an email when a case is opened, amended or decided, and a side gets one when its account is closed or reopened. The officer gets one when the last account is submitted. An email about a case has its number and a link, and no names or amounts. One about an opening, a reopening or a changed due date gives that date.

@@ -45,6 +45,7 @@ pub type Happening =
   | lapsed(ruling: Ruling, why: Lapse)
   | closed_locked_out(Side)  // It was closed while nobody on that side could sign in.
   | agent_changed(how: AgentChange, name: Text)
+  | gave_time(until: time.Date)  // to a provider that had nobody to answer before its new agent
 
 // The case's due date just after this, if it gives one.
 pub fn Happening.due(self) -> time.Date? {

@@ -137,6 +137,22 @@ pub fn Case.is_past_due(self, now: Moment) -> Bool {
       > days_of_notice
 }
 
+// The due date, or any later day that the provider was given for a new agent.
+pub fn Case.last_day(self, side: Side) -> time.Date {
+  var last = @particulars.due
+  if side is :customer { return last }
+  for event in @history {
+    if event.what is :gave_time(until) and last < until { last = until }
+  }
+
+  last
+}
+
+// Whether the officer may close that side's statement, if it's a draft.
+pub fn Case.is_late(self, side: Side, now: Moment) -> Bool {
+  @is_past_due(now) and @last_day(side) < local_time.today(@time_zone, now)
+}
+
 // When it was last opened or reopened, or had its due date brought forward.
 fn Case.last_notice(self) -> Moment {
   var given = @opened_at, due: time.Date? = none

@@ -1,4 +1,5 @@
 // All that the page shows of one case. Everyone who can see a case sees the same.
+import time
 import server/backend { Now, User }
 import ../share/dispute { Side }
 import ../share/record { Decision, Entry, Event, Particulars, Seat, Stage, Standing }
@@ -37,6 +38,8 @@ pub data SideFile {
   key side: Side,
   name: Text,
   standing: Standing,
+  last_day: time.Date,
+  is_late: Bool,
   lines: List<Line>,
   attachments: List<Attachment>,
   figures: Figures,
@@ -72,8 +75,8 @@ fn file_of(id: Str, case: Case, seat: Seat, now: Moment) -> CaseFile {
     time_zone: case.time_zone,
     particulars: case.particulars,
     is_past_due: case.is_past_due(now),
-    customer: side_file(case, :customer, case.customer.name),
-    provider: side_file(case, :provider, case.provider.name),
+    customer: side_file(case, :customer, case.customer.name, now),
+    provider: side_file(case, :provider, case.provider.name, now),
     questions: questions.all(case),
     at_stake: both.at_stake(),
     least_award: both.least_award(case.rulings).amount,
@@ -99,12 +102,14 @@ spec fn shows(sent: Figures, owed: Reckoning) -> Bool {
   sent.amount == owed.amount and sent.paid == owed.paid.spans
 }
 
-fn side_file(case: Case, side: Side, name: Str) -> SideFile {
+fn side_file(case: Case, side: Side, name: Str, now: Moment) -> SideFile {
   (statement, clocks) = (case.statement(side), case.clocks())
   SideFile {
     side,
     name,
     standing: statement.standing,
+    last_day: case.last_day(side),
+    is_late: case.is_late(side, now),
     lines: statement.entries.map(entry => Line {
       entry,
       typed: statements.as_typed(entry, clocks),

@@ -1,11 +1,8 @@
-// Tells people by email when a case needs them or has ended, and agents when they've changed. A
-// mail has no more than a case's number, a link and a date, so its reader has to sign in to learn
-// more.
+// Tells people by email when a case needs them or has ended, or their provider's agents change. A
+// mail has at most a case's number, a link and a date, so its reader has to sign in to learn more.
 import error
 import json { Json }
 import smtp
-import time
-import zone
 import server/jobs
 import server/mail
 import server/saved_state { Tx }
@@ -13,6 +10,7 @@ import ../share/dispute { Side }
 import ../share/record { Happening }
 import ./account_mail
 import ./case { Case }
+import ./local_time { in_words }
 import ./mail_settings { Mailer }
 import ./state { database, State }
 
@@ -49,6 +47,18 @@ pub fn announce(db: State, edit tx: Tx, case_id: Str, case: Case, what: Happenin
   }
 }
 
+pub fn ask_new_agent(edit tx: Tx, case_id: Str, case: Case, user_id: Str) {
+  claim tx.now == old tx.now and tx.user_id == old tx.user_id and tx.role == old tx.role
+
+  news = if case.is_late(:provider, tx.now) {
+    "needs your account, which is overdue"
+  } else {
+    "needs your account by {in_words(case.last_day(:provider))}"
+  }
+
+  Notices {}.add(edit tx, user_id, Notice { user_id, case_id, news })
+}
+
 fn audience(db: State, case: Case, what: Happening) -> (List<Text>, Text)? {
   both_sides = Side.all.flat_map(side => db.people_on(case, side))
   due = in_words(case.particulars.due)
@@ -62,11 +72,10 @@ fn audience(db: State, case: Case, what: Happening) -> (List<Text>, Text)? {
       (db.people_on(case, side), "is going on with your account as it stood")
     :reopened(side, _, _) => (db.people_on(case, side), "needs your account again by {due}")
     :decided(_) => (both_sides, "has been decided")
-    :submitted(_) | :ruled(_) | :took_over | :lapsed(_, _) | :agent_changed(_, _) => none
+    :submitted(_) | :ruled(_) | :took_over | :lapsed(_, _) | :agent_changed(_, _) | :gave_time(_) =>
+      none
   }
 }
-
-fn in_words(day: time.Date) -> Text { zone.format("%B %-d, %Y", day.start_of_day()) }
 
 // Whether the last line of the history that gives a due date differs from the one before.
 fn has_moved_due_date(case: Case) -> Bool {

@@ -49,11 +49,19 @@ fn may_move(seat: Seat?, side: Side, was: Standing, now: Standing) -> Bool {
 }
 
 pub fn closes_only_when_late(was: Case, now: Case, at: Moment) -> Bool {
-  is_closing = (was.by_customer.standing is :draft and now.by_customer.standing is :closed)
-    or (was.by_provider.standing is :draft and now.by_provider.standing is :closed)
-  not is_closing
-    or (now.particulars.due == was.particulars.due
-      and has_ended(was.particulars.due, was.time_zone, at) == true)
+  closes_customer = was.by_customer.standing is :draft and now.by_customer.standing is :closed
+  closes_provider = was.by_provider.standing is :draft and now.by_provider.standing is :closed
+  if not closes_customer and not closes_provider { return true }
+  now.particulars.due == was.particulars.due
+    and has_ended(was.particulars.due, was.time_zone, at) == true
+    and (not closes_provider or has_had_its_extra_time(was, at))
+}
+
+pub fn has_had_its_extra_time(case: Case, at: Moment) -> Bool {
+  case.history.all(it => {
+    :gave_time(until) = it.what else return true
+    has_ended(until, case.time_zone, at) == true
+  })
 }
 
 // `was` is none for a new case.

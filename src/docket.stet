@@ -2,6 +2,7 @@
 import fields
 import time
 import server/backend { Now, User }
+import ../share/dispute { Side }
 import ../share/record { Stage }
 import ../share/terms { Money }
 import ./access { Seated }
@@ -52,7 +53,8 @@ fn is_their_turn(seated: Seated, now: Moment) -> Bool {
   case = seated.case
   match (case.stage(), seated.seat) {
     (:collecting, :side(side)) => case.statement(side).standing is :draft
-    (:collecting, :officer) => case.is_past_due(now)
+    (:collecting, :officer) =>
+      Side.all.any(side => case.statement(side).standing is :draft and case.is_late(side, now))
     (:ruling, :officer) => true
     else => false
   }

@@ -8,6 +8,7 @@ import ../share/record { Particulars }
 import ./account { joined, mail_to, signed_in }
 import ./agent_changes { case_against }
 import ./desk { Desk, march, new_desk, wait_until }
+import ./docket
 import ./local_time
 import ./main { play }
 import ./people { id_of }
@@ -83,6 +84,59 @@ test "an agent who joins one who could sign in all along is mailed, and gets no 
     expect mail_about(desk, "lee", since).map(it => it.lines()[0])
       == ["Phone outage case {desk.id} needs your account, which is overdue."]
     close(desk, :provider)
+  })
+}
+
+fn banner(desk: Desk) -> (Text, List<Text>) {
+  tab = desk.olga.open_tab("/cases/{desk.id}")
+  shown = (tab.texts(css(".banner p")).join(""), tab.texts(css(".banner button")))
+  tab.close()
+  shown
+}
+
+fn is_olgas_turn(desk: Desk) -> Bool {
+  desk.olga.send(Server.docket.list()).any(it => it.id == desk.id and it.is_my_turn)
+}
+
+test "the case gives the provider's day, and the officer is only asked to close what's late" {
+  play(() => {
+    (desk, _) = (west_desk(), joined("lee"))
+    wait_until(march(3))
+    add_agent(desk, "lee")
+    extra = "West has until March 10, 2027, since its agent is new."
+    expect banner(desk) == ("Accounts are due by March 8, 2027. {extra}", [])
+
+    wait_until(march(9))
+    expect is_olgas_turn(desk)
+      and banner(desk)
+        == (
+          "Accounts were due by March 8, 2027, so the officer may now take ann's draft as it stands. {extra}",
+          ["Close the customer's account"],
+        )
+    desk.submit(desk.ann, [])
+    expect not is_olgas_turn(desk)
+      and banner(desk) == ("Accounts were due by March 8, 2027. {extra}", [])
+
+    wait_until(march(11))
+    expect is_olgas_turn(desk)
+      and banner(desk)
+        == (
+          "Accounts were due by March 8, 2027, and West had until March 10, 2027, so the officer may now take a draft as it stands.",
+          ["Close the provider's account"],
+        )
+    tab = desk.ann.open_tab("/cases/{desk.id}")
+    tab.click("History")
+    expect tab.texts(css(".history p"))[1]
+      == "olga gave the provider until Mar 10, 2027, since its agent is new."
+  })
+}
+
+test "a seventh day that isn't after the due date is never mentioned" {
+  play(() => {
+    (desk, _) = (west_desk(), joined("lee"))
+    add_agent(desk, "lee")
+    expect banner(desk).0 == "Accounts are due by March 8, 2027."
+    expect desk.file().history[1..].map(it => it.what) == [:agent_changed(:added, "lee")]
   })
 }
 

@@ -13,6 +13,8 @@ pub fn zone_named(name: Str) -> Zone {
 
 pub fn today(time_zone: Str, now: Moment) -> time.Date { zone_named(time_zone).to_local(now).date }
 
+pub fn in_words(day: time.Date) -> Text { zone.format("%B %-d, %Y", day.start_of_day()) }
+
 fn check_not_past(due: time.Date, time_zone: Str, now: Moment) {
   claim succeeds == (case_rules.has_ended(due, time_zone, now) == false)
 

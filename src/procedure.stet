@@ -43,8 +43,10 @@ export mutation close(
     fail calls.invalid("That account is already in.")
   }
 
-  if not case.is_past_due(tx.now) {
-    fail calls.invalid("They have until the end of the due date.")
+  if not case.is_late(side, tx.now) {
+    last = case.last_day(side)
+    day = if last == case.particulars.due { "the due date" } else { local_time.in_words(last) }
+    fail calls.invalid("They have until the end of {day}.")
   }
 
   is_locked_out = lockouts.find(db, tx.members, case, side) is not none

@@ -203,7 +203,7 @@ pub State is saved_state.Stored {
     proved require kept_standings
 
     kept_deadlines = tx.keeps_rule(
-      "a statement isn't closed until its due date has ended",
+      "a statement isn't closed until its due date, and any time given to a new agent, has ended",
       all_edits(before, after, (was, now) => case_rules.closes_only_when_late(was, now, tx.now)),
     )
     proved require kept_deadlines
@@ -370,7 +370,7 @@ pub fn State.record_with_lapses(
   @save_case(id, case)
 }
 
-fn State.add_line(self, edit tx: saved_state.Tx, id: Str, edit case: Case, what: Happening) {
+pub fn State.add_line(self, edit tx: saved_state.Tx, id: Str, edit case: Case, what: Happening) {
   case.history.push(Event { at: tx.now, by: @names.get(tx.user_id) else "", what })
   case_mail.announce(self, edit tx, id, case, what)
 }

@@ -298,6 +298,18 @@ test "a statement isn't closed until its due date has ended, where the line is" 
   }).is_empty()
 }
 
+test "a provider's statement isn't closed until any time that it was given has ended" {
+  var start = new_case()
+  for until in [time.date(late + 48h), time.date(late)] {
+    start.history.push(Event { at: Moment.epoch(), by: "olga", what: :gave_time(until) })
+  }
+
+  midnight = late + 72h
+  expect who_may_edit(start, it => it.by_provider.standing = :closed, at: midnight - 1ms).is_empty()
+  expect who_may_edit(start, it => it.by_provider.standing = :closed, at: midnight) == ["olga"]
+  expect who_may_edit(start, it => it.by_customer.standing = :closed, at: late) == ["olga"]
+}
+
 test "a due date is never set to a day that has ended, but one that has ended can stay" {
   (tomorrow, midnight) = (time.date(late), late + 24h)
   expect who_may_edit(new_case(), it => it.particulars.due = tomorrow, at: midnight - 1ms)

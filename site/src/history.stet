@@ -39,6 +39,7 @@ fn describe(what: Happening, zone: Str) -> Text {
     :agent_changed(:removed, name) => "removed {name} as an agent of the provider."
     :agent_changed(:withdrawn, name) =>
       "withdrew the invitation of {name}, an agent of the provider."
+    :gave_time(until) => "gave the provider until {locale.date(until)}, since its agent is new."
     :took_over => "took over as the case's officer."
     :decided(:awarded(amount)) => "decided the case, and awarded {money(amount)}."
     :decided(:dismissed) => "dismissed the case."

@@ -15,21 +15,36 @@ pub view NextStep(file: CaseFile, on.write, on.rule) {
   } else if @awaited.first_where(party => file.seat == :side(party.side)) is some(own) {
     <YourTurn file={file} own={own} on.write={on.write()}/>
   } else {
-    may_close = file.seat is :officer and file.is_past_due
+    closable = @awaited.filter(party => file.seat is :officer and party.is_late)
     <Banner
       title="Waiting for {locale.list(@awaited.map(it => it.name))}"
       detail={deadline(file)}
-      is_yours={may_close}
+      is_yours={not closable.is_empty()}
     >
-      for party in @awaited if may_close { <CloseButton file={file} party={party}/> }
+      for party in closable { <CloseButton file={file} party={party}/> }
     </Banner>
   }
 }
 
 fn deadline(file: CaseFile) -> Text {
-  day = locale.date(file.particulars.due, :long)
-  if not file.is_past_due { return "Accounts are due by {day}." }
-  "Accounts were due by {day}, so the officer may now take a draft as it stands."
+  (day, provider) = (locale.date(file.particulars.due, :long), file.provider)
+  usual = if file.is_past_due { "Accounts were due by {day}" } else { "Accounts are due by {day}" }
+  closing = "so the officer may now take a draft as it stands"
+  if provider.standing is not :draft or provider.last_day == file.particulars.due {
+    return if file.is_past_due { "{usual}, {closing}." } else { "{usual}." }
+  }
+
+  later = locale.date(provider.last_day, :long)
+  if provider.is_late {
+    return "{usual}, and {provider.name} had until {later}, {closing}."
+  }
+
+  extra = "{provider.name} has until {later}, since its agent is new."
+  if file.customer.standing is :draft and file.customer.is_late {
+    return "{usual}, so the officer may now take {file.customer.name}'s draft as it stands. {extra}"
+  }
+
+  "{usual}. {extra}"
 }
 
 view YourTurn(file: CaseFile, own: SideFile, on.write) {
