@@ -48,6 +48,7 @@ The brief left these open, and the owner has kept these answers.
 20. The time shown as already paid is exactly the minutes that the other case's award paid for, and that an account in this case reports as an outage.
 21. The list of cases about the same phone number changes no amount, ruling or history in any case.
 22. While a case is undecided, its provider's agents never change without its history saying so.
+23. Everyone reads a case's times as they were typed, whatever their browser.
 
 ## Other rules
 - Time is counted in whole minutes. An amount is the paid minutes times the hourly rate, rounded once to the nearest cent, with half a cent going to the customer.
@@ -63,7 +64,7 @@ The brief left these open, and the owner has kept these answers.
 - Where neither account has an outage or a pause for more than two days, every lane has a marked break in place of most of that time. The parts between breaks have one scale, and each shows its dates.
 - Disputes in one lane whose numbers would overlap share a marker, which lists them and zooms in on them.
 - A dispute shows the first three of each side's notes that bear on it, and says how many more the accounts have.
-- Everyone on a case types and reads times in the case's time zone, which can't be changed. A time that the clocks skipped is refused, and one that they repeated means its first occurrence.
+- Everyone on a case types and reads times in the case's time zone, which can't be changed. Where a browser and the server disagree about that zone, the server is right. A time that the clocks skipped is refused, and one that they repeated means its first occurrence.
 - An outage or a pause has to have ended, and can't be from before the year 2000.
 - An account has up to 100 entries, and up to 10 files of 5 MB. An empty one can be submitted, and says that service was never down.
 - A rate is from $0.01 to $10,000 an hour, and a grace period is at most 30 days.

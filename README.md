@@ -95,7 +95,7 @@ Evidence is shared as it was uploaded, so a photo may say where it was taken.
 | The page | site/src/app.stet and case_screen.stet |
 | The timelines | site/src/timelines.stet, with scale.stet for the breaks, and markers.stet and fitting.stet for the labels |
 
-The page uses Stet's look, data table, uploads, icons, dialogs, toasts, tabs, menus, tooltips, drafts and combobox. It leaves out extra/zoomable, which scales a whole picture, since a timeline has to stretch along time alone and redraw its ticks. It leaves out extra/diff_view, which compares text, and not times. The other cases about a number are a plain list and not a data table, since they're few and have one order, and a search or a page could hide a warning.
+The page uses Stet's look, data table, uploads, icons, dialogs, toasts, tabs, menus, tooltips, drafts and combobox. It leaves out extra/zoomable, which scales a whole picture, since a timeline has to stretch along time alone and redraw its ticks. It leaves out extra/diff_view, which compares text, and not times. It leaves out widgets/relative_time, whose tooltip gives the time by the browser's clocks, and not the case's. The other cases about a number are a plain list and not a data table, since they're few and have one order, and a search or a page could hide a warning.
 
 ## Putting it online
 Stet's pages are experimental.

@@ -1,5 +1,6 @@
 // All that the page shows of one case. Everyone who can see a case sees the same.
 import time
+import tzdata
 import server/backend { Now, User }
 import ../share/dispute { Side }
 import ../share/record { Decision, Entry, Event, Particulars, Seat, Stage, Standing }
@@ -19,6 +20,7 @@ pub data CaseFile {
   stage: Stage,
   officer: Text,
   time_zone: Text,
+  zone_data: List<u8>,  // that zone's rules, as a TZif file
   particulars: Particulars,
   is_past_due: Bool,
   customer: SideFile,
@@ -73,6 +75,7 @@ fn file_of(id: Str, case: Case, seat: Seat, now: Moment) -> CaseFile {
     stage: case.stage(),
     officer: case.officer.name,
     time_zone: case.time_zone,
+    zone_data: tzdata.tzif(case.time_zone) else panic("a case is opened in a known zone"),
     particulars: case.particulars,
     is_past_due: case.is_past_due(now),
     customer: side_file(case, :customer, case.customer.name, now),

@@ -1,9 +1,12 @@
-// A case's times read as they were typed, whatever the browser knows of time zones. These run in
-// Chromium, whose data isn't the server's.
-import test_tabs { css }
-import server/scenarios
+// A case's times read as they were typed, whatever the browser knows of time zones.
+import test_tabs { css, open_blank_tab }
+import tzdata
+import zone
+import server/scenarios { wait }
+import ./account { sign_in_by_form }
 import ./desk { Desk, between, complaint_by, new_desk, usual_particulars }
 import ./intake { Complaint }
+import ./local_time
 import ./main { play }
 
 with scenarios, test_tabs
@@ -13,7 +16,8 @@ fn case_in(time_zone: Str, desk: Desk) -> Desk {
   Desk { ..desk, id: desk.olga.send(Server.intake.open(complaint, usual_particulars())) }
 }
 
-// Chromium 156 has Havana an hour further west on that day than the server does.
+// Chromium 156 has Havana an hour further west on that day than the server does. Measuring the
+// bar is what makes this run there.
 test "an outage in Havana is shown, ruled on and printed as it was typed" {
   play(() => {
     desk = case_in("America/Havana", new_desk())
@@ -45,4 +49,46 @@ test "an outage in Havana is shown, ruled on and printed as it was typed" {
     tab.set_printing(true)
     expect tab.texts(css(".stretches li")) == [upheld]
   })
+}
+
+// Lord Howe's clocks change by half an hour, Santiago's at midnight, and Kathmandu's are off the
+// hour.
+test "every time on a case goes by its line's clocks, wherever the reader is" {
+  play(() => {
+    (time_zone, day, shown_day, opened_at) = each(
+      ("America/New_York", "2026-11-01", "Nov 1, 2026", "Mar 1, 2027, 4:00 AM"),
+      ("Australia/Lord_Howe", "2026-10-04", "Oct 4, 2026", "Mar 1, 2027, 8:00 PM"),
+      ("America/Santiago", "2026-09-06", "Sep 6, 2026", "Mar 1, 2027, 6:00 AM"),
+      ("Asia/Kathmandu", "2000-01-01", "Jan 1, 2000", "Mar 1, 2027, 2:45 PM"),
+      ("Pacific/Pago_Pago", "2027-02-20", "Feb 20, 2027", "Feb 28, 2027, 10:00 PM"),
+    )
+    desk = case_in(time_zone, new_desk())
+    desk.submit(desk.ann, [between(:outage, "{day}T01:15", "{day}T23:45")])
+    desk.submit(desk.pat, [])
+    tab = open_blank_tab()
+    tab.set_time_zone("Pacific/Kiritimati")
+    tab.visit("/cases/{desk.id}")
+    sign_in_by_form(tab, "olga", "a-password")
+    expect tab.texts(css(".times"))[0].starts_with("{shown_day}, 1:15 AM – 11:45 PM")
+    tab.click("History")
+    expect tab.texts(css(".history li:last-child small")) == [opened_at]
+    wait(150s)
+    expect tab.texts(css(".history li:last-child > span")) == ["2 minutes ago"]
+    expect tab.count(css(".history [title]")) == 0
+
+    tab.click("Disputes (1)")
+    tab.click("Uphold in part, dispute 1")
+    expect (tab.value("From"), tab.value("Until")) == ("{day}T01:15", "{day}T23:45")
+  })
+}
+
+test "the page can read the data of every zone that a case can be in" {
+  for name in tzdata.names() {
+    sent = zone.parse_tzif(tzdata.tzif(name) else never) else never
+    own = local_time.zone_named(name)
+    for month in 0..400 {
+      at = Moment.epoch() + 730h * (360 + month)
+      expect sent.to_local(at) == own.to_local(at)
+    }
+  }
 }

@@ -1,7 +1,6 @@
 // The times along the top of the timelines.
-import locale
 import time
-import zone { LocalTime }
+import zone { LocalTime, Zone }
 import ../../share/span { Minute, Span }
 import ./scale { Scale }
 
@@ -29,7 +28,7 @@ const steps = [
 pub data Tick { minute: Minute, is_midnight: Bool }
 
 // Every part has the same step. A tick is left out if it's closer than that to one before a break.
-pub fn ticks(scale: Scale, zone: Str) -> List<Tick> {
+pub fn ticks(scale: Scale, zone: Zone) -> List<Tick> {
   least_step = scale.minutes_shown().ceil_div(max_ticks)
   step = steps.first_where(it => it >= least_step) else least_step.ceil_div(7 * day) * 7 * day
   var found = List<Tick>()
@@ -44,7 +43,7 @@ pub fn ticks(scale: Scale, zone: Str) -> List<Tick> {
 }
 
 // They fall on round times by the zone's clocks, even if those change within the window.
-fn ticks_in(window: Span, step: Int, zone: Str) -> List<Tick> {
+fn ticks_in(window: Span, step: Int, zone: Zone) -> List<Tick> {
   (first, last) = (on_the_clock(window.start, zone), on_the_clock(window.end, zone))
   var found = List<Tick>()
   for reading in first.ceil_div(step) * step..=last by step {
@@ -56,17 +55,14 @@ fn ticks_in(window: Span, step: Int, zone: Str) -> List<Tick> {
 }
 
 // What the zone's clocks read, as minutes since they read midnight on January 1, 1970.
-fn on_the_clock(minute: Minute, zone: Str) -> Int {
-  minute + (locale.utc_offset(span.moment_of(minute), zone) else 0s).ms() / 60_000
+fn on_the_clock(minute: Minute, zone: Zone) -> Int {
+  minute + zone.offset_at(span.moment_of(minute)).seconds / 60
 }
 
-pub fn local_time(minute: Minute, time_zone: Str) -> LocalTime {
-  as_utc = Moment.from_ms(on_the_clock(minute, time_zone) * 60_000)
-  LocalTime { date: time.date(as_utc), time: time.time_of_day(as_utc) }
-}
-
-fn from_the_clock(reading: Int, zone: Str) -> Minute? {
+// A time that the clocks repeated is taken the first time, and one that they skipped moves forward.
+fn from_the_clock(reading: Int, zone: Zone) -> Minute? {
   as_utc = Moment.from_ms(reading * 60_000)
-  moment = try locale.moment_at(time.date(as_utc), time.time_of_day(as_utc), zone)
-  Minute.of(moment.ms() / 60_000)
+  match zone.to_moment(LocalTime { date: time.date(as_utc), time: time.time_of_day(as_utc) }) {
+    :unique(moment) | :ambiguous(moment, _) | :skipped(_, moment) => Minute.of(moment.ms() / 60_000)
+  }
 }

@@ -2,11 +2,13 @@
 import calls
 import drafts
 import editing { Draft }
+import zone { Zone }
 import ../../share/dispute { Kind, Reason, ReportedBy, Ruling }
 import ../../share/terms { Money }
 import ../../src/case_file { CaseFile }
 import ../../src/judging
 import ../../src/questions { Question }
+import ./clocks { zone_of }
 import ./part_form { PartForm }
 import ./words { duration, extent, lapse_text, money, period, verdict }
 
@@ -69,7 +71,7 @@ view DisputeCard(file: CaseFile, number: Int, question: Question) {
     <span class="numeral">"{number}"</span>
     <div>
       <h3>{headline(question.dispute.kind, question.dispute.reported_by)}</h3>
-      <p class="muted times">"{period(@times, file.time_zone)} · {duration(@times.length())}"</p>
+      <p class="muted times">"{period(@times, zone_of(file))} · {duration(@times.length())}"</p>
     </div>
     <p class="worth">
       <small class="muted">"Worth"</small><strong>{money(question.worth)}</strong>
@@ -114,7 +116,7 @@ view RulingPart(file: CaseFile, number: Int, question: Question) {
         </button>
       }
     </div>
-    if ruling.is_in_part() { <Stretches ruling={ruling} zone={file.time_zone}/> }
+    if ruling.is_in_part() { <Stretches ruling={ruling} zone={zone_of(file)}/> }
   } else if not @may_rule {
     <p><span class="badge verdict">"No ruling"</span></p>
   }
@@ -190,7 +192,7 @@ view Verdict(ruling: Ruling) {
   </p>
 }
 
-view Stretches(ruling: Ruling, zone: Str) {
+view Stretches(ruling: Ruling, zone: Zone) {
   <div class="stretches">
     <p>"{extent(ruling)}:"</p>
     <ul>

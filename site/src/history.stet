@@ -1,28 +1,42 @@
 // What has happened in a case, with the latest first.
 import locale
-import widgets/relative_time { RelativeTime }
+import zone { Zone }
 import ../../share/dispute { Ruling }
 import ../../share/record { Happening, Particulars }
 import ../../src/case_file { CaseFile }
+import ./clocks { date_and_time, zone_of }
 import ./words { extent, lapse_text, money, period, terms_text, verdict }
 
 pub view History(file: CaseFile) {
+  live zone = zone_of(file)
+  var now = Clock.now()
+
+  task keep_up {
+    loop {
+      await sleep(1m)
+      @now = Clock.now()
+    }
+  }
+
   <ol class="list history">
     for i, happened in file.history.reversed() key file.history.size - i {
       <li>
         <div>
           <p class="typed">
-            <strong>{happened.by}</strong>" {describe(happened.what, file.time_zone)}"
+            <strong>{happened.by}</strong>" {describe(happened.what, @zone)}"
           </p>
-          <small>{locale.date_time(happened.at, zone: file.time_zone)}</small>
+          <small>{date_and_time(@zone.to_local(happened.at))}</small>
         </div>
-        <RelativeTime class="muted wide-only screen-only" at={happened.at} is_past={true}/>
+        // The device's clock may be behind the server's.
+        <span class="muted wide-only screen-only">
+          {locale.relative_time(min(happened.at, @now), @now)}
+        </span>
       </li>
     }
   </ol>
 }
 
-fn describe(what: Happening, zone: Str) -> Text {
+fn describe(what: Happening, zone: Zone) -> Text {
   match what {
     :opened(particulars) => "opened the case: {summary(particulars)}"
     :amended(particulars) => "amended the case: {summary(particulars)}"
@@ -46,7 +60,7 @@ fn describe(what: Happening, zone: Str) -> Text {
   }
 }
 
-fn finding(ruling: Ruling, zone: Str) -> Text {
+fn finding(ruling: Ruling, zone: Zone) -> Text {
   if not ruling.is_in_part() { return verdict(ruling) }
   "{verdict(ruling)}. {extent(ruling)}: {ruling.stretches.map(it => period(it, zone)).join("; ")}"
 }

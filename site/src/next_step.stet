@@ -3,6 +3,7 @@ import icons { Icon }
 import locale
 import ../../share/record { Decision }
 import ../../src/case_file { CaseFile, SideFile }
+import ./clocks { zone_of }
 import ./officer_actions { CloseButton, DecideButton }
 import ./words { money }
 
@@ -104,7 +105,7 @@ pub view DecisionNotice(file: CaseFile, decision: Decision) {
       </h2>
       <p class="typed">{decision.reasons}</p>
       <small class="muted">
-        "Decided by {file.officer} on {locale.moment_date(decision.at, :long, file.time_zone)}. Nothing in this case can change."
+        "Decided by {file.officer} on {locale.date(zone_of(file).to_local(decision.at).date, :long)}. Nothing in this case can change."
       </small>
     </div>
     <button on.click={Window.print()}><Icon name={icons.printer}/>"Print"</button>

@@ -1,13 +1,15 @@
 // The dates under a chart that has breaks. Each has a line up to its part.
 import locale
-import ../../share/span { Minute, moment_of }
+import zone { Zone }
+import ../../share/span { Minute }
+import ./clocks { reading_at }
 import ./fitting { Fitted, Place, width_of }
 import ./scale { Scale }
 
 // `middle` is how far along the chart its part's middle is, from 0 to 100.
 data Dated { text: Text, middle: F64 }
 
-pub view PartDates(scale: Scale, zone: Str) {
+pub view PartDates(scale: Scale, zone: Zone) {
   live dates = dates_of(scale, zone)
 
   <div class="part-dates">
@@ -30,9 +32,9 @@ pub view PartDates(scale: Scale, zone: Str) {
 }
 
 // They have their years if those aren't all the same.
-fn dates_of(scale: Scale, zone: Str) -> List<Dated> {
+fn dates_of(scale: Scale, zone: Zone) -> List<Dated> {
   (first, last) = (scale.parts[0].busy.start, scale.parts[scale.parts.size - 1].busy.end - 1)
-  has_year = year_of(first, zone) != year_of(last, zone)
+  has_year = reading_at(first, zone).date.year != reading_at(last, zone).date.year
   scale.parts.map(part => {
     (from, until) = (day(part.busy.start, has_year, zone), day(part.busy.end - 1, has_year, zone))
     Dated {
@@ -42,10 +44,8 @@ fn dates_of(scale: Scale, zone: Str) -> List<Dated> {
   })
 }
 
-fn year_of(minute: Minute, zone: Str) -> Int? { locale.local_date(moment_of(minute), zone)?.year }
-
-fn day(minute: Minute, has_year: Bool, zone: Str) -> Text {
-  locale.moment_date(moment_of(minute), if has_year { :medium } else { :month_and_day }, zone)
+fn day(minute: Minute, has_year: Bool, zone: Zone) -> Text {
+  locale.date(reading_at(minute, zone).date, if has_year { :medium } else { :month_and_day })
 }
 
 // Each goes in the first row that has room for it.

@@ -3,12 +3,13 @@ import calls { Seen }
 import drafts
 import editing { Draft }
 import icons { Icon }
+import zone { Zone }
 import ../../share/dispute { Dispute, Kind, max_stretches }
 import ../../src/case_file { CaseFile }
 import ../../src/judging { InPart }
 import ../../src/questions { Question }
 import ../../src/stretches { Stretch }
-import ./axis
+import ./clocks { reading_at, zone_of }
 import ./layout { Field, FormButtons, FormDialog }
 import ./words { money, period }
 
@@ -23,7 +24,7 @@ pub view PartForm(
   on.close,
 ) {
   var draft = Draft<InPart>.blank().preset((edit new) => {
-    new.stretches.set([whole_of(dispute, file.time_zone)])
+    new.stretches.set([whole_of(dispute, zone_of(file))])
     new.reason.set(reason)
   })
 
@@ -37,7 +38,7 @@ pub view PartForm(
       }
     >
       <p class="muted">
-        "In dispute: {period(dispute.span, file.time_zone)}. {advice(dispute.kind)} Go by the clocks in {file.time_zone.replace("_", " ")}."
+        "In dispute: {period(dispute.span, zone_of(file))}. {advice(dispute.kind)} Go by the clocks in {file.time_zone.replace("_", " ")}."
       </p>
       for i, stretch in @draft.stretches {
         <StretchFields
@@ -73,11 +74,8 @@ pub view PartForm(
   </FormDialog>
 }
 
-fn whole_of(dispute: Dispute, time_zone: Str) -> Stretch {
-  Stretch {
-    start: axis.local_time(dispute.span.start, time_zone),
-    end: axis.local_time(dispute.span.end, time_zone),
-  }
+fn whole_of(dispute: Dispute, zone: Zone) -> Stretch {
+  Stretch { start: reading_at(dispute.span.start, zone), end: reading_at(dispute.span.end, zone) }
 }
 
 table advice(kind: Kind) -> Str {

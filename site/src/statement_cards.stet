@@ -7,6 +7,7 @@ import widgets/toasts
 import ../../share/dispute { Kind }
 import ../../src/case_file { CaseFile, Line, SideFile }
 import ../../src/statements
+import ./clocks { zone_of }
 import ./entry_forms { EntryEditor, NewEntry }
 import ./exhibits { Exhibits }
 import ./shown
@@ -48,7 +49,7 @@ view StatementCard(file: CaseFile, party: SideFile) {
 
 view EntryRow(file: CaseFile, line: Line, may_write: Bool) {
   live entry = line.entry
-  live times = period(@entry.span, file.time_zone)
+  live times = period(@entry.span, zone_of(file))
   live decision = calls.deciding_on(@entry)
   var is_editing = false
 

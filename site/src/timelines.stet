@@ -1,15 +1,17 @@
 // Draws both accounts on one scale, with the disputes between them.
 import icons { Icon }
 import locale
+import zone { Zone }
 import ../../share/dispute { Kind, Ruling }
-import ../../share/span { Span, moment_of }
+import ../../share/span { Span }
 import ../../src/case_file { CaseFile, Figures, SideFile }
 import ./axis
+import ./clocks { reading_at, zone_of }
 import ./fitting { Fitted }
 import ./markers { Marker, Numbered }
 import ./part_dates { PartDates }
 import ./scale { Scale }
-import ./words { clock, money, period }
+import ./words { money, period }
 
 pub view Timelines(file: CaseFile) {
   var zoomed: List<Span>? = none
@@ -60,16 +62,13 @@ view Legend(has_ruling: Bool, has_breaks: Bool) {
 }
 
 view Chart(file: CaseFile, scale: Scale, on.zoom: List<Span>) {
+  live zone = zone_of(file)
+
   <div class="chart">
-    <Axis scale={scale} zone={file.time_zone}/>
+    <Axis scale={scale} zone={@zone}/>
     for party in [file.customer, file.provider] {
       <Lane scale={scale} label={party.side.title} class="of-{party.side.name}">
-        <Downtime
-          figures={party.figures}
-          pauses={pauses_of(party)}
-          scale={scale}
-          zone={file.time_zone}
-        />
+        <Downtime figures={party.figures} pauses={pauses_of(party)} scale={scale} zone={@zone}/>
       </Lane>
     }
     for kind in Kind.all if file.questions.any(it => it.dispute.kind == kind) {
@@ -81,36 +80,32 @@ view Chart(file: CaseFile, scale: Scale, on.zoom: List<Span>) {
         <Outcomes
           rulings={file.questions.filter_map(it => it.ruling).filter(it => it.dispute.kind == kind)}
           scale={scale}
-          zone={file.time_zone}
+          zone={@zone}
         />
         <Markers file={file} kind={kind} scale={scale} on.zoom={on.zoom(value)}/>
       </Lane>
     }
     if file.is_fully_ruled {
       <Lane scale={scale} label="Award" class="of-award">
-        <Downtime
-          figures={file.award}
-          pauses={file.award.paused}
-          scale={scale}
-          zone={file.time_zone}
-        />
+        <Downtime figures={file.award} pauses={file.award.paused} scale={scale} zone={@zone}/>
       </Lane>
     }
   </div>
-  if scale.has_breaks() { <PartDates scale={scale} zone={file.time_zone}/> }
+  if scale.has_breaks() { <PartDates scale={scale} zone={@zone}/> }
 }
 
 fn pauses_of(party: SideFile) -> List<Span> {
   party.lines.filter(line => line.entry.kind is :pause).map(line => line.entry.span)
 }
 
-view Axis(scale: Scale, zone: Str) {
+view Axis(scale: Scale, zone: Zone) {
   <div class="axis" aria-hidden="true">
     for i, tick in axis.ticks(scale, zone) key i {
+      reading = reading_at(tick.minute, zone)
       <div class="tick" style.left="{scale.percent_along(tick.minute).round_to(2)}%">
         <span>
-          <b>{locale.moment_date(moment_of(tick.minute), :month_and_day, zone)}</b>
-          if not tick.is_midnight { " {clock(tick.minute, zone)}" }
+          <b>{locale.date(reading.date, :month_and_day)}</b>
+          if not tick.is_midnight { " {locale.time(reading.time)}" }
         </span>
       </div>
     }
@@ -132,14 +127,14 @@ view Breaks(scale: Scale) {
 }
 
 // Pauses are drawn first, so that a grace period covers the part of one that takes nothing off.
-view Downtime(figures: Figures, pauses: List<Span>, scale: Scale, zone: Str) {
+view Downtime(figures: Figures, pauses: List<Span>, scale: Scale, zone: Zone) {
   <Bars look="paused" label="Paused" spans={pauses} scale={scale} zone={zone}/>
   <Bars look="grace" label="Grace period" spans={figures.grace} scale={scale} zone={zone}/>
   <Bars look="paid" label="Payable" spans={figures.paid} scale={scale} zone={zone}/>
 }
 
 // These run along the top and the bottom of a dispute's bar, where its number can't cover them.
-view Outcomes(rulings: List<Ruling>, scale: Scale, zone: Str) {
+view Outcomes(rulings: List<Ruling>, scale: Scale, zone: Zone) {
   <Bars
     look="to-customer"
     label="Ruled for the customer"
@@ -156,7 +151,7 @@ view Outcomes(rulings: List<Ruling>, scale: Scale, zone: Str) {
   />
 }
 
-view Bars(look: Literal, label: Str, spans: List<Span>, scale: Scale, zone: Str) {
+view Bars(look: Literal, label: Str, spans: List<Span>, scale: Scale, zone: Zone) {
   for i, times in spans if scale.shows(times) key i {
     description = "{label}: {period(times, zone)}"
     <Bar

@@ -1,9 +1,11 @@
 // How amounts, times and stages are written on every screen.
 import locale
+import zone { Zone }
 import ../../share/dispute { Kind, Lapse, Ruling }
 import ../../share/record { Stage }
-import ../../share/span { Minute, Span, moment_of }
+import ../../share/span { Span }
 import ../../share/terms { Money, Terms, currency }
+import ./clocks { date_and_time, reading_at }
 
 pub fn money(amount: Money) -> Text { locale.money(amount, currency) }
 
@@ -22,17 +24,10 @@ pub fn terms_text(agreed: Terms) -> Text {
   "{rate}, after {duration(agreed.grace_minutes)} of grace"
 }
 
-pub fn period(times: Span, zone: Str) -> Text {
-  (first_day, last_day) = (day(times.start, zone), day(times.end, zone))
-  (from, until) = (clock(times.start, zone), clock(times.end, zone))
-  if first_day == last_day { return "{first_day}, {from} – {until}" }
-  "{first_day}, {from} – {last_day}, {until}"
-}
-
-fn day(minute: Minute, zone: Str) -> Text { locale.moment_date(moment_of(minute), zone: zone) }
-
-pub fn clock(minute: Minute, zone: Str) -> Text {
-  locale.moment_time(moment_of(minute), zone: zone)
+pub fn period(times: Span, zone: Zone) -> Text {
+  (from, until) = (reading_at(times.start, zone), reading_at(times.end, zone))
+  if from.date == until.date { return "{date_and_time(from)} – {locale.time(until.time)}" }
+  "{date_and_time(from)} – {date_and_time(until)}"
 }
 
 pub fn verdict(ruling: Ruling) -> Text {
