@@ -58,3 +58,61 @@ test "with a reason in each place, both can be read, either is saved, and the ot
     expect tab.value(beside) == other
   })
 }
+
+// A step first opens or leaves the form, if it has to.
+type Step = write_beside | write_in_form | look_at_form | fail_to_save | cancel | reload
+type Steps = List<Step> where it.size <= 6
+
+fn go_to_form(tab: BrowserTab) {
+  if tab.count(css("dialog")) == 0 { open_form(tab) }
+}
+
+fn add_word(tab: BrowserTab, box: Str, word: Str) { tab.type(box, "{tab.value(box)}{word}") }
+
+test "each word that the officer types and doesn't cancel is saved, or can still be read" (
+  steps: Steps,
+) {
+  set_time_limit(3m)
+  play(() => {
+    desk = gap_desk()
+    tab = start_ruling(desk)
+    var typed_beside = "Log.", typed_in_form = List<Text>()
+    for i, step in [Step.write_beside] + steps {
+      word = " Word {i}."
+      if step is not :write_beside | :reload { go_to_form(tab) }
+      match step {
+        :write_beside => {
+          if tab.count(css("dialog")) > 0 { tab.press("escape") }
+          add_word(tab, beside, word)
+          typed_beside += word
+        }
+        :write_in_form => {
+          add_word(tab, in_form, word)
+          typed_in_form.push(word)
+        }
+        :look_at_form => {}
+        :fail_to_save => {
+          tab.type("Until", "2027-02-20T23:00")
+          tab.click("Save ruling")
+          tab.type("Until", "2027-02-20T12:00")
+        }
+        :cancel => {
+          tab.click("Cancel")
+          typed_in_form.clear()
+        }
+        :reload => tab.reload()
+      }
+    }
+
+    go_to_form(tab)
+    tab.click("Save ruling")
+    saved = saved_reason(desk) else panic("it wasn't saved")
+    if typed_in_form.is_empty() { expect saved == typed_beside }
+    for word in typed_in_form { expect saved.contains(word) }
+
+    // What was typed beside the dispute is in the ruling or is still there, but not both.
+    tab.reload()
+    tab.click("Change ruling 1")
+    expect tab.value(beside) == if saved.contains(typed_beside) { "" } else { typed_beside }
+  })
+}
