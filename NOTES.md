@@ -80,6 +80,7 @@ The brief left these open, and the owner has kept these answers.
 - Two phone numbers are the same if they have the same digits in the same order, as they stand after any amendment. A digit counts by its value in any script, so a full-width ５ is a 5. A number with no digits matches nothing.
 - A warning beside a listed case gives the time that its award paid for, and that either account here reports as an outage, even in a draft. This case's own grace period, pauses and rulings take nothing off that. Each minute counts once, whatever the time zones. An undecided or dismissed case has paid for nothing. The warning stops nothing, so two cases can still award the same minutes.
 - An unsaved entry, or an officer's unsaved reasons or stretches, are kept on the device for that person until they're saved, canceled or discarded, even through a sign-out.
+- The form for a ruling in part shows the reason that's beside the dispute, as it is now, until the officer types in the form's own box. If they then have two reasons, it shows both, and they can swap them. Saving clears the one beside the dispute only if the saved reason has all of it, or was typed over it since the form was last opened.
 - A printout has the whole of each timeline, and once the case is decided, every ruling. The accounts or the history follow if that tab is open.
 - A customer or an agent who is new is invited by email. An invitation lasts 30 days. One to a case's customer can't be withdrawn.
 - If the person is an officer or an admin when they use it, an invitation works only for seven days from when they were last invited. Asking for a new link doesn't add to that. Every invitation's mail gives both limits, since the role can change after it's sent. One that an earlier release sent counts from when they were first invited.

@@ -59,6 +59,47 @@ test "with a reason in each place, both can be read, either is saved, and the ot
   })
 }
 
+test "a reason that's rewritten in the form leaves nothing behind" {
+  play(() => {
+    desk = gap_desk()
+    tab = start_ruling(desk)
+    tab.type(in_form, "")
+    expect tab.value(in_form) == ""
+    tab.type(in_form, "The log.")
+    tab.click("Save ruling")
+    tab.click("Change ruling 1")
+    expect saved_reason(desk) == "The log." and tab.value(beside) == ""
+  })
+}
+
+test "discarding what's in the form brings back the reason beside the dispute" {
+  play(() => {
+    tab = start_ruling(gap_desk())
+    tab.press("escape")
+    open_form(tab)
+    tab.type(in_form, "The log.")
+    tab.click("Discard")
+    tab.click("Discard them all")
+    expect tab.value(in_form) == "Log." and tab.value("Until") == "2027-02-20T18:00"
+  })
+}
+
+test "a reason that's too long is refused in the form, and can be cut down there" {
+  set_time_limit(120s)
+  play(() => {
+    desk = gap_desk()
+    tab = desk.olga.open_tab("/cases/{desk.id}")
+    tab.type(beside, "r".repeat(1_001))
+    open_form(tab)
+    tab.click("Save ruling")
+    expect tab.texts(css("dialog .field-error")) == ["Keep it to 1,000 characters."]
+    expect tab.value(in_form).size == 1_001
+    tab.type(in_form, "r".repeat(1_000))
+    tab.click("Save ruling")
+    expect saved_reason(desk) == "r".repeat(1_000)
+  })
+}
+
 // A step first opens or leaves the form, if it has to.
 type Step = write_beside | write_in_form | look_at_form | fail_to_save | cancel | reload
 type Steps = List<Step> where it.size <= 6

@@ -120,7 +120,7 @@ view RulingPart(file: CaseFile, number: Int, question: Question) {
   } else if not @may_rule {
     <p><span class="badge verdict">"No ruling"</span></p>
   }
-  if @may_rule and (@is_changing or question.ruling is none) {
+  if @may_rule and (@is_changing or @is_splitting or question.ruling is none) {
     <form
       edits={edit @reason}
       key={name_of(question)}
@@ -160,9 +160,8 @@ view RulingPart(file: CaseFile, number: Int, question: Question) {
       dispute={question.dispute}
       name={name_of(question)}
       seen={@decision.seen}
-      reason={@reason.text()}
+      beside={edit @reason}
       on.save={
-        @reason.set("")
         @is_splitting = false
         @is_changing = false
       }

@@ -4,7 +4,7 @@ import drafts
 import editing { Draft }
 import icons { Icon }
 import zone { Zone }
-import ../../share/dispute { Dispute, Kind, max_stretches }
+import ../../share/dispute { Dispute, Kind, Reason, max_stretches }
 import ../../src/case_file { CaseFile }
 import ../../src/judging { InPart }
 import ../../src/questions { Question }
@@ -13,27 +13,57 @@ import ./clocks { reading_at, zone_of }
 import ./layout { Field, FormButtons, FormDialog }
 import ./words { money, period }
 
-// `name` tells this dispute's draft from the others, and `reason` is any that's been typed already.
+// `name` tells this dispute's draft from the others, and `beside` is the reason beside the dispute.
+// The draft has no copy of that, which could go out of date, but only a reason that's typed here.
 pub view PartForm(
   file: CaseFile,
   dispute: Dispute,
   name: Str,
   seen: Seen<Question>,
-  reason: Str,
+  edit beside: Draft<Reason>,
   on.save,
   on.close,
 ) {
-  var draft = Draft<InPart>.blank().preset((edit new) => {
-    new.stretches.set([whole_of(dispute, zone_of(file))])
-    new.reason.set(reason)
-  })
+  var draft = Draft<InPart>.blank()
+    .preset((edit new) => { new.stretches.set([whole_of(dispute, zone_of(file))]) })
+  var last_typed: Text? = none
+  var began_on_beside = false
+
+  // This ends by itself at Discard, which empties the draft and sends no event.
+  live is_typing = @last_typed == @draft.reason.text()
+  live uses_beside = not @is_typing and @draft.reason.text().is_empty()
+  live reason = Text(if @uses_beside { @beside.text() } else { @draft.reason.text() })
+  live has_two_reasons = not (@is_typing and @began_on_beside)
+    and not @beside.text().is_blank()
+    and not @reason.contains(@beside.text())
+
+  fn type_reason(text: Str) {
+    if not @is_typing { @began_on_beside = @uses_beside }
+    @last_typed = text
+    editing.enter(edit @draft.reason, text)
+  }
+
+  fn swap_reasons() {
+    own = copy @reason
+    type_reason(@beside.text())
+    editing.enter(edit @beside, own)
+  }
 
   <FormDialog title="Uphold part of this dispute" on.close={on.close()}>
     <form
       edits={edit @draft}
       key={name}
       on.submit={
-        await Server.judging.rule_in_part(file.id, seen, form)
+        (is_borrowed, keeps_beside) = (@uses_beside, @has_two_reasons)
+
+        // The call reads the draft, so that holds a borrowed reason for as long as the call takes.
+        editing.enter(edit @draft.reason, @reason)
+        await Server.judging.rule_in_part(file.id, seen, form) catch refusal {
+          if is_borrowed and not @is_typing { @draft.reason.set("") }
+          fail refusal
+        }
+
+        if not keeps_beside { @beside.set("") }
         on.save()
       }
     >
@@ -66,8 +96,26 @@ pub view PartForm(
         }
       </p>
       <label>
-        "Your reason" <textarea rows="3" value={edit @draft.reason} required></textarea>
+        "Your reason"
+        <textarea
+          rows="3"
+          value={@reason}
+          form-part={edit @draft.reason}
+          on.input={type_reason(value)}
+          required
+        ></textarea>
       </label>
+      if @has_two_reasons {
+        <div class="other-reason">
+          <small class="muted">
+            "You have another reason beside the dispute, which is kept there."
+          </small>
+          <p class="typed">{@beside.text()}</p>
+          <button type="button" class="small" on.click={swap_reasons()}>
+            "Use this one instead"
+          </button>
+        </div>
+      }
       <drafts.Autosave name="ruling in part on {name}"/>
       <FormButtons label="Save ruling" on.cancel={on.close()}/>
     </form>
