@@ -2,7 +2,6 @@
 import fields
 import time
 import server/backend { Now, User }
-import ../share/dispute { Side }
 import ../share/record { Stage }
 import ../share/terms { Money }
 import ./access { Seated }
@@ -53,8 +52,9 @@ fn is_their_turn(seated: Seated, now: Moment) -> Bool {
   case = seated.case
   match (case.stage(), seated.seat) {
     (:collecting, :side(side)) => case.statement(side).standing is :draft
+    // The provider never has less time than the customer.
     (:collecting, :officer) =>
-      Side.all.any(side => case.statement(side).standing is :draft and case.is_late(side, now))
+      case.is_late(if case.by_customer.standing is :draft { :customer } else { :provider }, now)
     (:ruling, :officer) => true
     else => false
   }

@@ -1,5 +1,6 @@
 // What the server saves, and the rules that it follows. Rows are held in memory, and each change is
 // synced to a log on disk before the reply is sent.
+import system
 import unicode
 import server/members
 import server/private_rows { Private }
@@ -35,6 +36,12 @@ pub CaseIndexes is store.Indexes<Text, Private<Case>> {
   }
 }
 
+pub data EmployerIndexes { provider: store.Index<Text> }
+
+pub EmployerIndexes is store.Indexes<Text, Text> {
+  fn add_keys(edit self, _user_id: Text, provider_id: Text) { @provider.add(provider_id) }
+}
+
 pub data AddressIndexes { folded: store.Index<Text> }
 
 pub AddressIndexes is store.Indexes<Text, Text> {
@@ -47,7 +54,7 @@ pub type State {
   pub providers: store.Table<Text, Provider> = store.Table(),  // by id
 
   // The id of the provider that each agent acts for, by user id.
-  pub employers: store.Table<Text, Text> = store.Table(),
+  pub employers: store.Table<Text, Text, store.InMemory, EmployerIndexes> = store.Table(),
 
   // By user id. These keep a former agent from judging the cases that they were a side in.
   pub departures: store.Table<Text, List<Departure>> = store.Table(),
@@ -76,6 +83,10 @@ pub const store_options: saved_state.Options = saved_state.Options {
     // the rest, so say that in your README.
     top_role: Role.admin.rank(),
   },
+
+  // A change of agents saves each of the provider's undecided cases. With a limit, an agent could
+  // fill those until nobody could remove them.
+  max_change_bytes: system.no_limit,
 }
 
 pub State is saved_state.Stored {
@@ -333,7 +344,7 @@ pub fn State.end_agency(edit self, user_id: Str, now: Moment) {
 }
 
 pub fn State.agents_of(self, provider_id: Str) -> List<Text> {
-  @employers.all().keys().filter(id => @employers.get(id) == provider_id)
+  @employers.all_with_key(it => it.provider, provider_id).keys()
 }
 
 pub fn State.people_on(self, case: Case, side: Side) -> List<Text> {
