@@ -80,16 +80,6 @@ pub spec fn is_other_on_line(db: State, user: User, this: Seated, id: Str) -> Bo
     and phone.digits_of(other.case.particulars.line) == digits
 }
 
-pub fn undecided_against(db: State, staff: Staff, provider_id: Str) -> List<Seated> {
-  var found = List<Seated>()
-  for id in db.cases.all_with_key(it => it.provider, provider_id).keys() {
-    seated = to_read(db, User.of_staff(staff), id)
-    if seated.case.decision is none { found.push(seated) }
-  }
-
-  found
-}
-
 // A stranger gets the same answer whether or not the case exists.
 pub fn to_read(db: State, user: User, id: Str) -> Seated {
   find(db, user, id) else fail calls.not_found("You have no case with that number.")
@@ -141,6 +131,8 @@ pub fn check_may_choose_agents(db: State, staff: Staff, tx: Tx, provider_id: Str
 
 // Call this before changing someone's sign-in, invitation or role.
 pub fn check_may_manage(db: State, staff: Staff, tx: Tx, person_id: Str) {
+  claim if succeeds { not db.is_opposing(tx.user_id, db.employers.row(person_id)) }
+
   employer = db.employers.get(person_id)
   check_not_own_cause(
     db,

@@ -1,7 +1,7 @@
 // Changes who acts for a provider, in sight of its other agents and of everyone on its cases.
-import server/backend { Staff, Tx }
-import ../share/record { AgentChange, days_of_notice }
-import ./access { Seated }
+import server/backend { Staff, Tx, User }
+import ../share/record { AgentChange, Event, days_of_notice }
+import ./access
 import ./account
 import ./case { Case }
 import ./case_mail
@@ -11,37 +11,102 @@ import ./state { State }
 
 // They mustn't be anyone's agent yet.
 pub fn add(staff: Staff, edit db: State, edit tx: Tx, provider_id: Str, agent_id: Str) {
-  name = account.name_of(db, agent_id)
-  for it in begin_change(staff, db, edit tx, provider_id) {
-    var case = it.case
-    db.add_line(edit tx, it.id, edit case, :agent_changed(:added, name))
-    if case.by_provider.standing is :draft and case.customer.id != agent_id {
-      give_time_if_locked_out(db, edit tx, it.id, edit case)
-      case_mail.ask_new_agent(edit tx, it.id, case, agent_id)
-    }
-
-    db.save_case(it.id, case)
-  }
-
+  make_known(staff, edit db, edit tx, provider_id, agent_id, :added)
   db.employers.put(agent_id, provider_id)
 }
 
 // Does nothing if they aren't an agent.
 pub fn remove(staff: Staff, edit db: State, edit tx: Tx, agent_id: Str, how: AgentChange) {
   provider_id = db.employers.get(agent_id) else return
-  name = account.name_of(db, agent_id)
-  for it in begin_change(staff, db, edit tx, provider_id) {
-    db.record(edit tx, it.id, it.case, :agent_changed(how, name))
-  }
-
+  make_known(staff, edit db, edit tx, provider_id, agent_id, how)
   db.end_agency(agent_id, tx.now)
 }
 
-// Returns the cases that have to say so. If there are any, it mails the agents that there are now.
-fn begin_change(staff: Staff, db: State, edit tx: Tx, provider_id: Str) -> List<Seated> {
-  undecided = access.undecided_against(db, staff, provider_id)
-  if not undecided.is_empty() { case_mail.warn_agents(db, edit tx, provider_id) }
-  undecided
+// Call this just before the change, since it goes by the agents that the provider has now.
+fn make_known(
+  staff: Staff,
+  edit db: State,
+  edit tx: Tx,
+  provider_id: Str,
+  agent_id: Str,
+  how: AgentChange,
+) {
+  // The proofs of `State.rules` need these.
+  spec line = (old db).line_about(old tx, agent_id, how)
+  claim tx.now == old tx.now and tx.user_id == old tx.user_id and tx.role == old tx.role
+  claim identical(db, State { ..old db, cases: db.cases })
+  claim if succeeds {
+    every id: Text {
+      if (old db).cases.rows_with(it => it.provider, provider_id).has(id) {
+        is_told(old db, db, id, line)
+      } else {
+        identical(db.cases.row(id), (old db).cases.row(id))
+      }
+    }
+  }
+
+  ids = db.cases.all_with_key(it => it.provider, provider_id).keys()
+  var has_undecided_case = false
+  for done, id in ids {
+    invariant tx.now == old tx.now and tx.user_id == old tx.user_id and tx.role == old tx.role
+    invariant identical(db, State { ..old db, cases: db.cases })
+    invariant every any_id: Text {
+      if ids[..done].has(any_id) {
+        is_told(old db, db, any_id, line)
+      } else {
+        identical(db.cases.row(any_id), (old db).cases.row(any_id))
+      }
+    }
+
+    var case = access.to_read(db, User.of_staff(staff), id).case
+    prove not ids[..done].has(id)
+    prove (old db).saved_case(id) is some(was) and identical(was, case)
+    prove every any_id: Text {
+      ids[..done + 1].has(any_id) == (any_id == id or ids[..done].has(any_id))
+    }
+
+    if case.decision is not none { continue }
+    spec earlier = db
+    has_undecided_case = true
+    tell(db, edit tx, id, edit case, agent_id, how)
+    db.save_case(id, case)
+    prove is_told(old db, db, id, line)
+    prove every any_id: Text {
+      any_id == id or identical(db.cases.row(any_id), earlier.cases.row(any_id))
+    }
+  }
+
+  if has_undecided_case { case_mail.warn_agents(db, edit tx, provider_id) }
+}
+
+spec fn is_told(before: State, after: State, id: Str, line: Event) -> Bool {
+  before.saved_case(id) is some(was)
+    and after.saved_case(id) is some(now)
+    and if was.decision is none {
+      only_gains_lines(was, now, line)
+    } else {
+      identical(after.cases.row(id), before.cases.row(id))
+    }
+}
+
+spec fn only_gains_lines(was: Case, now: Case, first: Event) -> Bool {
+  identical(now, Case { ..was, history: now.history })
+    and now.history.size > was.history.size
+    and now.history[..was.history.size] == was.history
+    and now.history[was.history.size] == first
+}
+
+fn tell(db: State, edit tx: Tx, id: Str, edit case: Case, agent_id: Str, how: AgentChange) {
+  claim tx.now == old tx.now and tx.user_id == old tx.user_id and tx.role == old tx.role
+  claim if succeeds {
+    only_gains_lines(old case, case, db.line_about(old tx, agent_id, how))
+  }
+
+  db.add_line(edit tx, id, edit case, :agent_changed(how, account.name_of(db, agent_id)))
+  if how is :added and case.by_provider.standing is :draft and case.customer.id != agent_id {
+    give_time_if_locked_out(db, edit tx, id, edit case)
+    case_mail.ask_new_agent(edit tx, id, case, agent_id)
+  }
 }
 
 // A day that adds no time isn't recorded, since it would tell the customer of the lockout.

@@ -139,6 +139,11 @@ pub fn Case.is_past_due(self, now: Moment) -> Bool {
 
 // The due date, or any later day that the provider was given for a new agent.
 pub fn Case.last_day(self, side: Side) -> time.Date {
+  claim @particulars.due <= result
+  claim side is :customer or every it in @history {
+    if it.what is :gave_time(day) { day <= result }
+  }
+
   var last = @particulars.due
   if side is :customer { return last }
   for event in @history {
@@ -150,6 +155,11 @@ pub fn Case.last_day(self, side: Side) -> time.Date {
 
 // Whether the officer may close that side's statement, if it's a draft.
 pub fn Case.is_late(self, side: Side, now: Moment) -> Bool {
+  claim if succeeds and result {
+    case_rules.has_ended(@particulars.due, @time_zone, now) == true
+      and (side is :customer or case_rules.has_had_its_extra_time(self, now))
+  }
+
   @is_past_due(now) and @last_day(side) < local_time.today(@time_zone, now)
 }
 

@@ -289,12 +289,7 @@ pub State is saved_state.Stored {
 pub fn State.actor(self, user_id: Str, rank: Int) -> Actor {
   // The rules and the mutations both call this, so only these claims would notice a mistake in it.
   claim result.id == user_id and result.employer == @employers.row(user_id)
-  claim every left: Departure {
-    result.departures.has(left) == any id: Text {
-      @share_address(id, user_id) and (@departures.row(id) else []).has(left)
-    }
-  }
-
+  claim @are_departures_of_address(result.departures, user_id)
   claim if rank <= Role.member.rank() { not result.is_officer }
 
   Actor {
@@ -302,6 +297,16 @@ pub fn State.actor(self, user_id: Str, rank: Int) -> Actor {
     is_officer: rank >= Role.officer.rank(),
     employer: @employers.get(user_id),
     departures: @sign_ins_of(user_id).flat_map(id => @departures_of(id)),
+  }
+}
+
+// They're those of every sign-in that has had this one's address, and no others.
+spec fn State.are_departures_of_address(self, listed: [Departure], user_id: Str) -> Bool {
+  opaque
+  every left: Departure {
+    listed.has(left) == any id: Text {
+      @share_address(id, user_id) and (@departures.row(id) else []).has(left)
+    }
   }
 }
 
@@ -314,6 +319,8 @@ spec fn State.share_address(self, one_id: Str, other_id: Str) -> Bool {
 
 // The id of each sign-in that has had this one's address.
 fn State.sign_ins_of(self, user_id: Str) -> List<Text> {
+  claim every id: Text { result.has(id) == @share_address(id, user_id) }
+
   address = @addresses.get(user_id) else return [user_id]
   @addresses.all_with_key(it => it.folded, unicode.name_key(address)).keys()
 }
@@ -324,7 +331,7 @@ pub fn State.note_address(edit self, user_id: Str, address: Str) {
 }
 
 // Whether they're the customer in an undecided case against that provider.
-fn State.is_opposing(self, user_id: Str, provider_id: Text?) -> Bool {
+pub fn State.is_opposing(self, user_id: Str, provider_id: Text?) -> Bool {
   @cases.all_with_key(it => it.customer, user_id).values().any(stored => {
     inside(stored).decision is none and inside(stored).provider.id == provider_id
   })
@@ -408,10 +415,12 @@ fn all_undecided(
   })
 }
 
-fn State.line_about(self, tx: saved_state.Tx, agent_id: Str, how: AgentChange) -> Event {
+pub fn State.line_about(self, tx: saved_state.Tx, agent_id: Str, how: AgentChange) -> Event {
   what = Happening.agent_changed(how, @names.get(agent_id) else "")
   Event { at: tx.now, by: @names.get(tx.user_id) else "", what }
 }
+
+pub spec fn State.saved_case(self, id: Str) -> Case? { inside(try @cases.row(id)) }
 
 fn inside(stored: Private<Case>) -> read Case {
   stored.read(private_rows.read_as(stored.owner)) else panic("its owner can read any row")
