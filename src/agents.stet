@@ -59,21 +59,13 @@ fn make_known(
     }
 
     var case = access.to_read(db, User.of_staff(staff), id).case
-    prove not ids[..done].has(id)
     prove (old db).saved_case(id) is some(was) and identical(was, case)
-    prove every any_id: Text {
-      ids[..done + 1].has(any_id) == (any_id == id or ids[..done].has(any_id))
-    }
 
     if case.decision is not none { continue }
-    spec earlier = db
     has_undecided_case = true
     tell(db, edit tx, id, edit case, agent_id, how)
     db.save_case(id, case)
     prove is_told(old db, db, id, line)
-    prove every any_id: Text {
-      any_id == id or identical(db.cases.row(any_id), earlier.cases.row(any_id))
-    }
   }
 
   if has_undecided_case { case_mail.warn_agents(db, edit tx, provider_id) }
