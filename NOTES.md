@@ -1,7 +1,7 @@
 # Notes
 
 ## Open questions
-- **Should a side be told of a case about the same phone number that isn't its own?** A number can pass to another customer, or move to another provider. Today rule 1 wins: such a case isn't listed for them, and gives them no warning. So an officer's list can be longer than a side's.
+- **Should a side get seven days when it comes to be able to sign in some other way?** Today only a new agent gives it that. An agent or a customer who is enabled, or who accepts an invitation, after the due date can be closed out at once, and one who was disabled missed the case's mail.
 
 ## Settled questions
 The brief left these open, and the owner has kept these answers.
@@ -15,6 +15,7 @@ The brief left these open, and the owner has kept these answers.
 - **Can the officer uphold part of a disputed period?** Yes. They give one to ten stretches of it in which service was down or the pause is allowed, and a reason. In the rest of it, service was working or the pause is refused.
 - **May a side read the other's account before submitting its own?** Yes. Everyone on a case sees all of it.
 - **If someone is made an officer or an admin after being invited, when do their seven days start?** When they were invited. So a link that's older than that stops working as they get the role, and an admin has to invite them again.
+- **Should a side be told of a case about the same phone number that isn't its own?** No, since a number can pass to another customer, or move to another provider. Such a case isn't listed for them, and gives them no warning. So an officer's list can be longer than a side's.
 - **Which currency?** US dollars.
 
 ## Who may see and do what

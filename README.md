@@ -11,9 +11,10 @@ Both need Node 22.15 or later, and the tests of printing and layout need Chromiu
 Of every change that's saved. These rules are in `State.rules`, and are checked on every save too:
 - A case is opened empty and is never deleted, and nothing in it changes once it's decided. It keeps its sides, its time zone and its history. Every change adds to that history, except an edit to a draft.
 - Only a side changes its own account or its files, and only while that's a draft. Only that side submits it, and only the case's officer closes or reopens it.
-- No account is closed until the due date has ended in the case's time zone, and no due date is set to a day that has ended.
+- No account is closed until the due date has ended in the case's time zone, and no due date is set to a day that has ended. Nor is the provider's closed until any later day that the history gave it has ended. That a new agent is given that day is only tested.
 - Opening a case, reopening an account and bringing a due date forward each leave a due date that's at least seven days after today in that time zone.
-- Only the case's own officer sets its terms, rules or decides, and not if they're its customer or its provider's agent. When an agent leaves, that's recorded, and they can never judge the provider's cases that were opened before then.
+- Only the case's own officer sets its terms, rules or decides, and not if they're its customer or its provider's agent. When an agent leaves, that's recorded, and no sign-in with the same saved email address can ever judge the provider's cases that were opened before then. A saved address is never changed or forgotten.
+- When a provider gains or loses an agent, the same change adds a line to the history of each undecided case against it, with that agent's name and who did it. Whether it says "removed" or "withdrew" is only tested.
 - The customer in an undecided case can't add or remove an agent of its provider. Finding that customer's cases is only tested.
 - A ruling is made only once both accounts are in, and only on one of their disputes. No dispute gets two.
 - A ruling in part has a reason, and up to ten stretches inside its dispute. They don't overlap or touch each other, and they leave some of the dispute out.
@@ -52,6 +53,8 @@ Of reading:
 - The rules are about changes, so they don't go back over what an earlier release saved. In particular, nothing is known of an agent who was removed before leavings were recorded. Nor is the address of one whose invitation an earlier release withdrew, since it didn't keep that. Such a person can still come back as an officer and judge their provider's older cases, so ask a new officer whom they've acted for.
 
 ## What's checked on every save, and not proved
+Each saved address is that of its sign-in, and nobody becomes an agent or changes a case unless theirs is saved.
+
 No change makes a provider's agent an officer, or an officer an agent. An earlier release allowed the first, so after upgrading, see that nobody on the Providers screen is an officer on the People screen.
 
 ## What's only tested
@@ -64,6 +67,9 @@ No change makes a provider's agent an officer, or an officer an agent. An earlie
 - How unpaid time is split into grace and pauses, a case's stage, and which notes and which lapse are beside a dispute.
 - That a ruling which an earlier release saved counts as made at its present worth, and that a due date which it set with less notice still leaves seven days.
 - That only a case's officer can try a ruling in part, and which stretches are refused, and why.
+- That a change of agents is mailed to the others, and that a new agent is mailed their cases and gets seven days if nobody on that side could sign in. Generated steps are run against a plain model for the last two.
+- That a case's times read as they were typed. The compiler keeps the page from calling the functions that go by the browser's time zone data.
+- That no reason is lost between the box beside a dispute and the form for a ruling in part.
 - How long an invitation lasts, and what the case and its history say when nobody on a side can sign in.
 - Old screens, simultaneous changes, lost replies, crashes and restarts.
 - The whole page, including how it shows the figures and draws the timelines. That no marker or date covers another is measured in Chromium, at the widths of a desktop, two phones and A4 paper.
@@ -77,6 +83,9 @@ The app can't know who owns an email address. So an officer can make a second ad
 Evidence is shared as it was uploaded, so a photo may say where it was taken.
 
 ## Limits
+- Addresses are compared without regard to capitals. Any other way of writing one, such as with a +tag, counts as another address. The address of a withdrawn invitation is kept for good.
+- A change of agents saves each of the provider's undecided cases, and other changes wait for it. With 20,000 of them, that took about a second.
+- Times are saved as instants. If a later release corrects a zone's past, a time in that zone moves with it.
 - When the clocks go back, a time in the repeated hour means its first occurrence. An outage that starts or ends in the second can be paid up to an hour wrong.
 - A customer's address can't be corrected. A case under a wrong one has to be dismissed and opened anew, with that sign-in disabled, since whoever has the address could still read it.
 - Phone numbers are compared by their digits alone, with no guess at country or area codes. So cases about 555-0142 and 1-555-0142 don't list each other, and neither warns of the other's award. An officer can amend an undecided case's number to match.
@@ -90,9 +99,10 @@ Evidence is shared as it was uploaded, so a photo may say where it was taken.
 | What its figures are proved to be | src/merits.stet and pricing_proofs.stet |
 | What's saved, and how it may change | src/case.stet, case_rules.stet and state.stet, and old_cases.stet for earlier releases' |
 | Who may do what | src/access.stet, and privacy.stet for what outsiders learn |
+| Adding and removing agents | src/agents.stet |
 | The other cases about a number | src/other_cases.stet and phone.stet, and site/src/other_cases_list.stet |
 | What the page calls | src/intake.stet, statements.stet, judging.stet and the others in routes.stet |
-| The page | site/src/app.stet and case_screen.stet |
+| The page | site/src/app.stet and case_screen.stet, with clocks.stet for the times |
 | The timelines | site/src/timelines.stet, with scale.stet for the breaks, and markers.stet and fitting.stet for the labels |
 
 The page uses Stet's look, data table, uploads, icons, dialogs, toasts, tabs, menus, tooltips, drafts and combobox. It leaves out extra/zoomable, which scales a whole picture, since a timeline has to stretch along time alone and redraw its ticks. It leaves out extra/diff_view, which compares text, and not times. It leaves out widgets/relative_time, whose tooltip gives the time by the browser's clocks, and not the case's. The other cases about a number are a plain list and not a data table, since they're few and have one order, and a search or a page could hide a warning.
@@ -100,7 +110,7 @@ The page uses Stet's look, data table, uploads, icons, dialogs, toasts, tabs, me
 ## Putting it online
 Stet's pages are experimental.
 
-For a hosting service, run `stet release --verify --target x86_64-linux-gnu` and then `stet deploy docker`, which adds a Dockerfile and out/backup. Ship everything in out/, and give it these settings. `stet doc DEPLOY BACKUPS` has the rest. Back up before you upgrade from a release that had no rulings in part, since that one won't start on the newer data. If its rulings didn't lapse either, the first start prices the saved rulings, which can take some seconds.
+For a hosting service, run `stet release --verify --target x86_64-linux-gnu` and then `stet deploy docker`, which adds a Dockerfile and out/backup. Ship everything in out/, and give it these settings. `stet doc DEPLOY BACKUPS` has the rest. Back up before you upgrade from a release whose histories didn't tell of agents, since that one won't start on the newer data. If its rulings didn't lapse either, the first start prices the saved rulings, which can take some seconds.
 - HOST=0.0.0.0 serves other machines, and PORT is 8080 by default. HOSTS lists the names that people call it by, separated by commas, such as notes.example.com or a router's nas.lan or nas.fritz.box. The server refuses any other, apart from an address or a local name such as localhost.
 - STET_BEHIND_PROXY=https says that a proxy in front of it handles TLS. With no proxy, as on a local network, set it to `none`. Passwords and cookies then travel unencrypted.
 - DATA is the folder that it saves in, which has to be on a disk that lasts. After the first start, set DATA_THERE=1, so that it won't start empty if that disk is missing. Back it up with `out/backup --from FOLDER --to NEW_FOLDER`, and never with cp.
