@@ -296,8 +296,25 @@ pub fn State.actor(self, user_id: Str, rank: Int) -> Actor {
     id: user_id,
     is_officer: rank >= Role.officer.rank(),
     employer: @employers.get(user_id),
-    departures: @sign_ins_of(user_id).flat_map(id => @departures_of(id)),
+    departures: @departures_of_address(user_id),
   }
+}
+
+// With `flat_map` in place of the loop, the proofs of `State.rules` look inside this, and run out.
+fn State.departures_of_address(self, user_id: Str) -> List<Departure> {
+  claim @are_departures_of_address(result, user_id)
+
+  ids = @sign_ins_of(user_id)
+  var found = List<Departure>()
+  for done, id in ids {
+    invariant every left: Departure {
+      found.has(left) == any i in 0..done { (@departures.row(ids[i]) else []).has(left) }
+    }
+
+    found.append(@departures_of(id))
+  }
+
+  found
 }
 
 // They're those of every sign-in that has had this one's address, and no others.
