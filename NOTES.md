@@ -1,8 +1,5 @@
 # Notes
 
-## Open questions
-- **Should a side get seven days when it comes to be able to sign in some other way?** Today only a new agent gives it that. An agent or a customer who is enabled, or who accepts an invitation, after the due date can be closed out at once, and one who was disabled missed the case's mail.
-
 ## Settled questions
 The brief left these open, and the owner has kept these answers.
 - **May a provider's former agent judge its cases?** Not those that were opened before they left, whether or not they wrote in them. They may judge later ones at once, even about an outage from their own time there.
@@ -85,12 +82,12 @@ The brief left these open, and the owner has kept these answers.
 - A printout has the whole of each timeline, and once the case is decided, every ruling. The accounts or the history follow if that tab is open.
 - A customer or an agent who is new is invited by email. An invitation lasts 30 days. One to a case's customer can't be withdrawn.
 - If the person is an officer or an admin when they use it, an invitation works only for seven days from when they were last invited. Asking for a new link doesn't add to that. Every invitation's mail gives both limits, since the role can change after it's sent. One that an earlier release sent counts from when they were first invited.
-- While an undecided case has a draft account and nobody on that side can sign in, it tells officers so, and why: the invitation isn't accepted, the sign-in is disabled, or the provider has no agent. A side isn't told, even if they're an officer.
+- While an undecided case has a draft account and nobody on that side can sign in, it tells officers so, and why: the invitation isn't accepted, the sign-in is disabled, or the provider has no agent. The page hides that from a side, but one who is an officer can still ask the server.
 - The case's officer can send an unaccepted invitation again from there, which ends the old link. Only an admin can if that person was invited as an officer.
 - Such an account can still be closed when it's late. The confirmation warns of it, and the history says that nobody on that side could sign in.
 - Someone who is both a case's customer and its provider's agent acts as the customer in it.
 - When an agent is added or removed, or their invitation is withdrawn, each undecided case against that provider gets a line in its history, with the name on the agent's sign-in and who did it. Adding someone who is already its agent adds no line.
 - If there's any such case, everyone who was the provider's agent just before gets one email that its agents have changed, with no names and no case's number. That includes the one who left, one who hasn't accepted, and one who is disabled, who gets no other mail.
 - A new agent gets an email for each undecided case in which the provider's account is a draft, with its last day, or that it's overdue. If nobody on that side could sign in just before, that account can't be closed until the seventh day after has ended in the case's time zone. Neither holds of a case in which the new agent is the customer.
-- If that seventh day is later than the provider had, the history records it, and the case tells everyone while that account is a draft. The due date and the customer's time stay as they were. Adding the same agent again gives no more time, and nor does enabling one, or their accepting an invitation.
+- If that seventh day is later than the provider had, the history records it, and the case tells everyone while that account is a draft. The due date and the customer's time stay as they were. Adding the same agent again gives no more time, and nor does enabling an agent or a customer, or their accepting an invitation, even after the due date.
 - Both sides get an email when a case is opened, amended or decided, and a side gets one when its account is closed or reopened. The officer gets one when the last account is submitted. An email about a case has its number and a link, and no names or amounts. One about an opening, a reopening or a changed due date gives that date.
