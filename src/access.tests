@@ -47,17 +47,17 @@ test "nothing tells another customer or a rival provider what's in a case" with 
   set_time_limit(5m)
   two_worlds.run(play, worlds => {
     (desk, bo, rival) = (new_desk(), joined("bo"), joined("rival"))
-    provider_id = desk.olga.send(Server.providers.add("Acme"))
+    provider_id = desk.add_provider("Acme")
     desk.olga.send(Server.providers.add_agent(provider_id, "rival", "rival@example.com"))
-    id = desk.olga.send(Server.intake.open(complaint_by("bo", provider_id), usual_particulars()))
+    bos = desk.another_case(customer: "bo", against: provider_id)
     outage = during(:outage, "08:00", "12:00", "We were away")
     _ = worlds.secretly(
       owner: desk.ann,
       outsiders: [bo, rival, anonymous()],
       () => desk.ann.post_call(Server.statements.add(desk.id, outage)),
     )
-    write_and_submit(Desk { ..desk, id }, bo)
-    try_to_act_as_officer(Desk { ..desk, id }, [bo, rival])
+    write_and_submit(bos, bo)
+    try_to_act_as_officer(bos, [bo, rival])
     try_to_act_as_officer(desk, [bo, rival])
   })
 }
@@ -67,7 +67,7 @@ test "nothing tells another customer or a rival provider that a case has been op
   set_time_limit(5m)
   two_worlds.run(play, worlds => {
     (desk, _) = (new_desk(), joined("bo"))
-    acme = desk.olga.send(Server.providers.add("Acme"))
+    acme = desk.add_provider("Acme")
     _ = worlds.secretly(
       owner: desk.olga,
       outsiders: [desk.ann, desk.pat, anonymous()],

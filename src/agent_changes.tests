@@ -4,8 +4,7 @@ import tasks
 import test_tabs { css }
 import server/scenarios { Checkpoint, anonymous, checkpoint, wait }
 import ./account { joined, mail_to, mailed_code, signed_in }
-import ./desk { Desk, complaint_by, during, new_desk, usual_particulars, whole_case }
-import ./intake
+import ./desk { Desk, during, new_desk, whole_case }
 import ./judging
 import ./main { play }
 import ./people { id_of }
@@ -14,11 +13,6 @@ import ./reset
 import ./statements
 
 with scenarios, test_tabs
-
-pub fn case_against(desk: Desk, provider_id: Str) -> Desk {
-  id = desk.olga.send(Server.intake.open(complaint_by("ann", provider_id), usual_particulars()))
-  Desk { ..desk, provider_id, id }
-}
 
 fn dismiss(desk: Desk) {
   desk.olga.send(Server.judging.dismiss(desk.id, whole_case(desk.file()), "Withdrawn."))
@@ -31,8 +25,8 @@ fn warnings_to(name: Str, since: Checkpoint) -> List<Text> {
 test "an officer who acts for the provider through a second address is seen to have added it" {
   play(() => {
     desk = new_desk()
-    (second, decided) = (case_against(desk, desk.provider_id), case_against(desk, desk.provider_id))
-    west = case_against(desk, desk.olga.send(Server.providers.add("West")))
+    (second, decided) = (desk.another_case(), desk.another_case())
+    west = desk.another_case(against: desk.add_provider("West"))
     dismiss(decided)
     desk.pat.send(Server.statements.add(desk.id, during(:outage, "08:00", "12:00")))
     wait(1m)
@@ -84,7 +78,7 @@ type Errand = add | add_again | remove | remove_again | withdraw | withdraw_anot
 test "everyone who was an agent just before gets one mail, if they change during a case" {
   play(() => {
     (desk, _) = (new_desk(), joined("dee"))
-    (olga, west) = (desk.olga, desk.olga.send(Server.providers.add("West")))
+    (olga, west) = (desk.olga, desk.add_provider("West"))
     for (name, employer) in [("dee", desk.provider_id), ("ivy", desk.provider_id), ("al", west)] {
       olga.send(Server.providers.add_agent(employer, name, "{name}@example.com"))
     }

@@ -2,10 +2,7 @@ import calls { Edit }
 import server/scenarios { Checkpoint, checkpoint, wait }
 import ../share/record { Particulars }
 import ./account { mail_to }
-import ./desk {
-  Desk, complaint_by, decided_desk, disputed_desk, march, new_desk, usual_particulars, wait_until,
-}
-import ./intake
+import ./desk { decided_desk, disputed_desk, march, new_desk, wait_until }
 import ./main { play }
 import ./procedure
 
@@ -72,8 +69,7 @@ test "an agent who is the customer in a case is mailed only as its customer" {
     desk = new_desk()
     wait(1m)
     since = checkpoint()
-    opening = Server.intake.open(complaint_by("pat", desk.provider_id), usual_particulars())
-    own = Desk { ..desk, id: desk.olga.send(opening) }
+    own = desk.another_case(customer: "pat")
     wait_until(march(9))
     desk.olga.send(Server.procedure.close(own.id, own.revision(), :provider))
     wait(1m)

@@ -4,23 +4,17 @@ import tzdata
 import zone
 import server/scenarios { wait }
 import ./account { sign_in_by_form }
-import ./desk { Desk, between, complaint_by, new_desk, usual_particulars }
-import ./intake { Complaint }
+import ./desk { between, new_desk }
 import ./local_time
 import ./main { play }
 
 with scenarios, test_tabs
 
-fn case_in(time_zone: Str, desk: Desk) -> Desk {
-  complaint = Complaint { ..complaint_by("ann", desk.provider_id), time_zone }
-  Desk { ..desk, id: desk.olga.send(Server.intake.open(complaint, usual_particulars())) }
-}
-
 // Chromium 156 has Havana an hour further west on that day than the server does. Measuring the
 // bar is what makes this run there.
 test "an outage in Havana is shown, ruled on and printed as it was typed" {
   play(() => {
-    desk = case_in("America/Havana", new_desk())
+    desk = new_desk().another_case(time_zone: "America/Havana")
     desk.submit(desk.ann, [between(:outage, "2026-12-20T08:00", "2026-12-20T12:00")])
     desk.submit(desk.pat, [])
     tab = desk.olga.open_tab("/cases/{desk.id}")
@@ -62,7 +56,7 @@ test "every time on a case goes by its line's clocks, wherever the reader is" {
       ("Asia/Kathmandu", "2000-01-01", "Jan 1, 2000", "Mar 1, 2027, 2:45 PM"),
       ("Pacific/Pago_Pago", "2027-02-20", "Feb 20, 2027", "Feb 28, 2027, 10:00 PM"),
     )
-    desk = case_in(time_zone, new_desk())
+    desk = new_desk().another_case(time_zone: time_zone)
     desk.submit(desk.ann, [between(:outage, "{day}T01:15", "{day}T23:45")])
     desk.submit(desk.pat, [])
     tab = open_blank_tab()

@@ -44,6 +44,31 @@ pub fn new_desk() -> Desk {
   Desk { olga, ann, pat, provider_id, id }
 }
 
+// Olga opens it, and it's Ann's against this desk's provider unless the call says otherwise.
+pub fn Desk.another_case(
+  self,
+  customer: Str = "ann",
+  against: Text? = none,
+  subject: Str = "No dial tone",
+  line: Str = "555-0142",
+  due: time.Date = march(8),
+  time_zone: Str = "America/New_York",
+) -> Desk {
+  provider_id = against else @provider_id
+  complaint = Complaint { ..complaint_by(customer, provider_id), time_zone }
+  particulars = Particulars { ..usual_particulars(), subject, line, due }
+  Desk { ..self, provider_id, id: @olga.send(Server.intake.open(complaint, particulars)) }
+}
+
+// Returns its id.
+pub fn Desk.add_provider(self, name: Str) -> Text { @olga.send(Server.providers.add(name)) }
+
+// Ann's case is against West, which has no agent.
+pub fn west_desk() -> Desk {
+  first = new_desk()
+  first.another_case(against: first.add_provider("West"))
+}
+
 // This goes to early in the morning of that day in New York.
 pub fn wait_until(day: time.Date) { wait(day.start_of_day() + 10h - Clock.now()) }
 

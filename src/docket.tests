@@ -1,8 +1,7 @@
 import test_tabs { css }
 import server/scenarios
 import ./account { joined, signed_in }
-import ./desk { Desk, complaint_by, decided_desk, during, new_desk, usual_particulars }
-import ./intake
+import ./desk { decided_desk, during, new_desk }
 import ./main { play }
 import ./people { id_of }
 import ./providers
@@ -12,8 +11,7 @@ with scenarios
 test "each side lists only its own cases, and an agent only while they're one" {
   play(() => {
     (desk, bo) = (new_desk(), joined("bo"))
-    rival = desk.olga.send(Server.providers.add("Acme"))
-    other_id = desk.olga.send(Server.intake.open(complaint_by("bo", rival), usual_particulars()))
+    other_id = desk.another_case(customer: "bo", against: desk.add_provider("Acme")).id
     expect desk.ann.send(Server.docket.list()).map(it => it.id) == [desk.id]
     expect desk.pat.send(Server.docket.list()).map(it => it.id) == [desk.id]
     expect bo.send(Server.docket.list()).map(it => it.id) == [other_id]
@@ -27,9 +25,7 @@ test "each side lists only its own cases, and an agent only while they're one" {
 test "an agent's complaint against their own company is listed once" {
   play(() => {
     desk = new_desk()
-    _ = desk.olga.send(
-      Server.intake.open(complaint_by("pat", desk.provider_id), usual_particulars())
-    )
+    _ = desk.another_case(customer: "pat")
     expect desk.pat.send(Server.docket.list()).size == 2
   })
 }
@@ -37,10 +33,9 @@ test "an agent's complaint against their own company is listed once" {
 test "the list shows each case's amounts and their totals, with your turn first" with test_tabs {
   play(() => {
     first = decided_desk()
-    opening = Server.intake.open(complaint_by("ann", first.provider_id), usual_particulars())
-    second = Desk { ..first, id: first.olga.send(opening) }
+    second = first.another_case()
     second.submit(first.pat, [during(:outage, "08:00", "10:00")])
-    third = Desk { ..first, id: first.olga.send(opening) }
+    third = first.another_case()
     third.submit(first.ann, [during(:outage, "08:00", "12:00")])
 
     tab = first.ann.open_tab("/")

@@ -4,8 +4,7 @@ import test_tabs { css }
 import server/scenarios { anonymous, checkpoint, kill, start, wait }
 import ./account { joined, mailed_code, signed_in }
 import ./case_file
-import ./desk { Desk, complaint_by, during, new_desk, usual_particulars }
-import ./intake
+import ./desk { Desk, during, new_desk }
 import ./main { play }
 import ./people { Person, id_of, invited }
 import ./procedure
@@ -16,18 +15,13 @@ with scenarios, test_tabs
 
 const refusal = "You can't judge a case that you've been a side in."
 
-fn another_case(desk: Desk) -> Desk {
-  opening = Server.intake.open(complaint_by("ann", desk.provider_id), usual_particulars())
-  Desk { ..desk, id: desk.olga.send(opening) }
-}
-
 type Twist = plain | removed_first | capitals | joins | made_first_admin | restart
 
 test "an agent whose invitation was withdrawn comes back as an officer, and can only read the case" {
   play(() => {
     (first, admin, twist) = (new_desk(), signed_in("admin"), each(Twist.all))
     admin.send(Server.providers.add_agent(first.provider_id, "quinn", "quinn@example.com"))
-    desk = another_case(first)
+    desk = first.another_case()
     desk.submit(desk.ann, [during(:outage, "08:00", "12:00")])
     desk.submit(desk.pat, [])
 
@@ -59,7 +53,7 @@ test "an agent whose invitation was withdrawn comes back as an officer, and can 
     expect quinn.send(Server.procedure.take_over(desk.id, desk.revision())) fails e
       and e.message == refusal
 
-    later = another_case(first)
+    later = first.another_case()
     quinn.send(Server.procedure.take_over(later.id, later.revision()))
   })
 }
@@ -123,8 +117,8 @@ fn make(move: Move, desk: Desk, provider_ids: [Text], edit cases: List<Watched>)
       _ = admin.post_call(Server.people.set_role(id, if is_officer { :officer } else { :member }))
     :open_case(which, is_customer) => {
       provider_id = provider_ids[Int(which)]
-      complaint = complaint_by(if is_customer { "quinn" } else { "ann" }, provider_id)
-      case_id = admin.send(Server.intake.open(complaint, usual_particulars()))
+      customer = if is_customer { "quinn" } else { "ann" }
+      case_id = desk.another_case(customer: customer, against: provider_id).id
       cases.push(Watched { id: case_id, provider_id, has_been_a_side: is_customer })
     }
     :restart => {
@@ -150,7 +144,7 @@ test "whatever an address has been through, it can take over just the cases that
   set_time_limit(3m)
   play(() => {
     desk = Desk { ..new_desk(), olga: signed_in("admin") }
-    provider_ids: List<Text> = [desk.provider_id, desk.olga.send(Server.providers.add("West"))]
+    provider_ids: List<Text> = [desk.provider_id, desk.add_provider("West")]
     var cases: List<Watched> = [
       Watched { id: desk.id, provider_id: desk.provider_id, has_been_a_side: false },
     ]

@@ -12,9 +12,7 @@ with scenarios
 test "a customer who is new is invited, and finds their case when they accept" {
   play(() => {
     (desk, since) = (new_desk(), checkpoint())
-    id = desk.olga.send(
-      Server.intake.open(complaint_by("bo", desk.provider_id), usual_particulars())
-    )
+    id = desk.another_case(customer: "bo").id
     expect desk.olga.send(Server.people.withdraw(id_of(desk.olga, "bo"))) fails e
       and e.message.starts_with("They're the customer in a case.")
 

@@ -1,8 +1,7 @@
 import test_tabs { open_tab }
 import server/scenarios { anonymous, checkpoint, kill, start, wait }
 import ./account { mail_to, mailed_code, signed_in }
-import ./desk { complaint_by, march, new_desk, usual_particulars, wait_until }
-import ./intake
+import ./desk { march, new_desk, wait_until }
 import ./main { play }
 import ./people { id_of, invited }
 import ./reset
@@ -32,9 +31,7 @@ test "an officer's or an admin's invitation ends after a week, and a customer's 
     with scenarios, test_tabs {
   play(() => {
     (desk, since) = (new_desk(), checkpoint())
-    _ = desk.olga.send(
-      Server.intake.open(complaint_by("bo", desk.provider_id), usual_particulars())
-    )
+    _ = desk.another_case(customer: "bo")
     (bos, ottos, adas) = (mailed_code("bo", since), invite("otto", :officer), invite("ada", :admin))
     wait_until(march(7))
     expect gets_in("otto", ottos)

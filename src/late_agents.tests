@@ -6,8 +6,7 @@ import server/scenarios { Checkpoint, anonymous, checkpoint, kill, start, wait }
 import ../share/dispute { Side }
 import ../share/record { Particulars }
 import ./account { joined, mail_to, signed_in }
-import ./agent_changes { case_against }
-import ./desk { Desk, march, new_desk, wait_until }
+import ./desk { Desk, march, new_desk, wait_until, west_desk }
 import ./docket
 import ./local_time
 import ./main { play }
@@ -28,11 +27,6 @@ fn close(desk: Desk, side: Side) {
 fn mail_about(desk: Desk, name: Str, since: Checkpoint) -> List<Text> {
   wait(1m)
   mail_to(name, since).filter(it => it.contains(desk.id))
-}
-
-fn west_desk() -> Desk {
-  first = new_desk()
-  case_against(first, first.olga.send(Server.providers.add("West")))
 }
 
 type Absence = no_agent | disabled | never_accepted

@@ -1,11 +1,9 @@
 import test_tabs { BrowserTab, css }
 import server/scenarios { Checkpoint, anonymous, as_user, checkpoint, wait }
 import ../share/dispute { Side }
-import ../share/record { Particulars }
 import ./account { mailed_code, signed_in }
-import ./desk { Desk, complaint_by, march, new_desk, usual_particulars, wait_until, whole_case }
+import ./desk { Desk, march, new_desk, wait_until, whole_case }
 import ./case_file
-import ./intake
 import ./judging
 import ./main { play }
 import ./people { id_of }
@@ -14,18 +12,12 @@ import ./reset
 
 with scenarios, test_tabs
 
-fn open_for(desk: Desk, name: Str, provider_id: Str) -> Desk {
-  particulars = Particulars { ..usual_particulars(), due: march(15) }
-  id = desk.olga.send(Server.intake.open(complaint_by(name, provider_id), particulars))
-  Desk { ..desk, provider_id, id }
-}
-
 fn reasons(tab: BrowserTab) -> List<Text> { tab.texts(css(".lockout p")) }
 
 test "an invitation to a customer or an agent lasts for 30 days" {
   play(() => {
     (desk, since) = (new_desk(), checkpoint())
-    _ = open_for(desk, "bo", desk.provider_id)
+    _ = desk.another_case(customer: "bo", due: march(15))
     desk.olga.send(Server.providers.add_agent(desk.provider_id, "ivy", "ivy@example.com"))
     codes = [mailed_code("bo", since), mailed_code("ivy", since)]
 
@@ -41,7 +33,7 @@ test "an invitation to a customer or an agent lasts for 30 days" {
 test "the officer is told of a customer who never got in, invites them again, and is warned" {
   play(() => {
     first = new_desk()
-    desk = open_for(first, "bo", first.provider_id)
+    desk = first.another_case(customer: "bo", due: march(15))
     tab = desk.olga.open_tab("/cases/{desk.id}")
     expect reasons(tab) == ["bo (bo@example.com) hasn't accepted the invitation."]
 
@@ -67,7 +59,7 @@ test "the officer is told of a customer who never got in, invites them again, an
 test "the officer is told that a provider has no agent, until one is added" {
   play(() => {
     first = new_desk()
-    desk = open_for(first, "ann", first.olga.send(Server.providers.add("Acme")))
+    desk = first.another_case(against: first.add_provider("Acme"), due: march(15))
     tab = desk.olga.open_tab("/cases/{desk.id}")
     expect reasons(tab) == ["Acme has no agent to answer for it."]
 
@@ -111,7 +103,7 @@ test "the case, the confirmation and the history each say so just when a side ca
   set_time_limit(3m)
   play(() => {
     (first, since) = (new_desk(), checkpoint())
-    desk = open_for(first, "bo", first.olga.send(Server.providers.add("Acme")))
+    desk = first.another_case(customer: "bo", against: first.add_provider("Acme"), due: march(15))
     agent_names = List.filled_by(agents.size, i => "agent{i}")
     for name in agent_names + (if is_customer_an_agent { ["bo"] } else { [] }) {
       desk.olga.send(Server.providers.add_agent(desk.provider_id, name, "{name}@example.com"))
@@ -160,8 +152,8 @@ test "only a case's officer invites again from it, and only a side that could th
   play(() => {
     (first, admin) = (new_desk(), signed_in("admin"))
     admin.send(Server.people.invite("otto", "otto@example.com", :officer))
-    (desk, ottos) =
-      (open_for(first, "bo", first.provider_id), open_for(first, "otto", first.provider_id))
+    desk = first.another_case(customer: "bo", due: march(15))
+    ottos = first.another_case(customer: "otto", due: march(15))
     desk.olga.send(Server.providers.add_agent(desk.provider_id, "dee", "dee@example.com"))
     desk.olga.send(Server.people.set_disabled(id_of(admin, "dee"), true))
 
@@ -184,7 +176,7 @@ test "only a case's officer invites again from it, and only a side that could th
 test "an invitation that has expired is sent again, and lets its customer write" {
   play(() => {
     (first, since) = (new_desk(), checkpoint())
-    desk = open_for(first, "bo", first.provider_id)
+    desk = first.another_case(customer: "bo", due: march(15))
     expired = mailed_code("bo", since)
     wait(31 * 24h)
     expect anonymous().send(Server.reset.set_password(expired, "a-password")) fails _

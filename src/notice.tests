@@ -4,18 +4,11 @@ import time
 import server/scenarios { checkpoint, wait }
 import ../share/record { Particulars }
 import ./account { mail_to }
-import ./desk { Desk, complaint_by, disputed_desk, march, new_desk, usual_particulars, wait_until }
-import ./intake
+import ./desk { Desk, disputed_desk, march, new_desk, wait_until }
 import ./main { play }
 import ./procedure
 
 with scenarios
-
-fn open_due(desk: Desk, due: time.Date) -> Desk {
-  particulars = Particulars { ..usual_particulars(), due }
-  id = desk.olga.send(Server.intake.open(complaint_by("ann", desk.provider_id), particulars))
-  Desk { ..desk, id }
-}
 
 fn amend(desk: Desk, due: time.Date, subject: Str = "No dial tone") {
   was = desk.file().particulars
@@ -31,14 +24,14 @@ test "a case is opened with seven days' notice, by the calendar where the line i
   play(() => {
     desk = new_desk()
     wait(each(0h, 19h))  // Then it's March 2 in UTC, but 23:00 on March 1 in New York.
-    expect open_due(desk, march(7)) fails e and is_too_soon(e)
-    expect open_due(desk, march(8)).file().particulars.due == march(8)
+    expect desk.another_case(due: march(7)) fails e and is_too_soon(e)
+    expect desk.another_case(due: march(8)).file().particulars.due == march(8)
   })
 }
 
 test "a due date is brought forward only with seven days' notice, and both sides are mailed it" {
   play(() => {
-    desk = open_due(new_desk(), march(20))
+    desk = new_desk().another_case(due: march(20))
     for day in [1, 7] { expect amend(desk, march(day)) fails e and is_too_soon(e) }
 
     wait(1m)

@@ -4,10 +4,8 @@ import ../share/record { Event, Particulars }
 import ./account { joined, signed_in }
 import ./case { Party }
 import ./desk {
-  Desk, complaint_by, decided_desk, during, gap_desk, new_desk, on_the_20th, usual_particulars,
-  whole_case,
+  Desk, decided_desk, during, gap_desk, new_desk, on_the_20th, usual_particulars, whole_case,
 }
-import ./intake { Complaint }
 import ./judging
 import ./main { play }
 import ./people { id_of }
@@ -23,16 +21,6 @@ pub fn case_a() -> Desk {
   for side in [desk.ann, desk.pat] { desk.submit(side, [during(:outage, "08:00", "12:00")]) }
   desk.decide()
   desk
-}
-
-// Opens another case of Ann's against Northline.
-pub fn another(desk: Desk, line: Str) -> Desk {
-  opened(desk, complaint_by("ann", desk.provider_id), line)
-}
-
-pub fn opened(desk: Desk, complaint: Complaint, line: Str) -> Desk {
-  particulars = Particulars { ..usual_particulars(), subject: "Line dead", line }
-  Desk { ..desk, id: desk.olga.send(Server.intake.open(complaint, particulars)) }
 }
 
 pub fn amend_line(desk: Desk, line: Str) {
@@ -55,7 +43,7 @@ fn paid(desk: Desk) -> List<Int> { listed(desk, desk.ann).map(it => it.minutes_p
 test "everyone on a case is told of another about the same number" {
   play(() => {
     a = case_a()
-    b = another(a, "555 0142")
+    b = a.another_case(subject: "Line dead", line: "555 0142")
     for reader in [b.ann, b.pat, b.olga] {
       expect listed(b, reader) == [
         OtherCase {
@@ -83,17 +71,17 @@ test "numbers match by their digits alone, and one with none matches nothing" {
   play(() => {
     a = case_a()
     for line in ["555-0143", "1-555-0142", "555-0124", "555-014", "unknown", "unknown"] {
-      expect ids(another(a, line), a.olga) == []
+      expect ids(a.another_case(line: line), a.olga) == []
     }
 
-    expect ids(another(a, "(555) 0142"), a.olga) == [a.id]
+    expect ids(a.another_case(line: "(555) 0142"), a.olga) == [a.id]
   })
 }
 
 test "amending a number changes which cases match, and that outlasts a restart" {
   play(() => {
     a = case_a()
-    (moved, left) = (another(a, "555-0143"), another(a, "555-0143"))
+    (moved, left) = (a.another_case(line: "555-0143"), a.another_case(line: "555-0143"))
     expect ids(moved, a.ann) == [left.id]
     amend_line(moved, "555-0142")
     if each(false, true) {
@@ -108,7 +96,7 @@ test "amending a number changes which cases match, and that outlasts a restart" 
 test "the last case opened comes first, whichever changed last, and none lists itself" {
   play(() => {
     desk = new_desk()
-    cases = List.filled_by(6, _ => another(desk, "555-0199"))
+    cases = List.filled_by(6, _ => desk.another_case(line: "555-0199"))
     amend_line(cases[1], "555 0199")
     for this in cases {
       expect ids(this, desk.ann) == cases.reversed().map(it => it.id).filter(id => id != this.id)
@@ -136,10 +124,10 @@ test "a case from a release that saved no time of opening is placed by its histo
 test "a side isn't told of a case about the same number that isn't its own" {
   play(() => {
     (a, bo, rival) = (case_a(), joined("bo"), joined("rival"))
-    acme = a.olga.send(Server.providers.add("Acme"))
+    acme = a.add_provider("Acme")
     a.olga.send(Server.providers.add_agent(acme, "rival", "rival@example.com"))
-    passed_on = opened(a, complaint_by("bo", a.provider_id), "555-0142")
-    moved = opened(a, complaint_by("ann", acme), "555-0142")
+    passed_on = a.another_case(customer: "bo")
+    moved = a.another_case(against: acme)
     expect ids(a, a.ann) == [moved.id] and ids(a, a.pat) == [passed_on.id]
     expect ids(passed_on, bo) == [] and ids(moved, rival) == []
     for officer in [a.olga, signed_in("admin")] {
@@ -153,7 +141,7 @@ test "a side isn't told of a case about the same number that isn't its own" {
 test "an agent who leaves is no longer told of the provider's cases from a case of their own" {
   play(() => {
     a = case_a()
-    own = opened(a, complaint_by("pat", a.provider_id), "555-0142")
+    own = a.another_case(customer: "pat")
     expect ids(own, a.pat) == [a.id]
     a.olga.send(Server.providers.remove_agent(a.provider_id, id_of(a.olga, "pat")))
     expect ids(own, a.pat) == []
@@ -163,7 +151,7 @@ test "an agent who leaves is no longer told of the provider's cases from a case 
 test "time paid counts both drafts, each minute once, and doesn't stop a second award" {
   play(() => {
     a = case_a()
-    (b, first) = (another(a, "555 0142"), a.file())
+    (b, first) = (a.another_case(line: "555 0142"), a.file())
     enter(b, b.ann, [during(:outage, "10:00", "15:00")])
     expect paid(b) == [120]
     enter(b, b.pat, [during(:outage, "08:00", "11:00")])
@@ -180,7 +168,7 @@ test "time paid counts both drafts, each minute once, and doesn't stop a second 
 
 test "the other case's grace period, the time after it and a pause here weren't paid" {
   play(() => {
-    desk = another(case_a(), "555-0142")
+    desk = case_a().another_case()
     enter(desk, if each(true, false) { desk.ann } else { desk.pat }, [
       during(:outage, "08:00", "09:00"),
       during(:outage, "12:00", "13:00"),
@@ -195,7 +183,7 @@ test "a ruling in part counts once its case is decided, and never if that's dism
     c = gap_desk()
     amend_line(c, "555-0177")
     c.rule_in_part(0, [on_the_20th("10:00", "12:00")])
-    d = another(c, "555-0177")
+    d = c.another_case(line: "555-0177")
     enter(d, d.ann, [during(:outage, "11:00", "20:00")])
     expect listed(d, d.ann).map(it => (it.stage, it.award, it.minutes_paid)) == [(:ruling, none, 0)]
 
@@ -214,8 +202,7 @@ test "a ruling in part counts once its case is decided, and never if that's dism
 test "a minute is the same moment in both cases, whatever their time zones" {
   play(() => {
     a = case_a()
-    in_chicago = Complaint { ..complaint_by("ann", a.provider_id), time_zone: "America/Chicago" }
-    desk = opened(a, in_chicago, "555-0142")
+    desk = a.another_case(time_zone: "America/Chicago")
     enter(desk, desk.ann, [during(:outage, "10:00", "14:00")])
     expect paid(desk) == [60]
   })
@@ -224,7 +211,7 @@ test "a minute is the same moment in both cases, whatever their time zones" {
 test "a pause that was allowed there wasn't paid, and a pause or a ruling here takes nothing off" {
   play(() => {
     first = decided_desk()
-    desk = another(first, "555-0142")
+    desk = first.another_case()
     desk.submit(desk.ann, [during(:outage, "08:00", "16:00"), during(:pause, "09:00", "10:00")])
     desk.submit(desk.pat, [])
     for index, is_upheld in [false, true] { desk.rule(index, is_upheld) }
@@ -235,10 +222,10 @@ test "a pause that was allowed there wasn't paid, and a pause or a ruling here t
 test "each listed case has its own total" {
   play(() => {
     a = case_a()
-    b = another(a, "555-0142")
+    b = a.another_case()
     for side in [b.ann, b.pat] { b.submit(side, [during(:outage, "10:00", "11:01")]) }
     b.decide()
-    desk = another(a, "555-0142")
+    desk = a.another_case()
     enter(desk, desk.pat, [during(:outage, "00:00", "23:00"), during(:outage, "09:30", "11:30")])
     expect paid(desk) == [1, 180]
   })

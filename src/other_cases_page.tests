@@ -4,10 +4,10 @@ import test_tabs { BrowserTab, css }
 import server/scenarios { wait }
 import ../share/record { Particulars }
 import ./account { joined }
-import ./desk { complaint_by, disputed_desk, during, gap_desk, new_desk, on_the_20th, whole_case }
+import ./desk { disputed_desk, during, gap_desk, new_desk, on_the_20th, whole_case }
 import ./judging
 import ./main { play }
-import ./other_cases { amend_line, another, case_a, enter, opened }
+import ./other_cases { amend_line, case_a, enter }
 import ./procedure
 
 with scenarios, test_tabs
@@ -21,7 +21,7 @@ fn warning(id: Str, time: Str) -> Text { "Case {id} paid for {time} of the outag
 test "each reader sees the other case's subject, number, stage and award, and can open it" {
   play(() => {
     a = case_a()
-    b = another(a, "555 0142")
+    b = a.another_case(subject: "Line dead", line: "555 0142")
     tab = [b.ann, b.pat, b.olga][each(0..3)].open_tab("/cases/{b.id}")
     expect rows(tab) == ["No dial tone", a.id, "Decided", "$18.00 awarded"] and warnings(tab) == []
 
@@ -35,7 +35,7 @@ test "each reader sees the other case's subject, number, stage and award, and ca
 test "the warning follows both drafts, and the officer can still award the same hours" {
   play(() => {
     a = case_a()
-    b = another(a, "555 0142")
+    b = a.another_case(line: "555 0142")
     tab = b.olga.open_tab("/cases/{b.id}")
     enter(b, b.ann, [during(:outage, "10:00", "15:00")])
     wait(15s)
@@ -60,7 +60,7 @@ test "an open page follows the other case as it's decided or dismissed" {
   play(() => {
     c = gap_desk()
     c.rule_in_part(0, [on_the_20th("10:00", "12:00")])
-    d = another(c, "555-0142")
+    d = c.another_case(subject: "Line dead")
     enter(d, d.ann, [during(:outage, "11:00", "20:00")])
     tab = d.pat.open_tab("/cases/{d.id}")
     expect rows(tab) == ["No dial tone", c.id, "With the officer"] and warnings(tab) == []
@@ -81,7 +81,7 @@ test "an open page follows the other case as it's decided or dismissed" {
 test "the page says nothing of other cases until some match, and then has the latest first" {
   play(() => {
     e = new_desk()
-    (f, g) = (another(e, "555-0199"), another(e, "555-0199"))
+    (f, g) = (e.another_case(line: "555-0199"), e.another_case(line: "555-0199"))
     tab = e.ann.open_tab("/cases/{e.id}")
     expect tab.count(css(".other-cases")) == 0 and not tab.screen().contains("Other cases")
     amend_line(e, "555-0199")
@@ -94,7 +94,7 @@ test "the page says nothing of other cases until some match, and then has the la
 test "a number's next customer is shown nothing of the last one's case" {
   play(() => {
     (a, bo) = (case_a(), joined("bo"))
-    desk = opened(a, complaint_by("bo", a.provider_id), "555-0142")
+    desk = a.another_case(customer: "bo", subject: "Line dead")
     enter(desk, bo, [during(:outage, "08:00", "12:00")])
     tab = bo.open_tab("/cases/{desk.id}")
     expect tab.texts(css("h1")) == ["Line dead"] and tab.count(css(".other-cases")) == 0
@@ -106,7 +106,7 @@ test "a number's next customer is shown nothing of the last one's case" {
 test "a reason that was being typed stays with its own case, even if both have that dispute" {
   play(() => {
     first = disputed_desk()
-    second = another(first, "555-0142")
+    second = first.another_case(subject: "Line dead")
     second.submit(second.ann, [during(:outage, "08:00", "16:00")])
     second.submit(second.pat, [during(:outage, "09:00", "14:00")])
     tab = first.olga.open_tab("/cases/{second.id}")
@@ -124,7 +124,7 @@ test "the longest subject fits across a phone" {
     was = first.file().particulars
     longest = Particulars { ..was, subject: "w".repeat(120) }
     _ = first.olga.send(Server.procedure.amend(first.id, Edit.of(was, longest)))
-    tab = first.ann.open_tab("/cases/{another(first, "555-0142").id}")
+    tab = first.ann.open_tab("/cases/{first.another_case().id}")
     tab.resize(320, 800)
     expect rows(tab) == [longest.subject, first.id, "Taking accounts"]
     for box in [css("html"), css(".other-cases")] { expect not tab.overflows_horizontally(box) }

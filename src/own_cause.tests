@@ -2,7 +2,7 @@
 import calls { CallError }
 import test_tabs { css }
 import server/scenarios { checkpoint, wait }
-import ./account { mail_to, signed_in }
+import ./account { mail_to }
 import ./desk { Desk, complaint_by, new_desk, usual_particulars }
 import ./intake
 import ./lockouts
@@ -16,8 +16,7 @@ with scenarios
 // Cy is the customer in Olga's case against Northline, and so takes Ann's place at the desk.
 fn cys_desk(role: Role) -> Desk {
   (desk, (cy, _)) = (new_desk(), invited("cy", role))
-  id = desk.olga.send(Server.intake.open(complaint_by("cy", desk.provider_id), usual_particulars()))
-  Desk { ..desk, ann: cy, id }
+  Desk { ..desk.another_case(customer: "cy"), ann: cy }
 }
 
 fn hand_in_and_decide(desk: Desk) {
@@ -99,7 +98,7 @@ test "a customer changes no sign-in of their case's officer or agents, and any o
   set_time_limit(3m)
   play(() => {
     desk = cys_desk(:admin)
-    acme = desk.olga.send(Server.providers.add("Acme"))
+    acme = desk.add_provider("Acme")
     for (name, employer) in [("ivy", desk.provider_id), ("dee", desk.provider_id), ("al", acme)] {
       desk.olga.send(Server.providers.add_agent(employer, name, "{name}@example.com"))
     }

@@ -2,12 +2,10 @@
 import calls { Seen }
 import test_tabs { BrowserTab, css }
 import server/scenarios
-import ./desk {
-  Desk, decided_desk, disputed_desk, during, new_desk, stretch, week_desk, whole_case,
-}
+import ./desk { decided_desk, disputed_desk, during, new_desk, stretch, week_desk, whole_case }
 import ./judging
 import ./main { play }
-import ./other_cases { another, case_a }
+import ./other_cases { case_a }
 
 with scenarios, test_tabs
 
@@ -138,7 +136,7 @@ test "the longest notes and reasons fit across the paper" {
 test "the other cases about the number aren't printed, and nor is their warning" {
   play(() => {
     a = case_a()
-    b = another(a, "555 0142")
+    b = a.another_case(subject: "Line dead", line: "555 0142")
     for side in [b.ann, b.pat] { b.submit(side, [during(:outage, "10:00", "15:00")]) }
     if each(false, true) { b.decide() }
     tab = b.ann.open_tab("/cases/{b.id}")

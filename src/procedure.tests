@@ -1,11 +1,9 @@
 import server/scenarios { kill, start, wait }
 import ./account { signed_in }
 import ./desk {
-  Desk, complaint_by, decided_desk, disputed_desk, during, march, new_desk, usual_particulars,
-  whole_case,
+  Desk, decided_desk, disputed_desk, during, march, new_desk, usual_particulars, whole_case,
 }
 import ./docket
-import ./intake
 import ./judging
 import ./main { play }
 import ./people { id_of }
@@ -115,19 +113,17 @@ test "a case's officer who has since been its provider's agent no longer judges 
 test "a former agent judges another provider's cases, and those opened after they left" {
   play(() => {
     (desk, admin) = (new_desk(), signed_in("admin"))
-    acme = admin.send(Server.providers.add("Acme"))
-    earlier = admin.send(Server.intake.open(complaint_by("ann", acme), usual_particulars()))
+    earlier = desk.another_case(against: desk.add_provider("Acme"))
     admin.send(Server.providers.remove_agent(desk.provider_id, id_of(admin, "pat")))
     admin.send(Server.people.set_role(id_of(admin, "pat"), :officer))
     wait(1s)
 
-    opening = Server.intake.open(complaint_by("ann", desk.provider_id), usual_particulars())
     pat = signed_in("pat")
-    for id in [earlier, admin.send(opening)] {
-      pat.send(Server.procedure.take_over(id, Desk { ..desk, id }.revision()))
+    for case in [earlier, desk.another_case()] {
+      pat.send(Server.procedure.take_over(case.id, case.revision()))
     }
 
-    expect pat.send(Server.case_file.get(pat.send(opening))).seat is :officer
+    expect Desk { ..desk, olga: pat }.another_case().file().seat is :officer
   })
 }
 

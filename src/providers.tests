@@ -1,11 +1,10 @@
 import test_tabs { css }
 import server/scenarios { checkpoint }
 import ./account { joined, mailed_code, signed_in }
-import ./desk { complaint_by, new_desk, usual_particulars }
+import ./desk { new_desk }
 import ./main { play }
 import ./people { id_of }
 import ./case_file
-import ./intake
 
 test "the register starts empty, and only an officer can read it" with scenarios, test_tabs {
   play(() => {
@@ -51,8 +50,7 @@ test "nobody acts for two providers, and an officer acts for none" with scenario
 test "an agent isn't made an officer, and so can't read a rival's cases" with scenarios {
   play(() => {
     (desk, admin) = (new_desk(), signed_in("admin"))
-    acme = admin.send(Server.providers.add("Acme"))
-    rivals = admin.send(Server.intake.open(complaint_by("ann", acme), usual_particulars()))
+    rivals = desk.another_case(against: desk.add_provider("Acme")).id
     admin.send(Server.providers.add_agent(desk.provider_id, "cy", "cy@example.com"))
 
     role = each(Role.officer, :admin)

@@ -10,7 +10,7 @@ import ./account { signed_in }
 import ./desk { Desk, during, new_desk, on_the_20th }
 import ./judging { Outlook }
 import ./main { play }
-import ./other_cases { another }
+import ./other_cases
 import ./procedure
 import ./statements
 import ./stretches { Stretch }
@@ -268,7 +268,7 @@ fn get_ready(edit desk: Desk, edit model: Model, choices: u16) {
 
 // It's about the same number, and its accounts stay drafts.
 fn open_second_case(first: Desk, by_customer: Periods, by_provider: Periods) -> (Text, Model) {
-  var desk = another(first, "555 0142"), model = Model {}
+  var desk = first.another_case(line: "555 0142"), model = Model {}
   for period in by_customer { take_step(edit desk, edit model, :enter(:customer, period)) }
   for period in by_provider { take_step(edit desk, edit model, :enter(:provider, period)) }
   (desk.id, model)
