@@ -3,7 +3,6 @@ import time
 import server/access_test { Customer }
 import server/scenarios { TestClient, anonymous }
 import server/two_worlds
-import ../share/record { Particulars }
 import ./account { joined, signed_in }
 import ./desk { Desk, complaint_by, during, new_desk, on_the_20th, usual_particulars, whole_case }
 import ./evidence { log_file }
@@ -12,7 +11,6 @@ import ./judging { InPart }
 import ./lockouts
 import ./main { play }
 import ./people { id_of, invited }
-import ./procedure
 import ./providers
 import ./statements
 
@@ -134,33 +132,31 @@ fn set_up_users(name: Str) -> Customer {
 fn set_up_cases(name: Str, olga: TestClient, ann: TestClient, pat: TestClient) {
   provider_id = olga.send(Server.providers.add("{name} phones"))
   olga.send(Server.providers.add_agent(provider_id, name, "agent-{name}@example.com"))
-  particulars = Particulars { ..usual_particulars(), due: time.date(Clock.now() + 168h) }
-  opening = Server.intake.open(complaint_by(name, provider_id), particulars)
+  desk = Desk { olga, ann, pat, provider_id, id: "" }
+  due = time.date(Clock.now() + 168h)
   outage = during(:outage, "08:00", "12:00", "{name}'s note")
 
-  early = Desk { olga, ann, pat, provider_id, id: olga.send(opening) }
+  early = desk.another_case(customer: name, due: due)
   ann.send(Server.evidence.attach(early.id, log_file("{name}'s log")))
   ann.send(Server.statements.add(early.id, outage))
   _ = ann.send(
     Server.statements.change(early.id, early.own_entries(ann)[0].id, Edit.of(outage, outage))
   )
 
-  late = Desk { ..early, id: olga.send(opening) }
+  late = desk.another_case(customer: name, due: due)
   late.submit(ann, [outage])
   late.submit(pat, [])
-  due = particulars.due
-  olga.send(Server.procedure.reopen(late.id, late.revision(), :provider, "Look again.", due))
+  late.reopen(:provider, due: due)
   late.submit(pat, [])
   late.rule(0, true)
   _ = late.try_in_part(0, [on_the_20th("08:00", "10:00")])
   late.rule_in_part(0, [on_the_20th("08:00", "10:00")])
   late.decide()
 
-  (mistaken, admin) = (Desk { ..early, id: olga.send(opening) }, signed_in("admin"))
-  amended = Particulars { ..particulars, subject: "No tone at all" }
-  _ = olga.send(Server.procedure.amend(mistaken.id, Edit.of(particulars, amended)))
+  (mistaken, admin) = (desk.another_case(customer: name, due: due), signed_in("admin"))
+  mistaken.amend(it => it.subject = "No tone at all")
   scenarios.wait(192h)
-  olga.send(Server.procedure.close(mistaken.id, mistaken.revision(), :provider))
-  admin.send(Server.procedure.take_over(mistaken.id, mistaken.revision()))
+  mistaken.close(:provider)
+  mistaken.take_over(admin)
   admin.send(Server.judging.dismiss(mistaken.id, whole_case(mistaken.file()), "{name} withdrew."))
 }

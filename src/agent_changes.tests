@@ -4,8 +4,7 @@ import tasks
 import test_tabs { css }
 import server/scenarios { Checkpoint, anonymous, checkpoint, wait }
 import ./account { joined, mail_to, mailed_code, signed_in }
-import ./desk { Desk, during, new_desk, whole_case }
-import ./judging
+import ./desk { during, new_desk }
 import ./main { play }
 import ./people { id_of }
 import ./providers
@@ -13,10 +12,6 @@ import ./reset
 import ./statements
 
 with scenarios, test_tabs
-
-fn dismiss(desk: Desk) {
-  desk.olga.send(Server.judging.dismiss(desk.id, whole_case(desk.file()), "Withdrawn."))
-}
 
 fn warnings_to(name: Str, since: Checkpoint) -> List<Text> {
   mail_to(name, since).filter(body => body.contains("agents have changed"))
@@ -27,7 +22,7 @@ test "an officer who acts for the provider through a second address is seen to h
     desk = new_desk()
     (second, decided) = (desk.another_case(), desk.another_case())
     west = desk.another_case(against: desk.add_provider("West"))
-    dismiss(decided)
+    decided.dismiss()
     desk.pat.send(Server.statements.add(desk.id, during(:outage, "08:00", "12:00")))
     wait(1m)
     (since, untouched) = (checkpoint(), [decided.file(), west.file()])
@@ -85,7 +80,7 @@ test "everyone who was an agent just before gets one mail, if they change during
 
     olga.send(Server.people.set_disabled(id_of(olga, "dee"), true))
     (errand, is_decided) = (each(Errand.all), each(false, true))
-    if is_decided { dismiss(desk) }
+    if is_decided { desk.dismiss() }
     wait(1m)
     (since, before) = (checkpoint(), desk.file())
     olga.send(match errand {

@@ -1,10 +1,8 @@
-import calls { Edit }
 import server/scenarios { Checkpoint, checkpoint, wait }
 import ../share/record { Particulars }
 import ./account { mail_to }
 import ./desk { decided_desk, disputed_desk, march, new_desk, wait_until }
 import ./main { play }
-import ./procedure
 
 with scenarios
 
@@ -34,7 +32,7 @@ test "only the side whose account is reopened hears of it" {
     desk = disputed_desk()
     wait(1m)
     since = checkpoint()
-    desk.olga.send(Server.procedure.reopen(desk.id, desk.revision(), :provider, "Why?", march(9)))
+    desk.reopen(:provider, due: march(9))
     wait(1m)
     expect notices_to("pat", since).map(it => it.contains("again by March 9, 2027.")) == [true]
     expect notices_to("ann", since).is_empty()
@@ -44,7 +42,7 @@ test "only the side whose account is reopened hears of it" {
 test "the mail about an amendment gives the due date if that has changed" {
   play(() => {
     desk = disputed_desk()
-    desk.olga.send(Server.procedure.reopen(desk.id, desk.revision(), :provider, "Why?", march(9)))
+    desk.reopen(:provider, due: march(9))
     wait(1m)
     (since, was) = (checkpoint(), desk.file().particulars)
     (amended, news) = each(
@@ -58,7 +56,7 @@ test "the mail about an amendment gives the due date if that has changed" {
         "has been amended, and accounts are now due by March 30, 2027.",
       ),
     )
-    _ = desk.olga.send(Server.procedure.amend(desk.id, Edit.of(was, amended)))
+    desk.amend(it => it = amended)
     wait(1m)
     expect notices_to("ann", since).map(it => it.contains(news)) == [true]
   })
@@ -71,7 +69,7 @@ test "an agent who is the customer in a case is mailed only as its customer" {
     since = checkpoint()
     own = desk.another_case(customer: "pat")
     wait_until(march(9))
-    desk.olga.send(Server.procedure.close(own.id, own.revision(), :provider))
+    own.close(:provider)
     wait(1m)
     expect notices_to("pat", since).map(it => it.contains("has been opened")) == [true]
   })

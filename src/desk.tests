@@ -1,17 +1,19 @@
 // The people and the case that the scenes start from.
-import calls { Seen }
+import calls { Edit, Seen }
 import time
 import zone { LocalTime }
 import server/scenarios { TestClient, wait }
-import ../share/dispute { Kind }
+import ../share/dispute { Kind, Side }
 import ../share/record { Entry, Particulars }
 import ../share/seen { Contents, WholeCase }
+import ../share/terms { Money }
 import ./account { joined }
 import ./case_file { CaseFile, SideFile }
 import ./compensation { usual_terms }
 import ./intake { Complaint }
 import ./judging { InPart, Outlook }
 import ./people { invited }
+import ./procedure
 import ./providers
 import ./statements { Typed }
 import ./stretches { Stretch }
@@ -102,8 +104,12 @@ pub fn whole_case(file: CaseFile) -> Seen<WholeCase> {
   Seen.of(WholeCase { revision: file.revision, by_customer, by_provider })
 }
 
-pub fn Desk.submit(self, side: TestClient, entries: [Typed]) {
+pub fn Desk.enter(self, side: TestClient, entries: [Typed]) {
   for typed in entries { side.send(Server.statements.add(@id, typed)) }
+}
+
+pub fn Desk.submit(self, side: TestClient, entries: [Typed]) {
+  @enter(side, entries)
   side.send(Server.statements.submit(@id, Seen.of(@own_contents(side))))
 }
 
@@ -119,8 +125,8 @@ pub fn disputed_desk() -> Desk {
   desk
 }
 
-pub fn Desk.rule(self, index: Int, is_upheld: Bool) {
-  @olga.send(Server.judging.rule(@id, Seen.of(@file().questions[index]), is_upheld, ""))
+pub fn Desk.rule(self, index: Int, is_upheld: Bool, reason: Str = "") {
+  @olga.send(Server.judging.rule(@id, Seen.of(@file().questions[index]), is_upheld, reason))
 }
 
 pub fn the_week() -> Typed { between(:outage, "2027-02-13T08:00", "2027-02-20T08:00") }
@@ -170,4 +176,30 @@ pub fn decided_desk() -> Desk {
   for index, is_upheld in [true, true, false] { desk.rule(index, is_upheld) }
   desk.decide()
   desk
+}
+
+pub fn Desk.range(self) -> (Money, Money) {
+  file = @file()
+  (file.least_award, file.award.amount)
+}
+
+pub fn Desk.amend(self, make_edit: fn(edit Particulars)) {
+  was = @file().particulars
+  var amended = copy was
+  make_edit(edit amended)
+  _ = @olga.send(Server.procedure.amend(@id, Edit.of(was, amended)))
+}
+
+pub fn Desk.close(self, side: Side) { @olga.send(Server.procedure.close(@id, @revision(), side)) }
+
+pub fn Desk.reopen(self, side: Side, due: time.Date = march(9)) {
+  @olga.send(Server.procedure.reopen(@id, @revision(), side, "Look again.", due))
+}
+
+pub fn Desk.take_over(self, officer: TestClient) {
+  officer.send(Server.procedure.take_over(@id, @revision()))
+}
+
+pub fn Desk.dismiss(self) {
+  @olga.send(Server.judging.dismiss(@id, whole_case(@file()), "Withdrawn."))
 }

@@ -50,11 +50,10 @@ test "an agent whose invitation was withdrawn comes back as an officer, and can 
     quinn = signed_in("quinn")
     tab = quinn.open_tab("/cases/{desk.id}")
     expect tab.texts(css("h1")) == ["No dial tone"] and not tab.is_visible("Take over")
-    expect quinn.send(Server.procedure.take_over(desk.id, desk.revision())) fails e
-      and e.message == refusal
+    expect desk.take_over(quinn) fails e and e.message == refusal
 
     later = first.another_case()
-    quinn.send(Server.procedure.take_over(later.id, later.revision()))
+    later.take_over(quinn)
   })
 }
 

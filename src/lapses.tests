@@ -1,32 +1,18 @@
 // When a ruling lapses, and when it stands.
-import calls { Edit, Seen }
+import calls { Seen }
 import test_tabs { css }
 import server/scenarios { wait }
-import ../share/dispute { Side }
 import ../share/terms { Money, Terms }
-import ./desk { Desk, during, march, new_desk }
+import ./desk { Desk, during, new_desk }
 import ./judging
 import ./main { play }
-import ./procedure
 import ./statements { Typed }
-import ../share/record { Particulars }
 
 with scenarios
-
-fn reopen(desk: Desk, side: Side) {
-  desk.olga.send(Server.procedure.reopen(desk.id, desk.revision(), side, "Again.", march(9)))
-}
-
-pub fn amend(desk: Desk, terms: Terms) {
-  was = desk.file().particulars
-  _ = desk.olga.send(Server.procedure.amend(desk.id, Edit.of(was, Particulars { ..was, terms })))
-}
 
 fn remove_pause(desk: Desk) {
   desk.pat.send(Server.statements.remove(desk.id, Seen.of(desk.own_entries(desk.pat)[1])))
 }
-
-pub fn range(desk: Desk) -> (Money, Money) { (desk.file().least_award, desk.file().award.amount) }
 
 fn rulings(desk: Desk) -> List<Bool?> { desk.file().questions.map(it => it.ruling?.is_upheld) }
 
@@ -48,10 +34,10 @@ test "a pause that was allowed while it was worth nothing needs a new ruling whe
     expect desk.file().questions[0].worth == 0.00
     desk.rule(0, true)
 
-    reopen(desk, :customer)
+    desk.reopen(:customer)
     desk.submit(desk.ann, [during(:outage, "08:00", "21:00")])
     expect desk.file().questions.map(it => it.worth) == [72.00, 72.00]
-    expect rulings(desk) == [none, none] and range(desk) == (0.00, 72.00)
+    expect rulings(desk) == [none, none] and desk.range() == (0.00, 72.00)
 
     tab = desk.olga.open_tab("/cases/{desk.id}")
     expect tab.texts(css(".lapse"))
@@ -74,22 +60,22 @@ test "a ruling whose dispute went away doesn't come back with it" with test_tabs
   play(() => {
     pause = during(:pause, "10:00", "11:00")
     desk = desk_with_allowed(pause)
-    expect range(desk) == (66.00, 66.00)
+    expect desk.range() == (66.00, 66.00)
 
-    reopen(desk, :provider)
+    desk.reopen(:provider)
     remove_pause(desk)
     desk.submit(desk.pat, [])
-    expect range(desk) == (72.00, 72.00)
+    expect desk.range() == (72.00, 72.00)
 
-    reopen(desk, :provider)
+    desk.reopen(:provider)
     desk.submit(desk.pat, [pause])
-    expect rulings(desk) == [none] and range(desk) == (66.00, 72.00)
+    expect rulings(desk) == [none] and desk.range() == (66.00, 72.00)
 
     tab = desk.olga.open_tab("/cases/{desk.id}")
     expect tab.texts(css(".lapse"))
       == ["The earlier ruling lapsed, since its dispute went away when an account changed."]
     tab.click("Allow pause, dispute 1")
-    expect tab.count(css(".lapse")) == 0 and range(desk) == (66.00, 66.00)
+    expect tab.count(css(".lapse")) == 0 and desk.range() == (66.00, 66.00)
   })
 }
 
@@ -97,13 +83,13 @@ test "a ruling stands through changes to a draft, and a new rate" {
   play(() => {
     pause = during(:pause, "10:00", "11:00")
     desk = desk_with_allowed(pause)
-    reopen(desk, :provider)
+    desk.reopen(:provider)
     remove_pause(desk)
     desk.submit(desk.pat, [pause])
     expect rulings(desk) == [true]
 
-    amend(desk, Terms { hourly_rate: 12.00, grace_minutes: 60 })
-    expect rulings(desk) == [true] and range(desk) == (132.00, 132.00)
+    desk.amend(it => it.terms = Terms { hourly_rate: 12.00, grace_minutes: 60 })
+    expect rulings(desk) == [true] and desk.range() == (132.00, 132.00)
   })
 }
 
@@ -111,16 +97,16 @@ test "a new grace period ends a ruling only if more is at stake than when it was
   play(() => {
     desk = desk_with_allowed(during(:pause, "08:30", "10:00"))
     for (grace_minutes, worth) in [(60, Money(6.00)), (90, 3.00), (60, 6.00)] {
-      amend(desk, Terms { hourly_rate: 6.00, grace_minutes })
+      desk.amend(it => it.terms = Terms { hourly_rate: 6.00, grace_minutes })
       expect desk.file().questions[0].worth == worth
-      expect rulings(desk) == [true] and range(desk) == (66.00, 66.00)
+      expect rulings(desk) == [true] and desk.range() == (66.00, 66.00)
     }
 
-    amend(desk, Terms { hourly_rate: 6.00, grace_minutes: 30 })
+    desk.amend(it => it.terms = Terms { hourly_rate: 6.00, grace_minutes: 30 })
     expect desk.file().questions[0].worth == 9.00
-    expect rulings(desk) == [none] and range(desk) == (66.00, 75.00)
+    expect rulings(desk) == [none] and desk.range() == (66.00, 75.00)
 
-    amend(desk, Terms { hourly_rate: 6.00, grace_minutes: 60 })
+    desk.amend(it => it.terms = Terms { hourly_rate: 6.00, grace_minutes: 60 })
     expect rulings(desk) == [none]
   })
 }
@@ -128,13 +114,13 @@ test "a new grace period ends a ruling only if more is at stake than when it was
 test "a ruling lapses when a changed draft is closed, and not before" {
   play(() => {
     desk = desk_with_allowed(during(:pause, "10:00", "11:00"))
-    reopen(desk, :provider)
+    desk.reopen(:provider)
     remove_pause(desk)
-    amend(desk, Terms { hourly_rate: 6.00, grace_minutes: 0 })
+    desk.amend(it => it.terms = Terms { hourly_rate: 6.00, grace_minutes: 0 })
     wait(216h)
     expect desk.file().history.all(it => it.what is not :lapsed(_, _))
 
-    desk.olga.send(Server.procedure.close(desk.id, desk.revision(), :provider))
+    desk.close(:provider)
     expect desk.file().history.last()?.what is some(:lapsed(_, :dispute_gone))
   })
 }
@@ -142,9 +128,9 @@ test "a ruling lapses when a changed draft is closed, and not before" {
 test "a ruling from an old screen is stopped if more minutes are at stake for the same money" {
   play(() => {
     desk = desk_with_allowed(during(:pause, "08:30", "10:00"))
-    amend(desk, Terms { hourly_rate: 12.00, grace_minutes: 90 })
+    desk.amend(it => it.terms = Terms { hourly_rate: 12.00, grace_minutes: 90 })
     seen = copy desk.file().questions[0]
-    amend(desk, Terms { hourly_rate: 6.00, grace_minutes: 60 })
+    desk.amend(it => it.terms = Terms { hourly_rate: 6.00, grace_minutes: 60 })
     expect desk.file().questions[0].worth == seen.worth
     expect desk.olga.send(Server.judging.rule(desk.id, Seen.of(seen), false, "")) fails e
       and e.code == "changed_elsewhere"

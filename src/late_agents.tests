@@ -1,27 +1,21 @@
 // An agent who is added to an open case is told of it, and has time to answer.
-import calls { Edit }
+import calls
 import test_tabs { css }
 import time
 import server/scenarios { Checkpoint, anonymous, checkpoint, kill, start, wait }
 import ../share/dispute { Side }
-import ../share/record { Particulars }
 import ./account { joined, mail_to, signed_in }
 import ./desk { Desk, march, new_desk, wait_until, west_desk }
 import ./docket
 import ./local_time
 import ./main { play }
 import ./people { id_of }
-import ./procedure
 import ./providers
 
 with scenarios, test_tabs
 
 fn add_agent(desk: Desk, name: Str) {
   desk.olga.send(Server.providers.add_agent(desk.provider_id, name, "{name}@example.com"))
-}
-
-fn close(desk: Desk, side: Side) {
-  desk.olga.send(Server.procedure.close(desk.id, desk.revision(), side))
 }
 
 fn mail_about(desk: Desk, name: Str, since: Checkpoint) -> List<Text> {
@@ -53,7 +47,7 @@ test "an agent who is added late to a side that couldn't sign in is mailed, and 
       tab.close()
     }
 
-    close(desk, :customer)
+    desk.close(:customer)
     wait_until(march(15))
     (before, again) = (desk.file(), checkpoint())
     add_agent(desk, "lee")
@@ -62,10 +56,10 @@ test "an agent who is added late to a side that couldn't sign in is mailed, and 
 
     // New York's clocks have gone forward, so its midnight is at 4:00 in UTC.
     wait(march(18).start_of_day() + 4h - 1m - Clock.now())
-    expect close(desk, :provider) fails e
+    expect desk.close(:provider) fails e
       and e.message == "They have until the end of March 17, 2027."
     wait(1m)
-    close(desk, :provider)
+    desk.close(:provider)
   })
 }
 
@@ -77,7 +71,7 @@ test "an agent who joins one who could sign in all along is mailed, and gets no 
     add_agent(desk, "lee")
     expect mail_about(desk, "lee", since).map(it => it.lines()[0])
       == ["Phone outage case {desk.id} needs your account, which is overdue."]
-    close(desk, :provider)
+    desk.close(:provider)
   })
 }
 
@@ -185,13 +179,11 @@ fn take_step(desk: Desk, edit model: Model, step: Step) {
     }
     :reopen if not model.is_draft => {
       model = Model { ..model, due: max(model.due, in_days(7)), is_draft: true }
-      desk.olga.send(Server.procedure.reopen(desk.id, desk.revision(), :provider, "Hm.", model.due))
+      desk.reopen(:provider, due: model.due)
     }
     :move_due_date(days) => {
-      was = desk.file().particulars
       model.due = in_days(Int(days) + if in_days(days) < model.due { 7 } else { 0 })
-      amending = Edit.of(was, Particulars { ..was, due: model.due })
-      _ = desk.olga.send(Server.procedure.amend(desk.id, amending))
+      desk.amend(it => it.due = model.due)
     }
     :restart => {
       kill()
@@ -229,9 +221,9 @@ test "however its agents come and go, a provider can be closed out from just the
       (Side.provider, max(model.due, model.last_given)),
     ] {
       desk = on(last_day, desk)
-      if in_days(0) == last_day { expect close(desk, side) fails e and e.kind is :invalid }
+      if in_days(0) == last_day { expect desk.close(side) fails e and e.kind is :invalid }
       desk = on(last_day.plus_days(1) else never, desk)
-      close(desk, side)
+      desk.close(side)
     }
   })
 }

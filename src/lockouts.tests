@@ -2,9 +2,8 @@ import test_tabs { BrowserTab, css }
 import server/scenarios { Checkpoint, anonymous, as_user, checkpoint, wait }
 import ../share/dispute { Side }
 import ./account { mailed_code, signed_in }
-import ./desk { Desk, march, new_desk, wait_until, whole_case }
+import ./desk { Desk, march, new_desk, wait_until }
 import ./case_file
-import ./judging
 import ./main { play }
 import ./people { id_of }
 import ./providers
@@ -143,7 +142,7 @@ test "officers are told why each agent can't sign in, and the sides are told not
     expect desk.ann.open_tab("/cases/{desk.id}").count(css(".lockout")) == 0
     expect desk.ann.send(Server.lockouts.list(desk.id)) fails e and e.kind is :forbidden
 
-    desk.olga.send(Server.judging.dismiss(desk.id, whole_case(desk.file()), "Withdrawn."))
+    desk.dismiss()
     expect desk.olga.send(Server.lockouts.list(desk.id)).is_empty()
   })
 }

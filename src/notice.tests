@@ -1,20 +1,11 @@
 // How much time a side is given before its account can be closed.
-import calls { CallError, Edit }
-import time
+import calls { CallError }
 import server/scenarios { checkpoint, wait }
-import ../share/record { Particulars }
 import ./account { mail_to }
-import ./desk { Desk, disputed_desk, march, new_desk, wait_until }
+import ./desk { disputed_desk, march, new_desk, wait_until }
 import ./main { play }
-import ./procedure
 
 with scenarios
-
-fn amend(desk: Desk, due: time.Date, subject: Str = "No dial tone") {
-  was = desk.file().particulars
-  change = Edit.of(was, Particulars { ..was, due, subject })
-  _ = desk.olga.send(Server.procedure.amend(desk.id, change))
-}
 
 fn is_too_soon(refusal: CallError) -> Bool {
   refusal.field == "due" and refusal.message == "Choose a day that's at least 7 days from today."
@@ -32,11 +23,13 @@ test "a case is opened with seven days' notice, by the calendar where the line i
 test "a due date is brought forward only with seven days' notice, and both sides are mailed it" {
   play(() => {
     desk = new_desk().another_case(due: march(20))
-    for day in [1, 7] { expect amend(desk, march(day)) fails e and is_too_soon(e) }
+    for day in [1, 7] {
+      expect desk.amend(it => it.due = march(day)) fails e and is_too_soon(e)
+    }
 
     wait(1m)
     since = checkpoint()
-    amend(desk, march(8))
+    desk.amend(it => it.due = march(8))
     wait(1m)
     for name in ["ann", "pat"] {
       expect mail_to(name, since).map(it => it.contains("due by March 8, 2027")) == [true]
@@ -48,12 +41,13 @@ test "with less than seven days left, a due date can still stay or be put back" 
   play(() => {
     desk = new_desk()
     wait_until(march(7))
-    amend(desk, march(8), "Still no tone")
-    amend(desk, march(9))
+    desk.amend(it => it.subject = "Still no tone")
+    desk.amend(it => it.due = march(9))
 
     wait_until(march(12))
-    expect amend(desk, march(11)) fails e and e.message == "That day has already passed."
-    amend(desk, march(12))
+    expect desk.amend(it => it.due = march(11)) fails e
+      and e.message == "That day has already passed."
+    desk.amend(it => it.due = march(12))
   })
 }
 
@@ -61,17 +55,14 @@ test "an account is reopened only with seven days' notice, and can't be closed u
   play(() => {
     desk = disputed_desk()
     before = desk.file()
-    hasty = Server.procedure.reopen(desk.id, desk.revision(), :provider, "Sure?", march(7))
-    expect desk.olga.send(hasty) fails e and is_too_soon(e)
+    expect desk.reopen(:provider, due: march(7)) fails e and is_too_soon(e)
     expect desk.file() == before
 
-    desk.olga.send(Server.procedure.reopen(desk.id, desk.revision(), :provider, "Sure?", march(8)))
-    closing = Server.procedure.close(desk.id, desk.revision(), :provider)
+    desk.reopen(:provider, due: march(8))
     wait_until(march(8))
-    expect desk.olga.send(closing) fails e
-      and e.message == "They have until the end of the due date."
+    expect desk.close(:provider) fails e and e.message == "They have until the end of the due date."
     wait_until(march(9))
-    desk.olga.send(closing)
+    desk.close(:provider)
   })
 }
 
@@ -79,7 +70,6 @@ test "a reopening needs seven days' notice even if it keeps the due date" {
   play(() => {
     desk = disputed_desk()
     wait_until(march(2))
-    reopening = Server.procedure.reopen(desk.id, desk.revision(), :customer, "Sure?", march(8))
-    expect desk.olga.send(reopening) fails e and is_too_soon(e)
+    expect desk.reopen(:customer, due: march(8)) fails e and is_too_soon(e)
   })
 }

@@ -1,12 +1,11 @@
 // The case's screen, as the officer uses it.
-import calls { Edit }
+import calls
 import test_tabs { BrowserTab, css }
 import server/scenarios { becomes_true }
 import ./account { signed_in }
-import ./desk { disputed_desk, during, march, new_desk, usual_particulars, wait_until }
+import ./desk { disputed_desk, during, march, new_desk, wait_until }
 import ./main { play }
 import ./people { id_of }
-import ./procedure
 import ./providers
 
 with scenarios, test_tabs
@@ -61,9 +60,7 @@ test "a pause inside disputed downtime is shown not to add to the stake" {
 test "a small overlap between disputes isn't put down to rounding alone" {
   play(() => {
     desk = new_desk()
-    var cheap = usual_particulars()
-    cheap.terms.hourly_rate = 0.60  // It's a cent a minute, so nothing is rounded.
-    _ = desk.olga.send(Server.procedure.amend(desk.id, Edit.of(usual_particulars(), cheap)))
+    desk.amend(it => it.terms.hourly_rate = 0.60)  // It's a cent a minute, so nothing is rounded.
     desk.submit(desk.ann, [during(:outage, "08:00", "12:00")])
     desk.submit(desk.pat, [during(:pause, "10:00", "10:02")])
     tab = desk.olga.open_tab("/cases/{desk.id}")

@@ -1,17 +1,12 @@
-import calls { Edit }
+import calls
 import server/scenarios { TestClient, kill, start }
-import ../share/record { Event, Particulars }
+import ../share/record { Event }
 import ./account { joined, signed_in }
 import ./case { Party }
-import ./desk {
-  Desk, decided_desk, during, gap_desk, new_desk, on_the_20th, usual_particulars, whole_case,
-}
-import ./judging
+import ./desk { Desk, decided_desk, during, gap_desk, new_desk, on_the_20th, usual_particulars }
 import ./main { play }
 import ./people { id_of }
-import ./procedure
 import ./providers
-import ./statements { Typed }
 
 with scenarios
 
@@ -21,15 +16,6 @@ pub fn case_a() -> Desk {
   for side in [desk.ann, desk.pat] { desk.submit(side, [during(:outage, "08:00", "12:00")]) }
   desk.decide()
   desk
-}
-
-pub fn amend_line(desk: Desk, line: Str) {
-  was = desk.file().particulars
-  _ = desk.olga.send(Server.procedure.amend(desk.id, Edit.of(was, Particulars { ..was, line })))
-}
-
-pub fn enter(desk: Desk, side: TestClient, entries: [Typed]) {
-  for typed in entries { side.send(Server.statements.add(desk.id, typed)) }
 }
 
 fn listed(desk: Desk, reader: TestClient) -> List<OtherCase> {
@@ -83,7 +69,7 @@ test "amending a number changes which cases match, and that outlasts a restart" 
     a = case_a()
     (moved, left) = (a.another_case(line: "555-0143"), a.another_case(line: "555-0143"))
     expect ids(moved, a.ann) == [left.id]
-    amend_line(moved, "555-0142")
+    moved.amend(it => it.line = "555-0142")
     if each(false, true) {
       kill()
       start([])
@@ -97,7 +83,7 @@ test "the last case opened comes first, whichever changed last, and none lists i
   play(() => {
     desk = new_desk()
     cases = List.filled_by(6, _ => desk.another_case(line: "555-0199"))
-    amend_line(cases[1], "555 0199")
+    cases[1].amend(it => it.line = "555 0199")
     for this in cases {
       expect ids(this, desk.ann) == cases.reversed().map(it => it.id).filter(id => id != this.id)
     }
@@ -152,9 +138,9 @@ test "time paid counts both drafts, each minute once, and doesn't stop a second 
   play(() => {
     a = case_a()
     (b, first) = (a.another_case(line: "555 0142"), a.file())
-    enter(b, b.ann, [during(:outage, "10:00", "15:00")])
+    b.enter(b.ann, [during(:outage, "10:00", "15:00")])
     expect paid(b) == [120]
-    enter(b, b.pat, [during(:outage, "08:00", "11:00")])
+    b.enter(b.pat, [during(:outage, "08:00", "11:00")])
     expect paid(b) == [180]
 
     for side in [b.ann, b.pat] { b.submit(side, []) }
@@ -169,7 +155,7 @@ test "time paid counts both drafts, each minute once, and doesn't stop a second 
 test "the other case's grace period, the time after it and a pause here weren't paid" {
   play(() => {
     desk = case_a().another_case()
-    enter(desk, if each(true, false) { desk.ann } else { desk.pat }, [
+    desk.enter(if each(true, false) { desk.ann } else { desk.pat }, [
       during(:outage, "08:00", "09:00"),
       during(:outage, "12:00", "13:00"),
       during(:pause, "10:00", "11:00"),
@@ -181,10 +167,10 @@ test "the other case's grace period, the time after it and a pause here weren't 
 test "a ruling in part counts once its case is decided, and never if that's dismissed" {
   play(() => {
     c = gap_desk()
-    amend_line(c, "555-0177")
+    c.amend(it => it.line = "555-0177")
     c.rule_in_part(0, [on_the_20th("10:00", "12:00")])
     d = c.another_case(line: "555-0177")
-    enter(d, d.ann, [during(:outage, "11:00", "20:00")])
+    d.enter(d.ann, [during(:outage, "11:00", "20:00")])
     expect listed(d, d.ann).map(it => (it.stage, it.award, it.minutes_paid)) == [(:ruling, none, 0)]
 
     if each(true, false) {
@@ -192,7 +178,7 @@ test "a ruling in part counts once its case is decided, and never if that's dism
       expect listed(d, d.ann).map(it => (it.stage, it.award, it.minutes_paid))
         == [(:decided, some(30.00), 120)]
     } else {
-      c.olga.send(Server.judging.dismiss(c.id, whole_case(c.file()), "Withdrawn."))
+      c.dismiss()
       expect listed(d, d.ann).map(it => (it.stage, it.award, it.minutes_paid))
         == [(:dismissed, none, 0)]
     }
@@ -203,7 +189,7 @@ test "a minute is the same moment in both cases, whatever their time zones" {
   play(() => {
     a = case_a()
     desk = a.another_case(time_zone: "America/Chicago")
-    enter(desk, desk.ann, [during(:outage, "10:00", "14:00")])
+    desk.enter(desk.ann, [during(:outage, "10:00", "14:00")])
     expect paid(desk) == [60]
   })
 }
@@ -226,7 +212,7 @@ test "each listed case has its own total" {
     for side in [b.ann, b.pat] { b.submit(side, [during(:outage, "10:00", "11:01")]) }
     b.decide()
     desk = a.another_case()
-    enter(desk, desk.pat, [during(:outage, "00:00", "23:00"), during(:outage, "09:30", "11:30")])
+    desk.enter(desk.pat, [during(:outage, "00:00", "23:00"), during(:outage, "09:30", "11:30")])
     expect paid(desk) == [1, 180]
   })
 }

@@ -1,14 +1,10 @@
 // The list of other cases, as a case's page shows it.
-import calls { Edit }
 import test_tabs { BrowserTab, css }
 import server/scenarios { wait }
-import ../share/record { Particulars }
 import ./account { joined }
-import ./desk { disputed_desk, during, gap_desk, new_desk, on_the_20th, whole_case }
-import ./judging
+import ./desk { disputed_desk, during, gap_desk, new_desk, on_the_20th }
 import ./main { play }
-import ./other_cases { amend_line, case_a, enter }
-import ./procedure
+import ./other_cases { case_a }
 
 with scenarios, test_tabs
 
@@ -37,10 +33,10 @@ test "the warning follows both drafts, and the officer can still award the same 
     a = case_a()
     b = a.another_case(line: "555 0142")
     tab = b.olga.open_tab("/cases/{b.id}")
-    enter(b, b.ann, [during(:outage, "10:00", "15:00")])
+    b.enter(b.ann, [during(:outage, "10:00", "15:00")])
     wait(15s)
     expect warnings(tab) == [warning(a.id, "2h")]
-    enter(b, b.pat, [during(:outage, "08:00", "11:00")])
+    b.enter(b.pat, [during(:outage, "08:00", "11:00")])
     wait(15s)
     expect warnings(tab) == [warning(a.id, "3h")]
 
@@ -61,7 +57,7 @@ test "an open page follows the other case as it's decided or dismissed" {
     c = gap_desk()
     c.rule_in_part(0, [on_the_20th("10:00", "12:00")])
     d = c.another_case(subject: "Line dead")
-    enter(d, d.ann, [during(:outage, "11:00", "20:00")])
+    d.enter(d.ann, [during(:outage, "11:00", "20:00")])
     tab = d.pat.open_tab("/cases/{d.id}")
     expect rows(tab) == ["No dial tone", c.id, "With the officer"] and warnings(tab) == []
 
@@ -71,7 +67,7 @@ test "an open page follows the other case as it's decided or dismissed" {
       expect rows(tab) == ["No dial tone", c.id, "Decided", "$30.00 awarded"]
       expect warnings(tab) == [warning(c.id, "2h")]
     } else {
-      c.olga.send(Server.judging.dismiss(c.id, whole_case(c.file()), "Withdrawn."))
+      c.dismiss()
       wait(15s)
       expect rows(tab) == ["No dial tone", c.id, "Dismissed"] and warnings(tab) == []
     }
@@ -84,7 +80,7 @@ test "the page says nothing of other cases until some match, and then has the la
     (f, g) = (e.another_case(line: "555-0199"), e.another_case(line: "555-0199"))
     tab = e.ann.open_tab("/cases/{e.id}")
     expect tab.count(css(".other-cases")) == 0 and not tab.screen().contains("Other cases")
-    amend_line(e, "555-0199")
+    e.amend(it => it.line = "555-0199")
     wait(15s)
     expect tab.is_visible("Other cases about this phone number")
     expect tab.texts(css(".other-cases small")) == [g.id, f.id]
@@ -95,7 +91,7 @@ test "a number's next customer is shown nothing of the last one's case" {
   play(() => {
     (a, bo) = (case_a(), joined("bo"))
     desk = a.another_case(customer: "bo", subject: "Line dead")
-    enter(desk, bo, [during(:outage, "08:00", "12:00")])
+    desk.enter(bo, [during(:outage, "08:00", "12:00")])
     tab = bo.open_tab("/cases/{desk.id}")
     expect tab.texts(css("h1")) == ["Line dead"] and tab.count(css(".other-cases")) == 0
     expect warnings(a.pat.open_tab("/cases/{desk.id}")) == [warning(a.id, "3h")]
@@ -121,12 +117,11 @@ test "a reason that was being typed stays with its own case, even if both have t
 test "the longest subject fits across a phone" {
   play(() => {
     first = new_desk()
-    was = first.file().particulars
-    longest = Particulars { ..was, subject: "w".repeat(120) }
-    _ = first.olga.send(Server.procedure.amend(first.id, Edit.of(was, longest)))
+    longest = "w".repeat(120)
+    first.amend(it => it.subject = longest)
     tab = first.ann.open_tab("/cases/{first.another_case().id}")
     tab.resize(320, 800)
-    expect rows(tab) == [longest.subject, first.id, "Taking accounts"]
+    expect rows(tab) == [longest, first.id, "Taking accounts"]
     for box in [css("html"), css(".other-cases")] { expect not tab.overflows_horizontally(box) }
   })
 }

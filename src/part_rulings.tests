@@ -3,11 +3,8 @@ import calls { Seen }
 import server/scenarios { kill, start }
 import ../share/terms { Money, Terms }
 import ./account { signed_in }
-import ./desk {
-  Desk, between, during, gap_desk, new_desk, on_the_20th, stretch, the_week, week_desk,
-}
+import ./desk { between, during, gap_desk, new_desk, on_the_20th, stretch, the_week, week_desk }
 import ./judging { InPart, Outlook }
-import ./lapses { amend, range }
 import ./main { play }
 import ./stretches { Stretch }
 
@@ -19,7 +16,7 @@ test "three days of a disputed week come to $426, and are still there after a re
     (before, typed) = (desk.file(), [stretch("2027-02-13T08:00", "2027-02-16T08:00")])
     expect desk.try_in_part(0, typed)
       == Outlook { least: 426.00, most: 426.00, is_fully_ruled: true }
-    expect desk.file() == before and range(desk) == (0.00, 1_002.00)
+    expect desk.file() == before and desk.range() == (0.00, 1_002.00)
 
     desk.rule_in_part(0, typed)
     desk.decide()
@@ -39,9 +36,9 @@ test "a pause that's allowed in part can then be allowed whole, and the history 
     desk.submit(desk.ann, [the_week()])
     desk.submit(desk.pat, [the_week(), between(:pause, "2027-02-15T08:00", "2027-02-18T08:00")])
     desk.rule_in_part(0, [stretch("2027-02-15T08:00", "2027-02-16T08:00")])
-    expect range(desk) == (858.00, 858.00)
+    expect desk.range() == (858.00, 858.00)
     desk.rule(0, true)
-    expect range(desk) == (570.00, 570.00)
+    expect desk.range() == (570.00, 570.00)
     expect desk.file().history.filter_map(it => {
       if it.what is :ruled(ruling) { some(ruling.stretches.size) } else { none }
     }) == [1, 0]
@@ -51,7 +48,7 @@ test "a pause that's allowed in part can then be allowed whole, and the history 
 test "each ruling in part replaces the last, and the dispute is worth what it was" {
   play(() => {
     desk = gap_desk()
-    expect range(desk) == (18.00, 72.00)
+    expect desk.range() == (18.00, 72.00)
     awards: List<(List<Stretch>, Money)> = [
       ([on_the_20th("10:00", "12:00")], 30.00),
       ([on_the_20th("12:00", "14:00")], 24.00),
@@ -64,7 +61,7 @@ test "each ruling in part replaces the last, and the dispute is worth what it wa
       expect desk.try_in_part(0, typed)
         == Outlook { least: amount, most: amount, is_fully_ruled: true }
       desk.rule_in_part(0, typed)
-      expect range(desk) == (amount, amount)
+      expect desk.range() == (amount, amount)
         and desk.file().questions.map(it => it.worth) == [54.00]
     }
   })
@@ -77,12 +74,12 @@ test "stretches that touch are saved as one, and as an ordinary ruling if they c
     desk.rule_in_part(0, [on_the_20th("13:00", "14:00"), on_the_20th("12:00", "13:00")])
     joined = desk.file().questions[0].ruling else never
     expect joined.stretches.map(it => (it.start - whole.start, it.length())) == [(120, 120)]
-    expect range(desk) == (24.00, 24.00)
+    expect desk.range() == (24.00, 24.00)
 
     desk.rule_in_part(0, [on_the_20th("10:00", "15:00"), on_the_20th("14:00", "18:00")])
     ordinary = desk.file().questions[0].ruling else never
     expect ordinary.is_upheld and not ordinary.is_in_part() and ordinary.reason == "Logged."
-    expect range(desk) == (72.00, 72.00)
+    expect desk.range() == (72.00, 72.00)
   })
 }
 
@@ -135,7 +132,7 @@ test "a stretch can't start at a time that the clocks skipped" {
     expect desk.rule_in_part(0, [stretch("2026-03-08T02:30", "2026-03-08T08:00")]) fails e
       and e.message == "Stretch 1: The clocks went forward past that time."
     desk.rule_in_part(0, [stretch("2026-03-08T01:00", "2026-03-08T04:00")])
-    expect range(desk) == (6.00, 6.00)
+    expect desk.range() == (6.00, 6.00)
   })
 }
 
@@ -183,12 +180,12 @@ test "a ruling in part narrows the range, and leaves the other dispute to be rul
     expect desk.try_in_part(0, typed)
       == Outlook { least: 18.00, most: 30.00, is_fully_ruled: false }
     desk.rule_in_part(0, typed)
-    expect range(desk) == (18.00, 30.00)
+    expect desk.range() == (18.00, 30.00)
     expect desk.file().questions.map(it => it.worth) == [72.00, 24.00]
     expect desk.decide() fails e and e.message.starts_with("An award needs both accounts")
 
     desk.rule_in_part(1, [on_the_20th("13:00", "15:00")])
-    expect range(desk) == (24.00, 24.00)
+    expect desk.range() == (24.00, 24.00)
   })
 }
 
@@ -198,13 +195,13 @@ test "a ruling in part lapses when more of the whole dispute is at stake, and no
     desk.submit(desk.ann, [outage])
     desk.submit(desk.pat, [outage, during(:pause, "08:30", "12:00")])
     desk.rule_in_part(0, [on_the_20th("10:00", "11:00")])
-    expect range(desk) == (66.00, 66.00)
+    expect desk.range() == (66.00, 66.00)
 
-    amend(desk, Terms { hourly_rate: 12.00, grace_minutes: 60 })
-    expect range(desk) == (132.00, 132.00)
-    amend(desk, Terms { hourly_rate: 12.00, grace_minutes: 90 })
-    expect range(desk) == (126.00, 126.00)
-    amend(desk, Terms { hourly_rate: 12.00, grace_minutes: 30 })
-    expect range(desk) == (108.00, 150.00) and desk.file().questions[0].ruling is none
+    desk.amend(it => it.terms = Terms { hourly_rate: 12.00, grace_minutes: 60 })
+    expect desk.range() == (132.00, 132.00)
+    desk.amend(it => it.terms = Terms { hourly_rate: 12.00, grace_minutes: 90 })
+    expect desk.range() == (126.00, 126.00)
+    desk.amend(it => it.terms = Terms { hourly_rate: 12.00, grace_minutes: 30 })
+    expect desk.range() == (108.00, 150.00) and desk.file().questions[0].ruling is none
   })
 }

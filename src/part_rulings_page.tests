@@ -3,7 +3,6 @@ import test_tabs { BrowserTab, css, in_row }
 import server/scenarios { becomes_true, wait }
 import ../share/terms { Terms }
 import ./desk { Desk, during, gap_desk, new_desk, on_the_20th, stretch, week_desk }
-import ./lapses { amend, range }
 import ./main { play }
 
 with scenarios, test_tabs
@@ -33,7 +32,7 @@ test "the history keeps each stretch of a pause that was allowed in part, after 
     desk.submit(desk.ann, [outage])
     desk.submit(desk.pat, [outage, during(:pause, "08:30", "12:00")])
     desk.rule_in_part(0, [on_the_20th("11:30", "12:00"), on_the_20th("10:00", "11:00")])
-    amend(desk, Terms { hourly_rate: 6.00, grace_minutes: 30 })
+    desk.amend(it => it.terms = Terms { hourly_rate: 6.00, grace_minutes: 30 })
     tab = desk.pat.open_tab("/cases/{desk.id}")
     expect tab.count(css(".stretches")) == 0
     tab.click("History")
@@ -126,10 +125,11 @@ test "a refusal is put beside the time that's wrong, and what was typed stays" {
     type_stretch(tab, 2, "16:00", "18:00")
     expect outlook(tab) == "The award would be $42.00"
     tab.click("Save ruling")
-    expect tab.texts(css(".field-error")) == ["Give your reason."] and range(desk) == (18.00, 72.00)
+    expect tab.texts(css(".field-error")) == ["Give your reason."]
+      and desk.range() == (18.00, 72.00)
     tab.type("Your reason", "Logged.")
     tab.click("Save ruling")
-    expect range(desk) == (42.00, 42.00)
+    expect desk.range() == (42.00, 42.00)
   })
 }
 
@@ -188,7 +188,7 @@ test "a reason that was begun beside the dispute goes into the form, and isn't l
 
     tab.click("Save ruling")
     expect desk.file().questions[0].ruling?.reason == "Begun here."
-      and range(desk) == (30.00, 30.00)
+      and desk.range() == (30.00, 30.00)
     tab.reload()
     expect tab.screen().split_text("Begun here.").list().size == 2
     tab.click("Change ruling 1")
@@ -205,8 +205,8 @@ test "a ruling in part is stopped once if the dispute is ruled on while it's bei
     desk.rule(0, false)
     wait(each(0s, 15s))
     tab.click("Save ruling")
-    expect tab.has_text(css("body"), "has changed since") and range(desk) == (18.00, 18.00)
+    expect tab.has_text(css("body"), "has changed since") and desk.range() == (18.00, 18.00)
     tab.click("Save ruling")
-    expect range(desk) == (30.00, 30.00)
+    expect desk.range() == (30.00, 30.00)
   })
 }

@@ -1,8 +1,8 @@
 // The printed decision, which is what a side keeps. These run in Chromium, with its print styles.
-import calls { Seen }
+import calls
 import test_tabs { BrowserTab, css }
 import server/scenarios
-import ./desk { decided_desk, disputed_desk, during, new_desk, stretch, week_desk, whole_case }
+import ./desk { decided_desk, disputed_desk, during, new_desk, stretch, week_desk }
 import ./judging
 import ./main { play }
 import ./other_cases { case_a }
@@ -22,9 +22,7 @@ test "the printout has the case, the award, its working and each ruling with its
   play(() => {
     desk = disputed_desk()
     for i, (is_upheld, reason) in [(true, "Logged."), (true, "Booked."), (false, "Calls made.")] {
-      desk.olga.send(
-        Server.judging.rule(desk.id, Seen.of(desk.file().questions[i]), is_upheld, reason)
-      )
+      desk.rule(i, is_upheld, reason: reason)
     }
 
     desk.decide()
@@ -104,7 +102,7 @@ test "a dismissal is printed with no award" {
   play(() => {
     desk = disputed_desk()
     for index in 0..3 { desk.rule(index, true) }
-    desk.olga.send(Server.judging.dismiss(desk.id, whole_case(desk.file()), "Withdrawn."))
+    desk.dismiss()
     tab = desk.ann.open_tab("/cases/{desk.id}")
     put_on_paper(tab)
     expect tab.texts(css(".decision .stack > *"))[..2] == ["This case was dismissed", "Withdrawn."]
@@ -118,9 +116,7 @@ test "the longest notes and reasons fit across the paper" {
     desk = new_desk()
     desk.submit(desk.ann, [during(:outage, "08:00", "12:00", "n".repeat(1_000))])
     desk.submit(desk.pat, [])
-    desk.olga.send(
-      Server.judging.rule(desk.id, Seen.of(desk.file().questions[0]), true, "r".repeat(1_000))
-    )
+    desk.rule(0, true, reason: "r".repeat(1_000))
     reasons = "w".repeat(5_000)
     desk.olga.send(Server.judging.decide(desk.id, desk.revision(), reasons))
 

@@ -37,7 +37,7 @@ test "after an account is reopened, a ruling lasts only if its dispute is the sa
   play(() => {
     desk = disputed_desk()
     for index in 0..3 { desk.rule(index, true) }
-    desk.olga.send(Server.procedure.reopen(desk.id, desk.revision(), :customer, "Asked.", march(9)))
+    desk.reopen(:customer)
     expect desk.decide() fails e and e.kind is :invalid
 
     desk.submit(desk.ann, [during(:outage, "16:00", "20:00")])
@@ -55,7 +55,7 @@ test "what a provider concedes after a reopening is paid, though it was ruled th
     for index, is_upheld in [false, true, false] { desk.rule(index, is_upheld) }
     expect desk.file().award.amount == 21.00
 
-    desk.olga.send(Server.procedure.reopen(desk.id, desk.revision(), :provider, "Sure?", march(9)))
+    desk.reopen(:provider)
     desk.pat.send(Server.statements.remove(desk.id, Seen.of(desk.own_entries(desk.pat)[1])))
     desk.submit(desk.pat, [during(:outage, "14:00", "16:00")])
     expect desk.file().questions.size == 1 and desk.file().least_award == 36.00
@@ -86,7 +86,7 @@ test "an agent who leaves the provider and becomes an officer can't judge the ca
     kill()
     start([])
 
-    expect pat.send(Server.procedure.take_over(desk.id, desk.revision())) fails e
+    expect desk.take_over(pat) fails e
       and e.message == "You can't judge a case that you've been a side in."
     expect desk.file().officer == "olga"
   })
@@ -119,9 +119,7 @@ test "a former agent judges another provider's cases, and those opened after the
     wait(1s)
 
     pat = signed_in("pat")
-    for case in [earlier, desk.another_case()] {
-      pat.send(Server.procedure.take_over(case.id, case.revision()))
-    }
+    for case in [earlier, desk.another_case()] { case.take_over(pat) }
 
     expect Desk { ..desk, olga: pat }.another_case().file().seat is :officer
   })
@@ -144,11 +142,9 @@ test "a side can't amend or reopen a case, and nobody can once it's decided" {
 test "reopening one account doesn't bring the other's due date forward" {
   play(() => {
     desk = new_desk()
-    later = Particulars { ..usual_particulars(), due: march(20) }
-    _ = desk.olga.send(Server.procedure.amend(desk.id, Edit.of(usual_particulars(), later)))
+    desk.amend(it => it.due = march(20))
     desk.submit(desk.ann, [])
-    reopening = Server.procedure.reopen(desk.id, desk.revision(), :customer, "Asked.", march(19))
-    expect desk.olga.send(reopening) fails e
+    expect desk.reopen(:customer, due: march(19)) fails e
       and e.message == "That would cut the other side's time short."
   })
 }

@@ -1,6 +1,6 @@
 // Takes a case through generated steps, beside a plain model of NOTES.md that counts whole hours.
 // The rules' proofs would pass a server that refused everything, and this wouldn't.
-import calls { Edit, Seen }
+import calls { Seen }
 import time
 import server/scenarios { kill, start, wait }
 import ../share/dispute { Kind, Ruling, Side }
@@ -11,7 +11,6 @@ import ./desk { Desk, during, new_desk, on_the_20th }
 import ./judging { Outlook }
 import ./main { play }
 import ./other_cases
-import ./procedure
 import ./statements
 import ./stretches { Stretch }
 
@@ -197,16 +196,9 @@ fn perform(edit desk: Desk, model: Model, step: Step) {
       writer(desk, side).send(Server.statements.remove(desk.id, oldest))
     }
     :submit(side) => desk.submit(writer(desk, side), [])
-    :close(side) => desk.olga.send(Server.procedure.close(desk.id, desk.revision(), side))
-    :reopen(side) => {
-      due = time.date(Clock.now() + 168h)
-      desk.olga.send(Server.procedure.reopen(desk.id, desk.revision(), side, "Again.", due))
-    }
-    :set_grace(hours) => {
-      var amended = desk.file().particulars
-      amended.terms.grace_minutes = Int(hours) * 60
-      _ = desk.olga.send(Server.procedure.amend(desk.id, Edit.of(desk.file().particulars, amended)))
-    }
+    :close(side) => desk.close(side)
+    :reopen(side) => desk.reopen(side, due: time.date(Clock.now() + 168h))
+    :set_grace(hours) => desk.amend(it => it.terms.grace_minutes = Int(hours) * 60)
     :rule(which, is_upheld) => desk.rule(Int(which) % desk.file().questions.size, is_upheld)
     :rule_in_part(which, bits) => {
       index = Int(which) % desk.file().questions.size
