@@ -46,7 +46,7 @@ test "nothing tells another customer or a rival provider what's in a case" with 
   two_worlds.run(play, worlds => {
     (desk, bo, rival) = (new_desk(), joined("bo"), joined("rival"))
     provider_id = desk.add_provider("Acme")
-    desk.olga.send(Server.providers.add_agent(provider_id, "rival", "rival@example.com"))
+    desk.add_agent("rival", of: provider_id)
     bos = desk.another_case(customer: "bo", against: provider_id)
     outage = during(:outage, "08:00", "12:00", "We were away")
     _ = worlds.secretly(

@@ -2,13 +2,12 @@
 import calls { Seen }
 import tasks
 import test_tabs { css }
-import server/scenarios { Checkpoint, anonymous, checkpoint, wait }
-import ./account { joined, mail_to, mailed_code, signed_in }
+import server/scenarios { Checkpoint, checkpoint, wait }
+import ./account { joined, mail_to, signed_in }
 import ./desk { during, new_desk }
 import ./main { play }
-import ./people { id_of }
+import ./people { accept_invitation, id_of }
 import ./providers
-import ./reset
 import ./statements
 
 with scenarios, test_tabs
@@ -28,11 +27,11 @@ test "an officer who acts for the provider through a second address is seen to h
     (since, untouched) = (checkpoint(), [decided.file(), west.file()])
 
     desk.olga.send(Server.providers.add_agent(desk.provider_id, "pat", "olga2@example.com"))
-    anonymous().send(Server.reset.set_password(mailed_code("olga2", since), "a-password"))
+    accept_invitation("olga2", since)
     impostor = signed_in("olga2")
     impostor.send(Server.statements.remove(desk.id, Seen.of(desk.own_entries(impostor)[0])))
     desk.submit(impostor, [])
-    desk.olga.send(Server.providers.remove_agent(desk.provider_id, id_of(desk.olga, "olga2")))
+    desk.remove_agent("olga2")
     wait(1m)
 
     for reader in [desk.ann, desk.pat] {
@@ -75,10 +74,10 @@ test "everyone who was an agent just before gets one mail, if they change during
     (desk, _) = (new_desk(), joined("dee"))
     (olga, west) = (desk.olga, desk.add_provider("West"))
     for (name, employer) in [("dee", desk.provider_id), ("ivy", desk.provider_id), ("al", west)] {
-      olga.send(Server.providers.add_agent(employer, name, "{name}@example.com"))
+      desk.add_agent(name, of: employer)
     }
 
-    olga.send(Server.people.set_disabled(id_of(olga, "dee"), true))
+    desk.set_disabled("dee", true)
     (errand, is_decided) = (each(Errand.all), each(false, true))
     if is_decided { desk.dismiss() }
     wait(1m)

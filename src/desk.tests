@@ -12,7 +12,7 @@ import ./case_file { CaseFile, SideFile }
 import ./compensation { usual_terms }
 import ./intake { Complaint }
 import ./judging { InPart, Outlook }
-import ./people { invited }
+import ./people { id_of, invited }
 import ./procedure
 import ./providers
 import ./statements { Typed }
@@ -64,6 +64,19 @@ pub fn Desk.another_case(
 
 // Returns its id.
 pub fn Desk.add_provider(self, name: Str) -> Text { @olga.send(Server.providers.add(name)) }
+
+// They're invited if they have no sign-in. They act for this desk's provider, unless `of` is given.
+pub fn Desk.add_agent(self, name: Str, of: Text? = none) {
+  @olga.send(Server.providers.add_agent(of else @provider_id, name, "{name}@example.com"))
+}
+
+pub fn Desk.remove_agent(self, name: Str) {
+  @olga.send(Server.providers.remove_agent(@provider_id, id_of(@olga, name)))
+}
+
+pub fn Desk.set_disabled(self, name: Str, is_disabled: Bool) {
+  @olga.send(Server.people.set_disabled(id_of(@olga, name), is_disabled))
+}
 
 // Ann's case is against West, which has no agent.
 pub fn west_desk() -> Desk {

@@ -3,8 +3,6 @@ import server/scenarios
 import ./account { joined, signed_in }
 import ./desk { decided_desk, during, new_desk }
 import ./main { play }
-import ./people { id_of }
-import ./providers
 
 with scenarios
 
@@ -17,7 +15,7 @@ test "each side lists only its own cases, and an agent only while they're one" {
     expect bo.send(Server.docket.list()).map(it => it.id) == [other_id]
     expect signed_in("admin").send(Server.docket.list()).size == 2
 
-    desk.olga.send(Server.providers.remove_agent(desk.provider_id, id_of(desk.olga, "pat")))
+    desk.remove_agent("pat")
     expect desk.pat.send(Server.docket.list()).is_empty()
   })
 }

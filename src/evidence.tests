@@ -1,8 +1,8 @@
 import test_tabs { css }
-import server/scenarios { kill, start, wait }
+import server/scenarios { wait }
 import ./account { joined }
 import ./desk { new_desk }
-import ./main { play }
+import ./main { play, restart }
 
 with scenarios
 
@@ -15,8 +15,7 @@ test "a file lasts, and only those on its case can open it" {
     desk = new_desk()
     desk.pat.send(Server.evidence.attach(desk.id, log_file("fault 88213")))
     wait(48h)
-    kill()
-    start([])
+    restart()
 
     address = "/evidence/{desk.id}/{desk.file().provider.attachments[0].id}"
     for person in [desk.ann, desk.pat, desk.olga] {

@@ -1,15 +1,14 @@
 // Nobody judges a case if their email address has been on a side of it, however they left.
 import calls { Seen }
 import test_tabs { css }
-import server/scenarios { anonymous, checkpoint, kill, start, wait }
-import ./account { joined, mailed_code, signed_in }
+import server/scenarios { checkpoint, start, wait }
+import ./account { joined, signed_in }
 import ./case_file
 import ./desk { Desk, during, new_desk }
-import ./main { play }
-import ./people { Person, id_of, invited }
+import ./main { play, restart }
+import ./people { Person, accept_invitation, id_of, invited }
 import ./procedure
 import ./providers
-import ./reset
 
 with scenarios, test_tabs
 
@@ -20,22 +19,15 @@ type Twist = plain | removed_first | capitals | joins | made_first_admin | resta
 test "an agent whose invitation was withdrawn comes back as an officer, and can only read the case" {
   play(() => {
     (first, admin, twist) = (new_desk(), signed_in("admin"), each(Twist.all))
-    admin.send(Server.providers.add_agent(first.provider_id, "quinn", "quinn@example.com"))
+    first.add_agent("quinn")
     desk = first.another_case()
     desk.submit(desk.ann, [during(:outage, "08:00", "12:00")])
     desk.submit(desk.pat, [])
 
-    id = id_of(admin, "quinn")
-    if twist is :removed_first {
-      admin.send(Server.providers.remove_agent(desk.provider_id, id))
-    }
-
-    admin.send(Server.people.withdraw(id))
+    if twist is :removed_first { desk.remove_agent("quinn") }
+    admin.send(Server.people.withdraw(id_of(admin, "quinn")))
     wait(1m)
-    if twist is :restart {
-      kill()
-      start([])
-    }
+    if twist is :restart { restart() }
 
     match twist {
       :capitals => _ = invited("Quinn", :officer)
@@ -95,8 +87,7 @@ fn get_in(desk: Desk) {
   wait(1m)
   since = checkpoint()
   desk.olga.send(Server.people.invite("quinn", person.email, person.role))
-  code = mailed_code(person.email.cut('@').0, since)
-  anonymous().send(Server.reset.set_password(code, "a-password"))
+  accept_invitation(person.email.cut('@').0, since)
 }
 
 // The admin makes each move, and many are refused. Who is on a side is then read from Providers.
@@ -120,10 +111,7 @@ fn make(move: Move, desk: Desk, provider_ids: [Text], edit cases: List<Watched>)
       case_id = desk.another_case(customer: customer, against: provider_id).id
       cases.push(Watched { id: case_id, provider_id, has_been_a_side: is_customer })
     }
-    :restart => {
-      kill()
-      start([])
-    }
+    :restart => restart()
   }
 
   wait(1s)

@@ -1,11 +1,10 @@
 import test_tabs
-import server/scenarios { anonymous, checkpoint }
-import ./account { mailed_code, signed_in }
+import server/scenarios { checkpoint }
+import ./account { signed_in }
 import ./desk { complaint_by, march, new_desk, usual_particulars }
 import ./docket
 import ./main { play }
-import ./people { id_of }
-import ./reset
+import ./people { accept_invitation, id_of }
 
 with scenarios
 
@@ -16,7 +15,7 @@ test "a customer who is new is invited, and finds their case when they accept" {
     expect desk.olga.send(Server.people.withdraw(id_of(desk.olga, "bo"))) fails e
       and e.message.starts_with("They're the customer in a case.")
 
-    anonymous().send(Server.reset.set_password(mailed_code("bo", since), "a-password"))
+    accept_invitation("bo", since)
     expect signed_in("bo").send(Server.docket.list()).map(row => row.id) == [id]
   })
 }

@@ -1,8 +1,8 @@
 import test_tabs { open_tab }
-import server/scenarios { anonymous, checkpoint, kill, start, wait }
+import server/scenarios { anonymous, checkpoint, wait }
 import ./account { mail_to, mailed_code, signed_in }
 import ./desk { march, new_desk, wait_until }
-import ./main { play }
+import ./main { play, restart }
 import ./people { id_of, invited }
 import ./reset
 
@@ -58,8 +58,7 @@ test "the week runs from the invitation, and goes by the role that they have whe
     wait(72h)
     admin = signed_in("admin")
     admin.send(Server.people.set_role(id_of(admin, "cy"), last))
-    kill()
-    start([])
+    restart()
     wait(if is_in_time { 96h - 1m } else { 96h })
     expect gets_in("cy", code) == (is_in_time or last is :member)
   })

@@ -1,8 +1,8 @@
 import tasks
-import server/scenarios { kill, start }
+import server/scenarios
 import ./account { signed_in }
 import ./desk { decided_desk, disputed_desk, during, march, new_desk, on_the_20th, whole_case }
-import ./main { play }
+import ./main { play, restart }
 import ./procedure
 import ./statements
 
@@ -109,8 +109,7 @@ test "a decided case stays as it is, whoever asks, and through a restart" {
       expect person.send(call) fails e and e.message.starts_with("This case has been decided")
     }
 
-    kill()
-    start([])
+    restart()
     expect desk.file() == decided
   })
 }

@@ -2,21 +2,15 @@
 import calls
 import test_tabs { css }
 import time
-import server/scenarios { Checkpoint, anonymous, checkpoint, kill, start, wait }
+import server/scenarios { Checkpoint, anonymous, checkpoint, wait }
 import ../share/dispute { Side }
 import ./account { joined, mail_to, signed_in }
 import ./desk { Desk, march, new_desk, wait_until, west_desk }
 import ./docket
 import ./local_time
-import ./main { play }
-import ./people { id_of }
-import ./providers
+import ./main { play, restart }
 
 with scenarios, test_tabs
-
-fn add_agent(desk: Desk, name: Str) {
-  desk.olga.send(Server.providers.add_agent(desk.provider_id, name, "{name}@example.com"))
-}
 
 fn mail_about(desk: Desk, name: Str, since: Checkpoint) -> List<Text> {
   wait(1m)
@@ -29,14 +23,12 @@ test "an agent who is added late to a side that couldn't sign in is mailed, and 
   play(() => {
     (desk, lee, absence) = (west_desk(), joined("lee"), each(Absence.all))
     if absence is :disabled { _ = joined("wes") }
-    if absence is not :no_agent { add_agent(desk, "wes") }
-    if absence is :disabled {
-      desk.olga.send(Server.people.set_disabled(id_of(desk.olga, "wes"), true))
-    }
+    if absence is not :no_agent { desk.add_agent("wes") }
+    if absence is :disabled { desk.set_disabled("wes", true) }
 
     wait_until(march(10))
     since = checkpoint()
-    add_agent(desk, "lee")
+    desk.add_agent("lee")
     expect mail_about(desk, "lee", since) == [
       "Phone outage case {desk.id} needs your account by March 17, 2027.\n\nhttps://app.example/cases/{desk.id}\n",
     ]
@@ -50,7 +42,7 @@ test "an agent who is added late to a side that couldn't sign in is mailed, and 
     desk.close(:customer)
     wait_until(march(15))
     (before, again) = (desk.file(), checkpoint())
-    add_agent(desk, "lee")
+    desk.add_agent("lee")
     wait(1m)
     expect desk.file() == before and mail_to("lee", again).is_empty()
 
@@ -68,7 +60,7 @@ test "an agent who joins one who could sign in all along is mailed, and gets no 
     (desk, _) = (new_desk(), joined("lee"))
     wait_until(march(10))
     since = checkpoint()
-    add_agent(desk, "lee")
+    desk.add_agent("lee")
     expect mail_about(desk, "lee", since).map(it => it.lines()[0])
       == ["Phone outage case {desk.id} needs your account, which is overdue."]
     desk.close(:provider)
@@ -90,7 +82,7 @@ test "the case gives the provider's day, and the officer is only asked to close 
   play(() => {
     (desk, _) = (west_desk(), joined("lee"))
     wait_until(march(3))
-    add_agent(desk, "lee")
+    desk.add_agent("lee")
     extra = "West has until March 10, 2027, since its agent is new."
     expect banner(desk) == ("Accounts are due by March 8, 2027. {extra}", [])
 
@@ -122,7 +114,7 @@ test "the case gives the provider's day, and the officer is only asked to close 
 test "a seventh day that isn't after the due date is never mentioned" {
   play(() => {
     (desk, _) = (west_desk(), joined("lee"))
-    add_agent(desk, "lee")
+    desk.add_agent("lee")
     expect banner(desk).0 == "Accounts are due by March 8, 2027."
     expect desk.file().history[1..].map(it => it.what) == [:agent_changed(:added, "lee")]
   })
@@ -161,18 +153,17 @@ fn take_step(desk: Desk, edit model: Model, step: Step) {
   match step {
     :add(who) => {
       since = checkpoint()
-      add_agent(desk, who.name) catch _ { return }  // They're disabled.
+      desk.add_agent(who.name) catch _ { return }  // They're disabled.
       is_needed = model.is_draft and not model.agents.has(who) and who is not :ann
       expect mail_about(desk, who.name, since).size == if is_needed { 1 } else { 0 }
       if is_needed and writer is none { model.last_given = in_days(7) }
       if not model.agents.has(who) { model.agents.push(who) }
     }
     :remove(who) if model.agents.has(who) => {
-      desk.olga.send(Server.providers.remove_agent(desk.provider_id, id_of(desk.olga, who.name)))
+      desk.remove_agent(who.name)
       model.agents.retain(it => it != who)
     }
-    :set_disabled(who, is_disabled) if who is not :kim =>
-      desk.olga.send(Server.people.set_disabled(id_of(desk.olga, who.name), is_disabled))
+    :set_disabled(who, is_disabled) if who is not :kim => desk.set_disabled(who.name, is_disabled)
     :submit if model.is_draft and writer is some(who) => {
       desk.submit(signed_in(who.name), [])
       model.is_draft = false
@@ -185,10 +176,7 @@ fn take_step(desk: Desk, edit model: Model, step: Step) {
       model.due = in_days(Int(days) + if in_days(days) < model.due { 7 } else { 0 })
       desk.amend(it => it.due = model.due)
     }
-    :restart => {
-      kill()
-      start([])
-    }
+    :restart => restart()
     else => {}
   }
 

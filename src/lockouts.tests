@@ -5,8 +5,7 @@ import ./account { mailed_code, signed_in }
 import ./desk { Desk, march, new_desk, wait_until }
 import ./case_file
 import ./main { play }
-import ./people { id_of }
-import ./providers
+import ./people { accept_invitation, id_of }
 import ./reset
 
 with scenarios, test_tabs
@@ -17,7 +16,7 @@ test "an invitation to a customer or an agent lasts for 30 days" {
   play(() => {
     (desk, since) = (new_desk(), checkpoint())
     _ = desk.another_case(customer: "bo", due: march(15))
-    desk.olga.send(Server.providers.add_agent(desk.provider_id, "ivy", "ivy@example.com"))
+    desk.add_agent("ivy")
     codes = [mailed_code("bo", since), mailed_code("ivy", since)]
 
     wait(each(13 * 24h, 30 * 24h - 1m))
@@ -63,11 +62,11 @@ test "the officer is told that a provider has no agent, until one is added" {
     expect reasons(tab) == ["Acme has no agent to answer for it."]
 
     since = checkpoint()
-    desk.olga.send(Server.providers.add_agent(desk.provider_id, "al", "al@example.com"))
+    desk.add_agent("al")
     wait(15s)
     expect reasons(tab) == ["al (al@example.com) hasn't accepted the invitation."]
 
-    anonymous().send(Server.reset.set_password(mailed_code("al", since), "a-password"))
+    accept_invitation("al", since)
     wait(15s)
     expect reasons(tab).is_empty()
   })
@@ -78,13 +77,9 @@ type SignIns = List<SignIn> where it.size <= 2
 
 fn bring_to(desk: Desk, name: Str, state: SignIn, since: Checkpoint) {
   wait(1m)
-  if state.is_accepted {
-    anonymous().send(Server.reset.set_password(mailed_code(name, since), "a-password"))
-  }
+  if state.is_accepted { accept_invitation(name, since) }
 
-  if state.is_disabled {
-    desk.olga.send(Server.people.set_disabled(id_of(desk.olga, name), true))
-  }
+  if state.is_disabled { desk.set_disabled(name, true) }
 }
 
 // This really tries, so that it doesn't share the server's idea of who can.
@@ -105,7 +100,7 @@ test "the case, the confirmation and the history each say so just when a side ca
     desk = first.another_case(customer: "bo", against: first.add_provider("Acme"), due: march(15))
     agent_names = List.filled_by(agents.size, i => "agent{i}")
     for name in agent_names + (if is_customer_an_agent { ["bo"] } else { [] }) {
-      desk.olga.send(Server.providers.add_agent(desk.provider_id, name, "{name}@example.com"))
+      desk.add_agent(name)
     }
 
     bring_to(desk, "bo", customer, since)
@@ -128,10 +123,10 @@ test "the case, the confirmation and the history each say so just when a side ca
 test "officers are told why each agent can't sign in, and the sides are told nothing" {
   play(() => {
     desk = new_desk()
-    desk.olga.send(Server.providers.add_agent(desk.provider_id, "ivy", "ivy@example.com"))
+    desk.add_agent("ivy")
     expect desk.olga.send(Server.lockouts.list(desk.id)).is_empty()
 
-    desk.olga.send(Server.people.set_disabled(id_of(desk.olga, "pat"), true))
+    desk.set_disabled("pat", true)
     colleague = signed_in("admin").open_tab("/cases/{desk.id}")
     expect reasons(colleague).sorted() == [
       "The sign-in of pat (pat@example.com) is disabled.",
@@ -153,8 +148,8 @@ test "only a case's officer invites again from it, and only a side that could th
     admin.send(Server.people.invite("otto", "otto@example.com", :officer))
     desk = first.another_case(customer: "bo", due: march(15))
     ottos = first.another_case(customer: "otto", due: march(15))
-    desk.olga.send(Server.providers.add_agent(desk.provider_id, "dee", "dee@example.com"))
-    desk.olga.send(Server.people.set_disabled(id_of(admin, "dee"), true))
+    desk.add_agent("dee")
+    desk.set_disabled("dee", true)
 
     for (caller, id, name, refusal) in [
       (admin, desk.id, "bo", "Only this case's officer can do that."),
@@ -182,7 +177,7 @@ test "an invitation that has expired is sent again, and lets its customer write"
 
     (olga, later) = (signed_in("olga"), checkpoint())
     olga.send(Server.lockouts.invite_again(desk.id, id_of(olga, "bo")))
-    anonymous().send(Server.reset.set_password(mailed_code("bo", later), "a-password"))
+    accept_invitation("bo", later)
     desk.submit(signed_in("bo"), [])
   })
 }

@@ -14,3 +14,8 @@ pub fn play(scene: fn()) {
 
   scenarios.run(main, settings: settings, scene)
 }
+
+pub fn restart() {
+  scenarios.kill()
+  scenarios.start([])
+}

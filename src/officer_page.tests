@@ -6,7 +6,6 @@ import ./account { signed_in }
 import ./desk { disputed_desk, during, march, new_desk, wait_until }
 import ./main { play }
 import ./people { id_of }
-import ./providers
 
 with scenarios, test_tabs
 
@@ -154,7 +153,7 @@ test "another officer takes a case over and dismisses it" {
 test "an officer who was the provider's agent reads the case, and isn't offered it" {
   play(() => {
     (desk, admin) = (disputed_desk(), signed_in("admin"))
-    admin.send(Server.providers.remove_agent(desk.provider_id, id_of(admin, "pat")))
+    desk.remove_agent("pat")
     admin.send(Server.people.set_role(id_of(admin, "pat"), :officer))
     tab = signed_in("pat").open_tab("/cases/{desk.id}")
     expect tab.is_visible("Waiting for olga") and not tab.is_visible("Take over")

@@ -1,12 +1,10 @@
 import calls
-import server/scenarios { TestClient, kill, start }
+import server/scenarios { TestClient }
 import ../share/record { Event }
 import ./account { joined, signed_in }
 import ./case { Party }
 import ./desk { Desk, decided_desk, during, gap_desk, new_desk, on_the_20th, usual_particulars }
-import ./main { play }
-import ./people { id_of }
-import ./providers
+import ./main { play, restart }
 
 with scenarios
 
@@ -70,10 +68,7 @@ test "amending a number changes which cases match, and that outlasts a restart" 
     (moved, left) = (a.another_case(line: "555-0143"), a.another_case(line: "555-0143"))
     expect ids(moved, a.ann) == [left.id]
     moved.amend(it => it.line = "555-0142")
-    if each(false, true) {
-      kill()
-      start([])
-    }
+    if each(false, true) { restart() }
 
     expect ids(moved, a.ann) == [a.id] and ids(a, a.ann) == [moved.id] and ids(left, a.ann) == []
   })
@@ -111,7 +106,7 @@ test "a side isn't told of a case about the same number that isn't its own" {
   play(() => {
     (a, bo, rival) = (case_a(), joined("bo"), joined("rival"))
     acme = a.add_provider("Acme")
-    a.olga.send(Server.providers.add_agent(acme, "rival", "rival@example.com"))
+    a.add_agent("rival", of: acme)
     passed_on = a.another_case(customer: "bo")
     moved = a.another_case(against: acme)
     expect ids(a, a.ann) == [moved.id] and ids(a, a.pat) == [passed_on.id]
@@ -129,7 +124,7 @@ test "an agent who leaves is no longer told of the provider's cases from a case 
     a = case_a()
     own = a.another_case(customer: "pat")
     expect ids(own, a.pat) == [a.id]
-    a.olga.send(Server.providers.remove_agent(a.provider_id, id_of(a.olga, "pat")))
+    a.remove_agent("pat")
     expect ids(own, a.pat) == []
   })
 }

@@ -41,11 +41,11 @@ test "an officer can't choose a provider's agents until their own case against i
 
     acme = cy.send(Server.providers.add("Acme"))
     cy.send(Server.providers.add_agent(acme, "Al", "al@example.com"))
-    desk.olga.send(Server.providers.add_agent(desk.provider_id, "Nat", "nat@example.com"))
+    desk.add_agent("nat")
     hand_in_and_decide(desk)
     for call in meddling { cy.send(call) }
     expect cy.send(Server.providers.list()).map(it => it.agents.map(agent => agent.name).sorted())
-      == [["Al"], ["Friend", "Nat"]]
+      == [["Al"], ["Friend", "nat"]]
   })
 }
 
@@ -100,10 +100,10 @@ test "a customer changes no sign-in of their case's officer or agents, and any o
     desk = cys_desk(:admin)
     acme = desk.add_provider("Acme")
     for (name, employer) in [("ivy", desk.provider_id), ("dee", desk.provider_id), ("al", acme)] {
-      desk.olga.send(Server.providers.add_agent(employer, name, "{name}@example.com"))
+      desk.add_agent(name, of: employer)
     }
 
-    desk.olga.send(Server.people.set_disabled(id_of(desk.olga, "dee"), true))
+    desk.set_disabled("dee", true)
     wait(1m)
     (before, since) = (desk.ann.send(Server.people.list()), checkpoint())
     (target, errand) = (each(Target.all), each(Errand.all))
@@ -135,7 +135,7 @@ test "the page tells an officer to leave it to a colleague" with test_tabs {
 test "an officer can't invite their own case's agents again from another case" {
   play(() => {
     desk = cys_desk(:officer)
-    desk.olga.send(Server.providers.add_agent(desk.provider_id, "ivy", "ivy@example.com"))
+    desk.add_agent("ivy")
     cy = desk.ann
     id = cy.send(Server.intake.open(complaint_by("bo", desk.provider_id), usual_particulars()))
     expect cy.send(Server.lockouts.invite_again(id, id_of(cy, "ivy"))) fails e

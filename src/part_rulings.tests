@@ -1,11 +1,11 @@
 // Upholding part of a dispute.
 import calls { Seen }
-import server/scenarios { kill, start }
+import server/scenarios { start }
 import ../share/terms { Money, Terms }
 import ./account { signed_in }
 import ./desk { between, during, gap_desk, new_desk, on_the_20th, stretch, the_week, week_desk }
 import ./judging { InPart, Outlook }
-import ./main { play }
+import ./main { play, restart }
 import ./stretches { Stretch }
 
 with scenarios
@@ -24,8 +24,7 @@ test "three days of a disputed week come to $426, and are still there after a re
     expect decided.decision?.outcome == some(:awarded(426.00))
     expect decided.questions[0].worth == 1_002.00
 
-    kill()
-    start([])
+    restart()
     expect desk.file() == decided
   })
 }

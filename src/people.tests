@@ -1,5 +1,5 @@
-import test_tabs { open_tab }
-import server/scenarios { TestClient, anonymous, checkpoint }
+import test_tabs
+import server/scenarios { Checkpoint, TestClient, anonymous, checkpoint }
 import ./account { mailed_code, signed_in }
 import ./main { play }
 import ./people
@@ -10,8 +10,13 @@ import ./roles { Role }
 pub fn invited(name: Str, role: Role = :member) -> (TestClient, Text) {
   (admin, since) = (signed_in("admin"), checkpoint())
   admin.send(Server.people.invite(name, "{name}@example.com", role))
-  anonymous().send(Server.reset.set_password(mailed_code(name, since), "a-password"))
+  accept_invitation(name, since)
   (signed_in(name), id_of(admin, name))
+}
+
+// They choose a password by the link that has been mailed to them since then.
+pub fn accept_invitation(name: Str, since: Checkpoint) {
+  anonymous().send(Server.reset.set_password(mailed_code(name, since), "a-password"))
 }
 
 pub fn id_of(staff: TestClient, name: Str) -> Text {
@@ -28,7 +33,7 @@ test "an admin invites an officer, demotes them, and disables them" with scenari
     office.type("Their email", "ann@example.com")
     office.type("Their role", "officer")
     office.click("Invite")
-    anonymous().send(Server.reset.set_password(mailed_code("ann", since), "a-password"))
+    accept_invitation("ann", since)
 
     ann = signed_in("ann")
     expect ann.send(Server.people.list()).size == 2

@@ -1,11 +1,11 @@
-import server/scenarios { kill, start, wait }
+import server/scenarios { wait }
 import ./account { signed_in }
 import ./desk {
   Desk, decided_desk, disputed_desk, during, march, new_desk, usual_particulars, whole_case,
 }
 import ./docket
 import ./judging
-import ./main { play }
+import ./main { play, restart }
 import ./people { id_of }
 import ./providers
 import ./statements
@@ -79,12 +79,10 @@ test "another officer can take a case over, unless they're a side in it" {
 test "an agent who leaves the provider and becomes an officer can't judge the case" {
   play(() => {
     (desk, admin) = (disputed_desk(), signed_in("admin"))
-    pat_id = id_of(admin, "pat")
-    desk.olga.send(Server.providers.remove_agent(desk.provider_id, pat_id))
-    admin.send(Server.people.set_role(pat_id, :officer))
+    desk.remove_agent("pat")
+    admin.send(Server.people.set_role(id_of(admin, "pat"), :officer))
     pat = signed_in("pat")
-    kill()
-    start([])
+    restart()
 
     expect desk.take_over(pat) fails e
       and e.message == "You can't judge a case that you've been a side in."
@@ -114,7 +112,7 @@ test "a former agent judges another provider's cases, and those opened after the
   play(() => {
     (desk, admin) = (new_desk(), signed_in("admin"))
     earlier = desk.another_case(against: desk.add_provider("Acme"))
-    admin.send(Server.providers.remove_agent(desk.provider_id, id_of(admin, "pat")))
+    desk.remove_agent("pat")
     admin.send(Server.people.set_role(id_of(admin, "pat"), :officer))
     wait(1s)
 

@@ -51,7 +51,7 @@ test "an agent isn't made an officer, and so can't read a rival's cases" with sc
   play(() => {
     (desk, admin) = (new_desk(), signed_in("admin"))
     rivals = desk.another_case(against: desk.add_provider("Acme")).id
-    admin.send(Server.providers.add_agent(desk.provider_id, "cy", "cy@example.com"))
+    desk.add_agent("cy")
 
     role = each(Role.officer, :admin)
     for promotion in [
@@ -64,7 +64,7 @@ test "an agent isn't made an officer, and so can't read a rival's cases" with sc
 
     expect desk.pat.send(Server.case_file.get(rivals)) fails e and e.kind is :not_found
     admin.send(Server.people.set_role(id_of(admin, "pat"), :member))
-    admin.send(Server.providers.remove_agent(desk.provider_id, id_of(admin, "pat")))
+    desk.remove_agent("pat")
     admin.send(Server.people.set_role(id_of(admin, "pat"), role))
   })
 }

@@ -1,9 +1,9 @@
 import tasks
-import server/scenarios { kill, start }
+import server/scenarios { start }
 import ./account { joined }
 import ./case_file
 import ./desk { between, during, new_desk }
-import ./main { play }
+import ./main { play, restart }
 
 with scenarios
 
@@ -80,8 +80,7 @@ test "an entry is added once, even if it's sent again after a restart" {
     adding = Server.statements.add(desk.id, during(:outage, "08:00", "12:00"))
     same_call = desk.ann.with_header("idempotency-key", "first")
     same_call.send(adding)
-    kill()
-    start([])
+    restart()
     same_call.send(adding)
     expect desk.own_entries(desk.ann).size == 1
   })

@@ -2,14 +2,14 @@
 // The rules' proofs would pass a server that refused everything, and this wouldn't.
 import calls { Seen }
 import time
-import server/scenarios { kill, start, wait }
+import server/scenarios { wait }
 import ../share/dispute { Kind, Ruling, Side }
 import ../share/span { Span }
 import ../share/terms { Money }
 import ./account { signed_in }
 import ./desk { Desk, during, new_desk, on_the_20th }
 import ./judging { Outlook }
-import ./main { play }
+import ./main { play, restart }
 import ./other_cases
 import ./statements
 import ./stretches { Stretch }
@@ -219,10 +219,7 @@ fn perform(edit desk: Desk, model: Model, step: Step) {
       // A session lasts for 30 days, and a case can take longer.
       desk = Desk { ..desk, olga: signed_in("olga"), ann: signed_in("ann"), pat: signed_in("pat") }
     }
-    :restart => {
-      kill()
-      start([])
-    }
+    :restart => restart()
   }
 }
 
