@@ -2,9 +2,8 @@
 import test_tabs { BrowserTab, css }
 import server/scenarios { wait }
 import ./account { joined }
-import ./desk { disputed_desk, during, gap_desk, new_desk, on_the_20th }
+import ./desk { agreed_desk, disputed_desk, during, gap_desk, new_desk, on_the_20th }
 import ./main { play }
-import ./other_cases { case_a }
 
 with scenarios, test_tabs
 
@@ -16,85 +15,87 @@ fn warning(id: Str, time: Str) -> Text { "Case {id} paid for {time} of the outag
 
 test "each reader sees the other case's subject, number, stage and award, and can open it" {
   play(() => {
-    a = case_a()
-    b = a.another_case(subject: "Line dead", line: "555 0142")
-    tab = [b.ann, b.pat, b.olga][each(0..3)].open_tab("/cases/{b.id}")
-    expect rows(tab) == ["No dial tone", a.id, "Decided", "$18.00 awarded"] and warnings(tab) == []
+    earlier = agreed_desk()
+    later = earlier.another_case(subject: "Line dead", line: "555 0142")
+    tab = [later.ann, later.pat, later.olga][each(0..3)].open_tab("/cases/{later.id}")
+    expect rows(tab) == ["No dial tone", earlier.id, "Decided", "$18.00 awarded"]
+      and warnings(tab) == []
 
     tab.click("No dial tone")
-    expect tab.texts(css("h1")) == ["No dial tone"] and tab.texts(css(".facts dd"))[0] == a.id
+    expect tab.texts(css("h1")) == ["No dial tone"] and tab.texts(css(".facts dd"))[0] == earlier.id
     expect tab.texts(css(".amount")) == ["$18.00", "$18.00", "$18.00"]
-    expect rows(tab) == ["Line dead", b.id, "Taking accounts"]
+    expect rows(tab) == ["Line dead", later.id, "Taking accounts"]
   })
 }
 
 test "the warning follows both drafts, and the officer can still award the same hours" {
   play(() => {
-    a = case_a()
-    b = a.another_case(line: "555 0142")
-    tab = b.olga.open_tab("/cases/{b.id}")
-    b.enter(b.ann, [during(:outage, "10:00", "15:00")])
+    earlier = agreed_desk()
+    later = earlier.another_case(line: "555 0142")
+    tab = later.olga.open_tab("/cases/{later.id}")
+    later.enter(later.ann, [during(:outage, "10:00", "15:00")])
     wait(15s)
-    expect warnings(tab) == [warning(a.id, "2h")]
-    b.enter(b.pat, [during(:outage, "08:00", "11:00")])
+    expect warnings(tab) == [warning(earlier.id, "2h")]
+    later.enter(later.pat, [during(:outage, "08:00", "11:00")])
     wait(15s)
-    expect warnings(tab) == [warning(a.id, "3h")]
+    expect warnings(tab) == [warning(earlier.id, "3h")]
 
-    for side in [b.ann, b.pat] { b.submit(side, []) }
+    for side in [later.ann, later.pat] { later.submit(side, []) }
     wait(15s)
     expect tab.texts(css(".of-award .amount")) == ["$0.00 – $36.00"]
-    for index in 0..2 { b.rule(index, true) }
+    for index in 0..2 { later.rule(index, true) }
     wait(15s)
     tab.click("Decide the case")
     tab.type("Your reasons", "As ruled.")
     tab.click("Award $36.00")
-    expect tab.is_visible("Northline owes ann $36.00") and warnings(tab) == [warning(a.id, "3h")]
+    expect tab.is_visible("Northline owes ann $36.00")
+      and warnings(tab) == [warning(earlier.id, "3h")]
   })
 }
 
 test "an open page follows the other case as it's decided or dismissed" {
   play(() => {
-    c = gap_desk()
-    c.rule_in_part(0, [on_the_20th("10:00", "12:00")])
-    d = c.another_case(subject: "Line dead")
-    d.enter(d.ann, [during(:outage, "11:00", "20:00")])
-    tab = d.pat.open_tab("/cases/{d.id}")
-    expect rows(tab) == ["No dial tone", c.id, "With the officer"] and warnings(tab) == []
+    earlier = gap_desk()
+    earlier.rule_in_part(0, [on_the_20th("10:00", "12:00")])
+    later = earlier.another_case(subject: "Line dead")
+    later.enter(later.ann, [during(:outage, "11:00", "20:00")])
+    tab = later.pat.open_tab("/cases/{later.id}")
+    expect rows(tab) == ["No dial tone", earlier.id, "With the officer"] and warnings(tab) == []
 
     if each(true, false) {
-      c.decide()
+      earlier.decide()
       wait(15s)
-      expect rows(tab) == ["No dial tone", c.id, "Decided", "$30.00 awarded"]
-      expect warnings(tab) == [warning(c.id, "2h")]
+      expect rows(tab) == ["No dial tone", earlier.id, "Decided", "$30.00 awarded"]
+      expect warnings(tab) == [warning(earlier.id, "2h")]
     } else {
-      c.dismiss()
+      earlier.dismiss()
       wait(15s)
-      expect rows(tab) == ["No dial tone", c.id, "Dismissed"] and warnings(tab) == []
+      expect rows(tab) == ["No dial tone", earlier.id, "Dismissed"] and warnings(tab) == []
     }
   })
 }
 
 test "the page says nothing of other cases until some match, and then has the latest first" {
   play(() => {
-    e = new_desk()
-    (f, g) = (e.another_case(line: "555-0199"), e.another_case(line: "555-0199"))
-    tab = e.ann.open_tab("/cases/{e.id}")
+    first = new_desk()
+    (second, third) = (first.another_case(line: "555-0199"), first.another_case(line: "555-0199"))
+    tab = first.ann.open_tab("/cases/{first.id}")
     expect tab.count(css(".other-cases")) == 0 and not tab.screen().contains("Other cases")
-    e.amend(it => it.line = "555-0199")
+    first.amend(it => it.line = "555-0199")
     wait(15s)
     expect tab.is_visible("Other cases about this phone number")
-    expect tab.texts(css(".other-cases small")) == [g.id, f.id]
+    expect tab.texts(css(".other-cases small")) == [third.id, second.id]
   })
 }
 
 test "a number's next customer is shown nothing of the last one's case" {
   play(() => {
-    (a, bo) = (case_a(), joined("bo"))
-    desk = a.another_case(customer: "bo", subject: "Line dead")
+    (earlier, bo) = (agreed_desk(), joined("bo"))
+    desk = earlier.another_case(customer: "bo", subject: "Line dead")
     desk.enter(bo, [during(:outage, "08:00", "12:00")])
     tab = bo.open_tab("/cases/{desk.id}")
     expect tab.texts(css("h1")) == ["Line dead"] and tab.count(css(".other-cases")) == 0
-    expect warnings(a.pat.open_tab("/cases/{desk.id}")) == [warning(a.id, "3h")]
+    expect warnings(earlier.pat.open_tab("/cases/{desk.id}")) == [warning(earlier.id, "3h")]
   })
 }
 

@@ -2,10 +2,9 @@
 import calls
 import test_tabs { BrowserTab, css }
 import server/scenarios
-import ./desk { decided_desk, disputed_desk, during, new_desk, stretch, week_desk }
+import ./desk { agreed_desk, decided_desk, disputed_desk, during, new_desk, stretch, week_desk }
 import ./judging
 import ./main { play }
-import ./other_cases { case_a }
 
 with scenarios, test_tabs
 
@@ -131,14 +130,14 @@ test "the longest notes and reasons fit across the paper" {
 
 test "the other cases about the number aren't printed, and nor is their warning" {
   play(() => {
-    a = case_a()
-    b = a.another_case(subject: "Line dead", line: "555 0142")
-    for side in [b.ann, b.pat] { b.submit(side, [during(:outage, "10:00", "15:00")]) }
-    if each(false, true) { b.decide() }
-    tab = b.ann.open_tab("/cases/{b.id}")
-    expect tab.screen().contains(a.id) and shown(tab, ".other-cases .alert") == 1
+    earlier = agreed_desk()
+    later = earlier.another_case(subject: "Line dead", line: "555 0142")
+    for side in [later.ann, later.pat] { later.submit(side, [during(:outage, "10:00", "15:00")]) }
+    if each(false, true) { later.decide() }
+    tab = later.ann.open_tab("/cases/{later.id}")
+    expect tab.screen().contains(earlier.id) and shown(tab, ".other-cases .alert") == 1
     put_on_paper(tab)
-    expect tab.screen().contains(b.id) and shown(tab, ".other-cases") == 0
-    expect not [a.id, "No dial tone", "Other cases"].any(it => tab.screen().contains(it))
+    expect tab.screen().contains(later.id) and shown(tab, ".other-cases") == 0
+    expect not [earlier.id, "No dial tone", "Other cases"].any(it => tab.screen().contains(it))
   })
 }
