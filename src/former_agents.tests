@@ -4,7 +4,8 @@ import test_tabs { css }
 import server/scenarios { checkpoint, start, wait }
 import ./account { joined, signed_in }
 import ./case_file
-import ./desk { Desk, during, new_desk }
+import ./desk { Desk, disputed_desk, during, new_desk, whole_case }
+import ./judging
 import ./main { play, restart }
 import ./people { Person, accept_invitation, id_of, invited }
 import ./procedure
@@ -13,6 +14,62 @@ import ./providers
 with scenarios, test_tabs
 
 const refusal = "You can't judge a case that you've been a side in."
+
+test "an agent who leaves the provider and becomes an officer can't judge the case" {
+  play(() => {
+    (desk, admin) = (disputed_desk(), signed_in("admin"))
+    desk.remove_agent("pat")
+    admin.send(Server.people.set_role(id_of(admin, "pat"), :officer))
+    pat = signed_in("pat")
+    restart()
+
+    expect desk.take_over(pat) fails e and e.message == refusal
+    expect desk.file().officer == "olga"
+  })
+}
+
+test "an officer who was the provider's agent reads the case, and isn't offered it" {
+  play(() => {
+    (desk, admin) = (disputed_desk(), signed_in("admin"))
+    desk.remove_agent("pat")
+    admin.send(Server.people.set_role(id_of(admin, "pat"), :officer))
+    tab = signed_in("pat").open_tab("/cases/{desk.id}")
+    expect tab.is_visible("Waiting for olga") and not tab.is_visible("Take over")
+  })
+}
+
+test "a case's officer who has since been its provider's agent no longer judges it" {
+  play(() => {
+    (desk, admin) = (new_desk(), signed_in("admin"))
+    olga_id = id_of(admin, "olga")
+    admin.send(Server.people.set_role(olga_id, :member))
+    admin.send(Server.providers.add_agent(desk.provider_id, "olga", "olga@example.com"))
+    desk.submit(signed_in("olga"), [])
+    admin.send(Server.providers.remove_agent(desk.provider_id, olga_id))
+    admin.send(Server.people.set_role(olga_id, :officer))
+
+    file = admin.send(Server.case_file.get(desk.id))
+    expect signed_in("olga")
+        .send(Server.judging.dismiss(desk.id, whole_case(file), "No fault.")) fails e
+      and e.kind is :forbidden
+    admin.send(Server.procedure.take_over(desk.id, Seen.of(file.revision)))
+  })
+}
+
+test "a former agent judges another provider's cases, and those opened after they left" {
+  play(() => {
+    (desk, admin) = (new_desk(), signed_in("admin"))
+    earlier = desk.another_case(against: desk.add_provider("Acme"))
+    desk.remove_agent("pat")
+    admin.send(Server.people.set_role(id_of(admin, "pat"), :officer))
+    wait(1s)
+
+    pat = signed_in("pat")
+    for case in [earlier, desk.another_case()] { case.take_over(pat) }
+
+    expect Desk { ..desk, olga: pat }.another_case().file().seat is :officer
+  })
+}
 
 type Twist = plain | removed_first | capitals | joins | made_first_admin | restart
 

@@ -27,6 +27,22 @@ fn gets_in(name: Str, code: Str) -> Bool {
   is_accepted
 }
 
+test "an invitation to a customer or an agent lasts for 30 days" with scenarios {
+  play(() => {
+    (desk, since) = (new_desk(), checkpoint())
+    _ = desk.another_case(customer: "bo")
+    desk.add_agent("ivy")
+    codes = [mailed_code("bo", since), mailed_code("ivy", since)]
+
+    wait(each(13 * 24h, 30 * 24h - 1m))
+    for code in codes {
+      anonymous().send(Server.reset.set_password(code, "a-password"))
+    }
+
+    _ = (signed_in("bo"), signed_in("ivy"))
+  })
+}
+
 test "an officer's or an admin's invitation ends after a week, and a customer's goes on"
     with scenarios, test_tabs {
   play(() => {

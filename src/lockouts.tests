@@ -12,22 +12,6 @@ with scenarios, test_tabs
 
 fn reasons(tab: BrowserTab) -> List<Text> { tab.texts(css(".lockout p")) }
 
-test "an invitation to a customer or an agent lasts for 30 days" {
-  play(() => {
-    (desk, since) = (new_desk(), checkpoint())
-    _ = desk.another_case(customer: "bo", due: march(15))
-    desk.add_agent("ivy")
-    codes = [mailed_code("bo", since), mailed_code("ivy", since)]
-
-    wait(each(13 * 24h, 30 * 24h - 1m))
-    for code in codes {
-      anonymous().send(Server.reset.set_password(code, "a-password"))
-    }
-
-    _ = (signed_in("bo"), signed_in("ivy"))
-  })
-}
-
 test "the officer is told of a customer who never got in, invites them again, and is warned" {
   play(() => {
     first = new_desk()

@@ -1,11 +1,9 @@
 // The case's screen, as the officer uses it.
-import calls
 import test_tabs { BrowserTab, css }
 import server/scenarios { becomes_true }
 import ./account { signed_in }
 import ./desk { disputed_desk, during, march, new_desk, wait_until }
 import ./main { play }
-import ./people { id_of }
 
 with scenarios, test_tabs
 
@@ -147,16 +145,6 @@ test "another officer takes a case over and dismisses it" {
     tab.type("Your reasons", "Withdrawn.")
     tab.click("Dismiss for good")
     expect tab.is_visible("This case was dismissed") and award(tab) == "None"
-  })
-}
-
-test "an officer who was the provider's agent reads the case, and isn't offered it" {
-  play(() => {
-    (desk, admin) = (disputed_desk(), signed_in("admin"))
-    desk.remove_agent("pat")
-    admin.send(Server.people.set_role(id_of(admin, "pat"), :officer))
-    tab = signed_in("pat").open_tab("/cases/{desk.id}")
-    expect tab.is_visible("Waiting for olga") and not tab.is_visible("Take over")
   })
 }
 

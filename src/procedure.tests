@@ -1,15 +1,10 @@
 import server/scenarios { wait }
 import ./account { signed_in }
-import ./desk {
-  Desk, decided_desk, disputed_desk, during, march, new_desk, usual_particulars, whole_case,
-}
+import ./desk { decided_desk, disputed_desk, during, march, new_desk, usual_particulars }
 import ./docket
-import ./judging
-import ./main { play, restart }
+import ./main { play }
 import ./people { id_of }
-import ./providers
 import ./statements
-import ./case_file
 
 with scenarios
 
@@ -73,53 +68,6 @@ test "another officer can take a case over, unless they're a side in it" {
     admin.send(taking)
     expect desk.file().officer == "Admin"
     expect desk.rule(0, true) fails e and e.kind is :forbidden
-  })
-}
-
-test "an agent who leaves the provider and becomes an officer can't judge the case" {
-  play(() => {
-    (desk, admin) = (disputed_desk(), signed_in("admin"))
-    desk.remove_agent("pat")
-    admin.send(Server.people.set_role(id_of(admin, "pat"), :officer))
-    pat = signed_in("pat")
-    restart()
-
-    expect desk.take_over(pat) fails e
-      and e.message == "You can't judge a case that you've been a side in."
-    expect desk.file().officer == "olga"
-  })
-}
-
-test "a case's officer who has since been its provider's agent no longer judges it" {
-  play(() => {
-    (desk, admin) = (new_desk(), signed_in("admin"))
-    olga_id = id_of(admin, "olga")
-    admin.send(Server.people.set_role(olga_id, :member))
-    admin.send(Server.providers.add_agent(desk.provider_id, "olga", "olga@example.com"))
-    desk.submit(signed_in("olga"), [])
-    admin.send(Server.providers.remove_agent(desk.provider_id, olga_id))
-    admin.send(Server.people.set_role(olga_id, :officer))
-
-    file = admin.send(Server.case_file.get(desk.id))
-    expect signed_in("olga")
-        .send(Server.judging.dismiss(desk.id, whole_case(file), "No fault.")) fails e
-      and e.kind is :forbidden
-    admin.send(Server.procedure.take_over(desk.id, Seen.of(file.revision)))
-  })
-}
-
-test "a former agent judges another provider's cases, and those opened after they left" {
-  play(() => {
-    (desk, admin) = (new_desk(), signed_in("admin"))
-    earlier = desk.another_case(against: desk.add_provider("Acme"))
-    desk.remove_agent("pat")
-    admin.send(Server.people.set_role(id_of(admin, "pat"), :officer))
-    wait(1s)
-
-    pat = signed_in("pat")
-    for case in [earlier, desk.another_case()] { case.take_over(pat) }
-
-    expect Desk { ..desk, olga: pat }.another_case().file().seat is :officer
   })
 }
 

@@ -226,29 +226,30 @@ test "a case keeps its sides and its history" {
   expect who_may_edit(new_case(), it => it.history[0].by = "otto").is_empty()
 }
 
+type Step = take_over | amend | reopen(Side) | rule | dismiss
+
+fn take_step(edit case: Case, step: Step) {
+  match step {
+    :take_over => case.officer = party("otto")
+    :amend => case.particulars.terms.hourly_rate = 1.00
+    :reopen(side) => case.statement(side).standing = :draft
+    :rule => case.rulings[0].is_upheld = false
+    :dismiss => case.decision = decision(:dismissed)
+  }
+}
+
 test "only a draft changes without a line in the history" {
   expect who_may_edit(new_case(), it => {
     it.history.truncate(1)
     it.by_customer.entries.push(outage)
   }) == ["ann"]
 
-  step = each(0..6)
+  step = each(Step.take_over, :amend, :reopen(:customer), :reopen(:provider), :rule, :dismiss)
   expect who_may_edit(ruled_case(), it => take_step(edit it, step)).size == 1
   expect who_may_edit(ruled_case(), it => {
     it.history.truncate(1)
     take_step(edit it, step)
   }).is_empty()
-}
-
-fn take_step(edit case: Case, step: Int) {
-  match step {
-    0 => case.officer = party("otto")
-    1 => case.particulars.terms.hourly_rate = 1.00
-    2 => case.by_customer.standing = :draft
-    3 => case.by_provider.standing = :draft
-    4 => case.rulings[0].is_upheld = false
-    else => case.decision = decision(:dismissed)
-  }
 }
 
 test "only its own side changes a statement, and only while it's a draft" {
@@ -344,7 +345,7 @@ test "only a case's officer sets its terms, rules and decides, and never in thei
 }
 
 test "another officer can't judge a case in the very change that takes it over" {
-  step = each(1, 4, 5)
+  step = each(Step.amend, :rule, :dismiss)
   expect who_may_edit(ruled_case(), it => {
     it.officer = party("otto")
     take_step(edit it, step)
