@@ -1,7 +1,7 @@
 import server/scenarios { Checkpoint, checkpoint, wait }
 import ../share/record { Particulars }
 import ./account { mail_to }
-import ./desk { decided_desk, disputed_desk, march, new_desk, wait_until }
+import ./desk { decided_desk, disputed_desk, during, march, new_desk, wait_until }
 import ./main { play }
 
 with scenarios
@@ -24,6 +24,20 @@ test "the sides hear that a case is open and decided, and the officer that it's 
     }
 
     expect notices_to("olga", since).map(it => it.contains("ready for your rulings")) == [true]
+  })
+}
+
+test "only the side whose account is closed hears of it, even if that's the last one in" {
+  play(() => {
+    desk = new_desk()
+    desk.submit(desk.ann, [during(:outage, "08:00", "12:00")])
+    wait_until(march(9))
+    since = checkpoint()
+    desk.close(:provider)
+    wait(1m)
+    expect mail_to("pat", since).map(it => it.lines()[0])
+      == ["Phone outage case {desk.id} is going on with your account as it stood."]
+    expect mail_to("ann", since).is_empty() and mail_to("olga", since).is_empty()
   })
 }
 

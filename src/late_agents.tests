@@ -111,6 +111,22 @@ test "the case gives the provider's day, and the officer is only asked to close 
   })
 }
 
+test "a due date that's put back past a new agent's day takes its place" {
+  play(() => {
+    (desk, _) = (west_desk(), joined("lee"))
+    wait_until(march(10))
+    desk.add_agent("lee")
+    expect banner(desk).0.contains("West has until March 17, 2027")
+    desk.amend(it => it.due = march(20))
+    expect banner(desk).0 == "Accounts are due by March 20, 2027."
+
+    wait_until(march(20))
+    expect desk.close(:provider) fails e and e.message == "They have until the end of the due date."
+    wait_until(march(21))
+    desk.close(:provider)
+  })
+}
+
 test "a seventh day that isn't after the due date is never mentioned" {
   play(() => {
     (desk, _) = (west_desk(), joined("lee"))

@@ -56,6 +56,19 @@ test "the officer is told that a provider has no agent, until one is added" {
   })
 }
 
+test "an agent who is enabled after the due date gets no more time, and is no longer locked out" {
+  play(() => {
+    desk = new_desk()
+    desk.set_disabled("pat", true)
+    wait_until(march(10))
+    desk.set_disabled("pat", false)
+    desk.close(:provider)
+    tab = desk.olga.open_tab("/cases/{desk.id}")
+    tab.click("History")
+    expect tab.texts(css(".history p"))[0] == "olga closed the provider's account, which was late."
+  })
+}
+
 data SignIn { is_accepted: Bool, is_disabled: Bool }
 type SignIns = List<SignIn> where it.size <= 2
 

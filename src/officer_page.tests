@@ -1,6 +1,7 @@
 // The case's screen, as the officer uses it.
 import test_tabs { BrowserTab, css }
 import server/scenarios { becomes_true }
+import ../share/terms { Terms }
 import ./account { signed_in }
 import ./desk { disputed_desk, during, march, new_desk, wait_until }
 import ./main { play }
@@ -63,6 +64,56 @@ test "a small overlap between disputes isn't put down to rounding alone" {
     tab = desk.olga.open_tab("/cases/{desk.id}")
     expect tab.texts(css(".worth strong")) == ["$1.80", "$0.02"]
     expect tab.has_text(css(".stake"), "hang on more than one")
+  })
+}
+
+test "worths that are each rounded to nothing can leave a cent at stake, and the page says why" {
+  play(() => {
+    desk = new_desk()
+    desk.amend(it => it.terms = Terms { hourly_rate: 0.10, grace_minutes: 0 })
+    desk.submit(desk.ann, [during(:outage, "08:00", "08:04")])
+    desk.submit(desk.pat, [during(:outage, "08:01", "08:03")])
+    tab = desk.olga.open_tab("/cases/{desk.id}")
+    expect tab.texts(css(".worth strong")) == ["$0.00", "$0.00"]
+    expect tab.is_visible("$0.01 is at stake.")
+    expect tab.has_text(
+      css(".stake"),
+      "don't add up to the total, since each is rounded, and a minute can hang on more than one.",
+    )
+  })
+}
+
+test "the customer's own pause and one that both report are disputes, here with no grace period" {
+  play(() => {
+    desk = new_desk()
+    desk.amend(it => it.terms.grace_minutes = 0)
+    agreed = [during(:outage, "08:00", "12:00"), during(:pause, "10:00", "11:00")]
+    desk.submit(desk.ann, agreed + [during(:pause, "09:00", "09:30")])
+    desk.submit(desk.pat, agreed)
+    tab = desk.olga.open_tab("/cases/{desk.id}")
+    expect tab.is_visible("$6.00 an hour, with no grace period")
+    expect tab.texts(css(".amount")) == ["$15.00", "$18.00", "$15.00 – $24.00"]
+    expect tab.texts(css(".dispute h3"))
+      == ["The customer reports a pause", "Both sides report a pause"]
+    expect tab.texts(css(".worth strong")) == ["$3.00", "$6.00"]
+  })
+}
+
+test "two empty accounts leave nothing in dispute, and are decided at nothing" {
+  play(() => {
+    desk = new_desk()
+    desk.submit(desk.pat, [])
+    anns = desk.ann.open_tab("/cases/{desk.id}")
+    anns.click("Submit account")
+    expect anns.is_visible("Submit that service was never down?")
+    anns.click("Submit")
+
+    tab = desk.olga.open_tab("/cases/{desk.id}")
+    expect tab.is_visible("Nothing is in dispute.") and tab.is_visible("Ready to decide")
+    tab.click("Decide the case")
+    tab.type("Your reasons", "Service was never down.")
+    tab.click("Award $0.00")
+    expect tab.is_visible("Northline owes ann $0.00")
   })
 }
 

@@ -66,6 +66,19 @@ test "each ruling in part replaces the last, and the dispute is worth what it wa
   })
 }
 
+test "a stretch of what only the provider reports has its own grace period, unless it joins on" {
+  play(() => {
+    desk = new_desk()
+    desk.submit(desk.ann, [during(:outage, "08:00", "12:00")])
+    desk.submit(desk.pat, [during(:outage, "08:00", "16:00")])
+    expect desk.file().questions.map(it => it.worth) == [24.00]
+    desk.rule_in_part(0, [on_the_20th("13:00", "15:00")])
+    expect desk.range() == (24.00, 24.00)
+    desk.rule_in_part(0, [on_the_20th("12:00", "14:00")])
+    expect desk.range() == (30.00, 30.00)
+  })
+}
+
 test "stretches that touch are saved as one, and as an ordinary ruling if they cover the dispute" {
   play(() => {
     desk = gap_desk()

@@ -1,6 +1,9 @@
+import test_tabs { css }
 import server/scenarios { wait }
 import ./account { signed_in }
-import ./desk { decided_desk, disputed_desk, during, march, new_desk, usual_particulars }
+import ./desk {
+  decided_desk, disputed_desk, during, gap_desk, march, new_desk, on_the_20th, usual_particulars,
+}
 import ./docket
 import ./main { play }
 import ./people { id_of }
@@ -68,6 +71,27 @@ test "another officer can take a case over, unless they're a side in it" {
     admin.send(taking)
     expect desk.file().officer == "Admin"
     expect desk.rule(0, true) fails e and e.kind is :forbidden
+  })
+}
+
+test "a demoted officer's case is nobody's turn until it's taken over, and keeps its rulings"
+    with test_tabs {
+  play(() => {
+    (desk, admin) = (gap_desk(), signed_in("admin"))
+    desk.rule_in_part(0, [on_the_20th("10:00", "12:00")])
+    admin.send(Server.people.set_role(id_of(admin, "olga"), :member))
+    expect desk.file() fails e and e.message == "You have no case with that number."
+    for person in [desk.ann, desk.pat, admin] {
+      expect person.send(Server.docket.list()).map(it => it.is_my_turn) == [false]
+    }
+
+    tab = admin.open_tab("/cases/{desk.id}")
+    tab.click("Take over")
+    tab.click("Take it over")
+    expect admin.send(Server.docket.list()).map(it => it.is_my_turn) == [true]
+    expect tab.texts(css(".of-award :is(h2, .amount)")) == ["Award, as ruled", "$30.00"]
+    tab.click("History")
+    expect tab.texts(css(".history p"))[0] == "Admin took over as the case's officer."
   })
 }
 
