@@ -1,10 +1,11 @@
 // Changes who acts for a provider, in sight of its other agents and of everyone on its cases.
 import server/backend { Staff, Tx, User }
-import ../share/record { AgentChange, Event, days_of_notice }
+import ../share/record { AgentChange, Event }
 import ./access
 import ./account
 import ./case { Case }
 import ./case_mail
+import ./deadlines
 import ./local_time
 import ./lockouts
 import ./state { State }
@@ -104,7 +105,6 @@ fn tell(db: State, edit tx: Tx, id: Str, edit case: Case, agent_id: Str, how: Ag
 // A day that adds no time isn't recorded, since it would tell the customer of the lockout.
 fn give_time_if_locked_out(db: State, edit tx: Tx, id: Str, edit case: Case) {
   if lockouts.find(db, tx.members, case, :provider) is none { return }
-  until = local_time.today(case.time_zone, tx.now).plus_days(days_of_notice)
-    else panic("the calendar has ended")
-  if case.last_day(:provider) < until { db.add_line(edit tx, id, edit case, :gave_time(until)) }
+  until = deadlines.day_for_new_agent(case, tx.now) else return
+  db.add_line(edit tx, id, edit case, :gave_time(until))
 }

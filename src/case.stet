@@ -4,15 +4,13 @@ import zone { Zone }
 import server/backend_uploads { SavedFile }
 import server/store
 import ../share/dispute { Dispute, Kind, Lapse, Ruling, Side }
-import ../share/record {
-  Decision, Entry, Event, Particulars, Seat, Stage, Standing, days_of_notice,
-}
+import ../share/record { Decision, Entry, Event, Particulars, Seat, Stage, Standing }
 import ../share/seen { Contents, WholeCase }
 import ../share/span { Span }
 import ../share/terms { Money }
 import ./case_rules
 import ./comparison { Comparison, Report }
-import ./compensation { Reckoning, is_past_grace, is_priced_right, reckon }
+import ./compensation { Reckoning, is_priced_right, reckon }
 import ./local_time
 import ../share/timeline { covers }
 
@@ -125,46 +123,8 @@ spec fn Case.has_a_draft(self) -> Bool {
 
 pub fn Case.clocks(self) -> Zone { local_time.zone_named(@time_zone) }
 
-// An earlier release allowed a due date with less notice, and then the sides get the rest of it.
-pub fn Case.is_past_due(self, now: Moment) -> Bool {
-  claim if succeeds and result {
-    case_rules.has_ended(@particulars.due, @time_zone, now) == true
-  }
-
-  today = local_time.today(@time_zone, now)
-  @particulars.due < today
-    and today.day_number() - local_time.today(@time_zone, @last_notice()).day_number()
-      > days_of_notice
-}
-
-// The due date, or any later day that the provider was given for a new agent.
-pub fn Case.last_day(self, side: Side) -> time.Date {
-  claim @particulars.due <= result
-  claim side is :customer or every it in @history {
-    if it.what is :gave_time(day) { day <= result }
-  }
-
-  var last = @particulars.due
-  if side is :customer { return last }
-  for event in @history {
-    if event.what is :gave_time(until) and last < until { last = until }
-  }
-
-  last
-}
-
-// Whether the officer may close that side's statement, if it's a draft.
-pub fn Case.is_late(self, side: Side, now: Moment) -> Bool {
-  claim if succeeds and result {
-    case_rules.has_ended(@particulars.due, @time_zone, now) == true
-      and (side is :customer or case_rules.has_had_its_extra_time(self, now))
-  }
-
-  @is_past_due(now) and @last_day(side) < local_time.today(@time_zone, now)
-}
-
 // When it was last opened or reopened, or had its due date brought forward.
-fn Case.last_notice(self) -> Moment {
+pub fn Case.last_notice(self) -> Moment {
   var given = @opened_at, due: time.Date? = none
   for event in @history {
     next = event.what.due() else continue

@@ -2,6 +2,7 @@
 import time
 import ../share/record { Happening }
 import ./compensation { usual_terms }
+import ./deadlines
 
 fn entry(kind: Kind, start: Int, end: Int) -> Entry {
   Entry { id: "{start}", kind, span: Span { start, end }, note: "" }
@@ -59,6 +60,13 @@ fn day(number: Int) -> time.Date { time.date(Moment.epoch() + 24h * number) }
 
 fn due_on(number: Int) -> Particulars { Particulars { ..old_case().particulars, due: day(number) } }
 
+fn is_late_from(case: Case, midnight: Moment) -> Bool {
+  Side.all.all(side => {
+    not deadlines.of(case, side, midnight - 1ms).is_late
+      and deadlines.of(case, side, midnight).is_late
+  })
+}
+
 // Each of these was done at noon on day 10, in a case that was due on day 12.
 test "a due date that was set with less notice isn't past until seven days have gone by" {
   (what, last_day) = each<(Happening, Int)>(
@@ -76,13 +84,11 @@ test "a due date that was set with less notice isn't past until seven days have 
     ],
   })
 
-  midnight = day(last_day + 1).start_of_day()
-  expect not case.is_past_due(midnight - 1ms) and case.is_past_due(midnight)
+  expect is_late_from(case, day(last_day + 1).start_of_day())
 }
 
 test "nor is one that a case was opened with" {
   opening = Event { at: day(10).start_of_day(), by: "Olga", what: :opened(due_on(10)) }
   case = Case.upgrade(CaseV1 { ..old_case(), particulars: due_on(10), history: [opening] })
-  midnight = day(18).start_of_day()
-  expect not case.is_past_due(midnight - 1ms) and case.is_past_due(midnight)
+  expect is_late_from(case, day(18).start_of_day())
 }

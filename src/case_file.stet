@@ -9,6 +9,7 @@ import ../share/terms { Money }
 import ./access
 import ./case { Case }
 import ./compensation { Reckoning }
+import ./deadlines
 import ./questions { Question }
 import ./state { State }
 import ./statements { Typed }
@@ -22,7 +23,7 @@ pub data CaseFile {
   time_zone: Text,
   zone_data: List<u8>,  // that zone's rules, as a TZif file
   particulars: Particulars,
-  is_past_due: Bool,
+  is_past_due: Bool,  // `customer.is_late`, for a tab that's still open on an earlier release
   customer: SideFile,
   provider: SideFile,
   questions: List<Question>,
@@ -68,6 +69,7 @@ fn file_of(id: Str, case: Case, seat: Seat, now: Moment) -> CaseFile {
   claim if succeeds { is_true_to(result, case) }
 
   both = case.comparison()
+  customer = side_file(case, :customer, case.customer.name, now)
   CaseFile {
     id,
     revision: case.revision(),
@@ -77,8 +79,8 @@ fn file_of(id: Str, case: Case, seat: Seat, now: Moment) -> CaseFile {
     time_zone: case.time_zone,
     zone_data: tzdata.tzif(case.time_zone) else panic("a case is opened in a known zone"),
     particulars: case.particulars,
-    is_past_due: case.is_past_due(now),
-    customer: side_file(case, :customer, case.customer.name, now),
+    is_past_due: customer.is_late,
+    customer,
     provider: side_file(case, :provider, case.provider.name, now),
     questions: questions.all(case),
     at_stake: both.at_stake(),
@@ -107,12 +109,13 @@ spec fn shows(sent: Figures, owed: Reckoning) -> Bool {
 
 fn side_file(case: Case, side: Side, name: Str, now: Moment) -> SideFile {
   (statement, clocks) = (case.statement(side), case.clocks())
+  deadline = deadlines.of(case, side, now)
   SideFile {
     side,
     name,
     standing: statement.standing,
-    last_day: case.last_day(side),
-    is_late: case.is_late(side, now),
+    last_day: deadline.last_day,
+    is_late: deadline.is_late,
     lines: statement.entries.map(entry => Line {
       entry,
       typed: statements.as_typed(entry, clocks),

@@ -10,6 +10,7 @@ import ../share/dispute { Side }
 import ../share/record { Happening }
 import ./account_mail
 import ./case { Case }
+import ./deadlines
 import ./local_time { in_words }
 import ./mail_settings { Mailer }
 import ./state { database, State }
@@ -50,10 +51,11 @@ pub fn announce(db: State, edit tx: Tx, case_id: Str, case: Case, what: Happenin
 pub fn ask_new_agent(edit tx: Tx, case_id: Str, case: Case, user_id: Str) {
   claim tx.now == old tx.now and tx.user_id == old tx.user_id and tx.role == old tx.role
 
-  news = if case.is_late(:provider, tx.now) {
+  deadline = deadlines.of(case, :provider, tx.now)
+  news = if deadline.is_late {
     "needs your account, which is overdue"
   } else {
-    "needs your account by {in_words(case.last_day(:provider))}"
+    "needs your account by {in_words(deadline.last_day)}"
   }
 
   Notices {}.add(edit tx, user_id, Notice { user_id, case_id, news })

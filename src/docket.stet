@@ -5,6 +5,7 @@ import server/backend { Now, User }
 import ../share/record { Stage }
 import ../share/terms { Money }
 import ./access { Seated }
+import ./deadlines
 import ./state { State }
 
 pub data Row {
@@ -52,9 +53,7 @@ fn is_their_turn(seated: Seated, now: Moment) -> Bool {
   case = seated.case
   match (case.stage(), seated.seat) {
     (:collecting, :side(side)) => case.statement(side).standing is :draft
-    // The provider never has less time than the customer.
-    (:collecting, :officer) =>
-      case.is_late(if case.by_customer.standing is :draft { :customer } else { :provider }, now)
+    (:collecting, :officer) => deadlines.has_late_draft(case, now)
     (:ruling, :officer) => true
     else => false
   }

@@ -164,6 +164,8 @@ test "the officer closes a late account and reopens it, and its side is told why
     wait_until(march(9))
     tab = desk.olga.open_tab("/cases/{desk.id}")
     expect tab.is_visible("Waiting for Northline")
+    expect tab.texts(css(".banner p"))
+      == ["Accounts were due by March 8, 2027, so the officer may now take a draft as it stands."]
     tab.click("Close the provider's account")
     tab.click("Close it")
     expect tab.is_visible("1 dispute left to rule on") and tab.is_visible("Closed by the officer")

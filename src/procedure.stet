@@ -7,6 +7,7 @@ import ../share/record { Explanation, Happening, Particulars }
 import ./access
 import ./account
 import ./case { Party }
+import ./deadlines
 import ./local_time
 import ./lockouts
 import ./state { State }
@@ -43,10 +44,9 @@ export mutation close(
     fail calls.invalid("That account is already in.")
   }
 
-  if not case.is_late(side, tx.now) {
-    last = case.last_day(side)
-    day = if last == case.particulars.due { "the due date" } else { local_time.in_words(last) }
-    fail calls.invalid("They have until the end of {day}.")
+  deadline = deadlines.of(case, side, tx.now)
+  if not deadline.is_late {
+    fail calls.invalid("They have until the end of {deadline.in_words()}.")
   }
 
   is_locked_out = lockouts.find(db, tx.members, case, side) is not none

@@ -19,7 +19,7 @@ pub view NextStep(file: CaseFile, on.write, on.rule) {
     closable = @awaited.filter(party => file.seat is :officer and party.is_late)
     <Banner
       title="Waiting for {locale.list(@awaited.map(it => it.name))}"
-      detail={deadline(file)}
+      detail={deadline_text(file)}
       is_yours={not closable.is_empty()}
     >
       for party in closable { <CloseButton file={file} party={party}/> }
@@ -27,25 +27,23 @@ pub view NextStep(file: CaseFile, on.write, on.rule) {
   }
 }
 
-fn deadline(file: CaseFile) -> Text {
-  (day, provider) = (locale.date(file.particulars.due, :long), file.provider)
-  usual = if file.is_past_due { "Accounts were due by {day}" } else { "Accounts are due by {day}" }
-  closing = "so the officer may now take a draft as it stands"
-  if provider.standing is not :draft or provider.last_day == file.particulars.due {
-    return if file.is_past_due { "{usual}, {closing}." } else { "{usual}." }
-  }
+// src/deadlines.stet says who is late. The provider's day is only mentioned while it matters.
+fn deadline_text(file: CaseFile) -> Text {
+  (customer, provider) = (file.customer, file.provider)
+  (due, extended) = (locale.date(customer.last_day, :long), locale.date(provider.last_day, :long))
+  has_extension = provider.standing is :draft and provider.last_day != customer.last_day
 
-  later = locale.date(provider.last_day, :long)
-  if provider.is_late {
-    return "{usual}, and {provider.name} had until {later}, {closing}."
+  match (has_extension, customer.is_late, provider.is_late) {
+    (false, false, _) => "Accounts are due by {due}."
+    (false, true, _) =>
+      "Accounts were due by {due}, so the officer may now take a draft as it stands."
+    (true, false, _) =>
+      "Accounts are due by {due}. {provider.name} has until {extended}, since its agent is new."
+    (true, true, false) if customer.standing is :draft => "Accounts were due by {due}, so the officer may now take {customer.name}'s draft as it stands. {provider.name} has until {extended}, since its agent is new."
+    (true, true, false) =>
+      "Accounts were due by {due}. {provider.name} has until {extended}, since its agent is new."
+    (true, true, true) => "Accounts were due by {due}, and {provider.name} had until {extended}, so the officer may now take a draft as it stands."
   }
-
-  extra = "{provider.name} has until {later}, since its agent is new."
-  if file.customer.standing is :draft and file.customer.is_late {
-    return "{usual}, so the officer may now take {file.customer.name}'s draft as it stands. {extra}"
-  }
-
-  "{usual}. {extra}"
 }
 
 view YourTurn(file: CaseFile, own: SideFile, on.write) {
@@ -56,7 +54,7 @@ view YourTurn(file: CaseFile, own: SideFile, on.write) {
     else => "Enter each outage and any pauses, and then submit your account."
   }
 
-  <Banner title="It's your turn" detail="{request} {deadline(file)}" is_yours={true}>
+  <Banner title="It's your turn" detail="{request} {deadline_text(file)}" is_yours={true}>
     <button on.click={on.write()}>"Go to your account"<Icon name={icons.arrow_down}/></button>
   </Banner>
 }
