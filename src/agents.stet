@@ -6,9 +6,10 @@ import ./account
 import ./case { Case }
 import ./case_mail
 import ./deadlines
+import ./history
 import ./local_time
 import ./lockouts
-import ./state { State }
+import ./state { State, is_same_call }
 
 // They mustn't be anyone's agent yet.
 pub fn add(staff: Staff, edit db: State, edit tx: Tx, provider_id: Str, agent_id: Str) {
@@ -34,7 +35,7 @@ fn make_known(
 ) {
   // The proofs of `State.rules` need these.
   spec line = (old db).line_about(old tx, agent_id, how)
-  claim tx.now == old tx.now and tx.user_id == old tx.user_id and tx.role == old tx.role
+  claim is_same_call(old tx, tx)
   claim identical(db, State { ..old db, cases: db.cases })
   claim if succeeds {
     every id: Text {
@@ -49,7 +50,7 @@ fn make_known(
   ids = db.cases.all_with_key(it => it.provider, provider_id).keys()
   var has_undecided_case = false
   for done, id in ids {
-    invariant tx.now == old tx.now and tx.user_id == old tx.user_id and tx.role == old tx.role
+    invariant is_same_call(old tx, tx)
     invariant identical(db, State { ..old db, cases: db.cases })
     invariant every any_id: Text {
       if ids[..done].has(any_id) {
@@ -90,12 +91,12 @@ spec fn only_gains_lines(was: Case, now: Case, first: Event) -> Bool {
 }
 
 fn tell(db: State, edit tx: Tx, id: Str, edit case: Case, agent_id: Str, how: AgentChange) {
-  claim tx.now == old tx.now and tx.user_id == old tx.user_id and tx.role == old tx.role
+  claim is_same_call(old tx, tx)
   claim if succeeds {
     only_gains_lines(old case, case, db.line_about(old tx, agent_id, how))
   }
 
-  db.add_line(edit tx, id, edit case, :agent_changed(how, account.name_of(db, agent_id)))
+  history.add_line(db, edit tx, id, edit case, :agent_changed(how, account.name_of(db, agent_id)))
   if how is :added and case.by_provider.standing is :draft and case.customer.id != agent_id {
     give_time_if_locked_out(db, edit tx, id, edit case)
     case_mail.ask_new_agent(edit tx, id, case, agent_id)
@@ -106,5 +107,5 @@ fn tell(db: State, edit tx: Tx, id: Str, edit case: Case, agent_id: Str, how: Ag
 fn give_time_if_locked_out(db: State, edit tx: Tx, id: Str, edit case: Case) {
   if lockouts.find(db, tx.members, case, :provider) is none { return }
   until = deadlines.day_for_new_agent(case, tx.now) else return
-  db.add_line(edit tx, id, edit case, :gave_time(until))
+  history.add_line(db, edit tx, id, edit case, :gave_time(until))
 }

@@ -13,7 +13,7 @@ import ./case { Case }
 import ./deadlines
 import ./local_time { in_words }
 import ./mail_settings { Mailer }
-import ./state { database, State }
+import ./state { State, database, is_same_call }
 
 data Notice { user_id: Text, case_id: Text, news: Text }
 
@@ -32,15 +32,14 @@ data Warnings {}
 Warnings is jobs.Queue { name = "agent_warnings" }
 
 pub fn warn_agents(db: State, edit tx: Tx, provider_id: Str) {
-  claim tx.now == old tx.now and tx.user_id == old tx.user_id and tx.role == old tx.role
+  claim is_same_call(old tx, tx)
 
   for user_id in db.agents_of(provider_id) { Warnings {}.add(edit tx, user_id, user_id) }
 }
 
 // The mail is queued in the same change as what it's about, so a crash can't lose it.
 pub fn announce(db: State, edit tx: Tx, case_id: Str, case: Case, what: Happening) {
-  // This keeps the mail out of the proofs of `State.rules`.
-  claim tx.now == old tx.now and tx.user_id == old tx.user_id and tx.role == old tx.role
+  claim is_same_call(old tx, tx)
 
   (readers, news) = audience(db, case, what) else return
   for user_id in readers {
@@ -49,7 +48,7 @@ pub fn announce(db: State, edit tx: Tx, case_id: Str, case: Case, what: Happenin
 }
 
 pub fn ask_new_agent(edit tx: Tx, case_id: Str, case: Case, user_id: Str) {
-  claim tx.now == old tx.now and tx.user_id == old tx.user_id and tx.role == old tx.role
+  claim is_same_call(old tx, tx)
 
   deadline = deadlines.of(case, :provider, tx.now)
   news = if deadline.is_late {

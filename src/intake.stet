@@ -6,6 +6,7 @@ import ../share/record { Particulars }
 import ./account { UserName }
 import ./account_mail
 import ./case { Case, Party }
+import ./history
 import ./local_time
 import ./people
 import ./state { State }
@@ -63,7 +64,7 @@ Opening is backend.Change {
       fail calls.forbidden("You're a side in this case, so another officer has to open it.")
     }
 
-    db.record(edit tx, @id, case, :opened(@particulars))
+    history.record(edit db, edit tx, @id, case, :opened(@particulars))
     @id
   }
 }

@@ -10,6 +10,7 @@ import ./access
 import ./case { Case }
 import ./case_rules { are_on_different_disputes, is_whole_or_proper }
 import ./comparison { Comparison }
+import ./history
 import ./questions { Question }
 import ./state { State }
 import ./stretches { Stretch }
@@ -27,7 +28,7 @@ export mutation rule(
   var case = access.to_judge(db, user, id)
   ruling = new_ruling(case, seen, is_upheld, reason)
   case.rulings = replacing(case.rulings, ruling)
-  db.record(edit tx, id, case, :ruled(ruling))
+  history.record(edit db, edit tx, id, case, :ruled(ruling))
 }
 
 pub data InPart { stretches: List<Stretch>, reason: Reason }
@@ -43,7 +44,7 @@ export mutation rule_in_part(
   var case = access.to_judge(db, user, id)
   ruling = new_ruling_in_part(case, seen, typed)
   case.rulings = replacing(case.rulings, ruling)
-  db.record(edit tx, id, case, :ruled(ruling))
+  history.record(edit db, edit tx, id, case, :ruled(ruling))
 }
 
 // The ends of the range of the award, which meet if every dispute has a ruling.
@@ -200,5 +201,5 @@ fn conclude(
   reasons: Explanation,
 ) {
   case.decision = Decision { outcome, reasons, at: tx.now }
-  db.record(edit tx, id, case, :decided(outcome))
+  history.record(edit db, edit tx, id, case, :decided(outcome))
 }

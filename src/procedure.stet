@@ -8,6 +8,7 @@ import ./access
 import ./account
 import ./case { Party }
 import ./deadlines
+import ./history
 import ./local_time
 import ./lockouts
 import ./state { State }
@@ -24,7 +25,7 @@ export mutation amend(
   if amended == case.particulars { return amended }
   local_time.check_may_move(case.particulars.due, amended.due, case.time_zone, tx.now)
   case.particulars = amended
-  db.record_with_lapses(edit tx, id, case, :amended(amended))
+  history.record_with_lapses(edit db, edit tx, id, case, :amended(amended))
   amended
 }
 
@@ -52,7 +53,7 @@ export mutation close(
   is_locked_out = lockouts.find(db, tx.members, case, side) is not none
   case.statement(side).standing = :closed
   what: Happening = if is_locked_out { :closed_locked_out(side) } else { :closed(side) }
-  db.record_with_lapses(edit tx, id, case, what)
+  history.record_with_lapses(edit db, edit tx, id, case, what)
 }
 
 export mutation reopen(
@@ -76,12 +77,12 @@ export mutation reopen(
 
   case.statement(side).standing = :draft
   case.particulars.due = due
-  db.record(edit tx, id, case, :reopened(side, why, due))
+  history.record(edit db, edit tx, id, case, :reopened(side, why, due))
 }
 
 export mutation take_over(user: User, edit db: State, edit tx: Tx, id: Text, revision: Seen<Int>) {
   var case = access.to_take_over(db, user, id)
   revision.check_unchanged(case.revision())
   case.officer = Party { id: user.id, name: account.name_of(db, user.id) }
-  db.record(edit tx, id, case, :took_over)
+  history.record(edit db, edit tx, id, case, :took_over)
 }

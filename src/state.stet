@@ -385,31 +385,6 @@ pub fn State.save_case(edit self, id: Str, take case: Case) {
   @cases.put(id, Private(case.customer.id, case))
 }
 
-// Saves a case, with a line in its history for what the user has just done, and tells the
-// people whom that concerns.
-pub fn State.record(edit self, edit tx: saved_state.Tx, id: Str, take case: Case, what: Happening) {
-  @add_line(edit tx, id, edit case, what)
-  @save_case(id, case)
-}
-
-// The same, for a step that brings a statement in or changes the terms.
-pub fn State.record_with_lapses(
-  edit self,
-  edit tx: saved_state.Tx,
-  id: Str,
-  take case: Case,
-  what: Happening,
-) {
-  @add_line(edit tx, id, edit case, what)
-  case.drop_lapsed_rulings(tx.now)
-  @save_case(id, case)
-}
-
-pub fn State.add_line(self, edit tx: saved_state.Tx, id: Str, edit case: Case, what: Happening) {
-  case.history.push(Event { at: tx.now, by: @names.get(tx.user_id) else "", what })
-  case_mail.announce(self, edit tx, id, case, what)
-}
-
 // Whether `rule` is true of each case that was edited, as it was and as it is now.
 fn all_edits(before: State, after: State, rule: fn(Case, Case) -> Bool) -> Bool {
   after.cases.all_changes(before.cases, (_, old_row, new_row) => {
@@ -430,6 +405,12 @@ fn all_undecided(
     (some(was), some(now)) = (before.cases.get(id), after.cases.get(id)) else return true
     inside(was).decision is not none or rule(inside(was), inside(now))
   })
+}
+
+// Queuing mail edits a `Tx`. The proofs of `State.rules` have to know that it leaves these alone,
+// so each function that queues some claims this.
+pub spec fn is_same_call(before: saved_state.Tx, after: saved_state.Tx) -> Bool {
+  after.now == before.now and after.user_id == before.user_id and after.role == before.role
 }
 
 pub fn State.line_about(self, tx: saved_state.Tx, agent_id: Str, how: AgentChange) -> Event {

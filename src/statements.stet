@@ -7,6 +7,7 @@ import ../share/record { Entry }
 import ../share/seen { Contents }
 import ../share/span { moment_of }
 import ./access
+import ./history
 import ./local_time
 import ./state { State }
 
@@ -102,5 +103,5 @@ export mutation submit(user: User, edit db: State, edit tx: Tx, id: Text, seen: 
   var case = found
   seen.check_unchanged(case.statement(side).contents())
   case.statement(side).standing = :submitted
-  db.record_with_lapses(edit tx, id, case, :submitted(side))
+  history.record_with_lapses(edit db, edit tx, id, case, :submitted(side))
 }
