@@ -12,7 +12,7 @@ import ./statements
 
 with scenarios, test_tabs
 
-fn warnings_to(name: Str, since: Checkpoint) -> List<Text> {
+fn changes_mailed_to(name: Str, since: Checkpoint) -> List<Text> {
   mail_to(name, since).filter(body => body.contains("agents have changed"))
 }
 
@@ -45,9 +45,9 @@ test "an officer who acts for the provider through a second address is seen to h
       expect not tab.received_text().contains("@example.com")
     }
 
-    expect mail_to("pat", since).size == 2 and warnings_to("pat", since).size == 2
+    expect mail_to("pat", since).size == 2 and changes_mailed_to("pat", since).size == 2
     for name in ["pat", "olga", "ann", "Northline", desk.id] {
-      expect not warnings_to("pat", since).any(it => it.contains(name))
+      expect not changes_mailed_to("pat", since).any(it => it.contains(name))
     }
 
     expect second.file().history.size == 3 and [decided.file(), west.file()] == untouched
@@ -95,8 +95,8 @@ test "everyone who was an agent just before gets one mail, if they change during
 
     changes = if errand is :add | :remove | :withdraw and not is_decided { 1 } else { 0 }
     expect desk.file().history.size == before.history.size + changes
-    for name in ["pat", "dee", "ivy"] { expect warnings_to(name, since).size == changes }
-    for name in ["lee", "al", "ann", "olga"] { expect warnings_to(name, since).is_empty() }
+    for name in ["pat", "dee", "ivy"] { expect changes_mailed_to(name, since).size == changes }
+    for name in ["lee", "al", "ann", "olga"] { expect changes_mailed_to(name, since).is_empty() }
   })
 }
 

@@ -7,7 +7,6 @@ import ./case { Case }
 import ./case_mail
 import ./deadlines
 import ./history
-import ./local_time
 import ./lockouts
 import ./state { State, is_same_call }
 
@@ -70,7 +69,7 @@ fn make_known(
     prove is_told(old db, db, id, line)
   }
 
-  if has_undecided_case { case_mail.warn_agents(db, edit tx, provider_id) }
+  if has_undecided_case { case_mail.announce_to_agents(db, edit tx, provider_id) }
 }
 
 spec fn is_told(before: State, after: State, id: Str, line: Event) -> Bool {

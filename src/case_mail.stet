@@ -1,18 +1,14 @@
 // Tells people by email when a case needs them or has ended, or their provider's agents change. A
 // mail has at most a case's number, a link and a date, so its reader has to sign in to learn more.
-import error
 import json { Json }
-import smtp
 import server/jobs
-import server/mail
 import server/saved_state { Tx }
 import ../share/dispute { Side }
 import ../share/record { Happening }
-import ./account_mail
 import ./case { Case }
 import ./deadlines
 import ./local_time { in_words }
-import ./mail_settings { Mailer }
+import ./mailing { Letter }
 import ./state { State, database, is_same_call }
 
 data Notice { user_id: Text, case_id: Text, news: Text }
@@ -27,14 +23,15 @@ Notices is jobs.Queue {
 }
 
 // Each job is the id of an agent to tell that their provider's agents have changed.
-data Warnings {}
+data AgentChanges {}
 
-Warnings is jobs.Queue { name = "agent_warnings" }
+// Waiting jobs are saved under this name, so it has to stay.
+AgentChanges is jobs.Queue { name = "agent_warnings" }
 
-pub fn warn_agents(db: State, edit tx: Tx, provider_id: Str) {
+pub fn announce_to_agents(db: State, edit tx: Tx, provider_id: Str) {
   claim is_same_call(old tx, tx)
 
-  for user_id in db.agents_of(provider_id) { Warnings {}.add(edit tx, user_id, user_id) }
+  for user_id in db.agents_of(provider_id) { AgentChanges {}.add(edit tx, user_id, user_id) }
 }
 
 // The mail is queued in the same change as what it's about, so a crash can't lose it.
@@ -83,44 +80,24 @@ fn has_moved_due_date(case: Case) -> Bool {
   case.history.filter_map(it => it.what.due()) is [.., was, now] and was != now
 }
 
-// This and the next run until the server stops. `account_mail.send_links` logs what's wrong with
-// the settings.
-pub fn send_notices() {
-  (mailer, site_url) = account_mail.read_settings() catch _ { return }
-  Notices {}.run_calls(database, :one_peer, job => send_notice(mailer, site_url, job))
-}
+pub fn send_notices() { mailing.send_queued(Notices {}, write_notice) }
 
-pub fn send_warnings() {
-  (mailer, site_url) = account_mail.read_settings() catch _ { return }
-  Warnings {}.run_calls(database, :one_peer, job => send_warning(mailer, site_url, job))
-}
-
-fn send_notice(mailer: Mailer, site_url: Href, job: jobs.Job<Notice>) {
-  Notice { user_id, case_id, news } = job.value
-  reader = database.members().get(user_id) else return
-  if reader.disabled { return }
+fn write_notice(site_url: Href, notice: Notice) -> Letter? {
+  Notice { user_id, case_id, news } = notice
+  reader = try database.members().get(user_id)
+  if reader.disabled { return none }
 
   link: Href = "{site_url}/cases/{case_id}"
   text = "Phone outage case {case_id} {news}.\n\n{link}\n"
-  send(mailer, job.idempotency_key, reader.name, "Case {case_id} {news}", text)
+  Letter { to: reader.name, subject: "Case {case_id} {news}", text }
 }
+
+pub fn send_agent_changes() { mailing.send_queued(AgentChanges {}, write_agent_change) }
 
 // It goes even to someone who can't sign in, or an officer could disable an agent to keep it quiet.
-fn send_warning(mailer: Mailer, site_url: Href, job: jobs.Job<Text>) {
-  to = database.state().addresses.get(job.value) else panic("every agent's address is kept")
-  news = "Your provider's agents have changed"
-  text = "{news}. The history of each of its undecided cases says how.\n\n{site_url}\n"
-  send(mailer, job.idempotency_key, to, news, text)
-}
-
-fn send(mailer: Mailer, key: Str, to: Str, subject: Str, text: Str) {
-  address = smtp.Address.parse_international(to) else fail jobs.give_up(error.other("bad address"))
-  message = smtp.Mail {
-    sender: smtp.Mailbox { name: "Outage Desk", address: mailer.sender },
-    to: [smtp.Mailbox { name: "", address }],
-    subject,
-    text,
-  }
-
-  jobs.require_sent(mail.try_send_smtp(mailer.relay, key, message))
+fn write_agent_change(site_url: Href, agent_id: Text) -> Letter? {
+  to = database.state().addresses.get(agent_id) else panic("every agent's address is kept")
+  subject = "Your provider's agents have changed"
+  text = "{subject}. The history of each of its undecided cases says how.\n\n{site_url}\n"
+  Letter { to, subject, text }
 }

@@ -4,10 +4,10 @@ import tzdata
 import server/backend { After, Staff, Tx }
 import ../share/record { Particulars }
 import ./account { UserName }
-import ./account_mail
 import ./case { Case, Party }
 import ./history
 import ./local_time
+import ./mailing
 import ./people
 import ./state { State }
 
@@ -24,7 +24,7 @@ export mutation open(
   complaint: Complaint,
   particulars: Particulars,
 ) -> After<Opening, Text> {
-  account_mail.check_can_send()
+  mailing.check_can_send()
   After(Opening { id: "{random_letters(4)}-{random_letters(4)}", complaint, particulars })
 }
 

@@ -1,5 +1,4 @@
 // An agent who is added to an open case is told of it, and has time to answer.
-import calls
 import test_tabs { css }
 import time
 import server/scenarios { Checkpoint, anonymous, checkpoint, wait }

@@ -6,8 +6,8 @@ import server/members { Members }
 import ../share/dispute { Side }
 import ./access
 import ./account
-import ./account_mail
 import ./case { Case }
+import ./mailing
 import ./people
 import ./roles { Role }
 import ./state { database, State }
@@ -49,7 +49,7 @@ pub fn find(db: State, everyone: Members, case: Case, side: Side) -> Lockout? {
 
 // The new link ends the one before.
 export mutation invite_again(_: Staff, id: Text, person_id: Text) -> After<Reminder, ()> {
-  account_mail.check_can_send()
+  mailing.check_can_send()
   After(Reminder { case_id: id, person_id })
 }
 

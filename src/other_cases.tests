@@ -1,4 +1,3 @@
-import calls
 import server/scenarios { TestClient }
 import ../share/record { Event }
 import ./account { joined, signed_in }

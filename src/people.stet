@@ -13,8 +13,8 @@ import server/rules
 import ./access
 import ./account
 import ./account { UserName }
-import ./account_mail
 import ./agents
+import ./mailing
 import ./roles
 import ./roles { Role }
 import ./state { database, State }
@@ -72,7 +72,7 @@ export query list(staff: Staff) -> List<Person> {
 // Checking the mail settings needs a port, which a transaction can't use. So this returns `After`,
 // and Invitation's `save` is the transaction.
 export mutation invite(_: Staff, name: UserName, email: Text, role: Role) -> After<Invitation, ()> {
-  account_mail.check_can_send()
+  mailing.check_can_send()
   After(Invitation { name, email, role })
 }
 

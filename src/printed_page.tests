@@ -1,5 +1,4 @@
 // The printed decision, which is what a side keeps. These run in Chromium, with its print styles.
-import calls
 import test_tabs { BrowserTab, css }
 import server/scenarios
 import ./desk { agreed_desk, decided_desk, disputed_desk, during, new_desk, stretch, week_desk }

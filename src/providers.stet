@@ -4,8 +4,8 @@ import unicode
 import server/backend { After, Staff, Tx }
 import ./access
 import ./account { UserName }
-import ./account_mail
 import ./agents
+import ./mailing
 import ./people
 import ./roles { Role }
 import ./state { database, Provider, State }
@@ -50,7 +50,7 @@ export mutation add_agent(
   name: UserName,
   email: Text,
 ) -> After<NewAgent, ()> {
-  account_mail.check_can_send()
+  mailing.check_can_send()
   After(NewAgent { provider_id, name, email })
 }
 

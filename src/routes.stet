@@ -46,7 +46,7 @@ pub fn add(edit router: backend.Router) {
   router.background(() => account_mail.send_codes(database))
   router.background(() => account_mail.send_links(database))
   router.background(() => case_mail.send_notices())
-  router.background(() => case_mail.send_warnings())
+  router.background(() => case_mail.send_agent_changes())
 }
 
 // Says who sent each request.

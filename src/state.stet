@@ -9,7 +9,6 @@ import server/store
 import ../share/dispute { Side }
 import ../share/record { AgentChange, Event, Happening }
 import ./case { Actor, Case, Departure }
-import ./case_mail
 import ./case_rules
 import ./phone
 import ./roles { Role }
