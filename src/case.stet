@@ -14,7 +14,7 @@ import ./compensation { Reckoning, is_priced_right, reckon }
 import ./local_time
 import ../share/timeline { covers }
 
-part old_cases
+part upgrades/cases
 
 // The name is kept with the case, so that a decided one reads the same for good.
 pub data Party { id: Text, name: Text }
@@ -122,18 +122,6 @@ spec fn Case.has_a_draft(self) -> Bool {
 }
 
 pub fn Case.clocks(self) -> Zone { local_time.zone_named(@time_zone) }
-
-// When it was last opened or reopened, or had its due date brought forward.
-pub fn Case.last_notice(self) -> Moment {
-  var given = @opened_at, due: time.Date? = none
-  for event in @history {
-    next = event.what.due() else continue
-    if event.what is not :amended(_) or (due is some(was) and next < was) { given = event.at }
-    due = next
-  }
-
-  given
-}
 
 // What's owed if one side's statement is taken as it stands, pauses and all.
 pub fn Case.owed_under(self, side: Side) -> Reckoning {

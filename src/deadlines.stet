@@ -3,7 +3,7 @@
 // - the case's due date;
 // - for the provider, any day that it was given for a new agent;
 // - the seventh day after notice was last given. That's only later than the due date if an earlier
-//   release set that, and nobody is shown it.
+//   release set that (upgrades/cases.stet), and nobody is shown it.
 import time
 import ../share/dispute { Side }
 import ../share/record { days_of_notice }

@@ -2,9 +2,8 @@
 // admin's, which opens every case, is ended sooner here.
 import error
 import server/members { Member }
-import server/rules
 import ./roles { Role }
-import ./state { database, State }
+import ./state { State }
 
 // This outlasts the usual due date.
 pub const days_to_accept = 30
@@ -18,30 +17,4 @@ pub fn accept_any(edit db: State, member: Member, now: Moment) {
   }
 
   db.invitations.remove(member.id)
-}
-
-// An earlier release didn't record its invitations, and ADMIN_EMAIL can bypass one.
-pub fn catch_up() {
-  strays = database.members()
-    .list().items
-    .filter(it => it.invited != database.state().invitations.has(it.id))
-  if strays.is_empty() { return }
-  database.change(rules.no_caller(), (db, _) => correct(edit db, strays))
-}
-
-fn correct(edit db: State, strays: [Member]) {
-  for member in strays {
-    if member.invited {
-      db.invitations.put(member.id, first_invited_at(member.id))
-    } else {
-      db.invitations.remove(member.id)
-    }
-  }
-}
-
-// A member's id has a letter, and then the microsecond when it was made, in 14 hex digits. If one
-// doesn't, an officer has to be invited again.
-fn first_invited_at(id: Str) -> Moment {
-  digits = id.strip_prefix("m")?.first_bytes(14)
-  Moment.from_ms((digits?.parse_digits(16) else 0) / 1_000)
 }

@@ -103,20 +103,3 @@ test "an officer who accepted long ago can still replace a forgotten password" w
     expect gets_in("cy", ask_for_link("cy"))
   })
 }
-
-// The id comes from the real server, so this would notice if Stet made them in another way.
-test "an invitation that an earlier release sent counts from when its member was added"
-    with scenarios {
-  play(() => {
-    before = Clock.now()
-    _ = invite("cy", :officer)
-    id = id_of(signed_in("admin"), "cy")
-    cy = Member { id, name: "cy@example.com", role: Role.officer.rank(), invited: true }
-    var db = State {}
-    correct(edit db, [cy])
-    expect db.invitations.get(id) is some(sent_at) and before <= sent_at <= Clock.now()
-
-    correct(edit db, [Member { ..cy, invited: false }])
-    expect not db.invitations.has(id)
-  })
-}

@@ -33,11 +33,8 @@ export query list(user: User, db: State, id: Text) -> List<OtherCase> {
 
   this = access.to_read(db, user, id)
   others = access.others_on_line(db, user, this)
-  others.sorted_by(it => opening(it.case)).reversed().map(other => row(this.case, other))
+  others.sorted_by(it => it.case.time_of_opening()).reversed().map(other => row(this.case, other))
 }
-
-// An earlier release saved no `opened_at`, but every history begins with the opening.
-fn opening(case: Case) -> Moment { case.history.first()?.at else case.opened_at }
 
 spec fn is_true_to(sent: OtherCase, this: Case, other: Case) -> Bool {
   sent.subject == other.particulars.subject

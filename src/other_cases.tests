@@ -1,10 +1,6 @@
 import server/scenarios { TestClient }
-import ../share/record { Event }
 import ./account { joined, signed_in }
-import ./case { Party }
-import ./desk {
-  Desk, agreed_desk, decided_desk, during, gap_desk, new_desk, on_the_20th, usual_particulars,
-}
+import ./desk { Desk, agreed_desk, decided_desk, during, gap_desk, new_desk, on_the_20th }
 import ./main { play, restart }
 
 with scenarios
@@ -78,23 +74,6 @@ test "the last case opened comes first, whichever changed last, and none lists i
       expect ids(this, desk.ann) == cases.reversed().map(it => it.id).filter(id => id != this.id)
     }
   })
-}
-
-test "a case from a release that saved no time of opening is placed by its history" {
-  (party, particulars) = (Party { id: "", name: "" }, usual_particulars())
-  case = Case {
-    customer: party,
-    provider: party,
-    officer: party,
-    time_zone: "UTC",
-    particulars,
-    history: [
-      Event { at: Moment.epoch() + 1h, by: "Olga", what: :opened(particulars) },
-      Event { at: Moment.epoch() + 2h, by: "Ann", what: :submitted(:customer) },
-    ],
-  }
-
-  expect opening(case) == Moment.epoch() + 1h
 }
 
 test "a side isn't told of a case about the same number that isn't its own" {

@@ -9,7 +9,6 @@ import fields
 import server/backend { After, Staff, Tx }
 import server/members
 import server/password_reset
-import server/rules
 import ./access
 import ./account
 import ./account { UserName }
@@ -32,15 +31,6 @@ pub fn add_first_admin() {
       draft.state.note_address(admin.id, admin.name)
     },
   )
-}
-
-// An earlier release didn't record them.
-pub fn note_missing_addresses() {
-  missing = database.members().list().items.filter(it => not database.state().addresses.has(it.id))
-  if missing.is_empty() { return }
-  database.change(rules.no_caller(), (db, _) => {
-    for member in missing { db.note_address(member.id, member.name) }
-  })
 }
 
 pub data Person {

@@ -1,5 +1,27 @@
-// Reads the cases that were saved before rulings could lapse.
+// What's needed for the cases that earlier releases saved.
 part of case
+
+// ## From before the time of opening was saved
+
+// Every history begins with the opening.
+pub fn Case.time_of_opening(self) -> Moment { @history.first()?.at else @opened_at }
+
+// ## From before a due date needed notice
+
+// When it was last opened or reopened, or had its due date brought forward. deadlines.stet
+// gives the sides the rest of their seven days from then.
+pub fn Case.last_notice(self) -> Moment {
+  var given = @opened_at, due: time.Date? = none
+  for event in @history {
+    next = event.what.due() else continue
+    if event.what is not :amended(_) or (due is some(was) and next < was) { given = event.at }
+    due = next
+  }
+
+  given
+}
+
+// ## From before rulings could lapse
 
 pub Case is store.Row {
   version = 2

@@ -1,8 +1,8 @@
 // Cases as an earlier release saved them.
 import time
-import ../share/record { Happening }
-import ./compensation { usual_terms }
-import ./deadlines
+import ../../share/record { Happening }
+import ../compensation { usual_terms }
+import ../deadlines
 
 fn entry(kind: Kind, start: Int, end: Int) -> Entry {
   Entry { id: "{start}", kind, span: Span { start, end }, note: "" }
@@ -91,4 +91,13 @@ test "nor is one that a case was opened with" {
   opening = Event { at: day(10).start_of_day(), by: "Olga", what: :opened(due_on(10)) }
   case = Case.upgrade(CaseV1 { ..old_case(), particulars: due_on(10), history: [opening] })
   expect is_late_from(case, day(18).start_of_day())
+}
+
+test "a case from a release that saved no time of opening is placed by its history" {
+  history: List<Event> = [
+    Event { at: Moment.epoch() + 1h, by: "Olga", what: :opened(due_on(12)) },
+    Event { at: Moment.epoch() + 2h, by: "Ann", what: :submitted(:customer) },
+  ]
+
+  expect Case.upgrade(CaseV1 { ..old_case(), history }).time_of_opening() == Moment.epoch() + 1h
 }
