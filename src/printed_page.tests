@@ -56,13 +56,13 @@ test "the printout has the case, the award, its working and each ruling with its
   })
 }
 
-test "the rulings are printed once, whichever part of the case is on the screen" {
+test "the rulings are printed once, whichever tab is on the screen" {
   play(() => {
     desk = decided_desk()
     tab = desk.ann.open_tab("/cases/{desk.id}")
-    part = each("Accounts", "Disputes (3)", "History")
-    tab.click(part)
-    expect shown(tab, ".verdict") == if part == "Disputes (3)" { 3 } else { 0 }
+    label = each("Accounts", "Disputes (3)", "History")
+    tab.click(label)
+    expect shown(tab, ".verdict") == if label == "Disputes (3)" { 3 } else { 0 }
     put_on_paper(tab)
     expect tab.texts(css(".verdict"))
       == ["Service was down", "Pause allowed", "Service was working"]

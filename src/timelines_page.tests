@@ -130,11 +130,11 @@ fn long_desk() -> Desk {
 }
 
 // With margins of 8 hours, 222 hours share 95% of the chart.
-test "weeks with nothing in them are breaks in every lane, and the parts have one scale" {
+test "weeks with nothing in them are breaks in every lane, and the sections have one scale" {
   play(() => {
     desk = long_desk()
     tab = desk.ann.open_tab("/cases/{desk.id}")
-    expect tab.texts(css(".part-date")) == ["Jan 4", "Jan 20", "Feb 13 – Feb 20"]
+    expect tab.texts(css(".section-date")) == ["Jan 4", "Jan 20", "Feb 13 – Feb 20"]
     for lane in ["Customer", "Provider", "Disputed"] {
       expect [1, 2].map(
         n => tab.attribute(css("[aria-label={lane}] .break:nth-child({n})"), "style")
@@ -151,12 +151,12 @@ test "weeks with nothing in them are breaks in every lane, and the parts have on
   })
 }
 
-test "the parts' dates have their years if those differ" {
+test "the sections' dates have their years if those differ" {
   play(() => {
     desk = new_desk()
     desk.submit(desk.ann, [between(:outage, "2026-02-20T22:00", "2026-02-21T00:00")])
     desk.submit(desk.pat, [during(:pause, "08:00", "09:00")])
-    expect desk.ann.open_tab("/cases/{desk.id}").texts(css(".part-date"))
+    expect desk.ann.open_tab("/cases/{desk.id}").texts(css(".section-date"))
       == ["Feb 20, 2026", "Feb 20, 2027"]
   })
 }
@@ -190,8 +190,8 @@ test "on a desktop, a phone and paper, each dispute and date is named, and none 
       tab.set_printing(is_paper)
       expect tab.texts(css(".marker button")) == named
       expect tab.bounding_box(css("[aria-label=Disputed] .track")).height == 32.0
-      expect tab.texts(css(".part-date")) == ["Jan 4", "Jan 20", "Feb 13 – Feb 20"]
-      labels = tab.bounding_boxes(css(".marker, .part-date, .tick span"))
+      expect tab.texts(css(".section-date")) == ["Jan 4", "Jan 20", "Feb 13 – Feb 20"]
+      labels = tab.bounding_boxes(css(".marker, .section-date, .tick span"))
       expect labels.size >= 7 and are_all_clear(labels)
       gaps = tab.bounding_boxes(css(".of-customer .break"))
       expect tab.bounding_boxes(css(".leader")).map(it => gaps.count(gap => gap.x < it.x))
@@ -214,8 +214,8 @@ test "a chart is at least as wide as its labels were laid out for" {
       tab.resize(window * 16, 900)
       for is_paper in [true, false] {
         tab.set_printing(is_paper)
-        expect tab.texts(css(".part-dates > *")).size == 1
-        expect tab.bounding_box(css(".part-dates [data-room='{room}']")).width
+        expect tab.texts(css(".section-dates > *")).size == 1
+        expect tab.bounding_box(css(".section-dates [data-room='{room}']")).width
           >= F64(room + 1) * 16.0
       }
     }

@@ -27,15 +27,16 @@ const steps = [
 
 pub data Tick { minute: Minute, is_midnight: Bool }
 
-// Every part has the same step. A tick is left out if it's closer than that to one before a break.
+// Every section has the same step. A tick is left out if it's closer than that to one before a
+// break.
 pub fn ticks(scale: Scale, zone: Zone) -> List<Tick> {
   least_step = scale.minutes_shown().ceil_div(max_ticks)
   step = steps.first_where(it => it >= least_step) else least_step.ceil_div(7 * day) * 7 * day
   var found = List<Tick>()
-  for part in scale.parts {
+  for section in scale.sections {
     clear = found.last().map(it => scale.percent_along(it.minute) + scale.width_of(step)) else 0.0
     found.append(
-      ticks_in(part.shown, step, zone).filter(it => scale.percent_along(it.minute) >= clear)
+      ticks_in(section.shown, step, zone).filter(it => scale.percent_along(it.minute) >= clear)
     )
   }
 

@@ -13,17 +13,17 @@ import ./officer_actions { CaseMenu, TakeOverButton }
 import ./other_cases_list { OtherCasesList }
 import ./statement_cards { Statements }
 import ./timelines { Timelines }
-import ./words { StageBadge, terms_text }
+import ./words { StageBadge, terms_text, zone_label }
 
-type Part = accounts | disputes | history
+type Tab = accounts | disputes | history
 
 view CaseScreen(id: Text) at "/cases/{id}" in Shell {
   live file = await Server.case_file.get(id)
   live others = await Server.other_cases.list(id)
-  var part: Part = if @file.stage is :collecting { :accounts } else { :disputes }
+  var tab: Tab = if @file.stage is :collecting { :accounts } else { :disputes }
 
-  fn go_to(wanted: Part) {
-    @part = wanted
+  fn go_to(wanted: Tab) {
+    @tab = wanted
     Window.focus("details")
   }
 
@@ -48,20 +48,20 @@ view CaseScreen(id: Text) at "/cases/{id}" in Shell {
   <Timelines file={@file}/>
 
   // A printed decision has its rulings, even if it's printed from the browser's own menu.
-  if @file.decision is not none and @part is not :disputes {
+  if @file.decision is not none and @tab is not :disputes {
     <div class="stack paper-only"><Disputes file={@file}/></div>
   }
-  <Parts file={@file} part={edit @part}/>
+  <CaseTabs file={@file} tab={edit @tab}/>
 }
 
-view Parts(file: CaseFile, edit part: Part) {
+view CaseTabs(file: CaseFile, edit tab: Tab) {
   <div id="details" class="stack" tabindex="-1">
     <tabs.Tabs
-      id="parts"
+      id="case-tabs"
       aria-label="Parts of the case"
-      items={Part.all}
-      selected={@part}
-      on.select={@part = value}
+      items={Tab.all}
+      selected={@tab}
+      on.select={@tab = value}
     >
       view label(item) {
         match item {
@@ -71,8 +71,8 @@ view Parts(file: CaseFile, edit part: Part) {
         }
       }
     </tabs.Tabs>
-    <tabs.Panel id="parts" class="stack">
-      match @part {
+    <tabs.Panel id="case-tabs" class="stack">
+      match @tab {
         :accounts => <Statements file={file}/>
         :disputes => <Disputes file={file}/>
         :history => <History file={file}/>
@@ -88,6 +88,6 @@ view Facts(file: CaseFile) {
     <div><dt>"Compensation"</dt><dd>{terms_text(file.particulars.terms)}</dd></div>
     <div><dt>"Accounts due"</dt><dd>{locale.date(file.particulars.due)}</dd></div>
     <div><dt>"Officer"</dt><dd>{file.officer}</dd></div>
-    <div><dt>"Times are in"</dt><dd>{file.time_zone.replace("_", " ")}</dd></div>
+    <div><dt>"Times are in"</dt><dd>{zone_label(file.time_zone)}</dd></div>
   </dl>
 }

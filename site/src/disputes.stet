@@ -9,7 +9,7 @@ import ../../src/case_file { CaseFile }
 import ../../src/judging
 import ../../src/questions { Question }
 import ./clocks { zone_of }
-import ./part_form { PartForm }
+import ./ruling_in_part_form { RulingInPartForm }
 import ./words { duration, extent, lapse_text, money, period, verdict }
 
 pub view Disputes(file: CaseFile) {
@@ -90,14 +90,14 @@ view DisputeCard(file: CaseFile, number: Int, question: Question) {
       if question.lapse is some(why) {
         <p class="lapse">"The earlier ruling lapsed, since {lapse_text(why)}."</p>
       }
-      <RulingPart file={file} number={number} question={question}/>
+      <RulingArea file={file} number={number} question={question}/>
     </div>
   </li>
 }
 
-view RulingPart(file: CaseFile, number: Int, question: Question) {
+view RulingArea(file: CaseFile, number: Int, question: Question) {
   live may_rule = file.seat is :officer and file.stage is :ruling
-  live decision = calls.deciding_on(question)
+  live shown_question = calls.deciding_on(question)
   var is_changing = false
   var is_splitting = false
   var reason = Draft<Reason>.blank()
@@ -125,7 +125,7 @@ view RulingPart(file: CaseFile, number: Int, question: Question) {
       edits={edit @reason}
       key={name_of(question)}
       on.submit={
-        await Server.judging.rule(file.id, @decision.seen, form)
+        await Server.judging.rule(file.id, @shown_question.seen, form)
         @is_changing = false
       }
     >
@@ -155,11 +155,11 @@ view RulingPart(file: CaseFile, number: Int, question: Question) {
     </form>
   }
   if @may_rule and @is_splitting {
-    <PartForm
+    <RulingInPartForm
       file={file}
       dispute={question.dispute}
       name={name_of(question)}
-      seen={@decision.seen}
+      seen={@shown_question.seen}
       beside={edit @reason}
       on.save={
         @is_splitting = false

@@ -5,6 +5,7 @@ import ../../share/dispute { Kind }
 import ../../src/case_file { CaseFile, Line }
 import ../../src/statements { Typed }
 import ./layout { Field, FormButtons, FormDialog }
+import ./words { zone_label }
 
 pub view NewEntry(file: CaseFile, kind: Kind, on.close) {
   var draft = Draft<Typed>.blank().preset((edit new) => new.kind.set(kind))
@@ -45,7 +46,7 @@ pub view EntryEditor(file: CaseFile, line: Line, on.close) {
 }
 
 view EntryFields(edit draft: Draft<Typed>, kind: Kind, zone: Str) {
-  <p class="muted">"{advice(kind)} Go by the clocks in {zone.replace("_", " ")}."</p>
+  <p class="muted">"{advice(kind)} Go by the clocks in {zone_label(zone)}."</p>
   <div class="field-row">
     <Field label="From" type="datetime-local" value={edit @draft.start} required/>
     <Field label="Until" type="datetime-local" value={edit @draft.end} required/>

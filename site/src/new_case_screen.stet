@@ -7,6 +7,7 @@ import ../../share/record { days_of_notice }
 import ../../src/intake
 import ../../src/providers
 import ./layout { Field, FormButtons, Shell }
+import ./words { zone_label }
 
 const usual_days_to_answer = 14
 
@@ -90,7 +91,7 @@ view NewCaseScreen() at "/new-case" in Shell {
   </form>
 }
 
-fn zone_option(name: Text) -> Option { Option { value: name, label: name.replace("_", " ") } }
+fn zone_option(name: Text) -> Option { Option { value: name, label: zone_label(name) } }
 
 view Picker(label: Str, name: HtmlName, options: List<Option>, initial: Option? = none) {
   var search = ""

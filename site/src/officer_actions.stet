@@ -13,8 +13,8 @@ import ./shown
 type Task = amend | reopen(Side) | dismiss
 
 pub view CaseMenu(file: CaseFile) {
-  live decision = calls.deciding_on(file.revision)
-  live dismissal = calls.deciding_on(shown.whole_case(file))
+  live shown_revision = calls.deciding_on(file.revision)
+  live shown_case = calls.deciding_on(shown.whole_case(file))
   var chosen: Task? = none
 
   <menus.Menu>
@@ -31,29 +31,29 @@ pub view CaseMenu(file: CaseFile) {
     some(:amend) => <AmendForm file={file} on.close={@chosen = none}/>
     some(:reopen(side)) => <ReopenForm
       file={file}
-      seen={@decision.seen}
+      seen={@shown_revision.seen}
       side={side}
       on.close={@chosen = none}
     />
-    some(:dismiss) => <DismissForm file={file} seen={@dismissal.seen} on.close={@chosen = none}/>
+    some(:dismiss) => <DismissForm file={file} seen={@shown_case.seen} on.close={@chosen = none}/>
     none => {}
   }
 }
 
 pub view DecideButton(file: CaseFile) {
-  live decision = calls.deciding_on(file.revision)
+  live shown_revision = calls.deciding_on(file.revision)
   var is_open = false
 
   <button class="primary" on.click={@is_open = true}>
     <Icon name={icons.gavel}/>"Decide the case"
   </button>
   if @is_open {
-    <DecideForm file={file} seen={@decision.seen} on.close={@is_open = false}/>
+    <DecideForm file={file} seen={@shown_revision.seen} on.close={@is_open = false}/>
   }
 }
 
 pub view CloseButton(file: CaseFile, party: SideFile) {
-  live decision = calls.deciding_on(file.revision)
+  live shown_revision = calls.deciding_on(file.revision)
 
   <button
     on.click={
@@ -65,7 +65,7 @@ pub view CloseButton(file: CaseFile, party: SideFile) {
       }
       detail = "{warning}Their draft is taken as it stands. You can reopen it later."
       if await dialog.confirm("Go on without {party.name}?", detail: detail, accept: "Close it") {
-        await Server.procedure.close(file.id, @decision.seen, party.side)
+        await Server.procedure.close(file.id, @shown_revision.seen, party.side)
       }
     }
   >
@@ -74,13 +74,13 @@ pub view CloseButton(file: CaseFile, party: SideFile) {
 }
 
 pub view TakeOverButton(file: CaseFile) {
-  live decision = calls.deciding_on(file.revision)
+  live shown_revision = calls.deciding_on(file.revision)
 
   <button
     on.click={
       detail = "{file.officer} will no longer be able to rule on it."
       if await dialog.confirm("Take over this case?", detail: detail, accept: "Take it over") {
-        await Server.procedure.take_over(file.id, @decision.seen)
+        await Server.procedure.take_over(file.id, @shown_revision.seen)
       }
     }
   >

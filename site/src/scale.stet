@@ -4,7 +4,7 @@ import ../../share/span { Minute, Span, last_minute }
 // A time with nothing in it is drawn whole if it's no longer than this.
 const longest_blank = 2 * 24 * 60
 
-// So a break stands for at least two thirds of the time between two parts.
+// So a break stands for at least two thirds of the time between two sections.
 const longest_margin = longest_blank / 6
 
 // These are percentages of the chart's width.
@@ -13,11 +13,11 @@ const all_breaks_width = 25.0
 
 // `busy` runs from its first entry to its last, and `shown` has a margin too. `left` is how far
 // along the chart it starts.
-pub data Part { shown: Span, busy: Span, left: F64 }
+pub data Section { shown: Span, busy: Span, left: F64 }
 
-// `parts` are in order, with a break between each and the next.
-pub type Scale { pub readonly parts: List<Part>, percent_a_minute: F64 }
-  claim not @parts.is_empty()
+// `sections` are in order, with a break between each and the next.
+pub type Scale { pub readonly sections: List<Section>, percent_a_minute: F64 }
+  claim not @sections.is_empty()
 
 // Shows all that's been entered, with a twentieth of its reach to spare at each end.
 pub fn whole(entered: [Span]) -> Scale? {
@@ -34,24 +34,24 @@ pub fn close_up(disputes: [Span], entered: [Span]) -> Scale? {
 fn within(window: Span, entered: [Span]) -> Scale {
   busy = busy_times(entered).filter_map(it => overlap(it, window))
   if busy.size <= 1 {
-    only = Part { shown: window, busy: busy.first() else window, left: 0.0 }
-    return Scale { parts: [only], percent_a_minute: 100.0 / F64(window.length()) }
+    only = Section { shown: window, busy: busy.first() else window, left: 0.0 }
+    return Scale { sections: [only], percent_a_minute: 100.0 / F64(window.length()) }
   }
 
-  // However many parts there are, their margins add no more than 30% to them.
+  // However many sections there are, their margins add no more than 30% to them.
   margin = min(busy.sum(it => it.length()) * 15 / 100 / busy.size, longest_margin)
   shown = busy.map(it => widened(it, margin))
   breaks = F64(busy.size - 1)
   gap = min(break_width, all_breaks_width / breaks)
   percent_a_minute = (100.0 - gap * breaks) / F64(shown.sum(it => it.length()))
 
-  var parts = List<Part>(), left = 0.0
+  var sections = List<Section>(), left = 0.0
   for i, times in shown {
-    parts.push(Part { shown: times, busy: busy[i], left })
+    sections.push(Section { shown: times, busy: busy[i], left })
     left += F64(times.length()) * percent_a_minute + gap
   }
 
-  Scale { parts, percent_a_minute }
+  Scale { sections, percent_a_minute }
 }
 
 // Joins the entries that are too close for a break.
@@ -82,18 +82,20 @@ fn overlap(one: Span, other: Span) -> Span? {
   if start < end { Span { start, end } } else { none }
 }
 
-pub fn Scale.has_breaks(self) -> Bool { @parts.size > 1 }
+pub fn Scale.has_breaks(self) -> Bool { @sections.size > 1 }
 
-pub fn Scale.minutes_shown(self) -> Int { @parts.sum(it => it.shown.length()) }
+pub fn Scale.minutes_shown(self) -> Int { @sections.sum(it => it.shown.length()) }
 
 pub fn Scale.shows(self, times: Span) -> Bool {
-  @parts[0].shown.start <= times.end and times.start <= @parts[@parts.size - 1].shown.end
+  @sections[0].shown.start <= times.end and times.start <= @sections[@sections.size - 1].shown.end
 }
 
-// How far along the chart a minute is, from 0 to 100. One that isn't shown is put at a part's edge.
+// How far along the chart a minute is, from 0 to 100. One that isn't shown is put at a section's
+// edge.
 pub fn Scale.percent_along(self, minute: Minute) -> F64 {
-  part = @parts[max(0, @parts.partition_point(it => it.shown.start <= minute) - 1)]
-  part.left + @width_of(minute.clamp(part.shown.start, part.shown.end) - part.shown.start)
+  section = @sections[max(0, @sections.partition_point(it => it.shown.start <= minute) - 1)]
+  section.left
+    + @width_of(minute.clamp(section.shown.start, section.shown.end) - section.shown.start)
 }
 
 pub fn Scale.width_of(self, minutes: Int) -> F64 { F64(minutes) * @percent_a_minute }

@@ -14,7 +14,7 @@ test "there's a break only after more than two days with nothing in either accou
 
 test "zooming in on disputes that are weeks apart keeps the break, and leaves out the rest" {
   entered = [hour_from(day), hour_from(20 * day), hour_from(40 * day)]
-  expect close_up(entered[..2], entered)?.parts.map(it => it.busy) == entered[..2]
+  expect close_up(entered[..2], entered)?.sections.map(it => it.busy) == entered[..2]
 }
 
 // Each has its start and its length, in quarters of a day and in hours.
@@ -35,8 +35,8 @@ test "every entry is drawn whole, in order and to one scale, and a break hides m
     expect (right - left - scale.width_of(times.length())).abs() < 0.000_001
   }
 
-  for i in 1..scale.parts.size {
-    (before, after) = (scale.parts[i - 1], scale.parts[i])
+  for i in 1..scale.sections.size {
+    (before, after) = (scale.sections[i - 1], scale.sections[i])
     blank = after.busy.start - before.busy.end
     expect blank > 2 * day and 2 * (after.shown.start - before.shown.end) > blank
     expect scale.percent_along(before.shown.end) < scale.percent_along(after.shown.start)

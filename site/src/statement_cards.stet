@@ -50,7 +50,7 @@ view StatementCard(file: CaseFile, party: SideFile) {
 view EntryRow(file: CaseFile, line: Line, may_write: Bool) {
   live entry = line.entry
   live times = period(@entry.span, zone_of(file))
-  live decision = calls.deciding_on(@entry)
+  live shown_entry = calls.deciding_on(@entry)
   var is_editing = false
 
   action remove() {
@@ -62,7 +62,7 @@ view EntryRow(file: CaseFile, line: Line, may_write: Bool) {
       accept: "Remove",
       is_destructive: true,
     ) {
-      await Server.statements.remove(file.id, @decision.seen)
+      await Server.statements.remove(file.id, @shown_entry.seen)
     }
   }
 
@@ -99,7 +99,7 @@ view EntryRow(file: CaseFile, line: Line, may_write: Bool) {
 }
 
 view WriterButtons(file: CaseFile, party: SideFile) {
-  live decision = calls.deciding_on(shown.contents(party))
+  live shown_contents = calls.deciding_on(shown.contents(party))
   live has_outage = party.lines.any(line => line.entry.kind is :outage)
   var adding: Kind? = none
 
@@ -117,7 +117,7 @@ view WriterButtons(file: CaseFile, party: SideFile) {
       detail: "After this, only the officer can reopen it.",
       accept: "Submit",
     ) {
-      await Server.statements.submit(file.id, @decision.seen)
+      await Server.statements.submit(file.id, @shown_contents.seen)
       toasts.show("Your account has been submitted.", kind: :success)
     }
   }

@@ -9,8 +9,8 @@ import ./axis
 import ./clocks { reading_at, zone_of }
 import ./fitting { Fitted }
 import ./markers { Marker, Numbered }
-import ./part_dates { PartDates }
 import ./scale { Scale }
+import ./section_dates { SectionDates }
 import ./words { money, period }
 
 pub view Timelines(file: CaseFile) {
@@ -91,7 +91,7 @@ view Chart(file: CaseFile, scale: Scale, on.zoom: List<Span>) {
       </Lane>
     }
   </div>
-  if scale.has_breaks() { <PartDates scale={scale} zone={@zone}/> }
+  if scale.has_breaks() { <SectionDates scale={scale} zone={@zone}/> }
 }
 
 fn pauses_of(party: SideFile) -> List<Span> {
@@ -120,8 +120,8 @@ view Lane(scale: Scale, label: Str, children: view(), ...div) {
 }
 
 view Breaks(scale: Scale) {
-  for i in 1..scale.parts.size key i {
-    left_out = Span { start: scale.parts[i - 1].shown.end, end: scale.parts[i].shown.start }
+  for i in 1..scale.sections.size key i {
+    left_out = Span { start: scale.sections[i - 1].shown.end, end: scale.sections[i].shown.start }
     <Bar times={left_out} scale={scale} class="break"/>
   }
 }

@@ -30,6 +30,8 @@ pub fn period(times: Span, zone: Zone) -> Text {
   "{date_and_time(from)} – {date_and_time(until)}"
 }
 
+pub fn zone_label(name: Str) -> Text { name.replace("_", " ") }
+
 pub fn verdict(ruling: Ruling) -> Text {
   if ruling.is_in_part() { return "Upheld in part" }
   whole_verdict(ruling.dispute.kind, ruling.is_upheld)

@@ -12,10 +12,10 @@ import ../../src/stretches { Stretch }
 import ./clocks { reading_at, zone_of }
 import ./layout { Field, FormButtons, FormDialog }
 import ./two_reasons { TwoReasons, Typing }
-import ./words { money, period }
+import ./words { money, period, zone_label }
 
 // `name` tells this dispute's draft from the others, and `beside` is the reason beside the dispute.
-pub view PartForm(
+pub view RulingInPartForm(
   file: CaseFile,
   dispute: Dispute,
   name: Str,
@@ -48,7 +48,7 @@ pub view PartForm(
       }
     >
       <p class="muted">
-        "In dispute: {period(dispute.span, zone_of(file))}. {advice(dispute.kind)} Go by the clocks in {file.time_zone.replace("_", " ")}."
+        "In dispute: {period(dispute.span, zone_of(file))}. {advice(dispute.kind)} Go by the clocks in {zone_label(file.time_zone)}."
       </p>
       <StretchList draft={edit @draft}/>
       <p class="banner awarded outlook" role="status">

@@ -1,4 +1,4 @@
-// The dates under a chart that has breaks. Each has a line up to its part.
+// The dates under a chart that has breaks. Each has a line up to its section.
 import locale
 import zone { Zone }
 import ../../share/span { Minute }
@@ -6,13 +6,13 @@ import ./clocks { reading_at }
 import ./fitting { Fitted, Place, width_of }
 import ./scale { Scale }
 
-// `middle` is how far along the chart its part's middle is, from 0 to 100.
+// `middle` is how far along the chart its section's middle is, from 0 to 100.
 data Dated { text: Text, middle: F64 }
 
-pub view PartDates(scale: Scale, zone: Zone) {
+pub view SectionDates(scale: Scale, zone: Zone) {
   live dates = dates_of(scale, zone)
 
-  <div class="part-dates">
+  <div class="section-dates">
     <Fitted>
       view layout(room) {
         for i, (place, row) in stacked(@dates, room) key i {
@@ -22,7 +22,7 @@ pub view PartDates(scale: Scale, zone: Zone) {
             style.left="{@dates[i].middle.round_to(2)}%"
             style.height="{drop}rem"
           ></span>
-          <b class="part-date" style.left="{place.percent(room)}%" style.margin-top="{drop}rem">
+          <b class="section-date" style.left="{place.percent(room)}%" style.margin-top="{drop}rem">
             {@dates[i].text}
           </b>
         }
@@ -33,13 +33,15 @@ pub view PartDates(scale: Scale, zone: Zone) {
 
 // They have their years if those aren't all the same.
 fn dates_of(scale: Scale, zone: Zone) -> List<Dated> {
-  (first, last) = (scale.parts[0].busy.start, scale.parts[scale.parts.size - 1].busy.end - 1)
+  (first, last) =
+    (scale.sections[0].busy.start, scale.sections[scale.sections.size - 1].busy.end - 1)
   has_year = reading_at(first, zone).date.year != reading_at(last, zone).date.year
-  scale.parts.map(part => {
-    (from, until) = (day(part.busy.start, has_year, zone), day(part.busy.end - 1, has_year, zone))
+  scale.sections.map(section => {
+    (from, until) =
+      (day(section.busy.start, has_year, zone), day(section.busy.end - 1, has_year, zone))
     Dated {
       text: if from == until { from } else { "{from} – {until}" },
-      middle: part.left + scale.width_of(part.shown.length()) / 2.0,
+      middle: section.left + scale.width_of(section.shown.length()) / 2.0,
     }
   })
 }
