@@ -101,7 +101,7 @@ fn try_to_act_as_officer(desk: Desk, outsiders: [TestClient]) {
   }
 }
 
-// List what a lower role may use after `except`, so that a route that's added later is refused too.
+// What an officer may use comes after `except`, so that a route that's added later is refused too.
 const only_for_admins = """
   /_calls/people/* except /_calls/people/list /_calls/people/invite /_calls/people/withdraw
   /_calls/people/set_disabled

@@ -1,4 +1,4 @@
-// All that the page shows of one case. Everyone who can see a case sees the same.
+// A case as its page is sent it. Only `seat` depends on who is reading.
 import time
 import tzdata
 import server/backend { Now, User }
