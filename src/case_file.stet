@@ -23,7 +23,7 @@ pub data CaseFile {
   time_zone: Text,
   zone_data: List<u8>,  // that zone's rules, as a TZif file
   particulars: Particulars,
-  is_past_due: Bool,  // `customer.is_late`, for a tab that's still open on an earlier release
+  is_past_due: Bool,  // As `customer.is_late`, for a tab that's still open on an earlier release
   customer: SideFile,
   provider: SideFile,
   questions: List<Question>,
@@ -69,7 +69,6 @@ fn file_of(id: Str, case: Case, seat: Seat, now: Moment) -> CaseFile {
   claim if succeeds { is_true_to(result, case) }
 
   both = case.comparison()
-  customer = side_file(case, :customer, case.customer.name, now)
   CaseFile {
     id,
     revision: case.revision(),
@@ -79,8 +78,8 @@ fn file_of(id: Str, case: Case, seat: Seat, now: Moment) -> CaseFile {
     time_zone: case.time_zone,
     zone_data: tzdata.tzif(case.time_zone) else panic("a case is opened in a known zone"),
     particulars: case.particulars,
-    is_past_due: customer.is_late,
-    customer,
+    is_past_due: deadlines.of(case, :customer, now).is_late,
+    customer: side_file(case, :customer, case.customer.name, now),
     provider: side_file(case, :provider, case.provider.name, now),
     questions: questions.all(case),
     at_stake: both.at_stake(),
